@@ -1,0 +1,55 @@
+// Where a connector may meet its boxes.
+
+import ./geometry { Line, Point, Rect, Share, Side, half }
+
+// A floating end uses the middle of whichever side suits the route. A fixed one stays on its side,
+// at a share of the way from that side's left or top, even if the box is resized.
+pub type Attachment = floating | fixed(Side, Share)
+
+pub data End { box: Rect, attachment: Attachment = :floating }
+
+// A point on a box's outline, and the side that the connector leaves by.
+internal data Port { point: Point, side: Side }
+
+// The line that the connector's end segment runs along.
+internal fn Port.line(self) -> Line { @point.line(@side.axis) }
+
+internal fn End.allows(self, side: Side) -> Bool {
+  match @attachment {
+    :floating => true
+    :fixed(only, _) => side == only
+  }
+}
+
+internal fn End.port(self, side: Side) -> Port {
+  claim result.side == side
+  claim if @allows(side) { is_attached(self, result) }
+
+  share = if @attachment is :fixed(_, fixed) { fixed } else { half }
+  span = @box.along(side.axis.other())
+  line = Line { axis: side.axis, at: span.low + share.of_length(span.length()) }
+  Port { point: Point { x: 0, y: 0 }.onto(line).onto(@box.edge(side)), side }
+}
+
+// Returns the ports that a route may choose from.
+internal fn End.ports(self) -> List<Port> {
+  Side.all.filter(side => @allows(side)).map(side => @port(side))
+}
+
+// What it means for an end to be attached. It shares no code with End.port, which it judges.
+internal spec fn is_attached(end: End, port: Port) -> Bool {
+  box = end.box
+  (is_right_side, part, whole) = match end.attachment {
+    :floating => (true, 1, 2)
+    :fixed(side, share) => (side == port.side, share.part, share.whole)
+  }
+
+  x = box.x + box.width * part / whole
+  y = box.y + box.height * part / whole
+  is_right_side and match port.side {
+    :left => port.point.x == box.x and port.point.y == y
+    :right => port.point.x == box.x + box.width and port.point.y == y
+    :top => port.point.x == x and port.point.y == box.y
+    :bottom => port.point.x == x and port.point.y == box.y + box.height
+  }
+}

@@ -1,0 +1,79 @@
+// Points, lines and boxes. Coordinates are whole numbers, so "exactly horizontal" and "lined up"
+// need no tolerance. As on a screen, x grows to the right and y grows downward.
+
+// Where a box may be, and how large. The limits keep all of the package's arithmetic exact.
+pub type Position = Int where -1_000_000_000 <= it <= 1_000_000_000
+pub type Length = Int where 0 <= it <= 1_000_000_000
+
+// This is wider than Position, so that there's room to go around the largest and farthest box.
+pub type Coordinate = Int where -4_000_000_000 <= it <= 4_000_000_000
+
+pub type Axis = horizontal | vertical
+
+internal table Axis.other(self) -> Axis {
+  :horizontal => :vertical
+  :vertical   => :horizontal
+}
+
+// A side of a box, and also the direction in which that side faces.
+pub table Side | axis: Axis  | sign: Int {
+  right        | :horizontal | 1
+  bottom       | :vertical   | 1
+  left         | :horizontal | -1
+  top          | :vertical   | -1
+}
+
+pub data Point { x: Coordinate, y: Coordinate }
+
+// An endless line. `at` is the y of a horizontal one, and the x of a vertical one.
+internal data Line { axis: Axis, at: Coordinate }
+
+internal fn Point.along(self, axis: Axis) -> Coordinate {
+  if axis == :horizontal { @x } else { @y }
+}
+
+internal fn Point.line(self, axis: Axis) -> Line { Line { axis, at: @along(axis.other()) } }
+
+// Returns the nearest point on the line.
+internal fn Point.onto(self, line: Line) -> Point {
+  if line.axis == :horizontal { Point { x: @x, y: line.at } } else { Point { x: line.at, y: @y } }
+}
+
+// A range of coordinates that includes both of its ends.
+internal data Span { low: Coordinate, high: Coordinate } where low <= high
+
+internal fn Span.between(a: Coordinate, b: Coordinate) -> Span {
+  Span { low: min(a, b), high: max(a, b) }
+}
+
+internal fn Span.length(self) -> Int { @high - @low }
+
+internal fn Span.has(self, at: Int) -> Bool { @low <= at <= @high }
+
+// One of the diagram's boxes. A box with no size is a point, such as a loose end.
+pub data Rect { x: Position, y: Position, width: Length, height: Length }
+
+internal fn Rect.along(self, axis: Axis) -> Span {
+  match axis {
+    :horizontal => Span { low: @x, high: @x + @width }
+    :vertical => Span { low: @y, high: @y + @height }
+  }
+}
+
+internal fn Rect.edge(self, side: Side) -> Line {
+  span = @along(side.axis)
+  Line { axis: side.axis.other(), at: if side.sign > 0 { span.high } else { span.low } }
+}
+
+// An exact fraction from 0 to 1.
+pub data Share { part: Int, whole: Int } where 0 <= part <= whole and whole > 0
+
+pub const half = Share { part: 1, whole: 2 }
+
+// Returns this share of a length, rounded down.
+internal fn Share.of_length(self, length: Size) -> Size {
+  claim result <= length
+  claim result == length * @part / @whole
+
+  Int(i128(length) * i128(@part) / i128(@whole))
+}
