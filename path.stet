@@ -1,0 +1,67 @@
+// A connector's corners. The fields are private, so the claims on Path hold for every connector,
+// whatever the router proposes.
+
+import ./geometry { Axis, Line, Point, Span }
+
+// One straight piece of a path.
+pub data Segment { from: Point, to: Point }
+
+internal fn Segment.axis(self) -> Axis {
+  if @from.y == @to.y { :horizontal } else { :vertical }
+}
+
+internal fn Segment.line(self) -> Line { @from.line(@axis()) }
+
+internal fn Segment.span(self) -> Span { Span.between(@from.along(@axis()), @to.along(@axis())) }
+
+internal type Path { pub readonly points: List<Point> } where points.size >= 1
+  claim is_tidy(@points)
+
+// Each segment is horizontal or vertical and isn't empty, and each corner is a right-angled turn.
+internal spec fn is_tidy(points: [Point]) -> Bool {
+  (every i in 1..points.size {
+    (points[i - 1].x == points[i].x) != (points[i - 1].y == points[i].y)
+  })
+    and every i in 2..points.size {
+      points[i - 2].x != points[i].x and points[i - 2].y != points[i].y
+    }
+}
+
+// Goes straight to each line in turn, and from the last one to `end`. Segments that come out empty
+// are left out, and those that line up are joined.
+internal fn Path.through(start: Point, lines: [Line], end: Point) -> Path {
+  claim result.points[0] == start and result.last() == end
+
+  var path = Path { points: [start] }
+  for line in lines {
+    invariant path.points[0] == start
+
+    path.go_to(line)
+  }
+
+  // If the last line passes through `end`, as it does in a route, only one of these moves.
+  path.go_to(end.line(:horizontal))
+  path.go_to(end.line(:vertical))
+  path
+}
+
+fn Path.go_to(edit self, line: Line) {
+  claim @points[0] == old @points[0] and @last() == (old self).last().onto(line)
+
+  point = @last().onto(line)
+  if point == @last() { return }
+
+  size = @points.size
+  if size >= 2 and (@points[size - 2].x == point.x or @points[size - 2].y == point.y) {
+    // The last point isn't a corner, since the path carries straight on or doubles back there.
+    if @points[size - 2] == point { @points.truncate(size - 1) } else { @points[size - 1] = point }
+  } else {
+    @points.push(point)
+  }
+}
+
+internal fn Path.last(self) -> Point { @points[@points.size - 1] }
+
+internal fn Path.segments(self) -> List<Segment> {
+  List.filled_by(@points.size - 1, i => Segment { from: @points[i], to: @points[i + 1] })
+}
