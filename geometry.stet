@@ -46,9 +46,18 @@ internal fn Span.between(a: Coordinate, b: Coordinate) -> Span {
   Span { low: min(a, b), high: max(a, b) }
 }
 
-internal fn Span.length(self) -> Int { @high - @low }
+internal fn Span.length(self) -> Size { @high - @low }
+
+internal fn Span.middle(self) -> Coordinate { @low + @length() / 2 }
 
 internal fn Span.has(self, at: Int) -> Bool { @low <= at <= @high }
+
+internal fn Span.has_inside(self, at: Int) -> Bool { @low < at < @high }
+
+// The length of the part that both spans cover.
+internal fn Span.overlap(self, other: Span) -> Int {
+  max(0, min(@high, other.high) - max(@low, other.low))
+}
 
 // One of the diagram's boxes. A box with no size is a point, such as a loose end.
 pub data Rect { x: Position, y: Position, width: Length, height: Length }

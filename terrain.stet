@@ -1,0 +1,105 @@
+// The space around a connector's two boxes: what a segment runs into there, and which lines are
+// worth running along.
+
+import ./ends { End, Port }
+import ./geometry { Axis, Line, Rect, Side, Span }
+
+// How far a connector keeps from its boxes.
+pub type Margin = Int where 1 <= it <= 1_000_000_000
+
+// A box, and the zone around it that a route should stay out of.
+type Obstacle { box: Rect, zone_x: Span, zone_y: Span, ports: List<Port> }
+
+fn Obstacle.zone(self, axis: Axis) -> Span {
+  if axis == :horizontal { @zone_x } else { @zone_y }
+}
+
+internal type Terrain {
+  obstacles: List<Obstacle>,
+  // The lines that run down the middle of the gap between the boxes.
+  pub readonly middles: List<Line>,
+  // A route that's clear of the boxes can always be made of these lines, if there is one at all.
+  pub readonly lines: List<Line>,
+}
+
+internal fn Terrain.new(source: End, target: End, margin: Margin) -> Terrain {
+  (a, b) = (source.box, target.box)
+  ports = source.ports() + target.ports()
+  obstacles: List<Obstacle> = if a == b {
+    [obstacle(a, b, ports, margin)]
+  } else {
+    [obstacle(a, b, source.ports(), margin), obstacle(b, a, target.ports(), margin)]
+  }
+
+  middles = Axis.all.filter_map(axis => middle(a, b, axis))
+  var lines = middles + ports.map(port => port.line())
+  for axis in Axis.all {
+    for each in obstacles { lines.extend(borders(each.zone(axis), axis)) }
+
+    // An outer ring gives a route room to turn around.
+    (first, second) = (a.along(axis), b.along(axis))
+    low = min(first.low, second.low) - 2 * margin
+    high = max(first.high, second.high) + 2 * margin
+    lines.extend(borders(Span { low, high }, axis))
+  }
+
+  Terrain { obstacles, middles, lines }
+}
+
+fn borders(span: Span, axis: Axis) -> [Line; 2] {
+  [Line { axis: axis.other(), at: span.low }, Line { axis: axis.other(), at: span.high }]
+}
+
+// The distance between two boxes along an axis, which is negative if they overlap on it.
+fn gap(a: Rect, b: Rect, axis: Axis) -> Int {
+  max(b.along(axis).low - a.along(axis).high, a.along(axis).low - b.along(axis).high)
+}
+
+fn middle(a: Rect, b: Rect, axis: Axis) -> Line? {
+  if gap(a, b, axis) <= 0 { return none }
+  (first, second) = (a.along(axis), b.along(axis))
+  between = Span { low: min(first.high, second.high), high: max(first.low, second.low) }
+  Line { axis: axis.other(), at: between.middle() }
+}
+
+fn obstacle(box: Rect, other: Rect, take ports: List<Port>, margin: Margin) -> Obstacle {
+  zone_x = zone(box, other, :horizontal, margin)
+  zone_y = zone(box, other, :vertical, margin)
+  Obstacle { box, zone_x, zone_y, ports }
+}
+
+// Boxes that are too close for two margins share the wider of their gaps, to leave a way between.
+fn zone(box: Rect, other: Rect, axis: Axis, margin: Margin) -> Span {
+  room = gap(box, other, axis)
+  is_shared = room >= 0 and room >= gap(box, other, axis.other())
+  facing = if is_shared { min(margin, room / 2) } else { margin }
+  span = box.along(axis)
+  if span.high <= other.along(axis).low {
+    Span { low: span.low - margin, high: span.high + facing }
+  } else {
+    Span { low: span.low - facing, high: span.high + margin }
+  }
+}
+
+// How much of this stretch of a line is inside a box.
+internal fn Terrain.crossing(self, line: Line, span: Span) -> Int {
+  @obstacles.sum(each => {
+    is_cut = each.box.along(line.axis.other()).has_inside(line.at)
+    if is_cut { span.overlap(each.box.along(line.axis)) } else { 0 }
+  })
+}
+
+// How much of this stretch of a line is too near a box. An end segment has to come near its own
+// box, so it only counts where it runs along the outline.
+internal fn Terrain.crowding(self, line: Line, span: Span) -> Int {
+  (along, across) = (line.axis, line.axis.other())
+  @obstacles.sum(each => {
+    if each.zone(across).has_inside(line.at) and not each.ports.any(port => port.line() == line) {
+      span.overlap(each.zone(along))
+    } else if each.box.along(across).has(line.at) {
+      span.overlap(each.box.along(along))
+    } else {
+      0
+    }
+  })
+}
