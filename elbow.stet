@@ -2,20 +2,52 @@
 
 pub module
 
-import ./ends
+import ./ends { Port, is_attached }
 import ./geometry
-
-pub type Length = geometry.Length
-
-pub type Position = geometry.Position
-
-pub type Axis = geometry.Axis
-
-pub type Coordinate = geometry.Coordinate
+import ./path { is_tidy }
+import ./shape { Shape }
+import ./terrain
 
 pub type Attachment = ends.Attachment
+pub type Axis = geometry.Axis
+pub type Coordinate = geometry.Coordinate
 pub type End = ends.End
+pub type Length = geometry.Length
+pub type Margin = terrain.Margin
 pub type Point = geometry.Point
+pub type Position = geometry.Position
 pub type Rect = geometry.Rect
 pub type Share = geometry.Share
 pub type Side = geometry.Side
+
+// The defaults suit coordinates that are pixels.
+pub data Options {
+  // How far the connector keeps from its boxes, where it has the room.
+  margin: Margin = 20,
+}
+
+pub type Connector { pub readonly options: Options, shown: Shape }
+
+pub fn Connector.new(source: End, target: End, options: Options = Options {}) -> Connector {
+  claim result.source() == source and result.target() == target
+
+  Connector { options, shown: Shape(source, target, options.margin) }
+}
+
+pub fn Connector.source(self) -> End { @shown.source }
+
+pub fn Connector.target(self) -> End { @shown.target }
+
+// The sides of their boxes that the ends are on now, which say how to draw an arrowhead.
+pub fn Connector.source_side(self) -> Side { @shown.source_side }
+
+pub fn Connector.target_side(self) -> Side { @shown.target_side }
+
+// The line to draw: the source's attachment point, each corner, and the target's attachment point.
+pub fn Connector.points(self) -> [Point] {
+  claim result.size >= 2 and is_tidy(result)
+  claim is_attached(@source(), Port { point: result[0], side: @source_side() })
+  claim is_attached(@target(), Port { point: result[result.size - 1], side: @target_side() })
+
+  @shown.path.points
+}

@@ -23,6 +23,13 @@ pub table Side | axis: Axis  | sign: Int {
   top          | :vertical   | -1
 }
 
+pub table Side.opposite(self) -> Side {
+  :right  => :left
+  :bottom => :top
+  :left   => :right
+  :top    => :bottom
+}
+
 pub data Point { x: Coordinate, y: Coordinate }
 
 // An endless line. `at` is the y of a horizontal one, and the x of a vertical one.

@@ -65,3 +65,5 @@ internal fn Path.last(self) -> Point { @points[@points.size - 1] }
 internal fn Path.segments(self) -> List<Segment> {
   List.filled_by(@points.size - 1, i => Segment { from: @points[i], to: @points[i + 1] })
 }
+
+internal fn Path.lines(self) -> List<Line> { @segments().map(segment => segment.line()) }

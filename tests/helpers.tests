@@ -1,0 +1,16 @@
+import elbow { Connector, End, Point, Rect, Share, Side }
+
+// A box that's 100 by 100, with a floating end.
+pub fn box(x: Int, y: Int) -> End { End { box: Rect { x, y, width: 100, height: 100 } } }
+
+// The same, with the end fixed to the middle of a side.
+pub fn fixed(x: Int, y: Int, side: Side) -> End {
+  End { ..box(x, y), attachment: :fixed(side, Share { part: 1, whole: 2 }) }
+}
+
+pub fn at(x: Int, y: Int) -> Point { Point { x, y } }
+
+// Writes the points as SVG does, as in "100,50 300,50".
+pub fn drawn(connector: Connector) -> Text {
+  connector.points().map(point => "{point.x},{point.y}").join(" ")
+}
