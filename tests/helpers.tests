@@ -1,4 +1,5 @@
 import elbow { Connector, End, Point, Rect, Share, Side }
+import random { Rng }
 
 // A box that's 100 by 100, with a floating end.
 pub fn box(x: Int, y: Int) -> End { End { box: Rect { x, y, width: 100, height: 100 } } }
@@ -13,4 +14,11 @@ pub fn at(x: Int, y: Int) -> Point { Point { x, y } }
 // Writes the points as SVG does, as in "100,50 300,50".
 pub fn drawn(connector: Connector) -> Text {
   connector.points().map(point => "{point.x},{point.y}").join(" ")
+}
+
+// Boxes in a small world often touch, overlap and line up.
+pub fn random_end(edit rng: Rng, world: Int) -> End {
+  box = Rect { x: rng.below(world), y: rng.below(world), width: rng.below(7), height: rng.below(7) }
+  if rng.below(2) == 0 { return End { box } }
+  End { box, attachment: :fixed(Side.all[rng.below(4)], Share { part: rng.below(5), whole: 4 }) }
 }

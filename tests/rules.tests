@@ -1,0 +1,61 @@
+// The rules of NOTES.md as plain checks. They use only what the package returns, and none of its
+// own geometry.
+
+import elbow { Connector, End, Point, Rect, Side }
+
+// A way off a box: a point on its outline, and a step of one unit outward.
+pub data Exit { x: Int, y: Int, dx: Int, dy: Int }
+
+pub fn exits(end: End) -> List<Exit> {
+  Rect { x, y, width, height } = end.box
+  (sides, part, whole) = match end.attachment {
+    :floating => (copy Side.all[..], 1, 2)
+    :fixed(side, share) => (copy [side][..], share.part, share.whole)
+  }
+
+  across = x + Int(i128(width) * i128(part) / i128(whole))
+  down = y + Int(i128(height) * i128(part) / i128(whole))
+  sides.map(side => match side {
+    :left => Exit { x, y: down, dx: -1, dy: 0 }
+    :right => Exit { x: x + width, y: down, dx: 1, dy: 0 }
+    :top => Exit { x: across, y, dx: 0, dy: -1 }
+    :bottom => Exit { x: across, y: y + height, dx: 0, dy: 1 }
+  })
+}
+
+fn exit_toward(from: Point, to: Point) -> Exit {
+  Exit { x: from.x, y: from.y, dx: (to.x - from.x).sign(), dy: (to.y - from.y).sign() }
+}
+
+pub fn runs_through(a: Point, b: Point, box: Rect) -> Bool {
+  box.width > 0
+    and box.height > 0
+    and min(a.x, b.x) < box.x + box.width
+    and max(a.x, b.x) > box.x
+    and min(a.y, b.y) < box.y + box.height
+    and max(a.y, b.y) > box.y
+}
+
+fn has_way_out(end: End, other: Rect) -> Bool {
+  exits(end).any(exit => {
+    outside = Point { x: exit.x + exit.dx, y: exit.y + exit.dy }
+    not runs_through(Point { x: exit.x, y: exit.y }, outside, other)
+  })
+}
+
+pub fn expect_sound(connector: Connector) {
+  (points, source, target) = (connector.points(), connector.source(), connector.target())
+  last = points.size - 1
+  expect exits(source).has(exit_toward(points[0], points[1]))
+  expect exits(target).has(exit_toward(points[last], points[last - 1]))
+
+  can_be_clear = has_way_out(source, target.box) and has_way_out(target, source.box)
+  for i in 0..last {
+    (a, b) = (points[i], points[i + 1])
+    expect (a.x == b.x) != (a.y == b.y)
+    if i > 0 { expect (points[i - 1].x == a.x) != (a.x == b.x) }
+    if can_be_clear {
+      expect not runs_through(a, b, source.box) and not runs_through(a, b, target.box)
+    }
+  }
+}
