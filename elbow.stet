@@ -26,12 +26,51 @@ pub data Options {
   margin: Margin = 20,
 }
 
-pub type Connector { pub readonly options: Options, shown: Shape }
+// A connector between two boxes. Call one of the `drag_` methods each time that the pointer moves,
+// and then `release` or `cancel`.
+pub type Connector {
+  pub readonly options: Options,
+  // The shape when the drag began. Every move starts again from this, so what happened earlier in
+  // the drag leaves no trace.
+  settled: Shape,
+  shown: Shape,
+}
 
 pub fn Connector.new(source: End, target: End, options: Options = Options {}) -> Connector {
   claim result.source() == source and result.target() == target
 
-  Connector { options, shown: Shape(source, target, options.margin) }
+  shape = Shape(source, target, options.margin)
+  Connector { options, settled: shape, shown: shape }
+}
+
+// Follows boxes that are being moved or resized, or an end that's being attached somewhere else.
+pub fn Connector.drag_ends(edit self, source: End, target: End) {
+  claim @source() == source and @target() == target
+  claim identical(@settled, old @settled)
+
+  @shown = @settled.with_ends(source, target, @options.margin)
+}
+
+// The same, for when only the boxes change.
+pub fn Connector.drag_boxes(edit self, source: Rect, target: Rect) {
+  claim @source() == End { ..(old self).source(), box: source }
+  claim @target() == End { ..(old self).target(), box: target }
+
+  @drag_ends(End { ..@source(), box: source }, End { ..@target(), box: target })
+}
+
+// Ends the drag, and keeps what's shown.
+pub fn Connector.release(edit self) {
+  claim identical(@shown, old @shown) and identical(@settled, old @shown)
+
+  @settled = @shown
+}
+
+// Ends the drag, and goes back to how the connector was before it.
+pub fn Connector.cancel(edit self) {
+  claim identical(@shown, old @settled) and identical(@settled, old @settled)
+
+  @shown = @settled
 }
 
 pub fn Connector.source(self) -> End { @shown.source }

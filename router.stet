@@ -11,6 +11,8 @@ type Cost {
   crowding: Int = 0,
   bends: Int = 0,
   length: Int = 0,
+  // The number of segments that aren't where one was before.
+  moved: Int = 0,
   // The length that isn't in the middle of the gap between the boxes.
   off_center: Int = 0,
 }
@@ -64,6 +66,7 @@ fn Grid.slot_count(self) -> Size { @xs.size * @ys.size * 4 }
 type Search {
   terrain: Terrain,
   goals: List<Port>,
+  former: List<Line>,
   grid: Grid,
   // The cheapest way that's been found to each of the grid's slots.
   cheapest: List<Cost?>,
@@ -73,11 +76,12 @@ type Search {
   best: Step? = none,
 }
 
-internal fn find(source: End, target: End, margin: Margin) -> Route {
+// Among routes that are equally tidy, it prefers the one that keeps most of the former lines.
+internal fn find(source: End, target: End, former: [Line], margin: Margin) -> Route {
   terrain = Terrain(source, target, margin)
-  grid = Grid(terrain.lines)
+  grid = Grid(terrain.lines + former)
   cheapest = List<Cost?>.filled(grid.slot_count(), none)
-  var search = Search { terrain, goals: target.ports(), grid, cheapest }
+  var search = Search { terrain, goals: target.ports(), former, grid, cheapest }
   for port in source.ports() {
     start = Step { point: port.point, heading: port.side, cost: Cost {}, previous: none }
     search.steps.push(start)
@@ -124,6 +128,8 @@ fn Search.step_to(self, from: Size, heading: Side, point: Point) -> Step {
   cost.crowding += @terrain.crowding(line, span)
   if heading != last.heading { cost.bends += 1 }
   cost.length += span.length()
+  is_new_segment = heading != last.heading or last.previous is none
+  if is_new_segment and not @former.has(line) { cost.moved += 1 }
   if not @terrain.middles.has(line) { cost.off_center += span.length() }
   Step { point, heading, cost, previous: from }
 }

@@ -1,7 +1,7 @@
 // A connector at one moment: its ends and its path. Each edit makes a new shape from an old one.
 
 import ./ends { End, Port, is_attached }
-import ./geometry { Side }
+import ./geometry { Line, Side }
 import ./path { Path }
 import ./router { Route }
 import ./terrain { Margin }
@@ -19,7 +19,25 @@ internal type Shape {
 internal fn Shape.new(source: End, target: End, margin: Margin) -> Shape {
   claim result.source == source and result.target == target
 
-  following(router.find(source, target, margin), source, target)
+  routed(source, target, [], margin)
+}
+
+// Reroutes for ends that have moved.
+internal fn Shape.with_ends(self, source: End, target: End, margin: Margin) -> Shape {
+  claim result.source == source and result.target == target
+
+  if source == @source and target == @target { return self }
+  lines = @path.lines()
+  var stretched: List<Line> = [source.port(@source_side).line()]
+  for i in 1..lines.size - 1 { stretched.push(lines[i]) }
+  stretched.push(target.port(@target_side).line())
+  routed(source, target, stretched, margin)
+}
+
+fn routed(source: End, target: End, former: [Line], margin: Margin) -> Shape {
+  claim result.source == source and result.target == target
+
+  following(router.find(source, target, former, margin), source, target)
     else panic("the router only proposes routes that fit their ends")
 }
 

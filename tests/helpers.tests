@@ -22,3 +22,8 @@ pub fn random_end(edit rng: Rng, world: Int) -> End {
   if rng.below(2) == 0 { return End { box } }
   End { box, attachment: :fixed(Side.all[rng.below(4)], Share { part: rng.below(5), whole: 4 }) }
 }
+
+// Drags the target's box to a place, without letting go.
+pub fn drag_target(edit connector: Connector, x: Int, y: Int) {
+  connector.drag_boxes(connector.source().box, Rect { ..connector.target().box, x, y })
+}

@@ -1,0 +1,59 @@
+import elbow { Connector, Rect }
+import ./helpers { box, drag_target, drawn, fixed }
+
+test "a segment that doesn't have to move stays where it is" {
+  var connector = Connector(box(0, 0), box(300, 40))
+  drag_target(edit connector, 400, 20)
+  expect drawn(connector) == "100,50 200,50 200,70 400,70"
+}
+
+test "a segment that nobody placed keeps its margin from a box that comes near" {
+  var connector = Connector(box(0, 0), box(300, 40))
+  drag_target(edit connector, 210, 40)
+  expect drawn(connector) == "100,50 155,50 155,90 210,90"
+}
+
+test "a detour shrinks when it's no longer needed" {
+  var connector = Connector(fixed(0, 0, :top), fixed(300, -200, :top))
+  drag_target(edit connector, 300, 0)
+  expect drawn(connector) == "50,0 50,-20 350,-20 350,0"
+}
+
+test "floating ends change sides as a box goes around" {
+  var connector = Connector(box(0, 0), box(300, 0))
+  drag_target(edit connector, 0, 300)
+  expect (connector.source_side(), connector.target_side()) == (:bottom, :top)
+  drag_target(edit connector, -300, 0)
+  expect (connector.source_side(), connector.target_side()) == (:left, :right)
+}
+
+test "floating ends keep their sides when others would be no better" {
+  var connector = Connector(fixed(0, 0, :bottom), fixed(300, 300, :left))
+  connector.drag_ends(box(0, 0), box(310, 310))
+  expect drawn(connector) == "50,100 50,360 310,360"
+
+  connector = Connector(fixed(0, 0, :right), fixed(300, 300, :top))
+  connector.drag_ends(box(0, 0), box(310, 310))
+  expect drawn(connector) == "100,50 360,50 360,310"
+}
+
+test "fixed ends keep their sides as a box goes around" {
+  var connector = Connector(fixed(0, 0, :right), fixed(300, 0, :left))
+  drag_target(edit connector, 0, 300)
+  expect drawn(connector) == "100,50 120,50 120,200 -20,200 -20,350 0,350"
+}
+
+test "an end follows a box that's resized" {
+  var connector = Connector(box(0, 0), box(300, 0))
+  connector.drag_boxes(Rect { x: 0, y: 0, width: 160, height: 40 }, connector.target().box)
+  expect drawn(connector) == "160,20 230,20 230,50 300,50"
+}
+
+test "cancel goes back to the last release" {
+  var connector = Connector(box(0, 0), box(300, 0))
+  drag_target(edit connector, 400, 0)
+  connector.release()
+  drag_target(edit connector, 0, 300)
+  connector.cancel()
+  expect drawn(connector) == "100,50 400,50" and connector.target() == box(400, 0)
+}
