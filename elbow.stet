@@ -26,14 +26,29 @@ pub data Options {
   margin: Margin = 20,
 }
 
+// The grip in the middle of a segment. Segment n runs from point n to point n + 1, and `axis` is
+// the way that it runs, so it slides along the other one.
+pub data Handle { segment: Size, axis: Axis, point: Point, is_hand_placed: Bool }
+
+// The handle isn't one of the connector's, and isn't the one that's being dragged.
+pub data StaleHandle {}
+
+StaleHandle is Shown {
+  fn text(self) -> Text { "the connector has changed since that handle was taken" }
+}
+
+// What's being dragged.
+type Grip = ends | segment(Handle)
+
 // A connector between two boxes. Call one of the `drag_` methods each time that the pointer moves,
-// and then `release` or `cancel`.
+// and then `release` or `cancel`. Dragging something else releases what was held.
 pub type Connector {
   pub readonly options: Options,
   // The shape when the drag began. Every move starts again from this, so what happened earlier in
   // the drag leaves no trace.
   settled: Shape,
   shown: Shape,
+  grip: Grip? = none,
 }
 
 pub fn Connector.new(source: End, target: End, options: Options = Options {}) -> Connector {
@@ -46,8 +61,8 @@ pub fn Connector.new(source: End, target: End, options: Options = Options {}) ->
 // Follows boxes that are being moved or resized, or an end that's being attached somewhere else.
 pub fn Connector.drag_ends(edit self, source: End, target: End) {
   claim @source() == source and @target() == target
-  claim identical(@settled, old @settled)
 
+  @hold(:ends)
   @shown = @settled.with_ends(source, target, @options.margin)
 }
 
@@ -59,11 +74,27 @@ pub fn Connector.drag_boxes(edit self, source: Rect, target: Rect) {
   @drag_ends(End { ..@source(), box: source }, End { ..@target(), box: target })
 }
 
+// Slides a segment sideways to the pointer. Pass the same handle for the whole of a drag.
+pub fn Connector.drag_segment(edit self, handle: Handle, pointer: Point) fails StaleHandle {
+  claim if fails { identical(self, old self) }
+
+  if @grip != :segment(handle) and not @handles().has(handle) { fail StaleHandle {} }
+  @hold(:segment(handle))
+  at = pointer.along(handle.axis.other())
+  @shown = @settled.with_segment_at(handle.segment, at, @options.margin)
+}
+
+fn Connector.hold(edit self, grip: Grip) {
+  if @grip != grip { @release() }
+  @grip = grip
+}
+
 // Ends the drag, and keeps what's shown.
 pub fn Connector.release(edit self) {
   claim identical(@shown, old @shown) and identical(@settled, old @shown)
 
   @settled = @shown
+  @grip = none
 }
 
 // Ends the drag, and goes back to how the connector was before it.
@@ -71,6 +102,7 @@ pub fn Connector.cancel(edit self) {
   claim identical(@shown, old @settled) and identical(@settled, old @settled)
 
   @shown = @settled
+  @grip = none
 }
 
 pub fn Connector.source(self) -> End { @shown.source }
@@ -89,4 +121,15 @@ pub fn Connector.points(self) -> [Point] {
   claim is_attached(@target(), Port { point: result[result.size - 1], side: @target_side() })
 
   @shown.path.points
+}
+
+// Returns a handle for each segment, in order from the source.
+pub fn Connector.handles(self) -> List<Handle> {
+  segments = @shown.path.segments()
+  List.filled_by(segments.size, i => Handle {
+    segment: i,
+    axis: segments[i].axis(),
+    point: segments[i].middle(),
+    is_hand_placed: @shown.guides[i].is_hand_placed,
+  })
 }

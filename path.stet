@@ -14,6 +14,10 @@ internal fn Segment.line(self) -> Line { @from.line(@axis()) }
 
 internal fn Segment.span(self) -> Span { Span.between(@from.along(@axis()), @to.along(@axis())) }
 
+internal fn Segment.middle(self) -> Point {
+  @from.onto(Line { axis: @axis().other(), at: @span().middle() })
+}
+
 internal type Path { pub readonly points: List<Point> } where points.size >= 1
   claim is_tidy(@points)
 

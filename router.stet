@@ -2,6 +2,7 @@
 
 import ./ends { End, Port }
 import ./geometry { Axis, Coordinate, Line, Point, Side, Span }
+import ./guides { Guide, Leg, legs }
 import ./terrain { Margin, Terrain }
 
 // What's wrong with a route. The fields are compared in this order, so that no amount of a later
@@ -9,10 +10,14 @@ import ./terrain { Margin, Terrain }
 type Cost {
   crossing: Int = 0,
   crowding: Int = 0,
+  // The number of bends between two hand-placed segments that the route leaves out.
+  lost_corners: Int = 0,
   bends: Int = 0,
   length: Int = 0,
   // The number of segments that aren't where one was before.
   moved: Int = 0,
+  // The length that isn't on a hand-placed segment, so that those stay as long as they can.
+  off_pin: Int = 0,
   // The length that isn't in the middle of the gap between the boxes.
   off_center: Int = 0,
 }
@@ -20,10 +25,17 @@ type Cost {
 Cost is Ordered
 
 // The ports that a route uses, and the line of each of its segments.
-internal data Route { source_side: Side, target_side: Side, lines: List<Line> }
+internal data Route { source_side: Side, target_side: Side, guides: List<Guide> }
 
-// The tip of a partial route. `previous` is the place in Search.steps of the step before it.
-type Step { point: Point, heading: Side, cost: Cost, previous: Size? }
+// The tip of a partial route. `previous` is the place in the trail of the step before it, and is
+// none at the source's port.
+type Step {
+  point: Point,
+  heading: Side,
+  is_on_pin: Bool = false,
+  cost: Cost = Cost {},
+  previous: Size? = none,
+}
 
 fn Step.line(self) -> Line { @point.line(@heading.axis) }
 
@@ -63,85 +75,148 @@ fn Grid.slot(self, point: Point, heading: Side) -> Size {
 
 fn Grid.slot_count(self) -> Size { @xs.size * @ys.size * 4 }
 
+// The search for one leg.
 type Search {
-  terrain: Terrain,
-  goals: List<Port>,
-  former: List<Line>,
+  terrain: read Terrain,
+  leg: read Leg,
+  // Only the last leg has any.
+  goals: [Port],
   grid: Grid,
   // The cheapest way that's been found to each of the grid's slots.
   cheapest: List<Cost?>,
   queue: Heap<Step> = Heap(),
-  steps: List<Step> = [],
   // The last step of the best whole route so far.
   best: Step? = none,
 }
 
-// Among routes that are equally tidy, it prefers the one that keeps most of the former lines.
-internal fn find(source: End, target: End, former: [Line], margin: Margin) -> Route {
-  terrain = Terrain(source, target, margin)
-  grid = Grid(terrain.lines + former)
-  cheapest = List<Cost?>.filled(grid.slot_count(), none)
-  var search = Search { terrain, goals: target.ports(), former, grid, cheapest }
-  for port in source.ports() {
-    start = Step { point: port.point, heading: port.side, cost: Cost {}, previous: none }
-    search.steps.push(start)
-    search.go_on(search.steps.size - 1, port.side)
-  }
-
-  search.explore()
-  search.best_route()
+fn Search.new(terrain: Terrain, leg: Leg, next_pin: Line?, goals: [Port]) -> Search {
+  var lines = terrain.lines + leg.lines
+  if next_pin is some(line) { lines.push(line) }
+  grid = Grid(lines)
+  Search { terrain, leg, goals, grid, cheapest: List.filled(grid.slot_count(), none) }
 }
 
-fn Search.explore(edit self) {
+// Returns the best route that runs along each hand-placed guide in turn. Among routes that are
+// equally tidy, it prefers the one that keeps most of the other guides.
+//
+// Each leg has a small grid of its own, and hands on every way of reaching the next pin. So the
+// route is the best as a whole, and the work only grows in step with the number of pins.
+internal fn find(source: End, target: End, guides: [Guide], margin: Margin) -> Route {
+  var terrain = Terrain(source, target, margin)
+  for guide in guides {
+    if guide.is_hand_placed { terrain.make_room_for(guide.line) }
+  }
+
+  all_legs = legs(guides)
+  var trail = List<Step>()
+  var starts = source.ports().map(port => Step { point: port.point, heading: port.side })
+  for i, leg in all_legs[..all_legs.size - 1] {
+    next_pin = all_legs[i + 1].lines[0]
+
+    // Of the steps that a leg starts from, only a port can go straight onto the next pin. From
+    // any other, the route would skip this leg's pin.
+    first_new = if i == 0 { 0 } else { trail.size + starts.size }
+    var search = Search(terrain, leg, next_pin, [])
+    search.explore(starts, edit trail)
+    starts = arrivals(trail[first_new..], leg, next_pin)
+  }
+
+  goals = target.ports()
+  var search = Search(terrain, all_legs[all_legs.size - 1], none, goals)
+  search.explore(starts, edit trail)
+  last = search.best else panic("there's always a route, since crossing a box only costs more")
+  route_to(last, trail)
+}
+
+// Returns the steps of a leg from which a route can go on along the next pin.
+fn arrivals(steps: [Step], leg: Leg, pin: Line) -> List<Step> {
+  steps.filter_map(step => {
+    // A route turns onto a pin, unless the pin lines up with its port.
+    is_ready = if step.previous is none {
+      step.line() == pin
+    } else {
+      step.heading.axis != pin.axis
+    }
+
+    if not is_ready or step.point.line(pin.axis) != pin { return none }
+    var arrival = step
+    if leg.has_corner_with(pin) and not step.is_on_pin { arrival.cost.lost_corners += 1 }
+    some(arrival)
+  })
+}
+
+// Adds the cheapest way to each slot to the trail, until none could beat the best whole route.
+fn Search.explore(edit self, starts: [Step], edit trail: List<Step>) {
+  for start in starts {
+    trail.push(start)
+    for heading in Side.all {
+      if @may_start(start, heading) { @go_on(trail, heading) }
+    }
+  }
+
   while @queue.pop(is_cheaper) is some(step) {
     if @best is some(best) and best.cost <= step.cost { return }
     if @cheapest[@grid.slot(step.point, step.heading)] != step.cost { continue }
-    @steps.push(step)
+    trail.push(step)
     for heading in Side.all {
-      if heading != step.heading.opposite() { @go_on(@steps.size - 1, heading) }
+      if heading != step.heading.opposite() { @go_on(trail, heading) }
     }
   }
 }
 
-// Extends a partial route to the next crossing, and to a port if there's one straight ahead.
-fn Search.go_on(edit self, from: Size, heading: Side) {
-  point = @steps[from].point
+fn Search.may_start(self, start: Step, heading: Side) -> Bool {
+  if @leg.pin is some(pin) and start.previous is not none {
+    heading.axis == pin.axis
+  } else {
+    heading == start.heading
+  }
+}
+
+// Extends the trail's last step to the next crossing, and to a port if there's one straight ahead.
+fn Search.go_on(edit self, trail: [Step], heading: Side) {
+  point = trail[trail.size - 1].point
   for goal in @goals {
     if not goal.is_entered_from(point, heading) { continue }
-    step = @step_to(from, heading, goal.point)
+    step = @step_to(trail, heading, goal.point)
     if not (@best is some(best) and best.cost <= step.cost) { @best = step }
   }
 
-  step = @step_to(from, heading, @grid.next(point, heading) else return)
+  step = @step_to(trail, heading, @grid.next(point, heading) else return)
   edit cheapest = @cheapest[@grid.slot(step.point, heading)]
   if cheapest is some(cost) and cost <= step.cost { return }
   cheapest = step.cost
   @queue.push(step, is_cheaper)
 }
 
-fn Search.step_to(self, from: Size, heading: Side, point: Point) -> Step {
-  last = @steps[from]
+fn Search.step_to(self, trail: [Step], heading: Side, point: Point) -> Step {
+  last = trail[trail.size - 1]
   line = point.line(heading.axis)
   span = Span.between(last.point.along(line.axis), point.along(line.axis))
+  is_on_pin = @leg.pin == line
+  is_new_segment = heading != last.heading or last.previous is none
+
   var cost = last.cost
   cost.crossing += @terrain.crossing(line, span)
   cost.crowding += @terrain.crowding(line, span)
   if heading != last.heading { cost.bends += 1 }
   cost.length += span.length()
-  is_new_segment = heading != last.heading or last.previous is none
-  if is_new_segment and not @former.has(line) { cost.moved += 1 }
+  if is_new_segment and not @leg.lines.has(line) { cost.moved += 1 }
+  if not is_on_pin { cost.off_pin += span.length() }
   if not @terrain.middles.has(line) { cost.off_center += span.length() }
-  Step { point, heading, cost, previous: from }
+  Step { point, heading, is_on_pin, cost, previous: trail.size - 1 }
 }
 
-fn Search.best_route(self) -> Route {
-  last = @best else panic("there's always a route, since crossing a box only costs more")
-  var step = last, lines: List<Line> = [last.line()]
+fn route_to(last: Step, trail: [Step]) -> Route {
+  var step = last, guides = List<Guide>()
   while step.previous is some(previous) {
-    step = @steps[previous]
-    lines.push(step.line())
+    guides.push(Guide { line: step.line(), is_hand_placed: step.is_on_pin })
+    step = trail[previous]
   }
 
-  lines.dedup()
-  Route { source_side: step.heading, target_side: last.heading.opposite(), lines: lines.reversed() }
+  guides.dedup()
+  Route {
+    source_side: step.heading,
+    target_side: last.heading.opposite(),
+    guides: guides.reversed(),
+  }
 }

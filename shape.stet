@@ -1,7 +1,8 @@
 // A connector at one moment: its ends and its path. Each edit makes a new shape from an old one.
 
 import ./ends { End, Port, is_attached }
-import ./geometry { Line, Side }
+import ./geometry { Coordinate, Line, Side }
+import ./guides { Guide, stretched }
 import ./path { Path }
 import ./router { Route }
 import ./terrain { Margin }
@@ -12,7 +13,9 @@ internal type Shape {
   pub readonly source_side: Side,
   pub readonly target_side: Side,
   pub readonly path: Path,
-} where path.points.size >= 2
+  // There's one for each of the path's segments.
+  pub readonly guides: List<Guide>,
+} where path.points.size >= 2 and guides.size == path.points.size - 1
   claim is_attached(@source, Port { point: @path.points[0], side: @source_side })
   claim is_attached(@target, Port { point: @path.last(), side: @target_side })
 
@@ -27,17 +30,26 @@ internal fn Shape.with_ends(self, source: End, target: End, margin: Margin) -> S
   claim result.source == source and result.target == target
 
   if source == @source and target == @target { return self }
-  lines = @path.lines()
-  var stretched: List<Line> = [source.port(@source_side).line()]
-  for i in 1..lines.size - 1 { stretched.push(lines[i]) }
-  stretched.push(target.port(@target_side).line())
-  routed(source, target, stretched, margin)
+  first = Guide { line: source.port(@source_side).line() }
+  last = Guide { line: target.port(@target_side).line() }
+  routed(source, target, stretched(@guides, first, last), margin)
 }
 
-fn routed(source: End, target: End, former: [Line], margin: Margin) -> Shape {
+// Slides one segment sideways, and makes it hand-placed.
+internal fn Shape.with_segment_at(self, segment: Size, at: Coordinate, margin: Margin) -> Shape {
+  claim result.source == @source and result.target == @target
+
+  line = Line { ..@guides[segment].line, at }
+  if line == @guides[segment].line { return self }
+  var guides = @guides
+  guides[segment] = Guide { line, is_hand_placed: true }
+  routed(@source, @target, guides, margin)
+}
+
+fn routed(source: End, target: End, guides: [Guide], margin: Margin) -> Shape {
   claim result.source == source and result.target == target
 
-  following(router.find(source, target, former, margin), source, target)
+  following(router.find(source, target, guides, margin), source, target)
     else panic("the router only proposes routes that fit their ends")
 }
 
@@ -45,9 +57,10 @@ fn routed(source: End, target: End, former: [Line], margin: Margin) -> Shape {
 fn following(route: Route, source: End, target: End) -> Shape? {
   claim if result is some(shape) { shape.source == source and shape.target == target }
 
-  Route { source_side, target_side, .. } = route
+  Route { source_side, target_side, guides } = route
   if not (source.allows(source_side) and target.allows(target_side)) { return none }
-  path = Path.through(source.port(source_side).point, route.lines, target.port(target_side).point)
-  if route.lines.is_empty() or path.lines() != route.lines { return none }
-  Shape { source, target, source_side, target_side, path }
+  lines = guides.map(guide => guide.line)
+  path = Path.through(source.port(source_side).point, lines, target.port(target_side).point)
+  if lines.is_empty() or path.lines() != lines { return none }
+  Shape { source, target, source_side, target_side, path, guides }
 }

@@ -81,6 +81,17 @@ fn zone(box: Rect, other: Rect, axis: Axis, margin: Margin) -> Span {
   }
 }
 
+// Someone who places a segment inside the margin has chosen a smaller one for that side of the box.
+// Otherwise its neighbors would make detours to get out of the zone sooner.
+internal fn Terrain.make_room_for(edit self, pin: Line) {
+  for edit each in @obstacles {
+    box = each.box.along(pin.axis.other())
+    edit zone = if pin.axis == :vertical { each.zone_x } else { each.zone_y }
+    if zone.low < pin.at < box.low { zone = Span { ..zone, low: pin.at } }
+    if box.high < pin.at < zone.high { zone = Span { ..zone, high: pin.at } }
+  }
+}
+
 // How much of this stretch of a line is inside a box.
 internal fn Terrain.crossing(self, line: Line, span: Span) -> Int {
   @obstacles.sum(each => {

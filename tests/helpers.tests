@@ -27,3 +27,13 @@ pub fn random_end(edit rng: Rng, world: Int) -> End {
 pub fn drag_target(edit connector: Connector, x: Int, y: Int) {
   connector.drag_boxes(connector.source().box, Rect { ..connector.target().box, x, y })
 }
+
+// Drags a segment sideways to a coordinate, and lets go.
+pub fn slide(edit connector: Connector, segment: Int, to: Int) {
+  connector.drag_segment(connector.handles()[segment], at(to, to))
+  connector.release()
+}
+
+pub fn hand_placed(connector: Connector) -> List<Int> {
+  connector.handles().filter(handle => handle.is_hand_placed).map(handle => Int(handle.segment))
+}
