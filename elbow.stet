@@ -130,6 +130,6 @@ pub fn Connector.handles(self) -> List<Handle> {
     segment: i,
     axis: segments[i].axis(),
     point: segments[i].middle(),
-    is_hand_placed: @shown.guides[i].is_hand_placed,
+    is_hand_placed: @shown.runs[i].is_hand_placed,
   })
 }

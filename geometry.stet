@@ -61,6 +61,11 @@ internal fn Span.has(self, at: Int) -> Bool { @low <= at <= @high }
 
 internal fn Span.has_inside(self, at: Int) -> Bool { @low < at < @high }
 
+// The shortest span that covers both.
+internal fn Span.joined(self, other: Span) -> Span {
+  Span { low: min(@low, other.low), high: max(@high, other.high) }
+}
+
 // The length of the part that both spans cover.
 internal fn Span.overlap(self, other: Span) -> Int {
   max(0, min(@high, other.high) - max(@low, other.low))

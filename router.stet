@@ -13,6 +13,8 @@ type Cost {
   // The number of bends between two hand-placed segments that the route leaves out.
   lost_corners: Int = 0,
   bends: Int = 0,
+  // The number of hand-placed segments that are on their line, but not on any of their old stretch.
+  strays: Int = 0,
   length: Int = 0,
   // The number of segments that aren't where one was before.
   moved: Int = 0,
@@ -24,8 +26,10 @@ type Cost {
 
 Cost is Ordered
 
-// The ports that a route uses, and the line of each of its segments.
-internal data Route { source_side: Side, target_side: Side, guides: List<Guide> }
+// One of a route's segments.
+internal data Run { line: Line, is_hand_placed: Bool }
+
+internal data Route { source_side: Side, target_side: Side, runs: List<Run> }
 
 // The tip of a partial route. `previous` is the place in the trail of the step before it, and is
 // none at the source's port.
@@ -104,7 +108,7 @@ fn Search.new(terrain: Terrain, leg: Leg, next_pin: Line?, goals: [Port]) -> Sea
 internal fn find(source: End, target: End, guides: [Guide], margin: Margin) -> Route {
   var terrain = Terrain(source, target, margin)
   for guide in guides {
-    if guide.is_hand_placed { terrain.make_room_for(guide.line) }
+    if guide.is_hand_placed() { terrain.make_room_for(guide.line) }
   }
 
   all_legs = legs(guides)
@@ -140,6 +144,7 @@ fn arrivals(steps: [Step], leg: Leg, pin: Line) -> List<Step> {
 
     if not is_ready or step.point.line(pin.axis) != pin { return none }
     var arrival = step
+    if is_early(step, leg) { arrival.cost.strays += 1 }
     if leg.has_corner_with(pin) and not step.is_on_pin { arrival.cost.lost_corners += 1 }
     some(arrival)
   })
@@ -166,7 +171,7 @@ fn Search.explore(edit self, starts: [Step], edit trail: List<Step>) {
 
 fn Search.may_start(self, start: Step, heading: Side) -> Bool {
   if @leg.pin is some(pin) and start.previous is not none {
-    heading.axis == pin.axis
+    heading.axis == pin.line.axis
   } else {
     heading == start.heading
   }
@@ -192,13 +197,23 @@ fn Search.step_to(self, trail: [Step], heading: Side, point: Point) -> Step {
   last = trail[trail.size - 1]
   line = point.line(heading.axis)
   span = Span.between(last.point.along(line.axis), point.along(line.axis))
-  is_on_pin = @leg.pin == line
+  is_on_pin = @leg.pin?.line == line
   is_new_segment = heading != last.heading or last.previous is none
 
   var cost = last.cost
   cost.crossing += @terrain.crossing(line, span)
   cost.crowding += @terrain.crowding(line, span)
   if heading != last.heading { cost.bends += 1 }
+  if is_new_segment and @leg.pin is some(pin) {
+    is_astray = if is_on_pin {
+      is_past(last.point, pin.span, heading)
+    } else {
+      is_early(last, @leg)
+    }
+
+    if is_astray { cost.strays += 1 }
+  }
+
   cost.length += span.length()
   if is_new_segment and not @leg.lines.has(line) { cost.moved += 1 }
   if not is_on_pin { cost.off_pin += span.length() }
@@ -206,17 +221,24 @@ fn Search.step_to(self, trail: [Step], heading: Side, point: Point) -> Step {
   Step { point, heading, is_on_pin, cost, previous: trail.size - 1 }
 }
 
+// Whether a turn off the leg's pin, after this step, would come before the pin's span.
+fn is_early(step: Step, leg: Leg) -> Bool {
+  pin = leg.pin else return false
+  step.is_on_pin and is_past(step.point, pin.span, step.heading.opposite())
+}
+
+fn is_past(point: Point, span: Span, heading: Side) -> Bool {
+  at = point.along(heading.axis)
+  if heading.sign > 0 { at > span.high } else { at < span.low }
+}
+
 fn route_to(last: Step, trail: [Step]) -> Route {
-  var step = last, guides = List<Guide>()
+  var step = last, runs = List<Run>()
   while step.previous is some(previous) {
-    guides.push(Guide { line: step.line(), is_hand_placed: step.is_on_pin })
+    runs.push(Run { line: step.line(), is_hand_placed: step.is_on_pin })
     step = trail[previous]
   }
 
-  guides.dedup()
-  Route {
-    source_side: step.heading,
-    target_side: last.heading.opposite(),
-    guides: guides.reversed(),
-  }
+  runs.dedup()
+  Route { source_side: step.heading, target_side: last.heading.opposite(), runs: runs.reversed() }
 }

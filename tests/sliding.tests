@@ -1,6 +1,5 @@
 import elbow { Connector, StaleHandle }
 import ./helpers { at, box, drag_target, drawn, fixed, hand_placed, slide }
-import ./rules { expect_sound }
 
 fn zigzag() -> Connector { Connector(fixed(0, 0, :right), fixed(300, 40, :left)) }
 
@@ -45,11 +44,11 @@ test "floating ends turn to face a segment that's pulled clear of their boxes" {
   expect drawn(connector) == "50,100 50,200 350,200 350,100"
 }
 
-test "a segment that's pulled past a fixed end goes around its box" {
+test "a segment that's pulled past a fixed end goes around its box, and stays under the pointer" {
   var connector = zigzag()
   slide(edit connector, 1, 500)
-  expect_sound(connector)
-  expect hand_placed(connector).map(segment => connector.points()[segment].x) == [500]
+  expect drawn(connector) == "100,50 200,50 200,20 500,20 500,160 280,160 280,90 300,90"
+  expect hand_placed(connector) == [3]
 }
 
 test "a hand-placed segment stays when a box moves" {
