@@ -24,6 +24,8 @@ pub type Side = geometry.Side
 pub data Options {
   // How far the connector keeps from its boxes, where it has the room.
   margin: Margin = 20,
+  // A dragged segment that comes this close to lining up with a neighbor snaps onto it.
+  snap: Length = 5,
 }
 
 // The grip in the middle of a segment. Segment n runs from point n to point n + 1, and `axis` is
@@ -80,7 +82,7 @@ pub fn Connector.drag_segment(edit self, handle: Handle, pointer: Point) fails S
 
   if @grip != :segment(handle) and not @handles().has(handle) { fail StaleHandle {} }
   @hold(:segment(handle))
-  at = pointer.along(handle.axis.other())
+  at = @settled.snapped(handle.segment, pointer.along(handle.axis.other()), @options.snap)
   @shown = @settled.with_segment_at(handle.segment, at, @options.margin)
 }
 

@@ -48,3 +48,22 @@ internal fn stretched(guides: [Guide], first: Guide, last: Guide) -> List<Guide>
 
   moved + [last]
 }
+
+// Drops each segment whose neighbors line up, since nothing is left of it, and joins the neighbors.
+internal fn dissolved(guides: [Guide]) -> List<Guide> {
+  var kept = List<Guide>()
+  for guide in guides {
+    if kept.size < 2
+        or kept[kept.size - 2].line != guide.line
+        or kept[kept.size - 1].line.axis == guide.line.axis {
+      kept.push(guide)
+      continue
+    }
+
+    kept.truncate(kept.size - 1)
+    edit joined = kept[kept.size - 1]
+    if guide.placed is some(span) { joined.placed = span.joined(joined.placed else span) }
+  }
+
+  kept
+}

@@ -1,7 +1,7 @@
 // A connector's corners. The fields are private, so the claims on Path hold for every connector,
 // whatever the router proposes.
 
-import ./geometry { Axis, Line, Point, Span }
+import ./geometry { Axis, Line, Point, Rect, Span }
 
 // One straight piece of a path.
 pub data Segment { from: Point, to: Point }
@@ -16,6 +16,10 @@ internal fn Segment.span(self) -> Span { Span.between(@from.along(@axis()), @to.
 
 internal fn Segment.middle(self) -> Point {
   @from.onto(Line { axis: @axis().other(), at: @span().middle() })
+}
+
+internal fn Segment.runs_through(self, box: Rect) -> Bool {
+  box.along(@axis().other()).has_inside(@line().at) and @span().overlap(box.along(@axis())) > 0
 }
 
 internal type Path { pub readonly points: List<Point> } where points.size >= 1

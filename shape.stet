@@ -1,8 +1,8 @@
 // A connector at one moment: its ends and its path. Each edit makes a new shape from an old one.
 
 import ./ends { End, Port, is_attached }
-import ./geometry { Coordinate, Line, Side }
-import ./guides { Guide, stretched }
+import ./geometry { Coordinate, Length, Line, Side }
+import ./guides { Guide, dissolved, stretched }
 import ./path { Path }
 import ./router { Route, Run }
 import ./terrain { Margin }
@@ -30,9 +30,15 @@ internal fn Shape.with_ends(self, source: End, target: End, margin: Margin) -> S
   claim result.source == source and result.target == target
 
   if source == @source and target == @target { return self }
-  first = Guide { line: source.port(@source_side).line() }
-  last = Guide { line: target.port(@target_side).line() }
-  routed(source, target, stretched(@guides(), first, last), margin)
+  (from, to) = (source.port(@source_side), target.port(@target_side))
+  guides = stretched(@guides(), Guide { line: from.line() }, Guide { line: to.line() })
+
+  // Segments haven't really lined up if joining them would go through a box.
+  joined = dissolved(guides)
+  is_blocked = Path.through(from.point, joined.map(guide => guide.line), to.point)
+    .segments()
+    .any(segment => segment.runs_through(source.box) or segment.runs_through(target.box))
+  routed(source, target, if is_blocked { guides } else { joined }, margin)
 }
 
 // Slides one segment sideways, and makes it hand-placed.
@@ -41,9 +47,31 @@ internal fn Shape.with_segment_at(self, segment: Size, at: Coordinate, margin: M
 
   held = @path.segments()[segment]
   if at == held.line().at { return self }
+  line = Line { axis: held.axis(), at }
   var guides = @guides()
-  guides[segment] = Guide { line: Line { axis: held.axis(), at }, placed: held.span() }
-  routed(@source, @target, guides, margin)
+  guides[segment] = Guide { line, placed: held.span() }
+  var shape = routed(@source, @target, dissolved(guides), margin)
+
+  // Lining a segment up with an end straightens the connector, so it should follow that end again.
+  for end in [0, shape.runs.size - 1] {
+    if shape.runs[end].line == line { shape.runs[end].is_hand_placed = false }
+  }
+
+  shape
+}
+
+// Returns the nearest position within reach that would dissolve some of a segment's bends, or else
+// `at` itself.
+internal fn Shape.snapped(self, segment: Size, at: Coordinate, reach: Length) -> Coordinate {
+  claim (result - at).abs() <= reach
+
+  own = @runs[segment].line
+  if at == own.at { return at }
+  var lines = [segment - 2, segment + 2].filter_map(i => @runs.get(i)?.line)
+  if segment <= 1 { lines.append(@source.ports().map(port => port.line())) }
+  if segment >= @runs.size - 2 { lines.append(@target.ports().map(port => port.line())) }
+  lines.retain(line => line.axis == own.axis and (line.at - at).abs() <= reach)
+  lines.min_by(line => (line.at - at).abs())?.at else at
 }
 
 fn Shape.guides(self) -> List<Guide> {

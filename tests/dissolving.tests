@@ -1,0 +1,86 @@
+import elbow { Connector, Options }
+import ./helpers { at, box, drag_target, drawn, fixed, hand_placed, slide }
+
+// A straight connector whose middle was pulled down to 200.
+fn sagging(options: Options = Options {}) -> Connector {
+  var connector = Connector(fixed(0, 0, :right), fixed(300, 0, :left), options)
+  slide(edit connector, 0, 200)
+  connector
+}
+
+test "a segment that's pushed back into line takes its bends with it" {
+  var connector = sagging()
+  slide(edit connector, 2, 50)
+  expect drawn(connector) == "100,50 300,50"
+}
+
+test "a straightened connector follows its boxes again" {
+  var connector = sagging()
+  slide(edit connector, 2, 50)
+  expect hand_placed(connector) == []
+  connector.drag_ends(fixed(0, 70, :right), fixed(300, 70, :left))
+  expect drawn(connector) == "100,120 300,120"
+}
+
+test "hand-placed segments dissolve too, when nothing is left of them" {
+  var connector = sagging()
+  slide(edit connector, 1, 150)
+  slide(edit connector, 3, 250)
+  expect hand_placed(connector) == [1, 2, 3]
+  slide(edit connector, 3, 150)
+  expect drawn(connector) == "100,50 300,50" and hand_placed(connector) == []
+}
+
+test "bends that dissolve during a drag come back if it goes on" {
+  var connector = sagging()
+  slide(edit connector, 1, 150)
+  handle = connector.handles()[2]
+  connector.drag_segment(handle, at(0, 50))
+  connector.drag_segment(handle, at(0, -30))
+  expect drawn(connector) == "100,50 150,50 150,-30 280,-30 280,50 300,50"
+}
+
+test "a segment snaps into line from as far away as the caller says" (offset: i8) {
+  var connector = sagging(Options { snap: 8 })
+  slide(edit connector, 2, 50 + Int(offset))
+  expect (connector.points().size == 2) == (Int(offset).abs() <= 8)
+}
+
+test "a slight pull on an end segment adds no bends" {
+  var connector = Connector(box(0, 0), box(300, 0))
+  slide(edit connector, 0, 53)
+  expect drawn(connector) == "100,50 300,50"
+}
+
+test "a segment snaps to the middle of a floating end's other side" {
+  var connector = Connector(fixed(0, 0, :right), fixed(300, 300, :left))
+  connector.drag_ends(fixed(0, 0, :right), box(300, 300))
+  slide(edit connector, 1, 200)
+  slide(edit connector, 1, 347)
+  expect drawn(connector) == "100,50 350,50 350,300"
+}
+
+test "a box that's moved into line dissolves the bends" {
+  var connector = Connector(box(0, 0), box(300, 40))
+  slide(edit connector, 1, 260)
+  drag_target(edit connector, 300, 0)
+  expect drawn(connector) == "100,50 300,50"
+  drag_target(edit connector, 300, -40)
+  expect drawn(connector) == "100,50 260,50 260,10 300,10"
+}
+
+test "a box that's in line on the far side dissolves nothing" {
+  var connector = Connector(box(0, 0), box(300, 40))
+  slide(edit connector, 1, 260)
+  drag_target(edit connector, -300, 0)
+  expect hand_placed(connector).map(segment => connector.points()[segment].x) == [260]
+}
+
+test "a hand-placed segment that a box lines up with is still hand-placed" {
+  var connector = sagging()
+  drag_target(edit connector, 300, 150)
+  connector.release()
+  expect drawn(connector) == "100,50 120,50 120,200 300,200"
+  drag_target(edit connector, 300, 0)
+  expect drawn(connector) == drawn(sagging())
+}
