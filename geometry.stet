@@ -61,6 +61,10 @@ internal fn Span.has(self, at: Int) -> Bool { @low <= at <= @high }
 
 internal fn Span.has_inside(self, at: Int) -> Bool { @low < at < @high }
 
+internal fn Span.meets(self, other: Span) -> Bool { @low <= other.high and other.low <= @high }
+
+internal fn Span.widened(self, by: Length) -> Span { Span { low: @low - by, high: @high + by } }
+
 // The shortest span that covers both.
 internal fn Span.joined(self, other: Span) -> Span {
   Span { low: min(@low, other.low), high: max(@high, other.high) }

@@ -1,5 +1,6 @@
 // A connector at one moment: its ends and its path. Each edit makes a new shape from an old one.
 
+import ./covering { is_covered, resting_place }
 import ./ends { End, Port, is_attached }
 import ./geometry { Coordinate, Length, Line, Side }
 import ./guides { Guide, dissolved, stretched }
@@ -31,7 +32,13 @@ internal fn Shape.with_ends(self, source: End, target: End, margin: Margin) -> S
 
   if source == @source and target == @target { return self }
   (from, to) = (source.port(@source_side), target.port(@target_side))
-  guides = stretched(@guides(), Guide { line: from.line() }, Guide { line: to.line() })
+  former = @guides().map(guide => {
+    gives_way =
+      guide.placed is some(span) and is_covered(guide.line, span, source.box, target.box, margin)
+    if gives_way { Guide { line: guide.line } } else { guide }
+  })
+
+  guides = stretched(former, Guide { line: from.line() }, Guide { line: to.line() })
 
   // Segments haven't really lined up if joining them would go through a box.
   joined = dissolved(guides)
@@ -47,7 +54,10 @@ internal fn Shape.with_segment_at(self, segment: Size, at: Coordinate, margin: M
 
   held = @path.segments()[segment]
   if at == held.line().at { return self }
-  line = Line { axis: held.axis(), at }
+  wanted = Line { axis: held.axis(), at }
+  line = Line { ..wanted, at: resting_place(wanted, held.span(), @source.box, @target.box, margin) }
+  if line == held.line() { return self }
+
   var guides = @guides()
   guides[segment] = Guide { line, placed: held.span() }
   var shape = routed(@source, @target, dissolved(guides), margin)
