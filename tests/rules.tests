@@ -59,3 +59,55 @@ pub fn expect_sound(connector: Connector) {
     }
   }
 }
+
+// A segment, as its line and the stretch of that line that it takes up.
+pub data Piece { is_vertical: Bool, at: Int, low: Int, high: Int, is_hand_placed: Bool }
+
+pub fn pieces(connector: Connector) -> List<Piece> {
+  connector.handles().map(handle => {
+    (a, b) = (connector.points()[handle.segment], connector.points()[handle.segment + 1])
+    (at, from, to) = if a.x == b.x { (a.x, a.y, b.y) } else { (a.y, a.x, b.x) }
+    is_hand_placed = handle.is_hand_placed
+    Piece { is_vertical: a.x == b.x, at, low: min(from, to), high: max(from, to), is_hand_placed }
+  })
+}
+
+pub fn is_in_line(a: Piece, b: Piece) -> Bool { a.is_vertical == b.is_vertical and a.at == b.at }
+
+pub fn is_under_a_box(piece: Piece, connector: Connector) -> Bool {
+  [connector.source().box, connector.target().box].any(box => {
+    Rect { x, y, width, height } = box
+    if piece.is_vertical {
+      x <= piece.at <= x + width and piece.low < y + height and y < piece.high
+    } else {
+      y <= piece.at <= y + height and piece.low < x + width and x < piece.high
+    }
+  })
+}
+
+// Whether nothing is left of a piece, because its neighbors line up. Their neighbors may then line
+// up too, and so on outward.
+pub fn is_squeezed_out(all: [Piece], i: Int) -> Bool {
+  for center in 0..all.size {
+    var reach = 1
+    while all.get(center - reach) is some(a)
+        and all.get(center + reach) is some(b)
+        and is_in_line(a, b) {
+      if (i - center).abs() < reach { return true }
+      reach += 1
+    }
+  }
+
+  false
+}
+
+// Every hand-placed piece is still on its line, and in the same order, unless it's excused.
+pub fn expect_kept(before: [Piece], after: Connector, is_excused: fn(Int) -> Bool) {
+  now = pieces(after)
+  var from = 0
+  for i, piece in before {
+    if not piece.is_hand_placed or is_excused(i) { continue }
+    expect now[from..].any(other => is_in_line(piece, other))
+    while not is_in_line(piece, now[from]) { from += 1 }
+  }
+}

@@ -1,0 +1,99 @@
+// Edits connectors at random in a small, crowded world, and checks the rules after each edit.
+
+import elbow { Connector, End, Options, Rect, Side }
+import random { Rng }
+import ./helpers { at, random_end }
+import ./rules {
+  Piece, exits, expect_kept, expect_sound, is_in_line, is_squeezed_out, is_under_a_box, pieces,
+}
+
+fn nudged(edit rng: Rng, end: End, world: Int) -> End {
+  (x, y) = (end.box.x + rng.below(9) - 4, end.box.y + rng.below(9) - 4)
+  match rng.below(6) {
+    0 => random_end(edit rng, world)
+    1 | 2 => end
+    else => End { ..end, box: Rect { ..end.box, x, y } }
+  }
+}
+
+// Where an end segment would be if it followed its end without changing sides.
+fn followed(piece: Piece, end: End, side: Side) -> Piece {
+  if piece.is_hand_placed { return piece }
+  share = if end.attachment is :fixed(_, fixed) { fixed } else { elbow.Share { part: 1, whole: 2 } }
+  exit = exits(End { ..end, attachment: :fixed(side, share) })[0]
+  Piece { ..piece, at: if piece.is_vertical { exit.x } else { exit.y } }
+}
+
+fn move_ends(edit rng: Rng, edit connector: Connector, world: Int) {
+  source = nudged(edit rng, connector.source(), world)
+  target = nudged(edit rng, connector.target(), world)
+  before = pieces(connector)
+  var stretched = copy before
+  stretched[0] = followed(before[0], source, connector.source_side())
+  stretched[before.size - 1] = followed(before[before.size - 1], target, connector.target_side())
+
+  connector.drag_ends(source, target)
+  expect connector.source() == source and connector.target() == target
+  expect_kept(
+    before,
+    connector,
+    i => is_under_a_box(before[i], connector) or is_squeezed_out(stretched, i),
+  )
+  for piece in pieces(connector).filter(piece => piece.is_hand_placed) {
+    expect before.any(was => was.is_hand_placed and is_in_line(was, piece))
+  }
+}
+
+fn slid(all: [Piece], held: Int, to: Int) -> List<Piece> {
+  var moved = copy all
+  moved[held] = Piece { ..all[held], at: to, is_hand_placed: true }
+  moved
+}
+
+fn slide_segment(edit rng: Rng, edit connector: Connector, world: Int) {
+  before = pieces(connector)
+  (held, to) = (rng.below(before.size), rng.below(world + 20) - 8)
+  connector.drag_segment(connector.handles()[held], at(to, to))
+
+  wanted = slid(before, held, to)
+  if not is_under_a_box(wanted[held], connector) {
+    expect_kept(wanted, connector, i => is_squeezed_out(wanted, i))
+    return
+  }
+
+  // It may have come to rest beside a box, and lined up with something there.
+  margin = connector.options.margin
+  places = [connector.source().box, connector.target().box].flat_map(box => {
+    (low, size) = if before[held].is_vertical { (box.x, box.width) } else { (box.y, box.height) }
+    [to, low - margin, low + size + margin]
+  })
+
+  expect_kept(
+    before,
+    connector,
+    i => i == held or places.any(place => is_squeezed_out(slid(before, held, place), i)),
+  )
+}
+
+test "the rules hold through any session" (seed: u64) {
+  var rng = random.new(seed)
+  world = [8, 16, 40][rng.below(3)]
+  options = Options { margin: 1 + rng.below(3), snap: 0 }
+  var connector = Connector(random_end(edit rng, world), random_end(edit rng, world), options)
+  for _ in 0..16 {
+    before = pieces(connector)
+    if rng.below(3) == 0 {
+      move_ends(edit rng, edit connector, world)
+    } else {
+      slide_segment(edit rng, edit connector, world)
+    }
+
+    expect_sound(connector)
+    if rng.below(8) == 0 {
+      connector.cancel()
+      expect pieces(connector) == before
+    } else {
+      connector.release()
+    }
+  }
+}
