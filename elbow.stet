@@ -3,8 +3,9 @@
 pub module
 
 import ./ends { Port, is_attached }
-import ./geometry
-import ./path { is_tidy }
+import ./geometry { half }
+import ./labels { label_at, share_nearest }
+import ./path { is_between, is_tidy }
 import ./shape { Shape }
 import ./terrain
 
@@ -12,6 +13,7 @@ pub type Attachment = ends.Attachment
 pub type Axis = geometry.Axis
 pub type Coordinate = geometry.Coordinate
 pub type End = ends.End
+pub type Label = labels.Label
 pub type Length = geometry.Length
 pub type Margin = terrain.Margin
 pub type Point = geometry.Point
@@ -40,24 +42,26 @@ StaleHandle is Shown {
 }
 
 // What's being dragged.
-type Grip = ends | segment(Handle)
+type Grip = ends | segment(Handle) | label
+
+type State { shape: Shape, label: Share }
 
 // A connector between two boxes. Call one of the `drag_` methods each time that the pointer moves,
 // and then `release` or `cancel`. Dragging something else releases what was held.
 pub type Connector {
   pub readonly options: Options,
-  // The shape when the drag began. Every move starts again from this, so what happened earlier in
+  // The state when the drag began. Every move starts again from this, so what happened earlier in
   // the drag leaves no trace.
-  settled: Shape,
-  shown: Shape,
+  settled: State,
+  shown: State,
   grip: Grip? = none,
 }
 
 pub fn Connector.new(source: End, target: End, options: Options = Options {}) -> Connector {
   claim result.source() == source and result.target() == target
 
-  shape = Shape(source, target, options.margin)
-  Connector { options, settled: shape, shown: shape }
+  state = State { shape: Shape(source, target, options.margin), label: half }
+  Connector { options, settled: state, shown: state }
 }
 
 // Follows boxes that are being moved or resized, or an end that's being attached somewhere else.
@@ -65,7 +69,7 @@ pub fn Connector.drag_ends(edit self, source: End, target: End) {
   claim @source() == source and @target() == target
 
   @hold(:ends)
-  @shown = @settled.with_ends(source, target, @options.margin)
+  @shown.shape = @settled.shape.with_ends(source, target, @options.margin)
 }
 
 // The same, for when only the boxes change.
@@ -82,8 +86,16 @@ pub fn Connector.drag_segment(edit self, handle: Handle, pointer: Point) fails S
 
   if @grip != :segment(handle) and not @handles().has(handle) { fail StaleHandle {} }
   @hold(:segment(handle))
-  at = @settled.snapped(handle.segment, pointer.along(handle.axis.other()), @options.snap)
-  @shown = @settled.with_segment_at(handle.segment, at, @options.margin)
+  at = @settled.shape.snapped(handle.segment, pointer.along(handle.axis.other()), @options.snap)
+  @shown.shape = @settled.shape.with_segment_at(handle.segment, at, @options.margin)
+}
+
+// Moves the label to the point of the connector that's nearest to the pointer.
+pub fn Connector.drag_label(edit self, pointer: Point) {
+  claim @points() == (old self).points()
+
+  @hold(:label)
+  @shown.label = share_nearest(@shown.shape.path, pointer)
 }
 
 fn Connector.hold(edit self, grip: Grip) {
@@ -107,14 +119,14 @@ pub fn Connector.cancel(edit self) {
   @grip = none
 }
 
-pub fn Connector.source(self) -> End { @shown.source }
+pub fn Connector.source(self) -> End { @shown.shape.source }
 
-pub fn Connector.target(self) -> End { @shown.target }
+pub fn Connector.target(self) -> End { @shown.shape.target }
 
 // The sides of their boxes that the ends are on now, which say how to draw an arrowhead.
-pub fn Connector.source_side(self) -> Side { @shown.source_side }
+pub fn Connector.source_side(self) -> Side { @shown.shape.source_side }
 
-pub fn Connector.target_side(self) -> Side { @shown.target_side }
+pub fn Connector.target_side(self) -> Side { @shown.shape.target_side }
 
 // The line to draw: the source's attachment point, each corner, and the target's attachment point.
 pub fn Connector.points(self) -> [Point] {
@@ -122,16 +134,29 @@ pub fn Connector.points(self) -> [Point] {
   claim is_attached(@source(), Port { point: result[0], side: @source_side() })
   claim is_attached(@target(), Port { point: result[result.size - 1], side: @target_side() })
 
-  @shown.path.points
+  @shown.shape.path.points
 }
 
 // Returns a handle for each segment, in order from the source.
 pub fn Connector.handles(self) -> List<Handle> {
-  segments = @shown.path.segments()
+  claim result.size == @points().size - 1
+  claim every i, handle in result {
+    handle.segment == i and is_between(handle.point, @points()[i], @points()[i + 1])
+  }
+
+  segments = @shown.shape.path.segments()
   List.filled_by(segments.size, i => Handle {
     segment: i,
     axis: segments[i].axis(),
     point: segments[i].middle(),
-    is_hand_placed: @shown.runs[i].is_hand_placed,
+    is_hand_placed: @shown.shape.runs[i].is_hand_placed,
   })
+}
+
+// The label starts halfway along, and keeps its share of the length as the connector changes.
+pub fn Connector.label(self) -> Label {
+  claim result.segment < @points().size - 1
+  claim is_between(result.point, @points()[result.segment], @points()[result.segment + 1])
+
+  label_at(@shown.shape.path, @shown.label)
 }

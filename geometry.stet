@@ -41,6 +41,11 @@ internal fn Point.along(self, axis: Axis) -> Coordinate {
 
 internal fn Point.line(self, axis: Axis) -> Line { Line { axis, at: @along(axis.other()) } }
 
+internal fn Point.squared_distance(self, other: Point) -> i128 {
+  (dx, dy) = (i128(@x - other.x), i128(@y - other.y))
+  dx * dx + dy * dy
+}
+
 // Returns the nearest point on the line.
 internal fn Point.onto(self, line: Line) -> Point {
   if line.axis == :horizontal { Point { x: @x, y: line.at } } else { Point { x: line.at, y: @y } }

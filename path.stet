@@ -1,7 +1,7 @@
 // A connector's corners. The fields are private, so the claims on Path hold for every connector,
 // whatever the router proposes.
 
-import ./geometry { Axis, Line, Point, Rect, Span }
+import ./geometry { Axis, Coordinate, Line, Point, Rect, Span }
 
 // One straight piece of a path.
 pub data Segment { from: Point, to: Point }
@@ -14,8 +14,23 @@ internal fn Segment.line(self) -> Line { @from.line(@axis()) }
 
 internal fn Segment.span(self) -> Span { Span.between(@from.along(@axis()), @to.along(@axis())) }
 
-internal fn Segment.middle(self) -> Point {
-  @from.onto(Line { axis: @axis().other(), at: @span().middle() })
+internal fn Segment.length(self) -> Size { @span().length() }
+
+internal fn Segment.middle(self) -> Point { @crossing(@span().middle()) }
+
+internal fn Segment.point_at(self, distance: Size) -> Point {
+  require distance <= @length()
+
+  start = @from.along(@axis())
+  @crossing(if start == @span().low { start + distance } else { start - distance })
+}
+
+internal fn Segment.nearest(self, point: Point) -> Point {
+  @crossing(point.along(@axis()).clamp(@span().low, @span().high))
+}
+
+fn Segment.crossing(self, at: Coordinate) -> Point {
+  @from.onto(Line { axis: @axis().other(), at })
 }
 
 internal fn Segment.runs_through(self, box: Rect) -> Bool {
@@ -33,6 +48,11 @@ internal spec fn is_tidy(points: [Point]) -> Bool {
     and every i in 2..points.size {
       points[i - 2].x != points[i].x and points[i - 2].y != points[i].y
     }
+}
+
+// Whether a point is on the horizontal or vertical segment from a to b.
+internal spec fn is_between(point: Point, a: Point, b: Point) -> Bool {
+  min(a.x, b.x) <= point.x <= max(a.x, b.x) and min(a.y, b.y) <= point.y <= max(a.y, b.y)
 }
 
 // Goes straight to each line in turn, and from the last one to `end`. Segments that come out empty
@@ -75,3 +95,5 @@ internal fn Path.segments(self) -> List<Segment> {
 }
 
 internal fn Path.lines(self) -> List<Line> { @segments().map(segment => segment.line()) }
+
+internal fn Path.length(self) -> Size { @segments().sum(segment => segment.length()) }
