@@ -41,8 +41,15 @@ StaleHandle is Shown {
   fn text(self) -> Text { "the connector has changed since that handle was taken" }
 }
 
+// A box would be beyond Position's range, or a segment beyond Coordinate's.
+pub data OutOfRange {}
+
+OutOfRange is Shown {
+  fn text(self) -> Text { "the connector would be too far from the origin" }
+}
+
 // What's being dragged.
-type Grip = ends | segment(Handle) | label
+type Grip = ends | whole | segment(Handle) | label
 
 type State { shape: Shape, label: Share }
 
@@ -80,6 +87,17 @@ pub fn Connector.drag_boxes(edit self, source: Rect, target: Rect) {
   @drag_ends(End { ..@source(), box: source }, End { ..@target(), box: target })
 }
 
+// Carries both boxes and all of the connector along, for a selection that's dragged as one. The
+// offset is from where the drag began.
+pub fn Connector.drag_whole(edit self, dx: Coordinate, dy: Coordinate) fails OutOfRange {
+  claim if fails { identical(self, old self) }
+
+  start = if @grip == :whole { @settled.shape } else { @shown.shape }
+  shape = start.shifted(dx, dy) else fail OutOfRange {}
+  @hold(:whole)
+  @shown.shape = shape
+}
+
 // Slides a segment sideways to the pointer. Pass the same handle for the whole of a drag.
 pub fn Connector.drag_segment(edit self, handle: Handle, pointer: Point) fails StaleHandle {
   claim if fails { identical(self, old self) }
@@ -101,6 +119,12 @@ pub fn Connector.drag_label(edit self, pointer: Point) {
 fn Connector.hold(edit self, grip: Grip) {
   if @grip != grip { @release() }
   @grip = grip
+}
+
+// Forgets every hand-placed segment, and routes the connector afresh. It also ends any drag.
+pub fn Connector.reset(edit self) {
+  @shown.shape = Shape(@source(), @target(), @options.margin)
+  @release()
 }
 
 // Ends the drag, and keeps what's shown.

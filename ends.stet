@@ -1,6 +1,6 @@
 // Where a connector may meet its boxes.
 
-import ./geometry { Line, Point, Rect, Share, Side, half }
+import ./geometry { Coordinate, Line, Point, Position, Rect, Share, Side, half }
 
 // A floating end uses the middle of whichever side suits the route. A fixed one stays on its side,
 // at a share of the way from that side's left or top, even if the box is resized.
@@ -42,6 +42,14 @@ internal fn End.port(self, side: Side) -> Port {
 // Returns the ports that a route may choose from.
 internal fn End.ports(self) -> List<Port> {
   Side.all.filter(side => @allows(side)).map(side => @port(side))
+}
+
+// Returns none if the box would be out of range.
+internal fn End.shifted(self, dx: Coordinate, dy: Coordinate) -> End? {
+  End {
+    ..self,
+    box: Rect { ..@box, x: try Position.of(@box.x + dx), y: try Position.of(@box.y + dy) },
+  }
 }
 
 // What it means for an end to be attached. It shares no code with End.port, which it judges.

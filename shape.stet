@@ -84,6 +84,18 @@ internal fn Shape.snapped(self, segment: Size, at: Coordinate, reach: Length) ->
   lines.min_by(line => (line.at - at).abs())?.at else at
 }
 
+// Returns none if a box or a segment would be out of range.
+internal fn Shape.shifted(self, dx: Coordinate, dy: Coordinate) -> Shape? {
+  var runs = @runs
+  for edit run in runs {
+    run.line.at = try Coordinate.of(run.line.at + if run.line.axis == :vertical { dx } else { dy })
+  }
+
+  route = Route { source_side: @source_side, target_side: @target_side, runs }
+  following(route, try @source.shifted(dx, dy), try @target.shifted(dx, dy))
+    else panic("a route still fits its ends when they all move together")
+}
+
 fn Shape.guides(self) -> List<Guide> {
   segments = @path.segments()
   List.filled_by(segments.size, i => Guide {

@@ -1,5 +1,5 @@
-import elbow { Connector, Rect }
-import ./helpers { box, drag_target, drawn, fixed }
+import elbow { Connector, OutOfRange, Rect }
+import ./helpers { box, drag_target, drawn, fixed, hand_placed, slide }
 
 test "a segment that doesn't have to move stays where it is" {
   var connector = Connector(box(0, 0), box(300, 40))
@@ -56,4 +56,29 @@ test "cancel goes back to the last release" {
   drag_target(edit connector, 0, 300)
   connector.cancel()
   expect drawn(connector) == "100,50 400,50" and connector.target() == box(400, 0)
+}
+
+test "dragging the whole carries hand-placed segments along" {
+  var connector = Connector(box(0, 0), box(300, 40))
+  slide(edit connector, 1, 260)
+  connector.drag_whole(5, 5)
+  connector.drag_whole(1000, -40)
+  expect drawn(connector) == "1100,10 1260,10 1260,50 1300,50" and hand_placed(connector) == [1]
+  expect connector.source() == box(1000, -40) and connector.target() == box(1300, 0)
+}
+
+test "the whole can't be dragged out of range" {
+  var connector = Connector(box(0, 0), box(300, 40))
+  expect connector.drag_whole(999_999_701, 0) fails OutOfRange {}
+  slide(edit connector, 0, 4_000_000_000)
+  expect connector.drag_whole(0, 1) fails OutOfRange {}
+  expect connector.drag_whole(999_999_700, 0) succeeds
+}
+
+test "reset forgets what was placed by hand" {
+  var connector = Connector(box(0, 0), box(300, 40))
+  slide(edit connector, 0, 300)
+  connector.reset()
+  connector.cancel()
+  expect connector.handles() == Connector(box(0, 0), box(300, 40)).handles()
 }
