@@ -6,12 +6,14 @@ import ./ends { Port, is_attached }
 import ./geometry { half }
 import ./labels { label_at, share_nearest }
 import ./path { is_between, is_tidy }
+import ./saving
 import ./shape { Shape }
 import ./terrain
 
 pub type Attachment = ends.Attachment
 pub type Axis = geometry.Axis
 pub type Coordinate = geometry.Coordinate
+pub type Damage = saving.Damage
 pub type End = ends.End
 pub type Label = labels.Label
 pub type Length = geometry.Length
@@ -19,6 +21,7 @@ pub type Margin = terrain.Margin
 pub type Point = geometry.Point
 pub type Position = geometry.Position
 pub type Rect = geometry.Rect
+pub type Saved = saving.Saved
 pub type Share = geometry.Share
 pub type Side = geometry.Side
 
@@ -183,4 +186,14 @@ pub fn Connector.label(self) -> Label {
   claim is_between(result.point, @points()[result.segment], @points()[result.segment + 1])
 
   label_at(@shown.shape.path, @shown.label)
+}
+
+// Returns the connector as it's shown now. A Saved can be written as JSON.
+pub fn Connector.save(self) -> Saved { Saved.from_shape(@shown.shape, @shown.label) }
+
+pub fn Connector.restore(saved: Saved, options: Options = Options {}) -> Connector fails Damage {
+  claim if succeeds { result.points() == saved.points }
+
+  state = State { shape: saved.shape(options.margin), label: saved.label }
+  Connector { options, settled: state, shown: state }
 }

@@ -14,12 +14,10 @@ internal data Port { point: Point, side: Side }
 // The line that the connector's end segment runs along.
 internal fn Port.line(self) -> Line { @point.line(@side.axis) }
 
-// Whether going straight on from a point would arrive at this port, head on and from outside.
-internal fn Port.is_entered_from(self, point: Point, heading: Side) -> Bool {
+// Whether a point is straight out from this port.
+internal fn Port.faces(self, point: Point) -> Bool {
   axis = @side.axis
-  heading == @side.opposite()
-    and point.line(axis) == @line()
-    and (point.along(axis) - @point.along(axis)).sign() == @side.sign
+  point.line(axis) == @line() and (point.along(axis) - @point.along(axis)).sign() == @side.sign
 }
 
 internal fn End.allows(self, side: Side) -> Bool {

@@ -33,7 +33,7 @@ fn Segment.crossing(self, at: Coordinate) -> Point {
   @from.onto(Line { axis: @axis().other(), at })
 }
 
-internal fn Segment.runs_through(self, box: Rect) -> Bool {
+fn Segment.runs_through(self, box: Rect) -> Bool {
   box.along(@axis().other()).has_inside(@line().at) and @span().overlap(box.along(@axis())) > 0
 }
 
@@ -97,3 +97,7 @@ internal fn Path.segments(self) -> List<Segment> {
 internal fn Path.lines(self) -> List<Line> { @segments().map(segment => segment.line()) }
 
 internal fn Path.length(self) -> Size { @segments().sum(segment => segment.length()) }
+
+internal fn Path.runs_through(self, box: Rect) -> Bool {
+  @segments().any(segment => segment.runs_through(box))
+}

@@ -181,7 +181,7 @@ fn Search.may_start(self, start: Step, heading: Side) -> Bool {
 fn Search.go_on(edit self, trail: [Step], heading: Side) {
   point = trail[trail.size - 1].point
   for goal in @goals {
-    if not goal.is_entered_from(point, heading) { continue }
+    if heading != goal.side.opposite() or not goal.faces(point) { continue }
     step = @step_to(trail, heading, goal.point)
     if not (@best is some(best) and best.cost <= step.cost) { @best = step }
   }

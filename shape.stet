@@ -42,9 +42,8 @@ internal fn Shape.with_ends(self, source: End, target: End, margin: Margin) -> S
 
   // Segments haven't really lined up if joining them would go through a box.
   joined = dissolved(guides)
-  is_blocked = Path.through(from.point, joined.map(guide => guide.line), to.point)
-    .segments()
-    .any(segment => segment.runs_through(source.box) or segment.runs_through(target.box))
+  path = Path.through(from.point, joined.map(guide => guide.line), to.point)
+  is_blocked = path.runs_through(source.box) or path.runs_through(target.box)
   routed(source, target, if is_blocked { guides } else { joined }, margin)
 }
 
@@ -96,6 +95,10 @@ internal fn Shape.shifted(self, dx: Coordinate, dy: Coordinate) -> Shape? {
     else panic("a route still fits its ends when they all move together")
 }
 
+internal fn Shape.runs_through_a_box(self) -> Bool {
+  @path.runs_through(@source.box) or @path.runs_through(@target.box)
+}
+
 fn Shape.guides(self) -> List<Guide> {
   segments = @path.segments()
   List.filled_by(segments.size, i => Guide {
@@ -111,14 +114,20 @@ fn routed(source: End, target: End, guides: [Guide], margin: Margin) -> Shape {
     else panic("the router only proposes routes that fit their ends")
 }
 
-// Returns none if the route uses a side that an end doesn't allow, or has a needless line.
-fn following(route: Route, source: End, target: End) -> Shape? {
+// Returns none if the route has a needless line, or doesn't leave each box by a side that its end
+// allows, heading straight out.
+internal fn following(route: Route, source: End, target: End) -> Shape? {
   claim if result is some(shape) { shape.source == source and shape.target == target }
 
   Route { source_side, target_side, runs } = route
   if not (source.allows(source_side) and target.allows(target_side)) { return none }
   lines = runs.map(run => run.line)
-  path = Path.through(source.port(source_side).point, lines, target.port(target_side).point)
+  (from, to) = (source.port(source_side), target.port(target_side))
+  path = Path.through(from.point, lines, to.point)
   if lines.is_empty() or path.lines() != lines { return none }
+  if not from.faces(path.points[1]) or not to.faces(path.points[path.points.size - 2]) {
+    return none
+  }
+
   Shape { source, target, source_side, target_side, path, runs }
 }

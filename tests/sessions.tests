@@ -96,4 +96,6 @@ test "the rules hold through any session" (seed: u64) {
       connector.release()
     }
   }
+
+  expect Connector.restore(connector.save(), options).handles() == connector.handles()
 }
