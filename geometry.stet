@@ -70,6 +70,12 @@ internal fn Span.meets(self, other: Span) -> Bool { @low <= other.high and other
 
 internal fn Span.widened(self, by: Length) -> Span { Span { low: @low - by, high: @high + by } }
 
+// How much of the span is behind someone at this point who faces this way.
+internal fn Span.behind(self, point: Point, heading: Side) -> Int {
+  at = point.along(heading.axis).clamp(@low, @high)
+  if heading.sign > 0 { at - @low } else { @high - at }
+}
+
 // The shortest span that covers both.
 internal fn Span.joined(self, other: Span) -> Span {
   Span { low: min(@low, other.low), high: max(@high, other.high) }

@@ -1,16 +1,28 @@
 // A connector seen as the lines that its segments run along. Edits are made to these, and the
 // router then turns them back into a route.
 
-import ./geometry { Line, Span }
+import ./geometry { Line, Side, Span }
+import ./path { Segment }
 
-// The router has to run along a line that was placed by hand, and only prefers any other. `placed`
-// is the stretch of the line that a hand-placed segment took up.
-internal data Guide { line: Line, placed: Span? = none }
+// The stretch of its line that a segment takes up, and which way it runs from the source.
+internal data Extent { span: Span, heading: Side }
+
+internal fn Extent.of(segment: Segment) -> Extent {
+  Extent { span: segment.span(), heading: segment.heading() }
+}
+
+fn Extent.joined(self, later: Extent) -> Extent {
+  Extent { ..self, span: @span.joined(later.span) }
+}
+
+// The router has to run along a line that was placed by hand, and only prefers any other. Only a
+// hand-placed one has `placed`.
+internal data Guide { line: Line, placed: Extent? = none }
 
 internal fn Guide.is_hand_placed(self) -> Bool { @placed is not none }
 
 // A hand-placed segment, as the router sees it.
-internal data Pin { line: Line, span: Span }
+internal data Pin { line: Line, extent: Extent }
 
 // The part of a route from one hand-placed segment up to the next. The first leg has no pin, and
 // starts at the source. `lines` are all of its guides, with the pin first.
@@ -19,12 +31,12 @@ internal data Leg { pin: Pin?, lines: List<Line> = [] }
 internal fn legs(guides: [Guide]) -> List<Leg> {
   var found: List<Leg> = [Leg { pin: none }]
   for guide in guides {
-    if guide.placed is some(span) {
+    if guide.placed is some(extent) {
       // Pieces of one line with only a detour between them count as one pin.
       if edit found[found.size - 1].pin is some(pin) and pin.line == guide.line {
-        pin.span = pin.span.joined(span)
+        pin.extent = pin.extent.joined(extent)
       } else {
-        found.push(Leg { pin: Pin { line: guide.line, span } })
+        found.push(Leg { pin: Pin { line: guide.line, extent } })
       }
     }
 
@@ -62,7 +74,7 @@ internal fn dissolved(guides: [Guide]) -> List<Guide> {
 
     kept.truncate(kept.size - 1)
     edit joined = kept[kept.size - 1]
-    if guide.placed is some(span) { joined.placed = span.joined(joined.placed else span) }
+    if guide.placed is some(extent) { joined.placed = (joined.placed else extent).joined(extent) }
   }
 
   kept

@@ -1,13 +1,20 @@
 // A connector's corners. The fields are private, so the claims on Path hold for every connector,
 // whatever the router proposes.
 
-import ./geometry { Axis, Coordinate, Line, Point, Rect, Span }
+import ./geometry { Axis, Coordinate, Line, Point, Rect, Side, Span }
 
 // One straight piece of a path.
 pub data Segment { from: Point, to: Point }
 
 internal fn Segment.axis(self) -> Axis {
   if @from.y == @to.y { :horizontal } else { :vertical }
+}
+
+internal fn Segment.heading(self) -> Side {
+  match @axis() {
+    :horizontal => if @from.x < @to.x { :right } else { :left }
+    :vertical => if @from.y < @to.y { :bottom } else { :top }
+  }
 }
 
 internal fn Segment.line(self) -> Line { @from.line(@axis()) }

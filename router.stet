@@ -2,7 +2,7 @@
 
 import ./ends { End, Port }
 import ./geometry { Axis, Coordinate, Line, Point, Side, Span }
-import ./guides { Guide, Leg, legs }
+import ./guides { Extent, Guide, Leg, legs }
 import ./terrain { Margin, Terrain }
 
 // What's wrong with a route. The fields are compared in this order, so that no amount of a later
@@ -13,13 +13,12 @@ type Cost {
   // The number of bends between two hand-placed segments that the route leaves out.
   lost_corners: Int = 0,
   bends: Int = 0,
-  // The number of hand-placed segments that are on their line, but not on any of their old stretch.
-  strays: Int = 0,
+  // How much of the hand-placed segments is cut off. Without this, the shortest route would shrink
+  // them to spikes, or slide them along their lines and away from the pointer.
+  lost_length: Int = 0,
   length: Int = 0,
   // The number of segments that aren't where one was before.
   moved: Int = 0,
-  // The length that isn't on a hand-placed segment, so that those stay as long as they can.
-  off_pin: Int = 0,
   // The length that isn't in the middle of the gap between the boxes.
   off_center: Int = 0,
 }
@@ -144,7 +143,7 @@ fn arrivals(steps: [Step], leg: Leg, pin: Line) -> List<Step> {
 
     if not is_ready or step.point.line(pin.axis) != pin { return none }
     var arrival = step
-    if is_early(step, leg) { arrival.cost.strays += 1 }
+    arrival.cost.lost_length += left_over(step, leg)
     if leg.has_corner_with(pin) and not step.is_on_pin { arrival.cost.lost_corners += 1 }
     some(arrival)
   })
@@ -182,7 +181,8 @@ fn Search.go_on(edit self, trail: [Step], heading: Side) {
   point = trail[trail.size - 1].point
   for goal in @goals {
     if heading != goal.side.opposite() or not goal.faces(point) { continue }
-    step = @step_to(trail, heading, goal.point)
+    var step = @step_to(trail, heading, goal.point)
+    step.cost.lost_length += left_over(step, @leg)
     if not (@best is some(best) and best.cost <= step.cost) { @best = step }
   }
 
@@ -204,32 +204,34 @@ fn Search.step_to(self, trail: [Step], heading: Side, point: Point) -> Step {
   cost.crossing += @terrain.crossing(line, span)
   cost.crowding += @terrain.crowding(line, span)
   if heading != last.heading { cost.bends += 1 }
-  if is_new_segment and @leg.pin is some(pin) {
-    is_astray = if is_on_pin {
-      is_past(last.point, pin.span, heading)
+  if is_new_segment {
+    cost.lost_length += if is_on_pin {
+      skipped(last.point, heading, @leg)
     } else {
-      is_early(last, @leg)
+      left_over(last, @leg)
     }
-
-    if is_astray { cost.strays += 1 }
   }
 
   cost.length += span.length()
   if is_new_segment and not @leg.lines.has(line) { cost.moved += 1 }
-  if not is_on_pin { cost.off_pin += span.length() }
   if not @terrain.middles.has(line) { cost.off_center += span.length() }
   Step { point, heading, is_on_pin, cost, previous: trail.size - 1 }
 }
 
-// Whether a turn off the leg's pin, after this step, would come before the pin's span.
-fn is_early(step: Step, leg: Leg) -> Bool {
-  pin = leg.pin else return false
-  step.is_on_pin and is_past(step.point, pin.span, step.heading.opposite())
+// How much of the pin is cut off by joining it here. Running along it backward loses all of it.
+fn skipped(point: Point, heading: Side, leg: Leg) -> Int {
+  Extent { span, heading: former } = leg.pin?.extent else return 0
+  if heading == former { span.behind(point, heading) } else { span.length() }
 }
 
-fn is_past(point: Point, span: Span, heading: Side) -> Bool {
-  at = point.along(heading.axis)
-  if heading.sign > 0 { at > span.high } else { at < span.low }
+// How much of the pin is cut off if the route leaves it after this step.
+fn left_over(step: Step, leg: Leg) -> Int {
+  Extent { span, heading } = leg.pin?.extent else return 0
+  if step.is_on_pin and step.heading == heading {
+    span.behind(step.point, heading.opposite())
+  } else {
+    0
+  }
 }
 
 fn route_to(last: Step, trail: [Step]) -> Route {

@@ -3,7 +3,7 @@
 import ./covering { is_covered, resting_place }
 import ./ends { End, Port, is_attached }
 import ./geometry { Coordinate, Length, Line, Side }
-import ./guides { Guide, dissolved, stretched }
+import ./guides { Extent, Guide, dissolved, stretched }
 import ./path { Path }
 import ./router { Route, Run }
 import ./terrain { Margin }
@@ -33,8 +33,8 @@ internal fn Shape.with_ends(self, source: End, target: End, margin: Margin) -> S
   if source == @source and target == @target { return self }
   (from, to) = (source.port(@source_side), target.port(@target_side))
   former = @guides().map(guide => {
-    gives_way =
-      guide.placed is some(span) and is_covered(guide.line, span, source.box, target.box, margin)
+    gives_way = guide.placed is some(extent)
+      and is_covered(guide.line, extent.span, source.box, target.box, margin)
     if gives_way { Guide { line: guide.line } } else { guide }
   })
 
@@ -58,7 +58,7 @@ internal fn Shape.with_segment_at(self, segment: Size, at: Coordinate, margin: M
   if line == held.line() { return self }
 
   var guides = @guides()
-  guides[segment] = Guide { line, placed: held.span() }
+  guides[segment] = Guide { line, placed: Extent.of(held) }
   var shape = routed(@source, @target, dissolved(guides), margin)
 
   // Lining a segment up with an end straightens the connector, so it should follow that end again.
@@ -103,7 +103,7 @@ fn Shape.guides(self) -> List<Guide> {
   segments = @path.segments()
   List.filled_by(segments.size, i => Guide {
     line: segments[i].line(),
-    placed: if @runs[i].is_hand_placed { segments[i].span() } else { none },
+    placed: if @runs[i].is_hand_placed { Extent.of(segments[i]) } else { none },
   })
 }
 

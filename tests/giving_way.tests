@@ -31,7 +31,7 @@ test "it comes back if the box moves on before it's released" {
 test "it stays when a box is on its line but not on it" {
   var connector = placed()
   drag_target(edit connector, 200, 300)
-  expect drawn(connector) == "100,50 260,50 260,280 180,280 180,350 200,350"
+  expect drawn(connector) == "100,50 260,50 260,200 180,200 180,350 200,350"
 }
 
 test "it stays when a box covers only part of it" {

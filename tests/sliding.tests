@@ -92,3 +92,17 @@ test "dragging a box keeps a segment that was never released" {
   connector.cancel()
   expect drawn(connector) == "100,50 260,50 260,90 300,90"
 }
+
+test "a hand-placed segment doesn't shrink to a spike to save length" {
+  var connector = Connector(fixed(0, 0, :right), fixed(300, 0, :left))
+  slide(edit connector, 0, 300)
+  connector.drag_ends(fixed(0, 0, :right), fixed(0, -200, :right))
+  expect drawn(connector) == "100,50 120,50 120,300 280,300 280,-150 100,-150"
+}
+
+test "a hand-placed segment turns around if that saves bends, and the other end stays put" {
+  var connector = Connector(fixed(0, 0, :right), fixed(300, 0, :left))
+  slide(edit connector, 0, 300)
+  drag_target(edit connector, -300, 150)
+  expect drawn(connector) == "100,50 120,50 120,300 -320,300 -320,200 -300,200"
+}
