@@ -25,10 +25,21 @@ internal type Terrain {
 internal fn Terrain.new(source: End, target: End, margin: Margin) -> Terrain {
   (a, b) = (source.box, target.box)
   ports = source.ports() + target.ports()
-  obstacles: List<Obstacle> = if a == b {
-    [obstacle(a, b, ports, margin)]
+
+  // Two floating ends can turn away from a narrow gap, but a fixed one may have to use it.
+  narrowest = if source.attachment == :floating and target.attachment == :floating {
+    margin
   } else {
-    [obstacle(a, b, source.ports(), margin), obstacle(b, a, target.ports(), margin)]
+    0
+  }
+
+  obstacles: List<Obstacle> = if a == b {
+    [obstacle(a, b, ports, margin, narrowest)]
+  } else {
+    [
+      obstacle(a, b, source.ports(), margin, narrowest),
+      obstacle(b, a, target.ports(), margin, narrowest),
+    ]
   }
 
   middles = Axis.all.filter_map(axis => middle(a, b, axis))
@@ -62,16 +73,23 @@ fn middle(a: Rect, b: Rect, axis: Axis) -> Line? {
   Line { axis: axis.other(), at: between.middle() }
 }
 
-fn obstacle(box: Rect, other: Rect, take ports: List<Port>, margin: Margin) -> Obstacle {
-  zone_x = zone(box, other, :horizontal, margin)
-  zone_y = zone(box, other, :vertical, margin)
+fn obstacle(
+  box: Rect,
+  other: Rect,
+  take ports: List<Port>,
+  margin: Margin,
+  narrowest: Int,
+) -> Obstacle {
+  zone_x = zone(box, other, :horizontal, margin, narrowest)
+  zone_y = zone(box, other, :vertical, margin, narrowest)
   Obstacle { box, zone_x, zone_y, ports }
 }
 
-// Boxes that are too close for two margins share the wider of their gaps, to leave a way between.
-fn zone(box: Rect, other: Rect, axis: Axis, margin: Margin) -> Span {
+// Boxes that are too close for two margins share the wider of their gaps, to leave a way between,
+// unless that gap is less than `narrowest`.
+fn zone(box: Rect, other: Rect, axis: Axis, margin: Margin, narrowest: Int) -> Span {
   room = gap(box, other, axis)
-  is_shared = room >= 0 and room >= gap(box, other, axis.other())
+  is_shared = room >= narrowest and room >= gap(box, other, axis.other())
   facing = if is_shared { min(margin, room / 2) } else { margin }
   span = box.along(axis)
   if span.high <= other.along(axis).low {

@@ -1,3 +1,5 @@
+import ./geometry { half }
+
 const left = End { box: Rect { x: 0, y: 0, width: 100, height: 100 } }
 const all = Span { low: -1000, high: 1000 }
 
@@ -18,6 +20,13 @@ test "an end segment isn't crowded by its own box" {
 }
 
 test "boxes that are close leave a way between them" {
-  expect [104, 105, 106].map(x => beside(110).crowding(down(x), all)) == [140, 0, 140]
-  expect beside(110).middles == [down(105)]
+  target = End { box: Rect { ..left.box, x: 110 }, attachment: :fixed(:left, half) }
+  terrain = Terrain(left, target, 20)
+  expect [104, 105, 106].map(x => terrain.crowding(down(x), all)) == [140, 0, 140]
+  expect terrain.middles == [down(105)]
+}
+
+test "between floating ends, the way has to be a margin wide" {
+  expect beside(120).crowding(down(110), all) == 0
+  expect beside(119).crowding(down(110), all) == 280
 }

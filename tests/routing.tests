@@ -32,6 +32,10 @@ test "a connector squeezes between boxes that are close" {
   expect drawn(Connector(box(0, 0), box(101, 0))) == "100,50 101,50"
 }
 
+test "floating ends don't zigzag through a crack" {
+  expect drawn(Connector(box(0, 0), box(102, 40))) == "50,0 50,-20 152,-20 152,40"
+}
+
 test "floating ends go around boxes that touch" {
   expect drawn(Connector(box(0, 0), box(100, 0))) == "50,100 50,120 150,120 150,100"
 }
