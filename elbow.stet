@@ -77,6 +77,12 @@ pub fn Connector.new(source: End, target: End, options: Options = Options {}) ->
 // Follows boxes that are being moved or resized, or an end that's being attached somewhere else.
 pub fn Connector.drag_ends(edit self, source: End, target: End) {
   claim @source() == source and @target() == target
+  claim @holds(:ends, old self)
+
+  // Dragging back to the start loses nothing.
+  claim if source == @settled.shape.source and target == @settled.shape.target {
+    identical(@shown.shape, @settled.shape)
+  }
 
   @hold(:ends)
   @shown.shape = @settled.shape.with_ends(source, target, @options.margin)
@@ -86,6 +92,7 @@ pub fn Connector.drag_ends(edit self, source: End, target: End) {
 pub fn Connector.drag_boxes(edit self, source: Rect, target: Rect) {
   claim @source() == End { ..(old self).source(), box: source }
   claim @target() == End { ..(old self).target(), box: target }
+  claim @holds(:ends, old self)
 
   @drag_ends(End { ..@source(), box: source }, End { ..@target(), box: target })
 }
@@ -93,7 +100,7 @@ pub fn Connector.drag_boxes(edit self, source: Rect, target: Rect) {
 // Carries both boxes and all of the connector along, for a selection that's dragged as one. The
 // offset is from where the drag began.
 pub fn Connector.drag_whole(edit self, dx: Coordinate, dy: Coordinate) fails OutOfRange {
-  claim if fails { identical(self, old self) }
+  claim if fails { identical(self, old self) } else { @holds(:whole, old self) }
 
   start = if @grip == :whole { @settled.shape } else { @shown.shape }
   shape = start.shifted(dx, dy) else fail OutOfRange {}
@@ -103,7 +110,8 @@ pub fn Connector.drag_whole(edit self, dx: Coordinate, dy: Coordinate) fails Out
 
 // Slides a segment sideways to the pointer. Pass the same handle for the whole of a drag.
 pub fn Connector.drag_segment(edit self, handle: Handle, pointer: Point) fails StaleHandle {
-  claim if fails { identical(self, old self) }
+  claim if fails { identical(self, old self) } else { @holds(:segment(handle), old self) }
+  claim identical(@source(), (old self).source()) and identical(@target(), (old self).target())
 
   if @grip != :segment(handle) and not @handles().has(handle) { fail StaleHandle {} }
   @hold(:segment(handle))
@@ -114,9 +122,16 @@ pub fn Connector.drag_segment(edit self, handle: Handle, pointer: Point) fails S
 // Moves the label to the point of the connector that's nearest to the pointer.
 pub fn Connector.drag_label(edit self, pointer: Point) {
   claim @points() == (old self).points()
+  claim @holds(:label, old self)
 
   @hold(:label)
   @shown.label = share_nearest(@shown.shape.path, pointer)
+}
+
+// After any move, what `cancel` would restore is what was shown before the drag's first move.
+spec fn Connector.holds(self, grip: Grip, before: Connector) -> Bool {
+  @grip == grip
+    and identical(@settled, if before.grip == grip { before.settled } else { before.shown })
 }
 
 fn Connector.hold(edit self, grip: Grip) {
@@ -132,7 +147,7 @@ pub fn Connector.reset(edit self) {
 
 // Ends the drag, and keeps what's shown.
 pub fn Connector.release(edit self) {
-  claim identical(@shown, old @shown) and identical(@settled, old @shown)
+  claim identical(@shown, old @shown) and identical(@settled, old @shown) and @grip is none
 
   @settled = @shown
   @grip = none
@@ -140,7 +155,7 @@ pub fn Connector.release(edit self) {
 
 // Ends the drag, and goes back to how the connector was before it.
 pub fn Connector.cancel(edit self) {
-  claim identical(@shown, old @settled) and identical(@settled, old @settled)
+  claim identical(@shown, old @settled) and identical(@settled, old @settled) and @grip is none
 
   @shown = @settled
   @grip = none

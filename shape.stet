@@ -29,6 +29,7 @@ internal fn Shape.new(source: End, target: End, margin: Margin) -> Shape {
 // Reroutes for ends that have moved.
 internal fn Shape.with_ends(self, source: End, target: End, margin: Margin) -> Shape {
   claim result.source == source and result.target == target
+  claim if source == @source and target == @target { identical(result, self) }
 
   if source == @source and target == @target { return self }
   (from, to) = (source.port(@source_side), target.port(@target_side))

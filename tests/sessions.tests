@@ -1,6 +1,6 @@
 // Edits connectors at random in a small, crowded world, and checks the rules after each edit.
 
-import elbow { Connector, End, Options, Rect, Side }
+import elbow { Connector, End, Options, Point, Rect, Side }
 import random { Rng }
 import ./helpers { at, random_end }
 import ./rules {
@@ -24,6 +24,12 @@ fn followed(piece: Piece, end: End, side: Side) -> Piece {
   Piece { ..piece, at: if piece.is_vertical { exit.x } else { exit.y } }
 }
 
+fn distance(point: Point, box: Rect) -> Int {
+  across = max(box.x - point.x, point.x - box.x - box.width)
+  down = max(box.y - point.y, point.y - box.y - box.height)
+  max(across, down)
+}
+
 fn move_ends(edit rng: Rng, edit connector: Connector, world: Int) {
   source = nudged(edit rng, connector.source(), world)
   target = nudged(edit rng, connector.target(), world)
@@ -32,6 +38,7 @@ fn move_ends(edit rng: Rng, edit connector: Connector, world: Int) {
   stretched[0] = followed(before[0], source, connector.source_side())
   stretched[before.size - 1] = followed(before[before.size - 1], target, connector.target_side())
 
+  corners = copy connector.points()
   connector.drag_ends(source, target)
   expect connector.source() == source and connector.target() == target
   expect_kept(
@@ -39,6 +46,19 @@ fn move_ends(edit rng: Rng, edit connector: Connector, world: Int) {
     connector,
     i => is_under_a_box(before[i], connector) or is_squeezed_out(stretched, i),
   )
+  for i in 1..before.size {
+    is_placed = [i - 1, i].all(n => {
+      before[n].is_hand_placed
+        and not is_under_a_box(before[n], connector)
+        and not is_squeezed_out(stretched, n)
+    })
+
+    // A bend between two hand-placed segments stays, if the boxes are well clear of it.
+    is_clear =
+      [source, target].all(end => distance(corners[i], end.box) > 2 * connector.options.margin)
+    if is_placed and is_clear { expect connector.points().has(corners[i]) }
+  }
+
   for piece in pieces(connector).filter(piece => piece.is_hand_placed) {
     expect before.any(was => was.is_hand_placed and is_in_line(was, piece))
   }
