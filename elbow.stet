@@ -66,6 +66,9 @@ pub type Connector {
   shown: State,
   grip: Grip? = none,
 }
+  claim if @grip is some(:segment(_)) {
+    @shown.shape.source == @settled.shape.source and @shown.shape.target == @settled.shape.target
+  }
 
 pub fn Connector.new(source: End, target: End, options: Options = Options {}) -> Connector {
   claim result.source() == source and result.target() == target
