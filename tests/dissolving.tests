@@ -1,4 +1,4 @@
-import elbow { Connector, Options }
+import elbow { Connector, Options, Point, Saved }
 import ./helpers { at, box, drag_target, drawn, fixed, hand_placed, slide }
 
 // A straight connector whose middle was pulled down to 200.
@@ -83,4 +83,19 @@ test "a hand-placed segment that a box lines up with is still hand-placed" {
   expect drawn(connector) == "100,50 120,50 120,200 300,200"
   drag_target(edit connector, 300, 0)
   expect drawn(connector) == drawn(sagging())
+}
+
+test "a loop that's flattened into a spike dissolves completely" {
+  loop_above: List<Point> = [
+    at(200, 50),
+    at(200, -90),
+    at(150, -90),
+    at(150, -30),
+    at(200, -30),
+    at(200, 50),
+  ]
+  points = [at(100, 50)] + loop_above + [at(300, 50)]
+  var connector = Connector.restore(Saved { ..sagging().save(), points, hand_placed: [1, 2, 5] })
+  slide(edit connector, 3, 200)
+  expect drawn(connector) == "100,50 300,50"
 }

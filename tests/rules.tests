@@ -85,17 +85,20 @@ pub fn is_under_a_box(piece: Piece, connector: Connector) -> Bool {
   })
 }
 
-// Whether nothing is left of a piece, because its neighbors line up. Their neighbors may then line
-// up too, and so on outward.
+// Whether nothing is left of a piece, because its neighbors line up. Those two then become one,
+// which may be squeezed out in turn.
 pub fn is_squeezed_out(all: [Piece], i: Int) -> Bool {
-  for center in 0..all.size {
-    var reach = 1
-    while all.get(center - reach) is some(a)
-        and all.get(center + reach) is some(b)
-        and is_in_line(a, b) {
-      if (i - center).abs() < reach { return true }
-      reach += 1
+  var left = List.filled_by(all.size, n => (all[n], n == i)), at = 1
+  while at < left.size - 1 {
+    if not is_in_line(left[at - 1].0, left[at + 1].0) {
+      at += 1
+      continue
     }
+
+    if left[at].1 { return true }
+    if left[at + 1].1 { left[at - 1].1 = true }
+    left.remove_range(at, at + 2)
+    at = 1
   }
 
   false

@@ -119,3 +119,24 @@ test "the rules hold through any session" (seed: u64) {
 
   expect Connector.restore(connector.save(), options).handles() == connector.handles()
 }
+
+// Generated values favor the very ends of their ranges.
+type Edit = ends(End, End) | segment(u8, Point) | whole(Point) | label(Point) | reset
+type Edits = List<Edit> where it.size <= 8
+
+test "the rules hold at any size" (source: End, target: End, options: Options, edits: Edits) {
+  var connector = Connector(source, target, options)
+  for each_edit in edits {
+    handles = connector.handles()
+    match each_edit {
+      :ends(from, to) => connector.drag_ends(from, to)
+      :segment(n, pointer) => connector.drag_segment(handles[Int(n) % handles.size], pointer)
+      :whole(offset) => connector.drag_whole(offset.x, offset.y) catch _ { continue }
+      :label(pointer) => connector.drag_label(pointer)
+      :reset => connector.reset()
+    }
+
+    expect_sound(connector)
+    expect connector.label().segment < connector.handles().size
+  }
+}
