@@ -1,0 +1,42 @@
+// Times one pointer move, on connectors with more and more hand-placed segments.
+
+import elbow { Connector, End, Point, Rect, Saved, Share }
+
+// A staircase with this many hand-placed segments, which has to be odd.
+fn staircase(count: Int) -> Connector {
+  var points: List<Point> = [Point { x: 100, y: 50 }]
+  for step in 0..=count / 2 {
+    points.push(Point { x: 150 + step * 50, y: 50 + step * 50 })
+    points.push(Point { x: 150 + step * 50, y: 100 + step * 50 })
+  }
+
+  corner = points[points.size - 1]
+  points.push(Point { x: corner.x + 50, y: corner.y })
+  Connector.restore(Saved {
+    source: End { box: Rect { x: 0, y: 0, width: 100, height: 100 } },
+    target: End { box: Rect { x: corner.x + 50, y: corner.y - 50, width: 100, height: 100 } },
+    source_side: :right,
+    target_side: :left,
+    points,
+    hand_placed: List.filled_by(count, i => i + 1),
+    label: Share { part: 1, whole: 2 },
+  })
+}
+
+fn time_moves(take connector: Connector, moves: Int) {
+  count = connector.handles().count(handle => handle.is_hand_placed)
+  (source, target) = (connector.source().box, connector.target().box)
+  start = Clock.monotonic()
+  for i in 1..=moves {
+    connector.drag_boxes(source, Rect { ..target, x: target.x + i, y: target.y + i % 30 })
+  }
+
+  Console.print("{count} hand-placed: {((Clock.monotonic() - start) / moves).micros()} us a move")
+}
+
+fn main() {
+  var plain = staircase(1)
+  plain.reset()
+  time_moves(plain, 5000)
+  for count in [1, 5, 21, 101, 1001, 10_001] { time_moves(staircase(count), 5000 / count + 1) }
+}

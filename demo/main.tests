@@ -1,0 +1,10 @@
+import system { FakeLog, FakeStdout }
+
+test "the demo draws each step of its session" {
+  var stdout = FakeStdout.new()
+  code = with Console = edit stdout, Log = FakeLog.new() { main() }
+  expect code == 0
+  picture = stdout.out.utf8_lossy()
+  expect picture.starts_with("<svg") and picture.count("<polyline") == 9
+  expect picture.contains(`points="120,140 140,140 140,70 290,70 290,300 220,300"`)
+}
