@@ -13,3 +13,19 @@
 5. When I let go, there are no empty segments and no needless corners.
 6. Nothing is lost until I let go: dragging back, or canceling, restores what I had.
 7. The handles and the label are always on the connector.
+
+## Other rules
+- A connector is tidy during a drag too, so its handles may come and go before the release.
+- Routes are ranked by, in order: staying out of the boxes, keeping the margin, keeping bends between hand-placed segments, fewest bends, keeping the length of hand-placed segments, shortest length, moving the fewest segments, and running down the middle of the gap.
+- So a segment that nobody placed stays put, and a floating end keeps its side, only until another route ranks higher. Dragging a segment can change a floating end's side too.
+- A hand-placed segment keeps its line. It grows, shrinks or turns around as its neighbors need.
+- It gives way when a box lies on it, outline included, and the boxes and their margins leave none of it free. If the box is released there, the segment is forgotten.
+- A segment that's dragged to where a box would cover it waits a margin away, on the nearer side.
+- A segment may be placed inside the margin, which makes the margin that narrow on that side of the box.
+- A segment that's dragged into line with an end stops being hand-placed. One that a moving box lines up with is still hand-placed.
+- A segment that's dragged back to exactly where it was is left as it was.
+- Boxes closer than two margins share the gap between them. Two floating ends avoid a gap of less than one margin, unless they can go straight across.
+- If an end is buried in the other box, the connector runs inside boxes for as short a distance as it can.
+- A connector may cross or overlap itself where its hand-placed segments lead it to.
+- Starting a different kind of drag, or taking another handle, releases the drag in progress.
+- Options aren't saved with a connector.

@@ -1,2 +1,76 @@
 # elbow
-A Stet package that keeps right-angled connectors tidy while people drag their segments and the boxes that they join.
+A Stet package that keeps right-angled connectors tidy while people drag their segments and the boxes that they join. You supply boxes, attachment points and drags. It returns corners, handles and a label position, and keeps what was placed by hand. It draws nothing, and does no input or output.
+
+Add it with `stet add DIR diagram/elbow`, where DIR is this folder.
+
+```stet
+import diagram/elbow { Connector, End, Point, Rect, Share }
+
+fn main() {
+  a = Rect { x: 0, y: 0, width: 100, height: 100 }
+  b = Rect { x: 300, y: 40, width: 100, height: 100 }
+
+  // The source is fixed to the middle of a's right side. The target takes whichever side suits.
+  source = End { box: a, attachment: :fixed(:right, Share { part: 1, whole: 2 }) }
+  var connector = Connector(source, End { box: b })
+
+  // Take a handle when the pointer goes down, pass it on every move, and then release.
+  handle = connector.handles()[1]
+  connector.drag_segment(handle, Point { x: 230, y: 70 })
+  connector.drag_segment(handle, Point { x: 260, y: 75 })
+  connector.release()
+
+  // b moves under a. The segment stays at 260, and the target changes sides.
+  connector.drag_boxes(a, Rect { ..b, x: 0, y: 300 })
+  connector.release()
+
+  // This prints "100,50 260,50 260,350 100,350".
+  Console.print(connector.points().map(point => "{point.x},{point.y}").join(" "))
+}
+```
+
+For a longer session, drawn as a picture, run `stet run demo/main.stet > demo.svg`.
+
+## Calls
+Keep one `Connector` for each line in your diagram. It's a plain value, so a copy is an undo step.
+
+| Call | What it does |
+|-|-|
+| `Connector(source, target, options)` | Routes a new connector. `Options` has the `margin` to keep from boxes (20), and the `snap` distance for lining segments up (5). |
+| `points()` | Both ends and every corner, in order from the source. |
+| `handles()` | A grip in the middle of each segment, which also says if it was placed by hand. |
+| `label()` | Where the label goes. It starts halfway along, and keeps its share of the length. |
+| `source()`, `target()`, `source_side()`, `target_side()` | The ends, and the sides that they're on now. |
+| `drag_segment(handle, pointer)` | Slides a segment sideways. Pulling an end segment adds bends, and bends that line up dissolve. Fails with `StaleHandle` if the connector changed before the drag began. |
+| `drag_boxes(source, target)` | Follows boxes that are moved or resized. Call it on each connector of the box. |
+| `drag_ends(source, target)` | The same, and can also fix an end, float it or attach it to another box. |
+| `drag_whole(dx, dy)` | Carries everything along, for when both boxes are dragged together. Fails with `OutOfRange` beyond the limits below. |
+| `drag_label(pointer)` | Moves the label along the connector. |
+| `release()`, `cancel()` | End the drag, and keep it or undo it. |
+| `reset()` | Forgets what was placed by hand. |
+| `save()`, `Connector.restore(saved, options)` | Convert to and from plain data, which can be JSON. `restore` fails with a `Damage` if the data isn't a sound connector. |
+
+Don't release between the moves of one drag. Each move starts again from where the drag began, so a segment that a box passes over comes back.
+
+Coordinates are whole numbers, and y grows downward. For finer positions, use a smaller unit and scale the options to match. A box's position and size may be up to a billion, and a pointer's coordinates up to four billion. For a loose end, use a box with no size. [NOTES.md](NOTES.md) has the finer rules.
+
+A move takes about 0.05 ms, plus 0.15 ms for each hand-placed segment (bench/main.stet).
+
+## What's proved
+These hold for every call that returns, during a drag as well as after it:
+- Every segment is exactly horizontal or vertical, none is empty, and every corner is a right-angled turn.
+- Both ends are on the boxes that you last gave. A fixed end is at its own point, rounded down, and a floating one is in the middle of a side.
+- There's one handle on each segment, and the label is on the segment that it names.
+- `cancel` restores exactly what was there before the drag, and so does dragging the boxes back to where they began. A drag that fails changes nothing.
+- A restored connector has the points that were saved.
+
+## What's checked on every call
+The router's answer must use sides that the ends allow, leave each box straight outward, and have at least one segment. Otherwise the call panics, which no test has seen.
+
+## What's only tested
+By examples, and by random editing sessions that check the rules after every edit:
+- Hand-placed segments and bends stay where they are. It's proved that only a segment that a box lies on counts as covered, but not that the router keeps the others.
+- A connector stays out of its own boxes.
+- A new connector has the fewest bends, and then the shortest length. That's compared with a slow search, for boxes whose margins don't meet. For an edited connector, there are only examples.
+- Segments that don't have to move stay put, snapping works, and the label keeps its share.
+- Calls end, and don't panic.
