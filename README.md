@@ -61,8 +61,8 @@ These hold for every call that returns, during a drag as well as after it:
 - Every segment is exactly horizontal or vertical, none is empty, and every corner is a right-angled turn.
 - Both ends are on the boxes that you last gave. A fixed end is at its own point, rounded down, and a floating one is in the middle of a side.
 - There's one handle on each segment, and the label is on the segment that it names.
-- `cancel` restores exactly what was there before the drag, and so does dragging the boxes back to where they began. A drag that fails changes nothing.
-- A restored connector has the points that were saved.
+- `cancel` restores exactly what was there before the drag, and dragging the ends back to where they began restores the route. A drag that fails changes nothing.
+- A restored connector has the ends and points of the data that it was given.
 
 ## What's checked on every call
 The router's answer must use sides that the ends allow, leave each box straight outward, and have at least one segment. Otherwise the call panics, which no test has seen.

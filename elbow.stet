@@ -104,11 +104,23 @@ pub fn Connector.drag_boxes(edit self, source: Rect, target: Rect) {
 // offset is from where the drag began.
 pub fn Connector.drag_whole(edit self, dx: Coordinate, dy: Coordinate) fails OutOfRange {
   claim if fails { identical(self, old self) } else { @holds(:whole, old self) }
+  claim if succeeds {
+    is_shifted(@source(), @settled.shape.source, dx, dy)
+      and is_shifted(@target(), @settled.shape.target, dx, dy)
+  }
 
   start = if @grip == :whole { @settled.shape } else { @shown.shape }
   shape = start.shifted(dx, dy) else fail OutOfRange {}
   @hold(:whole)
   @shown.shape = shape
+}
+
+spec fn is_shifted(end: End, from: End, dx: Int, dy: Int) -> Bool {
+  end.box.x == from.box.x + dx
+    and end.box.y == from.box.y + dy
+    and end.box.width == from.box.width
+    and end.box.height == from.box.height
+    and end.attachment == from.attachment
 }
 
 // Slides a segment sideways to the pointer. Pass the same handle for the whole of a drag.
@@ -124,7 +136,7 @@ pub fn Connector.drag_segment(edit self, handle: Handle, pointer: Point) fails S
 
 // Moves the label to the point of the connector that's nearest to the pointer.
 pub fn Connector.drag_label(edit self, pointer: Point) {
-  claim @points() == (old self).points()
+  claim identical(@shown.shape, old @shown.shape)
   claim @holds(:label, old self)
 
   @hold(:label)
@@ -144,6 +156,8 @@ fn Connector.hold(edit self, grip: Grip) {
 
 // Forgets every hand-placed segment, and routes the connector afresh. It also ends any drag.
 pub fn Connector.reset(edit self) {
+  claim @source() == (old self).source() and @target() == (old self).target()
+
   @shown.shape = Shape(@source(), @target(), @options.margin)
   @release()
 }
@@ -211,6 +225,9 @@ pub fn Connector.save(self) -> Saved { Saved.from_shape(@shown.shape, @shown.lab
 
 pub fn Connector.restore(saved: Saved, options: Options = Options {}) -> Connector fails Damage {
   claim if succeeds { result.points() == saved.points }
+  claim if succeeds {
+    result.source() == saved.source and result.target() == saved.target
+  }
 
   state = State { shape: saved.shape(options.margin), label: saved.label }
   Connector { options, settled: state, shown: state }
