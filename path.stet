@@ -68,11 +68,7 @@ internal fn Path.through(start: Point, lines: [Line], end: Point) -> Path {
   claim result.points[0] == start and result.last() == end
 
   var path = Path { points: [start] }
-  for line in lines {
-    invariant path.points[0] == start
-
-    path.go_to(line)
-  }
+  for line in lines { path.go_to(line) }
 
   // If the last line passes through `end`, as it does in a route, only one of these moves.
   path.go_to(end.line(:horizontal))
