@@ -74,6 +74,25 @@ pub fn pieces(connector: Connector) -> List<Piece> {
 
 pub fn is_in_line(a: Piece, b: Piece) -> Bool { a.is_vertical == b.is_vertical and a.at == b.at }
 
+fn share_a_point(a: Piece, b: Piece) -> Bool {
+  if a.is_vertical == b.is_vertical {
+    a.at == b.at and a.low <= b.high and b.low <= a.high
+  } else {
+    a.low <= b.at <= a.high and b.low <= a.at <= b.high
+  }
+}
+
+// The number of pairs of pieces that share a point, and aren't neighbors.
+pub fn loop_count(connector: Connector) -> Int {
+  all = pieces(connector)
+  var count = 0
+  for i in 2..all.size {
+    count += all[..i - 1].count(other => share_a_point(other, all[i]))
+  }
+
+  count
+}
+
 pub fn is_under_a_box(piece: Piece, connector: Connector) -> Bool {
   [connector.source().box, connector.target().box].any(box => {
     Rect { x, y, width, height } = box

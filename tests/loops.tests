@@ -1,0 +1,84 @@
+import elbow { Connector, End, Rect, Saved, Share, Side }
+import ./helpers { at, drag_target, drawn, hand_placed, slide }
+import ./rules { expect_sound, loop_count, pieces }
+
+// A box that's 120 by 60, with a floating end.
+fn wide(x: Int, y: Int) -> End { End { box: Rect { x, y, width: 120, height: 60 } } }
+
+fn wide_fixed(x: Int, y: Int, side: Side) -> End {
+  End { ..wide(x, y), attachment: :fixed(side, Share { part: 1, whole: 2 }) }
+}
+
+fn top_to_top() -> Connector { Connector(wide_fixed(0, 0, :top), wide_fixed(300, 0, :top)) }
+
+// Names the line of each hand-placed segment, as in "x=40".
+fn placed_lines(connector: Connector) -> List<Text> {
+  pieces(connector)
+    .filter(piece => piece.is_hand_placed)
+    .map(piece => if piece.is_vertical { "x={piece.at}" } else { "y={piece.at}" })
+}
+
+fn expect_untangled(connector: Connector, bends: Int, line: Str) {
+  expect_sound(connector)
+  expect loop_count(connector) == 0
+  expect connector.points().size - 2 == bends and placed_lines(connector) == [line]
+}
+
+test "an end segment that's pulled outward doesn't cross the next one" {
+  var connector = top_to_top()
+  expect drawn(connector) == "60,0 60,-20 360,-20 360,0"
+  slide(edit connector, 0, -40)
+  expect drawn(connector) == "60,0 60,-20 -40,-20 -40,-40 360,-40 360,0"
+  expect hand_placed(connector) == [2]
+}
+
+test "both end segments can be pulled outward" {
+  var connector = top_to_top()
+  slide(edit connector, 0, -40)
+  slide(edit connector, 4, 460)
+  expect drawn(connector) == "60,0 60,-20 -40,-20 -40,-40 460,-40 460,-20 360,-20 360,0"
+  expect hand_placed(connector) == [2, 4]
+}
+
+test "an end segment that's pulled inward leaves the next one where it is" {
+  var connector = top_to_top()
+  slide(edit connector, 0, 160)
+  expect drawn(connector) == "60,0 60,-40 160,-40 160,-20 360,-20 360,0"
+}
+
+test "a box that moves past a hand-placed segment makes no loop" {
+  var connector = Connector(wide_fixed(0, 140, :right), wide_fixed(340, 20, :top))
+  slide(edit connector, 1, 310)
+  drag_target(edit connector, 240, 140)
+  connector.release()
+  expect_untangled(connector, 5, "x=310")
+}
+
+test "a floating end doesn't choose a side that makes a loop" {
+  var connector = Connector(wide(360, 440), wide(180, 480))
+  slide(edit connector, 1, 160)
+  drag_target(edit connector, 160, 280)
+  connector.release()
+  expect_untangled(connector, 3, "x=160")
+}
+
+test "with one hand-placed segment, avoiding a loop is worth a bend" {
+  var connector = Connector(wide_fixed(340, 340, :left), wide(260, 80))
+  slide(edit connector, 0, 400)
+  expect_untangled(connector, 4, "y=400")
+}
+
+test "a loop that was saved stays until the connector is rerouted" {
+  points = [at(60, 0), at(60, -40), at(-40, -40), at(-40, -20), at(360, -20), at(360, 0)]
+  var connector = Connector.restore(Saved { ..top_to_top().save(), points, hand_placed: [2] })
+  expect connector.points() == points
+
+  drag_target(edit connector, 320, 0)
+  expect_untangled(connector, 4, "x=-40")
+  connector.cancel()
+  expect connector.points() == points
+
+  drag_target(edit connector, 320, 0)
+  connector.release()
+  expect_untangled(connector, 4, "x=-40")
+}
