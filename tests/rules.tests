@@ -93,6 +93,20 @@ pub fn loop_count(connector: Connector) -> Int {
   count
 }
 
+// Whether the boxes are more than two margins apart.
+pub fn has_room(connector: Connector) -> Bool {
+  (a, b) = (connector.source().box, connector.target().box)
+  gaps = [b.x - a.x - a.width, a.x - b.x - b.width, b.y - a.y - a.height, a.y - b.y - b.height]
+  gaps.any(gap => gap > 2 * connector.options.margin)
+}
+
+// This holds of any connector that the package routed, but needn't of one that was restored.
+pub fn expect_no_forbidden_loop(connector: Connector) {
+  if has_room(connector) and pieces(connector).count(piece => piece.is_hand_placed) <= 1 {
+    expect loop_count(connector) == 0
+  }
+}
+
 pub fn is_under_a_box(piece: Piece, connector: Connector) -> Bool {
   [connector.source().box, connector.target().box].any(box => {
     Rect { x, y, width, height } = box

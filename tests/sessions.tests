@@ -4,7 +4,8 @@ import elbow { Connector, End, Options, Point, Rect, Side }
 import random { Rng }
 import ./helpers { at, random_end }
 import ./rules {
-  Piece, exits, expect_kept, expect_sound, is_in_line, is_squeezed_out, is_under_a_box, pieces,
+  Piece, exits, expect_kept, expect_no_forbidden_loop, expect_sound, is_in_line, is_squeezed_out,
+  is_under_a_box, pieces,
 }
 
 fn nudged(edit rng: Rng, end: End, world: Int) -> End {
@@ -109,6 +110,7 @@ test "the rules hold through any session" (seed: u64) {
     }
 
     expect_sound(connector)
+    expect_no_forbidden_loop(connector)
     if rng.below(8) == 0 {
       connector.cancel()
       expect pieces(connector) == before
@@ -118,6 +120,27 @@ test "the rules hold through any session" (seed: u64) {
   }
 
   expect Connector.restore(connector.save(), options).handles() == connector.handles()
+}
+
+// A long session soon has many hand-placed segments, so these are short, and keep to one or two.
+test "one hand-placed segment never leads to a loop" (seed: u64) {
+  var rng = random.new(seed)
+  for _ in 0..8 {
+    world = [16, 40][rng.below(2)]
+    options = Options { margin: 1 + rng.below(3), snap: 0 }
+    var connector = Connector(random_end(edit rng, world), random_end(edit rng, world), options)
+    for is_slide in [true, false, false, true] {
+      if is_slide {
+        slide_segment(edit rng, edit connector, world)
+      } else {
+        move_ends(edit rng, edit connector, world)
+      }
+
+      expect_sound(connector)
+      expect_no_forbidden_loop(connector)
+      connector.release()
+    }
+  }
 }
 
 // Generated values favor the very ends of their ranges.
@@ -137,6 +160,7 @@ test "the rules hold at any size" (source: End, target: End, options: Options, e
     }
 
     expect_sound(connector)
+    expect_no_forbidden_loop(connector)
     expect connector.label().segment < connector.handles().size
   }
 }
