@@ -31,10 +31,11 @@ internal data Run { line: Line, is_hand_placed: Bool }
 internal data Route { source_side: Side, target_side: Side, runs: List<Run> }
 
 // The tip of a partial route. `previous` is the place in the trail of the step before it, and is
-// none at the source's port.
+// none at the source's port. A step that reaches the next pin is copied, as the next leg's start.
 type Step {
   point: Point,
   heading: Side,
+  leg: Size = 0,
   is_on_pin: Bool = false,
   cost: Cost = Cost {},
   previous: Size? = none,
@@ -110,8 +111,20 @@ internal fn find(source: End, target: End, guides: [Guide], margin: Margin) -> R
     if guide.is_hand_placed() { terrain.make_room_for(guide.line) }
   }
 
-  all_legs = legs(guides)
   var trail = List<Step>()
+  last = explore_legs(terrain, legs(guides), source, target.ports(), edit trail)
+    else panic("there's always a route, since crossing a box only costs more")
+  route_to(last, trail)
+}
+
+// Fills the trail, a leg at a time, and returns the last step of the best route to any goal.
+fn explore_legs(
+  terrain: Terrain,
+  all_legs: [Leg],
+  source: End,
+  goals: [Port],
+  edit trail: List<Step>,
+) -> Step? {
   var starts = source.ports().map(port => Step { point: port.point, heading: port.side })
   for i, leg in all_legs[..all_legs.size - 1] {
     next_pin = all_legs[i + 1].lines[0]
@@ -124,11 +137,9 @@ internal fn find(source: End, target: End, guides: [Guide], margin: Margin) -> R
     starts = arrivals(trail[first_new..], leg, next_pin)
   }
 
-  goals = target.ports()
   var search = Search(terrain, all_legs[all_legs.size - 1], none, goals)
   search.explore(starts, edit trail)
-  last = search.best else panic("there's always a route, since crossing a box only costs more")
-  route_to(last, trail)
+  search.best
 }
 
 // Returns the steps of a leg from which a route can go on along the next pin.
@@ -142,7 +153,7 @@ fn arrivals(steps: [Step], leg: Leg, pin: Line) -> List<Step> {
     }
 
     if not is_ready or step.point.line(pin.axis) != pin { return none }
-    var arrival = step
+    var arrival = Step { ..step, leg: step.leg + 1 }
     arrival.cost.lost_length += left_over(step, leg)
     if leg.has_corner_with(pin) and not step.is_on_pin { arrival.cost.lost_corners += 1 }
     some(arrival)
@@ -154,7 +165,7 @@ fn Search.explore(edit self, starts: [Step], edit trail: List<Step>) {
   for start in starts {
     trail.push(start)
     for heading in Side.all {
-      if @may_start(start, heading) { @go_on(trail, heading) }
+      if may_start(start, heading, @leg) { @go_on(trail, heading) }
     }
   }
 
@@ -168,8 +179,8 @@ fn Search.explore(edit self, starts: [Step], edit trail: List<Step>) {
   }
 }
 
-fn Search.may_start(self, start: Step, heading: Side) -> Bool {
-  if @leg.pin is some(pin) and start.previous is not none {
+fn may_start(start: Step, heading: Side, leg: Leg) -> Bool {
+  if leg.pin is some(pin) and start.previous is not none {
     heading.axis == pin.line.axis
   } else {
     heading == start.heading
@@ -181,41 +192,41 @@ fn Search.go_on(edit self, trail: [Step], heading: Side) {
   point = trail[trail.size - 1].point
   for goal in @goals {
     if heading != goal.side.opposite() or not goal.faces(point) { continue }
-    var step = @step_to(trail, heading, goal.point)
+    var step = step_to(trail, heading, goal.point, @leg, @terrain)
     step.cost.lost_length += left_over(step, @leg)
     if not (@best is some(best) and best.cost <= step.cost) { @best = step }
   }
 
-  step = @step_to(trail, heading, @grid.next(point, heading) else return)
+  step = step_to(trail, heading, @grid.next(point, heading) else return, @leg, @terrain)
   edit cheapest = @cheapest[@grid.slot(step.point, heading)]
   if cheapest is some(cost) and cost <= step.cost { return }
   cheapest = step.cost
   @queue.push(step, is_cheaper)
 }
 
-fn Search.step_to(self, trail: [Step], heading: Side, point: Point) -> Step {
+fn step_to(trail: [Step], heading: Side, point: Point, leg: Leg, terrain: Terrain) -> Step {
   last = trail[trail.size - 1]
   line = point.line(heading.axis)
   span = Span.between(last.point.along(line.axis), point.along(line.axis))
-  is_on_pin = @leg.pin?.line == line
+  is_on_pin = leg.pin?.line == line
   is_new_segment = heading != last.heading or last.previous is none
 
   var cost = last.cost
-  cost.crossing += @terrain.crossing(line, span)
-  cost.crowding += @terrain.crowding(line, span)
+  cost.crossing += terrain.crossing(line, span)
+  cost.crowding += terrain.crowding(line, span)
   if heading != last.heading { cost.bends += 1 }
   if is_new_segment {
     cost.lost_length += if is_on_pin {
-      skipped(last.point, heading, @leg)
+      skipped(last.point, heading, leg)
     } else {
-      left_over(last, @leg)
+      left_over(last, leg)
     }
   }
 
   cost.length += span.length()
-  if is_new_segment and not @leg.lines.has(line) { cost.moved += 1 }
-  if not @terrain.middles.has(line) { cost.off_center += span.length() }
-  Step { point, heading, is_on_pin, cost, previous: trail.size - 1 }
+  if is_new_segment and not leg.lines.has(line) { cost.moved += 1 }
+  if not terrain.middles.has(line) { cost.off_center += span.length() }
+  Step { point, heading, leg: last.leg, is_on_pin, cost, previous: trail.size - 1 }
 }
 
 // How much of the pin is cut off by joining it here. Running along it backward loses all of it.
