@@ -1,9 +1,7 @@
 # Notes
 
 ## Open questions
-- **When would a hand-placed segment "send the connector through one of its own boxes"?** With enough extra bends, any segment can be kept. We keep it, and add bends, until a box lands on it and leaves no usable part of it.
-- **Does "rerouting only what has to move" cover segments that nobody placed?** We say yes, so the middle of a Z stays put when a box moves, and isn't centered again.
-- **Should a connector avoid other people's boxes?** The spec only speaks of its own two, so it doesn't.
+None.
 
 ## Rules that must always hold
 1. Every segment is exactly horizontal or vertical.
@@ -13,12 +11,14 @@
 5. When I let go, there are no empty segments and no needless corners.
 6. Nothing is lost until I let go: dragging back, or canceling, restores what I had.
 7. The handles and the label are always on the connector.
+8. With boxes more than two margins apart and at most one hand-placed segment, no reroute leaves a loop: no two segments share a point, unless they're neighbors.
+9. Avoiding a loop never takes a segment that I placed off its line, or sends the connector through one of its boxes.
 
 ## Other rules
 - A connector is tidy during a drag too, so its handles may come and go before the release.
 - Routes are ranked by, in order: staying out of the boxes, keeping the margin, keeping bends between hand-placed segments, fewest bends, keeping the length of hand-placed segments, shortest length, moving the fewest segments, and running down the middle of the gap.
-- So a segment that nobody placed stays put, and a floating end keeps its side, only until another route ranks higher. Dragging a segment can change a floating end's side too.
-- A hand-placed segment keeps its line. It grows, shrinks or turns around as its neighbors need.
+- So a segment that nobody placed stays put, and a floating end keeps its side, only until another route ranks higher. The middle of a Z isn't centered again when a box moves. Dragging a segment can change a floating end's side too.
+- A hand-placed segment keeps its line, even if that takes extra bends. It grows, shrinks or turns around as its neighbors need.
 - It gives way when a box lies on it, outline included, and the boxes and their margins leave none of it free. If the box is released there, the segment is forgotten.
 - A segment that's dragged to where a box would cover it waits a margin away, on the nearer side.
 - A segment may be placed inside the margin, which makes the margin that narrow on that side of the box.
@@ -26,6 +26,9 @@
 - A segment that's dragged back to exactly where it was is left as it was.
 - Boxes closer than two margins share the gap between them. Two floating ends avoid a gap of less than one margin, unless they can go straight across.
 - If an end is buried in the other box, the connector runs inside boxes for as short a distance as it can.
-- A connector may cross or overlap itself where its hand-placed segments lead it to.
+- If the best route has a loop, it's replaced. With at most one hand-placed segment, avoiding the loop ranks just after keeping the margin.
+- Loops aren't avoided where the boxes are two margins apart or less.
+- A saved connector opens with any loop that it had, and keeps it until a drag of a segment, a box or an end reroutes it, or it's reset.
+- Only the connector's own two boxes are avoided.
 - Starting a different kind of drag, or taking another handle, releases the drag in progress.
 - Options aren't saved with a connector.

@@ -44,6 +44,12 @@ fn Segment.runs_through(self, box: Rect) -> Bool {
   box.along(@axis().other()).has_inside(@line().at) and @span().overlap(box.along(@axis())) > 0
 }
 
+// Whether two segments share a point.
+internal fn Segment.meets(self, other: Segment) -> Bool {
+  Span.between(@from.x, @to.x).meets(Span.between(other.from.x, other.to.x))
+    and Span.between(@from.y, @to.y).meets(Span.between(other.from.y, other.to.y))
+}
+
 internal type Path { pub readonly points: List<Point> } where points.size >= 1
   claim is_tidy(@points)
 
@@ -103,4 +109,15 @@ internal fn Path.length(self) -> Size { @segments().sum(segment => segment.lengt
 
 internal fn Path.runs_through(self, box: Rect) -> Bool {
   @segments().any(segment => segment.runs_through(box))
+}
+
+// The number of pairs of segments that share a point, and aren't neighbors.
+internal fn Path.loop_count(self) -> Int {
+  segments = @segments()
+  var count = 0
+  for i in 2..segments.size {
+    count += segments[..i - 1].count(other => other.meets(segments[i]))
+  }
+
+  count
 }

@@ -24,3 +24,10 @@ test "a path's own lines give the same path again" (start: Point, lines: List<Li
   again = Path.through(start, path.lines(), end)
   expect again.points == path.points
 }
+
+test "segments that cross, touch or lie on each other make loops" {
+  (start, spiral) = (Point { x: 0, y: 0 }, [down(9), across(5), down(3)])
+  expect [1, 0, -1].map(y => Path.through(start, spiral, Point { x: 3, y }).loop_count())
+    == [0, 1, 1]
+  expect Path.through(start, spiral + [across(0)], Point { x: 6, y: 0 }).loop_count() == 2
+}

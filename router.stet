@@ -1,9 +1,12 @@
 // Finds the best route between two ends, by Dijkstra's search on a small grid of lines.
 
+part untangling
+
 import ./ends { End, Port }
 import ./geometry { Axis, Coordinate, Line, Point, Side, Span }
 import ./guides { Extent, Guide, Leg, legs }
-import ./terrain { Margin, Terrain }
+import ./path { Path, Segment }
+import ./terrain { Margin, Terrain, are_apart }
 
 // What's wrong with a route. The fields are compared in this order, so that no amount of a later
 // one makes up for an earlier one.
@@ -25,10 +28,29 @@ type Cost {
 
 Cost is Ordered
 
+// The cost of a route after one part of it is exchanged for another.
+fn Cost.exchanged(self, given: Cost, taken: Cost) -> Cost {
+  Cost {
+    crossing: @crossing - given.crossing + taken.crossing,
+    crowding: @crowding - given.crowding + taken.crowding,
+    lost_corners: @lost_corners - given.lost_corners + taken.lost_corners,
+    bends: @bends - given.bends + taken.bends,
+    lost_length: @lost_length - given.lost_length + taken.lost_length,
+    length: @length - given.length + taken.length,
+    moved: @moved - given.moved + taken.moved,
+    off_center: @off_center - given.off_center + taken.off_center,
+  }
+}
+
 // One of a route's segments.
 internal data Run { line: Line, is_hand_placed: Bool }
 
 internal data Route { source_side: Side, target_side: Side, runs: List<Run> }
+
+fn Route.path(self, source: End, target: End) -> Path {
+  lines = @runs.map(run => run.line)
+  Path.through(source.port(@source_side).point, lines, target.port(@target_side).point)
+}
 
 // The tip of a partial route. `previous` is the place in the trail of the step before it, and is
 // none at the source's port. A step that reaches the next pin is copied, as the next leg's start.
@@ -104,20 +126,27 @@ fn Search.new(terrain: Terrain, leg: Leg, next_pin: Line?, goals: [Port]) -> Sea
 // equally tidy, it prefers the one that keeps most of the other guides.
 //
 // Each leg has a small grid of its own, and hands on every way of reaching the next pin. So the
-// route is the best as a whole, and the work only grows in step with the number of pins.
+// route is the best as a whole, and the work only grows in step with the number of pins. That
+// search can't see loops, so a route that has one is then untangled.
 internal fn find(source: End, target: End, guides: [Guide], margin: Margin) -> Route {
   var terrain = Terrain(source, target, margin)
   for guide in guides {
     if guide.is_hand_placed() { terrain.make_room_for(guide.line) }
   }
 
+  all_legs = legs(guides)
   var trail = List<Step>()
-  last = explore_legs(terrain, legs(guides), source, target.ports(), edit trail)
+  last = explore_legs(terrain, all_legs, source, target.ports(), edit trail)
     else panic("there's always a route, since crossing a box only costs more")
-  route_to(last, trail)
+  route = route_to(last, trail)
+  if not are_apart(source.box, target.box, margin) or all_legs.size > 2 { return route }
+  if route.path(source, target).loop_count() == 0 { return route }
+  untangled(terrain, all_legs, source, target)
+    else panic("a route can pass either side of each box, so one pin never forces a loop")
 }
 
 // Fills the trail, a leg at a time, and returns the last step of the best route to any goal.
+// With no goals, the trail gets every slot of every leg.
 fn explore_legs(
   terrain: Terrain,
   all_legs: [Leg],

@@ -66,6 +66,11 @@ fn gap(a: Rect, b: Rect, axis: Axis) -> Int {
   max(b.along(axis).low - a.along(axis).high, a.along(axis).low - b.along(axis).high)
 }
 
+// Whether the boxes' margins don't meet, which leaves room for two segments between them.
+internal fn are_apart(a: Rect, b: Rect, margin: Margin) -> Bool {
+  Axis.all.any(axis => gap(a, b, axis) > 2 * margin)
+}
+
 fn middle(a: Rect, b: Rect, axis: Axis) -> Line? {
   if gap(a, b, axis) <= 0 { return none }
   (first, second) = (a.along(axis), b.along(axis))
