@@ -42,6 +42,11 @@ internal fn End.ports(self) -> List<Port> {
   Side.all.filter(side => @allows(side)).map(side => @port(side))
 }
 
+// Fixes a floating end to its port on one side.
+internal fn End.fixed_to(self, side: Side) -> End {
+  if @attachment == :floating { End { ..self, attachment: :fixed(side, half) } } else { self }
+}
+
 // Returns none if the box would be out of range.
 internal fn End.shifted(self, dx: Coordinate, dy: Coordinate) -> End? {
   End {

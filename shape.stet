@@ -6,7 +6,7 @@ import ./geometry { Coordinate, Length, Line, Side }
 import ./guides { Extent, Guide, dissolved, stretched }
 import ./path { Path }
 import ./router { Route, Run }
-import ./terrain { Margin }
+import ./terrain { Margin, are_apart }
 
 internal type Shape {
   pub readonly source: End,
@@ -63,11 +63,24 @@ internal fn Shape.with_segment_at(self, segment: Size, at: Coordinate, margin: M
   var shape = routed(@source, @target, dissolved(guides), margin)
 
   // Lining a segment up with an end straightens the connector, so it should follow that end again.
-  for end in [0, shape.runs.size - 1] {
+  last = shape.runs.size - 1
+  for end in [0, last] {
     if shape.runs[end].line == line { shape.runs[end].is_hand_placed = false }
   }
 
-  shape
+  // That may leave too few hand-placed segments to excuse a loop. While it's untangled, the end
+  // keeps its side, so that the segment stays under the pointer.
+  if not shape.has_forbidden_loop(margin) { return shape }
+  source = if shape.runs[0].line == line { @source.fixed_to(shape.source_side) } else { @source }
+  target = if shape.runs[last].line == line { @target.fixed_to(shape.target_side) } else { @target }
+  following(router.find(source, target, shape.guides(), margin), @source, @target)
+    else panic("a route that fits a fixed end also fits it when it floats")
+}
+
+fn Shape.has_forbidden_loop(self, margin: Margin) -> Bool {
+  are_apart(@source.box, @target.box, margin)
+    and @runs.count(run => run.is_hand_placed) <= 1
+    and @path.loop_count() > 0
 }
 
 // Returns the nearest position within reach that would dissolve some of a segment's bends, or else

@@ -11,6 +11,16 @@ fn wide_fixed(x: Int, y: Int, side: Side) -> End {
 
 fn top_to_top() -> Connector { Connector(wide_fixed(0, 0, :top), wide_fixed(300, 0, :top)) }
 
+// Restores a connector with the same ends and sides, and these points, written as `drawn` does.
+fn redrawn(connector: Connector, route: Str, placed: [Size]) -> Connector {
+  points = route.words().map(word => {
+    [x, y] = word.split(',').filter_map(number => number.to_int()) else panic("not a point")
+    at(x, y)
+  })
+
+  Connector.restore(Saved { ..connector.save(), points, hand_placed: placed })
+}
+
 // Names the line of each hand-placed segment, as in "x=40".
 fn placed_lines(connector: Connector) -> List<Text> {
   pieces(connector)
@@ -69,16 +79,27 @@ test "with one hand-placed segment, avoiding a loop is worth a bend" {
 }
 
 test "a loop that was saved stays until the connector is rerouted" {
-  points = [at(60, 0), at(60, -40), at(-40, -40), at(-40, -20), at(360, -20), at(360, 0)]
-  var connector = Connector.restore(Saved { ..top_to_top().save(), points, hand_placed: [2] })
-  expect connector.points() == points
+  route = "60,0 60,-40 -40,-40 -40,-20 360,-20 360,0"
+  var connector = redrawn(top_to_top(), route, [2])
+  expect drawn(connector) == route
 
   drag_target(edit connector, 320, 0)
   expect_untangled(connector, 4, "x=-40")
   connector.cancel()
-  expect connector.points() == points
+  expect drawn(connector) == route
 
   drag_target(edit connector, 320, 0)
   connector.release()
   expect_untangled(connector, 4, "x=-40")
+}
+
+test "a drag into line with an end, which leaves one hand-placed segment, leaves no loop" {
+  source = wide_fixed(80, 100, :bottom)
+  route = "140,160 140,270 -10,270 -10,180 70,180 70,250 360,250 360,380"
+  tangled = redrawn(Connector(source, wide_fixed(300, 380, :top)), route, [2, 4, 5])
+  target = each(tangled.target(), wide(300, 380))
+  var connector = Connector.restore(Saved { ..tangled.save(), target })
+  slide(edit connector, 4, 360)
+  expect_untangled(connector, 4, "x=-10")
+  expect connector.target_side() == :top
 }
