@@ -56,6 +56,13 @@ Coordinates are whole numbers, and y grows downward. For finer positions, use a 
 
 A move takes about 0.05 ms, plus 0.15 ms for each hand-placed segment (bench/main.stet).
 
+## Loops
+A loop is a point that's shared by two segments that aren't neighbors. Where the boxes are more than two margins apart:
+- With at most one hand-placed segment, no reroute leaves a loop, even if avoiding it costs a bend.
+- With several, the connector has as few loops as it can without another bend, and without losing a hand-placed segment or a bend between two of them.
+
+The second has a limit: **the router gives up after trying 2,000 segments,** and the connector then keeps all of its loops. So a connector with more segments than that is never untangled.
+
 ## What's proved
 These hold for every call that returns, during a drag as well as after it:
 - Every segment is exactly horizontal or vertical, none is empty, and every corner is a right-angled turn.

@@ -28,6 +28,8 @@ type Cost {
 
 Cost is Ordered
 
+fn Cost.up_to_bends(self) -> (Int, Int, Int, Int) { (@crossing, @crowding, @lost_corners, @bends) }
+
 // The cost of a route after one part of it is exchanged for another.
 fn Cost.exchanged(self, given: Cost, taken: Cost) -> Cost {
   Cost {
@@ -139,10 +141,8 @@ internal fn find(source: End, target: End, guides: [Guide], margin: Margin) -> R
   last = explore_legs(terrain, all_legs, source, target.ports(), edit trail)
     else panic("there's always a route, since crossing a box only costs more")
   route = route_to(last, trail)
-  if not are_apart(source.box, target.box, margin) or all_legs.size > 2 { return route }
-  if route.path(source, target).loop_count() == 0 { return route }
-  untangled(terrain, all_legs, source, target)
-    else panic("a route can pass either side of each box, so one pin never forces a loop")
+  if not are_apart(source.box, target.box, margin) { return route }
+  untangled(route, last.cost, terrain, all_legs, source, target) else route
 }
 
 // Fills the trail, a leg at a time, and returns the last step of the best route to any goal.

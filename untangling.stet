@@ -7,6 +7,10 @@
 
 part of router
 
+// With several pins, the number of routes to rule out can grow without bound. So the search gives
+// up after trying this many segments, which takes about as long as one frame of a drag.
+const max_tries = 2000
+
 // The last few segments of a route.
 type Tail {
   // Its first segment, which begins at the trail's step number `corner`.
@@ -15,26 +19,46 @@ type Tail {
   corner: Size,
   // The place in `tried` of the rest of it.
   rest: Size?,
+  loops: Int,
   // The cost of the whole route, if it comes to that corner by the cheapest way.
   cost: Cost,
 }
 
-// Of two that cost the same, the one that's nearer the source goes first.
-fn is_more_promising(a: Tail, b: Tail) -> Bool { (a.cost, a.corner) < (b.cost, b.corner) }
+// Of two that are as good, the one that's nearer the source goes first.
+fn is_more_promising(a: Tail, b: Tail) -> Bool {
+  (a.loops, a.cost, a.corner) < (b.loops, b.cost, b.corner)
+}
 
 type Untangling {
   terrain: read Terrain,
   legs: [Leg],
   trail: [Step],
+  max_loops: Int,
+  // With several pins, this is the tangled route's cost, whose bends mustn't be exceeded.
+  limit: Cost?,
   tried: List<Tail> = [],
   queue: Heap<Tail> = Heap(),
 }
 
-// Returns the best route that has no loop.
-fn untangled(terrain: Terrain, all_legs: [Leg], source: End, target: End) -> Route? {
+// Returns a route to take instead of the best one, if that has loops. With at most one pin, it's
+// the best that has none. With several, it has the fewest loops that it can without another bend.
+fn untangled(
+  best: Route,
+  cost: Cost,
+  terrain: Terrain,
+  all_legs: [Leg],
+  source: End,
+  target: End,
+) -> Route? {
+  has_several_pins = all_legs.size > 2
+  if has_several_pins and best.runs.size > max_tries { return none }
+  loops = best.path(source, target).loop_count()
+  if loops == 0 { return none }
+
   var trail = List<Step>()
   _ = explore_legs(terrain, all_legs, source, [], edit trail)
-  var search = Untangling { terrain, legs: all_legs, trail }
+  (max_loops, limit) = if has_several_pins { (loops - 1, some(cost)) } else { (0, none) }
+  var search = Untangling { terrain, legs: all_legs, trail, max_loops, limit }
   last = all_legs.size - 1
   for goal in target.ports() {
     for (corner, way) in search.ways_to(goal, last) {
@@ -46,6 +70,7 @@ fn untangled(terrain: Terrain, all_legs: [Leg], source: End, target: End) -> Rou
   while search.queue.pop(is_more_promising) is some(tail) {
     corner = trail[tail.corner]
     previous = corner.previous else return search.route_from(tail)
+    if has_several_pins and search.tried.size == max_tries { break }
     search.extend(
       tail,
       Port { point: corner.point, side: corner.heading.opposite() },
@@ -53,7 +78,11 @@ fn untangled(terrain: Terrain, all_legs: [Leg], source: End, target: End) -> Rou
     )
   }
 
-  none
+  if has_several_pins {
+    none
+  } else {
+    panic("there's room around both boxes, so one pin never forces a loop")
+  }
 }
 
 // Offers the tail with each segment that could come before it, which is in this leg.
@@ -90,20 +119,23 @@ fn Untangling.ways_to(self, entry: Port, leg: Size) -> List<(Size, Step)> {
 }
 
 fn Untangling.offer(edit self, corner: Size, way: Step, rest: Size?, cost: Cost) {
+  if @limit is some(limit) and cost.up_to_bends() > limit.up_to_bends() { return }
   segment = Segment { from: @trail[corner].point, to: way.point }
-  tail = Tail { segment, is_on_pin: way.is_on_pin, corner, rest, cost }
-  if @new_loops(tail) == 0 { @queue.push(tail, is_more_promising) }
+  loops = if rest is some(i) { @loops_with(segment, @tried[i]) } else { 0 }
+  if loops > @max_loops { return }
+  tail = Tail { segment, is_on_pin: way.is_on_pin, corner, rest, loops, cost }
+  @queue.push(tail, is_more_promising)
 }
 
-// How many of a tail's later segments its first one meets, apart from its neighbor.
-fn Untangling.new_loops(self, tail: Tail) -> Int {
-  var later = @tried[tail.rest else return 0].rest, count = 0
+// How many loops a tail would have with this segment in front of it.
+fn Untangling.loops_with(self, segment: Segment, tail: Tail) -> Int {
+  var loops = tail.loops, later = tail.rest
   while later is some(i) {
-    if tail.segment.meets(@tried[i].segment) { count += 1 }
+    if segment.meets(@tried[i].segment) { loops += 1 }
     later = @tried[i].rest
   }
 
-  count
+  loops
 }
 
 fn Untangling.route_from(self, whole: Tail) -> Route {

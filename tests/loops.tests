@@ -103,3 +103,53 @@ test "a drag into line with an end, which leaves one hand-placed segment, leaves
   expect_untangled(connector, 4, "x=-10")
   expect connector.target_side() == :top
 }
+
+test "with several hand-placed segments, a loop is avoided if that takes no more bends" {
+  var connector = top_to_top()
+  slide(edit connector, 2, 460)
+  slide(edit connector, 0, -40)
+  expect drawn(connector) == "60,0 60,-20 -40,-20 -40,-40 460,-40 460,-20 360,-20 360,0"
+
+  connector = Connector(wide_fixed(300, 80, :top), wide_fixed(480, 400, :top))
+  connector = redrawn(connector, "360,80 360,50 540,50 540,400", [1])
+  slide(edit connector, 0, 550)
+  expect drawn(connector) == "360,80 360,40 550,40 550,50 540,50 540,400"
+  expect hand_placed(connector) == [2, 3]
+}
+
+test "with several, a loop stays if avoiding it would cost a bend" {
+  var connector = Connector(wide_fixed(100, 120, :right), wide_fixed(400, 60, :bottom))
+  connector = redrawn(connector, "220,150 540,150 540,200 460,200 460,120", [1])
+  slide(edit connector, 2, 260)
+  expect drawn(connector) == "220,150 540,150 540,260 460,260 460,120"
+  expect hand_placed(connector) == [1, 2]
+}
+
+// Joins two boxes top to top, through a loop that's all hand-placed and then this many steps up.
+fn winding(steps: Int) -> Connector {
+  var route = "60,0 60,-20 300,-20 300,-60 500,-60 500,-120 400,-120 400,40 600,40"
+  for i in 1..=steps {
+    route += " {590 + 10 * i},{-10 * i} {600 + 10 * i},{-10 * i}"
+  }
+
+  x = 600 + 10 * steps
+  connector = Connector(wide_fixed(0, 0, :top), wide_fixed(x - 60, 100, :top))
+  redrawn(connector, "{route} {x},100", List.filled_by(6 + 2 * steps, i => i + 2))
+}
+
+test "a loop that was placed by hand doesn't excuse another" {
+  var connector = winding(each(1, 500))
+  slide(edit connector, 0, -40)
+  expect loop_count(connector) == 1
+
+  // It passes under the source, since going over it would cut the segment on x = 300 short.
+  expect drawn(connector).starts_with("60,0 60,-20 -40,-20 -40,80 300,80 300,-60 500,-60 ")
+}
+
+test "a connector that's too long to search keeps its loops, and its hand-placed segments" {
+  var connector = winding(1000)
+  placed = placed_lines(connector)
+  slide(edit connector, 0, -40)
+  expect_sound(connector)
+  expect loop_count(connector) == 2 and placed_lines(connector) == ["x=-40"] + placed
+}
