@@ -25,8 +25,9 @@ internal fn Guide.is_hand_placed(self) -> Bool { @placed is not none }
 internal data Pin { line: Line, extent: Extent }
 
 // The part of a route from one hand-placed segment up to the next. The first leg has no pin, and
-// starts at the source. `lines` are all of its guides, with the pin first.
-internal data Leg { pin: Pin?, lines: List<Line> = [] }
+// starts at the source. `lines` are all of its guides, with the pin first. `lanes` are spare lines
+// that it may use to avoid a loop.
+internal data Leg { pin: Pin?, lines: List<Line> = [], lanes: List<Line> = [] }
 
 internal fn legs(guides: [Guide]) -> List<Leg> {
   var found: List<Leg> = [Leg { pin: none }]

@@ -16,6 +16,8 @@ type Cost {
   // The number of bends between two hand-placed segments that the route leaves out.
   lost_corners: Int = 0,
   bends: Int = 0,
+  // The number of segments on lanes, which may run close to other segments.
+  lanes: Int = 0,
   // How much of the hand-placed segments is cut off. Without this, the shortest route would shrink
   // them to spikes, or slide them along their lines and away from the pointer.
   lost_length: Int = 0,
@@ -37,6 +39,7 @@ fn Cost.exchanged(self, given: Cost, taken: Cost) -> Cost {
     crowding: @crowding - given.crowding + taken.crowding,
     lost_corners: @lost_corners - given.lost_corners + taken.lost_corners,
     bends: @bends - given.bends + taken.bends,
+    lanes: @lanes - given.lanes + taken.lanes,
     lost_length: @lost_length - given.lost_length + taken.lost_length,
     length: @length - given.length + taken.length,
     moved: @moved - given.moved + taken.moved,
@@ -118,7 +121,7 @@ type Search {
 }
 
 fn Search.new(terrain: Terrain, leg: Leg, next_pin: Line?, goals: [Port]) -> Search {
-  var lines = terrain.lines + leg.lines
+  var lines = terrain.lines + leg.lines + leg.lanes
   if next_pin is some(line) { lines.push(line) }
   grid = Grid(lines)
   Search { terrain, leg, goals, grid, cheapest: List.filled(grid.slot_count(), none) }
@@ -142,7 +145,7 @@ internal fn find(source: End, target: End, guides: [Guide], margin: Margin) -> R
     else panic("there's always a route, since crossing a box only costs more")
   route = route_to(last, trail)
   if not are_apart(source.box, target.box, margin) { return route }
-  untangled(route, last.cost, terrain, all_legs, source, target) else route
+  untangled(route, last.cost, terrain, all_legs, source, target, margin) else route
 }
 
 // Fills the trail, a leg at a time, and returns the last step of the best route to any goal.
@@ -252,6 +255,7 @@ fn step_to(trail: [Step], heading: Side, point: Point, leg: Leg, terrain: Terrai
     }
   }
 
+  if is_new_segment and leg.lanes.has(line) { cost.lanes += 1 }
   cost.length += span.length()
   if is_new_segment and not leg.lines.has(line) { cost.moved += 1 }
   if not terrain.middles.has(line) { cost.off_center += span.length() }

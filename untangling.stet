@@ -11,6 +11,9 @@ part of router
 // up after trying this many segments, which takes about as long as one frame of a drag.
 const max_tries = 2000
 
+// A leg has lanes around this many pins before its own, and after the next.
+const pin_reach = 2
+
 // The last few segments of a route.
 type Tail {
   // Its first segment, which begins at the trail's step number `corner`.
@@ -34,7 +37,8 @@ type Untangling {
   legs: [Leg],
   trail: [Step],
   max_loops: Int,
-  // With several pins, this is the tangled route's cost, whose bends mustn't be exceeded.
+  // With several pins, this is the tangled route's cost, whose bends mustn't be exceeded. With one,
+  // there's no limit, on bends or on tries.
   limit: Cost?,
   tried: List<Tail> = [],
   queue: Heap<Tail> = Heap(),
@@ -46,53 +50,86 @@ fn untangled(
   best: Route,
   cost: Cost,
   terrain: Terrain,
-  all_legs: [Leg],
+  plain_legs: [Leg],
   source: End,
   target: End,
+  margin: Margin,
 ) -> Route? {
-  has_several_pins = all_legs.size > 2
+  has_several_pins = plain_legs.size > 2
   if has_several_pins and best.runs.size > max_tries { return none }
   loops = best.path(source, target).loop_count()
   if loops == 0 { return none }
+
+  var all_legs = copy plain_legs
+  for i, leg in plain_legs {
+    // Lanes take time, and two pins that still meet have no segment between them to use one.
+    is_corner = plain_legs.get(i + 1)?.pin is some(next) and leg.has_corner_with(next.line)
+    if not is_corner or cost.lost_corners > 0 {
+      all_legs[i].lanes = lanes(plain_legs, i, terrain, margin)
+    }
+  }
 
   var trail = List<Step>()
   _ = explore_legs(terrain, all_legs, source, [], edit trail)
   (max_loops, limit) = if has_several_pins { (loops - 1, some(cost)) } else { (0, none) }
   var search = Untangling { terrain, legs: all_legs, trail, max_loops, limit }
-  last = all_legs.size - 1
-  for goal in target.ports() {
-    for (corner, way) in search.ways_to(goal, last) {
-      lost_length = way.cost.lost_length + left_over(way, all_legs[last])
-      search.offer(corner, way, none, Cost { ..way.cost, lost_length })
+  found = search.best_route(target.ports())
+  if found is none and not has_several_pins {
+    panic("there's room around both boxes, so one pin never forces a loop")
+  }
+
+  found
+}
+
+// A leg's grid has enough lines to get around the boxes, but not around other segments. So this
+// adds one in the middle of each gap between its lines and the nearby pins, and two beyond each
+// end.
+fn lanes(all_legs: [Leg], leg: Size, terrain: Terrain, margin: Margin) -> List<Line> {
+  var usual = terrain.lines + all_legs[leg].lines
+  if all_legs.get(leg + 1)?.pin is some(next) { usual.push(next.line) }
+  nearby = all_legs[max(0, leg - pin_reach)..].first_items(2 * pin_reach + 2)
+  lines = usual + nearby.filter_map(other => other.pin?.line)
+  var found = List<Line>()
+  for axis in Axis.all {
+    stops = positions(lines, axis)
+    for i in 1..stops.size {
+      found.push(Line { axis, at: Span.between(stops[i - 1], stops[i]).middle() })
+    }
+
+    (low, high) = (stops[0], stops[stops.size - 1])
+    for beyond in [low - 2 * margin, low - margin, high + margin, high + 2 * margin] {
+      if Coordinate.of(beyond) is some(at) { found.push(Line { axis, at }) }
     }
   }
 
-  while search.queue.pop(is_more_promising) is some(tail) {
-    corner = trail[tail.corner]
-    previous = corner.previous else return search.route_from(tail)
-    if has_several_pins and search.tried.size == max_tries { break }
-    search.extend(
-      tail,
-      Port { point: corner.point, side: corner.heading.opposite() },
-      trail[previous].leg,
-    )
-  }
-
-  if has_several_pins {
-    none
-  } else {
-    panic("there's room around both boxes, so one pin never forces a loop")
-  }
+  found.filter(line => not usual.has(line))
 }
 
-// Offers the tail with each segment that could come before it, which is in this leg.
-fn Untangling.extend(edit self, tail: Tail, entry: Port, leg: Size) {
-  @tried.push(tail)
-  ways = @ways_to(entry, leg)
-  cheapest = ways.map(((_, way)) => way.cost).min() else panic("the trail came here by some way")
-  for (corner, way) in ways {
-    @offer(corner, way, @tried.size - 1, tail.cost.exchanged(cheapest, way.cost))
+fn Untangling.best_route(edit self, goals: [Port]) -> Route? {
+  last = @legs.size - 1
+  for goal in goals {
+    for (corner, way) in @ways_to(goal, last) {
+      lost_length = way.cost.lost_length + left_over(way, @legs[last])
+      @offer(corner, way, none, Cost { ..way.cost, lost_length })
+    }
   }
+
+  while @queue.pop(is_more_promising) is some(tail) {
+    step = @trail[tail.corner]
+    previous = step.previous else return @route_from(tail)
+    if @limit is not none and @tried.size == max_tries { break }
+    @tried.push(tail)
+
+    // The tail's cost assumed the cheapest of the segments that could come before it.
+    entry = Port { point: step.point, side: step.heading.opposite() }
+    ways = @ways_to(entry, @trail[previous].leg)
+    cheapest = ways.map(((_, way)) => way.cost).min() else panic("the trail came here by some way")
+    for (corner, way) in ways {
+      @offer(corner, way, @tried.size - 1, tail.cost.exchanged(cheapest, way.cost))
+    }
+  }
+
+  none
 }
 
 // Returns each of a leg's steps that could turn and go straight in to `entry`: its place in the

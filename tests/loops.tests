@@ -153,3 +153,12 @@ test "a connector that's too long to search keeps its loops, and its hand-placed
   expect_sound(connector)
   expect loop_count(connector) == 2 and placed_lines(connector) == ["x=-40"] + placed
 }
+
+test "segments that nobody placed step outside the hand-placed ones to avoid a loop" {
+  var connector = Connector(wide_fixed(300, 300, :top), wide_fixed(0, 300, :top))
+  route = "360,300 360,0 500,0 500,200 400,200 400,100 60,100 60,300"
+  connector = redrawn(connector, route, [1, 2, 4])
+  drag_target(edit connector, 10, 300)
+  expect drawn(connector) == "360,300 360,0 500,0 500,-20 400,-20 400,-40 70,-40 70,300"
+  expect hand_placed(connector) == [1, 2, 4]
+}

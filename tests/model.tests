@@ -3,30 +3,17 @@
 import elbow { Connector, End, Options, Point, Rect }
 import random
 import ./helpers { random_end }
-import ./rules { Exit, exits, expect_sound, runs_through }
+import ./rules { Exit, exits, expect_sound, runs_through, walked, with_margin }
 
 const margin = 2
-
-fn with_margin(box: Rect) -> Rect {
-  Rect {
-    x: box.x - margin,
-    y: box.y - margin,
-    width: box.width + 2 * margin,
-    height: box.height + 2 * margin,
-  }
-}
 
 fn are_apart(a: Rect, b: Rect) -> Bool {
   a.x + a.width < b.x or b.x + b.width < a.x or a.y + a.height < b.y or b.y + b.height < a.y
 }
 
-fn walked(exit: Exit, distance: Int) -> Exit {
-  Exit { ..exit, x: exit.x + exit.dx * distance, y: exit.y + exit.dy * distance }
-}
-
 // The fewest bends of any route that keeps its margin, and the shortest length with that many.
 fn best_possible(source: End, target: End) -> (Int, Int) {
-  zones = [with_margin(source.box), with_margin(target.box)]
+  zones = [with_margin(source.box, margin), with_margin(target.box, margin)]
   goals = exits(target).map(exit => walked(exit, margin))
   var queue = Heap<((Int, Int), Exit)>(), seen = Set<Exit>()
   for exit in exits(source) {
@@ -59,7 +46,7 @@ test "a new connector has the fewest bends, and then the shortest length" (seed:
   var rng = random.new(seed)
   for _ in 0..4 {
     (source, target) = (random_end(edit rng, 16), random_end(edit rng, 16))
-    if not are_apart(with_margin(source.box), with_margin(target.box)) { continue }
+    if not are_apart(with_margin(source.box, margin), with_margin(target.box, margin)) { continue }
     connector = Connector(source, target, Options { margin })
     points = connector.points()
     var length = 0

@@ -23,6 +23,19 @@ pub fn exits(end: End) -> List<Exit> {
   })
 }
 
+pub fn walked(exit: Exit, distance: Int) -> Exit {
+  Exit { ..exit, x: exit.x + exit.dx * distance, y: exit.y + exit.dy * distance }
+}
+
+pub fn with_margin(box: Rect, margin: Int) -> Rect {
+  Rect {
+    x: box.x - margin,
+    y: box.y - margin,
+    width: box.width + 2 * margin,
+    height: box.height + 2 * margin,
+  }
+}
+
 fn exit_toward(from: Point, to: Point) -> Exit {
   Exit { x: from.x, y: from.y, dx: (to.x - from.x).sign(), dy: (to.y - from.y).sign() }
 }
@@ -63,18 +76,21 @@ pub fn expect_sound(connector: Connector) {
 // A segment, as its line and the stretch of that line that it takes up.
 pub data Piece { is_vertical: Bool, at: Int, low: Int, high: Int, is_hand_placed: Bool }
 
+pub fn piece_between(a: Point, b: Point, is_hand_placed: Bool) -> Piece {
+  (at, from, to) = if a.x == b.x { (a.x, a.y, b.y) } else { (a.y, a.x, b.x) }
+  Piece { is_vertical: a.x == b.x, at, low: min(from, to), high: max(from, to), is_hand_placed }
+}
+
 pub fn pieces(connector: Connector) -> List<Piece> {
   connector.handles().map(handle => {
     (a, b) = (connector.points()[handle.segment], connector.points()[handle.segment + 1])
-    (at, from, to) = if a.x == b.x { (a.x, a.y, b.y) } else { (a.y, a.x, b.x) }
-    is_hand_placed = handle.is_hand_placed
-    Piece { is_vertical: a.x == b.x, at, low: min(from, to), high: max(from, to), is_hand_placed }
+    piece_between(a, b, handle.is_hand_placed)
   })
 }
 
 pub fn is_in_line(a: Piece, b: Piece) -> Bool { a.is_vertical == b.is_vertical and a.at == b.at }
 
-fn share_a_point(a: Piece, b: Piece) -> Bool {
+pub fn share_a_point(a: Piece, b: Piece) -> Bool {
   if a.is_vertical == b.is_vertical {
     a.at == b.at and a.low <= b.high and b.low <= a.high
   } else {

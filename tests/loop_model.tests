@@ -1,0 +1,120 @@
+// Compares edited connectors with a slow search that tries every route through a small world.
+
+import elbow { Connector, End, Options, Point, Rect }
+import random
+import ./helpers { at, random_end, slide }
+import ./rules {
+  Exit, Piece, exits, has_room, is_in_line, loop_count, piece_between, pieces, runs_through,
+  share_a_point, walked, with_margin,
+}
+
+const margin = 2
+const world = 12
+
+// A hand-placed segment, and whether the segment before it is one too.
+type Placed { piece: Piece, is_after_placed: Bool }
+
+type Model { zones: [Rect; 2], goals: List<Exit>, placed: List<Placed>, allows_loops: Bool }
+
+// Whether any route has at most this many bends, keeps its margins, runs along the lines of the
+// connector's hand-placed segments in order, and keeps each bend between two of them.
+fn has_route(connector: Connector, bends: Int, allows_loops: Bool = false) -> Bool {
+  all = pieces(connector)
+  placed = List
+    .filled_by(all.size, i => Placed {
+      piece: all[i],
+      is_after_placed: i > 0 and all[i - 1].is_hand_placed,
+    })
+    .filter(each => each.piece.is_hand_placed)
+  (source, target) = (connector.source(), connector.target())
+  zones = [with_margin(source.box, margin), with_margin(target.box, margin)]
+  model = Model { zones, goals: exits(target), placed, allows_loops }
+  exits(source).any(exit => model.can_finish([], exit, bends))
+}
+
+fn point_of(exit: Exit) -> Point { at(exit.x, exit.y) }
+
+fn line_of(exit: Exit) -> Piece {
+  piece_between(point_of(exit), point_of(walked(exit, 1)), false)
+}
+
+// It takes a bend to get to another line, and two if it's parallel. This only saves time.
+fn Model.least_bends(self, from: Piece, passed: Size) -> Int {
+  if @placed.get(passed) is some(next) {
+    return bends_between(from, next.piece) + @least_bends(next.piece, passed + 1)
+  }
+
+  @goals.map(goal => bends_between(from, line_of(goal))).min() else panic("an end has an exit")
+}
+
+fn bends_between(a: Piece, b: Piece) -> Int {
+  if is_in_line(a, b) { 0 } else if a.is_vertical == b.is_vertical { 2 } else { 1 }
+}
+
+// Tries each length for the next segment, and each turn after it.
+fn Model.can_finish(self, done: [Piece], start: Exit, bends: Int) -> Bool {
+  var passed = done.count(piece => piece.is_hand_placed), is_hand_placed = false
+  if @placed.get(passed) is some(next) {
+    is_hand_placed = is_in_line(next.piece, line_of(start))
+    if is_hand_placed { passed += 1 } else if next.is_after_placed { return false }
+  }
+
+  if @least_bends(line_of(start), passed) > bends { return false }
+  for length in 1..3 * world {
+    (before, here) = (walked(start, length - 1), walked(start, length))
+    piece = piece_between(point_of(start), point_of(here), is_hand_placed)
+    not_neighbors = done[..max(0, done.size - 1)]
+    if not @allows_loops and not_neighbors.any(other => share_a_point(other, piece)) { break }
+    back = Exit { ..here, dx: -here.dx, dy: -here.dy }
+    if passed == @placed.size and @goals.has(back) { return true }
+
+    // A route is only inside a margin on its way straight out of one box, or into the other.
+    if done.is_empty() and length < margin { continue }
+    if @goals.any(goal => walked(goal, 1) == back) { continue }
+    is_leaving = done.is_empty() and length == margin
+    if not is_leaving and @zones.any(zone => runs_through(point_of(before), point_of(here), zone)) {
+      break
+    }
+
+    if max((here.x - world / 2).abs(), (here.y - world / 2).abs()) > world + 4 { break }
+    for turn in [1, -1] {
+      turned = Exit { ..here, dx: here.dy * turn, dy: here.dx * turn }
+      if bends > 0 and @can_finish(copy done + [piece], turned, bends - 1) { return true }
+    }
+  }
+
+  false
+}
+
+test "no bend is wasted on a loop, and no loop stays that could go for free" (seed: u64) {
+  var rng = random.new(seed)
+  options = Options { margin, snap: 0 }
+  var connector = Connector(random_end(edit rng, world), random_end(edit rng, world), options)
+  for _ in 0..3 {
+    slide(edit connector, rng.below(connector.handles().size), rng.below(world + 12) - 4)
+
+    // A drag also holds a segment that lines up with an end, and the model can't see that. So the
+    // route that's compared is the one after a box has moved, a little or a lot.
+    target = connector.target()
+    for end in [
+      End { ..target, box: Rect { ..target.box, x: target.box.x + 1 } },
+      random_end(edit rng, world),
+    ] {
+      if end == target { continue }
+      connector.drag_ends(connector.source(), end)
+      expect_best(connector)
+      connector.cancel()
+    }
+  }
+}
+
+fn expect_best(connector: Connector) {
+  bends = connector.points().size - 2
+  if not has_room(connector) or bends > 7 { return }
+  is_several = pieces(connector).count(piece => piece.is_hand_placed) > 1
+  if bends > 0 {
+    expect not has_route(connector, bends - 1, allows_loops: is_several)
+  }
+
+  if loop_count(connector) > 0 { expect not has_route(connector, bends) }
+}
