@@ -14,6 +14,9 @@ const max_tries = 2000
 // A leg has lanes around this many pins before its own, and after the next.
 const pin_reach = 2
 
+// A leg keeps this many guides at each of its ends. The router's own legs have fewer in all.
+const guide_reach = 5
+
 // The last few segments of a route.
 type Tail {
   // Its first segment, which begins at the trail's step number `corner`.
@@ -60,12 +63,12 @@ fn untangled(
   loops = best.path(source, target).loop_count()
   if loops == 0 { return none }
 
-  var all_legs = copy plain_legs
+  var all_legs = plain_legs.map(thinned)
   for i, leg in plain_legs {
     // Lanes take time, and two pins that still meet have no segment between them to use one.
     is_corner = plain_legs.get(i + 1)?.pin is some(next) and leg.has_corner_with(next.line)
     if not is_corner or cost.lost_corners > 0 {
-      all_legs[i].lanes = lanes(plain_legs, i, terrain, margin)
+      all_legs[i].lanes = lanes(all_legs, i, terrain, margin)
     }
   }
 
@@ -79,6 +82,13 @@ fn untangled(
   }
 
   found
+}
+
+// A leg of a saved connector may have any number of guides, and the routes to rule out grow as a
+// power of that number. A good route could only use a few, so this keeps those at each end.
+fn thinned(leg: Leg) -> Leg {
+  if leg.lines.size <= 2 * guide_reach { return leg }
+  Leg { ..leg, lines: leg.lines.first_items(guide_reach) + leg.lines.last_items(guide_reach) }
 }
 
 // A leg's grid has enough lines to get around the boxes, but not around other segments. So this

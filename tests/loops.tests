@@ -1,4 +1,5 @@
 import elbow { Connector, End, Rect, Saved, Share, Side }
+import random
 import ./helpers { at, drag_target, drawn, hand_placed, slide }
 import ./rules { expect_sound, loop_count, pieces }
 
@@ -161,4 +162,20 @@ test "segments that nobody placed step outside the hand-placed ones to avoid a l
   drag_target(edit connector, 10, 300)
   expect drawn(connector) == "360,300 360,0 500,0 500,-20 400,-20 400,-40 70,-40 70,300"
   expect hand_placed(connector) == [1, 2, 4]
+}
+
+// This took half a minute when the search tried the line of every former segment.
+test "a saved scribble with one hand-placed segment is untangled quickly" {
+  var rng = random.new(269), route = "60,0 60,-20", y = -20
+  for _ in 0..100 {
+    x = 121 + rng.below(1000)
+    route += " {x},{y}"
+    y = -500 + rng.below(1000)
+    route += " {x},{y}"
+  }
+
+  var connector = Connector(wide_fixed(0, 0, :top), wide_fixed(2000, 1000, :top))
+  connector = redrawn(connector, "{route} 2060,{y} 2060,1000", [1 + rng.below(200)])
+  connector.drag_ends(wide_fixed(596, 69, :top), wide_fixed(790, 73, :top))
+  expect_untangled(connector, 6, "y=244")
 }
