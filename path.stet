@@ -113,11 +113,16 @@ internal fn Path.runs_through(self, box: Rect) -> Bool {
 
 // The number of pairs of segments that share a point, and aren't neighbors.
 internal fn Path.loop_count(self) -> Int {
-  segments = @segments()
-  var count = 0
-  for i in 2..segments.size {
-    count += segments[..i - 1].count(other => other.meets(segments[i]))
+  // From left to right, each segment only has to be compared with those that begin before it ends.
+  segments = @segments().sorted_by(segment => min(segment.from.x, segment.to.x))
+  var pairs = 0
+  for i, segment in segments {
+    for other in segments[i + 1..] {
+      if min(other.from.x, other.to.x) > max(segment.from.x, segment.to.x) { break }
+      if segment.meets(other) { pairs += 1 }
+    }
   }
 
-  count
+  corners = max(0, segments.size - 1)
+  pairs - corners
 }

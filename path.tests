@@ -31,3 +31,15 @@ test "segments that cross, touch or lie on each other make loops" {
     == [0, 1, 1]
   expect Path.through(start, spiral + [across(0)], Point { x: 6, y: 0 }).loop_count() == 2
 }
+
+test "loops are counted as if every pair of segments were compared" (lines: List<(Bool, u8)>) {
+  stops =
+    lines.map(((is_across, at)) => if is_across { across(Int(at) % 6) } else { down(Int(at) % 6) })
+  path = Path.through(Point { x: 0, y: 0 }, stops, Point { x: 3, y: 3 })
+  var count = 0
+  for i, segment in path.segments() {
+    count += path.segments()[..max(0, i - 1)].count(other => segment.meets(other))
+  }
+
+  expect path.loop_count() == count
+}

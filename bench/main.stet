@@ -34,9 +34,22 @@ fn time_moves(take connector: Connector, moves: Int) {
   Console.print("{count} hand-placed: {((Clock.monotonic() - start) / moves).micros()} us a move")
 }
 
+// Pulls the first segment outward between two boxes that are joined top to top, so that every move
+// has a loop to avoid.
+fn time_pulls(moves: Int) {
+  box = Rect { x: 0, y: 0, width: 120, height: 60 }
+  source = End { box, attachment: :fixed(:top, Share { part: 1, whole: 2 }) }
+  var connector = Connector(source, End { ..source, box: Rect { ..box, x: 300 } })
+  handle = connector.handles()[0]
+  start = Clock.monotonic()
+  for i in 0..moves { connector.drag_segment(handle, Point { x: -40 - i, y: 0 }) }
+  Console.print("avoiding a loop: {((Clock.monotonic() - start) / moves).micros()} us a move")
+}
+
 fn main() {
   var plain = staircase(1)
   plain.reset()
   time_moves(plain, 5000)
   for count in [1, 5, 21, 101, 1001, 10_001] { time_moves(staircase(count), 5000 / count + 1) }
+  time_pulls(1000)
 }
