@@ -28,6 +28,7 @@ None.
 - If an end is buried in the other box, the connector runs inside boxes for as short a distance as it can.
 - If the best route has a loop, it's replaced. With at most one hand-placed segment, avoiding the loop ranks just after keeping the margin. With several, having the fewest loops ranks just after the fewest bends, within the limit that README.md gives.
 - Hand-placed pieces of one line, with only a detour between them, count as one hand-placed segment.
+- To avoid a loop, a segment may run halfway between two others, however close they are, or a margin or two beyond the outermost. That's only done where it saves a loop or a bend.
 - Loops aren't avoided where the boxes are two margins apart or less.
 - A saved connector opens with any loop that it had, and keeps it until a drag of a segment, a box or an end reroutes it, or it's reset.
 - Only the connector's own two boxes are avoided.

@@ -54,14 +54,16 @@ Don't release between the moves of one drag. Each move starts again from where t
 
 Coordinates are whole numbers, and y grows downward. For finer positions, use a smaller unit and scale the options to match. A box's position and size may be up to a billion, and a pointer's coordinates up to four billion. For a loose end, use a box with no size. [NOTES.md](NOTES.md) has the finer rules.
 
-A move takes about 0.05 ms, plus 0.15 ms for each hand-placed segment (bench/main.stet).
+A move takes about 0.05 ms, plus 0.15 ms for each hand-placed segment (bench/main.stet). One that has a loop to avoid takes up to ten times that, and about 15 ms more if it reaches the limit below.
 
 ## Loops
 A loop is a point that's shared by two segments that aren't neighbors. Where the boxes are more than two margins apart:
 - With at most one hand-placed segment, no reroute leaves a loop, even if avoiding it costs a bend.
 - With several, the connector has as few loops as it can without another bend, and without losing a hand-placed segment or a bend between two of them.
 
-The second has a limit: **the router gives up after trying 2,000 segments,** and the connector then keeps all of its loops. So a connector with more segments than that is never untangled.
+The second has a limit: **the router gives up after trying 2,000 segments,** and the connector then keeps all of its loops. Two or three hand-placed segments seldom take that many tries. A long connector may, above all if one of its loops can't be avoided, and one with over 2,000 segments always does. The positions that it tries are those of its grid, one in each gap between them and two beyond, so it can also miss a route that needs two segments in one narrow gap.
+
+A route with no loop is never changed for this. A saved connector opens as it was saved, loops and all, and keeps that shape until it's rerouted.
 
 ## What's proved
 These hold for every call that returns, during a drag as well as after it:
@@ -78,6 +80,8 @@ The router's answer must use sides that the ends allow, leave each box straight 
 By examples, and by random editing sessions that check the rules after every edit:
 - Hand-placed segments and bends stay where they are. It's proved that only a segment that a box lies on counts as covered, but not that the router keeps the others.
 - A connector stays out of its own boxes.
-- A new connector has the fewest bends, and then the shortest length. That's compared with a slow search, for boxes whose margins don't meet. For an edited connector, there are only examples.
+- With at most one hand-placed segment, no reroute leaves a loop. Avoiding a loop keeps the two rules above.
+- No bend is spent on a loop needlessly, and no loop stays that could go at no cost. That's compared with a slow search, for up to three hand-placed segments and seven bends. Removing some loops while others have to stay only has examples.
+- A new connector has the fewest bends, and then the shortest length. That's compared with a slow search, for boxes whose margins don't meet. For an edited connector, only the bends are compared.
 - Segments that don't have to move stay put, snapping works, and the label keeps its share.
 - Calls end, and don't panic.

@@ -14,7 +14,7 @@ const max_tries = 2000
 // A leg has lanes around this many pins before its own, and after the next.
 const pin_reach = 2
 
-// A leg keeps this many guides at each of its ends. The router's own legs have fewer in all.
+// A leg keeps this many guides at each of its ends, which is all of them unless it's very long.
 const guide_reach = 5
 
 // The last few segments of a route.
@@ -92,8 +92,7 @@ fn thinned(leg: Leg) -> Leg {
 }
 
 // A leg's grid has enough lines to get around the boxes, but not around other segments. So this
-// adds one in the middle of each gap between its lines and the nearby pins, and two beyond each
-// end.
+// adds one in the middle of each gap between its lines and the nearby pins, and two on each side.
 fn lanes(all_legs: [Leg], leg: Size, terrain: Terrain, margin: Margin) -> List<Line> {
   var usual = terrain.lines + all_legs[leg].lines
   if all_legs.get(leg + 1)?.pin is some(next) { usual.push(next.line) }
