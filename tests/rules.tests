@@ -153,13 +153,30 @@ pub fn is_squeezed_out(all: [Piece], i: Int) -> Bool {
   false
 }
 
-// Every hand-placed piece is still on its line, and in the same order, unless it's excused.
-pub fn expect_kept(before: [Piece], after: Connector, is_excused: fn(Int) -> Bool) {
-  now = pieces(after)
-  var from = 0
+// Every hand-placed piece is still on its line, still hand-placed and in the same order, unless
+// it's excused. Only an end segment that's in line with the `dragged` piece may lose its mark.
+pub fn expect_kept(
+  before: [Piece],
+  after: Connector,
+  dragged: [Piece],
+  is_excused: fn(Int) -> Bool,
+) {
+  var now = pieces(after), from = 0
+  for end in [0, now.size - 1] {
+    if dragged.any(piece => is_in_line(piece, now[end])) { now[end].is_hand_placed = true }
+  }
+
   for i, piece in before {
     if not piece.is_hand_placed or is_excused(i) { continue }
-    expect now[from..].any(other => is_in_line(piece, other))
-    while not is_in_line(piece, now[from]) { from += 1 }
+    expect now[from..].any(other => other.is_hand_placed and is_in_line(piece, other))
+    while not (now[from].is_hand_placed and is_in_line(piece, now[from])) { from += 1 }
+  }
+}
+
+// Nothing has become hand-placed, except on the line of a piece that was, or of the dragged one.
+pub fn expect_no_new_marks(before: [Piece], after: Connector, dragged: [Piece]) {
+  placed = before.filter(piece => piece.is_hand_placed) + dragged
+  for piece in pieces(after).filter(piece => piece.is_hand_placed) {
+    expect placed.any(was => is_in_line(was, piece))
   }
 }

@@ -4,8 +4,8 @@ import elbow { Connector, End, Options, Point, Rect, Side }
 import random { Rng }
 import ./helpers { at, random_end }
 import ./rules {
-  Piece, exits, expect_kept, expect_no_forbidden_loop, expect_sound, is_in_line, is_squeezed_out,
-  is_under_a_box, pieces,
+  Piece, exits, expect_kept, expect_no_forbidden_loop, expect_no_new_marks, expect_sound,
+  is_squeezed_out, is_under_a_box, pieces,
 }
 
 fn nudged(edit rng: Rng, end: End, world: Int) -> End {
@@ -45,6 +45,7 @@ fn move_ends(edit rng: Rng, edit connector: Connector, world: Int) {
   expect_kept(
     before,
     connector,
+    [],
     i => is_under_a_box(before[i], connector) or is_squeezed_out(stretched, i),
   )
   for i in 1..before.size {
@@ -60,9 +61,7 @@ fn move_ends(edit rng: Rng, edit connector: Connector, world: Int) {
     if is_placed and is_clear { expect connector.points().has(corners[i]) }
   }
 
-  for piece in pieces(connector).filter(piece => piece.is_hand_placed) {
-    expect before.any(was => was.is_hand_placed and is_in_line(was, piece))
-  }
+  expect_no_new_marks(before, connector, [])
 }
 
 fn slid(all: [Piece], held: Int, to: Int) -> List<Piece> {
@@ -76,9 +75,15 @@ fn slide_segment(edit rng: Rng, edit connector: Connector, world: Int) {
   (held, to) = (rng.below(before.size), rng.below(world + 20) - 8)
   connector.drag_segment(connector.handles()[held], at(to, to))
 
+  if to == before[held].at {
+    expect pieces(connector) == before
+    return
+  }
+
   wanted = slid(before, held, to)
   if not is_under_a_box(wanted[held], connector) {
-    expect_kept(wanted, connector, i => is_squeezed_out(wanted, i))
+    expect_kept(wanted, connector, [wanted[held]], i => is_squeezed_out(wanted, i))
+    expect_no_new_marks(wanted, connector, [])
     return
   }
 
@@ -89,9 +94,12 @@ fn slide_segment(edit rng: Rng, edit connector: Connector, world: Int) {
     [to, low - margin, low + size + margin]
   })
 
+  dragged = places.map(place => slid(before, held, place)[held])
+  expect_no_new_marks(before, connector, dragged)
   expect_kept(
     before,
     connector,
+    dragged,
     i => i == held or places.any(place => is_squeezed_out(slid(before, held, place), i)),
   )
 }
