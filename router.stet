@@ -245,7 +245,7 @@ fn step_to(trail: [Step], heading: Side, point: Point, leg: Leg, terrain: Terrai
 
   var cost = last.cost
   cost.crossing += terrain.crossing(line, span)
-  cost.crowding += terrain.crowding(line, span)
+  cost.crowding += terrain.crowding(line, span, heading)
   if heading != last.heading { cost.bends += 1 }
   if is_new_segment {
     cost.lost_length += if is_on_pin {

@@ -7,8 +7,11 @@ import ./geometry { Axis, Line, Rect, Side, Span }
 // How far a connector keeps from its boxes.
 pub type Margin = Int where 1 <= it <= 1_000_000_000
 
+// Which of the connector's ends are on a box.
+type Role = source | target | both
+
 // A box, and the zone around it that a route should stay out of.
-type Obstacle { box: Rect, zone_x: Span, zone_y: Span, ports: List<Port> }
+type Obstacle { box: Rect, role: Role, zone_x: Span, zone_y: Span, ports: List<Port> }
 
 fn Obstacle.zone(self, axis: Axis) -> Span {
   if axis == :horizontal { @zone_x } else { @zone_y }
@@ -34,11 +37,11 @@ internal fn Terrain.new(source: End, target: End, margin: Margin) -> Terrain {
   }
 
   obstacles: List<Obstacle> = if a == b {
-    [obstacle(a, b, ports, margin, narrowest)]
+    [obstacle(a, :both, b, ports, margin, narrowest)]
   } else {
     [
-      obstacle(a, b, source.ports(), margin, narrowest),
-      obstacle(b, a, target.ports(), margin, narrowest),
+      obstacle(a, :source, b, source.ports(), margin, narrowest),
+      obstacle(b, :target, a, target.ports(), margin, narrowest),
     ]
   }
 
@@ -80,6 +83,7 @@ fn middle(a: Rect, b: Rect, axis: Axis) -> Line? {
 
 fn obstacle(
   box: Rect,
+  role: Role,
   other: Rect,
   take ports: List<Port>,
   margin: Margin,
@@ -87,7 +91,7 @@ fn obstacle(
 ) -> Obstacle {
   zone_x = zone(box, other, :horizontal, margin, narrowest)
   zone_y = zone(box, other, :vertical, margin, narrowest)
-  Obstacle { box, zone_x, zone_y, ports }
+  Obstacle { box, role, zone_x, zone_y, ports }
 }
 
 // Boxes that are too close for two margins share the wider of their gaps, to leave a way between,
@@ -123,17 +127,27 @@ internal fn Terrain.crossing(self, line: Line, span: Span) -> Int {
   })
 }
 
-// How much of this stretch of a line is too near a box. An end segment has to come near its own
-// box, so it only counts where it runs along the outline.
-internal fn Terrain.crowding(self, line: Line, span: Span) -> Int {
-  (along, across) = (line.axis, line.axis.other())
-  @obstacles.sum(each => {
-    if each.zone(across).has_inside(line.at) and not each.ports.any(port => port.line() == line) {
-      span.overlap(each.zone(along))
-    } else if each.box.along(across).has(line.at) {
-      span.overlap(each.box.along(along))
-    } else {
-      0
-    }
+// How much of this stretch of a line is too near a box, for a route that's heading this way.
+internal fn Terrain.crowding(self, line: Line, span: Span, heading: Side) -> Int {
+  @obstacles.sum(each => if each.too_near(line, heading) is some(near) {
+    span.overlap(near)
+  } else {
+    0
   })
+}
+
+// An end segment has to come near its own box, so on its line only the box itself counts.
+fn Obstacle.too_near(self, line: Line, heading: Side) -> Span? {
+  across = line.axis.other()
+  (box, zone) = (@box.along(line.axis), @zone(line.axis))
+  if @zone(across).has_inside(line.at) and not @ports.any(port => port.line() == line) {
+    return zone
+  }
+
+  if not @box.along(across).has(line.at) { return none }
+  if box.length() > 0 or @role == :both { return box }
+
+  // That would let any segment pass through a box with no thickness, such as a loose end. So it
+  // counts to come toward the source's, or to go away from the target's.
+  Span.between(box.low, if (heading.sign > 0) == (@role == :source) { zone.low } else { zone.high })
 }

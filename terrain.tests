@@ -12,21 +12,21 @@ test "a line crosses a box only between its edges" {
 }
 
 test "a line is crowded within the margin" {
-  expect [100, 119, 120].map(x => beside(300).crowding(down(x), all)) == [140, 140, 0]
+  expect [100, 119, 120].map(x => beside(300).crowding(down(x), all, :bottom)) == [140, 140, 0]
 }
 
 test "an end segment isn't crowded by its own box" {
-  expect beside(300).crowding(down(50), Span { low: 100, high: 200 }) == 0
+  expect beside(300).crowding(down(50), Span { low: 100, high: 200 }, :bottom) == 0
 }
 
 test "boxes that are close leave a way between them" {
   target = End { box: Rect { ..left.box, x: 110 }, attachment: :fixed(:left, half) }
   terrain = Terrain(left, target, 20)
-  expect [104, 105, 106].map(x => terrain.crowding(down(x), all)) == [140, 0, 140]
+  expect [104, 105, 106].map(x => terrain.crowding(down(x), all, :bottom)) == [140, 0, 140]
   expect terrain.middles == [down(105)]
 }
 
 test "between floating ends, the way has to be a margin wide" {
-  expect beside(120).crowding(down(110), all) == 0
-  expect beside(119).crowding(down(110), all) == 280
+  expect beside(120).crowding(down(110), all, :bottom) == 0
+  expect beside(119).crowding(down(110), all, :bottom) == 280
 }

@@ -4,8 +4,8 @@ import elbow { Connector, End, Options, Point, Rect }
 import random
 import ./helpers { at, random_end, slide }
 import ./rules {
-  Exit, Piece, exits, has_room, is_in_line, loop_count, piece_between, pieces, runs_through,
-  share_a_point, walked, with_margin,
+  Exit, Piece, exits, has_room, is_in_line, line_of, loop_count, piece_between, pieces,
+  runs_through, share_a_point, walked, with_margin,
 }
 
 const margin = 2
@@ -33,10 +33,6 @@ fn has_route(connector: Connector, bends: Int, allows_loops: Bool = false) -> Bo
 }
 
 fn point_of(exit: Exit) -> Point { at(exit.x, exit.y) }
-
-fn line_of(exit: Exit) -> Piece {
-  piece_between(point_of(exit), point_of(walked(exit, 1)), false)
-}
 
 // It takes a bend to get to another line, and two if it's parallel. This only saves time.
 fn Model.least_bends(self, from: Piece, passed: Size) -> Int {

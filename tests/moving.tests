@@ -1,5 +1,5 @@
-import elbow { Connector, OutOfRange, Rect }
-import ./helpers { box, drag_target, drawn, fixed, hand_placed, slide }
+import elbow { Connector, End, OutOfRange, Rect, Saved }
+import ./helpers { at, box, drag_target, drawn, fixed, hand_placed, slide }
 
 test "a segment that doesn't have to move stays where it is" {
   var connector = Connector(box(0, 0), box(300, 40))
@@ -81,4 +81,14 @@ test "reset forgets what was placed by hand" {
   connector.reset()
   connector.cancel()
   expect connector.handles() == Connector(box(0, 0), box(300, 40)).handles()
+}
+
+test "a connector keeps its margin from its own loose end, and doesn't pass through it" {
+  loose = End { box: Rect { x: 300, y: 300, width: 0, height: 0 } }
+  points = [at(100, 50), at(400, 50), at(400, 500), at(600, 500), at(600, 300), at(300, 300)]
+  plain = Connector(fixed(0, 0, :right), loose).save()
+  var connector =
+    Connector.restore(Saved { ..plain, points, target_side: :right, hand_placed: [1, 2, 3] })
+  drag_target(edit connector, 400, 300)
+  expect drawn(connector) == "100,50 250,50 250,320 400,320 400,500 600,500 600,300 400,300"
 }

@@ -88,6 +88,27 @@ pub fn pieces(connector: Connector) -> List<Piece> {
   })
 }
 
+// The first step of a connector that leaves by this exit.
+pub fn line_of(exit: Exit) -> Piece {
+  piece_between(
+    Point { x: exit.x, y: exit.y },
+    Point { x: exit.x + exit.dx, y: exit.y + exit.dy },
+    false,
+  )
+}
+
+pub fn length(connector: Connector) -> Int {
+  pieces(connector).sum(piece => piece.high - piece.low)
+}
+
+pub fn distance_to_label(connector: Connector) -> Int {
+  label = connector.label()
+  corner = connector.points()[label.segment]
+  pieces(connector)[..label.segment].sum(piece => piece.high - piece.low)
+    + (label.point.x - corner.x).abs()
+    + (label.point.y - corner.y).abs()
+}
+
 pub fn is_in_line(a: Piece, b: Piece) -> Bool { a.is_vertical == b.is_vertical and a.at == b.at }
 
 pub fn share_a_point(a: Piece, b: Piece) -> Bool {
@@ -120,6 +141,32 @@ pub fn has_room(connector: Connector) -> Bool {
 pub fn expect_no_forbidden_loop(connector: Connector) {
   if has_room(connector) and pieces(connector).count(piece => piece.is_hand_placed) <= 1 {
     expect loop_count(connector) == 0
+  }
+}
+
+// Brings each side of a box's zone in to any hand-placed piece that's between it and the box.
+pub fn narrowed(zone: Rect, box: Rect, all: [Piece]) -> Rect {
+  var left = zone.x, top = zone.y, right = zone.x + zone.width, bottom = zone.y + zone.height
+  for piece in all.filter(piece => piece.is_hand_placed) {
+    if piece.is_vertical and piece.at < box.x { left = max(left, piece.at) }
+    if piece.is_vertical and piece.at > box.x + box.width { right = min(right, piece.at) }
+    if not piece.is_vertical and piece.at < box.y { top = max(top, piece.at) }
+    if not piece.is_vertical and piece.at > box.y + box.height { bottom = min(bottom, piece.at) }
+  }
+
+  Rect { x: left, y: top, width: right - left, height: bottom - top }
+}
+
+// Where there's room, only the segment that's attached to a box comes within its margin. The
+// `dragged` piece narrows the margin even if it has lost its mark by lining up with an end.
+pub fn expect_margin_kept(connector: Connector, dragged: [Piece]) {
+  if not has_room(connector) { return }
+  (points, all) = (connector.points(), pieces(connector))
+  for (box, attached) in [(connector.source().box, 0), (connector.target().box, all.size - 1)] {
+    zone = narrowed(with_margin(box, connector.options.margin), box, all + dragged)
+    for i in 0..all.size {
+      expect i == attached or not runs_through(points[i], points[i + 1], zone)
+    }
   }
 }
 

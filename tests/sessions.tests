@@ -4,8 +4,9 @@ import elbow { Connector, End, Options, Point, Rect, Side }
 import random { Rng }
 import ./helpers { at, random_end }
 import ./rules {
-  Piece, exits, expect_kept, expect_no_forbidden_loop, expect_no_new_marks, expect_sound,
-  is_squeezed_out, is_under_a_box, pieces,
+  Exit, Piece, distance_to_label, exits, expect_margin_kept, length, line_of, expect_kept,
+  expect_no_forbidden_loop, expect_no_new_marks, expect_sound, is_squeezed_out, is_under_a_box,
+  pieces,
 }
 
 fn nudged(edit rng: Rng, end: End, world: Int) -> End {
@@ -40,7 +41,9 @@ fn move_ends(edit rng: Rng, edit connector: Connector, world: Int) {
   stretched[before.size - 1] = followed(before[before.size - 1], target, connector.target_side())
 
   corners = copy connector.points()
+  is_moved = source != connector.source() or target != connector.target()
   connector.drag_ends(source, target)
+  if is_moved { expect_margin_kept(connector, []) }
   expect connector.source() == source and connector.target() == target
   expect_kept(
     before,
@@ -70,11 +73,43 @@ fn slid(all: [Piece], held: Int, to: Int) -> List<Piece> {
   moved
 }
 
+// The nearest places within the snap distance where a piece would line up with a neighbor or an
+// end.
+fn snap_places(connector: Connector, held: Int, pointer: Int) -> List<Int> {
+  all = pieces(connector)
+  if pointer == all[held].at { return [pointer] }
+  var ends = List<Exit>()
+  if held <= 1 { ends += exits(connector.source()) }
+  if held >= all.size - 2 { ends += exits(connector.target()) }
+  others = [held - 2, held + 2].filter_map(i => all.get(i)) + ends.map(line_of)
+  places = others.filter(other => other.is_vertical == all[held].is_vertical).map(other => other.at)
+  for distance in 0..=connector.options.snap {
+    nearest = places.filter(place => (place - pointer).abs() == distance)
+    if not nearest.is_empty() { return nearest }
+  }
+
+  [pointer]
+}
+
+// Drags a piece, checks that it goes as if the pointer were where it should snap, and returns that.
+fn drag_with_snap(edit connector: Connector, held: Int, pointer: Int) -> Int {
+  places = snap_places(connector, held, pointer)
+  var exact = Connector.restore(connector.save(), Options { ..connector.options, snap: 0 })
+  handle = connector.handles()[held]
+  connector.drag_segment(handle, at(pointer, pointer))
+  if connector.options.snap == 0 { return pointer }
+  for place in places {
+    exact.drag_segment(handle, at(place, place))
+    if exact.save() == connector.save() { return place }
+  }
+
+  panic("the segment didn't snap to any of {places}")
+}
+
 fn slide_segment(edit rng: Rng, edit connector: Connector, world: Int) {
   before = pieces(connector)
-  (held, to) = (rng.below(before.size), rng.below(world + 20) - 8)
-  connector.drag_segment(connector.handles()[held], at(to, to))
-
+  held = rng.below(before.size)
+  to = drag_with_snap(edit connector, held, rng.below(world + 20) - 8)
   if to == before[held].at {
     expect pieces(connector) == before
     return
@@ -84,6 +119,7 @@ fn slide_segment(edit rng: Rng, edit connector: Connector, world: Int) {
   if not is_under_a_box(wanted[held], connector) {
     expect_kept(wanted, connector, [wanted[held]], i => is_squeezed_out(wanted, i))
     expect_no_new_marks(wanted, connector, [])
+    expect_margin_kept(connector, [wanted[held]])
     return
   }
 
@@ -96,6 +132,7 @@ fn slide_segment(edit rng: Rng, edit connector: Connector, world: Int) {
 
   dragged = places.map(place => slid(before, held, place)[held])
   expect_no_new_marks(before, connector, dragged)
+  if pieces(connector) != before { expect_margin_kept(connector, dragged) }
   expect_kept(
     before,
     connector,
@@ -104,12 +141,25 @@ fn slide_segment(edit rng: Rng, edit connector: Connector, world: Int) {
   )
 }
 
+// Drops the label somewhere, and returns how far along it is, and the length of the whole.
+fn move_label(edit rng: Rng, edit connector: Connector, world: Int) -> (Int, Int) {
+  connector.drag_label(at(rng.below(world), rng.below(world)))
+  connector.release()
+  (distance_to_label(connector), length(connector))
+}
+
+fn random_options(edit rng: Rng) -> Options {
+  Options { margin: 1 + rng.below(3), snap: [0, 0, 1, 3][rng.below(4)] }
+}
+
 test "the rules hold through any session" (seed: u64) {
   var rng = random.new(seed)
   world = [8, 16, 40][rng.below(3)]
-  options = Options { margin: 1 + rng.below(3), snap: 0 }
+  options = random_options(edit rng)
   var connector = Connector(random_end(edit rng, world), random_end(edit rng, world), options)
+  var share = (1, 2)
   for _ in 0..16 {
+    if rng.below(6) == 0 { share = move_label(edit rng, edit connector, world) }
     before = pieces(connector)
     if rng.below(3) == 0 {
       move_ends(edit rng, edit connector, world)
@@ -119,6 +169,7 @@ test "the rules hold through any session" (seed: u64) {
 
     expect_sound(connector)
     expect_no_forbidden_loop(connector)
+    expect distance_to_label(connector) == length(connector) * share.0 / share.1
     if rng.below(8) == 0 {
       connector.cancel()
       expect pieces(connector) == before
@@ -135,7 +186,7 @@ test "one hand-placed segment never leads to a loop" (seed: u64) {
   var rng = random.new(seed)
   for _ in 0..8 {
     world = [16, 40][rng.below(2)]
-    options = Options { margin: 1 + rng.below(3), snap: 0 }
+    options = random_options(edit rng)
     var connector = Connector(random_end(edit rng, world), random_end(edit rng, world), options)
     for is_slide in [true, false, false, true] {
       if is_slide {
