@@ -17,6 +17,7 @@ None.
 ## Other rules
 - A connector is tidy during a drag too, so its handles may come and go before the release.
 - Routes are ranked by, in order: staying out of the boxes, keeping the margin, keeping bends between hand-placed segments, fewest bends, keeping the length of hand-placed segments, shortest length, moving the fewest segments, and running down the middle of the gap.
+- A segment that nobody placed runs where one did before, in line with an end, along a margin, down the middle of the gap, or two margins beyond both boxes. The ranking is among those routes.
 - So a segment that nobody placed stays put, and a floating end keeps its side, only until another route ranks higher. The middle of a Z isn't centered again when a box moves. Dragging a segment can change a floating end's side too.
 - A hand-placed segment keeps its line, even if that takes extra bends. It grows, shrinks or turns around as its neighbors need.
 - It gives way when a box lies on it, outline included, and the boxes and their margins leave none of it free. If the box is released there, the segment is forgotten.
@@ -25,6 +26,7 @@ None.
 - A segment that's dragged into line with an end stops being hand-placed. One that a moving box lines up with is still hand-placed.
 - A segment that's dragged back to exactly where it was is left as it was.
 - Boxes closer than two margins share the gap between them. Two floating ends avoid a gap of less than one margin, unless they can go straight across.
+- Where the margins meet, a segment that's in line with one of an end's attachment points may come within the margin of that end's box. A loose end, or a box with no thickness, has a margin like any other.
 - If an end is buried in the other box, the connector runs inside boxes for as short a distance as it can.
 - If the best route has a loop, it's replaced. With at most one hand-placed segment, avoiding the loop ranks just after keeping the margin. With several, having the fewest loops ranks just after the fewest bends, within the limit that README.md gives.
 - Hand-placed pieces of one line, with only a detour between them, count as one hand-placed segment.

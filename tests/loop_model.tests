@@ -4,8 +4,8 @@ import elbow { Connector, End, Options, Point, Rect }
 import random
 import ./helpers { at, random_end, slide }
 import ./rules {
-  Exit, Piece, exits, has_room, is_in_line, line_of, loop_count, piece_between, pieces,
-  runs_through, share_a_point, walked, with_margin,
+  Exit, Piece, bends_between, exits, has_room, is_in_line, line_of, loop_count, piece_between,
+  pieces, runs_through, share_a_point, walked, with_margin,
 }
 
 const margin = 2
@@ -34,17 +34,13 @@ fn has_route(connector: Connector, bends: Int, allows_loops: Bool = false) -> Bo
 
 fn point_of(exit: Exit) -> Point { at(exit.x, exit.y) }
 
-// It takes a bend to get to another line, and two if it's parallel. This only saves time.
+// This only saves time.
 fn Model.least_bends(self, from: Piece, passed: Size) -> Int {
   if @placed.get(passed) is some(next) {
     return bends_between(from, next.piece) + @least_bends(next.piece, passed + 1)
   }
 
   @goals.map(goal => bends_between(from, line_of(goal))).min() else panic("an end has an exit")
-}
-
-fn bends_between(a: Piece, b: Piece) -> Int {
-  if is_in_line(a, b) { 0 } else if a.is_vertical == b.is_vertical { 2 } else { 1 }
 }
 
 // Tries each length for the next segment, and each turn after it.
@@ -87,10 +83,16 @@ test "no bend is wasted on a loop, and no loop stays that could go for free" (se
   options = Options { margin, snap: 0 }
   var connector = Connector(random_end(edit rng, world), random_end(edit rng, world), options)
   for _ in 0..3 {
-    slide(edit connector, rng.below(connector.handles().size), rng.below(world + 12) - 4)
+    before = pieces(connector)
+    slide(edit connector, rng.below(before.size), rng.below(world + 12) - 4)
 
-    // A drag also holds a segment that lines up with an end, and the model can't see that. So the
-    // route that's compared is the one after a box has moved, a little or a lot.
+    // A drag also holds a segment that lines up with an end, and the model can't see that.
+    now = pieces(connector)
+    if now.any(piece => piece.is_hand_placed and not before.any(was => is_in_line(was, piece))) {
+      expect_best(connector)
+    }
+
+    // The box moves a little, or a lot.
     target = connector.target()
     for end in [
       End { ..target, box: Rect { ..target.box, x: target.box.x + 1 } },

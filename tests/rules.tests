@@ -73,12 +73,27 @@ pub fn expect_sound(connector: Connector) {
   }
 }
 
-// A segment, as its line and the stretch of that line that it takes up.
-pub data Piece { is_vertical: Bool, at: Int, low: Int, high: Int, is_hand_placed: Bool }
+// A segment, as its line and the stretch of that line that it takes up. It's forward if it runs
+// from low to high.
+pub data Piece {
+  is_vertical: Bool,
+  at: Int,
+  low: Int,
+  high: Int,
+  is_forward: Bool,
+  is_hand_placed: Bool,
+}
 
 pub fn piece_between(a: Point, b: Point, is_hand_placed: Bool) -> Piece {
   (at, from, to) = if a.x == b.x { (a.x, a.y, b.y) } else { (a.y, a.x, b.x) }
-  Piece { is_vertical: a.x == b.x, at, low: min(from, to), high: max(from, to), is_hand_placed }
+  Piece {
+    is_vertical: a.x == b.x,
+    at,
+    low: min(from, to),
+    high: max(from, to),
+    is_forward: from < to,
+    is_hand_placed,
+  }
 }
 
 pub fn pieces(connector: Connector) -> List<Piece> {
@@ -111,6 +126,11 @@ pub fn distance_to_label(connector: Connector) -> Int {
 
 pub fn is_in_line(a: Piece, b: Piece) -> Bool { a.is_vertical == b.is_vertical and a.at == b.at }
 
+// It takes a bend to get to another line, and two if it's parallel.
+pub fn bends_between(a: Piece, b: Piece) -> Int {
+  if is_in_line(a, b) { 0 } else if a.is_vertical == b.is_vertical { 2 } else { 1 }
+}
+
 pub fn share_a_point(a: Piece, b: Piece) -> Bool {
   if a.is_vertical == b.is_vertical {
     a.at == b.at and a.low <= b.high and b.low <= a.high
@@ -120,8 +140,9 @@ pub fn share_a_point(a: Piece, b: Piece) -> Bool {
 }
 
 // The number of pairs of pieces that share a point, and aren't neighbors.
-pub fn loop_count(connector: Connector) -> Int {
-  all = pieces(connector)
+pub fn loop_count(connector: Connector) -> Int { loops_among(pieces(connector)) }
+
+pub fn loops_among(all: [Piece]) -> Int {
   var count = 0
   for i in 2..all.size {
     count += all[..i - 1].count(other => share_a_point(other, all[i]))

@@ -3,6 +3,7 @@
 import elbow { Connector, End, Options, Point, Rect, Side }
 import random { Rng }
 import ./helpers { at, random_end }
+import ./ranking { expect_ranked_first }
 import ./rules {
   Exit, Piece, distance_to_label, exits, expect_margin_kept, length, line_of, expect_kept,
   expect_no_forbidden_loop, expect_no_new_marks, expect_sound, is_squeezed_out, is_under_a_box,
@@ -32,13 +33,33 @@ fn distance(point: Point, box: Rect) -> Int {
   max(across, down)
 }
 
-fn move_ends(edit rng: Rng, edit connector: Connector, world: Int) {
+fn is_any_squeezed_out(all: [Piece]) -> Bool {
+  List.filled_by(all.size, i => is_squeezed_out(all, i)).has(true)
+}
+
+// Returns the pieces that the new route should follow, or none if some may have gone.
+fn move_ends(edit rng: Rng, edit connector: Connector, world: Int) -> ignorable List<Piece>? {
   source = nudged(edit rng, connector.source(), world)
   target = nudged(edit rng, connector.target(), world)
   before = pieces(connector)
   var stretched = copy before
   stretched[0] = followed(before[0], source, connector.source_side())
   stretched[before.size - 1] = followed(before[before.size - 1], target, connector.target_side())
+
+  var wanted = copy before
+  wanted.insert(
+    0,
+    followed(Piece { ..before[0], is_hand_placed: false }, source, connector.source_side()),
+  )
+  wanted.push(
+    followed(
+      Piece { ..before[before.size - 1], is_hand_placed: false },
+      target,
+      connector.target_side(),
+    )
+  )
+  if not before[before.size - 1].is_hand_placed { wanted.remove(before.size) }
+  if before.size > 1 and not before[0].is_hand_placed { wanted.remove(1) }
 
   corners = copy connector.points()
   is_moved = source != connector.source() or target != connector.target()
@@ -65,6 +86,8 @@ fn move_ends(edit rng: Rng, edit connector: Connector, world: Int) {
   }
 
   expect_no_new_marks(before, connector, [])
+  is_covered = before.any(piece => piece.is_hand_placed and is_under_a_box(piece, connector))
+  if not is_moved or is_covered or is_any_squeezed_out(wanted) { none } else { wanted }
 }
 
 fn slid(all: [Piece], held: Int, to: Int) -> List<Piece> {
@@ -106,13 +129,14 @@ fn drag_with_snap(edit connector: Connector, held: Int, pointer: Int) -> Int {
   panic("the segment didn't snap to any of {places}")
 }
 
-fn slide_segment(edit rng: Rng, edit connector: Connector, world: Int) {
+// Returns the same as move_ends.
+fn slide_segment(edit rng: Rng, edit connector: Connector, world: Int) -> ignorable List<Piece>? {
   before = pieces(connector)
   held = rng.below(before.size)
   to = drag_with_snap(edit connector, held, rng.below(world + 20) - 8)
   if to == before[held].at {
     expect pieces(connector) == before
-    return
+    return none
   }
 
   wanted = slid(before, held, to)
@@ -120,7 +144,7 @@ fn slide_segment(edit rng: Rng, edit connector: Connector, world: Int) {
     expect_kept(wanted, connector, [wanted[held]], i => is_squeezed_out(wanted, i))
     expect_no_new_marks(wanted, connector, [])
     expect_margin_kept(connector, [wanted[held]])
-    return
+    return if is_any_squeezed_out(wanted) { none } else { wanted }
   }
 
   // It may have come to rest beside a box, and lined up with something there.
@@ -139,6 +163,7 @@ fn slide_segment(edit rng: Rng, edit connector: Connector, world: Int) {
     dragged,
     i => i == held or places.any(place => is_squeezed_out(slid(before, held, place), i)),
   )
+  none
 }
 
 // Drops the label somewhere, and returns how far along it is, and the length of the whole.
@@ -199,6 +224,24 @@ test "one hand-placed segment never leads to a loop" (seed: u64) {
       expect_no_forbidden_loop(connector)
       connector.release()
     }
+  }
+}
+
+test "after any edit, no route ranks higher" (seed: u64) {
+  var rng = random.new(seed)
+  world = [8, 16, 40][rng.below(3)]
+  options = random_options(edit rng)
+  var connector = Connector(random_end(edit rng, world), random_end(edit rng, world), options)
+  expect_ranked_first(connector, [])
+  for _ in 0..6 {
+    wanted = if rng.below(2) == 0 {
+      move_ends(edit rng, edit connector, world)
+    } else {
+      slide_segment(edit rng, edit connector, world)
+    }
+
+    if wanted is some(former) { expect_ranked_first(connector, former) }
+    connector.release()
   }
 }
 

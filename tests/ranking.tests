@@ -1,0 +1,289 @@
+// The ranking of NOTES.md, and a slow search for a route that ranks higher than a connector's own.
+// It scores whole segments, and shares no code with the router.
+
+import elbow { Connector, Point, Rect }
+import ./helpers { at }
+import ./rules {
+  Exit, Piece, bends_between, exits, has_room, is_in_line, line_of, loop_count, narrowed,
+  piece_between, loops_among, with_margin,
+}
+
+data Rank {
+  inside: Int = 0,
+  too_near: Int = 0,
+  lost_bends: Int = 0,
+  bends: Int = 0,
+  unusual: Int = 0,
+  lost_length: Int = 0,
+  length: Int = 0,
+  moved: Int = 0,
+  off_center: Int = 0,
+}
+
+Rank is Ordered
+
+// The former pieces from one hand-placed piece up to the next, and the lines that may replace them.
+type Stage { placed: Piece?, former: List<Piece> = [], usual: List<Piece> = [] }
+
+type Task {
+  boxes: [Rect; 2],
+  zones: [Rect; 2],
+  middles: List<Piece>,
+  starts: List<Exit>,
+  goals: List<Exit>,
+  stages: List<Stage>,
+}
+
+// A route from the source to `point`.
+data Partial { point: Point, done: List<Piece> = [], stage: Size = 0, rank: Rank = Rank {} }
+
+fn line(is_vertical: Bool, place: Int) -> Piece {
+  Piece { is_vertical, at: place, low: 0, high: 0, is_forward: true, is_hand_placed: false }
+}
+
+// Where a box begins and ends, from left to right or else from top to bottom.
+fn bounds(box: Rect, is_x: Bool) -> (Int, Int) {
+  if is_x { (box.x, box.x + box.width) } else { (box.y, box.y + box.height) }
+}
+
+fn gap(a: Rect, b: Rect, is_x: Bool) -> Int {
+  max(bounds(b, is_x).0 - bounds(a, is_x).1, bounds(a, is_x).0 - bounds(b, is_x).1)
+}
+
+// A box and its margin. Boxes that are close share the wider of their gaps, if it's wide enough.
+fn zone(box: Rect, other: Rect, margin: Int, least_gap: Int) -> Rect {
+  var found = with_margin(box, margin)
+  for is_x in [true, false] {
+    room = gap(box, other, is_x)
+    if room < max(least_gap, gap(box, other, not is_x)) { continue }
+    cut = max(0, margin - room / 2)
+    shift = if bounds(box, is_x).1 <= bounds(other, is_x).0 { 0 } else { cut }
+    found = if is_x {
+      Rect { ..found, x: found.x + shift, width: found.width - cut }
+    } else {
+      Rect { ..found, y: found.y + shift, height: found.height - cut }
+    }
+  }
+
+  found
+}
+
+fn stages_of(former: [Piece], always: [Piece]) -> List<Stage> {
+  var stages: List<Stage> = [Stage { placed: none, usual: always }]
+  for piece in former {
+    edit last = stages[stages.size - 1]
+    last.usual.push(piece)
+    if not piece.is_hand_placed {
+      last.former.push(piece)
+    } else if edit last.placed is some(placed) and is_in_line(placed, piece) {
+      placed = Piece {
+        ..placed,
+        low: min(placed.low, piece.low),
+        high: max(placed.high, piece.high),
+      }
+
+      last.former.push(piece)
+    } else {
+      stages.push(Stage { placed: piece, former: [piece], usual: copy always + [piece] })
+    }
+  }
+
+  stages
+}
+
+fn Task.new(connector: Connector, former: [Piece]) -> Task {
+  (source, target, margin) = (connector.source(), connector.target(), connector.options.margin)
+  (a, b) = (source.box, target.box)
+  least_gap = if [source, target].all(end => end.attachment == :floating) { margin } else { 0 }
+  zones = [zone(a, b, margin, least_gap), zone(b, a, margin, least_gap)]
+  var always = (exits(source) + exits(target)).map(line_of), middles = List<Piece>()
+  for is_x in [true, false] {
+    (first, second) = (bounds(a, is_x), bounds(b, is_x))
+    room = gap(a, b, is_x)
+    if room > 0 { middles.push(line(is_x, min(first.1, second.1) + room / 2)) }
+    outermost = (min(first.0, second.0) - 2 * margin, max(first.1, second.1) + 2 * margin)
+    for (low, high) in [bounds(zones[0], is_x), bounds(zones[1], is_x), outermost] {
+      always.extend([line(is_x, low), line(is_x, high)])
+    }
+  }
+
+  Task {
+    boxes: [a, b],
+    zones: [narrowed(zones[0], a, former), narrowed(zones[1], b, former)],
+    middles,
+    starts: exits(source),
+    goals: exits(target),
+    stages: stages_of(former, always + middles),
+  }
+}
+
+fn overlap(piece: Piece, low: Int, high: Int) -> Int {
+  max(0, min(piece.high, high) - max(piece.low, low))
+}
+
+// How much of a piece is inside a box.
+fn length_in(piece: Piece, box: Rect) -> Int {
+  (near, far) = bounds(box, piece.is_vertical)
+  (low, high) = bounds(box, not piece.is_vertical)
+  if near < piece.at < far { overlap(piece, low, high) } else { 0 }
+}
+
+// How much of a piece is too near the source's box, or else the target's.
+fn Task.too_near(self, piece: Piece, is_source: Bool) -> Int {
+  (box, zone) = if is_source { (@boxes[0], @zones[0]) } else { (@boxes[1], @zones[1]) }
+  is_shared = @boxes[0] == @boxes[1]
+  ends = if is_shared { @starts + @goals } else if is_source { @starts } else { @goals }
+  is_let_in = ends.any(exit => is_in_line(line_of(exit), piece))
+  if not is_let_in and length_in(piece, zone) > 0 { return length_in(piece, zone) }
+
+  (near, far) = bounds(box, piece.is_vertical)
+  (low, high) = bounds(box, not piece.is_vertical)
+  if not (near <= piece.at <= far) { return 0 }
+  if low < high or is_shared { return overlap(piece, low, high) }
+
+  // The box has no thickness, so a piece is only let in on its way from the source or to the
+  // target.
+  (before, after) = bounds(zone, not piece.is_vertical)
+  if piece.is_forward == is_source {
+    overlap(piece, before, low)
+  } else {
+    overlap(piece, high, after)
+  }
+}
+
+// Adds a segment to a route. It begins the next stage if `stage` says so.
+fn Task.extended(self, route: Partial, to: Point, stage: Size) -> Partial {
+  piece = piece_between(route.point, to, false)
+  var rank = route.rank
+  for i, box in @boxes {
+    if i == 1 and box == @boxes[0] { continue }
+    rank.inside += length_in(piece, box)
+    rank.too_near += @too_near(piece, is_source: i == 0)
+  }
+
+  if stage > route.stage and @stages[route.stage] is Stage { placed: some(placed), former, .. } {
+    had_bend =
+      is_in_line(placed, former[former.size - 1]) and placed.is_vertical != piece.is_vertical
+    if had_bend and not is_in_line(placed, route.done[route.done.size - 1]) { rank.lost_bends += 1 }
+  }
+
+  if @stages[stage].placed is some(placed) and is_in_line(placed, piece) {
+    kept = if piece.is_forward == placed.is_forward {
+      overlap(piece, placed.low, placed.high)
+    } else {
+      0
+    }
+
+    rank.lost_length += placed.high - placed.low - kept
+  }
+
+  rank.bends = route.done.size
+  rank.length += piece.high - piece.low
+  if not @stages[stage].usual.any(other => is_in_line(other, piece)) { rank.unusual += 1 }
+  if not @stages[stage].former.any(other => is_in_line(other, piece)) { rank.moved += 1 }
+  if not @middles.any(other => is_in_line(other, piece)) {
+    rank.off_center += piece.high - piece.low
+  }
+
+  Partial { point: to, done: route.done + [piece], stage, rank }
+}
+
+// A segment on the next hand-placed line may be that one, or may just be on its way there.
+fn Task.stages_for(self, route: Partial, piece: Piece) -> List<Size> {
+  is_next = @stages.get(route.stage + 1)?.placed is some(next) and is_in_line(next, piece)
+  if is_next { [route.stage, route.stage + 1] } else { [route.stage] }
+}
+
+// Returns none if the route doesn't run along each hand-placed line in turn.
+fn Task.rank_of(self, route: Partial, rest: [Point]) -> Rank? {
+  to = rest.first() else return if route.stage == @stages.size - 1 { route.rank } else { none }
+  @stages_for(route, piece_between(route.point, to, false))
+    .filter_map(stage => @rank_of(@extended(route, to, stage), rest[1..]))
+    .min()
+}
+
+// The best that a route could rank once it's finished. This only saves time.
+fn Task.at_best(self, route: Partial) -> Rank {
+  var last = route.done[route.done.size - 1], bends = 0
+  for stage in @stages[route.stage + 1..] {
+    next = stage.former[0]
+    bends += bends_between(last, next)
+    last = next
+  }
+
+  bends += @goals.map(goal => bends_between(last, line_of(goal))).min()
+    else panic("an end has an exit")
+  Rank { ..route.rank, bends: route.rank.bends + max(1, bends) }
+}
+
+// Returns each way to add a segment in this direction, and whether that reaches the target.
+fn Task.ways_on(self, route: Partial, way: Exit) -> List<(Partial, Bool)> {
+  var found = List<(Partial, Bool)>()
+  for stage in @stages_for(route, line_of(way)) {
+    stops = @stages[stage].usual.filter(other => other.is_vertical == (way.dy == 0))
+    for place in Set.of(stops.map(other => other.at)) {
+      to = if way.dy == 0 { at(place, way.y) } else { at(way.x, place) }
+      if is_ahead(way, to) { found.push((@extended(route, to, stage), false)) }
+    }
+
+    for goal in @goals {
+      to = at(goal.x, goal.y)
+      if stage == @stages.size - 1
+          and (goal.dx, goal.dy) == (-way.dx, -way.dy)
+          and is_ahead(way, to) {
+        found.push((@extended(route, to, stage), true))
+      }
+    }
+  }
+
+  found
+}
+
+fn is_ahead(way: Exit, point: Point) -> Bool {
+  (point.x - way.x).sign() == way.dx and (point.y - way.y).sign() == way.dy
+}
+
+// Returns a route on the usual lines that ranks higher than `bound`, with at most this many loops.
+fn Task.better_than(self, bound: Rank, max_loops: Int?) -> Partial? {
+  var queue = Heap<Partial>(), seen = Set<(Point, Bool, Size)>()
+  var ways = @starts.flat_map(exit => @ways_on(Partial { point: at(exit.x, exit.y) }, exit))
+  loop {
+    for (route, is_whole) in ways {
+      if (if is_whole { route.rank } else { @at_best(route) }) >= bound { continue }
+      if max_loops is some(most) and loops_among(route.done) > most { continue }
+      if is_whole { return route }
+      queue.push(route, (a, b) => a.rank < b.rank)
+    }
+
+    // Unless loops matter, only the first way to each corner does.
+    route = try queue.pop((a, b) => a.rank < b.rank)
+    was_vertical = route.done[route.done.size - 1].is_vertical
+    ways = []
+    if max_loops is none and seen.has((route.point, was_vertical, route.stage)) { continue }
+    seen.add((route.point, was_vertical, route.stage))
+    for sign in [1, -1] {
+      (dx, dy) = if was_vertical { (sign, 0) } else { (0, sign) }
+      ways += @ways_on(route, Exit { x: route.point.x, y: route.point.y, dx, dy })
+    }
+  }
+}
+
+// `former` is the pieces that the edit asked for: those that were there, as it moved them.
+pub fn expect_ranked_first(connector: Connector, former: [Piece]) {
+  task = Task(connector, former)
+  points = connector.points()
+  own = task.rank_of(Partial { point: points[0] }, points[1..])
+    else panic("a hand-placed line was left out")
+  expect own.unusual == 0 or has_room(connector)
+  if task.better_than(own, none) is none { return }
+
+  // Only a loop is a reason to pass over a better route, and it's only worth a bend with one
+  // hand-placed segment. A drag into line with an end may leave just one, and is then routed again.
+  expect has_room(connector)
+  if task.stages.size > 2 {
+    if connector.handles().count(handle => handle.is_hand_placed) <= 1 { return }
+    expect task.better_than(Rank { lost_bends: own.lost_bends, bends: own.bends }, none) is none
+  }
+
+  if own.bends <= 8 { expect task.better_than(own, loop_count(connector)) is none }
+}
