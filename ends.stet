@@ -37,6 +37,10 @@ internal fn End.port(self, side: Side) -> Port {
   Port { point: Point { x: 0, y: 0 }.onto(line).onto(@box.edge(side)), side }
 }
 
+internal fn End.has_port(self, point: Point, side: Side) -> Bool {
+  @allows(side) and @port(side).point == point
+}
+
 // Returns the ports that a route may choose from.
 internal fn End.ports(self) -> List<Port> {
   Side.all.filter(side => @allows(side)).map(side => @port(side))

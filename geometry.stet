@@ -46,6 +46,11 @@ internal fn Point.squared_distance(self, other: Point) -> i128 {
   dx * dx + dy * dy
 }
 
+// Returns none if the point would be out of range.
+internal fn Point.shifted(self, dx: Coordinate, dy: Coordinate) -> Point? {
+  Point { x: try Coordinate.of(@x + dx), y: try Coordinate.of(@y + dy) }
+}
+
 // Returns the nearest point on the line.
 internal fn Point.onto(self, line: Line) -> Point {
   if line.axis == :horizontal { Point { x: @x, y: line.at } } else { Point { x: line.at, y: @y } }

@@ -1,6 +1,7 @@
 // A connector's corners. The fields are private, so the claims on Path hold for every connector,
 // whatever the router proposes.
 
+import ./ends { End }
 import ./geometry { Axis, Coordinate, Line, Point, Rect, Side, Span }
 
 // One straight piece of a path.
@@ -17,11 +18,26 @@ internal fn Segment.heading(self) -> Side {
   }
 }
 
+// Whether it's horizontal or vertical, and isn't empty.
+internal fn Segment.is_straight(self) -> Bool { (@from.x == @to.x) != (@from.y == @to.y) }
+
+internal fn Segment.turns_into(self, next: Segment) -> Bool {
+  @to == next.from and @axis() != next.axis()
+}
+
+internal fn Segment.leaves(self, end: End) -> Bool { end.has_port(@from, @heading()) }
+
+internal fn Segment.enters(self, end: End) -> Bool { end.has_port(@to, @heading().opposite()) }
+
 internal fn Segment.line(self) -> Line { @from.line(@axis()) }
 
 internal fn Segment.span(self) -> Span { Span.between(@from.along(@axis()), @to.along(@axis())) }
 
 internal fn Segment.length(self) -> Size { @span().length() }
+
+fn Segment.left(self) -> Coordinate { min(@from.x, @to.x) }
+
+fn Segment.right(self) -> Coordinate { max(@from.x, @to.x) }
 
 internal fn Segment.middle(self) -> Point { @crossing(@span().middle()) }
 
@@ -40,7 +56,7 @@ fn Segment.crossing(self, at: Coordinate) -> Point {
   @from.onto(Line { axis: @axis().other(), at })
 }
 
-fn Segment.runs_through(self, box: Rect) -> Bool {
+internal fn Segment.runs_through(self, box: Rect) -> Bool {
   box.along(@axis().other()).has_inside(@line().at) and @span().overlap(box.along(@axis())) > 0
 }
 
@@ -66,6 +82,13 @@ internal spec fn is_tidy(points: [Point]) -> Bool {
 // Whether a point is on the horizontal or vertical segment from a to b.
 internal spec fn is_between(point: Point, a: Point, b: Point) -> Bool {
   min(a.x, b.x) <= point.x <= max(a.x, b.x) and min(a.y, b.y) <= point.y <= max(a.y, b.y)
+}
+
+internal fn Path.new(take points: List<Point>) -> Path {
+  require points.size >= 1
+  proved require is_tidy(points)
+
+  Path { points }
 }
 
 // Goes straight to each line in turn, and from the last one to `end`. Segments that come out empty
@@ -112,17 +135,16 @@ internal fn Path.runs_through(self, box: Rect) -> Bool {
 }
 
 // The number of pairs of segments that share a point, and aren't neighbors.
-internal fn Path.loop_count(self) -> Int {
+internal fn loop_count(segments: [Segment]) -> Int {
   // From left to right, each segment only has to be compared with those that begin before it ends.
-  segments = @segments().sorted_by(segment => min(segment.from.x, segment.to.x))
-  var pairs = 0
-  for i, segment in segments {
-    for other in segments[i + 1..] {
-      if min(other.from.x, other.to.x) > max(segment.from.x, segment.to.x) { break }
-      if segment.meets(other) { pairs += 1 }
+  order = List.filled_by(segments.size, i => i).sorted_by(i => segments[i].left())
+  var loops = 0
+  for done, i in order {
+    for j in order[done + 1..] {
+      if segments[j].left() > segments[i].right() { break }
+      if (i - j).abs() > 1 and segments[i].meets(segments[j]) { loops += 1 }
     }
   }
 
-  corners = max(0, segments.size - 1)
-  pairs - corners
+  loops
 }

@@ -27,9 +27,9 @@ test "a path's own lines give the same path again" (start: Point, lines: List<Li
 
 test "segments that cross, touch or lie on each other make loops" {
   (start, spiral) = (Point { x: 0, y: 0 }, [down(9), across(5), down(3)])
-  expect [1, 0, -1].map(y => Path.through(start, spiral, Point { x: 3, y }).loop_count())
+  expect [1, 0, -1].map(y => loop_count(Path.through(start, spiral, Point { x: 3, y }).segments()))
     == [0, 1, 1]
-  expect Path.through(start, spiral + [across(0)], Point { x: 6, y: 0 }).loop_count() == 2
+  expect loop_count(Path.through(start, spiral + [across(0)], Point { x: 6, y: 0 }).segments()) == 2
 }
 
 test "loops are counted as if every pair of segments were compared" (lines: List<(Bool, u8)>) {
@@ -41,5 +41,5 @@ test "loops are counted as if every pair of segments were compared" (lines: List
     count += path.segments()[..max(0, i - 1)].count(other => segment.meets(other))
   }
 
-  expect path.loop_count() == count
+  expect loop_count(path.segments()) == count
 }

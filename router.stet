@@ -5,7 +5,8 @@ part untangling
 import ./ends { End, Port }
 import ./geometry { Axis, Coordinate, Line, Point, Side, Span }
 import ./guides { Extent, Guide, Leg, legs }
-import ./path { Path, Segment }
+import ./path { Segment, loop_count }
+import ./route { Run }
 import ./terrain { Margin, Terrain, are_apart }
 
 // What's wrong with a route. The fields are compared in this order, so that no amount of a later
@@ -45,16 +46,6 @@ fn Cost.exchanged(self, given: Cost, taken: Cost) -> Cost {
     moved: @moved - given.moved + taken.moved,
     off_center: @off_center - given.off_center + taken.off_center,
   }
-}
-
-// One of a route's segments.
-internal data Run { line: Line, is_hand_placed: Bool }
-
-internal data Route { source_side: Side, target_side: Side, runs: List<Run> }
-
-fn Route.path(self, source: End, target: End) -> Path {
-  lines = @runs.map(run => run.line)
-  Path.through(source.port(@source_side).point, lines, target.port(@target_side).point)
 }
 
 // The tip of a partial route. `previous` is the place in the trail of the step before it, and is
@@ -133,7 +124,7 @@ fn Search.new(terrain: Terrain, leg: Leg, next_pin: Line?, goals: [Port]) -> Sea
 // Each leg has a small grid of its own, and hands on every way of reaching the next pin. So the
 // route is the best as a whole, and the work only grows in step with the number of pins. That
 // search can't see loops, so a route that has one is then untangled.
-internal fn find(source: End, target: End, guides: [Guide], margin: Margin) -> Route {
+internal fn find(source: End, target: End, guides: [Guide], margin: Margin) -> List<Run> {
   var terrain = Terrain(source, target, margin)
   for guide in guides {
     if guide.is_hand_placed() { terrain.make_room_for(guide.line) }
@@ -278,13 +269,22 @@ fn left_over(step: Step, leg: Leg) -> Int {
   }
 }
 
-fn route_to(last: Step, trail: [Step]) -> Route {
+fn route_to(last: Step, trail: [Step]) -> List<Run> {
   var step = last, runs = List<Run>()
   while step.previous is some(previous) {
-    runs.push(Run { line: step.line(), is_hand_placed: step.is_on_pin })
+    var run = Run {
+      segment: Segment { from: trail[previous].point, to: step.point },
+      is_hand_placed: step.is_on_pin,
+    }
+
+    if runs.last() is some(later) and later.segment.heading() == step.heading {
+      run.segment.to = later.segment.to
+      runs.truncate(runs.size - 1)
+    }
+
+    runs.push(run)
     step = trail[previous]
   }
 
-  runs.dedup()
-  Route { source_side: step.heading, target_side: last.heading.opposite(), runs: runs.reversed() }
+  runs.reversed()
 }

@@ -4,7 +4,7 @@ import json { Json }
 import ./ends { End }
 import ./geometry { Point, Share, Side }
 import ./path { Segment }
-import ./router { Route, Run }
+import ./route { Run, is_route, runs_through_a_box }
 import ./shape { Shape, following }
 import ./terrain { Margin }
 
@@ -54,25 +54,28 @@ internal fn Saved.from_shape(shape: Shape, label: Share) -> Saved {
 internal fn Saved.shape(self, margin: Margin) -> Shape fails Damage {
   claim if succeeds { result.path.points == @points }
 
-  var runs = List<Run>()
-  for i in 1..@points.size {
-    line = Segment { from: @points[i - 1], to: @points[i] }.line()
-    runs.push(Run { line, is_hand_placed: false })
-  }
+  var runs = List.filled_by(max(0, @points.size - 1), i => Run {
+    segment: Segment { from: @points[i], to: @points[i + 1] },
+    is_hand_placed: false,
+  })
 
   for n in @hand_placed {
     edit run = runs.get(n) else fail :no_such_segment(n)
     run.is_hand_placed = true
   }
 
-  route = Route { source_side: @source_side, target_side: @target_side, runs }
-  shape = following(route, @source, @target) else fail :not_a_route
-  if shape.path.points != @points { fail :not_a_route }
+  if not is_route(runs, @source, @target)
+      or runs[0].segment.heading() != @source_side
+      or runs[runs.size - 1].segment.heading() != @target_side.opposite() {
+    fail :not_a_route
+  }
 
   // Where boxes overlap, there may be no other way.
-  if shape.runs_through_a_box() and not Shape(@source, @target, margin).runs_through_a_box() {
+  (a, b) = (@source.box, @target.box)
+  if runs_through_a_box(runs, a, b)
+      and not runs_through_a_box(Shape(@source, @target, margin).runs, a, b) {
     fail :through_a_box
   }
 
-  shape
+  following(runs, @source, @target)
 }

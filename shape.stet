@@ -4,8 +4,9 @@ import ./covering { is_covered, resting_place }
 import ./ends { End, Port, is_attached }
 import ./geometry { Coordinate, Length, Line, Side }
 import ./guides { Extent, Guide, dissolved, stretched }
-import ./path { Path }
-import ./router { Route, Run }
+import ./path { Path, Segment, loop_count }
+import ./route { Run, is_route }
+import ./router
 import ./terrain { Margin, are_apart }
 
 internal type Shape {
@@ -52,7 +53,7 @@ internal fn Shape.with_ends(self, source: End, target: End, margin: Margin) -> S
 internal fn Shape.with_segment_at(self, segment: Size, at: Coordinate, margin: Margin) -> Shape {
   claim result.source == @source and result.target == @target
 
-  held = @path.segments()[segment]
+  held = @runs[segment].segment
   if at == held.line().at { return self }
   wanted = Line { axis: held.axis(), at }
   line = Line { ..wanted, at: resting_place(wanted, held.span(), @source.box, @target.box, margin) }
@@ -65,22 +66,26 @@ internal fn Shape.with_segment_at(self, segment: Size, at: Coordinate, margin: M
   // Lining a segment up with an end straightens the connector, so it should follow that end again.
   last = shape.runs.size - 1
   for end in [0, last] {
-    if shape.runs[end].line == line { shape.runs[end].is_hand_placed = false }
+    if shape.runs[end].line() == line { shape.runs[end].is_hand_placed = false }
   }
 
   // That may leave too few hand-placed segments to excuse a loop. While it's untangled, the end
   // keeps its side, so that the segment stays under the pointer.
   if not shape.has_forbidden_loop(margin) { return shape }
-  source = if shape.runs[0].line == line { @source.fixed_to(shape.source_side) } else { @source }
-  target = if shape.runs[last].line == line { @target.fixed_to(shape.target_side) } else { @target }
+  source = if shape.runs[0].line() == line { @source.fixed_to(shape.source_side) } else { @source }
+  target = if shape.runs[last].line() == line {
+    @target.fixed_to(shape.target_side)
+  } else {
+    @target
+  }
+
   following(router.find(source, target, shape.guides(), margin), @source, @target)
-    else panic("a route that fits a fixed end also fits it when it floats")
 }
 
 fn Shape.has_forbidden_loop(self, margin: Margin) -> Bool {
   are_apart(@source.box, @target.box, margin)
     and @runs.count(run => run.is_hand_placed) <= 1
-    and @path.loop_count() > 0
+    and loop_count(@path.segments()) > 0
 }
 
 // Returns the nearest position within reach that would dissolve some of a segment's bends, or else
@@ -88,9 +93,9 @@ fn Shape.has_forbidden_loop(self, margin: Margin) -> Bool {
 internal fn Shape.snapped(self, segment: Size, at: Coordinate, reach: Length) -> Coordinate {
   claim (result - at).abs() <= reach
 
-  own = @runs[segment].line
+  own = @runs[segment].line()
   if at == own.at { return at }
-  var lines = [segment - 2, segment + 2].filter_map(i => @runs.get(i)?.line)
+  var lines = [segment - 2, segment + 2].filter_map(i => @runs.get(i)?.line())
   if segment <= 1 { lines.append(@source.ports().map(port => port.line())) }
   if segment >= @runs.size - 2 { lines.append(@target.ports().map(port => port.line())) }
   lines.retain(line => line.axis == own.axis and (line.at - at).abs() <= reach)
@@ -101,23 +106,17 @@ internal fn Shape.snapped(self, segment: Size, at: Coordinate, reach: Length) ->
 internal fn Shape.shifted(self, dx: Coordinate, dy: Coordinate) -> Shape? {
   var runs = @runs
   for edit run in runs {
-    run.line.at = try Coordinate.of(run.line.at + if run.line.axis == :vertical { dx } else { dy })
+    Segment { from, to } = run.segment
+    run.segment = Segment { from: try from.shifted(dx, dy), to: try to.shifted(dx, dy) }
   }
 
-  route = Route { source_side: @source_side, target_side: @target_side, runs }
-  following(route, try @source.shifted(dx, dy), try @target.shifted(dx, dy))
-    else panic("a route still fits its ends when they all move together")
-}
-
-internal fn Shape.runs_through_a_box(self) -> Bool {
-  @path.runs_through(@source.box) or @path.runs_through(@target.box)
+  following(runs, try @source.shifted(dx, dy), try @target.shifted(dx, dy))
 }
 
 fn Shape.guides(self) -> List<Guide> {
-  segments = @path.segments()
-  List.filled_by(segments.size, i => Guide {
-    line: segments[i].line(),
-    placed: if @runs[i].is_hand_placed { Extent.of(segments[i]) } else { none },
+  @runs.map(run => Guide {
+    line: run.line(),
+    placed: if run.is_hand_placed { Extent.of(run.segment) } else { none },
   })
 }
 
@@ -125,23 +124,19 @@ fn routed(source: End, target: End, guides: [Guide], margin: Margin) -> Shape {
   claim result.source == source and result.target == target
 
   following(router.find(source, target, guides, margin), source, target)
-    else panic("the router only proposes routes that fit their ends")
 }
 
-// Returns none if the route has a needless line, or doesn't leave each box by a side that its end
-// allows, heading straight out.
-internal fn following(route: Route, source: End, target: End) -> Shape? {
-  claim if result is some(shape) { shape.source == source and shape.target == target }
+internal fn following(take runs: List<Run>, source: End, target: End) -> Shape {
+  require is_route(runs, source, target)
+  claim result.source == source and result.target == target
 
-  Route { source_side, target_side, runs } = route
-  if not (source.allows(source_side) and target.allows(target_side)) { return none }
-  lines = runs.map(run => run.line)
-  (from, to) = (source.port(source_side), target.port(target_side))
-  path = Path.through(from.point, lines, to.point)
-  if lines.is_empty() or path.lines() != lines { return none }
-  if not from.faces(path.points[1]) or not to.faces(path.points[path.points.size - 2]) {
-    return none
-  }
+  (first, last) = (runs[0].segment, runs[runs.size - 1].segment)
+  path = Path(List.filled_by(runs.size + 1, i => if i == 0 {
+    first.from
+  } else {
+    runs[i - 1].segment.to
+  }))
 
+  (source_side, target_side) = (first.heading(), last.heading().opposite())
   Shape { source, target, source_side, target_side, path, runs }
 }

@@ -50,17 +50,17 @@ type Untangling {
 // Returns a route to take instead of the best one, if that has loops. With at most one pin, it's
 // the best that has none. With several, it has the fewest loops that it can without another bend.
 fn untangled(
-  best: Route,
+  best: [Run],
   cost: Cost,
   terrain: Terrain,
   plain_legs: [Leg],
   source: End,
   target: End,
   margin: Margin,
-) -> Route? {
+) -> List<Run>? {
   has_several_pins = plain_legs.size > 2
-  if has_several_pins and best.runs.size > max_tries { return none }
-  loops = best.path(source, target).loop_count()
+  if has_several_pins and best.size > max_tries { return none }
+  loops = loop_count(best.map(run => run.segment))
   if loops == 0 { return none }
 
   var all_legs = plain_legs.map(thinned)
@@ -114,7 +114,7 @@ fn lanes(all_legs: [Leg], leg: Size, terrain: Terrain, margin: Margin) -> List<L
   found.filter(line => not usual.has(line))
 }
 
-fn Untangling.best_route(edit self, goals: [Port]) -> Route? {
+fn Untangling.best_route(edit self, goals: [Port]) -> List<Run>? {
   last = @legs.size - 1
   for goal in goals {
     for (corner, way) in @ways_to(goal, last) {
@@ -184,16 +184,10 @@ fn Untangling.loops_with(self, segment: Segment, tail: Tail) -> Int {
   loops
 }
 
-fn Untangling.route_from(self, whole: Tail) -> Route {
+fn Untangling.route_from(self, whole: Tail) -> List<Run> {
   var tail = whole, runs = List<Run>()
   loop {
-    runs.push(Run { line: tail.segment.line(), is_hand_placed: tail.is_on_pin })
-    tail = @tried[tail.rest else break]
-  }
-
-  Route {
-    source_side: whole.segment.heading(),
-    target_side: tail.segment.heading().opposite(),
-    runs,
+    runs.push(Run { segment: tail.segment, is_hand_placed: tail.is_on_pin })
+    tail = @tried[tail.rest else return runs]
   }
 }

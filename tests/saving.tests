@@ -38,6 +38,11 @@ test "points that aren't a tidy route between the ends are refused" {
   expect Connector.restore(saved) fails :not_a_route
 }
 
+test "sides that the points don't leave by are refused" {
+  expect Connector.restore(Saved { ..edited().save(), source_side: :top }) fails :not_a_route
+  expect Connector.restore(Saved { ..edited().save(), target_side: :top }) fails :not_a_route
+}
+
 test "a hand-placed segment that isn't there is refused" {
   expect Connector.restore(Saved { ..edited().save(), hand_placed: [3] }) fails :no_such_segment(3)
 }
