@@ -43,6 +43,8 @@ internal fn End.has_port(self, point: Point, side: Side) -> Bool {
 
 // Returns the ports that a route may choose from.
 internal fn End.ports(self) -> List<Port> {
+  claim every port in result { @has_port(port.point, port.side) }
+
   Side.all.filter(side => @allows(side)).map(side => @port(side))
 }
 

@@ -29,9 +29,32 @@ internal data Pin { line: Line, extent: Extent }
 // that it may use to avoid a loop.
 internal data Leg { pin: Pin?, lines: List<Line> = [], lanes: List<Line> = [] }
 
+// Every leg but the first has a pin, which isn't on the same line as the one before it.
+internal spec fn are_legs(legs: [Leg]) -> Bool {
+  legs.size >= 1 and legs[0].pin is none and every i in 1..legs.size {
+    legs[i].pin is some(pin)
+      and legs[i].lines.first() == pin.line
+      and legs[i - 1].pin?.line != pin.line
+  }
+}
+
+spec fn has_pin(legs: [Leg], line: Line) -> Bool {
+  any leg in legs { leg.pin?.line == line }
+}
+
 internal fn legs(guides: [Guide]) -> List<Leg> {
+  claim are_legs(result)
+  claim every guide in guides {
+    if guide.is_hand_placed() { has_pin(result, guide.line) }
+  }
+
   var found: List<Leg> = [Leg { pin: none }]
-  for guide in guides {
+  for done, guide in guides {
+    invariant are_legs(found)
+    invariant every each in guides[..done] {
+      if each.is_hand_placed() { has_pin(found, each.line) }
+    }
+
     if guide.placed is some(extent) {
       // Pieces of one line with only a detour between them count as one pin.
       if edit found[found.size - 1].pin is some(pin) and pin.line == guide.line {

@@ -9,8 +9,27 @@ internal data Run { segment: Segment, is_hand_placed: Bool }
 
 internal fn Run.line(self) -> Line { @segment.line() }
 
-// Whether these runs are a tidy route, which heads straight out from a port of each end.
+// Each run is horizontal or vertical and isn't empty, and turns at a right angle into the next.
+internal spec fn is_chain(runs: [Run]) -> Bool {
+  (every run in runs { run.segment.is_straight() })
+    and every i in 1..runs.size { runs[i - 1].segment.turns_into(runs[i].segment) }
+}
+
+// The runs are a chain that heads straight out from a port of each end.
+internal spec fn joins(runs: [Run], source: End, target: End) -> Bool {
+  runs.size > 0
+    and is_chain(runs)
+    and runs[0].segment.leaves(source)
+    and runs[runs.size - 1].segment.enters(target)
+}
+
+internal spec fn has_placed(runs: [Run], line: Line) -> Bool {
+  any run in runs { run.is_hand_placed and run.line() == line }
+}
+
 internal fn is_route(runs: [Run], source: End, target: End) -> Bool {
+  claim result == joins(runs, source, target)
+
   runs.size > 0
     and runs.all(run => run.segment.is_straight())
     and (every i in 1..runs.size { runs[i - 1].segment.turns_into(runs[i].segment) })

@@ -1,12 +1,12 @@
 // Finds the best route between two ends, by Dijkstra's search on a small grid of lines.
 
-part untangling
+part untangling, proofs/tails, proofs/trail
 
 import ./ends { End, Port }
 import ./geometry { Axis, Coordinate, Line, Point, Side, Span }
-import ./guides { Extent, Guide, Leg, legs }
+import ./guides { Extent, Guide, Leg, are_legs, legs }
 import ./path { Segment, loop_count }
-import ./route { Run }
+import ./route { Run, has_placed, is_chain, joins }
 import ./terrain { Margin, Terrain, are_apart }
 
 // What's wrong with a route. The fields are compared in this order, so that no amount of a later
@@ -54,12 +54,23 @@ type Step {
   point: Point,
   heading: Side,
   leg: Size = 0,
+  is_start: Bool = false,
   is_on_pin: Bool = false,
   cost: Cost = Cost {},
   previous: Size? = none,
 }
 
 fn Step.line(self) -> Line { @point.line(@heading.axis) }
+
+// A route never doubles back, and it begins a leg by leaving its port or turning onto its pin.
+fn Step.may_go(self, heading: Side, leg: Leg) -> Bool {
+  if not @is_start { return heading != @heading.opposite() }
+  if leg.pin is some(pin) and @previous is not none {
+    heading.axis == pin.line.axis
+  } else {
+    heading == @heading
+  }
+}
 
 fn is_cheaper(a: Step, b: Step) -> Bool { a.cost < b.cost }
 
@@ -77,6 +88,8 @@ fn positions(lines: [Line], axis: Axis) -> List<Coordinate> {
 
 // Returns the next place ahead where two of the grid's lines cross.
 fn Grid.next(self, point: Point, heading: Side) -> Point? {
+  claim if result is some(next) { Port { point, side: heading }.faces(next) }
+
   stops = if heading.axis == :horizontal { @xs[..] } else { @ys[..] }
   here = point.along(heading.axis)
   at = if heading.sign > 0 {
@@ -100,7 +113,8 @@ fn Grid.slot_count(self) -> Size { @xs.size * @ys.size * 4 }
 // The search for one leg.
 type Search {
   terrain: read Terrain,
-  leg: read Leg,
+  legs: [Leg],
+  number: Size,
   // Only the last leg has any.
   goals: [Port],
   grid: Grid,
@@ -111,11 +125,11 @@ type Search {
   best: Step? = none,
 }
 
-fn Search.new(terrain: Terrain, leg: Leg, next_pin: Line?, goals: [Port]) -> Search {
-  var lines = terrain.lines + leg.lines + leg.lanes
-  if next_pin is some(line) { lines.push(line) }
+fn Search.new(terrain: Terrain, legs: [Leg], number: Size, goals: [Port]) -> Search {
+  var lines = terrain.lines + legs[number].lines + legs[number].lanes
+  if legs.get(number + 1)?.pin is some(next) { lines.push(next.line) }
   grid = Grid(lines)
-  Search { terrain, leg, goals, grid, cheapest: List.filled(grid.slot_count(), none) }
+  Search { terrain, legs, number, goals, grid, cheapest: List.filled(grid.slot_count(), none) }
 }
 
 // Returns the best route that runs along each hand-placed guide in turn. Among routes that are
@@ -125,6 +139,11 @@ fn Search.new(terrain: Terrain, leg: Leg, next_pin: Line?, goals: [Port]) -> Sea
 // route is the best as a whole, and the work only grows in step with the number of pins. That
 // search can't see loops, so a route that has one is then untangled.
 internal fn find(source: End, target: End, guides: [Guide], margin: Margin) -> List<Run> {
+  claim joins(result, source, target)
+  claim every guide in guides {
+    if guide.is_hand_placed() { has_placed(result, guide.line) }
+  }
+
   var terrain = Terrain(source, target, margin)
   for guide in guides {
     if guide.is_hand_placed() { terrain.make_room_for(guide.line) }
@@ -132,95 +151,115 @@ internal fn find(source: End, target: End, guides: [Guide], margin: Margin) -> L
 
   all_legs = legs(guides)
   var trail = List<Step>()
-  last = explore_legs(terrain, all_legs, source, target.ports(), edit trail)
+  last = explore_legs(terrain, all_legs, target.ports(), edit trail)
     else panic("there's always a route, since crossing a box only costs more")
-  route = route_to(last, trail)
+  route = route_to(last, trail, terrain, all_legs)
   if not are_apart(source.box, target.box, margin) { return route }
-  untangled(route, last.cost, terrain, all_legs, source, target, margin) else route
+  untangled(route, last.cost, terrain, all_legs) else route
 }
 
 // Fills the trail, a leg at a time, and returns the last step of the best route to any goal.
 // With no goals, the trail gets every slot of every leg.
-fn explore_legs(
-  terrain: Terrain,
-  all_legs: [Leg],
-  source: End,
-  goals: [Port],
-  edit trail: List<Step>,
-) -> Step? {
-  var starts = source.ports().map(port => Step { point: port.point, heading: port.side })
-  for i, leg in all_legs[..all_legs.size - 1] {
-    next_pin = all_legs[i + 1].lines[0]
+fn explore_legs(terrain: Terrain, legs: [Leg], goals: [Port], edit trail: List<Step>) -> Step? {
+  proved require are_legs(legs) and trail.is_empty()
+  proved require every goal in goals { terrain.target.has_port(goal.point, goal.side) }
+  claim is_trail(trail, terrain, legs)
+  claim if result is some(last) { is_last(last, trail, terrain, legs) }
 
-    // Of the steps that a leg starts from, only a port can go straight onto the next pin. From
-    // any other, the route would skip this leg's pin.
-    first_new = if i == 0 { 0 } else { trail.size + starts.size }
-    var search = Search(terrain, leg, next_pin, [])
+  var starts = terrain.source.ports()
+    .map(port => Step { point: port.point, heading: port.side, is_start: true })
+  for i in 0..legs.size - 1 {
+    invariant is_trail(trail, terrain, legs) and are_starts(starts, i, trail, terrain, legs)
+    invariant every step in trail { step.leg <= i }
+
+    first = trail.size
+    var search = Search(terrain, legs, i, [])
     search.explore(starts, edit trail)
-    starts = arrivals(trail[first_new..], leg, next_pin)
+    starts = trail[first..].filter_map(step => arrival(step, legs[i], legs[i + 1].lines[0]))
   }
 
-  var search = Search(terrain, all_legs[all_legs.size - 1], none, goals)
+  var search = Search(terrain, legs, legs.size - 1, goals)
   search.explore(starts, edit trail)
   search.best
 }
 
-// Returns the steps of a leg from which a route can go on along the next pin.
-fn arrivals(steps: [Step], leg: Leg, pin: Line) -> List<Step> {
-  steps.filter_map(step => {
-    // A route turns onto a pin, unless the pin lines up with its port.
-    is_ready = if step.previous is none {
-      step.line() == pin
-    } else {
-      step.heading.axis != pin.axis
-    }
+// Returns a start for the next leg, if a route can go on along its pin after this step.
+fn arrival(step: Step, leg: Leg, pin: Line) -> Step? {
+  // A route turns onto a pin, unless the pin lines up with its port. From the start of any leg but
+  // the first, it would skip that leg's own pin.
+  is_ready = if step.is_start {
+    step.leg == 0 and step.line() == pin
+  } else {
+    step.heading.axis != pin.axis
+  }
 
-    if not is_ready or step.point.line(pin.axis) != pin { return none }
-    var arrival = Step { ..step, leg: step.leg + 1 }
-    arrival.cost.lost_length += left_over(step, leg)
-    if leg.has_corner_with(pin) and not step.is_on_pin { arrival.cost.lost_corners += 1 }
-    some(arrival)
-  })
+  if not is_ready or step.point.line(pin.axis) != pin { return none }
+  var start = Step { ..step, leg: step.leg + 1, is_start: true }
+  start.cost.lost_length += left_over(step, leg)
+  if leg.has_corner_with(pin) and not step.is_on_pin { start.cost.lost_corners += 1 }
+  start
 }
 
 // Adds the cheapest way to each slot to the trail, until none could beat the best whole route.
 fn Search.explore(edit self, starts: [Step], edit trail: List<Step>) {
+  proved require @is_linked_to(trail) and are_starts(starts, @number, trail, @terrain, @legs)
+  claim @continues(old self) and @is_linked_to(trail)
+  claim trail.size >= old trail.size
+    and every step in trail[old trail.size..] { step.leg == @number }
+
   for start in starts {
-    trail.push(start)
-    for heading in Side.all {
-      if may_start(start, heading, @leg) { @go_on(trail, heading) }
-    }
+    invariant @continues(old self) and @is_linked_to(trail)
+    invariant trail.size >= old trail.size
+      and every step in trail[old trail.size..] { step.leg == @number }
+    invariant are_starts(starts, @number, trail, @terrain, @legs)
+
+    @visit(start, edit trail)
   }
 
   while @queue.pop(is_cheaper) is some(step) {
+    invariant @continues(old self) and @is_linked_to(trail)
+    invariant trail.size >= old trail.size
+      and every each in trail[old trail.size..] { each.leg == @number }
+
     if @best is some(best) and best.cost <= step.cost { return }
     if @cheapest[@grid.slot(step.point, step.heading)] != step.cost { continue }
-    trail.push(step)
-    for heading in Side.all {
-      if heading != step.heading.opposite() { @go_on(trail, heading) }
-    }
+    @visit(step, edit trail)
   }
 }
 
-fn may_start(start: Step, heading: Side, leg: Leg) -> Bool {
-  if leg.pin is some(pin) and start.previous is not none {
-    heading.axis == pin.line.axis
-  } else {
-    heading == start.heading
+// Adds a step to the trail, and tries each way on from there.
+fn Search.visit(edit self, step: Step, edit trail: List<Step>) {
+  proved require @is_linked_to(trail)
+  proved require step.leg == @number and is_linked(step, trail, trail.size, @terrain, @legs)
+  claim @continues(old self) and @is_linked_to(trail) and trail == old trail + [step]
+
+  trail.push(step)
+  for heading in Side.all {
+    invariant @continues(old self) and @is_linked_to(trail)
+
+    if step.may_go(heading, @legs[@number]) { @go_on(trail, heading) }
   }
 }
 
 // Extends the trail's last step to the next crossing, and to a port if there's one straight ahead.
 fn Search.go_on(edit self, trail: [Step], heading: Side) {
+  proved require @is_linked_to(trail)
+  proved require trail.last() is some(last)
+    and last.leg == @number
+    and last.may_go(heading, @legs[@number])
+  claim @continues(old self) and @is_linked_to(trail)
+
   point = trail[trail.size - 1].point
   for goal in @goals {
+    invariant @continues(old self) and @is_linked_to(trail)
+
     if heading != goal.side.opposite() or not goal.faces(point) { continue }
-    var step = step_to(trail, heading, goal.point, @leg, @terrain)
-    step.cost.lost_length += left_over(step, @leg)
+    var step = step_to(trail, heading, goal.point, @legs[@number], @terrain)
+    step.cost.lost_length += left_over(step, @legs[@number])
     if not (@best is some(best) and best.cost <= step.cost) { @best = step }
   }
 
-  step = step_to(trail, heading, @grid.next(point, heading) else return, @leg, @terrain)
+  step = step_to(trail, heading, @grid.next(point, heading) else return, @legs[@number], @terrain)
   edit cheapest = @cheapest[@grid.slot(step.point, heading)]
   if cheapest is some(cost) and cost <= step.cost { return }
   cheapest = step.cost
@@ -228,6 +267,11 @@ fn Search.go_on(edit self, trail: [Step], heading: Side) {
 }
 
 fn step_to(trail: [Step], heading: Side, point: Point, leg: Leg, terrain: Terrain) -> Step {
+  require trail.size > 0
+  claim result.point == point and result.heading == heading and result.previous == trail.size - 1
+  claim result.leg == trail[trail.size - 1].leg and not result.is_start
+  claim result.is_on_pin == (leg.pin?.line == result.line())
+
   last = trail[trail.size - 1]
   line = point.line(heading.axis)
   span = Span.between(last.point.along(line.axis), point.along(line.axis))
@@ -269,22 +313,35 @@ fn left_over(step: Step, leg: Leg) -> Int {
   }
 }
 
-fn route_to(last: Step, trail: [Step]) -> List<Run> {
-  var step = last, runs = List<Run>()
+// The terrain and the legs are only for the claims.
+fn route_to(last: Step, trail: [Step], terrain: Terrain, legs: [Leg]) -> List<Run> {
+  proved require is_trail(trail, terrain, legs) and is_last(last, trail, terrain, legs)
+  claim joins(result, terrain.source, terrain.target) and has_pins_after(result, legs, 0)
+
+  var step = last, runs = Deque<Run>()
   while step.previous is some(previous) {
+    invariant is_linked(step, trail, trail.size, terrain, legs)
+    invariant if runs.is_empty() {
+      step == last
+    } else {
+      is_tail(runs.items(), step, terrain, legs)
+        and step.may_go(runs[0].segment.heading(), legs[step.leg])
+    }
+
     var run = Run {
       segment: Segment { from: trail[previous].point, to: step.point },
       is_hand_placed: step.is_on_pin,
     }
 
-    if runs.last() is some(later) and later.segment.heading() == step.heading {
+    if runs.first() is some(later) and later.segment.heading() == step.heading {
       run.segment.to = later.segment.to
-      runs.truncate(runs.size - 1)
+      run.is_hand_placed = run.is_hand_placed or later.is_hand_placed
+      runs.pop_front()
     }
 
-    runs.push(run)
+    runs.push_front(run)
     step = trail[previous]
   }
 
-  runs.reversed()
+  runs.into_list()
 }

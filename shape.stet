@@ -5,7 +5,7 @@ import ./ends { End, Port, is_attached }
 import ./geometry { Coordinate, Length, Line, Side }
 import ./guides { Extent, Guide, dissolved, stretched }
 import ./path { Path, Segment, loop_count }
-import ./route { Run, is_route }
+import ./route { Run, joins }
 import ./router
 import ./terrain { Margin, are_apart }
 
@@ -18,6 +18,10 @@ internal type Shape {
   // There's one for each of the path's segments.
   pub readonly runs: List<Run>,
 } where path.points.size >= 2 and runs.size == path.points.size - 1
+  claim joins(@runs, @source, @target)
+  claim every i, run in @runs {
+    run.segment.from == @path.points[i] and run.segment.to == @path.points[i + 1]
+  }
   claim is_attached(@source, Port { point: @path.points[0], side: @source_side })
   claim is_attached(@target, Port { point: @path.last(), side: @target_side })
 
@@ -104,13 +108,27 @@ internal fn Shape.snapped(self, segment: Size, at: Coordinate, reach: Length) ->
 
 // Returns none if a box or a segment would be out of range.
 internal fn Shape.shifted(self, dx: Coordinate, dy: Coordinate) -> Shape? {
-  var runs = @runs
-  for edit run in runs {
+  var runs = List<Run>()
+  for done, run in @runs {
+    invariant runs.size == done and every i, moved in runs { is_shifted(moved, @runs[i], dx, dy) }
+
     Segment { from, to } = run.segment
-    run.segment = Segment { from: try from.shifted(dx, dy), to: try to.shifted(dx, dy) }
+    runs.push(Run {
+      ..run,
+      segment: Segment { from: try from.shifted(dx, dy), to: try to.shifted(dx, dy) },
+    })
   }
 
   following(runs, try @source.shifted(dx, dy), try @target.shifted(dx, dy))
+}
+
+internal spec fn is_shifted(run: Run, from: Run, dx: Int, dy: Int) -> Bool {
+  (now, was) = (run.segment, from.segment)
+  run.is_hand_placed == from.is_hand_placed
+    and now.from.x == was.from.x + dx
+    and now.from.y == was.from.y + dy
+    and now.to.x == was.to.x + dx
+    and now.to.y == was.to.y + dy
 }
 
 fn Shape.guides(self) -> List<Guide> {
@@ -127,7 +145,7 @@ fn routed(source: End, target: End, guides: [Guide], margin: Margin) -> Shape {
 }
 
 internal fn following(take runs: List<Run>, source: End, target: End) -> Shape {
-  require is_route(runs, source, target)
+  proved require joins(runs, source, target)
   claim result.source == source and result.target == target
 
   (first, last) = (runs[0].segment, runs[runs.size - 1].segment)

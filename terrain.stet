@@ -18,6 +18,9 @@ fn Obstacle.zone(self, axis: Axis) -> Span {
 }
 
 internal type Terrain {
+  pub readonly source: End,
+  pub readonly target: End,
+  pub readonly margin: Margin,
   obstacles: List<Obstacle>,
   // The lines that run down the middle of the gap between the boxes.
   pub readonly middles: List<Line>,
@@ -26,6 +29,8 @@ internal type Terrain {
 }
 
 internal fn Terrain.new(source: End, target: End, margin: Margin) -> Terrain {
+  claim result.source == source and result.target == target and result.margin == margin
+
   (a, b) = (source.box, target.box)
   ports = source.ports() + target.ports()
 
@@ -57,7 +62,7 @@ internal fn Terrain.new(source: End, target: End, margin: Margin) -> Terrain {
     lines.extend(borders(Span { low, high }, axis))
   }
 
-  Terrain { obstacles, middles, lines }
+  Terrain { source, target, margin, obstacles, middles, lines }
 }
 
 fn borders(span: Span, axis: Axis) -> [Line; 2] {

@@ -20,14 +20,15 @@ const guide_reach = 5
 // The last few segments of a route.
 type Tail {
   // Its first segment, which begins at the trail's step number `corner`.
-  segment: Segment,
-  is_on_pin: Bool,
+  run: Run,
   corner: Size,
   // The place in `tried` of the rest of it.
   rest: Size?,
   loops: Int,
   // The cost of the whole route, if it comes to that corner by the cheapest way.
   cost: Cost,
+  // All of its segments.
+  runs: ProofOnly<List<Run>>,
 }
 
 // Of two that are as good, the one that's nearer the source goes first.
@@ -49,15 +50,12 @@ type Untangling {
 
 // Returns a route to take instead of the best one, if that has loops. With at most one pin, it's
 // the best that has none. With several, it has the fewest loops that it can without another bend.
-fn untangled(
-  best: [Run],
-  cost: Cost,
-  terrain: Terrain,
-  plain_legs: [Leg],
-  source: End,
-  target: End,
-  margin: Margin,
-) -> List<Run>? {
+fn untangled(best: [Run], cost: Cost, terrain: Terrain, plain_legs: [Leg]) -> List<Run>? {
+  proved require are_legs(plain_legs)
+  claim if result is some(runs) {
+    joins(runs, terrain.source, terrain.target) and has_pins_after(runs, plain_legs, 0)
+  }
+
   has_several_pins = plain_legs.size > 2
   if has_several_pins and best.size > max_tries { return none }
   loops = loop_count(best.map(run => run.segment))
@@ -65,18 +63,18 @@ fn untangled(
 
   var all_legs = plain_legs.map(thinned)
   for i, leg in plain_legs {
+    invariant has_same_pins(all_legs, plain_legs)
+
     // Lanes take time, and two pins that still meet have no segment between them to use one.
     is_corner = plain_legs.get(i + 1)?.pin is some(next) and leg.has_corner_with(next.line)
-    if not is_corner or cost.lost_corners > 0 {
-      all_legs[i].lanes = lanes(all_legs, i, terrain, margin)
-    }
+    if not is_corner or cost.lost_corners > 0 { all_legs[i].lanes = lanes(all_legs, i, terrain) }
   }
 
   var trail = List<Step>()
-  _ = explore_legs(terrain, all_legs, source, [], edit trail)
+  _ = explore_legs(terrain, all_legs, [], edit trail)
   (max_loops, limit) = if has_several_pins { (loops - 1, some(cost)) } else { (0, none) }
   var search = Untangling { terrain, legs: all_legs, trail, max_loops, limit }
-  found = search.best_route(target.ports())
+  found = search.best_route()
   if found is none and not has_several_pins {
     panic("there's room around both boxes, so one pin never forces a loop")
   }
@@ -87,13 +85,16 @@ fn untangled(
 // A leg of a saved connector may have any number of guides, and the routes to rule out grow as a
 // power of that number. A good route could only use a few, so this keeps those at each end.
 fn thinned(leg: Leg) -> Leg {
+  claim result.pin == leg.pin and result.lines.first() == leg.lines.first()
+
   if leg.lines.size <= 2 * guide_reach { return leg }
   Leg { ..leg, lines: leg.lines.first_items(guide_reach) + leg.lines.last_items(guide_reach) }
 }
 
 // A leg's grid has enough lines to get around the boxes, but not around other segments. So this
 // adds one in the middle of each gap between its lines and the nearby pins, and two on each side.
-fn lanes(all_legs: [Leg], leg: Size, terrain: Terrain, margin: Margin) -> List<Line> {
+fn lanes(all_legs: [Leg], leg: Size, terrain: Terrain) -> List<Line> {
+  margin = terrain.margin
   var usual = terrain.lines + all_legs[leg].lines
   if all_legs.get(leg + 1)?.pin is some(next) { usual.push(next.line) }
   nearby = all_legs[max(0, leg - pin_reach)..].first_items(2 * pin_reach + 2)
@@ -114,49 +115,72 @@ fn lanes(all_legs: [Leg], leg: Size, terrain: Terrain, margin: Margin) -> List<L
   found.filter(line => not usual.has(line))
 }
 
-fn Untangling.best_route(edit self, goals: [Port]) -> List<Run>? {
+fn Untangling.best_route(edit self) -> List<Run>? {
+  proved require @is_linked()
+  claim if result is some(runs) {
+    joins(runs, (old self).terrain.source, (old self).terrain.target)
+      and has_pins_after(runs, (old self).legs, 0)
+  }
+
   last = @legs.size - 1
-  for goal in goals {
+  for goal in @terrain.target.ports() {
+    invariant @continues(old self) and @is_linked()
+
     for (corner, way) in @ways_to(goal, last) {
+      invariant @continues(old self) and @is_linked()
+
       lost_length = way.cost.lost_length + left_over(way, @legs[last])
       @offer(corner, way, none, Cost { ..way.cost, lost_length })
     }
   }
 
   while @queue.pop(is_more_promising) is some(tail) {
-    step = @trail[tail.corner]
-    previous = step.previous else return @route_from(tail)
-    if @limit is not none and @tried.size == max_tries { break }
-    @tried.push(tail)
+    invariant @continues(old self) and @is_linked()
 
-    // The tail's cost assumed the cheapest of the segments that could come before it.
-    entry = Port { point: step.point, side: step.heading.opposite() }
-    ways = @ways_to(entry, @trail[previous].leg)
-    cheapest = ways.map(((_, way)) => way.cost).min() else panic("the trail came here by some way")
-    for (corner, way) in ways {
-      @offer(corner, way, @tried.size - 1, tail.cost.exchanged(cheapest, way.cost))
-    }
+    step = @trail[tail.corner]
+    if step.previous is none { return @route_from(tail) }
+    if @limit is not none and @tried.size == max_tries { break }
+    @extend(tail)
   }
 
   none
 }
 
+// Offers each segment that could come before this tail.
+fn Untangling.extend(edit self, tail: Tail) {
+  proved require @is_linked() and @has_tail(tail, @tried.size)
+  proved require @trail[tail.corner].previous is not none
+  claim @continues(old self) and @is_linked()
+
+  step = @trail[tail.corner]
+  @tried.push(tail)
+  entry = Port { point: step.point, side: step.heading.opposite() }
+  ways = @ways_to(entry, if step.is_start { step.leg - 1 } else { step.leg })
+
+  // The tail's cost assumed the cheapest of them.
+  cheapest = ways.map(((_, way)) => way.cost).min() else return
+  for (corner, way) in ways {
+    invariant @continues(old self) and @is_linked() and identical(@tried, old @tried + [tail])
+
+    @offer(corner, way, @tried.size - 1, tail.cost.exchanged(cheapest, way.cost))
+  }
+}
+
 // Returns each of a leg's steps that could turn and go straight in to `entry`: its place in the
 // trail, and the step that would do so.
 fn Untangling.ways_to(self, entry: Port, leg: Size) -> List<(Size, Step)> {
-  heading = entry.side.opposite()
-  first = @trail.partition_point(step => step.leg < leg)
-  var ways = List<(Size, Step)>()
-  for i in first..@trail.partition_point(step => step.leg <= leg) {
-    step = @trail[i]
-    if not entry.faces(step.point) { continue }
-    may_turn = if step.previous is some(previous) and previous >= first {
-      heading.axis != step.heading.axis
-    } else {
-      may_start(step, heading, @legs[leg])
-    }
+  proved require is_trail(@trail, @terrain, @legs) and leg < @legs.size
+  claim every (corner, way) in result { is_way(corner, way, entry, leg, @trail, @legs) }
 
-    if may_turn {
+  heading = entry.side.opposite()
+  var ways = List<(Size, Step)>()
+  for i in @trail.partition_point(step => step.leg < leg)..@trail.partition_point(
+    step => step.leg <= leg
+  ) {
+    invariant every (corner, way) in ways { is_way(corner, way, entry, leg, @trail, @legs) }
+
+    step = @trail[i]
+    if entry.faces(step.point) and step.may_turn(heading, @legs[leg]) {
       ways.push((i, step_to(@trail[..i + 1], heading, entry.point, @legs[leg], @terrain)))
     }
   }
@@ -164,20 +188,28 @@ fn Untangling.ways_to(self, entry: Port, leg: Size) -> List<(Size, Step)> {
   ways
 }
 
+fn Step.may_turn(self, heading: Side, leg: Leg) -> Bool {
+  if @is_start { @may_go(heading, leg) } else { heading.axis != @heading.axis }
+}
+
 fn Untangling.offer(edit self, corner: Size, way: Step, rest: Size?, cost: Cost) {
+  proved require @is_linked() and @may_offer(corner, way, rest)
+  claim @continues(old self) and @is_linked() and identical(@tried, old @tried)
+
   if @limit is some(limit) and cost.up_to_bends() > limit.up_to_bends() { return }
   segment = Segment { from: @trail[corner].point, to: way.point }
   loops = if rest is some(i) { @loops_with(segment, @tried[i]) } else { 0 }
   if loops > @max_loops { return }
-  tail = Tail { segment, is_on_pin: way.is_on_pin, corner, rest, loops, cost }
-  @queue.push(tail, is_more_promising)
+  run = Run { segment, is_hand_placed: way.is_on_pin }
+  spec runs = [run] + @runs_at(rest)
+  @queue.push(Tail { run, corner, rest, loops, cost, runs: proof_only(runs) }, is_more_promising)
 }
 
 // How many loops a tail would have with this segment in front of it.
 fn Untangling.loops_with(self, segment: Segment, tail: Tail) -> Int {
   var loops = tail.loops, later = tail.rest
   while later is some(i) {
-    if segment.meets(@tried[i].segment) { loops += 1 }
+    if segment.meets(@tried[i].run.segment) { loops += 1 }
     later = @tried[i].rest
   }
 
@@ -185,9 +217,17 @@ fn Untangling.loops_with(self, segment: Segment, tail: Tail) -> Int {
 }
 
 fn Untangling.route_from(self, whole: Tail) -> List<Run> {
-  var tail = whole, runs = List<Run>()
-  loop {
-    runs.push(Run { segment: tail.segment, is_hand_placed: tail.is_on_pin })
-    tail = @tried[tail.rest else return runs]
+  proved require @is_linked() and @has_tail(whole, @tried.size)
+  claim result == whole.runs
+
+  var runs: List<Run> = [whole.run], later = whole.rest
+  while later is some(i) {
+    invariant if later is some(next) { next < @tried.size }
+    invariant runs + @runs_at(later) == whole.runs
+
+    runs.push(@tried[i].run)
+    later = @tried[i].rest
   }
+
+  runs
 }
