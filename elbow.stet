@@ -37,6 +37,10 @@ pub data Options {
 // the way that it runs, so it slides along the other one.
 pub data Handle { segment: Size, axis: Axis, point: Point, is_hand_placed: Bool }
 
+spec fn Handle.is_of(self, shape: Shape) -> Bool {
+  @segment < shape.runs.size and shape.runs[@segment].segment.axis() == @axis
+}
+
 // The handle isn't one of the connector's, and isn't the one that's being dragged.
 pub data StaleHandle {}
 
@@ -66,6 +70,7 @@ pub type Connector {
   shown: State,
   grip: Grip? = none,
 }
+  claim if @grip is some(:segment(handle)) { handle.is_of(@settled.shape) }
   claim if @grip is some(:segment(_)) {
     @shown.shape.source == @settled.shape.source and @shown.shape.target == @settled.shape.target
   }
@@ -81,6 +86,7 @@ pub fn Connector.new(source: End, target: End, options: Options = Options {}) ->
 pub fn Connector.drag_ends(edit self, source: End, target: End) {
   claim @source() == source and @target() == target
   claim @holds(:ends, old self)
+  claim @shown.shape.keeps_placed_of(@settled.shape, @options.margin)
 
   // Dragging back to the start loses nothing.
   claim if source == @settled.shape.source and target == @settled.shape.target {
@@ -96,6 +102,7 @@ pub fn Connector.drag_boxes(edit self, source: Rect, target: Rect) {
   claim @source() == End { ..(old self).source(), box: source }
   claim @target() == End { ..(old self).target(), box: target }
   claim @holds(:ends, old self)
+  claim @shown.shape.keeps_placed_of(@settled.shape, @options.margin)
 
   @drag_ends(End { ..@source(), box: source }, End { ..@target(), box: target })
 }
@@ -107,6 +114,7 @@ pub fn Connector.drag_whole(edit self, dx: Coordinate, dy: Coordinate) fails Out
   claim if succeeds {
     is_shifted(@source(), @settled.shape.source, dx, dy)
       and is_shifted(@target(), @settled.shape.target, dx, dy)
+      and @shown.shape.is_shifted_from(@settled.shape, dx, dy)
   }
 
   start = if @grip == :whole { @settled.shape } else { @shown.shape }
@@ -127,6 +135,13 @@ spec fn is_shifted(end: End, from: End, dx: Int, dy: Int) -> Bool {
 pub fn Connector.drag_segment(edit self, handle: Handle, pointer: Point) fails StaleHandle {
   claim if fails { identical(self, old self) } else { @holds(:segment(handle), old self) }
   claim identical(@source(), (old self).source()) and identical(@target(), (old self).target())
+  claim fails == (old @grip != :segment(handle) and not (old self).handles().has(handle))
+  claim if succeeds {
+    any at: Coordinate {
+      (at - pointer.along(handle.axis.other())).abs() <= @options.snap
+        and @shown.shape.is_slid_from(@settled.shape, handle.segment, at)
+    }
+  }
 
   if @grip != :segment(handle) and not @handles().has(handle) { fail StaleHandle {} }
   @hold(:segment(handle))
@@ -150,6 +165,8 @@ spec fn Connector.holds(self, grip: Grip, before: Connector) -> Bool {
 }
 
 fn Connector.hold(edit self, grip: Grip) {
+  proved require if grip is :segment(handle) { @grip == grip or handle.is_of(@shown.shape) }
+
   if @grip != grip { @release() }
   @grip = grip
 }
@@ -201,6 +218,11 @@ pub fn Connector.handles(self) -> List<Handle> {
   claim result.size == @points().size - 1
   claim every i, handle in result {
     handle.segment == i and is_between(handle.point, @points()[i], @points()[i + 1])
+  }
+
+  claim every i, handle in result {
+    handle.axis == @shown.shape.runs[i].segment.axis()
+      and handle.is_hand_placed == @shown.shape.runs[i].is_hand_placed
   }
 
   segments = @shown.shape.path.segments()

@@ -77,26 +77,71 @@ internal fn Leg.has_corner_with(self, next_pin: Line) -> Bool {
 
 // Puts the end segments on new lines. One that was placed by hand stays, and bends will be added.
 internal fn stretched(guides: [Guide], first: Guide, last: Guide) -> List<Guide> {
-  var moved: List<Guide> = [first]
-  for i, guide in guides {
-    if guide.is_hand_placed() or 0 < i < guides.size - 1 { moved.push(guide) }
-  }
+  require guides.size > 0
 
-  moved + [last]
+  from = if guides[0].is_hand_placed() { 0 } else { 1 }
+  to = if guides[guides.size - 1].is_hand_placed() { guides.size } else { guides.size - 1 }
+  [first] + guides[from..max(from, to)] + [last]
+}
+
+// Some segment's neighbors line up, and this line is across and between two that do.
+internal spec fn may_dissolve(lines: [Line], line: Line) -> Bool {
+  opaque
+  (any i in 2..lines.size { lines[i - 2] == lines[i] })
+    and any i in 0..lines.size { lines[i] == line and is_enclosed(lines, i) }
+}
+
+spec fn is_enclosed(lines: [Line], i: Int) -> Bool {
+  require 0 <= i < lines.size
+
+  any before in 0..i {
+    any after in i + 1..lines.size {
+      lines[before] == lines[after] and lines[after].axis != lines[i].axis
+    }
+  }
+}
+
+internal spec fn has_placed_guide(guides: [Guide], line: Line) -> Bool {
+  any guide in guides { guide.is_hand_placed() and guide.line == line }
 }
 
 // Drops each segment whose neighbors line up, since nothing is left of it, and joins the neighbors.
 internal fn dissolved(guides: [Guide]) -> List<Guide> {
+  spec lines = guides.map(guide => guide.line)
+
+  claim every guide in guides {
+    if guide.is_hand_placed() {
+      has_placed_guide(result, guide.line) or may_dissolve(lines, guide.line)
+    }
+  }
+
   var kept = List<Guide>()
-  for guide in guides {
+
+  // Where each of those was among the guides.
+  spec var places: [Int] = []
+  for done, guide in guides {
+    invariant places.size == kept.size
+    invariant every i in 0..kept.size { 0 <= places[i] < done and lines[places[i]] == kept[i].line }
+    invariant every i in 1..kept.size { places[i - 1] < places[i] }
+    invariant kept == guides[..done] or any i in 2..lines.size { lines[i - 2] == lines[i] }
+    invariant every each in guides[..done] {
+      if each.is_hand_placed() {
+        has_placed_guide(kept, each.line) or may_dissolve(lines, each.line)
+      }
+    }
+
     if kept.size < 2
         or kept[kept.size - 2].line != guide.line
         or kept[kept.size - 1].line.axis == guide.line.axis {
       kept.push(guide)
+      spec places = places + [done]
       continue
     }
 
+    prove lines[places[kept.size - 2]] == lines[done] and is_enclosed(lines, places[kept.size - 1])
+    prove may_dissolve(lines, kept[kept.size - 1].line)
     kept.truncate(kept.size - 1)
+    spec places = places[..kept.size]
     edit joined = kept[kept.size - 1]
     if guide.placed is some(extent) { joined.placed = (joined.placed else extent).joined(extent) }
   }

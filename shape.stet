@@ -1,11 +1,13 @@
 // A connector at one moment: its ends and its path. Each edit makes a new shape from an old one.
 
-import ./covering { is_covered, resting_place }
+part shape_rules
+
+import ./covering { is_covered, lies_on, resting_place }
 import ./ends { End, Port, is_attached }
-import ./geometry { Coordinate, Length, Line, Side }
-import ./guides { Extent, Guide, dissolved, stretched }
+import ./geometry { Coordinate, Length, Line, Side, Span }
+import ./guides { Extent, Guide, dissolved, has_placed_guide, may_dissolve, stretched }
 import ./path { Path, Segment, loop_count }
-import ./route { Run, joins }
+import ./route { Run, has_placed, joins }
 import ./router
 import ./terrain { Margin, are_apart }
 
@@ -19,6 +21,8 @@ internal type Shape {
   pub readonly runs: List<Run>,
 } where path.points.size >= 2 and runs.size == path.points.size - 1
   claim joins(@runs, @source, @target)
+  claim @source_side == @runs[0].segment.heading()
+  claim @target_side == @runs[@runs.size - 1].segment.heading().opposite()
   claim every i, run in @runs {
     run.segment.from == @path.points[i] and run.segment.to == @path.points[i + 1]
   }
@@ -35,16 +39,11 @@ internal fn Shape.new(source: End, target: End, margin: Margin) -> Shape {
 internal fn Shape.with_ends(self, source: End, target: End, margin: Margin) -> Shape {
   claim result.source == source and result.target == target
   claim if source == @source and target == @target { identical(result, self) }
+  claim result.keeps_placed_of(self, margin)
 
   if source == @source and target == @target { return self }
   (from, to) = (source.port(@source_side), target.port(@target_side))
-  former = @guides().map(guide => {
-    gives_way = guide.placed is some(extent)
-      and is_covered(guide.line, extent.span, source.box, target.box, margin)
-    if gives_way { Guide { line: guide.line } } else { guide }
-  })
-
-  guides = stretched(former, Guide { line: from.line() }, Guide { line: to.line() })
+  guides = @guides_following(source, target, margin)
 
   // Segments haven't really lined up if joining them would go through a box.
   joined = dissolved(guides)
@@ -53,37 +52,98 @@ internal fn Shape.with_ends(self, source: End, target: End, margin: Margin) -> S
   routed(source, target, if is_blocked { guides } else { joined }, margin)
 }
 
+// The guides, once the end segments have followed their ends and those under a box have given way.
+fn Shape.guides_following(self, source: End, target: End, margin: Margin) -> List<Guide> {
+  claim result.map(guide => guide.line) == @lines_following(source, target, margin)
+  claim every run in @runs {
+    if run.is_hand_placed and not is_under_a_box(run.line(), run.segment.span(), source, target) {
+      has_placed_guide(result, run.line())
+    }
+  }
+
+  former = @guides().map(guide => {
+    gives_way = guide.placed is some(extent)
+      and is_covered(guide.line, extent.span, source.box, target.box, margin)
+    if gives_way { Guide { line: guide.line } } else { guide }
+  })
+
+  prove former.map(guide => guide.line) == @lines()
+  (from, to) = (source.port(@source_side), target.port(@target_side))
+  stretched(former, Guide { line: from.line() }, Guide { line: to.line() })
+}
+
 // Slides one segment sideways, and makes it hand-placed.
 internal fn Shape.with_segment_at(self, segment: Size, at: Coordinate, margin: Margin) -> Shape {
+  require segment < @runs.size
   claim result.source == @source and result.target == @target
+  claim result.is_slid_from(self, segment, at)
 
   held = @runs[segment].segment
-  if at == held.line().at { return self }
   wanted = Line { axis: held.axis(), at }
-  line = Line { ..wanted, at: resting_place(wanted, held.span(), @source.box, @target.box, margin) }
-  if line == held.line() { return self }
+  rest = if wanted == held.line() {
+    at
+  } else {
+    resting_place(wanted, held.span(), @source.box, @target.box, margin)
+  }
+
+  shape = if rest == held.line().at {
+    self
+  } else {
+    @with_segment_on(segment, Line { ..wanted, at: rest }, margin)
+  }
+
+  prove shape.rests_at(self, segment, at, rest)
+  shape
+}
+
+fn Shape.with_segment_on(self, segment: Size, line: Line, margin: Margin) -> Shape {
+  require segment < @runs.size
+  claim result.source == @source and result.target == @target
+  claim result.keeps_placed_with(self, segment, line)
 
   var guides = @guides()
-  guides[segment] = Guide { line, placed: Extent.of(held) }
-  var shape = routed(@source, @target, dissolved(guides), margin)
+  guides[segment] = Guide { line, placed: Extent.of(@runs[segment].segment) }
+  prove guides.map(guide => guide.line) == @lines().with_item_at(segment, line)
+  shape = routed(@source, @target, dissolved(guides), margin)
+  prove shape.keeps_placed_with(self, segment, line)
+  shape.straightened(line, margin)
+}
 
-  // Lining a segment up with an end straightens the connector, so it should follow that end again.
+// Lining a segment up with an end straightens the connector, so it should follow that end again.
+fn Shape.straightened(take self, line: Line, margin: Margin) -> Shape {
+  claim result.source == @source and result.target == @target
+  claim if @ends_on(line) { result.ends_on(line) }
+  claim every run in @runs {
+    if run.is_hand_placed {
+      has_placed(result.runs, run.line()) or (run.line() == line and @ends_on(line))
+    }
+  }
+
+  var shape = self
   last = shape.runs.size - 1
-  for end in [0, last] {
-    if shape.runs[end].line() == line { shape.runs[end].is_hand_placed = false }
+  (is_first, is_last) = (shape.runs[0].line() == line, shape.runs[last].line() == line)
+  if is_first { shape.runs[0].is_hand_placed = false }
+  if is_last { shape.runs[last].is_hand_placed = false }
+
+  // That may leave too few hand-placed segments to excuse a loop.
+  if shape.has_forbidden_loop(margin) { shape.untangled(is_first, is_last, margin) } else { shape }
+}
+
+// An end that's held keeps its side, so that its segment stays under the pointer.
+fn Shape.untangled(self, holds_source: Bool, holds_target: Bool, margin: Margin) -> Shape {
+  claim result.source == @source and result.target == @target
+  claim if holds_source { result.runs[0].line() == @runs[0].line() }
+  claim if holds_target {
+    result.runs[result.runs.size - 1].line() == @runs[@runs.size - 1].line()
   }
 
-  // That may leave too few hand-placed segments to excuse a loop. While it's untangled, the end
-  // keeps its side, so that the segment stays under the pointer.
-  if not shape.has_forbidden_loop(margin) { return shape }
-  source = if shape.runs[0].line() == line { @source.fixed_to(shape.source_side) } else { @source }
-  target = if shape.runs[last].line() == line {
-    @target.fixed_to(shape.target_side)
-  } else {
-    @target
+  claim every run in @runs {
+    if run.is_hand_placed { has_placed(result.runs, run.line()) }
   }
 
-  following(router.find(source, target, shape.guides(), margin), @source, @target)
+  source = if holds_source { @source.fixed_to(@source_side) } else { @source }
+  target = if holds_target { @target.fixed_to(@target_side) } else { @target }
+  following(router.find(source, target, @guides(), margin), @source, @target)
 }
 
 fn Shape.has_forbidden_loop(self, margin: Margin) -> Bool {
@@ -108,6 +168,8 @@ internal fn Shape.snapped(self, segment: Size, at: Coordinate, reach: Length) ->
 
 // Returns none if a box or a segment would be out of range.
 internal fn Shape.shifted(self, dx: Coordinate, dy: Coordinate) -> Shape? {
+  claim if result is some(shape) { shape.is_shifted_from(self, dx, dy) }
+
   var runs = List<Run>()
   for done, run in @runs {
     invariant runs.size == done and every i, moved in runs { is_shifted(moved, @runs[i], dx, dy) }
@@ -122,15 +184,6 @@ internal fn Shape.shifted(self, dx: Coordinate, dy: Coordinate) -> Shape? {
   following(runs, try @source.shifted(dx, dy), try @target.shifted(dx, dy))
 }
 
-internal spec fn is_shifted(run: Run, from: Run, dx: Int, dy: Int) -> Bool {
-  (now, was) = (run.segment, from.segment)
-  run.is_hand_placed == from.is_hand_placed
-    and now.from.x == was.from.x + dx
-    and now.from.y == was.from.y + dy
-    and now.to.x == was.to.x + dx
-    and now.to.y == was.to.y + dy
-}
-
 fn Shape.guides(self) -> List<Guide> {
   @runs.map(run => Guide {
     line: run.line(),
@@ -140,13 +193,16 @@ fn Shape.guides(self) -> List<Guide> {
 
 fn routed(source: End, target: End, guides: [Guide], margin: Margin) -> Shape {
   claim result.source == source and result.target == target
+  claim every guide in guides {
+    if guide.is_hand_placed() { has_placed(result.runs, guide.line) }
+  }
 
   following(router.find(source, target, guides, margin), source, target)
 }
 
 internal fn following(take runs: List<Run>, source: End, target: End) -> Shape {
   proved require joins(runs, source, target)
-  claim result.source == source and result.target == target
+  claim result.source == source and result.target == target and result.runs == runs
 
   (first, last) = (runs[0].segment, runs[runs.size - 1].segment)
   path = Path(List.filled_by(runs.size + 1, i => if i == 0 {

@@ -1,0 +1,95 @@
+// What the claims about an edit mean. They take the shape after it, and the one before.
+
+part of shape
+
+// After the ends have moved, each hand-placed segment is still on its line and still hand-placed,
+// unless a box lies on it or it dissolves.
+internal spec fn Shape.keeps_placed_of(self, before: Shape, margin: Margin) -> Bool {
+  lines = before.lines_following(@source, @target, margin)
+  every run in before.runs {
+    if run.is_hand_placed and not is_under_a_box(run.line(), run.segment.span(), @source, @target) {
+      has_placed(@runs, run.line()) or may_dissolve(lines, run.line())
+    }
+  }
+}
+
+spec fn is_under_a_box(line: Line, span: Span, source: End, target: End) -> Bool {
+  lies_on(line, span, source.box) or lies_on(line, span, target.box)
+}
+
+spec fn Shape.lines(self) -> [Line] { @runs.map(run => run.line()) }
+
+// The segments' lines, if each end kept its side and took its segment along, or else got a new one.
+spec fn Shape.lines_following(self, source: End, target: End, margin: Margin) -> [Line] {
+  from = if stays(@runs[0], source, target, margin) { 0 } else { 1 }
+  to = if stays(@runs[@runs.size - 1], source, target, margin) {
+    @runs.size
+  } else {
+    @runs.size - 1
+  }
+
+  [source.port(@source_side).line()]
+    + @lines()[from..max(from, to)]
+    + [target.port(@target_side).line()]
+}
+
+spec fn stays(run: Run, source: End, target: End, margin: Margin) -> Bool {
+  run.is_hand_placed
+    and not is_covered(run.line(), run.segment.span(), source.box, target.box, margin)
+}
+
+// A segment has been dragged to `at`, and rests there unless a box lies on that place.
+internal spec fn Shape.is_slid_from(self, before: Shape, segment: Int, at: Coordinate) -> Bool {
+  opaque
+  any rest: Coordinate { @rests_at(before, segment, at, rest) }
+}
+
+spec fn Shape.rests_at(
+  self,
+  before: Shape,
+  segment: Int,
+  at: Coordinate,
+  rest: Coordinate,
+) -> Bool {
+  held = before.runs.get(segment)?.segment else return false
+  (rest == at or is_under_a_box(Line { axis: held.axis(), at }, held.span(), @source, @target))
+    and if rest == held.line().at {
+      identical(self, before)
+    } else {
+      @keeps_placed_with(before, segment, Line { axis: held.axis(), at: rest })
+    }
+}
+
+// The dragged segment is on `line`, and the other hand-placed ones are on theirs, unless they
+// dissolve. They're all hand-placed, unless the dragged one has lined up with an end.
+spec fn Shape.keeps_placed_with(self, before: Shape, segment: Int, line: Line) -> Bool {
+  require 0 <= segment < before.runs.size
+
+  lines = before.lines().with_item_at(segment, line)
+  every i, run in before.runs {
+    if i == segment or run.is_hand_placed {
+      has_placed(@runs, lines[i])
+        or may_dissolve(lines, lines[i])
+        or (lines[i] == line and @ends_on(line))
+    }
+  }
+}
+
+spec fn Shape.ends_on(self, line: Line) -> Bool {
+  @runs[0].line() == line or @runs[@runs.size - 1].line() == line
+}
+
+// Every segment has been carried along by the same offset, and is as hand-placed as it was.
+internal spec fn Shape.is_shifted_from(self, before: Shape, dx: Int, dy: Int) -> Bool {
+  @runs.size == before.runs.size
+    and every i, run in @runs { is_shifted(run, before.runs[i], dx, dy) }
+}
+
+spec fn is_shifted(run: Run, from: Run, dx: Int, dy: Int) -> Bool {
+  (now, was) = (run.segment, from.segment)
+  run.is_hand_placed == from.is_hand_placed
+    and now.from.x == was.from.x + dx
+    and now.from.y == was.from.y + dy
+    and now.to.x == was.to.x + dx
+    and now.to.y == was.to.y + dy
+}
