@@ -77,6 +77,7 @@ pub type Connector {
 
 pub fn Connector.new(source: End, target: End, options: Options = Options {}) -> Connector {
   claim result.source() == source and result.target() == target
+  claim result.has_no_forbidden_loop()
 
   state = State { shape: Shape(source, target, options.margin), label: half }
   Connector { options, settled: state, shown: state }
@@ -87,6 +88,8 @@ pub fn Connector.drag_ends(edit self, source: End, target: End) {
   claim @source() == source and @target() == target
   claim @holds(:ends, old self)
   claim @shown.shape.keeps_placed_of(@settled.shape, @options.margin)
+  claim @has_no_forbidden_loop()
+    or (@source() == @settled.shape.source and @target() == @settled.shape.target)
 
   // Dragging back to the start loses nothing.
   claim if source == @settled.shape.source and target == @settled.shape.target {
@@ -103,6 +106,8 @@ pub fn Connector.drag_boxes(edit self, source: Rect, target: Rect) {
   claim @target() == End { ..(old self).target(), box: target }
   claim @holds(:ends, old self)
   claim @shown.shape.keeps_placed_of(@settled.shape, @options.margin)
+  claim @has_no_forbidden_loop()
+    or (@source() == @settled.shape.source and @target() == @settled.shape.target)
 
   @drag_ends(End { ..@source(), box: source }, End { ..@target(), box: target })
 }
@@ -135,6 +140,10 @@ spec fn is_shifted(end: End, from: End, dx: Int, dy: Int) -> Bool {
 pub fn Connector.drag_segment(edit self, handle: Handle, pointer: Point) fails StaleHandle {
   claim if fails { identical(self, old self) } else { @holds(:segment(handle), old self) }
   claim identical(@source(), (old self).source()) and identical(@target(), (old self).target())
+  claim if succeeds {
+    @has_no_forbidden_loop() or identical(@shown.shape, @settled.shape)
+  }
+
   claim fails == (old @grip != :segment(handle) and not (old self).handles().has(handle))
   claim if succeeds {
     any at: Coordinate {
@@ -164,6 +173,10 @@ spec fn Connector.holds(self, grip: Grip, before: Connector) -> Bool {
     and identical(@settled, if before.grip == grip { before.settled } else { before.shown })
 }
 
+spec fn Connector.has_no_forbidden_loop(self) -> Bool {
+  @shown.shape.obeys_loop_rule(@options.margin)
+}
+
 fn Connector.hold(edit self, grip: Grip) {
   proved require if grip is :segment(handle) { @grip == grip or handle.is_of(@shown.shape) }
 
@@ -174,6 +187,7 @@ fn Connector.hold(edit self, grip: Grip) {
 // Forgets every hand-placed segment, and routes the connector afresh. It also ends any drag.
 pub fn Connector.reset(edit self) {
   claim @source() == (old self).source() and @target() == (old self).target()
+  claim @has_no_forbidden_loop()
 
   @shown.shape = Shape(@source(), @target(), @options.margin)
   @release()

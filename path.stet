@@ -35,9 +35,9 @@ internal fn Segment.span(self) -> Span { Span.between(@from.along(@axis()), @to.
 
 internal fn Segment.length(self) -> Size { @span().length() }
 
-fn Segment.left(self) -> Coordinate { min(@from.x, @to.x) }
+internal fn Segment.left(self) -> Coordinate { min(@from.x, @to.x) }
 
-fn Segment.right(self) -> Coordinate { max(@from.x, @to.x) }
+internal fn Segment.right(self) -> Coordinate { max(@from.x, @to.x) }
 
 internal fn Segment.middle(self) -> Point { @crossing(@span().middle()) }
 
@@ -60,8 +60,17 @@ internal fn Segment.runs_through(self, box: Rect) -> Bool {
   box.along(@axis().other()).has_inside(@line().at) and @span().overlap(box.along(@axis())) > 0
 }
 
+internal spec fn are_disjoint(a: Segment, b: Segment) -> Bool {
+  opaque
+  every point: Point {
+    not (is_between(point, a.from, a.to) and is_between(point, b.from, b.to))
+  }
+}
+
 // Whether two segments share a point.
 internal fn Segment.meets(self, other: Segment) -> Bool {
+  claim if not result { are_disjoint(self, other) }
+
   Span.between(@from.x, @to.x).meets(Span.between(other.from.x, other.to.x))
     and Span.between(@from.y, @to.y).meets(Span.between(other.from.y, other.to.y))
 }
@@ -132,19 +141,4 @@ internal fn Path.length(self) -> Size { @segments().sum(segment => segment.lengt
 
 internal fn Path.runs_through(self, box: Rect) -> Bool {
   @segments().any(segment => segment.runs_through(box))
-}
-
-// The number of pairs of segments that share a point, and aren't neighbors.
-internal fn loop_count(segments: [Segment]) -> Int {
-  // From left to right, each segment only has to be compared with those that begin before it ends.
-  order = List.filled_by(segments.size, i => i).sorted_by(i => segments[i].left())
-  var loops = 0
-  for done, i in order {
-    for j in order[done + 1..] {
-      if segments[j].left() > segments[i].right() { break }
-      if (i - j).abs() > 1 and segments[i].meets(segments[j]) { loops += 1 }
-    }
-  }
-
-  loops
 }

@@ -2,7 +2,8 @@
 
 import ./ends { End }
 import ./geometry { Line, Rect }
-import ./path { Segment }
+import ./path { Segment, are_disjoint }
+import ./terrain { distance_between }
 
 // One of a route's segments.
 internal data Run { segment: Segment, is_hand_placed: Bool }
@@ -39,4 +40,55 @@ internal fn is_route(runs: [Run], source: End, target: End) -> Bool {
 
 internal fn runs_through_a_box(runs: [Run], a: Rect, b: Rect) -> Bool {
   runs.any(run => run.segment.runs_through(a) or run.segment.runs_through(b))
+}
+
+// No two runs share a point, unless they're neighbors.
+internal spec fn is_loop_free(runs: [Run]) -> Bool {
+  every i in 0..runs.size {
+    every j in i + 2..runs.size { are_disjoint(runs[i].segment, runs[j].segment) }
+  }
+}
+
+// The number of pairs of runs that share a point, and aren't neighbors.
+internal fn loop_count(runs: [Run]) -> Size {
+  claim if result == 0 { is_loop_free(runs) }
+
+  // From left to right, each run only has to be compared with those that begin before it ends.
+  order = List.filled_by(runs.size, i => i).sorted_by(i => runs[i].segment.left())
+  prove every i in 0..runs.size { order.has(i) }
+  var loops: Size = 0
+  for done, i in order {
+    invariant if loops == 0 {
+      every a in 0..done {
+        every b in a + 1..order.size { are_clear(runs, order[a], order[b]) }
+      }
+    }
+
+    spec before = loops
+    for later in done + 1..order.size {
+      invariant loops >= before
+      invariant if loops == 0 {
+        every b in done + 1..later { are_clear(runs, i, order[b]) }
+      }
+
+      j = order[later]
+      if runs[j].segment.left() > runs[i].segment.right() { break }
+      if (i - j).abs() > 1 and runs[i].segment.meets(runs[j].segment) { loops += 1 }
+    }
+  }
+
+  loops
+}
+
+spec fn are_clear(runs: [Run], i: Int, j: Int) -> Bool {
+  0 <= i < runs.size
+    and 0 <= j < runs.size
+    and ((i - j).abs() <= 1 or not runs[i].segment.meets(runs[j].segment))
+}
+
+// With the boxes more than two margins apart and at most one hand-placed run, there's no loop.
+internal spec fn obeys_loop_rule(runs: [Run], a: Rect, b: Rect, margin: Int) -> Bool {
+  distance_between(a, b) <= 2 * margin
+    or runs.count(run => run.is_hand_placed) > 1
+    or is_loop_free(runs)
 }

@@ -5,8 +5,8 @@ part untangling, proofs/tails, proofs/trail
 import ./ends { End, Port }
 import ./geometry { Axis, Coordinate, Line, Point, Side, Span }
 import ./guides { Extent, Guide, Leg, are_legs, legs }
-import ./path { Segment, loop_count }
-import ./route { Run, has_placed, is_chain, joins }
+import ./path { Segment, are_disjoint }
+import ./route { Run, has_placed, is_chain, is_loop_free, joins, loop_count, obeys_loop_rule }
 import ./terrain { Margin, Terrain, are_apart }
 
 // What's wrong with a route. The fields are compared in this order, so that no amount of a later
@@ -140,6 +140,7 @@ fn Search.new(terrain: Terrain, legs: [Leg], number: Size, goals: [Port]) -> Sea
 // search can't see loops, so a route that has one is then untangled.
 internal fn find(source: End, target: End, guides: [Guide], margin: Margin) -> List<Run> {
   claim joins(result, source, target)
+  claim obeys_loop_rule(result, source.box, target.box, margin)
   claim every guide in guides {
     if guide.is_hand_placed() { has_placed(result, guide.line) }
   }
@@ -155,7 +156,9 @@ internal fn find(source: End, target: End, guides: [Guide], margin: Margin) -> L
     else panic("there's always a route, since crossing a box only costs more")
   route = route_to(last, trail, terrain, all_legs)
   if not are_apart(source.box, target.box, margin) { return route }
-  untangled(route, last.cost, terrain, all_legs) else route
+  runs = untangled(route, last.cost, terrain, all_legs) else route
+  proof two_pins_make_two_marks(runs, all_legs)
+  runs
 }
 
 // Fills the trail, a leg at a time, and returns the last step of the best route to any goal.

@@ -6,8 +6,8 @@ import ./covering { is_covered, lies_on, resting_place }
 import ./ends { End, Port, is_attached }
 import ./geometry { Coordinate, Length, Line, Side, Span }
 import ./guides { Extent, Guide, dissolved, has_placed_guide, may_dissolve, stretched }
-import ./path { Path, Segment, loop_count }
-import ./route { Run, has_placed, joins }
+import ./path { Path, Segment }
+import ./route { Run, has_placed, joins, loop_count, obeys_loop_rule }
 import ./router
 import ./terrain { Margin, are_apart }
 
@@ -31,6 +31,7 @@ internal type Shape {
 
 internal fn Shape.new(source: End, target: End, margin: Margin) -> Shape {
   claim result.source == source and result.target == target
+  claim result.obeys_loop_rule(margin)
 
   routed(source, target, [], margin)
 }
@@ -40,6 +41,7 @@ internal fn Shape.with_ends(self, source: End, target: End, margin: Margin) -> S
   claim result.source == source and result.target == target
   claim if source == @source and target == @target { identical(result, self) }
   claim result.keeps_placed_of(self, margin)
+  claim (source == @source and target == @target) or result.obeys_loop_rule(margin)
 
   if source == @source and target == @target { return self }
   (from, to) = (source.port(@source_side), target.port(@target_side))
@@ -77,6 +79,7 @@ internal fn Shape.with_segment_at(self, segment: Size, at: Coordinate, margin: M
   require segment < @runs.size
   claim result.source == @source and result.target == @target
   claim result.is_slid_from(self, segment, at)
+  claim identical(result, self) or result.obeys_loop_rule(margin)
 
   held = @runs[segment].segment
   wanted = Line { axis: held.axis(), at }
@@ -99,7 +102,7 @@ internal fn Shape.with_segment_at(self, segment: Size, at: Coordinate, margin: M
 fn Shape.with_segment_on(self, segment: Size, line: Line, margin: Margin) -> Shape {
   require segment < @runs.size
   claim result.source == @source and result.target == @target
-  claim result.keeps_placed_with(self, segment, line)
+  claim result.keeps_placed_with(self, segment, line) and result.obeys_loop_rule(margin)
 
   var guides = @guides()
   guides[segment] = Guide { line, placed: Extent.of(@runs[segment].segment) }
@@ -112,6 +115,7 @@ fn Shape.with_segment_on(self, segment: Size, line: Line, margin: Margin) -> Sha
 // Lining a segment up with an end straightens the connector, so it should follow that end again.
 fn Shape.straightened(take self, line: Line, margin: Margin) -> Shape {
   claim result.source == @source and result.target == @target
+  claim result.obeys_loop_rule(margin)
   claim if @ends_on(line) { result.ends_on(line) }
   claim every run in @runs {
     if run.is_hand_placed {
@@ -132,6 +136,7 @@ fn Shape.straightened(take self, line: Line, margin: Margin) -> Shape {
 // An end that's held keeps its side, so that its segment stays under the pointer.
 fn Shape.untangled(self, holds_source: Bool, holds_target: Bool, margin: Margin) -> Shape {
   claim result.source == @source and result.target == @target
+  claim result.obeys_loop_rule(margin)
   claim if holds_source { result.runs[0].line() == @runs[0].line() }
   claim if holds_target {
     result.runs[result.runs.size - 1].line() == @runs[@runs.size - 1].line()
@@ -149,7 +154,7 @@ fn Shape.untangled(self, holds_source: Bool, holds_target: Bool, margin: Margin)
 fn Shape.has_forbidden_loop(self, margin: Margin) -> Bool {
   are_apart(@source.box, @target.box, margin)
     and @runs.count(run => run.is_hand_placed) <= 1
-    and loop_count(@path.segments()) > 0
+    and loop_count(@runs) > 0
 }
 
 // Returns the nearest position within reach that would dissolve some of a segment's bends, or else
@@ -196,6 +201,8 @@ fn routed(source: End, target: End, guides: [Guide], margin: Margin) -> Shape {
   claim every guide in guides {
     if guide.is_hand_placed() { has_placed(result.runs, guide.line) }
   }
+
+  claim result.obeys_loop_rule(margin)
 
   following(router.find(source, target, guides, margin), source, target)
 }

@@ -93,3 +93,7 @@ spec fn is_shifted(run: Run, from: Run, dx: Int, dy: Int) -> Bool {
     and now.to.x == was.to.x + dx
     and now.to.y == was.to.y + dy
 }
+
+internal spec fn Shape.obeys_loop_rule(self, margin: Margin) -> Bool {
+  obeys_loop_rule(@runs, @source.box, @target.box, margin)
+}

@@ -74,8 +74,17 @@ fn gap(a: Rect, b: Rect, axis: Axis) -> Int {
   max(b.along(axis).low - a.along(axis).high, a.along(axis).low - b.along(axis).high)
 }
 
+// The wider of the gaps between two boxes, across or down. It's 0 if they touch.
+internal spec fn distance_between(a: Rect, b: Rect) -> Int {
+  across = max(b.x - (a.x + a.width), a.x - (b.x + b.width))
+  down = max(b.y - (a.y + a.height), a.y - (b.y + b.height))
+  max(across, down)
+}
+
 // Whether the boxes' margins don't meet, which leaves room for two segments between them.
 internal fn are_apart(a: Rect, b: Rect, margin: Margin) -> Bool {
+  claim result == (distance_between(a, b) > 2 * margin)
+
   Axis.all.any(axis => gap(a, b, axis) > 2 * margin)
 }
 

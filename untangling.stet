@@ -24,7 +24,7 @@ type Tail {
   corner: Size,
   // The place in `tried` of the rest of it.
   rest: Size?,
-  loops: Int,
+  loops: Size,
   // The cost of the whole route, if it comes to that corner by the cheapest way.
   cost: Cost,
   // All of its segments.
@@ -56,9 +56,11 @@ fn untangled(best: [Run], cost: Cost, terrain: Terrain, plain_legs: [Leg]) -> Li
     joins(runs, terrain.source, terrain.target) and has_pins_after(runs, plain_legs, 0)
   }
 
+  claim if plain_legs.size <= 2 { is_loop_free(result else best) }
+
   has_several_pins = plain_legs.size > 2
   if has_several_pins and best.size > max_tries { return none }
-  loops = loop_count(best.map(run => run.segment))
+  loops = loop_count(best)
   if loops == 0 { return none }
 
   var all_legs = plain_legs.map(thinned)
@@ -121,6 +123,8 @@ fn Untangling.best_route(edit self) -> List<Run>? {
     joins(runs, (old self).terrain.source, (old self).terrain.target)
       and has_pins_after(runs, (old self).legs, 0)
   }
+
+  claim if result is some(runs) and old @max_loops == 0 { is_loop_free(runs) }
 
   last = @legs.size - 1
   for goal in @terrain.target.ports() {
@@ -206,9 +210,24 @@ fn Untangling.offer(edit self, corner: Size, way: Step, rest: Size?, cost: Cost)
 }
 
 // How many loops a tail would have with this segment in front of it.
-fn Untangling.loops_with(self, segment: Segment, tail: Tail) -> Int {
+fn Untangling.loops_with(self, segment: Segment, tail: Tail) -> Size {
+  proved require @is_linked() and @has_tail(tail, @tried.size)
+  claim result >= tail.loops
+  claim if result == 0 {
+    every run in tail.runs[1..] { are_disjoint(segment, run.segment) }
+  }
+
   var loops = tail.loops, later = tail.rest
+  spec var passed = 1
   while later is some(i) {
+    invariant loops >= tail.loops and if later is some(next) { next < @tried.size } else { true }
+    invariant 1 <= passed <= tail.runs.size and tail.runs[passed..] == @runs_at(later)
+    invariant if loops == 0 {
+      every k in 1..passed { are_disjoint(segment, tail.runs[k].segment) }
+    }
+
+    prove tail.runs[passed] == @tried[i].run
+    spec passed += 1
     if segment.meets(@tried[i].run.segment) { loops += 1 }
     later = @tried[i].rest
   }

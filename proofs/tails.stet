@@ -31,6 +31,8 @@ spec fn Untangling.runs_at(self, place: Size?) -> [Run] {
 spec fn Untangling.has_tail(self, tail: Tail, count: Int) -> Bool {
   (if tail.rest is some(i) { i < count } else { true })
     and tail.runs == [tail.run] + @runs_at(tail.rest)
+    and tail.loops <= @max_loops
+    and (tail.loops > 0 or is_loop_free(tail.runs))
     and is_whole_tail(tail, @trail, @terrain, @legs)
 }
 
