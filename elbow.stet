@@ -2,6 +2,8 @@
 
 pub module
 
+must terminate
+
 import ./ends { Port, is_attached }
 import ./geometry { half }
 import ./labels { label_at, share_nearest }

@@ -120,6 +120,8 @@ type Search {
   grid: Grid,
   // The cheapest way that's been found to each of the grid's slots.
   cheapest: List<Cost?>,
+  // Whether that way is in the trail yet. Costs only grow along a route, so none can beat it then.
+  is_settled: List<Bool>,
   queue: Heap<Step> = Heap(),
   // The last step of the best whole route so far.
   best: Step? = none,
@@ -129,7 +131,15 @@ fn Search.new(terrain: Terrain, legs: [Leg], number: Size, goals: [Port]) -> Sea
   var lines = terrain.lines + legs[number].lines + legs[number].lanes
   if legs.get(number + 1)?.pin is some(next) { lines.push(next.line) }
   grid = Grid(lines)
-  Search { terrain, legs, number, goals, grid, cheapest: List.filled(grid.slot_count(), none) }
+  Search {
+    terrain,
+    legs,
+    number,
+    goals,
+    grid,
+    cheapest: List.filled(grid.slot_count(), none),
+    is_settled: List.filled(grid.slot_count(), false),
+  }
 }
 
 // Returns the best route that runs along each hand-placed guide in turn. Among routes that are
@@ -220,12 +230,15 @@ fn Search.explore(edit self, starts: [Step], edit trail: List<Step>) {
   }
 
   while @queue.pop(is_cheaper) is some(step) {
+    decreases (@is_settled.count(is_settled => not is_settled), @queue.size)
     invariant @continues(old self) and @is_linked_to(trail)
     invariant trail.size >= old trail.size
       and every each in trail[old trail.size..] { each.leg == @number }
 
     if @best is some(best) and best.cost <= step.cost { return }
-    if @cheapest[@grid.slot(step.point, step.heading)] != step.cost { continue }
+    slot = @grid.slot(step.point, step.heading)
+    if @is_settled[slot] { continue }
+    @is_settled[slot] = true
     @visit(step, edit trail)
   }
 }
@@ -235,6 +248,7 @@ fn Search.visit(edit self, step: Step, edit trail: List<Step>) {
   proved require @is_linked_to(trail)
   proved require step.leg == @number and is_linked(step, trail, trail.size, @terrain, @legs)
   claim @continues(old self) and @is_linked_to(trail) and trail == old trail + [step]
+  claim @is_settled == old @is_settled
 
   trail.push(step)
   for heading in Side.all {
@@ -323,6 +337,7 @@ fn route_to(last: Step, trail: [Step], terrain: Terrain, legs: [Leg]) -> List<Ru
 
   var step = last, runs = Deque<Run>()
   while step.previous is some(previous) {
+    decreases if step.previous is some(place) { place + 1 } else { 0 }
     invariant is_linked(step, trail, trail.size, terrain, legs)
     invariant if runs.is_empty() {
       step == last

@@ -118,7 +118,7 @@ fn lanes(all_legs: [Leg], leg: Size, terrain: Terrain) -> List<Line> {
 }
 
 fn Untangling.best_route(edit self) -> List<Run>? {
-  proved require @is_linked()
+  proved require @is_linked() and @tried.is_empty() and (@limit is not none or @max_loops == 0)
   claim if result is some(runs) {
     joins(runs, (old self).terrain.source, (old self).terrain.target)
       and has_pins_after(runs, (old self).legs, 0)
@@ -128,10 +128,10 @@ fn Untangling.best_route(edit self) -> List<Run>? {
 
   last = @legs.size - 1
   for goal in @terrain.target.ports() {
-    invariant @continues(old self) and @is_linked()
+    invariant @continues(old self) and @is_linked() and @tried.is_empty()
 
     for (corner, way) in @ways_to(goal, last) {
-      invariant @continues(old self) and @is_linked()
+      invariant @continues(old self) and @is_linked() and @tried.is_empty()
 
       lost_length = way.cost.lost_length + left_over(way, @legs[last])
       @offer(corner, way, none, Cost { ..way.cost, lost_length })
@@ -139,6 +139,8 @@ fn Untangling.best_route(edit self) -> List<Run>? {
   }
 
   while @queue.pop(is_more_promising) is some(tail) {
+    decreases if @limit is none { @tails_to_come() } else { max_tries - @tried.size }
+    invariant @limit is none or @tried.size <= max_tries
     invariant @continues(old self) and @is_linked()
 
     step = @trail[tail.corner]
@@ -154,8 +156,12 @@ fn Untangling.best_route(edit self) -> List<Run>? {
 fn Untangling.extend(edit self, tail: Tail) {
   proved require @is_linked() and @has_tail(tail, @tried.size)
   proved require @trail[tail.corner].previous is not none
-  claim @continues(old self) and @is_linked()
+  claim @continues(old self) and @is_linked() and @tried.size == old @tried.size + 1
+  claim if @max_loops == 0 {
+    @tails_to_come() < (old self).tails_to_come() + @offspring(tail.runs.size)
+  }
 
+  proof if @max_loops == 0 { loop_free_is_finite(tail.runs) }
   step = @trail[tail.corner]
   @tried.push(tail)
   entry = Port { point: step.point, side: step.heading.opposite() }
@@ -163,7 +169,8 @@ fn Untangling.extend(edit self, tail: Tail) {
 
   // The tail's cost assumed the cheapest of them.
   cheapest = ways.map(((_, way)) => way.cost).min() else return
-  for (corner, way) in ways {
+  for done, (corner, way) in ways {
+    invariant @tails_to_come() <= (old self).tails_to_come() + done * @offspring(tail.runs.size + 1)
     invariant @continues(old self) and @is_linked() and identical(@tried, old @tried + [tail])
 
     @offer(corner, way, @tried.size - 1, tail.cost.exchanged(cheapest, way.cost))
@@ -174,6 +181,7 @@ fn Untangling.extend(edit self, tail: Tail) {
 // trail, and the step that would do so.
 fn Untangling.ways_to(self, entry: Port, leg: Size) -> List<(Size, Step)> {
   proved require is_trail(@trail, @terrain, @legs) and leg < @legs.size
+  claim result.size <= @trail.size
   claim every (corner, way) in result { is_way(corner, way, entry, leg, @trail, @legs) }
 
   heading = entry.side.opposite()
@@ -181,6 +189,7 @@ fn Untangling.ways_to(self, entry: Port, leg: Size) -> List<(Size, Step)> {
   for i in @trail.partition_point(step => step.leg < leg)..@trail.partition_point(
     step => step.leg <= leg
   ) {
+    invariant ways.size <= i
     invariant every (corner, way) in ways { is_way(corner, way, entry, leg, @trail, @legs) }
 
     step = @trail[i]
@@ -199,6 +208,7 @@ fn Step.may_turn(self, heading: Side, leg: Leg) -> Bool {
 fn Untangling.offer(edit self, corner: Size, way: Step, rest: Size?, cost: Cost) {
   proved require @is_linked() and @may_offer(corner, way, rest)
   claim @continues(old self) and @is_linked() and identical(@tried, old @tried)
+  claim @tails_to_come() <= (old self).tails_to_come() + @offspring(@runs_at(rest).size + 1)
 
   if @limit is some(limit) and cost.up_to_bends() > limit.up_to_bends() { return }
   segment = Segment { from: @trail[corner].point, to: way.point }
@@ -220,6 +230,7 @@ fn Untangling.loops_with(self, segment: Segment, tail: Tail) -> Size {
   var loops = tail.loops, later = tail.rest
   spec var passed = 1
   while later is some(i) {
+    decreases if later is some(place) { place + 1 } else { 0 }
     invariant loops >= tail.loops and if later is some(next) { next < @tried.size } else { true }
     invariant 1 <= passed <= tail.runs.size and tail.runs[passed..] == @runs_at(later)
     invariant if loops == 0 {
@@ -241,6 +252,7 @@ fn Untangling.route_from(self, whole: Tail) -> List<Run> {
 
   var runs: List<Run> = [whole.run], later = whole.rest
   while later is some(i) {
+    decreases if later is some(place) { place + 1 } else { 0 }
     invariant if later is some(next) { next < @tried.size }
     invariant runs + @runs_at(later) == whole.runs
 

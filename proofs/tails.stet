@@ -71,3 +71,40 @@ spec fn Untangling.may_offer(self, corner: Size, way: Step, rest: Size?) -> Bool
 spec fn leads_to(way: Step, step: Step) -> Bool {
   step.previous is not none and way.point == step.point and way.heading == step.heading
 }
+
+// With no limit on tries, the search still ends. A tail has only so many ways to grow, and one with
+// no loop can only grow so long. This is the most tails that those in the queue could lead to.
+spec fn Untangling.tails_to_come(self) -> Int {
+  claim result >= 0
+
+  @queue.items().sum(tail => @offspring(tail.runs.size))
+}
+
+// The most tails that one of this length could lead to, including itself.
+spec fn Untangling.offspring(self, length: Int) -> Int {
+  tree_size(@trail.size, point_count() + 1 - length)
+}
+
+spec fn tree_size(branches: Int, height: Int) -> Int {
+  claim result >= 1
+
+  if height <= 0 or branches <= 0 { 1 } else { 1 + branches * tree_size(branches, height - 1) }
+}
+
+spec fn point_count() -> Int { 8_000_000_001 * 8_000_000_001 }
+
+spec fn number_of(point: Point) -> Int {
+  (point.x + 4_000_000_000) * 8_000_000_001 + point.y + 4_000_000_000
+}
+
+// Each of its runs begins at a different point.
+proof fn loop_free_is_finite(runs: [Run]) {
+  require is_chain(runs) and is_loop_free(runs)
+  claim runs.size <= point_count()
+
+  prove every i in 0..runs.size {
+    every j in i + 1..runs.size { runs[i].segment.from != runs[j].segment.from }
+  }
+
+  pigeonhole_in_range(runs, run => number_of(run.segment.from), 0, point_count())
+}
