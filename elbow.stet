@@ -4,10 +4,10 @@ pub module
 
 must terminate
 
-import ./ends { Port, is_attached }
+import ./ends { Port, can_keep_out, is_attached }
 import ./geometry { half }
 import ./labels { label_at, share_nearest }
-import ./path { is_between, is_tidy }
+import ./path { Segment, is_between, is_tidy, keeps_out }
 import ./saving
 import ./shape { Shape }
 import ./terrain
@@ -225,6 +225,11 @@ pub fn Connector.points(self) -> [Point] {
   claim result.size >= 2 and is_tidy(result)
   claim is_attached(@source(), Port { point: result[0], side: @source_side() })
   claim is_attached(@target(), Port { point: result[result.size - 1], side: @target_side() })
+  claim if can_keep_out(@source(), @target()) {
+    every i in 1..result.size {
+      keeps_out(Segment { from: result[i - 1], to: result[i] }, @source().box, @target().box)
+    }
+  }
 
   @shown.shape.path.points
 }

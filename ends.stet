@@ -44,6 +44,9 @@ internal fn End.has_port(self, point: Point, side: Side) -> Bool {
 // Returns the ports that a route may choose from.
 internal fn End.ports(self) -> List<Port> {
   claim every port in result { @has_port(port.point, port.side) }
+  claim every side: Side {
+    if @allows(side) { result.has(@port(side)) }
+  }
 
   Side.all.filter(side => @allows(side)).map(side => @port(side))
 }
@@ -77,4 +80,27 @@ internal spec fn is_attached(end: End, port: Port) -> Bool {
     :top => port.point.x == x and port.point.y == box.y
     :bottom => port.point.x == x and port.point.y == box.y + box.height
   }
+}
+
+// Whether the first step out from a port would be inside this box.
+internal spec fn is_buried(port: Port, box: Rect) -> Bool {
+  Point { x, y } = port.point
+  (right, bottom) = (box.x + box.width, box.y + box.height)
+  match port.side {
+    :right => box.x <= x < right and box.y < y < bottom
+    :left => box.x < x <= right and box.y < y < bottom
+    :bottom => box.y <= y < bottom and box.x < x < right
+    :top => box.y < y <= bottom and box.x < x < right
+  }
+}
+
+// Whether each end has a way out, by a port that isn't buried in the other end's box.
+internal spec fn can_keep_out(source: End, target: End) -> Bool {
+  opaque
+  (any side: Side {
+    source.allows(side) and not is_buried(source.port(side), target.box)
+  })
+    and any side: Side {
+      target.allows(side) and not is_buried(target.port(side), source.box)
+    }
 }

@@ -56,7 +56,24 @@ fn Segment.crossing(self, at: Coordinate) -> Point {
   @from.onto(Line { axis: @axis().other(), at })
 }
 
+// Whether a horizontal or vertical segment is anywhere inside a box, and not just on its outline.
+spec fn is_inside(segment: Segment, box: Rect) -> Bool {
+  Segment { from, to } = segment
+  box.width > 0
+    and box.height > 0
+    and min(from.x, to.x) < box.x + box.width
+    and max(from.x, to.x) > box.x
+    and min(from.y, to.y) < box.y + box.height
+    and max(from.y, to.y) > box.y
+}
+
+internal spec fn keeps_out(segment: Segment, a: Rect, b: Rect) -> Bool {
+  not is_inside(segment, a) and not is_inside(segment, b)
+}
+
 internal fn Segment.runs_through(self, box: Rect) -> Bool {
+  claim if @is_straight() { result == is_inside(self, box) }
+
   box.along(@axis().other()).has_inside(@line().at) and @span().overlap(box.along(@axis())) > 0
 }
 

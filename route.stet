@@ -1,8 +1,8 @@
 // A route is a list of runs, in order from the source.
 
-import ./ends { End }
+import ./ends { End, can_keep_out }
 import ./geometry { Line, Rect }
-import ./path { Segment, are_disjoint }
+import ./path { Segment, are_disjoint, keeps_out }
 import ./terrain { distance_between }
 
 // One of a route's segments.
@@ -39,6 +39,10 @@ internal fn is_route(runs: [Run], source: End, target: End) -> Bool {
 }
 
 internal fn runs_through_a_box(runs: [Run], a: Rect, b: Rect) -> Bool {
+  claim if is_chain(runs) {
+    result == not every run in runs { keeps_out(run.segment, a, b) }
+  }
+
   runs.any(run => run.segment.runs_through(a) or run.segment.runs_through(b))
 }
 
@@ -91,4 +95,10 @@ internal spec fn obeys_loop_rule(runs: [Run], a: Rect, b: Rect, margin: Int) -> 
   distance_between(a, b) <= 2 * margin
     or runs.count(run => run.is_hand_placed) > 1
     or is_loop_free(runs)
+}
+
+// No run is inside either box, unless an end has no way out.
+internal spec fn stays_out(runs: [Run], source: End, target: End) -> Bool {
+  not can_keep_out(source, target)
+    or every run in runs { keeps_out(run.segment, source.box, target.box) }
 }

@@ -1,13 +1,17 @@
 // Finds the best route between two ends, by Dijkstra's search on a small grid of lines.
 
-part untangling, proofs/tails, proofs/trail
+part untangling, proofs/reach, proofs/tails, proofs/tour, proofs/trail
 
-import ./ends { End, Port }
+import ./ends { End, Port, can_keep_out }
 import ./geometry { Axis, Coordinate, Line, Point, Side, Span }
 import ./guides { Extent, Guide, Leg, are_legs, legs }
-import ./path { Segment, are_disjoint }
-import ./route { Run, has_placed, is_chain, is_loop_free, joins, loop_count, obeys_loop_rule }
-import ./terrain { Margin, Terrain, are_apart }
+import ./path { Segment, are_disjoint, keeps_out }
+import ./route {
+  Run, has_placed, is_chain, is_loop_free, stays_out, joins, loop_count, obeys_loop_rule,
+}
+import ./terrain {
+  Margin, Terrain, are_apart, each_end_has_an_exit, low_side, rim_has_an_exit, ring_is_free,
+}
 
 // What's wrong with a route. The fields are compared in this order, so that no amount of a later
 // one makes up for an earlier one.
@@ -75,22 +79,49 @@ fn Step.may_go(self, heading: Side, leg: Leg) -> Bool {
 fn is_cheaper(a: Step, b: Step) -> Bool { a.cost < b.cost }
 
 type Grid { xs: List<Coordinate>, ys: List<Coordinate> }
+  claim is_rising(@xs) and is_rising(@ys)
+
+spec fn is_rising(stops: [Coordinate]) -> Bool {
+  every i in 0..stops.size {
+    every j in 0..i { stops[j] < stops[i] }
+  }
+}
 
 fn Grid.new(lines: [Line]) -> Grid {
+  claim every line in lines { result.has_line(line) }
+
   Grid { xs: positions(lines, :vertical), ys: positions(lines, :horizontal) }
 }
 
 fn positions(lines: [Line], axis: Axis) -> List<Coordinate> {
+  claim is_rising(result)
+  claim every line in lines {
+    if line.axis == axis { result.has(line.at) }
+  }
+
   var found = lines.filter(line => line.axis == axis).map(line => line.at).sorted()
   found.dedup()
   found
 }
 
+// Where a route along this axis crosses the grid's lines.
+fn Grid.stops(self, axis: Axis) -> [Coordinate] {
+  if axis == :horizontal { @xs } else { @ys }
+}
+
 // Returns the next place ahead where two of the grid's lines cross.
 fn Grid.next(self, point: Point, heading: Side) -> Point? {
-  claim if result is some(next) { Port { point, side: heading }.faces(next) }
+  claim if result is some(next) {
+    Port { point, side: heading }.faces(next) and @stops(heading.axis).has(next.along(heading.axis))
+  }
 
-  stops = if heading.axis == :horizontal { @xs[..] } else { @ys[..] }
+  claim every at in @stops(heading.axis) {
+    if (at - point.along(heading.axis)).sign() == heading.sign {
+      result is some(next) and (at - next.along(heading.axis)).sign() != -heading.sign
+    }
+  }
+
+  stops = @stops(heading.axis)
   here = point.along(heading.axis)
   at = if heading.sign > 0 {
     stops.first_where(at => at > here)
@@ -103,8 +134,13 @@ fn Grid.next(self, point: Point, heading: Side) -> Point? {
 
 // Numbers each crossing of the grid, and each way of arriving there, from 0 up to `slot_count`.
 fn Grid.slot(self, point: Point, heading: Side) -> Size {
+  proved require @has_point(point)
+  claim result < @xs.size * @ys.size * 4
+  claim @point_at(result) == point and heading_at(result) == heading
+
   column = @xs.partition_point(x => x < point.x)
   row = @ys.partition_point(y => y < point.y)
+  prove column < @xs.size and @xs[column] == point.x and row < @ys.size and @ys[row] == point.y
   (row * @xs.size + column) * 4 + Int(heading)
 }
 
@@ -128,6 +164,14 @@ type Search {
 }
 
 fn Search.new(terrain: Terrain, legs: [Leg], number: Size, goals: [Port]) -> Search {
+  proved require are_legs(legs) and number < legs.size
+  claim identical(result.terrain, terrain) and identical(result.legs, legs)
+  claim result.number == number and result.goals == goals and result.best is none
+  claim result.queue.is_empty() and not result.is_settled.has(true)
+  claim result.has_its_lines() and result.is_settled.size == result.cheapest.size
+  claim result.cheapest.size == result.grid.xs.size * result.grid.ys.size * 4
+  claim every cheapest in result.cheapest { cheapest is none }
+
   var lines = terrain.lines + legs[number].lines + legs[number].lanes
   if legs.get(number + 1)?.pin is some(next) { lines.push(next.line) }
   grid = Grid(lines)
@@ -149,7 +193,7 @@ fn Search.new(terrain: Terrain, legs: [Leg], number: Size, goals: [Port]) -> Sea
 // route is the best as a whole, and the work only grows in step with the number of pins. That
 // search can't see loops, so a route that has one is then untangled.
 internal fn find(source: End, target: End, guides: [Guide], margin: Margin) -> List<Run> {
-  claim joins(result, source, target)
+  claim joins(result, source, target) and stays_out(result, source, target)
   claim obeys_loop_rule(result, source.box, target.box, margin)
   claim every guide in guides {
     if guide.is_hand_placed() { has_placed(result, guide.line) }
@@ -162,8 +206,7 @@ internal fn find(source: End, target: End, guides: [Guide], margin: Margin) -> L
 
   all_legs = legs(guides)
   var trail = List<Step>()
-  last = explore_legs(terrain, all_legs, target.ports(), edit trail)
-    else panic("there's always a route, since crossing a box only costs more")
+  last = explore_legs(terrain, all_legs, target.ports(), edit trail) else never
   route = route_to(last, trail, terrain, all_legs)
   if not are_apart(source.box, target.box, margin) { return route }
   runs = untangled(route, last.cost, terrain, all_legs) else route
@@ -178,22 +221,59 @@ fn explore_legs(terrain: Terrain, legs: [Leg], goals: [Port], edit trail: List<S
   proved require every goal in goals { terrain.target.has_port(goal.point, goal.side) }
   claim is_trail(trail, terrain, legs)
   claim if result is some(last) { is_last(last, trail, terrain, legs) }
+  claim if has_every_port(goals, terrain.target) { result is some(last) and last.is_good(terrain) }
 
   var starts = terrain.source.ports()
     .map(port => Step { point: port.point, heading: port.side, is_start: true })
+  prove has_way_on(starts, legs[0], terrain) by { each_end_has_an_exit(terrain) }
   for i in 0..legs.size - 1 {
     invariant is_trail(trail, terrain, legs) and are_starts(starts, i, trail, terrain, legs)
-    invariant every step in trail { step.leg <= i }
+    invariant has_way_on(starts, legs[i], terrain) and every step in trail { step.leg < i }
 
     first = trail.size
     var search = Search(terrain, legs, i, [])
     search.explore(starts, edit trail)
-    starts = trail[first..].filter_map(step => arrival(step, legs[i], legs[i + 1].lines[0]))
+    proof reaches_the_pin(search, trail, starts, legs[i + 1].lines[0])
+    starts = search.arrivals(trail, first)
   }
 
   var search = Search(terrain, legs, legs.size - 1, goals)
   search.explore(starts, edit trail)
+  proof if has_every_port(goals, terrain.target) and not search.has_good_route() {
+    reaches_the_target(search, trail, starts)
+  }
+
   search.best
+}
+
+// Returns the next leg's starts. This leg's steps begin at `first`.
+fn Search.arrivals(self, trail: [Step], first: Size) -> List<Step> {
+  proved require @number + 1 < @legs.size and is_trail(trail, @terrain, @legs)
+  proved require first <= trail.size and every i in first..trail.size { trail[i].leg == @number }
+  proved require any i in first..trail.size {
+    is_gate(trail[i], @legs[@number + 1].lines[0], @terrain)
+  }
+
+  claim are_starts(result, @number + 1, trail, @terrain, @legs)
+  claim has_way_on(result, @legs[@number + 1], @terrain)
+
+  pin = @legs[@number + 1].lines[0]
+  var starts = List<Step>()
+  for i in first..trail.size {
+    invariant are_starts(starts, @number + 1, trail, @terrain, @legs)
+    invariant every done in first..i {
+      if is_gate(trail[done], pin, @terrain) { has_way_on(starts, @legs[@number + 1], @terrain) }
+    }
+
+    start = arrival(trail[i], @legs[@number], pin) else continue
+    prove if is_gate(trail[i], pin, @terrain) {
+      is_way_on(start, low_side(pin.axis), @legs[@number + 1], @terrain)
+    }
+
+    starts.push(start)
+  }
+
+  starts
 }
 
 // Returns a start for the next leg, if a route can go on along its pin after this step.
@@ -215,72 +295,144 @@ fn arrival(step: Step, leg: Leg, pin: Line) -> Step? {
 
 // Adds the cheapest way to each slot to the trail, until none could beat the best whole route.
 fn Search.explore(edit self, starts: [Step], edit trail: List<Step>) {
-  proved require @is_linked_to(trail) and are_starts(starts, @number, trail, @terrain, @legs)
-  claim @continues(old self) and @is_linked_to(trail)
-  claim trail.size >= old trail.size
-    and every step in trail[old trail.size..] { step.leg == @number }
+  proved require @is_under_way(trail) and not @is_settled.has(true)
+  proved require are_starts(starts, @number, trail, @terrain, @legs)
+  claim @continues(old self) and @is_linked_to(trail) and @has_extended(trail, old trail)
+  claim every start in starts { trail.has(start) }
+  claim @has_good_route() or @is_exhausted(trail)
 
-  for start in starts {
-    invariant @continues(old self) and @is_linked_to(trail)
-    invariant trail.size >= old trail.size
-      and every step in trail[old trail.size..] { step.leg == @number }
+  for done, start in starts {
+    invariant @continues(old self) and @is_under_way(trail) and not @is_settled.has(true)
+    invariant @has_extended(trail, old trail) and trail == old trail + starts[..done]
     invariant are_starts(starts, @number, trail, @terrain, @legs)
 
-    @visit(start, edit trail)
+    proof pushing_keeps_order(self, trail, start)
+    trail.push(start)
+    @visit(trail)
   }
 
-  while @queue.pop(is_cheaper) is some(step) {
+  while not @queue.is_empty() {
     decreases (@is_settled.count(is_settled => not is_settled), @queue.size)
-    invariant @continues(old self) and @is_linked_to(trail)
-    invariant trail.size >= old trail.size
-      and every each in trail[old trail.size..] { each.leg == @number }
+    invariant @continues(old self) and @is_under_way(trail) and @has_extended(trail, old trail)
+    invariant every start in starts { trail.has(start) }
+    invariant not @has_good_in_queue() or @has_settled_only_good(trail)
 
-    if @best is some(best) and best.cost <= step.cost { return }
-    slot = @grid.slot(step.point, step.heading)
-    if @is_settled[slot] { continue }
-    @is_settled[slot] = true
-    @visit(step, edit trail)
+    if @best is some(best) and @queue.peek() is some(next) and best.cost <= next.cost { return }
+    if @settle_next(edit trail) { @visit(trail) }
   }
 }
 
-// Adds a step to the trail, and tries each way on from there.
-fn Search.visit(edit self, step: Step, edit trail: List<Step>) {
-  proved require @is_linked_to(trail)
-  proved require step.leg == @number and is_linked(step, trail, trail.size, @terrain, @legs)
-  claim @continues(old self) and @is_linked_to(trail) and trail == old trail + [step]
-  claim @is_settled == old @is_settled
+// Moves the cheapest step from the queue to the trail. Returns false if its slot has one already.
+fn Search.settle_next(edit self, edit trail: List<Step>) -> Bool {
+  proved require @is_under_way(trail) and not @queue.is_empty()
+  proved require not @has_good_in_queue() or @has_settled_only_good(trail)
+  claim @continues(old self) and @has_extended(trail, old trail)
+  claim if result { @is_ready_to_visit(trail) } else { @is_under_way(trail) }
+  claim if (old self).has_good_in_queue() {
+    @has_settled_only_good(trail)
+  } else {
+    not @has_good_in_queue() and (not result or not trail[trail.size - 1].is_good(@terrain))
+  }
 
+  claim @queue.size < old @queue.size
+  claim @is_settled.count(is_settled => not is_settled)
+    == (old @is_settled).count(is_settled => not is_settled) - (if result { 1 } else { 0 })
+
+  step = @queue.pop(is_cheaper) else never
+  prove step.is_good(@terrain) == (old self).has_good_in_queue()
+  prove every each in (old @queue).items() { each == step or @queue.items().has(each) }
+  slot = @grid.slot(step.point, step.heading)
+  if @is_settled[slot] {
+    prove @has_all_of(trail, old self, trail)
+    return false
+  }
+
+  @is_settled[slot] = true
   trail.push(step)
-  for heading in Side.all {
-    invariant @continues(old self) and @is_linked_to(trail)
+  prove @has_all_of(trail, old self, old trail)
+  true
+}
 
-    if step.may_go(heading, @legs[@number]) { @go_on(trail, heading) }
+// Tries each way on from the trail's last step.
+fn Search.visit(edit self, trail: [Step]) {
+  proved require @is_ready_to_visit(trail)
+  claim @continues(old self) and @is_under_way(trail) and @is_settled == old @is_settled
+  claim if @has_good_in_queue() {
+    (old self).has_good_in_queue() or trail[trail.size - 1].is_good(@terrain)
+  }
+
+  step = trail[trail.size - 1]
+  for done, heading in Side.all {
+    invariant @continues(old self)
+      and @is_linked_to(trail)
+      and @is_in_order(trail)
+      and @is_settled == old @is_settled
+    invariant @has_all_of(trail, old self, trail)
+    invariant if @has_good_in_queue() { (old self).has_good_in_queue() or step.is_good(@terrain) }
+    invariant every side in Side.all[..done] {
+      if @is_open(step, side) { @has_gone_on(trail, step.point, side) }
+    }
+
+    if step.may_go(heading, @legs[@number]) {
+      @go_to_goal(trail, heading)
+      @go_on(trail, heading)
+    }
   }
 }
 
-// Extends the trail's last step to the next crossing, and to a port if there's one straight ahead.
-fn Search.go_on(edit self, trail: [Step], heading: Side) {
-  proved require @is_linked_to(trail)
-  proved require trail.last() is some(last)
-    and last.leg == @number
-    and last.may_go(heading, @legs[@number])
-  claim @continues(old self) and @is_linked_to(trail)
+// Extends the trail's last step to a port, if there's one straight ahead.
+fn Search.go_to_goal(edit self, trail: [Step], heading: Side) {
+  proved require @is_linked_to(trail) and @may_go(trail, heading)
+  claim identical(self, Search { ..old self, best: @best }) and @is_linked_to(trail)
+  claim @has_good_route() or not (old self).has_good_route()
+  claim every goal in @goals {
+    if trail[trail.size - 1].is_good(@terrain)
+        and @leads_to(goal, trail[trail.size - 1].point, heading) {
+      @has_good_route()
+    }
+  }
 
-  point = trail[trail.size - 1].point
-  for goal in @goals {
-    invariant @continues(old self) and @is_linked_to(trail)
+  for done, goal in @goals {
+    invariant identical(self, Search { ..old self, best: @best }) and @is_linked_to(trail)
+    invariant @has_good_route() or not (old self).has_good_route()
+    invariant every each in @goals[..done] {
+      if trail[trail.size - 1].is_good(@terrain)
+          and @leads_to(each, trail[trail.size - 1].point, heading) {
+        @has_good_route()
+      }
+    }
 
-    if heading != goal.side.opposite() or not goal.faces(point) { continue }
+    if heading != goal.side.opposite() or not goal.faces(trail[trail.size - 1].point) { continue }
     var step = step_to(trail, heading, goal.point, @legs[@number], @terrain)
     step.cost.lost_length += left_over(step, @legs[@number])
     if not (@best is some(best) and best.cost <= step.cost) { @best = step }
   }
+}
 
-  step = step_to(trail, heading, @grid.next(point, heading) else return, @legs[@number], @terrain)
-  edit cheapest = @cheapest[@grid.slot(step.point, heading)]
-  if cheapest is some(cost) and cost <= step.cost { return }
-  cheapest = step.cost
+// Extends the trail's last step to the next crossing.
+fn Search.go_on(edit self, trail: [Step], heading: Side) {
+  proved require @is_linked_to(trail) and @is_in_order(trail) and @may_go(trail, heading)
+  spec last = trail[trail.size - 1]
+  claim @continues(old self) and @is_linked_to(trail) and @is_in_order(trail)
+  claim @is_settled == old @is_settled
+    and @best == old @best
+    and @has_all_of(trail, old self, trail)
+  claim if @has_good_in_queue() { (old self).has_good_in_queue() or last.is_good(@terrain) }
+  claim if last.is_good(@terrain)
+      and @grid.next(last.point, heading) is some(next)
+      and @terrain.is_clear(Segment { from: last.point, to: next }) {
+    @has_found(trail, next, heading)
+  }
+
+  next = @grid.next(trail[trail.size - 1].point, heading) else return
+  step = step_to(trail, heading, next, @legs[@number], @terrain)
+  prove @grid.has_line(last.point.line(heading.axis))
+  slot = @grid.slot(next, heading)
+  if @cheapest[slot] is some(cost) and cost <= step.cost { return }
+  @cheapest[slot] = step.cost
   @queue.push(step, is_cheaper)
+  prove @queue.items().has(step) and every each in (old @queue).items() { @queue.items().has(each) }
+  prove @has_all_of(trail, old self, trail)
 }
 
 fn step_to(trail: [Step], heading: Side, point: Point, leg: Leg, terrain: Terrain) -> Step {
@@ -288,6 +440,14 @@ fn step_to(trail: [Step], heading: Side, point: Point, leg: Leg, terrain: Terrai
   claim result.point == point and result.heading == heading and result.previous == trail.size - 1
   claim result.leg == trail[trail.size - 1].leg and not result.is_start
   claim result.is_on_pin == (leg.pin?.line == result.line())
+  claim result.cost.crossing >= trail[trail.size - 1].cost.crossing
+  claim if Port { point: trail[trail.size - 1].point, side: heading }.faces(point) {
+    (result.cost.crossing == trail[trail.size - 1].cost.crossing) == keeps_out(
+      Segment { from: trail[trail.size - 1].point, to: point },
+      terrain.source.box,
+      terrain.target.box,
+    )
+  }
 
   last = trail[trail.size - 1]
   line = point.line(heading.axis)
@@ -334,11 +494,16 @@ fn left_over(step: Step, leg: Leg) -> Int {
 fn route_to(last: Step, trail: [Step], terrain: Terrain, legs: [Leg]) -> List<Run> {
   proved require is_trail(trail, terrain, legs) and is_last(last, trail, terrain, legs)
   claim joins(result, terrain.source, terrain.target) and has_pins_after(result, legs, 0)
+  claim if last.is_good(terrain) { stays_out(result, terrain.source, terrain.target) }
 
   var step = last, runs = Deque<Run>()
   while step.previous is some(previous) {
     decreases if step.previous is some(place) { place + 1 } else { 0 }
     invariant is_linked(step, trail, trail.size, terrain, legs)
+    invariant if last.is_good(terrain) {
+      step.is_good(terrain) and every run in runs.items() { terrain.is_clear(run.segment) }
+    }
+
     invariant if runs.is_empty() {
       step == last
     } else {

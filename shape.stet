@@ -3,13 +3,13 @@
 part shape_rules
 
 import ./covering { is_covered, lies_on, resting_place }
-import ./ends { End, Port, is_attached }
+import ./ends { End, Port, is_attached, is_buried }
 import ./geometry { Coordinate, Length, Line, Side, Span }
 import ./guides { Extent, Guide, dissolved, has_placed_guide, may_dissolve, stretched }
 import ./path { Path, Segment }
-import ./route { Run, has_placed, joins, loop_count, obeys_loop_rule }
+import ./route { Run, has_placed, joins, loop_count, obeys_loop_rule, stays_out }
 import ./router
-import ./terrain { Margin, are_apart }
+import ./terrain { Margin, apart_can_keep_out, are_apart }
 
 internal type Shape {
   pub readonly source: End,
@@ -20,7 +20,7 @@ internal type Shape {
   // There's one for each of the path's segments.
   pub readonly runs: List<Run>,
 } where path.points.size >= 2 and runs.size == path.points.size - 1
-  claim joins(@runs, @source, @target)
+  claim joins(@runs, @source, @target) and stays_out(@runs, @source, @target)
   claim @source_side == @runs[0].segment.heading()
   claim @target_side == @runs[@runs.size - 1].segment.heading().opposite()
   claim every i, run in @runs {
@@ -135,6 +135,7 @@ fn Shape.straightened(take self, line: Line, margin: Margin) -> Shape {
 
 // An end that's held keeps its side, so that its segment stays under the pointer.
 fn Shape.untangled(self, holds_source: Bool, holds_target: Bool, margin: Margin) -> Shape {
+  proved require are_apart(@source.box, @target.box, margin)
   claim result.source == @source and result.target == @target
   claim result.obeys_loop_rule(margin)
   claim if holds_source { result.runs[0].line() == @runs[0].line() }
@@ -148,6 +149,7 @@ fn Shape.untangled(self, holds_source: Bool, holds_target: Bool, margin: Margin)
 
   source = if holds_source { @source.fixed_to(@source_side) } else { @source }
   target = if holds_target { @target.fixed_to(@target_side) } else { @target }
+  proof apart_can_keep_out(source, target)
   following(router.find(source, target, @guides(), margin), @source, @target)
 }
 
@@ -186,7 +188,13 @@ internal fn Shape.shifted(self, dx: Coordinate, dy: Coordinate) -> Shape? {
     })
   }
 
-  following(runs, try @source.shifted(dx, dy), try @target.shifted(dx, dy))
+  (source, target) = (try @source.shifted(dx, dy), try @target.shifted(dx, dy))
+  prove every side: Side {
+    is_buried(source.port(side), target.box) == is_buried(@source.port(side), @target.box)
+      and is_buried(target.port(side), source.box) == is_buried(@target.port(side), @source.box)
+  }
+
+  following(runs, source, target)
 }
 
 fn Shape.guides(self) -> List<Guide> {
@@ -208,7 +216,7 @@ fn routed(source: End, target: End, guides: [Guide], margin: Margin) -> Shape {
 }
 
 internal fn following(take runs: List<Run>, source: End, target: End) -> Shape {
-  proved require joins(runs, source, target)
+  proved require joins(runs, source, target) and stays_out(runs, source, target)
   claim result.source == source and result.target == target and result.runs == runs
 
   (first, last) = (runs[0].segment, runs[runs.size - 1].segment)

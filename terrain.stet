@@ -1,8 +1,11 @@
 // The space around a connector's two boxes: what a segment runs into there, and which lines are
 // worth running along.
 
-import ./ends { End, Port }
-import ./geometry { Axis, Line, Rect, Side, Span }
+part proofs/ways_out
+
+import ./ends { End, Port, can_keep_out, is_buried }
+import ./geometry { Axis, Length, Line, Point, Rect, Side, Span }
+import ./path { Segment, keeps_out }
 
 // How far a connector keeps from its boxes.
 pub type Margin = Int where 1 <= it <= 1_000_000_000
@@ -26,21 +29,25 @@ internal type Terrain {
   pub readonly middles: List<Line>,
   // A route that's clear of the boxes can always be made of these lines, if there is one at all.
   pub readonly lines: List<Line>,
-}
+} where obstacles.size <= 2
+  claim every side: Side {
+    @lines.has(@ring(side))
+      and @lines.has(@border(@source.box, @target.box, side))
+      and @lines.has(@border(@target.box, @source.box, side))
+  }
+  claim every side: Side {
+    if @source.allows(side) { @lines.has(@source.port(side).line()) }
+  }
+  claim every side: Side {
+    if @target.allows(side) { @lines.has(@target.port(side).line()) }
+  }
 
 internal fn Terrain.new(source: End, target: End, margin: Margin) -> Terrain {
   claim result.source == source and result.target == target and result.margin == margin
 
   (a, b) = (source.box, target.box)
   ports = source.ports() + target.ports()
-
-  // Two floating ends can turn away from a narrow gap, but a fixed one may have to use it.
-  narrowest = if source.attachment == :floating and target.attachment == :floating {
-    margin
-  } else {
-    0
-  }
-
+  narrowest = narrowest_gap(source, target, margin)
   obstacles: List<Obstacle> = if a == b {
     [obstacle(a, :both, b, ports, margin, narrowest)]
   } else {
@@ -51,22 +58,28 @@ internal fn Terrain.new(source: End, target: End, margin: Margin) -> Terrain {
   }
 
   middles = Axis.all.filter_map(axis => middle(a, b, axis))
-  var lines = middles + ports.map(port => port.line())
-  for axis in Axis.all {
-    for each in obstacles { lines.extend(borders(each.zone(axis), axis)) }
-
-    // An outer ring gives a route room to turn around.
-    (first, second) = (a.along(axis), b.along(axis))
-    low = min(first.low, second.low) - 2 * margin
-    high = max(first.high, second.high) + 2 * margin
-    lines.extend(borders(Span { low, high }, axis))
-  }
-
+  lines = middles
+    + ports.map(port => port.line())
+    + Side.all.map(side => border(zone(a, b, side.axis, margin, narrowest), side))
+    + Side.all.map(side => border(zone(b, a, side.axis, margin, narrowest), side))
+    + Side.all.map(side => ring(a, b, side, margin))
+  prove every port in ports { lines.has(port.line()) }
   Terrain { source, target, margin, obstacles, middles, lines }
 }
 
-fn borders(span: Span, axis: Axis) -> [Line; 2] {
-  [Line { axis: axis.other(), at: span.low }, Line { axis: axis.other(), at: span.high }]
+// Two floating ends can turn away from a narrow gap, but a fixed one may have to use it.
+fn narrowest_gap(source: End, target: End, margin: Margin) -> Length {
+  if source.attachment == :floating and target.attachment == :floating { margin } else { 0 }
+}
+
+fn border(span: Span, side: Side) -> Line {
+  Line { axis: side.axis.other(), at: if side.sign > 0 { span.high } else { span.low } }
+}
+
+// One side of an outer ring, which gives a route room to turn around.
+fn ring(a: Rect, b: Rect, side: Side, margin: Margin) -> Line {
+  both = a.along(side.axis).joined(b.along(side.axis))
+  border(Span { low: both.low - 2 * margin, high: both.high + 2 * margin }, side)
 }
 
 // The distance between two boxes along an axis, which is negative if they overlap on it.
@@ -101,7 +114,7 @@ fn obstacle(
   other: Rect,
   take ports: List<Port>,
   margin: Margin,
-  narrowest: Int,
+  narrowest: Length,
 ) -> Obstacle {
   zone_x = zone(box, other, :horizontal, margin, narrowest)
   zone_y = zone(box, other, :vertical, margin, narrowest)
@@ -110,7 +123,7 @@ fn obstacle(
 
 // Boxes that are too close for two margins share the wider of their gaps, to leave a way between,
 // unless that gap is less than `narrowest`.
-fn zone(box: Rect, other: Rect, axis: Axis, margin: Margin, narrowest: Int) -> Span {
+fn zone(box: Rect, other: Rect, axis: Axis, margin: Margin, narrowest: Length) -> Span {
   room = gap(box, other, axis)
   is_shared = room >= narrowest and room >= gap(box, other, axis.other())
   facing = if is_shared { min(margin, room / 2) } else { margin }
@@ -125,6 +138,8 @@ fn zone(box: Rect, other: Rect, axis: Axis, margin: Margin, narrowest: Int) -> S
 // Someone who places a segment inside the margin has chosen a smaller one for that side of the box.
 // Otherwise its neighbors would make detours to get out of the zone sooner.
 internal fn Terrain.make_room_for(edit self, pin: Line) {
+  claim @source == old @source and @target == old @target and @margin == old @margin
+
   for edit each in @obstacles {
     box = each.box.along(pin.axis.other())
     edit zone = if pin.axis == :vertical { each.zone_x } else { each.zone_y }
@@ -134,11 +149,17 @@ internal fn Terrain.make_room_for(edit self, pin: Line) {
 }
 
 // How much of this stretch of a line is inside a box.
-internal fn Terrain.crossing(self, line: Line, span: Span) -> Int {
-  @obstacles.sum(each => {
-    is_cut = each.box.along(line.axis.other()).has_inside(line.at)
-    if is_cut { span.overlap(each.box.along(line.axis)) } else { 0 }
-  })
+internal fn Terrain.crossing(self, line: Line, span: Span) -> Size {
+  (a, b) = (@source.box, @target.box)
+  length_inside(a, line, span) + if a == b { 0 } else { length_inside(b, line, span) }
+}
+
+fn length_inside(box: Rect, line: Line, span: Span) -> Length {
+  if box.along(line.axis.other()).has_inside(line.at) {
+    span.overlap(box.along(line.axis))
+  } else {
+    0
+  }
 }
 
 // How much of this stretch of a line is too near a box, for a route that's heading this way.

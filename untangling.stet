@@ -53,7 +53,9 @@ type Untangling {
 fn untangled(best: [Run], cost: Cost, terrain: Terrain, plain_legs: [Leg]) -> List<Run>? {
   proved require are_legs(plain_legs)
   claim if result is some(runs) {
-    joins(runs, terrain.source, terrain.target) and has_pins_after(runs, plain_legs, 0)
+    joins(runs, terrain.source, terrain.target)
+      and has_pins_after(runs, plain_legs, 0)
+      and stays_out(runs, terrain.source, terrain.target)
   }
 
   claim if plain_legs.size <= 2 { is_loop_free(result else best) }
@@ -122,6 +124,7 @@ fn Untangling.best_route(edit self) -> List<Run>? {
   claim if result is some(runs) {
     joins(runs, (old self).terrain.source, (old self).terrain.target)
       and has_pins_after(runs, (old self).legs, 0)
+      and stays_out(runs, (old self).terrain.source, (old self).terrain.target)
   }
 
   claim if result is some(runs) and old @max_loops == 0 { is_loop_free(runs) }
@@ -212,6 +215,7 @@ fn Untangling.offer(edit self, corner: Size, way: Step, rest: Size?, cost: Cost)
 
   if @limit is some(limit) and cost.up_to_bends() > limit.up_to_bends() { return }
   segment = Segment { from: @trail[corner].point, to: way.point }
+  if @terrain.crossing(segment.line(), segment.span()) > 0 { return }
   loops = if rest is some(i) { @loops_with(segment, @tried[i]) } else { 0 }
   if loops > @max_loops { return }
   run = Run { segment, is_hand_placed: way.is_on_pin }

@@ -39,6 +39,9 @@ spec fn Untangling.has_tail(self, tail: Tail, count: Int) -> Bool {
 spec fn is_whole_tail(tail: Tail, trail: [Step], terrain: Terrain, legs: [Leg]) -> Bool {
   tail.corner < trail.size
     and trail[tail.corner].leg < legs.size
+    and (every run in tail.runs {
+      keeps_out(run.segment, terrain.source.box, terrain.target.box)
+    })
     and is_tail(tail.runs, trail[tail.corner], terrain, legs)
     and trail[tail.corner].may_turn(tail.run.segment.heading(), legs[trail[tail.corner].leg])
 }

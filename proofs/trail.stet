@@ -13,18 +13,23 @@ spec fn is_trail(trail: [Step], terrain: Terrain, legs: [Leg]) -> Bool {
 
 // The step is at one of the source's ports, or was made from one of the trail's first `count`.
 spec fn is_linked(step: Step, trail: [Step], count: Int, terrain: Terrain, legs: [Leg]) -> Bool {
-  step.leg < legs.size and is_ready_for_pin(step, legs[step.leg]) and match step.previous {
-    none => step.is_start and step.leg <= 1 and terrain.source.has_port(step.point, step.heading)
-    some(i) => i < count and i < trail.size and comes_from(step, trail[i], legs)
-  }
+  step.leg < legs.size
+    and step.cost.crossing >= 0
+    and is_ready_for_pin(step, legs[step.leg])
+    and match step.previous {
+      none => step.is_start and step.leg <= 1 and terrain.source.has_port(step.point, step.heading)
+      some(i) => i < count and i < trail.size and comes_from(step, trail[i], terrain, legs)
+    }
 }
 
-spec fn comes_from(step: Step, last: Step, legs: [Leg]) -> Bool {
+spec fn comes_from(step: Step, last: Step, terrain: Terrain, legs: [Leg]) -> Bool {
   last.leg < legs.size
     and step.leg == last.leg + (if step.is_start { 1 } else { 0 })
     and Port { point: last.point, side: step.heading }.faces(step.point)
     and last.may_go(step.heading, legs[last.leg])
     and step.is_on_pin == (legs[last.leg].pin?.line == step.line())
+    and step.is_good(terrain)
+      == (last.is_good(terrain) and terrain.is_clear(Segment { from: last.point, to: step.point }))
 }
 
 // A leg starts on its pin, and has to turn onto it unless it starts at a port.
