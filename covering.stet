@@ -34,8 +34,11 @@ internal fn resting_place(line: Line, span: Span, a: Rect, b: Rect, margin: Marg
   if not is_covered(line, span, a, b, margin) { return line.at }
   (first, second) =
     (a.along(line.axis.other()).widened(margin), b.along(line.axis.other()).widened(margin))
+
+  // A line beyond both boxes can't be covered.
+  prove not is_covered(Line { ..line, at: min(first.low, second.low) }, span, a, b, margin)
   [first.low, first.high, second.low, second.high]
       .filter(at => not is_covered(Line { ..line, at }, span, a, b, margin))
       .min_by(at => (at - line.at).abs())
-    else panic("a line beyond both boxes can't be covered")
+    else never
 }

@@ -2,15 +2,18 @@
 
 pub module
 
+must only panic explicitly
 must terminate
 
 import ./ends { Port, can_keep_out, is_attached }
 import ./geometry { half }
 import ./labels { label_at, share_nearest }
 import ./path { Segment, is_between, is_tidy, keeps_out }
+import ./router { no_loop_free_route }
 import ./saving
 import ./shape { Shape }
 import ./terrain
+import ./totals { too_large }
 
 pub type Attachment = ends.Attachment
 pub type Axis = geometry.Axis
@@ -78,6 +81,7 @@ pub type Connector {
   }
 
 pub fn Connector.new(source: End, target: End, options: Options = Options {}) -> Connector {
+  claim never panics except [too_large, no_loop_free_route]
   claim result.source() == source and result.target() == target
   claim result.has_no_forbidden_loop()
 
@@ -87,6 +91,7 @@ pub fn Connector.new(source: End, target: End, options: Options = Options {}) ->
 
 // Follows boxes that are being moved or resized, or an end that's being attached somewhere else.
 pub fn Connector.drag_ends(edit self, source: End, target: End) {
+  claim never panics except [too_large, no_loop_free_route]
   claim @source() == source and @target() == target
   claim @holds(:ends, old self)
   claim @shown.shape.keeps_placed_of(@settled.shape, @options.margin)
@@ -104,6 +109,7 @@ pub fn Connector.drag_ends(edit self, source: End, target: End) {
 
 // The same, for when only the boxes change.
 pub fn Connector.drag_boxes(edit self, source: Rect, target: Rect) {
+  claim never panics except [too_large, no_loop_free_route]
   claim @source() == End { ..(old self).source(), box: source }
   claim @target() == End { ..(old self).target(), box: target }
   claim @holds(:ends, old self)
@@ -117,6 +123,7 @@ pub fn Connector.drag_boxes(edit self, source: Rect, target: Rect) {
 // Carries both boxes and all of the connector along, for a selection that's dragged as one. The
 // offset is from where the drag began.
 pub fn Connector.drag_whole(edit self, dx: Coordinate, dy: Coordinate) fails OutOfRange {
+  claim never panics
   claim if fails { identical(self, old self) } else { @holds(:whole, old self) }
   claim if succeeds {
     is_shifted(@source(), @settled.shape.source, dx, dy)
@@ -140,6 +147,7 @@ spec fn is_shifted(end: End, from: End, dx: Int, dy: Int) -> Bool {
 
 // Slides a segment sideways to the pointer. Pass the same handle for the whole of a drag.
 pub fn Connector.drag_segment(edit self, handle: Handle, pointer: Point) fails StaleHandle {
+  claim never panics except [too_large, no_loop_free_route]
   claim if fails { identical(self, old self) } else { @holds(:segment(handle), old self) }
   claim identical(@source(), (old self).source()) and identical(@target(), (old self).target())
   claim if succeeds {
@@ -162,6 +170,7 @@ pub fn Connector.drag_segment(edit self, handle: Handle, pointer: Point) fails S
 
 // Moves the label to the point of the connector that's nearest to the pointer.
 pub fn Connector.drag_label(edit self, pointer: Point) {
+  claim never panics except [too_large]
   claim identical(@shown.shape, old @shown.shape)
   claim @holds(:label, old self)
 
@@ -188,6 +197,7 @@ fn Connector.hold(edit self, grip: Grip) {
 
 // Forgets every hand-placed segment, and routes the connector afresh. It also ends any drag.
 pub fn Connector.reset(edit self) {
+  claim never panics except [too_large, no_loop_free_route]
   claim @source() == (old self).source() and @target() == (old self).target()
   claim @has_no_forbidden_loop()
 
@@ -236,6 +246,7 @@ pub fn Connector.points(self) -> [Point] {
 
 // Returns a handle for each segment, in order from the source.
 pub fn Connector.handles(self) -> List<Handle> {
+  claim never panics
   claim result.size == @points().size - 1
   claim every i, handle in result {
     handle.segment == i and is_between(handle.point, @points()[i], @points()[i + 1])
@@ -257,6 +268,7 @@ pub fn Connector.handles(self) -> List<Handle> {
 
 // The label starts halfway along, and keeps its share of the length as the connector changes.
 pub fn Connector.label(self) -> Label {
+  claim never panics except [too_large]
   claim result.segment < @points().size - 1
   claim is_between(result.point, @points()[result.segment], @points()[result.segment + 1])
 
@@ -264,9 +276,14 @@ pub fn Connector.label(self) -> Label {
 }
 
 // Returns the connector as it's shown now. A Saved can be written as JSON.
-pub fn Connector.save(self) -> Saved { Saved.from_shape(@shown.shape, @shown.label) }
+pub fn Connector.save(self) -> Saved {
+  claim never panics
+
+  Saved.from_shape(@shown.shape, @shown.label)
+}
 
 pub fn Connector.restore(saved: Saved, options: Options = Options {}) -> Connector fails Damage {
+  claim never panics except [too_large, no_loop_free_route]
   claim if succeeds { result.points() == saved.points }
   claim if succeeds {
     result.source() == saved.source and result.target() == saved.target

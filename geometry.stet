@@ -73,7 +73,11 @@ internal fn Span.has_inside(self, at: Int) -> Bool { @low < at < @high }
 
 internal fn Span.meets(self, other: Span) -> Bool { @low <= other.high and other.low <= @high }
 
-internal fn Span.widened(self, by: Length) -> Span { Span { low: @low - by, high: @high + by } }
+internal fn Span.widened(self, by: Length) -> Span {
+  require @low - by >= -4_000_000_000 and @high + by <= 4_000_000_000
+
+  Span { low: @low - by, high: @high + by }
+}
 
 // How much of the span is behind someone at this point who faces this way.
 internal fn Span.behind(self, point: Point, heading: Side) -> Int {

@@ -1,7 +1,7 @@
 // A label is kept as a share of its connector's length, so it follows along as the route changes.
 
 import ./geometry { Axis, Point, Share }
-import ./path { Path, is_between }
+import ./path { Path, is_between, length_of }
 
 // Where to draw a label. `axis` is the way that its segment runs, for turning or offsetting it.
 pub data Label { point: Point, segment: Size, axis: Axis }
@@ -12,7 +12,10 @@ internal fn label_at(path: Path, share: Share) -> Label {
   claim is_between(result.point, path.points[result.segment], path.points[result.segment + 1])
 
   var left = share.of_length(path.length())
-  for i, segment in path.segments() {
+  segments = path.segments()
+  for i, segment in segments {
+    invariant 0 <= left <= segments[i..].sum(each => each.length()) and i < segments.size
+
     if left <= segment.length() {
       return Label { point: segment.point_at(left), segment: i, axis: segment.axis() }
     }
@@ -20,7 +23,7 @@ internal fn label_at(path: Path, share: Share) -> Label {
     left -= segment.length()
   }
 
-  panic("a share of the length can't be more than all of it")
+  never
 }
 
 // Returns the share of the way along the path at which it comes nearest to the pointer.
@@ -28,10 +31,9 @@ internal fn share_nearest(path: Path, pointer: Point) -> Share {
   require path.points.size >= 2
 
   segments = path.segments()
-  i = segments.find_min_by(segment => segment.nearest(pointer).squared_distance(pointer))
-    else panic("a path with two points has a segment")
+  i = segments.find_min_by(segment => segment.nearest(pointer).squared_distance(pointer)) else never
   (from, nearest) = (segments[i].from, segments[i].nearest(pointer))
-  before = segments[..i].sum(segment => segment.length())
+  before = length_of(segments[..i])
   Share {
     part: before + (nearest.x - from.x).abs() + (nearest.y - from.y).abs(),
     whole: path.length(),

@@ -3,6 +3,7 @@
 
 import ./ends { End }
 import ./geometry { Axis, Coordinate, Line, Point, Rect, Side, Span }
+import ./totals { too_large }
 
 // One straight piece of a path.
 pub data Segment { from: Point, to: Point }
@@ -154,7 +155,15 @@ internal fn Path.segments(self) -> List<Segment> {
 
 internal fn Path.lines(self) -> List<Line> { @segments().map(segment => segment.line()) }
 
-internal fn Path.length(self) -> Size { @segments().sum(segment => segment.length()) }
+internal fn Path.length(self) -> Size { length_of(@segments()) }
+
+internal fn length_of(segments: [Segment]) -> Size {
+  claim result == segments.sum(segment => segment.length())
+
+  var total: Size = 0
+  for segment in segments { total = Size.of(total + segment.length()) else too_large() }
+  total
+}
 
 internal fn Path.runs_through(self, box: Rect) -> Bool {
   @segments().any(segment => segment.runs_through(box))

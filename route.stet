@@ -4,6 +4,7 @@ import ./ends { End, can_keep_out }
 import ./geometry { Line, Rect }
 import ./path { Segment, are_disjoint, keeps_out }
 import ./terrain { distance_between }
+import ./totals { too_large }
 
 // One of a route's segments.
 internal data Run { segment: Segment, is_hand_placed: Bool }
@@ -77,7 +78,9 @@ internal fn loop_count(runs: [Run]) -> Size {
 
       j = order[later]
       if runs[j].segment.left() > runs[i].segment.right() { break }
-      if (i - j).abs() > 1 and runs[i].segment.meets(runs[j].segment) { loops += 1 }
+      if (i - j).abs() > 1 and runs[i].segment.meets(runs[j].segment) {
+        loops = Size.of(loops + 1) else too_large()
+      }
     }
   }
 

@@ -12,6 +12,7 @@ import ./route {
 import ./terrain {
   Margin, Terrain, are_apart, each_end_has_an_exit, low_side, rim_has_an_exit, ring_is_free,
 }
+import ./totals { plus, too_large }
 
 // What's wrong with a route. The fields are compared in this order, so that no amount of a later
 // one makes up for an earlier one.
@@ -40,16 +41,20 @@ fn Cost.up_to_bends(self) -> (Int, Int, Int, Int) { (@crossing, @crowding, @lost
 // The cost of a route after one part of it is exchanged for another.
 fn Cost.exchanged(self, given: Cost, taken: Cost) -> Cost {
   Cost {
-    crossing: @crossing - given.crossing + taken.crossing,
-    crowding: @crowding - given.crowding + taken.crowding,
-    lost_corners: @lost_corners - given.lost_corners + taken.lost_corners,
-    bends: @bends - given.bends + taken.bends,
-    lanes: @lanes - given.lanes + taken.lanes,
-    lost_length: @lost_length - given.lost_length + taken.lost_length,
-    length: @length - given.length + taken.length,
-    moved: @moved - given.moved + taken.moved,
-    off_center: @off_center - given.off_center + taken.off_center,
+    crossing: exchanged(@crossing, given.crossing, taken.crossing),
+    crowding: exchanged(@crowding, given.crowding, taken.crowding),
+    lost_corners: exchanged(@lost_corners, given.lost_corners, taken.lost_corners),
+    bends: exchanged(@bends, given.bends, taken.bends),
+    lanes: exchanged(@lanes, given.lanes, taken.lanes),
+    lost_length: exchanged(@lost_length, given.lost_length, taken.lost_length),
+    length: exchanged(@length, given.length, taken.length),
+    moved: exchanged(@moved, given.moved, taken.moved),
+    off_center: exchanged(@off_center, given.off_center, taken.off_center),
   }
+}
+
+fn exchanged(total: Int, given: Int, taken: Int) -> Int {
+  plus(total.checked_sub(given) else too_large(), taken)
 }
 
 // The tip of a partial route. `previous` is the place in the trail of the step before it, and is
@@ -78,8 +83,11 @@ fn Step.may_go(self, heading: Side, leg: Leg) -> Bool {
 
 fn is_cheaper(a: Step, b: Step) -> Bool { a.cost < b.cost }
 
+// A larger grid's slots couldn't be numbered.
+const max_crossings = 1 << 46
+
 type Grid { xs: List<Coordinate>, ys: List<Coordinate> }
-  claim is_rising(@xs) and is_rising(@ys)
+  claim is_rising(@xs) and is_rising(@ys) and @xs.size * @ys.size <= max_crossings
 
 spec fn is_rising(stops: [Coordinate]) -> Bool {
   every i in 0..stops.size {
@@ -90,7 +98,9 @@ spec fn is_rising(stops: [Coordinate]) -> Bool {
 fn Grid.new(lines: [Line]) -> Grid {
   claim every line in lines { result.has_line(line) }
 
-  Grid { xs: positions(lines, :vertical), ys: positions(lines, :horizontal) }
+  (xs, ys) = (positions(lines, :vertical), positions(lines, :horizontal))
+  if i128(xs.size) * i128(ys.size) > max_crossings { too_large() }
+  Grid { xs, ys }
 }
 
 fn positions(lines: [Line], axis: Axis) -> List<Coordinate> {
@@ -193,6 +203,7 @@ fn Search.new(terrain: Terrain, legs: [Leg], number: Size, goals: [Port]) -> Sea
 // route is the best as a whole, and the work only grows in step with the number of pins. That
 // search can't see loops, so a route that has one is then untangled.
 internal fn find(source: End, target: End, guides: [Guide], margin: Margin) -> List<Run> {
+  claim never panics except [too_large, no_loop_free_route]
   claim joins(result, source, target) and stays_out(result, source, target)
   claim obeys_loop_rule(result, source.box, target.box, margin)
   claim every guide in guides {
@@ -278,6 +289,8 @@ fn Search.arrivals(self, trail: [Step], first: Size) -> List<Step> {
 
 // Returns a start for the next leg, if a route can go on along its pin after this step.
 fn arrival(step: Step, leg: Leg, pin: Line) -> Step? {
+  require step.leg < 1 << 56
+
   // A route turns onto a pin, unless the pin lines up with its port. From the start of any leg but
   // the first, it would skip that leg's own pin.
   is_ready = if step.is_start {
@@ -288,8 +301,11 @@ fn arrival(step: Step, leg: Leg, pin: Line) -> Step? {
 
   if not is_ready or step.point.line(pin.axis) != pin { return none }
   var start = Step { ..step, leg: step.leg + 1, is_start: true }
-  start.cost.lost_length += left_over(step, leg)
-  if leg.has_corner_with(pin) and not step.is_on_pin { start.cost.lost_corners += 1 }
+  start.cost.lost_length = plus(start.cost.lost_length, left_over(step, leg))
+  if leg.has_corner_with(pin) and not step.is_on_pin {
+    start.cost.lost_corners = plus(start.cost.lost_corners, 1)
+  }
+
   start
 }
 
@@ -404,7 +420,7 @@ fn Search.go_to_goal(edit self, trail: [Step], heading: Side) {
 
     if heading != goal.side.opposite() or not goal.faces(trail[trail.size - 1].point) { continue }
     var step = step_to(trail, heading, goal.point, @legs[@number], @terrain)
-    step.cost.lost_length += left_over(step, @legs[@number])
+    step.cost.lost_length = plus(step.cost.lost_length, left_over(step, @legs[@number]))
     if not (@best is some(best) and best.cost <= step.cost) { @best = step }
   }
 }
@@ -456,21 +472,18 @@ fn step_to(trail: [Step], heading: Side, point: Point, leg: Leg, terrain: Terrai
   is_new_segment = heading != last.heading or last.previous is none
 
   var cost = last.cost
-  cost.crossing += terrain.crossing(line, span)
-  cost.crowding += terrain.crowding(line, span, heading)
-  if heading != last.heading { cost.bends += 1 }
+  cost.crossing = plus(cost.crossing, terrain.crossing(line, span))
+  cost.crowding = plus(cost.crowding, terrain.crowding(line, span, heading))
+  if heading != last.heading { cost.bends = plus(cost.bends, 1) }
   if is_new_segment {
-    cost.lost_length += if is_on_pin {
-      skipped(last.point, heading, leg)
-    } else {
-      left_over(last, leg)
-    }
+    lost = if is_on_pin { skipped(last.point, heading, leg) } else { left_over(last, leg) }
+    cost.lost_length = plus(cost.lost_length, lost)
   }
 
-  if is_new_segment and leg.lanes.has(line) { cost.lanes += 1 }
-  cost.length += span.length()
-  if is_new_segment and not leg.lines.has(line) { cost.moved += 1 }
-  if not terrain.middles.has(line) { cost.off_center += span.length() }
+  if is_new_segment and leg.lanes.has(line) { cost.lanes = plus(cost.lanes, 1) }
+  cost.length = plus(cost.length, span.length())
+  if is_new_segment and not leg.lines.has(line) { cost.moved = plus(cost.moved, 1) }
+  if not terrain.middles.has(line) { cost.off_center = plus(cost.off_center, span.length()) }
   Step { point, heading, leg: last.leg, is_on_pin, cost, previous: trail.size - 1 }
 }
 

@@ -51,15 +51,28 @@ internal fn Saved.from_shape(shape: Shape, label: Share) -> Saved {
   }
 }
 
+spec fn are_between(runs: [Run], points: [Point]) -> Bool {
+  every i, run in runs {
+    points.get(i) == run.segment.from and points.get(i + 1) == run.segment.to
+  }
+}
+
 internal fn Saved.shape(self, margin: Margin) -> Shape fails Damage {
   claim if succeeds { result.path.points == @points }
 
-  var runs = List.filled_by(max(0, @points.size - 1), i => Run {
-    segment: Segment { from: @points[i], to: @points[i + 1] },
-    is_hand_placed: false,
-  })
+  var runs = List<Run>()
+  for i in 1..@points.size {
+    invariant runs.size == i - 1 and are_between(runs, @points)
+
+    runs.push(Run {
+      segment: Segment { from: @points[i - 1], to: @points[i] },
+      is_hand_placed: false,
+    })
+  }
 
   for n in @hand_placed {
+    invariant runs.size == max(0, @points.size - 1) and are_between(runs, @points)
+
     edit run = runs.get(n) else fail :no_such_segment(n)
     run.is_hand_placed = true
   }

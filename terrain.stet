@@ -143,8 +143,8 @@ internal fn Terrain.make_room_for(edit self, pin: Line) {
   for edit each in @obstacles {
     box = each.box.along(pin.axis.other())
     edit zone = if pin.axis == :vertical { each.zone_x } else { each.zone_y }
-    if zone.low < pin.at < box.low { zone = Span { ..zone, low: pin.at } }
-    if box.high < pin.at < zone.high { zone = Span { ..zone, high: pin.at } }
+    if zone.low < pin.at < min(box.low, zone.high) { zone = Span { ..zone, low: pin.at } }
+    if max(box.high, zone.low) < pin.at < zone.high { zone = Span { ..zone, high: pin.at } }
   }
 }
 

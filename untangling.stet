@@ -79,11 +79,13 @@ fn untangled(best: [Run], cost: Cost, terrain: Terrain, plain_legs: [Leg]) -> Li
   (max_loops, limit) = if has_several_pins { (loops - 1, some(cost)) } else { (0, none) }
   var search = Untangling { terrain, legs: all_legs, trail, max_loops, limit }
   found = search.best_route()
-  if found is none and not has_several_pins {
-    panic("there's room around both boxes, so one pin never forces a loop")
-  }
+  if found is none and not has_several_pins { no_loop_free_route() }
 
   found
+}
+
+internal fn no_loop_free_route() -> never {
+  panic("there's room around both boxes, so one pin never forces a loop")
 }
 
 // A leg of a saved connector may have any number of guides, and the routes to rule out grow as a
@@ -98,6 +100,8 @@ fn thinned(leg: Leg) -> Leg {
 // A leg's grid has enough lines to get around the boxes, but not around other segments. So this
 // adds one in the middle of each gap between its lines and the nearby pins, and two on each side.
 fn lanes(all_legs: [Leg], leg: Size, terrain: Terrain) -> List<Line> {
+  require leg < all_legs.size
+
   margin = terrain.margin
   var usual = terrain.lines + all_legs[leg].lines
   if all_legs.get(leg + 1)?.pin is some(next) { usual.push(next.line) }
@@ -136,7 +140,7 @@ fn Untangling.best_route(edit self) -> List<Run>? {
     for (corner, way) in @ways_to(goal, last) {
       invariant @continues(old self) and @is_linked() and @tried.is_empty()
 
-      lost_length = way.cost.lost_length + left_over(way, @legs[last])
+      lost_length = plus(way.cost.lost_length, left_over(way, @legs[last]))
       @offer(corner, way, none, Cost { ..way.cost, lost_length })
     }
   }
@@ -243,7 +247,7 @@ fn Untangling.loops_with(self, segment: Segment, tail: Tail) -> Size {
 
     prove tail.runs[passed] == @tried[i].run
     spec passed += 1
-    if segment.meets(@tried[i].run.segment) { loops += 1 }
+    if segment.meets(@tried[i].run.segment) { loops = Size.of(loops + 1) else too_large() }
     later = @tried[i].rest
   }
 
