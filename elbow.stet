@@ -7,7 +7,7 @@ must terminate
 
 import ./ends { Port, can_keep_out, is_attached }
 import ./geometry { half }
-import ./labels { label_at, share_nearest }
+import ./labels { distance_to, label_at, length, share_nearest }
 import ./path { Segment, is_between, is_tidy, keeps_out }
 import ./router { no_loop_free_route }
 import ./saving
@@ -83,7 +83,7 @@ pub type Connector {
 pub fn Connector.new(source: End, target: End, options: Options = Options {}) -> Connector {
   claim never panics except [too_large, no_loop_free_route]
   claim result.source() == source and result.target() == target
-  claim result.has_no_forbidden_loop()
+  claim result.has_no_forbidden_loop() and result.shown.label == half
 
   state = State { shape: Shape(source, target, options.margin), label: half }
   Connector { options, settled: state, shown: state }
@@ -93,7 +93,7 @@ pub fn Connector.new(source: End, target: End, options: Options = Options {}) ->
 pub fn Connector.drag_ends(edit self, source: End, target: End) {
   claim never panics except [too_large, no_loop_free_route]
   claim @source() == source and @target() == target
-  claim @holds(:ends, old self)
+  claim @holds(:ends, old self) and @shown.label == old @shown.label
   claim @shown.shape.keeps_placed_of(@settled.shape, @options.margin)
   claim @has_no_forbidden_loop()
     or (@source() == @settled.shape.source and @target() == @settled.shape.target)
@@ -112,7 +112,7 @@ pub fn Connector.drag_boxes(edit self, source: Rect, target: Rect) {
   claim never panics except [too_large, no_loop_free_route]
   claim @source() == End { ..(old self).source(), box: source }
   claim @target() == End { ..(old self).target(), box: target }
-  claim @holds(:ends, old self)
+  claim @holds(:ends, old self) and @shown.label == old @shown.label
   claim @shown.shape.keeps_placed_of(@settled.shape, @options.margin)
   claim @has_no_forbidden_loop()
     or (@source() == @settled.shape.source and @target() == @settled.shape.target)
@@ -125,6 +125,7 @@ pub fn Connector.drag_boxes(edit self, source: Rect, target: Rect) {
 pub fn Connector.drag_whole(edit self, dx: Coordinate, dy: Coordinate) fails OutOfRange {
   claim never panics
   claim if fails { identical(self, old self) } else { @holds(:whole, old self) }
+  claim @shown.label == old @shown.label
   claim if succeeds {
     is_shifted(@source(), @settled.shape.source, dx, dy)
       and is_shifted(@target(), @settled.shape.target, dx, dy)
@@ -149,6 +150,7 @@ spec fn is_shifted(end: End, from: End, dx: Int, dy: Int) -> Bool {
 pub fn Connector.drag_segment(edit self, handle: Handle, pointer: Point) fails StaleHandle {
   claim never panics except [too_large, no_loop_free_route]
   claim if fails { identical(self, old self) } else { @holds(:segment(handle), old self) }
+  claim @shown.label == old @shown.label
   claim identical(@source(), (old self).source()) and identical(@target(), (old self).target())
   claim if succeeds {
     @has_no_forbidden_loop() or identical(@shown.shape, @settled.shape)
@@ -199,7 +201,7 @@ fn Connector.hold(edit self, grip: Grip) {
 pub fn Connector.reset(edit self) {
   claim never panics except [too_large, no_loop_free_route]
   claim @source() == (old self).source() and @target() == (old self).target()
-  claim @has_no_forbidden_loop()
+  claim @has_no_forbidden_loop() and @shown.label == old @shown.label
 
   @shown.shape = Shape(@source(), @target(), @options.margin)
   @release()
@@ -271,6 +273,8 @@ pub fn Connector.label(self) -> Label {
   claim never panics except [too_large]
   claim result.segment < @points().size - 1
   claim is_between(result.point, @points()[result.segment], @points()[result.segment + 1])
+  spec segments = @shown.shape.path.segments()
+  claim distance_to(result, segments) == length(segments) * @shown.label.part / @shown.label.whole
 
   label_at(@shown.shape.path, @shown.label)
 }
@@ -278,13 +282,23 @@ pub fn Connector.label(self) -> Label {
 // Returns the connector as it's shown now. A Saved can be written as JSON.
 pub fn Connector.save(self) -> Saved {
   claim never panics
+  claim result.source == @source() and result.target == @target()
+  claim result.points == @points() and result.label == @shown.label
+  claim every i, handle in @handles() { handle.is_hand_placed == result.hand_placed.has(i) }
 
   Saved.from_shape(@shown.shape, @shown.label)
 }
 
 pub fn Connector.restore(saved: Saved, options: Options = Options {}) -> Connector fails Damage {
   claim never panics except [too_large, no_loop_free_route]
-  claim if succeeds { result.points() == saved.points }
+  claim if succeeds {
+    result.points() == saved.points and result.shown.label == saved.label
+  }
+
+  claim if succeeds {
+    every i, handle in result.handles() { handle.is_hand_placed == saved.hand_placed.has(i) }
+  }
+
   claim if succeeds {
     result.source() == saved.source and result.target() == saved.target
   }

@@ -34,7 +34,11 @@ internal fn Segment.line(self) -> Line { @from.line(@axis()) }
 
 internal fn Segment.span(self) -> Span { Span.between(@from.along(@axis()), @to.along(@axis())) }
 
-internal fn Segment.length(self) -> Size { @span().length() }
+internal fn Segment.length(self) -> Size {
+  claim if @is_straight() { result == (@to.x - @from.x).abs() + (@to.y - @from.y).abs() }
+
+  @span().length()
+}
 
 internal fn Segment.left(self) -> Coordinate { min(@from.x, @to.x) }
 

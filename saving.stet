@@ -37,6 +37,11 @@ pub Damage is Shown {
 internal fn Saved.from_shape(shape: Shape, label: Share) -> Saved {
   var hand_placed = List<Size>()
   for i, run in shape.runs {
+    invariant every n in hand_placed { n < i and shape.runs[n].is_hand_placed }
+    invariant every n in 0..i {
+      if shape.runs[n].is_hand_placed { hand_placed.has(n) }
+    }
+
     if run.is_hand_placed { hand_placed.push(i) }
   }
 
@@ -59,10 +64,14 @@ spec fn are_between(runs: [Run], points: [Point]) -> Bool {
 
 internal fn Saved.shape(self, margin: Margin) -> Shape fails Damage {
   claim if succeeds { result.path.points == @points }
+  claim if succeeds {
+    every i, run in result.runs { run.is_hand_placed == @hand_placed.has(i) }
+  }
 
   var runs = List<Run>()
   for i in 1..@points.size {
     invariant runs.size == i - 1 and are_between(runs, @points)
+    invariant every run in runs { not run.is_hand_placed }
 
     runs.push(Run {
       segment: Segment { from: @points[i - 1], to: @points[i] },
@@ -70,7 +79,8 @@ internal fn Saved.shape(self, margin: Margin) -> Shape fails Damage {
     })
   }
 
-  for n in @hand_placed {
+  for done, n in @hand_placed {
+    invariant every i, run in runs { run.is_hand_placed == @hand_placed[..done].has(i) }
     invariant runs.size == max(0, @points.size - 1) and are_between(runs, @points)
 
     edit run = runs.get(n) else fail :no_such_segment(n)
