@@ -66,22 +66,29 @@ The second has a limit: **the router gives up after trying 2,000 segments,** and
 A route with no loop is never changed for this. A saved connector opens as it was saved, loops and all, and keeps that shape until it's rerouted.
 
 ## What's proved
-These hold for every call that returns, during a drag as well as after it:
+These hold during a drag as well as after it, for any boxes, options and saved data. The claims are in elbow.stet, and the longer arguments are in proofs/.
 - Every segment is exactly horizontal or vertical, none is empty, and every corner is a right-angled turn.
-- Both ends are on the boxes that you last gave. A fixed end is at its own point, rounded down, and a floating one is in the middle of a side.
-- There's one handle on each segment, and the label is on the segment that it names.
-- `cancel` restores exactly what was there before the drag, and dragging the ends back to where they began restores the route. A drag that fails changes nothing.
-- A restored connector has the ends and points of the data that it was given.
+- Both ends are on the boxes that you last gave, and leave them straight outward. A fixed end is at its own point, rounded down, and a floating one is in the middle of a side.
+- A connector keeps out of both of its boxes, unless an end has no way out, because every point that it may attach at leads straight into the other box. That covers restored connectors too.
+- A hand-placed segment keeps its line and stays hand-placed when a box, an end or another segment is dragged. A dragged segment lands within the snap distance of the pointer, unless a box lies there. The proof leaves out a segment that a box lies on, and one on the dragged line when that becomes an end segment. If an edit lines up some segment's neighbors, it also leaves out each segment that's across and between two that are in line.
+- With boxes more than two margins apart and at most one hand-placed segment, no reroute leaves a loop. Avoiding a loop keeps the two rules above.
+- Dragging the whole moves every segment by the same offset, and keeps what's hand-placed.
+- There's one handle on each segment. The label is on the segment that it names, starts halfway along, and keeps its share of the length, rounded down, until it's dragged.
+- `cancel` restores exactly what was there before the drag, and dragging the ends back to where they began restores the route. A drag that fails changes nothing, and only a stale handle is refused.
+- `save`, and a `restore` that succeeds, keep the ends, the points, the label's share and which segments are hand-placed.
+- Every call ends. The proof doesn't say how soon.
+- No call panics, apart from the checks below and running out of memory.
 
 ## What's checked on every call
-The router's answer must use sides that the ends allow, leave each box straight outward, and have at least one segment. Otherwise the call panics, which no test has seen.
+A call panics if either of these fails, which no test has seen:
+- A total, such as the connector's length, fits in its number. It takes millions of segments to exceed that.
+- With at most one hand-placed segment, the search for a route with no loop finds one. The loop rule above is proved for every call that gets past this.
 
 ## What's only tested
-By examples, and by random editing sessions that check the rules after every edit:
-- Hand-placed segments and bends stay where they are. It's proved that only a segment that a box lies on counts as covered, but not that the router keeps the others.
-- A connector stays out of its own boxes.
-- With at most one hand-placed segment, no reroute leaves a loop. Avoiding a loop keeps the two rules above.
-- No bend is spent on a loop needlessly, and no loop stays that could go at no cost. That's compared with a slow search, for up to three hand-placed segments and seven bends. Removing some loops while others have to stay only has examples.
-- A new connector has the fewest bends, and then the shortest length. That's compared with a slow search, for boxes whose margins don't meet. For an edited connector, only the bends are compared.
-- Segments that don't have to move stay put, snapping works, and the label keeps its share.
-- Calls end, and don't panic.
+By examples, and by random editing sessions that check the rules after every edit, with and without snapping:
+- The hand-placed segments that the proof leaves out only go when a box covers them or nothing is left of them. Hand-placed segments keep their order and the bends between them, and no other segment becomes hand-placed.
+- A connector keeps its margin, where the boxes are more than two margins apart.
+- No route ranks higher, by the whole ranking in NOTES.md, so segments that don't have to move stay put. That's compared with a slow search for new connectors and after each kind of reroute, however close the boxes are. It leaves out edits that cover or dissolve a segment, and routes of over eight bends that avoid a loop.
+- No route on any other lines has fewer bends, and no loop stays that could go at no cost. That's compared with a search of every unit step, for boxes more than two margins apart, up to three hand-placed segments and seven bends. For a new connector it compares the length too. Removing some loops while others have to stay only has examples.
+- A segment snaps to the nearest place that lines it up, and a dragged label lands at the nearest point.
+- `restore` accepts what `save` wrote, and `drag_whole` only fails out of range.
