@@ -77,12 +77,7 @@ These hold during a drag as well as after it, for any boxes, options and saved d
 - `cancel` restores exactly what was there before the drag, and dragging the ends back to where they began restores the route. A drag that fails changes nothing, and only a stale handle is refused.
 - `save`, and a `restore` that succeeds, keep the ends, the points, the label's share and which segments are hand-placed.
 - Every call ends. The proof doesn't say how soon.
-- No call panics, apart from the checks below and running out of memory.
-
-## What's checked on every call
-A call panics if either of these fails, which no test has seen:
-- A total, such as the connector's length, fits in its number. It takes millions of segments to exceed that.
-- With at most one hand-placed segment, the search for a route with no loop finds one. The loop rule above is proved for every call that gets past this.
+- No call panics, unless memory runs out or a total, such as the connector's length, is too large for its number. That's checked on every call, and takes millions of segments.
 
 ## What's only tested
 By examples, and by random editing sessions that check the rules after every edit, with and without snapping:

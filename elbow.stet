@@ -9,7 +9,6 @@ import ./ends { Port, can_keep_out, is_attached }
 import ./geometry { half }
 import ./labels { distance_to, label_at, length, share_nearest }
 import ./path { Segment, is_between, is_tidy, keeps_out }
-import ./router { no_loop_free_route }
 import ./saving
 import ./shape { Shape }
 import ./terrain
@@ -81,7 +80,7 @@ pub type Connector {
   }
 
 pub fn Connector.new(source: End, target: End, options: Options = Options {}) -> Connector {
-  claim never panics except [too_large, no_loop_free_route]
+  claim never panics except [too_large]
   claim result.source() == source and result.target() == target
   claim result.has_no_forbidden_loop() and result.shown.label == half
 
@@ -91,7 +90,7 @@ pub fn Connector.new(source: End, target: End, options: Options = Options {}) ->
 
 // Follows boxes that are being moved or resized, or an end that's being attached somewhere else.
 pub fn Connector.drag_ends(edit self, source: End, target: End) {
-  claim never panics except [too_large, no_loop_free_route]
+  claim never panics except [too_large]
   claim @source() == source and @target() == target
   claim @holds(:ends, old self) and @shown.label == old @shown.label
   claim @shown.shape.keeps_placed_of(@settled.shape, @options.margin)
@@ -109,7 +108,7 @@ pub fn Connector.drag_ends(edit self, source: End, target: End) {
 
 // The same, for when only the boxes change.
 pub fn Connector.drag_boxes(edit self, source: Rect, target: Rect) {
-  claim never panics except [too_large, no_loop_free_route]
+  claim never panics except [too_large]
   claim @source() == End { ..(old self).source(), box: source }
   claim @target() == End { ..(old self).target(), box: target }
   claim @holds(:ends, old self) and @shown.label == old @shown.label
@@ -148,7 +147,7 @@ spec fn is_shifted(end: End, from: End, dx: Int, dy: Int) -> Bool {
 
 // Slides a segment sideways to the pointer. Pass the same handle for the whole of a drag.
 pub fn Connector.drag_segment(edit self, handle: Handle, pointer: Point) fails StaleHandle {
-  claim never panics except [too_large, no_loop_free_route]
+  claim never panics except [too_large]
   claim if fails { identical(self, old self) } else { @holds(:segment(handle), old self) }
   claim @shown.label == old @shown.label
   claim identical(@source(), (old self).source()) and identical(@target(), (old self).target())
@@ -199,7 +198,7 @@ fn Connector.hold(edit self, grip: Grip) {
 
 // Forgets every hand-placed segment, and routes the connector afresh. It also ends any drag.
 pub fn Connector.reset(edit self) {
-  claim never panics except [too_large, no_loop_free_route]
+  claim never panics except [too_large]
   claim @source() == (old self).source() and @target() == (old self).target()
   claim @has_no_forbidden_loop() and @shown.label == old @shown.label
 
@@ -290,7 +289,7 @@ pub fn Connector.save(self) -> Saved {
 }
 
 pub fn Connector.restore(saved: Saved, options: Options = Options {}) -> Connector fails Damage {
-  claim never panics except [too_large, no_loop_free_route]
+  claim never panics except [too_large]
   claim if succeeds {
     result.points() == saved.points and result.shown.label == saved.label
   }

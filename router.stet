@@ -1,6 +1,6 @@
 // Finds the best route between two ends, by Dijkstra's search on a small grid of lines.
 
-part untangling, proofs/reach, proofs/tails, proofs/tour, proofs/trail
+part untangling, proofs/hope, proofs/reach, proofs/tails, proofs/tour, proofs/trail
 
 import ./ends { End, Port, can_keep_out }
 import ./geometry { Axis, Coordinate, Line, Point, Side, Span }
@@ -10,7 +10,8 @@ import ./route {
   Run, has_placed, is_chain, is_loop_free, stays_out, joins, loop_count, obeys_loop_rule,
 }
 import ./terrain {
-  Margin, Terrain, are_apart, each_end_has_an_exit, low_side, rim_has_an_exit, ring_is_free,
+  Margin, Terrain, are_apart, each_end_has_an_exit, longest_course, low_side, one_pin_has_a_course,
+  rim_has_an_exit, ring_is_free,
 }
 import ./totals { plus, too_large }
 
@@ -203,7 +204,7 @@ fn Search.new(terrain: Terrain, legs: [Leg], number: Size, goals: [Port]) -> Sea
 // route is the best as a whole, and the work only grows in step with the number of pins. That
 // search can't see loops, so a route that has one is then untangled.
 internal fn find(source: End, target: End, guides: [Guide], margin: Margin) -> List<Run> {
-  claim never panics except [too_large, no_loop_free_route]
+  claim never panics except [too_large]
   claim joins(result, source, target) and stays_out(result, source, target)
   claim obeys_loop_rule(result, source.box, target.box, margin)
   claim every guide in guides {
@@ -233,6 +234,7 @@ fn explore_legs(terrain: Terrain, legs: [Leg], goals: [Port], edit trail: List<S
   claim is_trail(trail, terrain, legs)
   claim if result is some(last) { is_last(last, trail, terrain, legs) }
   claim if has_every_port(goals, terrain.target) { result is some(last) and last.is_good(terrain) }
+  claim if goals.is_empty() { is_complete(trail, terrain, legs) }
 
   var starts = terrain.source.ports()
     .map(port => Step { point: port.point, heading: port.side, is_start: true })
@@ -240,20 +242,26 @@ fn explore_legs(terrain: Terrain, legs: [Leg], goals: [Port], edit trail: List<S
   for i in 0..legs.size - 1 {
     invariant is_trail(trail, terrain, legs) and are_starts(starts, i, trail, terrain, legs)
     invariant has_way_on(starts, legs[i], terrain) and every step in trail { step.leg < i }
+    invariant is_complete_before(i, trail, starts, terrain, legs)
 
     first = trail.size
+    spec former = trail
     var search = Search(terrain, legs, i, [])
     search.explore(starts, edit trail)
     proof reaches_the_pin(search, trail, starts, legs[i + 1].lines[0])
-    starts = search.arrivals(trail, first)
+    next = search.arrivals(trail, first)
+    proof completes_a_leg(search, trail, former, starts, next)
+    starts = next
   }
 
+  spec former = trail
   var search = Search(terrain, legs, legs.size - 1, goals)
   search.explore(starts, edit trail)
   proof if has_every_port(goals, terrain.target) and not search.has_good_route() {
     reaches_the_target(search, trail, starts)
   }
 
+  proof if goals.is_empty() { completes_a_leg(search, trail, former, starts, []) }
   search.best
 }
 
@@ -267,11 +275,16 @@ fn Search.arrivals(self, trail: [Step], first: Size) -> List<Step> {
 
   claim are_starts(result, @number + 1, trail, @terrain, @legs)
   claim has_way_on(result, @legs[@number + 1], @terrain)
+  claim has_arrivals(trail[first..], result, @legs)
 
   pin = @legs[@number + 1].lines[0]
   var starts = List<Step>()
   for i in first..trail.size {
     invariant are_starts(starts, @number + 1, trail, @terrain, @legs)
+    invariant every done in first..i {
+      if trail[done].can_join(pin) { has_start_after(starts, trail[done]) }
+    }
+
     invariant every done in first..i {
       if is_gate(trail[done], pin, @terrain) { has_way_on(starts, @legs[@number + 1], @terrain) }
     }
@@ -287,19 +300,18 @@ fn Search.arrivals(self, trail: [Step], first: Size) -> List<Step> {
   starts
 }
 
+// A route turns onto the next pin, unless that lines up with its port. From the start of any leg
+// but the first, it would skip that leg's own pin.
+fn Step.can_join(self, pin: Line) -> Bool {
+  is_ready = if @is_start { @leg == 0 and @line() == pin } else { @heading.axis != pin.axis }
+  is_ready and @point.line(pin.axis) == pin
+}
+
 // Returns a start for the next leg, if a route can go on along its pin after this step.
 fn arrival(step: Step, leg: Leg, pin: Line) -> Step? {
   require step.leg < 1 << 56
 
-  // A route turns onto a pin, unless the pin lines up with its port. From the start of any leg but
-  // the first, it would skip that leg's own pin.
-  is_ready = if step.is_start {
-    step.leg == 0 and step.line() == pin
-  } else {
-    step.heading.axis != pin.axis
-  }
-
-  if not is_ready or step.point.line(pin.axis) != pin { return none }
+  if not step.can_join(pin) { return none }
   var start = Step { ..step, leg: step.leg + 1, is_start: true }
   start.cost.lost_length = plus(start.cost.lost_length, left_over(step, leg))
   if leg.has_corner_with(pin) and not step.is_on_pin {

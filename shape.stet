@@ -8,7 +8,7 @@ import ./geometry { Coordinate, Length, Line, Side, Span }
 import ./guides { Extent, Guide, dissolved, has_placed_guide, may_dissolve, stretched }
 import ./path { Path, Segment }
 import ./route { Run, has_placed, joins, loop_count, obeys_loop_rule, stays_out }
-import ./router { no_loop_free_route }
+import ./router
 import ./terrain { Margin, apart_can_keep_out, are_apart }
 import ./totals { too_large }
 
@@ -102,7 +102,7 @@ internal fn Shape.with_segment_at(self, segment: Size, at: Coordinate, margin: M
 
 fn Shape.with_segment_on(self, segment: Size, line: Line, margin: Margin) -> Shape {
   require segment < @runs.size
-  claim never panics except [too_large, no_loop_free_route]
+  claim never panics except [too_large]
   claim result.source == @source and result.target == @target
   claim result.keeps_placed_with(self, segment, line) and result.obeys_loop_rule(margin)
 
@@ -116,7 +116,7 @@ fn Shape.with_segment_on(self, segment: Size, line: Line, margin: Margin) -> Sha
 
 // Lining a segment up with an end straightens the connector, so it should follow that end again.
 fn Shape.straightened(take self, line: Line, margin: Margin) -> Shape {
-  claim never panics except [too_large, no_loop_free_route]
+  claim never panics except [too_large]
   claim result.source == @source and result.target == @target
   claim result.obeys_loop_rule(margin)
   claim if @ends_on(line) { result.ends_on(line) }
@@ -139,7 +139,7 @@ fn Shape.straightened(take self, line: Line, margin: Margin) -> Shape {
 // An end that's held keeps its side, so that its segment stays under the pointer.
 fn Shape.untangled(self, holds_source: Bool, holds_target: Bool, margin: Margin) -> Shape {
   proved require are_apart(@source.box, @target.box, margin)
-  claim never panics except [too_large, no_loop_free_route]
+  claim never panics except [too_large]
   claim result.source == @source and result.target == @target
   claim result.obeys_loop_rule(margin)
   claim if holds_source { result.runs[0].line() == @runs[0].line() }
@@ -210,7 +210,7 @@ fn Shape.guides(self) -> List<Guide> {
 }
 
 fn routed(source: End, target: End, guides: [Guide], margin: Margin) -> Shape {
-  claim never panics except [too_large, no_loop_free_route]
+  claim never panics except [too_large]
   claim result.source == source and result.target == target
   claim every guide in guides {
     if guide.is_hand_placed() { has_placed(result.runs, guide.line) }

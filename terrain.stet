@@ -1,11 +1,11 @@
 // The space around a connector's two boxes: what a segment runs into there, and which lines are
 // worth running along.
 
-part proofs/ways_out
+part proofs/courses, proofs/ways_out
 
 import ./ends { End, Port, can_keep_out, is_buried }
 import ./geometry { Axis, Length, Line, Point, Rect, Side, Span }
-import ./path { Segment, keeps_out }
+import ./path { Segment, is_between, keeps_out }
 
 // How far a connector keeps from its boxes.
 pub type Margin = Int where 1 <= it <= 1_000_000_000

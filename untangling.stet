@@ -52,6 +52,7 @@ type Untangling {
 // the best that has none. With several, it has the fewest loops that it can without another bend.
 fn untangled(best: [Run], cost: Cost, terrain: Terrain, plain_legs: [Leg]) -> List<Run>? {
   proved require are_legs(plain_legs)
+  proved require are_apart(terrain.source.box, terrain.target.box, terrain.margin)
   claim if result is some(runs) {
     joins(runs, terrain.source, terrain.target)
       and has_pins_after(runs, plain_legs, 0)
@@ -78,14 +79,10 @@ fn untangled(best: [Run], cost: Cost, terrain: Terrain, plain_legs: [Leg]) -> Li
   _ = explore_legs(terrain, all_legs, [], edit trail)
   (max_loops, limit) = if has_several_pins { (loops - 1, some(cost)) } else { (0, none) }
   var search = Untangling { terrain, legs: all_legs, trail, max_loops, limit }
-  found = search.best_route()
-  if found is none and not has_several_pins { no_loop_free_route() }
 
-  found
-}
-
-internal fn no_loop_free_route() -> never {
-  panic("there's room around both boxes, so one pin never forces a loop")
+  // There's room around both boxes, so one pin never forces a loop.
+  proof if not has_several_pins { one_pin_leaves_hope(trail, terrain, all_legs) }
+  search.best_route()
 }
 
 // A leg of a saved connector may have any number of guides, and the routes to rule out grow as a
@@ -132,21 +129,25 @@ fn Untangling.best_route(edit self) -> List<Run>? {
   }
 
   claim if result is some(runs) and old @max_loops == 0 { is_loop_free(runs) }
+  claim if (old self).is_strict() and has_hopeful_goal(old @trail, old @terrain, old @legs) {
+    result is not none
+  }
 
   last = @legs.size - 1
-  for goal in @terrain.target.ports() {
+  goals = @terrain.target.ports()
+  for done, goal in goals {
+    invariant every each in goals[..done] {
+      if @is_strict() and has_hopeful_way(each, last, [], @trail, @terrain, @legs) { @has_hope() }
+    }
+
     invariant @continues(old self) and @is_linked() and @tried.is_empty()
 
-    for (corner, way) in @ways_to(goal, last) {
-      invariant @continues(old self) and @is_linked() and @tried.is_empty()
-
-      lost_length = plus(way.cost.lost_length, left_over(way, @legs[last]))
-      @offer(corner, way, none, Cost { ..way.cost, lost_length })
-    }
+    @start_from(goal)
   }
 
   while @queue.pop(is_more_promising) is some(tail) {
     decreases if @limit is none { @tails_to_come() } else { max_tries - @tried.size }
+    invariant if @is_strict() and has_hopeful_goal(@trail, @terrain, @legs) { @has_hope() }
     invariant @limit is none or @tried.size <= max_tries
     invariant @continues(old self) and @is_linked()
 
@@ -159,6 +160,27 @@ fn Untangling.best_route(edit self) -> List<Run>? {
   none
 }
 
+// Offers each segment that could end at this goal.
+fn Untangling.start_from(edit self, goal: Port) {
+  proved require @is_linked() and @terrain.target.has_port(goal.point, goal.side)
+  claim @continues(old self) and @is_linked() and identical(@tried, old @tried)
+  claim if (old self).has_hope() { @has_hope() }
+  claim if @is_strict() and has_hopeful_way(goal, @legs.size - 1, [], @trail, @terrain, @legs) {
+    @has_hope()
+  }
+
+  last = @legs.size - 1
+  ways = @ways_to(goal, last)
+  for done, (corner, way) in ways {
+    invariant @continues(old self) and @is_linked() and identical(@tried, old @tried)
+    invariant if (old self).has_hope() { @has_hope() }
+    invariant @has_offered(ways[..done], [])
+
+    lost_length = plus(way.cost.lost_length, left_over(way, @legs[last]))
+    @offer(corner, way, none, Cost { ..way.cost, lost_length })
+  }
+}
+
 // Offers each segment that could come before this tail.
 fn Untangling.extend(edit self, tail: Tail) {
   proved require @is_linked() and @has_tail(tail, @tried.size)
@@ -168,7 +190,14 @@ fn Untangling.extend(edit self, tail: Tail) {
     @tails_to_come() < (old self).tails_to_come() + @offspring(tail.runs.size)
   }
 
+  claim if (old self).has_hope() { @has_hope() }
+  claim if @is_strict() and is_hopeful_tail(tail, @trail, @terrain, @legs) { @has_hope() }
+
   proof if @max_loops == 0 { loop_free_is_finite(tail.runs) }
+  proof if is_hopeful_tail(tail, @trail, @terrain, @legs) {
+    hope_goes_on(tail, @trail, @terrain, @legs)
+  }
+
   step = @trail[tail.corner]
   @tried.push(tail)
   entry = Port { point: step.point, side: step.heading.opposite() }
@@ -179,6 +208,8 @@ fn Untangling.extend(edit self, tail: Tail) {
   for done, (corner, way) in ways {
     invariant @tails_to_come() <= (old self).tails_to_come() + done * @offspring(tail.runs.size + 1)
     invariant @continues(old self) and @is_linked() and identical(@tried, old @tried + [tail])
+    invariant if (old self).has_hope() { @has_hope() }
+    invariant @has_offered(ways[..done], segments_of(tail.runs))
 
     @offer(corner, way, @tried.size - 1, tail.cost.exchanged(cheapest, way.cost))
   }
@@ -189,14 +220,21 @@ fn Untangling.extend(edit self, tail: Tail) {
 fn Untangling.ways_to(self, entry: Port, leg: Size) -> List<(Size, Step)> {
   proved require is_trail(@trail, @terrain, @legs) and leg < @legs.size
   claim result.size <= @trail.size
+  claim every i in 0..@trail.size {
+    if may_lead(i, entry, leg, @trail, @legs) { has_way_from(i, result) }
+  }
+
   claim every (corner, way) in result { is_way(corner, way, entry, leg, @trail, @legs) }
 
   heading = entry.side.opposite()
   var ways = List<(Size, Step)>()
-  for i in @trail.partition_point(step => step.leg < leg)..@trail.partition_point(
-    step => step.leg <= leg
-  ) {
+  first = @trail.partition_point(step => step.leg < leg)
+  for i in first..@trail.partition_point(step => step.leg <= leg) {
     invariant ways.size <= i
+    invariant every done in 0..i {
+      if may_lead(done, entry, leg, @trail, @legs) { has_way_from(done, ways) }
+    }
+
     invariant every (corner, way) in ways { is_way(corner, way, entry, leg, @trail, @legs) }
 
     step = @trail[i]
@@ -216,6 +254,8 @@ fn Untangling.offer(edit self, corner: Size, way: Step, rest: Size?, cost: Cost)
   proved require @is_linked() and @may_offer(corner, way, rest)
   claim @continues(old self) and @is_linked() and identical(@tried, old @tried)
   claim @tails_to_come() <= (old self).tails_to_come() + @offspring(@runs_at(rest).size + 1)
+  claim if (old self).has_hope() { @has_hope() }
+  claim @has_offered([(corner, way)], segments_of(@runs_at(rest)))
 
   if @limit is some(limit) and cost.up_to_bends() > limit.up_to_bends() { return }
   segment = Segment { from: @trail[corner].point, to: way.point }
@@ -231,6 +271,7 @@ fn Untangling.offer(edit self, corner: Size, way: Step, rest: Size?, cost: Cost)
 fn Untangling.loops_with(self, segment: Segment, tail: Tail) -> Size {
   proved require @is_linked() and @has_tail(tail, @tried.size)
   claim result >= tail.loops
+  claim result == tail.loops or any run in tail.runs[1..] { segment.meets(run.segment) }
   claim if result == 0 {
     every run in tail.runs[1..] { are_disjoint(segment, run.segment) }
   }
@@ -240,6 +281,7 @@ fn Untangling.loops_with(self, segment: Segment, tail: Tail) -> Size {
   while later is some(i) {
     decreases if later is some(place) { place + 1 } else { 0 }
     invariant loops >= tail.loops and if later is some(next) { next < @tried.size } else { true }
+    invariant loops == tail.loops or any k in 1..passed { segment.meets(tail.runs[k].segment) }
     invariant 1 <= passed <= tail.runs.size and tail.runs[passed..] == @runs_at(later)
     invariant if loops == 0 {
       every k in 1..passed { are_disjoint(segment, tail.runs[k].segment) }

@@ -63,7 +63,11 @@ spec fn Search.is_linked_to(self, trail: [Step]) -> Bool {
         and not step.is_start
         and is_linked(step, trail, trail.size, @terrain, @legs)
     })
-    and if @best is some(best) { is_last(best, trail, @terrain, @legs) } else { true }
+    and if @best is some(best) {
+      not @goals.is_empty() and is_last(best, trail, @terrain, @legs)
+    } else {
+      true
+    }
 }
 
 // The search has only changed what it has found.
