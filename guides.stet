@@ -49,12 +49,7 @@ internal fn legs(guides: [Guide]) -> List<Leg> {
   }
 
   var found: List<Leg> = [Leg { pin: none }]
-  for done, guide in guides {
-    invariant are_legs(found)
-    invariant every each in guides[..done] {
-      if each.is_hand_placed() { has_pin(found, each.line) }
-    }
-
+  for guide in guides {
     if guide.placed is some(extent) {
       // Pieces of one line with only a detour between them count as one pin.
       if edit found[found.size - 1].pin is some(pin) and pin.line == guide.line {
@@ -139,7 +134,6 @@ internal fn dissolved(guides: [Guide]) -> List<Guide> {
     }
 
     prove lines[places[kept.size - 2]] == lines[done] and is_enclosed(lines, places[kept.size - 1])
-    prove may_dissolve(lines, kept[kept.size - 1].line)
     kept.truncate(kept.size - 1)
     spec places = places[..kept.size]
     edit joined = kept[kept.size - 1]

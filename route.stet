@@ -60,7 +60,6 @@ internal fn loop_count(runs: [Run]) -> Size {
 
   // From left to right, each run only has to be compared with those that begin before it ends.
   order = List.filled_by(runs.size, i => i).sorted_by(i => runs[i].segment.left())
-  prove every i in 0..runs.size { order.has(i) }
   var loops: Size = 0
   for done, i in order {
     invariant if loops == 0 {
@@ -69,9 +68,7 @@ internal fn loop_count(runs: [Run]) -> Size {
       }
     }
 
-    spec before = loops
     for later in done + 1..order.size {
-      invariant loops >= before
       invariant if loops == 0 {
         every b in done + 1..later { are_clear(runs, i, order[b]) }
       }

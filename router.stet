@@ -7,7 +7,7 @@ import ./geometry { Axis, Coordinate, Line, Point, Side, Span }
 import ./guides { Extent, Guide, Leg, are_legs, legs }
 import ./path { Segment, are_disjoint, keeps_out }
 import ./route {
-  Run, has_placed, is_chain, is_loop_free, stays_out, joins, loop_count, obeys_loop_rule,
+  Run, has_placed, is_chain, is_loop_free, joins, loop_count, obeys_loop_rule, stays_out,
 }
 import ./terrain {
   Margin, Terrain, are_apart, each_end_has_an_exit, longest_course, low_side, one_pin_has_a_course,
@@ -151,7 +151,6 @@ fn Grid.slot(self, point: Point, heading: Side) -> Size {
 
   column = @xs.partition_point(x => x < point.x)
   row = @ys.partition_point(y => y < point.y)
-  prove column < @xs.size and @xs[column] == point.x and row < @ys.size and @ys[row] == point.y
   (row * @xs.size + column) * 4 + Int(heading)
 }
 
@@ -280,20 +279,11 @@ fn Search.arrivals(self, trail: [Step], first: Size) -> List<Step> {
   pin = @legs[@number + 1].lines[0]
   var starts = List<Step>()
   for i in first..trail.size {
-    invariant are_starts(starts, @number + 1, trail, @terrain, @legs)
     invariant every done in first..i {
       if trail[done].can_join(pin) { has_start_after(starts, trail[done]) }
     }
 
-    invariant every done in first..i {
-      if is_gate(trail[done], pin, @terrain) { has_way_on(starts, @legs[@number + 1], @terrain) }
-    }
-
     start = arrival(trail[i], @legs[@number], pin) else continue
-    prove if is_gate(trail[i], pin, @terrain) {
-      is_way_on(start, low_side(pin.axis), @legs[@number + 1], @terrain)
-    }
-
     starts.push(start)
   }
 
@@ -329,11 +319,7 @@ fn Search.explore(edit self, starts: [Step], edit trail: List<Step>) {
   claim every start in starts { trail.has(start) }
   claim @has_good_route() or @is_exhausted(trail)
 
-  for done, start in starts {
-    invariant @continues(old self) and @is_under_way(trail) and not @is_settled.has(true)
-    invariant @has_extended(trail, old trail) and trail == old trail + starts[..done]
-    invariant are_starts(starts, @number, trail, @terrain, @legs)
-
+  for start in starts {
     proof pushing_keeps_order(self, trail, start)
     trail.push(start)
     @visit(trail)
@@ -341,9 +327,10 @@ fn Search.explore(edit self, starts: [Step], edit trail: List<Step>) {
 
   while not @queue.is_empty() {
     decreases (@is_settled.count(is_settled => not is_settled), @queue.size)
-    invariant @continues(old self) and @is_under_way(trail) and @has_extended(trail, old trail)
-    invariant every start in starts { trail.has(start) }
-    invariant not @has_good_in_queue() or @has_settled_only_good(trail)
+
+    // Every way on from the trail has been found, and a slot is only settled by a step that crosses
+    // a box once there are no others left.
+    invariant @is_under_way(trail) and (not @has_good_in_queue() or @has_settled_only_good(trail))
 
     if @best is some(best) and @queue.peek() is some(next) and best.cost <= next.cost { return }
     if @settle_next(edit trail) { @visit(trail) }
@@ -396,7 +383,6 @@ fn Search.visit(edit self, trail: [Step]) {
       and @is_in_order(trail)
       and @is_settled == old @is_settled
     invariant @has_all_of(trail, old self, trail)
-    invariant if @has_good_in_queue() { (old self).has_good_in_queue() or step.is_good(@terrain) }
     invariant every side in Side.all[..done] {
       if @is_open(step, side) { @has_gone_on(trail, step.point, side) }
     }
@@ -420,16 +406,7 @@ fn Search.go_to_goal(edit self, trail: [Step], heading: Side) {
     }
   }
 
-  for done, goal in @goals {
-    invariant identical(self, Search { ..old self, best: @best }) and @is_linked_to(trail)
-    invariant @has_good_route() or not (old self).has_good_route()
-    invariant every each in @goals[..done] {
-      if trail[trail.size - 1].is_good(@terrain)
-          and @leads_to(each, trail[trail.size - 1].point, heading) {
-        @has_good_route()
-      }
-    }
-
+  for goal in @goals {
     if heading != goal.side.opposite() or not goal.faces(trail[trail.size - 1].point) { continue }
     var step = step_to(trail, heading, goal.point, @legs[@number], @terrain)
     step.cost.lost_length = plus(step.cost.lost_length, left_over(step, @legs[@number]))

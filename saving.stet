@@ -37,7 +37,6 @@ pub Damage is Shown {
 internal fn Saved.from_shape(shape: Shape, label: Share) -> Saved {
   var hand_placed = List<Size>()
   for i, run in shape.runs {
-    invariant every n in hand_placed { n < i and shape.runs[n].is_hand_placed }
     invariant every n in 0..i {
       if shape.runs[n].is_hand_placed { hand_placed.has(n) }
     }
@@ -71,7 +70,6 @@ internal fn Saved.shape(self, margin: Margin) -> Shape fails Damage {
   var runs = List<Run>()
   for i in 1..@points.size {
     invariant runs.size == i - 1 and are_between(runs, @points)
-    invariant every run in runs { not run.is_hand_placed }
 
     runs.push(Run {
       segment: Segment { from: @points[i - 1], to: @points[i] },

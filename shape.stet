@@ -110,7 +110,6 @@ fn Shape.with_segment_on(self, segment: Size, line: Line, margin: Margin) -> Sha
   guides[segment] = Guide { line, placed: Extent.of(@runs[segment].segment) }
   prove guides.map(guide => guide.line) == @lines().with_item_at(segment, line)
   shape = routed(@source, @target, dissolved(guides), margin)
-  prove shape.keeps_placed_with(self, segment, line)
   shape.straightened(line, margin)
 }
 

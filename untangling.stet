@@ -68,8 +68,6 @@ fn untangled(best: [Run], cost: Cost, terrain: Terrain, plain_legs: [Leg]) -> Li
 
   var all_legs = plain_legs.map(thinned)
   for i, leg in plain_legs {
-    invariant has_same_pins(all_legs, plain_legs)
-
     // Lanes take time, and two pins that still meet have no segment between them to use one.
     is_corner = plain_legs.get(i + 1)?.pin is some(next) and leg.has_corner_with(next.line)
     if not is_corner or cost.lost_corners > 0 { all_legs[i].lanes = lanes(all_legs, i, terrain) }
@@ -140,8 +138,6 @@ fn Untangling.best_route(edit self) -> List<Run>? {
       if @is_strict() and has_hopeful_way(each, last, [], @trail, @terrain, @legs) { @has_hope() }
     }
 
-    invariant @continues(old self) and @is_linked() and @tried.is_empty()
-
     @start_from(goal)
   }
 
@@ -172,8 +168,6 @@ fn Untangling.start_from(edit self, goal: Port) {
   last = @legs.size - 1
   ways = @ways_to(goal, last)
   for done, (corner, way) in ways {
-    invariant @continues(old self) and @is_linked() and identical(@tried, old @tried)
-    invariant if (old self).has_hope() { @has_hope() }
     invariant @has_offered(ways[..done], [])
 
     lost_length = plus(way.cost.lost_length, left_over(way, @legs[last]))
@@ -207,8 +201,6 @@ fn Untangling.extend(edit self, tail: Tail) {
   cheapest = ways.map(((_, way)) => way.cost).min() else return
   for done, (corner, way) in ways {
     invariant @tails_to_come() <= (old self).tails_to_come() + done * @offspring(tail.runs.size + 1)
-    invariant @continues(old self) and @is_linked() and identical(@tried, old @tried + [tail])
-    invariant if (old self).has_hope() { @has_hope() }
     invariant @has_offered(ways[..done], segments_of(tail.runs))
 
     @offer(corner, way, @tried.size - 1, tail.cost.exchanged(cheapest, way.cost))
@@ -230,13 +222,6 @@ fn Untangling.ways_to(self, entry: Port, leg: Size) -> List<(Size, Step)> {
   var ways = List<(Size, Step)>()
   first = @trail.partition_point(step => step.leg < leg)
   for i in first..@trail.partition_point(step => step.leg <= leg) {
-    invariant ways.size <= i
-    invariant every done in 0..i {
-      if may_lead(done, entry, leg, @trail, @legs) { has_way_from(done, ways) }
-    }
-
-    invariant every (corner, way) in ways { is_way(corner, way, entry, leg, @trail, @legs) }
-
     step = @trail[i]
     if entry.faces(step.point) and step.may_turn(heading, @legs[leg]) {
       ways.push((i, step_to(@trail[..i + 1], heading, entry.point, @legs[leg], @terrain)))
@@ -264,7 +249,12 @@ fn Untangling.offer(edit self, corner: Size, way: Step, rest: Size?, cost: Cost)
   if loops > @max_loops { return }
   run = Run { segment, is_hand_placed: way.is_on_pin }
   spec runs = [run] + @runs_at(rest)
-  @queue.push(Tail { run, corner, rest, loops, cost, runs: proof_only(runs) }, is_more_promising)
+  tail = Tail { run, corner, rest, loops, cost, runs: proof_only(runs) }
+
+  // The new segment turns into the rest, so this is the end of a route too.
+  prove is_chain(runs) and has_pins_after(runs, @legs, @trail[corner].made_in())
+  prove @has_tail(tail, @tried.size)
+  @queue.push(tail, is_more_promising)
 }
 
 // How many loops a tail would have with this segment in front of it.
@@ -280,14 +270,11 @@ fn Untangling.loops_with(self, segment: Segment, tail: Tail) -> Size {
   spec var passed = 1
   while later is some(i) {
     decreases if later is some(place) { place + 1 } else { 0 }
-    invariant loops >= tail.loops and if later is some(next) { next < @tried.size } else { true }
-    invariant loops == tail.loops or any k in 1..passed { segment.meets(tail.runs[k].segment) }
     invariant 1 <= passed <= tail.runs.size and tail.runs[passed..] == @runs_at(later)
     invariant if loops == 0 {
       every k in 1..passed { are_disjoint(segment, tail.runs[k].segment) }
     }
 
-    prove tail.runs[passed] == @tried[i].run
     spec passed += 1
     if segment.meets(@tried[i].run.segment) { loops = Size.of(loops + 1) else too_large() }
     later = @tried[i].rest
@@ -303,7 +290,6 @@ fn Untangling.route_from(self, whole: Tail) -> List<Run> {
   var runs: List<Run> = [whole.run], later = whole.rest
   while later is some(i) {
     decreases if later is some(place) { place + 1 } else { 0 }
-    invariant if later is some(next) { next < @tried.size }
     invariant runs + @runs_at(later) == whole.runs
 
     runs.push(@tried[i].run)

@@ -94,13 +94,6 @@ spec fn foot(end: End, heading: Side, margin: Margin) -> Point {
 proof fn margins_are_whole(terrain: Terrain, end: End) {
   require terrain.is_roomy() and terrain.has_end(end)
   claim every side: Side { terrain.lines.has(beside(end.box, side, terrain.margin)) }
-
-  prove every side: Side {
-    terrain.border(terrain.source.box, terrain.target.box, side)
-        == beside(terrain.source.box, side, terrain.margin)
-      and terrain.border(terrain.target.box, terrain.source.box, side)
-        == beside(terrain.target.box, side, terrain.margin)
-  }
 }
 
 proof fn foot_is_in_the_yard(end: End, heading: Side, margin: Margin) {
@@ -184,6 +177,8 @@ proof fn bridge_makes_a_course(
 
   (source, target, margin) = (terrain.source, terrain.target, terrain.margin)
   stub_is_a_way_off(terrain, source, off, bridge[0])
+
+  // Seen from the target, the bridge's last segment is a ray too.
   stub_is_a_way_off(terrain, target, back, flipped(bridge[bridge.size - 1]))
   parts_make_a_course(
     terrain,
@@ -281,7 +276,6 @@ proof fn bridges_over(terrain: Terrain, toward: Side, pin: Line?) {
   foot_is_in_the_yard(terrain.target, over, terrain.margin)
   (a, b) = (from.onto(terrain.ring(over)), to.onto(terrain.ring(over)))
   bridge = [step(from, a), step(a, b), step(b, to)]
-  prove terrain.is_bridge(bridge, over, over, pin) by { cases toward }
   bridge_makes_a_course(terrain, bridge, over, over, pin)
 }
 
@@ -298,19 +292,12 @@ proof fn bridges_in_two_levels(terrain: Terrain, toward: Side, pin: Line) {
 
   foot_is_in_the_yard(terrain.source, over, terrain.margin)
   foot_is_in_the_yard(terrain.target, over, terrain.margin)
-  margins_are_whole(terrain, terrain.source)
-  margins_are_whole(terrain, terrain.target)
   is_behind = (pin.at - from.along(toward.axis)) * toward.sign < 0
   (low, high) = (terrain.hull(over), terrain.ring(over))
   prove terrain.lines.has(low) and terrain.lines.has(high)
   (a, d) = if is_behind { (from.onto(low), to.onto(high)) } else { (from.onto(high), to.onto(low)) }
   (b, c) = (a.onto(pin), d.onto(pin))
   bridge = [step(from, a), step(a, b), step(b, c), step(c, d), step(d, to)]
-  prove terrain.is_bridge(bridge, over, over, pin) by {
-    cases toward
-    cases is_behind
-  }
-
   bridge_makes_a_course(terrain, bridge, over, over, pin)
 }
 
@@ -332,22 +319,14 @@ proof fn bridges_behind(terrain: Terrain, toward: Side, pin: Line) {
     level = if pin == from.line(pin.axis) { terrain.ring(over) } else { pin }
     (b, c) = (a.onto(level), to.onto(level))
     bridge = [step(from, a), step(a, b), step(b, c), step(c, to)]
-    prove terrain.is_bridge(bridge, away, over, pin) by {
-      cases toward
-      cases over
-    }
-
     bridge_makes_a_course(terrain, bridge, away, over, pin)
   } else {
     b = a.onto(pin)
     c = b.onto(beside(terrain.source.box, away, terrain.margin))
     (d, e) = (c.onto(terrain.ring(over)), to.onto(terrain.ring(over)))
     bridge = [step(from, a), step(a, b), step(b, c), step(c, d), step(d, e), step(e, to)]
-    prove terrain.is_bridge(bridge, away, over, pin) by {
-      cases toward
-      cases over
-    }
 
+    // It doubles back along the pin, and climbs beside the source to the ring.
     bridge_makes_a_course(terrain, bridge, away, over, pin)
   }
 }

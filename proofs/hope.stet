@@ -117,12 +117,6 @@ proof fn whole_leg_stays_whole(search: Search, trail: [Step], former: [Step], le
   require search.has_extended(trail, former) and leg < search.number
   require has_whole_leg(former, leg, search.terrain, search.legs)
   claim has_whole_leg(trail, leg, search.terrain, search.legs)
-
-  prove every step in trail {
-    if step.leg == leg { former.has(step) }
-  }
-
-  prove every step in former { trail.has(step) }
 }
 
 proof fn completes_a_leg(
@@ -147,11 +141,7 @@ proof fn completes_a_leg(
   }
 
   prove every step in former + starts { trail.has(step) }
-  prove has_ports(trail, terrain)
   prove has_arrivals(former, trail + next, legs)
-  prove has_arrivals(trail[former.size..], trail + next, legs)
-  prove trail == former + trail[former.size..]
-  prove has_arrivals(trail, trail + next, legs)
 }
 
 // A segment could turn at this corner of a leg, and go straight in to `entry`.
@@ -356,7 +346,6 @@ proof fn corner_is_hopeful(
   step = trail[corner]
   prove course.size <= longest_course
     and keeps_out(course[n], terrain.source.box, terrain.target.box)
-  prove every i in 1..course.size - n - 1 { not course[n].meets(course[n + 1..][i]) }
   prove [course[n]] + course[n + 1..] == course[n..]
   if n > 0 {
     trail_has_corner(n - 1, course, pinned, trail, terrain, legs)
@@ -383,10 +372,8 @@ proof fn plan_gives_hope(
   claim has_hopeful_goal(trail, terrain, legs)
 
   n = course.size - 1
-  prove n >= 0 and course[n].is_straight() and course[n].enters(terrain.target)
   goal = terrain.target.port(course[n].heading().opposite())
   trail_has_corner(n, course, pinned, trail, terrain, legs)
-  prove course[n + 1..] == []
   prove every corner in 0..trail.size {
     if is_corner(trail[corner], n, course, pinned, terrain, legs) {
       may_lead(corner, goal, legs.size - 1, trail, legs)
@@ -395,8 +382,6 @@ proof fn plan_gives_hope(
   } by {
     corner_is_hopeful(corner, n, course, pinned, trail, terrain, legs)
   }
-
-  prove has_hopeful_way(goal, legs.size - 1, [], trail, terrain, legs)
 }
 
 proof fn one_pin_leaves_hope(trail: [Step], terrain: Terrain, legs: [Leg]) {

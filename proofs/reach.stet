@@ -163,6 +163,4 @@ proof fn pushing_keeps_order(search: Search, trail: [Step], start: Step) {
   require search.is_under_way(trail)
     and are_starts([start], search.number, trail, search.terrain, search.legs)
   claim search.is_ready_to_visit(trail + [start])
-
-  prove search.has_all_of(trail + [start], search, trail)
 }

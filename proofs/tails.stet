@@ -2,12 +2,6 @@
 
 part of router
 
-spec fn has_same_pins(a: [Leg], b: [Leg]) -> Bool {
-  a.size == b.size and every i in 0..a.size {
-    a[i].pin == b[i].pin and a[i].lines.first() == b[i].lines.first()
-  }
-}
-
 // The search has only changed what it has found.
 spec fn Untangling.continues(self, before: Untangling) -> Bool {
   identical(@terrain, before.terrain)

@@ -44,7 +44,6 @@ proof fn goes_straight(search: Search, trail: [Step], from: Point, heading: Side
 
   if search.grid.next(from, heading) is some(next) {
     prove search.terrain.is_clear(Segment { from, to: next })
-    prove search.has_reached(trail, next, heading)
     if next != to { goes_straight(search, trail, next, heading, to) }
   }
 }
@@ -107,15 +106,12 @@ proof fn comes_in(search: Search, trail: [Step], along: Line, to: Line) {
     } by {
       turns(search, trail, terrain.ring(last), along, to)
     }
-
-    prove any last: Side {
-      search.has_come(trail, terrain.ring(last), terrain.ring(side))
-    }
   } else {
     outer = terrain.ring(side_beside(to, terrain))
     prove every last: Side {
       if search.has_come(trail, terrain.ring(last), outer) { search.has_come(trail, along, to) }
     } by {
+      // It goes along a side of the ring, and turns in from there.
       turns(search, trail, terrain.ring(last), outer, along)
       turns(search, trail, outer, along, to)
     }

@@ -109,10 +109,4 @@ spec fn is_tail(runs: [Run], step: Step, terrain: Terrain, legs: [Leg]) -> Bool 
 proof fn two_pins_make_two_marks(runs: [Run], legs: [Leg]) {
   require are_legs(legs) and has_pins_after(runs, legs, 0)
   claim if legs.size > 2 { runs.count(run => run.is_hand_placed) > 1 }
-
-  if legs.size > 2 and legs[1].pin is some(first) and legs[2].pin is some(second) {
-    prove has_placed(runs, first.line)
-      and has_placed(runs, second.line)
-      and first.line != second.line
-  }
 }

@@ -56,7 +56,6 @@ proof fn has_an_exit(terrain: Terrain, end: End, other: End) {
     or (end == terrain.target and other == terrain.source)
   claim any side: Side { end.allows(side) and terrain.has_exit(end.port(side)) }
 
-  prove any side: Side { is_way_out(terrain, end, other, side) }
   prove every side: Side {
     if is_way_out(terrain, end, other, side) {
       terrain.has_exit(end.port(side))
@@ -83,6 +82,7 @@ proof fn way_out_leads_to_an_exit(terrain: Terrain, end: End, other: End, side: 
 
   port = end.port(side)
   if terrain.is_clear(Segment { from: port.point, to: port.point.onto(terrain.ring(side)) }) {
+    // Nothing is in the way of the ring.
     prove terrain.is_exit(port, terrain.ring(side))
   } else if end.attachment == :floating {
     prove terrain.is_exit(end.port(side.opposite()), terrain.ring(side.opposite()))
@@ -125,13 +125,4 @@ internal proof fn ring_is_free(terrain: Terrain) {
 // Boxes that don't touch leave each end a way out.
 internal proof fn apart_can_keep_out(source: End, target: End) {
   claim if distance_between(source.box, target.box) > 0 { can_keep_out(source, target) }
-
-  prove every side: Side {
-    if distance_between(source.box, target.box) > 0 {
-      not is_buried(source.port(side), target.box) and not is_buried(target.port(side), source.box)
-    }
-  }
-
-  prove source.allows(if source.attachment is :fixed(side, _) { side } else { :left })
-  prove target.allows(if target.attachment is :fixed(side, _) { side } else { :left })
 }
