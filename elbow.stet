@@ -8,7 +8,7 @@ must terminate
 import ./ends { Port, can_keep_out, is_attached }
 import ./geometry { half }
 import ./labels { distance_to, label_at, length, share_nearest }
-import ./path { Segment, is_between, is_tidy, keeps_out }
+import ./path { Segment, is_between, is_outward, is_tidy, keeps_out }
 import ./saving
 import ./shape { Shape }
 import ./terrain
@@ -236,6 +236,8 @@ pub fn Connector.points(self) -> [Point] {
   claim result.size >= 2 and is_tidy(result)
   claim is_attached(@source(), Port { point: result[0], side: @source_side() })
   claim is_attached(@target(), Port { point: result[result.size - 1], side: @target_side() })
+  claim is_outward(result[0], result[1], @source_side())
+  claim is_outward(result[result.size - 1], result[result.size - 2], @target_side())
   claim if can_keep_out(@source(), @target()) {
     every i in 1..result.size {
       keeps_out(Segment { from: result[i - 1], to: result[i] }, @source().box, @target().box)

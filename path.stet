@@ -30,9 +30,25 @@ internal fn Segment.leaves(self, end: End) -> Bool { end.has_port(@from, @headin
 
 internal fn Segment.enters(self, end: End) -> Bool { end.has_port(@to, @heading().opposite()) }
 
-internal fn Segment.line(self) -> Line { @from.line(@axis()) }
+internal fn Segment.line(self) -> Line {
+  claim if @from.y == @to.y {
+    result == Line { axis: :horizontal, at: @from.y }
+  } else {
+    result == Line { axis: :vertical, at: @from.x }
+  }
 
-internal fn Segment.span(self) -> Span { Span.between(@from.along(@axis()), @to.along(@axis())) }
+  @from.line(@axis())
+}
+
+internal fn Segment.span(self) -> Span {
+  claim if @from.y == @to.y {
+    result.low == min(@from.x, @to.x) and result.high == max(@from.x, @to.x)
+  } else {
+    result.low == min(@from.y, @to.y) and result.high == max(@from.y, @to.y)
+  }
+
+  Span.between(@from.along(@axis()), @to.along(@axis()))
+}
 
 internal fn Segment.length(self) -> Size {
   claim if @is_straight() { result == (@to.x - @from.x).abs() + (@to.y - @from.y).abs() }
@@ -108,6 +124,16 @@ internal spec fn is_tidy(points: [Point]) -> Bool {
     and every i in 2..points.size {
       points[i - 2].x != points[i].x and points[i - 2].y != points[i].y
     }
+}
+
+// Whether going from a to b heads the way that this side faces.
+internal spec fn is_outward(a: Point, b: Point, side: Side) -> Bool {
+  match side {
+    :left => b.x < a.x
+    :right => b.x > a.x
+    :top => b.y < a.y
+    :bottom => b.y > a.y
+  }
 }
 
 // Whether a point is on the horizontal or vertical segment from a to b.
