@@ -243,14 +243,20 @@ fn is_ahead(way: Exit, point: Point) -> Bool {
   (point.x - way.x).sign() == way.dx and (point.y - way.y).sign() == way.dy
 }
 
-// Returns a route on the usual lines that ranks higher than `bound`, with at most this many loops.
+// Returns a route on the usual lines that ranks higher than `bound`. If there's a limit on loops,
+// it only tries those with no more bends, since the search without one finds any that are worth
+// more.
 fn Task.better_than(self, bound: Rank, max_loops: Int?) -> Partial? {
   var queue = Heap<Partial>(), seen = Set<(Point, Bool, Size)>()
   var ways = @starts.flat_map(exit => @ways_on(Partial { point: at(exit.x, exit.y) }, exit))
   loop {
     for (route, is_whole) in ways {
-      if (if is_whole { route.rank } else { @at_best(route) }) >= bound { continue }
-      if max_loops is some(most) and loops_among(route.done) > most { continue }
+      rank = if is_whole { route.rank } else { @at_best(route) }
+      if rank >= bound { continue }
+      if max_loops is some(most) and (rank.bends > bound.bends or loops_among(route.done) > most) {
+        continue
+      }
+
       if is_whole { return route }
       queue.push(route, (a, b) => a.rank < b.rank)
     }
@@ -280,6 +286,7 @@ pub fn expect_ranked_first(connector: Connector, former: [Piece]) {
   // Only a loop is a reason to pass over a better route, and it's only worth a bend with one
   // hand-placed segment. A drag into line with an end may leave just one, and is then routed again.
   expect has_room(connector)
+  expect task.better_than(Rank { inside: own.inside, too_near: own.too_near }, none) is none
   if task.stages.size > 2 {
     if connector.handles().count(handle => handle.is_hand_placed) <= 1 { return }
     expect task.better_than(Rank { lost_bends: own.lost_bends, bends: own.bends }, none) is none
