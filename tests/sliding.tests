@@ -38,6 +38,17 @@ test "pulling a straight connector adds bends at both ends" {
   expect drawn(connector) == "100,50 120,50 120,80 280,80 280,50 300,50"
 }
 
+test "a connector between close boxes is pulled within their gap" {
+  var connector = if each(true, false) {
+    Connector(box(0, 0), box(140, 0))
+  } else {
+    Connector(fixed(0, 0, :right), fixed(140, 0, :left))
+  }
+
+  slide(edit connector, 0, 80)
+  expect drawn(connector) == "100,50 113,50 113,80 127,80 127,50 140,50"
+}
+
 test "floating ends turn to face a segment that's pulled clear of their boxes" {
   var connector = Connector(box(0, 0), box(300, 0))
   slide(edit connector, 0, 200)
