@@ -212,7 +212,9 @@ internal fn find(source: End, target: End, guides: [Guide], margin: Margin) -> L
 
   var terrain = Terrain(source, target, margin)
   for guide in guides {
-    if guide.is_hand_placed() { terrain.make_room_for(guide.line) }
+    if not guide.is_hand_placed() { continue }
+    terrain.make_room_for(guide.line)
+    terrain.open_gap_for(guide.line)
   }
 
   all_legs = legs(guides)

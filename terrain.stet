@@ -101,11 +101,14 @@ internal fn are_apart(a: Rect, b: Rect, margin: Margin) -> Bool {
   Axis.all.any(axis => gap(a, b, axis) > 2 * margin)
 }
 
-fn middle(a: Rect, b: Rect, axis: Axis) -> Line? {
+fn space_between(a: Rect, b: Rect, axis: Axis) -> Span? {
   if gap(a, b, axis) <= 0 { return none }
   (first, second) = (a.along(axis), b.along(axis))
-  between = Span { low: min(first.high, second.high), high: max(first.low, second.low) }
-  Line { axis: axis.other(), at: between.middle() }
+  Span { low: min(first.high, second.high), high: max(first.low, second.low) }
+}
+
+fn middle(a: Rect, b: Rect, axis: Axis) -> Line? {
+  Line { axis: axis.other(), at: (try space_between(a, b, axis)).middle() }
 }
 
 fn obstacle(
@@ -146,6 +149,38 @@ internal fn Terrain.make_room_for(edit self, pin: Line) {
     if zone.low < pin.at < min(box.low, zone.high) { zone = Span { ..zone, low: pin.at } }
     if max(box.high, zone.low) < pin.at < zone.high { zone = Span { ..zone, high: pin.at } }
   }
+}
+
+// A segment that's placed at right angles to the gap between close boxes may need one way through
+// the gap to get there, and another to come back. So each margin shrinks to a third of the gap.
+internal fn Terrain.open_gap_for(edit self, pin: Line) {
+  claim @source == old @source and @target == old @target and @margin == old @margin
+
+  way = @middle_third(pin) else return
+  for edit each in @obstacles {
+    edit zone = if pin.axis == :horizontal { each.zone_x } else { each.zone_y }
+    is_first = each.box.along(pin.axis).high < way.low
+    if is_first and zone.has(way.low) { zone = Span { ..zone, high: way.low } }
+    if not is_first and zone.has(way.high) { zone = Span { ..zone, low: way.high } }
+  }
+
+  for at in [way.low, way.high] { @lines.push_unique(Line { axis: pin.axis.other(), at }) }
+}
+
+// Returns none if this pin opens no gap.
+fn Terrain.middle_third(self, pin: Line) -> Span? {
+  (a, b, across) = (@source.box, @target.box, pin.axis.other())
+  between = try space_between(a, b, pin.axis)
+  (room, third) = (between.length(), between.length() / 3)
+  if third == 0 or room > 2 * @margin or room < gap(a, b, across) { return none }
+
+  // A pin that's in line with an end needs no way back.
+  if (@source.ports() + @target.ports()).any(port => port.line() == pin) { return none }
+
+  // Floating ends can turn away from a narrow gap, unless the pin is in it.
+  is_in_gap = a.along(across).has(pin.at) and b.along(across).has(pin.at)
+  if room < narrowest_gap(@source, @target, @margin) and not is_in_gap { return none }
+  Span { low: between.low + third, high: between.high - third }
 }
 
 // How much of this stretch of a line is inside a box.

@@ -68,6 +68,29 @@ fn zone(box: Rect, other: Rect, margin: Int, least_gap: Int) -> Rect {
   found
 }
 
+// Cuts a zone back to a third of the gap on the side that faces the other box.
+fn with_third(zone: Rect, box: Rect, other: Rect, is_x: Bool) -> Rect {
+  var (low, high) = bounds(zone, is_x)
+  (near, far) = bounds(box, is_x)
+  third = gap(box, other, is_x) / 3
+  if far <= bounds(other, is_x).0 { high = far + third } else { low = near - third }
+  if is_x {
+    Rect { ..zone, x: low, width: high - low }
+  } else {
+    Rect { ..zone, y: low, height: high - low }
+  }
+}
+
+// Whether this piece makes close boxes share their gap in thirds.
+fn opens_gap(piece: Piece, a: Rect, b: Rect, is_x: Bool, margin: Int, least_gap: Int) -> Bool {
+  room = gap(a, b, is_x)
+  is_in_gap = [a, b].all(box => bounds(box, not is_x).0 <= piece.at <= bounds(box, not is_x).1)
+  piece.is_hand_placed
+    and piece.is_vertical != is_x
+    and max(3, gap(a, b, not is_x)) <= room <= 2 * margin
+    and (room >= least_gap or is_in_gap)
+}
+
 fn stages_of(former: [Piece], always: [Piece]) -> List<Stage> {
   var stages: List<Stage> = [Stage { placed: none, usual: always }]
   for piece in former {
@@ -95,8 +118,9 @@ fn Task.new(connector: Connector, former: [Piece]) -> Task {
   (source, target, margin) = (connector.source(), connector.target(), connector.options.margin)
   (a, b) = (source.box, target.box)
   least_gap = if [source, target].all(end => end.attachment == :floating) { margin } else { 0 }
-  zones = [zone(a, b, margin, least_gap), zone(b, a, margin, least_gap)]
+  var zones = [zone(a, b, margin, least_gap), zone(b, a, margin, least_gap)]
   var always = (exits(source) + exits(target)).map(line_of), middles = List<Piece>()
+  off_ends = former.filter(piece => not always.any(end => is_in_line(end, piece)))
   for is_x in [true, false] {
     (first, second) = (bounds(a, is_x), bounds(b, is_x))
     room = gap(a, b, is_x)
@@ -104,6 +128,13 @@ fn Task.new(connector: Connector, former: [Piece]) -> Task {
     outermost = (min(first.0, second.0) - 2 * margin, max(first.1, second.1) + 2 * margin)
     for (low, high) in [bounds(zones[0], is_x), bounds(zones[1], is_x), outermost] {
       always.extend([line(is_x, low), line(is_x, high)])
+    }
+
+    if off_ends.any(piece => opens_gap(piece, a, b, is_x, margin, least_gap)) {
+      zones = [with_third(zones[0], a, b, is_x), with_third(zones[1], b, a, is_x)]
+      for (low, high) in [bounds(zones[0], is_x), bounds(zones[1], is_x)] {
+        always.extend([line(is_x, low), line(is_x, high)])
+      }
     }
   }
 
