@@ -1,4 +1,4 @@
-import elbow { Connector, Options, Point, Saved }
+import elbow { Connector, End, Options, Point, Rect, Saved, Share }
 import ./helpers { at, box, drag_target, drawn, fixed, hand_placed, slide }
 
 // A straight connector whose middle was pulled down to 200.
@@ -74,6 +74,31 @@ test "a box that's in line on the far side dissolves nothing" {
   slide(edit connector, 1, 260)
   drag_target(edit connector, -300, 0)
   expect hand_placed(connector).map(segment => connector.points()[segment].x) == [260]
+}
+
+test "an end that's attached to another side dissolves nothing by the side that it left" {
+  var connector = Connector(fixed(0, 0, :right), fixed(300, 40, :left))
+  slide(edit connector, 1, 260)
+  connector.drag_ends(fixed(0, 0, :right), fixed(500, 0, :bottom))
+  expect drawn(connector) == "100,50 260,50 260,120 550,120 550,100"
+  expect hand_placed(connector) == [1]
+}
+
+test "an end that's in line but faces away dissolves nothing, even if its box has no size" {
+  point = Rect { x: 300, y: 90, width: 0, height: 0 }
+  target = End { box: point, attachment: :fixed(:right, Share { part: 1, whole: 2 }) }
+  var connector = Connector(fixed(0, 0, :right), target)
+  slide(edit connector, 1, 400)
+  drag_target(edit connector, 300, 50)
+  expect hand_placed(connector).map(segment => connector.points()[segment].x) == [400]
+}
+
+test "a loose end that floats dissolves the bends from either side" {
+  loose = End { box: Rect { x: 300, y: 90, width: 0, height: 0 } }
+  var connector = Connector(fixed(0, 0, :right), loose)
+  slide(edit connector, 1, each(260, 400))
+  drag_target(edit connector, 300, 50)
+  expect drawn(connector) == "100,50 300,50"
 }
 
 test "a hand-placed segment that a box lines up with is still hand-placed" {
