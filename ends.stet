@@ -28,8 +28,8 @@ internal fn End.allows(self, side: Side) -> Bool {
 }
 
 internal fn End.port(self, side: Side) -> Port {
-  claim result.side == side
-  claim if @allows(side) { is_attached(self, result) }
+  proved require @allows(side)
+  claim result.side == side and is_attached(self, result)
 
   share = if @attachment is :fixed(_, fixed) { fixed } else { half }
   span = @box.along(side.axis.other())

@@ -194,8 +194,10 @@ internal fn Shape.shifted(self, dx: Coordinate, dy: Coordinate) -> Shape? {
 
   (source, target) = (try @source.shifted(dx, dy), try @target.shifted(dx, dy))
   prove every side: Side {
-    is_buried(source.port(side), target.box) == is_buried(@source.port(side), @target.box)
-      and is_buried(target.port(side), source.box) == is_buried(@target.port(side), @source.box)
+    (not source.allows(side)
+        or is_buried(source.port(side), target.box) == is_buried(@source.port(side), @target.box))
+      and (not target.allows(side)
+        or is_buried(target.port(side), source.box) == is_buried(@target.port(side), @source.box))
   }
 
   following(runs, source, target)

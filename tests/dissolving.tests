@@ -1,5 +1,7 @@
 import elbow { Connector, End, Options, Point, Rect, Saved, Share }
-import ./helpers { at, box, drag_target, drawn, fixed, hand_placed, slide }
+import random
+import ./helpers { at, box, drag_target, drawn, fixed, hand_placed, random_end, slide }
+import ./rules { is_in_line, is_under_a_box, pieces }
 
 // A straight connector whose middle was pulled down to 200.
 fn sagging(options: Options = Options {}) -> Connector {
@@ -123,4 +125,22 @@ test "a loop that's flattened into a spike dissolves completely" {
   var connector = Connector.restore(Saved { ..sagging().save(), points, hand_placed: [1, 2, 5] })
   slide(edit connector, 3, 200)
   expect drawn(connector) == "100,50 300,50"
+}
+
+// This judges by the route that comes out, and not by where the ends would have been.
+test "the middle of a Z or a U only dissolves if the connector is then straight" (seed: u64) {
+  var rng = random.new(seed)
+  for _ in 0..30 {
+    options = Options { margin: 1 + rng.below(2), snap: 0 }
+    var connector = Connector(random_end(edit rng, 12), random_end(edit rng, 12), options)
+    slide(edit connector, rng.below(connector.handles().size), rng.below(30) - 6)
+    if hand_placed(connector) != [1] or connector.handles().size != 3 { continue }
+    (middle, source) = (pieces(connector)[1], connector.source())
+    for _ in 0..10 {
+      connector.drag_ends(source, random_end(edit rng, 12))
+      expect pieces(connector).any(piece => piece.is_hand_placed and is_in_line(piece, middle))
+        or is_under_a_box(middle, connector)
+        or connector.points().size == 2
+    }
+  }
 }
