@@ -24,6 +24,7 @@ None.
 - A segment that's dragged to where a box would cover it waits a margin away, on the nearer side.
 - A segment may be placed inside the margin, which makes the margin that narrow on that side of the box.
 - A segment that's dragged into line with an end stops being hand-placed. One that a moving box lines up with is still hand-placed.
+- An end that moves into line dissolves nothing if the joined segment would go through a box, or meet an end from behind. A floating end is judged on the side that it was on.
 - A segment that's dragged back to exactly where it was is left as it was.
 - Boxes closer than two margins share the gap between them. Two floating ends avoid a gap of less than one margin, unless they can go straight across or a hand-placed segment is in it.
 - Each takes only a third of that gap if a hand-placed segment runs the way across it, and isn't in line with an end. That leaves one way to the segment and another back, if the gap is at least 3 wide.

@@ -37,8 +37,18 @@ internal fn End.port(self, side: Side) -> Port {
   Port { point: Point { x: 0, y: 0 }.onto(line).onto(@box.edge(side)), side }
 }
 
+// The port on this side, or else the one that the end is fixed to.
+internal fn End.port_preferring(self, side: Side) -> Port {
+  @port(if @attachment is :fixed(only, _) { only } else { side })
+}
+
 internal fn End.has_port(self, point: Point, side: Side) -> Bool {
   @allows(side) and @port(side).point == point
+}
+
+// Whether the end could leave this point in the opposite direction, but not in this one.
+internal fn End.faces_away(self, point: Point, heading: Side) -> Bool {
+  @has_port(point, heading.opposite()) and not @has_port(point, heading)
 }
 
 // Returns the ports that a route may choose from.

@@ -45,14 +45,24 @@ internal fn Shape.with_ends(self, source: End, target: End, margin: Margin) -> S
   claim (source == @source and target == @target) or result.obeys_loop_rule(margin)
 
   if source == @source and target == @target { return self }
-  (from, to) = (source.port(@source_side), target.port(@target_side))
+  (from, to) = (source.port_preferring(@source_side), target.port_preferring(@target_side))
   guides = @guides_following(source, target, margin)
 
-  // Segments haven't really lined up if joining them would go through a box.
   joined = dissolved(guides)
   path = Path.through(from.point, joined.map(guide => guide.line), to.point)
-  is_blocked = path.runs_through(source.box) or path.runs_through(target.box)
-  routed(source, target, if is_blocked { guides } else { joined }, margin)
+  routed(source, target, if is_blocked(path, source, target) { guides } else { joined }, margin)
+}
+
+// Segments haven't really lined up if the path that joins them is empty, goes through a box, or
+// meets an end from behind.
+fn is_blocked(path: Path, source: End, target: End) -> Bool {
+  segments = path.segments()
+  if segments.is_empty() { return true }
+  (first, last) = (segments[0], segments[segments.size - 1])
+  path.runs_through(source.box)
+    or path.runs_through(target.box)
+    or source.faces_away(first.from, first.heading())
+    or target.faces_away(last.to, last.heading().opposite())
 }
 
 // The guides, once the end segments have followed their ends and those under a box have given way.
@@ -71,7 +81,7 @@ fn Shape.guides_following(self, source: End, target: End, margin: Margin) -> Lis
   })
 
   prove former.map(guide => guide.line) == @lines()
-  (from, to) = (source.port(@source_side), target.port(@target_side))
+  (from, to) = (source.port_preferring(@source_side), target.port_preferring(@target_side))
   stretched(former, Guide { line: from.line() }, Guide { line: to.line() })
 }
 

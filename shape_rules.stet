@@ -19,7 +19,8 @@ spec fn is_under_a_box(line: Line, span: Span, source: End, target: End) -> Bool
 
 spec fn Shape.lines(self) -> [Line] { @runs.map(run => run.line()) }
 
-// The segments' lines, if each end kept its side and took its segment along, or else got a new one.
+// The segments' lines, if each floating end kept its side, and each end took its segment along or
+// else got a new one.
 spec fn Shape.lines_following(self, source: End, target: End, margin: Margin) -> [Line] {
   from = if stays(@runs[0], source, target, margin) { 0 } else { 1 }
   to = if stays(@runs[@runs.size - 1], source, target, margin) {
@@ -28,9 +29,9 @@ spec fn Shape.lines_following(self, source: End, target: End, margin: Margin) ->
     @runs.size - 1
   }
 
-  [source.port(@source_side).line()]
+  [source.port_preferring(@source_side).line()]
     + @lines()[from..max(from, to)]
-    + [target.port(@target_side).line()]
+    + [target.port_preferring(@target_side).line()]
 }
 
 spec fn stays(run: Run, source: End, target: End, margin: Margin) -> Bool {

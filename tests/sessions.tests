@@ -1,6 +1,6 @@
 // Edits connectors at random in a small, crowded world, and checks the rules after each edit.
 
-import elbow { Connector, End, Options, Point, Rect, Side }
+import elbow { Connector, End, Options, Point, Rect, Share, Side }
 import random { Rng }
 import ./helpers { at, random_end }
 import ./ranking { expect_ranked_first }
@@ -19,12 +19,10 @@ fn nudged(edit rng: Rng, end: End, world: Int) -> End {
   }
 }
 
-// Where an end segment would be if it followed its end without changing sides.
-fn followed(piece: Piece, end: End, side: Side) -> Piece {
-  if piece.is_hand_placed { return piece }
-  share = if end.attachment is :fixed(_, fixed) { fixed } else { elbow.Share { part: 1, whole: 2 } }
-  exit = exits(End { ..end, attachment: :fixed(side, share) })[0]
-  Piece { ..piece, at: if piece.is_vertical { exit.x } else { exit.y } }
+// Where an end's segment would be if a floating end kept its side.
+fn followed(end: End, side: Side) -> Piece {
+  half_way = End { ..end, attachment: :fixed(side, Share { part: 1, whole: 2 }) }
+  line_of(exits(if end.attachment == :floating { half_way } else { end })[0])
 }
 
 fn distance(point: Point, box: Rect) -> Int {
@@ -42,22 +40,15 @@ fn move_ends(edit rng: Rng, edit connector: Connector, world: Int) -> ignorable 
   source = nudged(edit rng, connector.source(), world)
   target = nudged(edit rng, connector.target(), world)
   before = pieces(connector)
+  (first, last) =
+    (followed(source, connector.source_side()), followed(target, connector.target_side()))
   var stretched = copy before
-  stretched[0] = followed(before[0], source, connector.source_side())
-  stretched[before.size - 1] = followed(before[before.size - 1], target, connector.target_side())
+  if not before[0].is_hand_placed { stretched[0] = first }
+  if not before[before.size - 1].is_hand_placed { stretched[before.size - 1] = last }
 
   var wanted = copy before
-  wanted.insert(
-    0,
-    followed(Piece { ..before[0], is_hand_placed: false }, source, connector.source_side()),
-  )
-  wanted.push(
-    followed(
-      Piece { ..before[before.size - 1], is_hand_placed: false },
-      target,
-      connector.target_side(),
-    )
-  )
+  wanted.insert(0, first)
+  wanted.push(last)
   if not before[before.size - 1].is_hand_placed { wanted.remove(before.size) }
   if before.size > 1 and not before[0].is_hand_placed { wanted.remove(1) }
 
