@@ -112,6 +112,25 @@ test "a hand-placed segment that a box lines up with is still hand-placed" {
   expect drawn(connector) == drawn(sagging())
 }
 
+test "dragging another segment onto its line doesn't release a hand-placed end segment" {
+  plain = Connector(fixed(0, 0, :right), fixed(700, 200, :left)).save()
+  points: List<Point> = [
+    at(100, 50),
+    at(200, 50),
+    at(200, 150),
+    at(300, 150),
+    at(300, -50),
+    at(400, -50),
+    at(400, 250),
+    at(700, 250),
+  ]
+  var connector = Connector.restore(Saved { ..plain, points, hand_placed: [0, 2] })
+  slide(edit connector, 4, 50)
+  expect hand_placed(connector) == [0, 2, 4]
+  connector.drag_ends(fixed(0, -30, :right), connector.target())
+  expect drawn(connector).starts_with("100,20 120,20 120,50 200,50 200,150 ")
+}
+
 test "a loop that's flattened into a spike dissolves completely" {
   loop_above: List<Point> = [
     at(200, 50),
