@@ -222,16 +222,24 @@ pub fn is_squeezed_out(all: [Piece], i: Int) -> Bool {
 }
 
 // Every hand-placed piece is still on its line, still hand-placed and in the same order, unless
-// it's excused. Only an end segment that's in line with the `dragged` piece may lose its mark.
+// it's excused. The `dragged` piece may lose its mark by becoming an end segment, which it can't if
+// another hand-placed piece is between it and that end. `held` is its place in `before`.
 pub fn expect_kept(
   before: [Piece],
   after: Connector,
-  dragged: [Piece],
   is_excused: fn(Int) -> Bool,
+  held: Size = 0,
+  dragged: [Piece] = [],
 ) {
   var now = pieces(after), from = 0
-  for end in [0, now.size - 1] {
-    if dragged.any(piece => is_in_line(piece, now[end])) { now[end].is_hand_placed = true }
+  for (end, low, high) in [(0, 0, held), (now.size - 1, held + 1, before.size)] {
+    is_cut_off = any i in low..high {
+      before[i].is_hand_placed and not is_excused(i) and not is_in_line(before[i], now[end])
+    }
+
+    if not is_cut_off and dragged.any(piece => is_in_line(piece, now[end])) {
+      now[end].is_hand_placed = true
+    }
   }
 
   for i, piece in before {

@@ -1,8 +1,8 @@
 // Edits connectors at random in a small, crowded world, and checks the rules after each edit.
 
-import elbow { Connector, End, Options, Point, Rect, Share, Side }
+import elbow { Connector, End, Options, Point, Rect, Saved, Share, Side }
 import random { Rng }
-import ./helpers { at, random_end }
+import ./helpers { at, random_end, slide }
 import ./ranking { expect_ranked_first }
 import ./rules {
   Exit, Piece, distance_to_label, exits, expect_margin_kept, length, line_of, expect_kept,
@@ -60,7 +60,6 @@ fn move_ends(edit rng: Rng, edit connector: Connector, world: Int) -> ignorable 
   expect_kept(
     before,
     connector,
-    [],
     i => is_under_a_box(before[i], connector) or is_squeezed_out(stretched, i),
   )
   for i in 1..before.size {
@@ -122,9 +121,13 @@ fn drag_with_snap(edit connector: Connector, held: Int, pointer: Int) -> Int {
 
 // Returns the same as move_ends.
 fn slide_segment(edit rng: Rng, edit connector: Connector, world: Int) -> ignorable List<Piece>? {
+  held = rng.below(connector.handles().size)
+  slide_to(edit connector, held, rng.below(world + 20) - 8)
+}
+
+fn slide_to(edit connector: Connector, held: Size, pointer: Int) -> ignorable List<Piece>? {
   before = pieces(connector)
-  held = rng.below(before.size)
-  to = drag_with_snap(edit connector, held, rng.below(world + 20) - 8)
+  to = drag_with_snap(edit connector, held, pointer)
   if to == before[held].at {
     expect pieces(connector) == before
     return none
@@ -132,7 +135,7 @@ fn slide_segment(edit rng: Rng, edit connector: Connector, world: Int) -> ignora
 
   wanted = slid(before, held, to)
   if not is_under_a_box(wanted[held], connector) {
-    expect_kept(wanted, connector, [wanted[held]], i => is_squeezed_out(wanted, i))
+    expect_kept(wanted, connector, i => is_squeezed_out(wanted, i), held, [wanted[held]])
     expect_no_new_marks(wanted, connector, [])
     expect_margin_kept(connector, [wanted[held]])
     return if is_any_squeezed_out(wanted) { none } else { wanted }
@@ -151,8 +154,9 @@ fn slide_segment(edit rng: Rng, edit connector: Connector, world: Int) -> ignora
   expect_kept(
     before,
     connector,
-    dragged,
     i => i == held or places.any(place => is_squeezed_out(slid(before, held, place), i)),
+    held,
+    dragged,
   )
   none
 }
@@ -214,6 +218,23 @@ test "one hand-placed segment never leads to a loop" (seed: u64) {
       expect_sound(connector)
       expect_no_forbidden_loop(connector)
       connector.release()
+    }
+  }
+}
+
+// Chance seldom puts a far segment on an end's line, or has that end's segment hand-placed.
+test "the rules hold when any segment is dragged into line with an end" (seed: u64) {
+  var rng = random.new(seed)
+  options = Options { margin: 1, snap: 0 }
+  var edited = Connector(random_end(edit rng, 40), random_end(edit rng, 40), options)
+  for _ in 0..2 { slide(edit edited, 0, rng.below(60) - 8) }
+  all = pieces(edited)
+  hand_placed = edited.handles().map(handle => handle.segment).filter(_ => rng.below(2) == 0)
+  for held, piece in all {
+    for end in [all[0], all[all.size - 1]].filter(end => end.is_vertical == piece.is_vertical) {
+      var connector = Connector.restore(Saved { ..edited.save(), hand_placed }, options)
+      slide_to(edit connector, held, end.at)
+      expect_sound(connector)
     }
   }
 }
