@@ -120,11 +120,24 @@ fn Shape.with_segment_on(self, segment: Size, line: Line, margin: Margin) -> Sha
   guides[segment] = Guide { line, placed: Extent.of(@runs[segment].segment) }
   prove guides.map(guide => guide.line) == @lines().with_item_at(segment, line)
   shape = routed(@source, @target, dissolved(guides), margin)
-  shape.straightened(line, margin)
+  (before, after) = (dissolved(guides[..segment + 1]), dissolved(guides[segment..]))
+  shape.straightened(line, has_only(before, line), has_only(after, line), margin)
+}
+
+// Whether nothing on another line is hand-placed.
+fn has_only(guides: [Guide], line: Line) -> Bool {
+  guides.all(guide => guide.line == line or not guide.is_hand_placed())
 }
 
 // Lining a segment up with an end straightens the connector, so it should follow that end again.
-fn Shape.straightened(take self, line: Line, margin: Margin) -> Shape {
+// It can only have become an end segment if it's the hand-placed one that's nearest to that end.
+fn Shape.straightened(
+  take self,
+  line: Line,
+  is_nearest_source: Bool,
+  is_nearest_target: Bool,
+  margin: Margin,
+) -> Shape {
   claim never panics except [too_large]
   claim result.source == @source and result.target == @target
   claim result.obeys_loop_rule(margin)
@@ -138,8 +151,8 @@ fn Shape.straightened(take self, line: Line, margin: Margin) -> Shape {
   var shape = self
   last = shape.runs.size - 1
   (is_first, is_last) = (shape.runs[0].line() == line, shape.runs[last].line() == line)
-  if is_first { shape.runs[0].is_hand_placed = false }
-  if is_last { shape.runs[last].is_hand_placed = false }
+  if is_first and is_nearest_source { shape.runs[0].is_hand_placed = false }
+  if is_last and is_nearest_target { shape.runs[last].is_hand_placed = false }
 
   // That may leave too few hand-placed segments to excuse a loop.
   if shape.has_forbidden_loop(margin) { shape.untangled(is_first, is_last, margin) } else { shape }
