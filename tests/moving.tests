@@ -1,5 +1,6 @@
 import elbow { Connector, End, OutOfRange, Rect, Saved }
 import ./helpers { at, box, drag_target, drawn, fixed, hand_placed, slide }
+import ./rules { expect_margin_kept }
 
 test "a segment that doesn't have to move stays where it is" {
   var connector = Connector(box(0, 0), box(300, 40))
@@ -91,4 +92,14 @@ test "a connector keeps its margin from its own loose end, and doesn't pass thro
     Connector.restore(Saved { ..plain, points, target_side: :right, hand_placed: [1, 2, 3] })
   drag_target(edit connector, 400, 300)
   expect drawn(connector) == "100,50 250,50 250,320 400,320 400,500 600,500 600,300 400,300"
+}
+
+test "it doesn't touch a box that's one unit wide either, on its way past" {
+  dot = End { box: Rect { x: 300, y: 50, width: 1, height: 1 } }
+  points = [at(100, 50), at(200, 50), at(200, 150), at(300, 150), at(300, 51)]
+  plain = Connector(fixed(0, 0, :right), dot).save()
+  var connector =
+    Connector.restore(Saved { ..plain, points, target_side: :bottom, hand_placed: [1, 2] })
+  drag_target(edit connector, 200, 150)
+  expect_margin_kept(connector, [])
 }
