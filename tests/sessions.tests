@@ -239,6 +239,26 @@ test "the rules hold when any segment is dragged into line with an end" (seed: u
   }
 }
 
+// A hand-placed bend is the strongest reason to come near a box, and a small box the easiest to
+// pass.
+test "a small box keeps its margin when it's dropped on any bend" (seed: u64) {
+  var rng = random.new(seed)
+  options = Options { margin: 2, snap: 0 }
+  small = Rect { x: 20, y: 20, width: rng.below(4), height: rng.below(4) }
+  var edited = Connector(End { box: small }, End { box: Rect { ..small, x: 40, y: 30 } }, options)
+  for _ in 0..3 {
+    slide(edit edited, rng.below(edited.handles().size), rng.below(60))
+  }
+
+  for Point { x, y } in edited.points() {
+    var connector = copy edited
+    connector.drag_boxes(Rect { ..small, x, y }, edited.target().box)
+    if connector.source() != edited.source() { expect_margin_kept(connector, []) }
+    connector.drag_boxes(small, Rect { ..small, x, y })
+    if connector.target() != edited.target() { expect_margin_kept(connector, []) }
+  }
+}
+
 test "after any edit, no route ranks higher" (seed: u64) {
   var rng = random.new(seed)
   world = [8, 16, 40][rng.below(3)]
