@@ -28,7 +28,7 @@ None.
 - A segment that's dragged back to exactly where it was is left as it was.
 - Boxes closer than two margins share the gap between them. Two floating ends avoid a gap of less than one margin, unless they can go straight across or a hand-placed segment is in it.
 - Each takes only a third of that gap if a hand-placed segment runs the way across it, and isn't in line with an end. That leaves one way to the segment and another back, if the gap is at least 3 wide.
-- Where the margins meet, a segment that's in line with one of an end's attachment points may come within the margin of that end's box. A loose end, or a box with no thickness, has a margin like any other.
+- Where the margins meet, a segment that's in line with one of an end's attachment points may come within the margin of that end's box. A loose end, or a box that's at most 1 thick, has a margin like any other.
 - If an end is buried in the other box, the connector runs inside boxes for as short a distance as it can.
 - If the best route has a loop, it's replaced. With at most one hand-placed segment, avoiding the loop ranks just after keeping the margin. With several, having the fewest loops ranks just after the fewest bends, within the limit that README.md gives.
 - Hand-placed pieces of one line, with only a detour between them, count as one hand-placed segment.

@@ -215,9 +215,13 @@ fn Obstacle.too_near(self, line: Line, heading: Side) -> Span? {
   }
 
   if not @box.along(across).has(line.at) { return none }
-  if box.length() > 0 or @role == :both { return box }
+  if box.length() > 1 or @role == :both { return box }
 
-  // That would let any segment pass through a box with no thickness, such as a loose end. So it
-  // counts to come toward the source's, or to go away from the target's.
-  Span.between(box.low, if (heading.sign > 0) == (@role == :source) { zone.low } else { zone.high })
+  // That would let any segment pass by a box that's so thin that its ports are at its corners, such
+  // as a loose end. So it counts to come toward the source's, or to go away from the target's.
+  if (heading.sign > 0) == (@role == :source) {
+    Span.between(zone.low, box.high)
+  } else {
+    Span.between(box.low, zone.high)
+  }
 }

@@ -170,15 +170,15 @@ fn Task.too_near(self, piece: Piece, is_source: Bool) -> Int {
   (near, far) = bounds(box, piece.is_vertical)
   (low, high) = bounds(box, not piece.is_vertical)
   if not (near <= piece.at <= far) { return 0 }
-  if low < high or is_shared { return overlap(piece, low, high) }
+  if high - low > 1 or is_shared { return overlap(piece, low, high) }
 
-  // The box has no thickness, so a piece is only let in on its way from the source or to the
-  // target.
+  // The box is at most one unit thick, so a piece is only let in on its way from the source or to
+  // the target.
   (before, after) = bounds(zone, not piece.is_vertical)
   if piece.is_forward == is_source {
-    overlap(piece, before, low)
+    overlap(piece, before, high)
   } else {
-    overlap(piece, high, after)
+    overlap(piece, low, after)
   }
 }
 
