@@ -1,4 +1,4 @@
-import elbow { Connector, Saved }
+import elbow { Connector, Point, Saved }
 import json
 import ./helpers { at, box, drag_target, drawn, fixed, slide }
 import ./rules { expect_sound }
@@ -60,4 +60,17 @@ test "a save whose middle was tampered with is refused or else sound" (dx: i16, 
   for candidate in [saved, other] {
     expect_sound(Connector.restore(candidate) catch _ { continue })
   }
+}
+
+test "a saved staircase of 2,000 segments that nobody placed is rerouted at once" {
+  var points: List<Point> = [at(100, 50)]
+  for step in 1..=1000 {
+    points.extend([at(100 + 50 * step, 50 * step), at(100 + 50 * step, 50 + 50 * step)])
+  }
+
+  points.push(at(50_150, 50_050))
+  plain = Connector(fixed(0, 0, :right), fixed(50_150, 50_000, :left)).save()
+  var connector = Connector.restore(Saved { ..plain, points })
+  drag_target(edit connector, 50_151, 50_000)
+  expect drawn(connector) == "100,50 150,50 150,50050 50151,50050"
 }
