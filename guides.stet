@@ -29,13 +29,19 @@ internal data Pin { line: Line, extent: Extent }
 // that it may use to avoid a loop.
 internal data Leg { pin: Pin?, lines: List<Line> = [], lanes: List<Line> = [] }
 
+// A leg's search costs the square of its number of lines. No good route has this many in one leg.
+const max_lines = 10
+
 // Every leg but the first has a pin, which isn't on the same line as the one before it.
 internal spec fn are_legs(legs: [Leg]) -> Bool {
-  legs.size >= 1 and legs[0].pin is none and every i in 1..legs.size {
-    legs[i].pin is some(pin)
-      and legs[i].lines.first() == pin.line
-      and legs[i - 1].pin?.line != pin.line
-  }
+  legs.size >= 1
+    and legs[0].pin is none
+    and legs.all(leg => leg.lines.size <= max_lines)
+    and every i in 1..legs.size {
+      legs[i].pin is some(pin)
+        and legs[i].lines.first() == pin.line
+        and legs[i - 1].pin?.line != pin.line
+    }
 }
 
 spec fn has_pin(legs: [Leg], line: Line) -> Bool {
