@@ -17,7 +17,7 @@ None.
 ## Other rules
 - A connector is tidy during a drag too, so its handles may come and go before the release.
 - Routes are ranked by, in order: staying out of the boxes, keeping the margin, keeping bends between hand-placed segments, fewest bends, keeping the length of hand-placed segments, shortest length, moving the fewest segments, and running down the middle of the gap.
-- A segment that nobody placed runs where one did before, in line with an end, along a margin, down the middle of the gap, or two margins beyond both boxes. The ranking is among those routes.
+- A segment that nobody placed runs where one did before, in line with an end, along a margin, down the middle of the gap, or two margins beyond both boxes. The ranking is among those routes. Of a saved stretch of over ten such segments, only the first five and the last five count.
 - So a segment that nobody placed stays put, and a floating end keeps its side, only until another route ranks higher. The middle of a Z isn't centered again when a box moves. Dragging a segment can change a floating end's side too.
 - A hand-placed segment keeps its line, even if that takes extra bends. It grows, shrinks or turns around as its neighbors need.
 - It gives way when a box lies on it, outline included, and the boxes and their margins leave none of it free. If the box is released there, the segment is forgotten.

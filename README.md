@@ -54,7 +54,7 @@ Don't release between the moves of one drag. Each move starts again from where t
 
 Coordinates are whole numbers, and y grows downward. For finer positions, use a smaller unit and scale the options to match. A box's position and size may be up to a billion, and a pointer's coordinates up to four billion. For a loose end, use a box with no size. [NOTES.md](NOTES.md) has the finer rules.
 
-A move takes about 0.05 ms, plus 0.15 ms for each hand-placed segment (bench/main.stet). One that has a loop to avoid takes up to ten times that, and about 15 ms more if it reaches the limit below. Segments that nobody placed cost the square of their number, which only matters for saved data from elsewhere: the first move of a connector with 2,000 of them in a row takes seconds, and nearly a gigabyte.
+A move takes about 0.05 ms, plus 0.15 ms for each hand-placed segment (bench/main.stet). One that has a loop to avoid takes up to ten times that, and about 15 ms more if it reaches the limit below.
 
 ## Loops
 A loop is a point that's shared by two segments that aren't neighbors. Where the boxes are more than two margins apart:

@@ -25,7 +25,7 @@ internal fn Guide.is_hand_placed(self) -> Bool { @placed is not none }
 internal data Pin { line: Line, extent: Extent }
 
 // The part of a route from one hand-placed segment up to the next. The first leg has no pin, and
-// starts at the source. `lines` are all of its guides, with the pin first. `lanes` are spare lines
+// starts at the source. `lines` are its guides, with the pin first. `lanes` are spare lines
 // that it may use to avoid a loop.
 internal data Leg { pin: Pin?, lines: List<Line> = [], lanes: List<Line> = [] }
 
@@ -65,7 +65,10 @@ internal fn legs(guides: [Guide]) -> List<Leg> {
       }
     }
 
-    found[found.size - 1].lines.push(guide.line)
+    // A saved connector may have any number of guides in a leg. This keeps those at each end.
+    edit lines = found[found.size - 1].lines
+    lines.push(guide.line)
+    if lines.size > max_lines { _ = lines.remove(max_lines / 2) }
   }
 
   found

@@ -14,9 +14,6 @@ const max_tries = 2000
 // A leg has lanes around this many pins before its own, and after the next.
 const pin_reach = 2
 
-// A leg keeps this many guides at each of its ends, which is all of them unless it's very long.
-const guide_reach = 5
-
 // The last few segments of a route.
 type Tail {
   // Its first segment, which begins at the trail's step number `corner`.
@@ -66,7 +63,7 @@ fn untangled(best: [Run], cost: Cost, terrain: Terrain, plain_legs: [Leg]) -> Li
   loops = loop_count(best)
   if loops == 0 { return none }
 
-  var all_legs = plain_legs.map(thinned)
+  var all_legs = copy plain_legs
   for i, leg in plain_legs {
     // Lanes take time, and two pins that still meet have no segment between them to use one.
     is_corner = plain_legs.get(i + 1)?.pin is some(next) and leg.has_corner_with(next.line)
@@ -81,15 +78,6 @@ fn untangled(best: [Run], cost: Cost, terrain: Terrain, plain_legs: [Leg]) -> Li
   // There's room around both boxes, so one pin never forces a loop.
   proof if not has_several_pins { one_pin_leaves_hope(trail, terrain, all_legs) }
   search.best_route()
-}
-
-// A leg of a saved connector may have any number of guides, and the routes to rule out grow as a
-// power of that number. A good route could only use a few, so this keeps those at each end.
-fn thinned(leg: Leg) -> Leg {
-  claim result.pin == leg.pin and result.lines.first() == leg.lines.first()
-
-  if leg.lines.size <= 2 * guide_reach { return leg }
-  Leg { ..leg, lines: leg.lines.first_items(guide_reach) + leg.lines.last_items(guide_reach) }
 }
 
 // A leg's grid has enough lines to get around the boxes, but not around other segments. So this
