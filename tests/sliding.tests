@@ -117,3 +117,10 @@ test "a hand-placed segment turns around if that saves bends, and the other end 
   drag_target(edit connector, -300, 150)
   expect drawn(connector) == "100,50 120,50 120,300 -320,300 -320,200 -300,200"
 }
+
+test "a hand-placed segment that the next one cuts off makes no detour to keep its direction" {
+  var connector = Connector(fixed(400, 500, :left), fixed(300, 0, :right))
+  slide(edit connector, 2, 480)
+  slide(edit connector, 3, 310)
+  expect drawn(connector) == "400,550 380,550 380,480 310,480 310,120 420,120 420,50 400,50"
+}
