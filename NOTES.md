@@ -1,7 +1,9 @@
 # Notes
 
 ## Open questions
-None.
+The boxes in these examples are 100 by 100, and are given by their top left corners.
+1. Should a hand-placed segment keep its place along its line, even if that costs bends? Today it only keeps the line, so it can shrink to a stub away from the pointer. With the source at 0,0 fixed to the right and the target at 300,100 fixed to the top, drag the segment from 350,50 to 350,100 over to x = -40. It ends up running from y = -20 to -40. Keeping it beside the pointer would mean ranking its length above the fewest bends.
+2. Should loops be avoided where the boxes are two margins apart or less? Today they aren't, and that includes every connector from a box to itself. Join the right of a box at 0,0 to its top, and pull the first segment to y = 80: it crosses itself at 120,50. Avoiding such loops would sometimes mean giving up the margin, and a gap of 1 or 2 has no room for it at all.
 
 ## Rules that must always hold
 1. Every segment is exactly horizontal or vertical.

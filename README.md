@@ -70,7 +70,7 @@ These hold during a drag as well as after it, for any boxes, options and saved d
 - Every segment is exactly horizontal or vertical, none is empty, and every corner is a right-angled turn.
 - Both ends are on the boxes that you last gave, and leave them straight outward. A fixed end is at its own point, rounded down, and a floating one is in the middle of a side.
 - A connector keeps out of both of its boxes, unless an end has no way out, because every point that it may attach at leads straight into the other box. That covers restored connectors too.
-- A hand-placed segment keeps its line and stays hand-placed when a box, an end or another segment is dragged. So does the dragged one, on a line within the snap distance of the pointer, unless a box lies there or it's back where it began. The proof leaves out a segment that a moving box lies on, and lets one on the dragged line lose its mark if that line is an end segment's. If an edit lines up some segment's neighbors, it also leaves out each segment that's across and between two that are in line.
+- When a box, an end or a segment is dragged, each line that had a hand-placed segment still has one. The dragged segment gets a line within the snap distance of the pointer, unless a box lies there. The proof doesn't say where on its line a segment is, or tell apart two on one line. It also leaves out a segment that a box lies on, the mark of one that's dragged into line with an end, and, if the edit lines up some segment's neighbors, any that's across and between two that are in line.
 - With boxes more than two margins apart and at most one hand-placed segment, no reroute leaves a loop. Avoiding a loop keeps the two rules above.
 - Dragging the whole moves every segment by the same offset, and keeps what's hand-placed.
 - There's one handle on each segment. The label is on the segment that it names, starts halfway along, and keeps its share of the length, rounded down, until it's dragged.
@@ -81,8 +81,9 @@ These hold during a drag as well as after it, for any boxes, options and saved d
 
 ## What's only tested
 By examples, and by random editing sessions that check the rules after every edit, with and without snapping:
-- The hand-placed segments that the proof leaves out only go when a box covers them or nothing is left of them. Hand-placed segments keep their order and the bends between them, and no other segment becomes hand-placed.
+- The hand-placed segments that the proof leaves out only go when a box covers them or nothing is left of them. Hand-placed segments keep their order and the bends between them, and no other segment gains or loses its mark.
 - A connector keeps its margin, where the boxes are more than two margins apart.
+- A straight connector that's pulled sideways stays across from the gap between its boxes, if that's at least 3 wide.
 - No route ranks higher, by the whole ranking in NOTES.md, so segments that don't have to move stay put. That's compared with a slow search for new connectors and after each kind of reroute, however close the boxes are. It leaves out edits that cover or dissolve a segment. Where a loop was avoided, it leaves out routes of over eight bends, and a drag into line with an end that leaves one hand-placed segment.
 - No route on any other lines has fewer bends, and no loop stays that could go at no cost. That's compared with a search of every unit step, for boxes more than two margins apart, up to three hand-placed segments and seven bends. For a new connector it compares the length too. Removing some loops while others have to stay only has examples.
 - A segment snaps to the nearest place that lines it up, and a dragged label lands at the nearest point.
