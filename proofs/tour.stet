@@ -99,7 +99,6 @@ proof fn comes_in(search: Search, trail: [Step], along: Line, to: Line) {
   claim search.has_come(trail, along, to)
 
   terrain = search.terrain
-  ring_is_free(terrain)
   if Side.all.first_where(side => along == terrain.ring(side)) is some(side) {
     prove every last: Side {
       if search.has_come(trail, terrain.ring(last), along) { search.has_come(trail, along, to) }
@@ -111,8 +110,10 @@ proof fn comes_in(search: Search, trail: [Step], along: Line, to: Line) {
     prove every last: Side {
       if search.has_come(trail, terrain.ring(last), outer) { search.has_come(trail, along, to) }
     } by {
-      // It goes along a side of the ring, and turns in from there.
+      // It goes along a side of the ring.
       turns(search, trail, terrain.ring(last), outer, along)
+
+      // It turns in from there.
       turns(search, trail, outer, along, to)
     }
   }
