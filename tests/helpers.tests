@@ -1,5 +1,6 @@
-import elbow { Connector, End, Point, Rect, Share, Side }
+import elbow { Connector, End, Point, Rect, Saved, Share, Side }
 import random { Rng }
+import ./rules { pieces }
 
 // A box that's 100 by 100, with a floating end.
 pub fn box(x: Int, y: Int) -> End { End { box: Rect { x, y, width: 100, height: 100 } } }
@@ -36,4 +37,21 @@ pub fn slide(edit connector: Connector, segment: Int, to: Int) {
 
 pub fn hand_placed(connector: Connector) -> List<Int> {
   connector.handles().filter(handle => handle.is_hand_placed).map(handle => Int(handle.segment))
+}
+
+// Restores a connector with the same ends and sides, and these points, written as `drawn` does.
+pub fn redrawn(connector: Connector, route: Str, placed: [Size]) -> Connector {
+  points = route.words().map(word => {
+    [x, y] = word.split(',').filter_map(number => number.to_int()) else panic("not a point")
+    at(x, y)
+  })
+
+  Connector.restore(Saved { ..connector.save(), points, hand_placed: placed })
+}
+
+// Names the line of each hand-placed segment, as in "x=40".
+pub fn placed_lines(connector: Connector) -> List<Text> {
+  pieces(connector)
+    .filter(piece => piece.is_hand_placed)
+    .map(piece => if piece.is_vertical { "x={piece.at}" } else { "y={piece.at}" })
 }

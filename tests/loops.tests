@@ -1,7 +1,7 @@
 import elbow { Connector, End, Rect, Saved, Share, Side }
 import random
-import ./helpers { at, drag_target, drawn, hand_placed, slide }
-import ./rules { expect_sound, loop_count, pieces }
+import ./helpers { drag_target, drawn, hand_placed, placed_lines, redrawn, slide }
+import ./rules { expect_sound, loop_count }
 
 // A box that's 120 by 60, with a floating end.
 fn wide(x: Int, y: Int) -> End { End { box: Rect { x, y, width: 120, height: 60 } } }
@@ -11,23 +11,6 @@ fn wide_fixed(x: Int, y: Int, side: Side) -> End {
 }
 
 fn top_to_top() -> Connector { Connector(wide_fixed(0, 0, :top), wide_fixed(300, 0, :top)) }
-
-// Restores a connector with the same ends and sides, and these points, written as `drawn` does.
-fn redrawn(connector: Connector, route: Str, placed: [Size]) -> Connector {
-  points = route.words().map(word => {
-    [x, y] = word.split(',').filter_map(number => number.to_int()) else panic("not a point")
-    at(x, y)
-  })
-
-  Connector.restore(Saved { ..connector.save(), points, hand_placed: placed })
-}
-
-// Names the line of each hand-placed segment, as in "x=40".
-fn placed_lines(connector: Connector) -> List<Text> {
-  pieces(connector)
-    .filter(piece => piece.is_hand_placed)
-    .map(piece => if piece.is_vertical { "x={piece.at}" } else { "y={piece.at}" })
-}
 
 fn expect_untangled(connector: Connector, bends: Int, line: Str) {
   expect_sound(connector)
