@@ -1,0 +1,31 @@
+// Connectors from a box to itself.
+
+import elbow { Connector, End, Rect }
+import ./helpers { drawn, placed_lines, slide }
+import ./rules { expect_sound }
+
+fn over_the_corner() -> Connector {
+  end = End { box: Rect { x: 0, y: 0, width: 100, height: 40 } }
+  Connector(end, end)
+}
+
+fn expect_two_ends(connector: Connector) {
+  expect_sound(connector)
+  expect connector.points().first() != connector.points().last()
+}
+
+test "one pull doesn't put both ends on the same point" {
+  var connector = over_the_corner()
+  expect drawn(connector) == "50,0 50,-20 120,-20 120,20 100,20"
+  slide(edit connector, 0, 70)
+  expect_two_ends(connector)
+  expect placed_lines(connector) == ["x=70"]
+}
+
+test "nor do two" {
+  var connector = over_the_corner()
+  slide(edit connector, 1, -50)
+  slide(edit connector, 3, -30)
+  expect_two_ends(connector)
+  expect placed_lines(connector) == ["y=-50", "y=-30"]
+}
