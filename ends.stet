@@ -92,6 +92,15 @@ internal spec fn is_attached(end: End, port: Port) -> Bool {
   }
 }
 
+// Both ends are on one box, and it offers them two different points.
+internal spec fn share_a_box(source: End, target: End) -> Bool {
+  source.box == target.box and any from: Side {
+    any to: Side {
+      source.allows(from) and target.allows(to) and source.port(from).point != target.port(to).point
+    }
+  }
+}
+
 // Whether the first step out from a port would be inside this box.
 internal spec fn is_buried(port: Port, box: Rect) -> Bool {
   Point { x, y } = port.point

@@ -1,6 +1,6 @@
 // A route is a list of runs, in order from the source.
 
-import ./ends { End, can_keep_out }
+import ./ends { End, can_keep_out, share_a_box }
 import ./geometry { Line, Rect }
 import ./path { Segment, are_disjoint, keeps_out }
 import ./terrain { distance_between }
@@ -90,11 +90,17 @@ spec fn are_clear(runs: [Run], i: Int, j: Int) -> Bool {
     and ((i - j).abs() <= 1 or not runs[i].segment.meets(runs[j].segment))
 }
 
-// With the boxes more than two margins apart and at most one hand-placed run, there's no loop.
-internal spec fn obeys_loop_rule(runs: [Run], a: Rect, b: Rect, margin: Int) -> Bool {
-  distance_between(a, b) <= 2 * margin
-    or runs.count(run => run.is_hand_placed) > 1
-    or is_loop_free(runs)
+internal spec fn has_two_ends(runs: [Run]) -> Bool {
+  runs.size > 0 and runs[0].segment.from != runs[runs.size - 1].segment.to
+}
+
+// A route from a box to itself never ends where it began, if the box offers another point. With the
+// boxes more than two margins apart and at most one hand-placed run, there's no loop at all.
+internal spec fn obeys_loop_rule(runs: [Run], source: End, target: End, margin: Int) -> Bool {
+  (not share_a_box(source, target) or has_two_ends(runs))
+    and (distance_between(source.box, target.box) <= 2 * margin
+      or runs.count(run => run.is_hand_placed) > 1
+      or is_loop_free(runs))
 }
 
 // No run is inside either box, unless an end has no way out.

@@ -96,5 +96,5 @@ spec fn is_shifted(run: Run, from: Run, dx: Int, dy: Int) -> Bool {
 }
 
 internal spec fn Shape.obeys_loop_rule(self, margin: Margin) -> Bool {
-  obeys_loop_rule(@runs, @source.box, @target.box, margin)
+  obeys_loop_rule(@runs, @source, @target, margin)
 }

@@ -1,4 +1,4 @@
-import elbow { Connector, End, Point, Rect, Saved, Share, Side }
+import elbow { Connector, End, Options, Point, Rect, Saved, Share, Side }
 import random { Rng }
 import ./rules { pieces }
 
@@ -22,6 +22,12 @@ pub fn random_end(edit rng: Rng, world: Int) -> End {
   box = Rect { x: rng.below(world), y: rng.below(world), width: rng.below(7), height: rng.below(7) }
   if rng.below(2) == 0 { return End { box } }
   End { box, attachment: :fixed(Side.all[rng.below(4)], Share { part: rng.below(5), whole: 4 }) }
+}
+
+// A connector from a box to itself.
+pub fn random_self_connector(edit rng: Rng, world: Int, options: Options) -> Connector {
+  source = random_end(edit rng, world)
+  Connector(source, End { ..random_end(edit rng, world), box: source.box }, options)
 }
 
 // Drags the target's box to a place, without letting go.

@@ -4,7 +4,7 @@
 import elbow { Connector, Point, Rect }
 import ./helpers { at }
 import ./rules {
-  Exit, Piece, bends_between, exits, has_room, is_in_line, line_of, loop_count, narrowed,
+  Exit, Piece, bends_between, exits, has_room, has_two_points, is_in_line, line_of, loop_count, narrowed,
   piece_between, loops_among, with_margin,
 }
 
@@ -31,11 +31,16 @@ type Task {
   middles: List<Piece>,
   starts: List<Exit>,
   goals: List<Exit>,
+  needs_two_ends: Bool,
   stages: List<Stage>,
 }
 
-// A route from the source to `point`.
-data Partial { point: Point, done: List<Piece> = [], stage: Size = 0, rank: Rank = Rank {} }
+// A route from the source, at `start`, to `point`.
+data Partial { start: Point, point: Point, done: List<Piece>, stage: Size, rank: Rank }
+
+fn Partial.new(start: Point) -> Partial {
+  Partial { start, point: start, done: [], stage: 0, rank: Rank {} }
+}
 
 fn line(is_vertical: Bool, place: Int) -> Piece {
   Piece { is_vertical, at: place, low: 0, high: 0, is_forward: true, is_hand_placed: false }
@@ -144,6 +149,7 @@ fn Task.new(connector: Connector, former: [Piece]) -> Task {
     middles,
     starts: exits(source),
     goals: exits(target),
+    needs_two_ends: has_two_points(connector),
     stages: stages_of(former, always + middles),
   }
 }
@@ -216,7 +222,7 @@ fn Task.extended(self, route: Partial, to: Point, stage: Size) -> Partial {
     rank.off_center += piece.high - piece.low
   }
 
-  Partial { point: to, done: route.done + [piece], stage, rank }
+  Partial { ..route, point: to, done: route.done + [piece], stage, rank }
 }
 
 // A segment on the next hand-placed line may be that one, or may just be on its way there.
@@ -261,7 +267,8 @@ fn Task.ways_on(self, route: Partial, way: Exit) -> List<(Partial, Bool)> {
       to = at(goal.x, goal.y)
       if stage == @stages.size - 1
           and (goal.dx, goal.dy) == (-way.dx, -way.dy)
-          and is_ahead(way, to) {
+          and is_ahead(way, to)
+          and not (@needs_two_ends and to == route.start) {
         found.push((@extended(route, to, stage), true))
       }
     }
@@ -278,8 +285,8 @@ fn is_ahead(way: Exit, point: Point) -> Bool {
 // it only tries those with no more bends, since the search without one finds any that are worth
 // more.
 fn Task.better_than(self, bound: Rank, max_loops: Int?) -> Partial? {
-  var queue = Heap<Partial>(), seen = Set<(Point, Bool, Size)>()
-  var ways = @starts.flat_map(exit => @ways_on(Partial { point: at(exit.x, exit.y) }, exit))
+  var queue = Heap<Partial>(), seen = Set<(Point?, Point, Bool, Size)>()
+  var ways = @starts.flat_map(exit => @ways_on(Partial(at(exit.x, exit.y)), exit))
   loop {
     for (route, is_whole) in ways {
       rank = if is_whole { route.rank } else { @at_best(route) }
@@ -296,8 +303,9 @@ fn Task.better_than(self, bound: Rank, max_loops: Int?) -> Partial? {
     route = try queue.pop((a, b) => a.rank < b.rank)
     was_vertical = route.done[route.done.size - 1].is_vertical
     ways = []
-    if max_loops is none and seen.has((route.point, was_vertical, route.stage)) { continue }
-    seen.add((route.point, was_vertical, route.stage))
+    start = if @needs_two_ends { some(route.start) } else { none }
+    if max_loops is none and seen.has((start, route.point, was_vertical, route.stage)) { continue }
+    seen.add((start, route.point, was_vertical, route.stage))
     for sign in [1, -1] {
       (dx, dy) = if was_vertical { (sign, 0) } else { (0, sign) }
       ways += @ways_on(route, Exit { x: route.point.x, y: route.point.y, dx, dy })
@@ -309,7 +317,7 @@ fn Task.better_than(self, bound: Rank, max_loops: Int?) -> Partial? {
 pub fn expect_ranked_first(connector: Connector, former: [Piece]) {
   task = Task(connector, former)
   points = connector.points()
-  own = task.rank_of(Partial { point: points[0] }, points[1..])
+  own = task.rank_of(Partial(points[0]), points[1..])
     else panic("a hand-placed line was left out")
   expect own.unusual == 0 or has_room(connector)
   if task.better_than(own, none) is none { return }

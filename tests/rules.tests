@@ -158,8 +158,16 @@ pub fn has_room(connector: Connector) -> Bool {
   gaps.any(gap => gap > 2 * connector.options.margin)
 }
 
+// Whether both ends are on one box, which offers them two different points.
+pub fn has_two_points(connector: Connector) -> Bool {
+  (source, target) = (connector.source(), connector.target())
+  source.box == target.box
+    and exits(source).any(from => exits(target).any(to => (from.x, from.y) != (to.x, to.y)))
+}
+
 // This holds of any connector that the package routed, but needn't of one that was restored.
 pub fn expect_no_forbidden_loop(connector: Connector) {
+  if has_two_points(connector) { expect connector.points().first() != connector.points().last() }
   if has_room(connector) and pieces(connector).count(piece => piece.is_hand_placed) <= 1 {
     expect loop_count(connector) == 0
   }

@@ -2,7 +2,7 @@
 
 import elbow { Connector, End, Options, Point, Rect, Saved, Share, Side }
 import random { Rng }
-import ./helpers { at, random_end, slide }
+import ./helpers { at, random_end, random_self_connector, slide }
 import ./ranking { expect_ranked_first }
 import ./rules {
   Exit, Piece, distance_to_label, exits, expect_margin_kept, length, line_of, expect_kept,
@@ -38,7 +38,13 @@ fn is_any_squeezed_out(all: [Piece]) -> Bool {
 // Returns the pieces that the new route should follow, or none if some may have gone.
 fn move_ends(edit rng: Rng, edit connector: Connector, world: Int) -> ignorable List<Piece>? {
   source = nudged(edit rng, connector.source(), world)
-  target = nudged(edit rng, connector.target(), world)
+  var target = nudged(edit rng, connector.target(), world)
+
+  // A connector from a box to itself mostly stays one.
+  if connector.source().box == connector.target().box and rng.below(8) > 0 {
+    target.box = source.box
+  }
+
   before = pieces(connector)
   (first, last) =
     (followed(source, connector.source_side()), followed(target, connector.target_side()))
@@ -172,11 +178,7 @@ fn random_options(edit rng: Rng) -> Options {
   Options { margin: 1 + rng.below(3), snap: [0, 0, 1, 3][rng.below(4)] }
 }
 
-test "the rules hold through any session" (seed: u64) {
-  var rng = random.new(seed)
-  world = [8, 16, 40][rng.below(3)]
-  options = random_options(edit rng)
-  var connector = Connector(random_end(edit rng, world), random_end(edit rng, world), options)
+fn check_rules(edit rng: Rng, take connector: Connector, world: Int) {
   var share = (1, 2)
   for _ in 0..16 {
     if rng.below(6) == 0 { share = move_label(edit rng, edit connector, world) }
@@ -198,7 +200,22 @@ test "the rules hold through any session" (seed: u64) {
     }
   }
 
-  expect Connector.restore(connector.save(), options).handles() == connector.handles()
+  expect Connector.restore(connector.save(), connector.options).handles() == connector.handles()
+}
+
+test "the rules hold through any session" (seed: u64) {
+  var rng = random.new(seed)
+  world = [8, 16, 40][rng.below(3)]
+  options = random_options(edit rng)
+  connector = Connector(random_end(edit rng, world), random_end(edit rng, world), options)
+  check_rules(edit rng, connector, world)
+}
+
+test "the rules hold through any session on one box" (seed: u64) {
+  var rng = random.new(seed)
+  options = random_options(edit rng)
+  connector = random_self_connector(edit rng, 4, options)
+  check_rules(edit rng, connector, 4)
 }
 
 // A long session soon has many hand-placed segments, so these are short, and keep to one or two.
@@ -259,11 +276,7 @@ test "a small box keeps its margin when it's dropped on any bend" (seed: u64) {
   }
 }
 
-test "after any edit, no route ranks higher" (seed: u64) {
-  var rng = random.new(seed)
-  world = [8, 16, 40][rng.below(3)]
-  options = random_options(edit rng)
-  var connector = Connector(random_end(edit rng, world), random_end(edit rng, world), options)
+fn check_ranking(edit rng: Rng, take connector: Connector, world: Int) {
   expect_ranked_first(connector, [])
   for _ in 0..6 {
     wanted = if rng.below(2) == 0 {
@@ -275,6 +288,21 @@ test "after any edit, no route ranks higher" (seed: u64) {
     if wanted is some(former) { expect_ranked_first(connector, former) }
     connector.release()
   }
+}
+
+test "after any edit, no route ranks higher" (seed: u64) {
+  var rng = random.new(seed)
+  world = [8, 16, 40][rng.below(3)]
+  options = random_options(edit rng)
+  connector = Connector(random_end(edit rng, world), random_end(edit rng, world), options)
+  check_ranking(edit rng, connector, world)
+}
+
+test "after any edit on one box, no route ranks higher" (seed: u64) {
+  var rng = random.new(seed)
+  options = random_options(edit rng)
+  connector = random_self_connector(edit rng, 4, options)
+  check_ranking(edit rng, connector, 4)
 }
 
 // Generated values favor the very ends of their ranges.
