@@ -15,6 +15,7 @@ The boxes in these examples are 100 by 100, and are given by their top left corn
 7. The handles and the label are always on the connector.
 8. With boxes more than two margins apart and at most one hand-placed segment, no reroute leaves a loop: no two segments share a point, unless they're neighbors.
 9. Avoiding a loop never takes a segment that I placed off its line, or sends the connector through one of its boxes.
+10. On a connector from a box to itself, no reroute puts a floating end on the other end's point while there's another, even if that costs bends. Two boxes are one if they have the same position and size.
 
 ## Other rules
 - A connector is tidy during a drag too, so its handles may come and go before the release.

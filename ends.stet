@@ -61,6 +61,12 @@ internal fn End.ports(self) -> List<Port> {
   Side.all.filter(side => @allows(side)).map(side => @port(side))
 }
 
+internal fn End.has_point_besides(self, point: Point) -> Bool {
+  claim result == any side: Side { @allows(side) and @port(side).point != point }
+
+  @ports().any(port => port.point != point)
+}
+
 // Fixes a floating end to its port on one side.
 internal fn End.fixed_to(self, side: Side) -> End {
   if @attachment == :floating { End { ..self, attachment: :fixed(side, half) } } else { self }
@@ -93,12 +99,17 @@ internal spec fn is_attached(end: End, port: Port) -> Bool {
 }
 
 // Both ends are on one box, and it offers them two different points.
-internal spec fn share_a_box(source: End, target: End) -> Bool {
-  source.box == target.box and any from: Side {
-    any to: Side {
-      source.allows(from) and target.allows(to) and source.port(from).point != target.port(to).point
-    }
-  }
+internal fn share_a_box(source: End, target: End) -> Bool {
+  claim result
+    == (source.box == target.box and any from: Side {
+      any to: Side {
+        source.allows(from)
+          and target.allows(to)
+          and source.port(from).point != target.port(to).point
+      }
+    })
+
+  source.box == target.box and source.ports().any(port => target.has_point_besides(port.point))
 }
 
 // Whether the first step out from a port would be inside this box.

@@ -1,13 +1,14 @@
 // Finds the best route between two ends, by Dijkstra's search on a small grid of lines.
 
-part untangling, proofs/hope, proofs/reach, proofs/tails, proofs/tour, proofs/trail
+part one_box, untangling, proofs/hope, proofs/reach, proofs/tails, proofs/tour, proofs/trail
 
-import ./ends { End, Port, can_keep_out }
+import ./ends { End, Port, can_keep_out, share_a_box }
 import ./geometry { Axis, Coordinate, Line, Point, Side, Span }
 import ./guides { Extent, Guide, Leg, are_legs, legs }
 import ./path { Segment, are_disjoint, keeps_out }
 import ./route {
-  Run, has_placed, is_chain, is_loop_free, joins, loop_count, obeys_loop_rule, stays_out,
+  Run, has_placed, has_two_ends, is_chain, is_loop_free, joins, loop_count, obeys_loop_rule,
+  stays_out,
 }
 import ./terrain {
   Margin, Terrain, are_apart, each_end_has_an_exit, longest_course, low_side, one_pin_has_a_course,
@@ -218,13 +219,36 @@ internal fn find(source: End, target: End, guides: [Guide], margin: Margin) -> L
   }
 
   all_legs = legs(guides)
-  var trail = List<Step>()
-  last = explore_legs(terrain, all_legs, target.ports(), edit trail) else never
-  route = route_to(last, trail, terrain, all_legs)
-  if not are_apart(source.box, target.box, margin) { return route }
-  runs = untangled(route, last.cost, terrain, all_legs) else route
+  runs = best_route(terrain, all_legs).runs
   proof two_pins_make_two_marks(runs, all_legs)
   runs
+}
+
+// A whole route, and what's wrong with it.
+type Found { runs: List<Run>, cost: Cost }
+
+fn best_route(terrain: Terrain, legs: [Leg]) -> Found {
+  proved require are_legs(legs)
+  claim is_found(result.runs, terrain, legs)
+
+  (source, target) = (terrain.source, terrain.target)
+  found = cheapest_route(terrain, legs)
+  if share_a_box(source, target) and not has_two_ends(found.runs) {
+    return best_of_each_side(terrain, legs)
+  }
+
+  if not are_apart(source.box, target.box, terrain.margin) { return found }
+  untangled(found, terrain, legs) else found
+}
+
+// Returns the best route if loops didn't matter.
+fn cheapest_route(terrain: Terrain, legs: [Leg]) -> Found {
+  proved require are_legs(legs)
+  claim is_found(result.runs, terrain, legs)
+
+  var trail = List<Step>()
+  last = explore_legs(terrain, legs, terrain.goals(), edit trail) else never
+  Found { runs: route_to(last, trail, terrain, legs), cost: last.cost }
 }
 
 // Fills the trail, a leg at a time, and returns the last step of the best route to any goal.

@@ -67,6 +67,41 @@ internal fn Terrain.new(source: End, target: End, margin: Margin) -> Terrain {
   Terrain { source, target, margin, obstacles, middles, lines }
 }
 
+// The target's ports that a route may end at.
+internal fn Terrain.goals(self) -> List<Port> {
+  claim every goal in result { @has_goal(goal.point, goal.side) }
+  claim every side: Side {
+    if @target.allows(side) and @has_goal(@target.port(side).point, side) {
+      result.has(@target.port(side))
+    }
+  }
+
+  @target.ports().filter(port => not @is_taken(port.point))
+}
+
+internal spec fn Terrain.has_goal(self, point: Point, side: Side) -> Bool {
+  @target.has_port(point, side) and not @is_taken(point)
+}
+
+// A source that's fixed to the target's box keeps its point to itself, if there's another.
+fn Terrain.is_taken(self, point: Point) -> Bool {
+  @source.attachment is :fixed(side, _)
+    and @source.box == @target.box
+    and @source.port(side).point == point
+    and @target.has_point_besides(point)
+}
+
+// Returns a copy with the source fixed to each side that leaves the target another point.
+internal fn Terrain.by_source_side(self) -> List<Terrain> {
+  @source.ports()
+    .filter(port => @target.has_point_besides(port.point))
+    .map(port => @with_source_on(port.side))
+}
+
+fn Terrain.with_source_on(self, side: Side) -> Terrain {
+  Terrain { ..self, source: @source.fixed_to(side) }
+}
+
 // Two floating ends can turn away from a narrow gap, but a fixed one may have to use it.
 fn narrowest_gap(source: End, target: End, margin: Margin) -> Length {
   if source.attachment == :floating and target.attachment == :floating { margin } else { 0 }

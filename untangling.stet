@@ -47,32 +47,29 @@ type Untangling {
 
 // Returns a route to take instead of the best one, if that has loops. With at most one pin, it's
 // the best that has none. With several, it has the fewest loops that it can without another bend.
-fn untangled(best: [Run], cost: Cost, terrain: Terrain, plain_legs: [Leg]) -> List<Run>? {
+fn untangled(best: Found, terrain: Terrain, plain_legs: [Leg]) -> Found? {
   proved require are_legs(plain_legs)
   proved require are_apart(terrain.source.box, terrain.target.box, terrain.margin)
-  claim if result is some(runs) {
-    joins(runs, terrain.source, terrain.target)
-      and has_pins_after(runs, plain_legs, 0)
-      and stays_out(runs, terrain.source, terrain.target)
-  }
-
-  claim if plain_legs.size <= 2 { is_loop_free(result else best) }
+  claim if result is some(found) { is_found(found.runs, terrain, plain_legs) }
+  claim if plain_legs.size <= 2 { is_loop_free((result else best).runs) }
 
   has_several_pins = plain_legs.size > 2
-  if has_several_pins and best.size > max_tries { return none }
-  loops = loop_count(best)
+  if has_several_pins and best.runs.size > max_tries { return none }
+  loops = loop_count(best.runs)
   if loops == 0 { return none }
 
   var all_legs = copy plain_legs
   for i, leg in plain_legs {
     // Lanes take time, and two pins that still meet have no segment between them to use one.
     is_corner = plain_legs.get(i + 1)?.pin is some(next) and leg.has_corner_with(next.line)
-    if not is_corner or cost.lost_corners > 0 { all_legs[i].lanes = lanes(all_legs, i, terrain) }
+    if not is_corner or best.cost.lost_corners > 0 {
+      all_legs[i].lanes = lanes(all_legs, i, terrain)
+    }
   }
 
   var trail = List<Step>()
   _ = explore_legs(terrain, all_legs, [], edit trail)
-  (max_loops, limit) = if has_several_pins { (loops - 1, some(cost)) } else { (0, none) }
+  (max_loops, limit) = if has_several_pins { (loops - 1, some(best.cost)) } else { (0, none) }
   var search = Untangling { terrain, legs: all_legs, trail, max_loops, limit }
 
   // There's room around both boxes, so one pin never forces a loop.
@@ -106,21 +103,16 @@ fn lanes(all_legs: [Leg], leg: Size, terrain: Terrain) -> List<Line> {
   found.filter(line => not usual.has(line))
 }
 
-fn Untangling.best_route(edit self) -> List<Run>? {
+fn Untangling.best_route(edit self) -> Found? {
   proved require @is_linked() and @tried.is_empty() and (@limit is not none or @max_loops == 0)
-  claim if result is some(runs) {
-    joins(runs, (old self).terrain.source, (old self).terrain.target)
-      and has_pins_after(runs, (old self).legs, 0)
-      and stays_out(runs, (old self).terrain.source, (old self).terrain.target)
-  }
-
-  claim if result is some(runs) and old @max_loops == 0 { is_loop_free(runs) }
+  claim if result is some(found) { is_found(found.runs, (old self).terrain, (old self).legs) }
+  claim if result is some(found) and old @max_loops == 0 { is_loop_free(found.runs) }
   claim if (old self).is_strict() and has_hopeful_goal(old @trail, old @terrain, old @legs) {
     result is not none
   }
 
   last = @legs.size - 1
-  goals = @terrain.target.ports()
+  goals = @terrain.goals()
   for done, goal in goals {
     invariant every each in goals[..done] {
       if @is_strict() and has_hopeful_way(each, last, [], @trail, @terrain, @legs) { @has_hope() }
@@ -136,7 +128,7 @@ fn Untangling.best_route(edit self) -> List<Run>? {
     invariant @continues(old self) and @is_linked()
 
     step = @trail[tail.corner]
-    if step.previous is none { return @route_from(tail) }
+    if step.previous is none { return Found { runs: @route_from(tail), cost: tail.cost } }
     if @limit is not none and @tried.size == max_tries { break }
     @extend(tail)
   }

@@ -106,6 +106,13 @@ spec fn is_tail(runs: [Run], step: Step, terrain: Terrain, legs: [Leg]) -> Bool 
     and has_pins_after(runs, legs, step.made_in())
 }
 
+// The runs are a whole route, which takes in every pin.
+spec fn is_found(runs: [Run], terrain: Terrain, legs: [Leg]) -> Bool {
+  joins(runs, terrain.source, terrain.target)
+    and stays_out(runs, terrain.source, terrain.target)
+    and has_pins_after(runs, legs, 0)
+}
+
 proof fn two_pins_make_two_marks(runs: [Run], legs: [Leg]) {
   require are_legs(legs) and has_pins_after(runs, legs, 0)
   claim if legs.size > 2 { runs.count(run => run.is_hand_placed) > 1 }

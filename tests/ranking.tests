@@ -4,8 +4,8 @@
 import elbow { Connector, Point, Rect }
 import ./helpers { at }
 import ./rules {
-  Exit, Piece, bends_between, exits, has_room, has_two_points, is_in_line, line_of, loop_count, narrowed,
-  piece_between, loops_among, with_margin,
+  Exit, Piece, bends_between, exits, has_room, has_two_points, is_in_line, line_of, loop_count,
+  narrowed, piece_between, loops_among, with_margin,
 }
 
 data Rank {
@@ -317,8 +317,7 @@ fn Task.better_than(self, bound: Rank, max_loops: Int?) -> Partial? {
 pub fn expect_ranked_first(connector: Connector, former: [Piece]) {
   task = Task(connector, former)
   points = connector.points()
-  own = task.rank_of(Partial(points[0]), points[1..])
-    else panic("a hand-placed line was left out")
+  own = task.rank_of(Partial(points[0]), points[1..]) else panic("a hand-placed line was left out")
   expect own.unusual == 0 or has_room(connector)
   if task.better_than(own, none) is none { return }
 

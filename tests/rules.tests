@@ -167,7 +167,10 @@ pub fn has_two_points(connector: Connector) -> Bool {
 
 // This holds of any connector that the package routed, but needn't of one that was restored.
 pub fn expect_no_forbidden_loop(connector: Connector) {
-  if has_two_points(connector) { expect connector.points().first() != connector.points().last() }
+  if has_two_points(connector) {
+    expect connector.points().first() != connector.points().last()
+  }
+
   if has_room(connector) and pieces(connector).count(piece => piece.is_hand_placed) <= 1 {
     expect loop_count(connector) == 0
   }

@@ -1,6 +1,6 @@
 // Connectors from a box to itself.
 
-import elbow { Connector, End, Rect }
+import elbow { Connector, End, Rect, Share }
 import ./helpers { drawn, placed_lines, slide }
 import ./rules { expect_sound }
 
@@ -28,4 +28,20 @@ test "nor do two" {
   slide(edit connector, 3, -30)
   expect_two_ends(connector)
   expect placed_lines(connector) == ["y=-50", "y=-30"]
+}
+
+test "a floating end leaves a fixed one its point, whichever is the source" {
+  floating = over_the_corner().source()
+  top = End { ..floating, attachment: :fixed(:top, Share { part: 1, whole: 2 }) }
+  var connector = each(Connector(top, floating), Connector(floating, top))
+  slide(edit connector, if connector.source() == top { 0 } else { 3 }, 60)
+  expect_two_ends(connector)
+}
+
+test "only a box with no size has both ends on one point" {
+  end = End { box: Rect { x: 0, y: 0, width: each(0, 1), height: each(0, 1) } }
+  connector = Connector(end, end)
+  expect_sound(connector)
+  has_size = end.box.width + end.box.height > 0
+  expect (connector.points().first() != connector.points().last()) == has_size
 }
