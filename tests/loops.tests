@@ -62,6 +62,13 @@ test "with one hand-placed segment, avoiding a loop is worth a bend" {
   expect_untangled(connector, 4, "y=400")
 }
 
+test "a pull between boxes that are two margins apart ties no pigtail" {
+  box = Rect { x: 160, y: 80, width: 120, height: 40 }
+  var connector = Connector(wide(0, 0), End { ..wide_fixed(0, 0, :bottom), box })
+  slide(edit connector, connector.handles().size - 1, 270)
+  expect drawn(connector) == "60,60 60,160 270,160 270,140 220,140 220,120"
+}
+
 test "a loop that was saved stays until the connector is rerouted" {
   route = "60,0 60,-40 -40,-40 -40,-20 360,-20 360,0"
   var connector = redrawn(top_to_top(), route, [2])

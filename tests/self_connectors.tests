@@ -1,8 +1,8 @@
 // Connectors from a box to itself.
 
 import elbow { Connector, End, Rect, Share }
-import ./helpers { drawn, placed_lines, slide }
-import ./rules { expect_sound }
+import ./helpers { at, drawn, fixed, placed_lines, slide }
+import ./rules { expect_sound, length, loop_count }
 
 fn over_the_corner() -> Connector {
   end = End { box: Rect { x: 0, y: 0, width: 100, height: 40 } }
@@ -20,6 +20,9 @@ test "one pull doesn't put both ends on the same point" {
   slide(edit connector, 0, 70)
   expect_two_ends(connector)
   expect placed_lines(connector) == ["x=70"]
+  points = connector.points()
+  expect points.size - 2 == 5 and loop_count(connector) == 0 and length(connector) == 190
+  expect [at(50, 0), at(100, 20)].all(end => points.first() == end or points.last() == end)
 }
 
 test "nor do two" {
@@ -28,6 +31,7 @@ test "nor do two" {
   slide(edit connector, 3, -30)
   expect_two_ends(connector)
   expect placed_lines(connector) == ["y=-50", "y=-30"]
+  expect connector.points().size - 2 == 5 and loop_count(connector) == 0
 }
 
 test "a floating end leaves a fixed one its point, whichever is the source" {
@@ -44,4 +48,10 @@ test "only a box with no size has both ends on one point" {
   expect_sound(connector)
   has_size = end.box.width + end.box.height > 0
   expect (connector.points().first() != connector.points().last()) == has_size
+}
+
+test "a pull between two fixed ends ties no pigtail" {
+  var connector = Connector(fixed(0, 0, :right), fixed(0, 0, :top))
+  slide(edit connector, 0, 80)
+  expect drawn(connector) == "100,50 120,50 120,80 140,80 140,-20 50,-20 50,0"
 }
