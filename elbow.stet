@@ -186,7 +186,7 @@ spec fn Connector.holds(self, grip: Grip, before: Connector) -> Bool {
 }
 
 spec fn Connector.has_no_forbidden_loop(self) -> Bool {
-  @shown.shape.obeys_loop_rule(@options.margin)
+  @shown.shape.obeys_loop_rule()
 }
 
 fn Connector.hold(edit self, grip: Grip) {

@@ -94,11 +94,16 @@ internal fn has_two_ends(runs: [Run]) -> Bool {
   runs.size > 0 and runs[0].segment.from != runs[runs.size - 1].segment.to
 }
 
-// A route from a box to itself never ends where it began, if the box offers another point. With the
-// boxes more than two margins apart and at most one hand-placed run, there's no loop at all.
-internal spec fn obeys_loop_rule(runs: [Run], source: End, target: End, margin: Int) -> Bool {
+// Whether a route between these ends has the room to avoid a loop.
+internal spec fn can_avoid_loops(source: End, target: End) -> Bool {
+  distance_between(source.box, target.box) >= 3 or share_a_box(source, target)
+}
+
+// A route from a box to itself never ends where it began, if the box offers another point. With
+// room to avoid a loop and at most one hand-placed run, there's no loop at all.
+internal spec fn obeys_loop_rule(runs: [Run], source: End, target: End) -> Bool {
   (not share_a_box(source, target) or has_two_ends(runs))
-    and (distance_between(source.box, target.box) <= 2 * margin
+    and (not can_avoid_loops(source, target)
       or runs.count(run => run.is_hand_placed) > 1
       or is_loop_free(runs))
 }

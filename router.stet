@@ -206,7 +206,7 @@ fn Search.new(terrain: Terrain, legs: [Leg], number: Size, goals: [Port]) -> Sea
 internal fn find(source: End, target: End, guides: [Guide], margin: Margin) -> List<Run> {
   claim never panics except [too_large]
   claim joins(result, source, target) and stays_out(result, source, target)
-  claim obeys_loop_rule(result, source, target, margin)
+  claim obeys_loop_rule(result, source, target)
   claim every guide in guides {
     if guide.is_hand_placed() { has_placed(result, guide.line) }
   }

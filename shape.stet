@@ -32,7 +32,7 @@ internal type Shape {
 
 internal fn Shape.new(source: End, target: End, margin: Margin) -> Shape {
   claim result.source == source and result.target == target
-  claim result.obeys_loop_rule(margin)
+  claim result.obeys_loop_rule()
 
   routed(source, target, [], margin)
 }
@@ -42,7 +42,7 @@ internal fn Shape.with_ends(self, source: End, target: End, margin: Margin) -> S
   claim result.source == source and result.target == target
   claim if source == @source and target == @target { identical(result, self) }
   claim result.keeps_placed_of(self, margin)
-  claim (source == @source and target == @target) or result.obeys_loop_rule(margin)
+  claim (source == @source and target == @target) or result.obeys_loop_rule()
 
   if source == @source and target == @target { return self }
   (from, to) = (source.port_preferring(@source_side), target.port_preferring(@target_side))
@@ -90,7 +90,7 @@ internal fn Shape.with_segment_at(self, segment: Size, at: Coordinate, margin: M
   require segment < @runs.size
   claim result.source == @source and result.target == @target
   claim result.is_slid_from(self, segment, at)
-  claim identical(result, self) or result.obeys_loop_rule(margin)
+  claim identical(result, self) or result.obeys_loop_rule()
 
   held = @runs[segment].segment
   wanted = Line { axis: held.axis(), at }
@@ -114,7 +114,7 @@ fn Shape.with_segment_on(self, segment: Size, line: Line, margin: Margin) -> Sha
   require segment < @runs.size
   claim never panics except [too_large]
   claim result.source == @source and result.target == @target
-  claim result.keeps_placed_with(self, segment, line) and result.obeys_loop_rule(margin)
+  claim result.keeps_placed_with(self, segment, line) and result.obeys_loop_rule()
 
   var guides = @guides()
   guides[segment] = Guide { line, placed: Extent.of(@runs[segment].segment) }
@@ -140,7 +140,7 @@ fn Shape.straightened(
 ) -> Shape {
   claim never panics except [too_large]
   claim result.source == @source and result.target == @target
-  claim result.obeys_loop_rule(margin)
+  claim result.obeys_loop_rule()
   claim if @ends_on(line) { result.ends_on(line) }
   claim every run in @runs {
     if run.is_hand_placed {
@@ -163,7 +163,7 @@ fn Shape.untangled(self, holds_source: Bool, holds_target: Bool, margin: Margin)
   proved require are_apart(@source.box, @target.box, margin)
   claim never panics except [too_large]
   claim result.source == @source and result.target == @target
-  claim result.obeys_loop_rule(margin)
+  claim result.obeys_loop_rule()
   claim if holds_source { result.runs[0].line() == @runs[0].line() }
   claim if holds_target {
     result.runs[result.runs.size - 1].line() == @runs[@runs.size - 1].line()
@@ -240,7 +240,7 @@ fn routed(source: End, target: End, guides: [Guide], margin: Margin) -> Shape {
     if guide.is_hand_placed() { has_placed(result.runs, guide.line) }
   }
 
-  claim result.obeys_loop_rule(margin)
+  claim result.obeys_loop_rule()
 
   following(router.find(source, target, guides, margin), source, target)
 }

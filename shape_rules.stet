@@ -95,6 +95,6 @@ spec fn is_shifted(run: Run, from: Run, dx: Int, dy: Int) -> Bool {
     and now.to.y == was.to.y + dy
 }
 
-internal spec fn Shape.obeys_loop_rule(self, margin: Margin) -> Bool {
-  obeys_loop_rule(@runs, @source, @target, margin)
+internal spec fn Shape.obeys_loop_rule(self) -> Bool {
+  obeys_loop_rule(@runs, @source, @target)
 }

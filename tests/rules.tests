@@ -151,11 +151,17 @@ pub fn loops_among(all: [Piece]) -> Int {
   count
 }
 
+// The wider of the gaps between the boxes, across or down.
+fn widest_gap(connector: Connector) -> Int {
+  (a, b) = (connector.source().box, connector.target().box)
+  across = max(b.x - a.x - a.width, a.x - b.x - b.width)
+  down = max(b.y - a.y - a.height, a.y - b.y - b.height)
+  max(across, down)
+}
+
 // Whether the boxes are more than two margins apart.
 pub fn has_room(connector: Connector) -> Bool {
-  (a, b) = (connector.source().box, connector.target().box)
-  gaps = [b.x - a.x - a.width, a.x - b.x - b.width, b.y - a.y - a.height, a.y - b.y - b.height]
-  gaps.any(gap => gap > 2 * connector.options.margin)
+  widest_gap(connector) > 2 * connector.options.margin
 }
 
 // Whether both ends are on one box, which offers them two different points.
@@ -165,13 +171,17 @@ pub fn has_two_points(connector: Connector) -> Bool {
     and exits(source).any(from => exits(target).any(to => (from.x, from.y) != (to.x, to.y)))
 }
 
+pub fn avoids_loops(connector: Connector) -> Bool {
+  widest_gap(connector) >= 3 or has_two_points(connector)
+}
+
 // This holds of any connector that the package routed, but needn't of one that was restored.
 pub fn expect_no_forbidden_loop(connector: Connector) {
   if has_two_points(connector) {
     expect connector.points().first() != connector.points().last()
   }
 
-  if has_room(connector) and pieces(connector).count(piece => piece.is_hand_placed) <= 1 {
+  if avoids_loops(connector) and pieces(connector).count(piece => piece.is_hand_placed) <= 1 {
     expect loop_count(connector) == 0
   }
 }

@@ -218,24 +218,39 @@ test "the rules hold through any session on one box" (seed: u64) {
   check_rules(edit rng, connector, 4)
 }
 
-// A long session soon has many hand-placed segments, so these are short, and keep to one or two.
+// A long session soon has many hand-placed segments, so this is short, and keeps to one or two.
+fn check_short_session(edit rng: Rng, take connector: Connector, world: Int) {
+  for is_slide in [true, false, false, true] {
+    if is_slide {
+      slide_segment(edit rng, edit connector, world)
+    } else {
+      move_ends(edit rng, edit connector, world)
+    }
+
+    expect_sound(connector)
+    expect_no_forbidden_loop(connector)
+    connector.release()
+  }
+}
+
 test "one hand-placed segment never leads to a loop" (seed: u64) {
   var rng = random.new(seed)
   for _ in 0..8 {
     world = [16, 40][rng.below(2)]
     options = random_options(edit rng)
-    var connector = Connector(random_end(edit rng, world), random_end(edit rng, world), options)
-    for is_slide in [true, false, false, true] {
-      if is_slide {
-        slide_segment(edit rng, edit connector, world)
-      } else {
-        move_ends(edit rng, edit connector, world)
-      }
+    connector = Connector(random_end(edit rng, world), random_end(edit rng, world), options)
+    check_short_session(edit rng, connector, world)
+  }
+}
 
-      expect_sound(connector)
-      expect_no_forbidden_loop(connector)
-      connector.release()
-    }
+test "nor does it on one box, or between boxes that are close" (seed: u64) {
+  var rng = random.new(seed)
+  options = Options { margin: 2 + rng.below(8), snap: rng.below(2) }
+  on_one_box = random_self_connector(edit rng, 4, options)
+  check_short_session(edit rng, on_one_box, 12)
+  for _ in 0..3 {
+    close = Connector(random_end(edit rng, 16), random_end(edit rng, 16), options)
+    check_short_session(edit rng, close, 16)
   }
 }
 
