@@ -3,7 +3,6 @@
 ## Open questions
 The boxes in these examples are 100 by 100, and are given by their top left corners.
 1. Should a hand-placed segment keep its place along its line, even if that costs bends? Today it only keeps the line, so it can shrink to a stub away from the pointer. With the source at 0,0 fixed to the right and the target at 300,100 fixed to the top, drag the segment from 350,50 to 350,100 over to x = -40. It ends up running from y = -20 to -40. Keeping it beside the pointer would mean ranking its length above the fewest bends.
-2. Should loops be avoided where the boxes are two margins apart or less? Today they aren't, and that includes every connector from a box to itself. Join the right of a box at 0,0 to its top, and pull the first segment to y = 80: it crosses itself at 120,50. Avoiding such loops would sometimes mean giving up the margin, and a gap of 1 or 2 has no room for it at all.
 
 ## Rules that must always hold
 1. Every segment is exactly horizontal or vertical.
@@ -13,7 +12,7 @@ The boxes in these examples are 100 by 100, and are given by their top left corn
 5. When I let go, there are no empty segments and no needless corners.
 6. Nothing is lost until I let go: dragging back, or canceling, restores what I had.
 7. The handles and the label are always on the connector.
-8. With boxes more than two margins apart and at most one hand-placed segment, no reroute leaves a loop: no two segments share a point, unless they're neighbors.
+8. With at most one hand-placed segment, no reroute leaves a loop, if the boxes are at least 3 apart, or are one box with room for two different ends: no two segments share a point, unless they're neighbors.
 9. Avoiding a loop never takes a segment that I placed off its line, or sends the connector through one of its boxes.
 10. On a connector from a box to itself, no reroute puts a floating end on the other end's point while there's another, even if that costs bends. Two boxes are one if they have the same position and size.
 
@@ -36,7 +35,7 @@ The boxes in these examples are 100 by 100, and are given by their top left corn
 - If the best route has a loop, it's replaced. With at most one hand-placed segment, avoiding the loop ranks just after keeping the margin. With several, having the fewest loops ranks just after the fewest bends, within the limit that README.md gives.
 - Hand-placed pieces of one line, with only a detour between them, count as one hand-placed segment.
 - To avoid a loop, a segment may run halfway between two others, however close they are, or a margin or two beyond the outermost. That's only done where it saves a loop or a bend.
-- Loops aren't avoided where the boxes are two margins apart or less.
+- A route that replaces one with a loop may use the middle third of the gap between close boxes, even a gap that two floating ends would otherwise avoid. It keeps its margin elsewhere.
 - A saved connector opens with any loop that it had, and keeps it until a drag of a segment, a box or an end reroutes it, or it's reset.
 - Only the connector's own two boxes are avoided.
 - Starting a different kind of drag, or taking another handle, releases the drag in progress.

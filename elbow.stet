@@ -185,9 +185,7 @@ spec fn Connector.holds(self, grip: Grip, before: Connector) -> Bool {
     and identical(@settled, if before.grip == grip { before.settled } else { before.shown })
 }
 
-spec fn Connector.has_no_forbidden_loop(self) -> Bool {
-  @shown.shape.obeys_loop_rule()
-}
+spec fn Connector.has_no_forbidden_loop(self) -> Bool { @shown.shape.obeys_loop_rule() }
 
 fn Connector.hold(edit self, grip: Grip) {
   proved require if grip is :segment(handle) { @grip == grip or handle.is_of(@shown.shape) }

@@ -9,7 +9,23 @@ part of router
 fn best_of_each_side(terrain: Terrain, legs: [Leg]) -> Found {
   proved require are_legs(legs) and share_a_box(terrain.source, terrain.target)
   claim is_found(result.runs, terrain, legs) and has_two_ends(result.runs)
+  claim if legs.size <= 2 { is_loop_free(result.runs) }
 
-  terrain.by_source_side().map(each => cheapest_route(each, legs)).min_by(found => found.cost)
-    else never
+  choices = terrain.by_source_side().map(each => (each, cheapest_route(each, legs)))
+  var best: Found? = none
+  for (each, cheapest) in choices.sorted_by(((_, found)) => found.cost) {
+    // Untangling takes time, and doesn't make a route cheaper.
+    if best is some(rival) and rival.rank() <= cheapest.rank_with(loops: 0) { break }
+    found = untangled(cheapest, each, legs) else cheapest
+    if not (best is some(rival) and rival.rank() <= found.rank()) { best = found }
+  }
+
+  best else never
 }
+
+// The fewest loops rank just after the fewest bends. With one pin, none are left by now.
+type Rank = ((Int, Int, Int, Int), Size, Cost)
+
+fn Found.rank(self) -> Rank { @rank_with(loop_count(@runs)) }
+
+fn Found.rank_with(self, loops: Size) -> Rank { (@cost.up_to_bends(), loops, @cost) }

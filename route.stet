@@ -3,7 +3,7 @@
 import ./ends { End, can_keep_out, share_a_box }
 import ./geometry { Line, Rect }
 import ./path { Segment, are_disjoint, keeps_out }
-import ./terrain { distance_between }
+import ./terrain { distance_between, least_gap }
 import ./totals { too_large }
 
 // One of a route's segments.
@@ -95,8 +95,10 @@ internal fn has_two_ends(runs: [Run]) -> Bool {
 }
 
 // Whether a route between these ends has the room to avoid a loop.
-internal spec fn can_avoid_loops(source: End, target: End) -> Bool {
-  distance_between(source.box, target.box) >= 3 or share_a_box(source, target)
+internal fn can_avoid_loops(source: End, target: End) -> Bool {
+  claim result == (distance_between(source.box, target.box) >= 3 or share_a_box(source, target))
+
+  distance_between(source.box, target.box) >= least_gap or share_a_box(source, target)
 }
 
 // A route from a box to itself never ends where it began, if the box offers another point. With

@@ -7,11 +7,11 @@ import ./geometry { Axis, Coordinate, Line, Point, Side, Span }
 import ./guides { Extent, Guide, Leg, are_legs, legs }
 import ./path { Segment, are_disjoint, keeps_out }
 import ./route {
-  Run, has_placed, has_two_ends, is_chain, is_loop_free, joins, loop_count, obeys_loop_rule,
-  stays_out,
+  Run, can_avoid_loops, has_placed, has_two_ends, is_chain, is_loop_free, joins, loop_count,
+  obeys_loop_rule, stays_out,
 }
 import ./terrain {
-  Margin, Terrain, are_apart, each_end_has_an_exit, longest_course, low_side, one_pin_has_a_course,
+  Margin, Terrain, each_end_has_an_exit, longest_course, low_side, one_pin_has_a_course,
   rim_has_an_exit, ring_is_free,
 }
 import ./totals { plus, too_large }
@@ -233,12 +233,11 @@ fn best_route(terrain: Terrain, legs: [Leg]) -> Found {
 
   (source, target) = (terrain.source, terrain.target)
   found = cheapest_route(terrain, legs)
-  if share_a_box(source, target) and not has_two_ends(found.runs) {
-    return best_of_each_side(terrain, legs)
-  }
-
-  if not are_apart(source.box, target.box, terrain.margin) { return found }
-  untangled(found, terrain, legs) else found
+  if not can_avoid_loops(source, target) { return found }
+  if has_two_ends(found.runs) and loops_to_avoid(found.runs, legs) == 0 { return found }
+  roomy = terrain.with_room_to_untangle()
+  if source.box == target.box { return best_of_each_side(roomy, legs) }
+  untangled(found, roomy, legs) else found
 }
 
 // Returns the best route if loops didn't matter.

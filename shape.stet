@@ -7,9 +7,9 @@ import ./ends { End, Port, is_attached, is_buried }
 import ./geometry { Coordinate, Length, Line, Side, Span }
 import ./guides { Extent, Guide, dissolved, has_placed_guide, may_dissolve, stretched }
 import ./path { Path, Segment }
-import ./route { Run, has_placed, joins, loop_count, obeys_loop_rule, stays_out }
+import ./route { Run, can_avoid_loops, has_placed, joins, loop_count, obeys_loop_rule, stays_out }
 import ./router
-import ./terrain { Margin, apart_can_keep_out, are_apart }
+import ./terrain { Margin, apart_can_keep_out }
 import ./totals { too_large }
 
 internal type Shape {
@@ -155,12 +155,12 @@ fn Shape.straightened(
   if is_last and is_nearest_target { shape.runs[last].is_hand_placed = false }
 
   // That may leave too few hand-placed segments to excuse a loop.
-  if shape.has_forbidden_loop(margin) { shape.untangled(is_first, is_last, margin) } else { shape }
+  if shape.has_forbidden_loop() { shape.untangled(is_first, is_last, margin) } else { shape }
 }
 
 // An end that's held keeps its side, so that its segment stays under the pointer.
 fn Shape.untangled(self, holds_source: Bool, holds_target: Bool, margin: Margin) -> Shape {
-  proved require are_apart(@source.box, @target.box, margin)
+  proved require can_avoid_loops(@source, @target)
   claim never panics except [too_large]
   claim result.source == @source and result.target == @target
   claim result.obeys_loop_rule()
@@ -179,8 +179,8 @@ fn Shape.untangled(self, holds_source: Bool, holds_target: Bool, margin: Margin)
   following(router.find(source, target, @guides(), margin), @source, @target)
 }
 
-fn Shape.has_forbidden_loop(self, margin: Margin) -> Bool {
-  are_apart(@source.box, @target.box, margin)
+fn Shape.has_forbidden_loop(self) -> Bool {
+  can_avoid_loops(@source, @target)
     and @runs.count(run => run.is_hand_placed) <= 1
     and loop_count(@runs) > 0
 }

@@ -95,6 +95,4 @@ spec fn is_shifted(run: Run, from: Run, dx: Int, dy: Int) -> Bool {
     and now.to.y == was.to.y + dy
 }
 
-internal spec fn Shape.obeys_loop_rule(self) -> Bool {
-  obeys_loop_rule(@runs, @source, @target)
-}
+internal spec fn Shape.obeys_loop_rule(self) -> Bool { obeys_loop_rule(@runs, @source, @target) }

@@ -10,6 +10,9 @@ import ./path { Segment, is_between, keeps_out }
 // How far a connector keeps from its boxes.
 pub type Margin = Int where 1 <= it <= 1_000_000_000
 
+// The narrowest gap between two boxes that has room for two segments side by side.
+internal const least_gap = 3
+
 // Which of the connector's ends are on a box.
 type Role = source | target | both
 
@@ -123,17 +126,13 @@ fn gap(a: Rect, b: Rect, axis: Axis) -> Int {
 }
 
 // The wider of the gaps between two boxes, across or down. It's 0 if they touch.
-internal spec fn distance_between(a: Rect, b: Rect) -> Int {
-  across = max(b.x - (a.x + a.width), a.x - (b.x + b.width))
-  down = max(b.y - (a.y + a.height), a.y - (b.y + b.height))
-  max(across, down)
-}
+internal fn distance_between(a: Rect, b: Rect) -> Int {
+  claim result == max(
+    max(b.x - (a.x + a.width), a.x - (b.x + b.width)),
+    max(b.y - (a.y + a.height), a.y - (b.y + b.height)),
+  )
 
-// Whether the boxes' margins don't meet, which leaves room for two segments between them.
-internal fn are_apart(a: Rect, b: Rect, margin: Margin) -> Bool {
-  claim result == (distance_between(a, b) > 2 * margin)
-
-  Axis.all.any(axis => gap(a, b, axis) > 2 * margin)
+  max(gap(a, b, :horizontal), gap(a, b, :vertical))
 }
 
 fn space_between(a: Rect, b: Rect, axis: Axis) -> Span? {
@@ -187,35 +186,63 @@ internal fn Terrain.make_room_for(edit self, pin: Line) {
 }
 
 // A segment that's placed at right angles to the gap between close boxes may need one way through
-// the gap to get there, and another to come back. So each margin shrinks to a third of the gap.
+// the gap to get there, and another to come back.
 internal fn Terrain.open_gap_for(edit self, pin: Line) {
   claim @source == old @source and @target == old @target and @margin == old @margin
 
-  way = @middle_third(pin) else return
+  (a, b, across) = (@source.box, @target.box, pin.axis.other())
+  way = middle_third(a, b, pin.axis, @margin) else return
+
+  // A pin that's in line with an end needs no way back.
+  if (@source.ports() + @target.ports()).any(port => port.line() == pin) { return }
+
+  // Floating ends can turn away from a narrow gap, unless the pin is in it.
+  is_in_gap = a.along(across).has(pin.at) and b.along(across).has(pin.at)
+  if gap(a, b, pin.axis) < narrowest_gap(@source, @target, @margin) and not is_in_gap { return }
+  @open_gap(pin.axis, way)
+}
+
+// Returns a copy in which each box has a way of its own all around it, so that the route from one
+// end needn't cross the route to the other.
+internal fn Terrain.with_room_to_untangle(self) -> Terrain {
+  claim result.source == @source and result.target == @target
+
+  var roomy = self
+  (a, b) = (@source.box, @target.box)
+  for axis in Axis.all {
+    if middle_third(a, b, axis, @margin) is some(way) { roomy.open_gap(axis, way) }
+  }
+
+  // A box with no thickness touches itself, so its zone may lack a margin on one side.
+  if a == b {
+    for side in Side.all {
+      roomy.lines.push_unique(border(a.along(side.axis).widened(@margin), side))
+    }
+  }
+
+  roomy
+}
+
+// Shrinks each box's margin to leave this much of the gap between them free.
+fn Terrain.open_gap(edit self, axis: Axis, way: Span) {
+  claim @source == old @source and @target == old @target and @margin == old @margin
+
   for edit each in @obstacles {
-    edit zone = if pin.axis == :horizontal { each.zone_x } else { each.zone_y }
-    is_first = each.box.along(pin.axis).high < way.low
+    edit zone = if axis == :horizontal { each.zone_x } else { each.zone_y }
+    is_first = each.box.along(axis).high < way.low
     if is_first and zone.has(way.low) { zone = Span { ..zone, high: way.low } }
     if not is_first and zone.has(way.high) { zone = Span { ..zone, low: way.high } }
   }
 
-  for at in [way.low, way.high] { @lines.push_unique(Line { axis: pin.axis.other(), at }) }
+  for at in [way.low, way.high] { @lines.push_unique(Line { axis: axis.other(), at }) }
 }
 
-// Returns none if this pin opens no gap.
-fn Terrain.middle_third(self, pin: Line) -> Span? {
-  (a, b, across) = (@source.box, @target.box, pin.axis.other())
-  between = try space_between(a, b, pin.axis)
-  (room, third) = (between.length(), between.length() / 3)
-  if third == 0 or room > 2 * @margin or room < gap(a, b, across) { return none }
-
-  // A pin that's in line with an end needs no way back.
-  if (@source.ports() + @target.ports()).any(port => port.line() == pin) { return none }
-
-  // Floating ends can turn away from a narrow gap, unless the pin is in it.
-  is_in_gap = a.along(across).has(pin.at) and b.along(across).has(pin.at)
-  if room < narrowest_gap(@source, @target, @margin) and not is_in_gap { return none }
-  Span { low: between.low + third, high: between.high - third }
+// Returns none unless the boxes' margins meet in this gap, and it has room for two segments.
+fn middle_third(a: Rect, b: Rect, axis: Axis, margin: Margin) -> Span? {
+  between = try space_between(a, b, axis)
+  room = between.length()
+  if room < least_gap or room > 2 * margin or room < gap(a, b, axis.other()) { return none }
+  Span { low: between.low + room / 3, high: between.high - room / 3 }
 }
 
 // How much of this stretch of a line is inside a box.

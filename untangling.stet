@@ -49,13 +49,12 @@ type Untangling {
 // the best that has none. With several, it has the fewest loops that it can without another bend.
 fn untangled(best: Found, terrain: Terrain, plain_legs: [Leg]) -> Found? {
   proved require are_legs(plain_legs)
-  proved require are_apart(terrain.source.box, terrain.target.box, terrain.margin)
+  proved require can_avoid_loops(terrain.source, terrain.target)
   claim if result is some(found) { is_found(found.runs, terrain, plain_legs) }
   claim if plain_legs.size <= 2 { is_loop_free((result else best).runs) }
 
   has_several_pins = plain_legs.size > 2
-  if has_several_pins and best.runs.size > max_tries { return none }
-  loops = loop_count(best.runs)
+  loops = loops_to_avoid(best.runs, plain_legs)
   if loops == 0 { return none }
 
   var all_legs = copy plain_legs
@@ -75,6 +74,11 @@ fn untangled(best: Found, terrain: Terrain, plain_legs: [Leg]) -> Found? {
   // There's room around both boxes, so one pin never forces a loop.
   proof if not has_several_pins { one_pin_leaves_hope(trail, terrain, all_legs) }
   search.best_route()
+}
+
+// The loops of a route that's too long to search aren't worth counting.
+fn loops_to_avoid(runs: [Run], legs: [Leg]) -> Size {
+  if legs.size > 2 and runs.size > max_tries { 0 } else { loop_count(runs) }
 }
 
 // A leg's grid has enough lines to get around the boxes, but not around other segments. So this

@@ -386,7 +386,7 @@ proof fn plan_gives_hope(
 
 proof fn one_pin_leaves_hope(trail: [Step], terrain: Terrain, legs: [Leg]) {
   require is_trail(trail, terrain, legs) and is_complete(trail, terrain, legs) and legs.size <= 2
-  require are_apart(terrain.source.box, terrain.target.box, terrain.margin)
+  require can_avoid_loops(terrain.source, terrain.target)
   claim has_hopeful_goal(trail, terrain, legs)
 
   pin = legs.get(1)?.pin?.line

@@ -4,7 +4,7 @@
 import elbow { Connector, Point, Rect }
 import ./helpers { at }
 import ./rules {
-  Exit, Piece, bends_between, exits, has_room, has_two_points, is_in_line, line_of, loop_count,
+  Exit, Piece, avoids_loops, bends_between, exits, has_two_points, is_in_line, line_of, loop_count,
   narrowed, piece_between, loops_among, with_margin,
 }
 
@@ -87,13 +87,9 @@ fn with_third(zone: Rect, box: Rect, other: Rect, is_x: Bool) -> Rect {
 }
 
 // Whether this piece makes close boxes share their gap in thirds.
-fn opens_gap(piece: Piece, a: Rect, b: Rect, is_x: Bool, margin: Int, least_gap: Int) -> Bool {
-  room = gap(a, b, is_x)
+fn opens_gap(piece: Piece, a: Rect, b: Rect, is_x: Bool, least_gap: Int) -> Bool {
   is_in_gap = [a, b].all(box => bounds(box, not is_x).0 <= piece.at <= bounds(box, not is_x).1)
-  piece.is_hand_placed
-    and piece.is_vertical != is_x
-    and max(3, gap(a, b, not is_x)) <= room <= 2 * margin
-    and (room >= least_gap or is_in_gap)
+  piece.is_hand_placed and piece.is_vertical != is_x and (gap(a, b, is_x) >= least_gap or is_in_gap)
 }
 
 fn stages_of(former: [Piece], always: [Piece]) -> List<Stage> {
@@ -119,7 +115,7 @@ fn stages_of(former: [Piece], always: [Piece]) -> List<Stage> {
   stages
 }
 
-fn Task.new(connector: Connector, former: [Piece]) -> Task {
+fn Task.new(connector: Connector, former: [Piece], is_avoiding_a_loop: Bool) -> Task {
   (source, target, margin) = (connector.source(), connector.target(), connector.options.margin)
   (a, b) = (source.box, target.box)
   least_gap = if [source, target].all(end => end.attachment == :floating) { margin } else { 0 }
@@ -135,7 +131,12 @@ fn Task.new(connector: Connector, former: [Piece]) -> Task {
       always.extend([line(is_x, low), line(is_x, high)])
     }
 
-    if off_ends.any(piece => opens_gap(piece, a, b, is_x, margin, least_gap)) {
+    if is_avoiding_a_loop and a == b {
+      always.extend([line(is_x, first.0 - margin), line(is_x, first.1 + margin)])
+    }
+
+    is_wanted = is_avoiding_a_loop or off_ends.any(piece => opens_gap(piece, a, b, is_x, least_gap))
+    if is_wanted and max(3, gap(a, b, not is_x)) <= room <= 2 * margin {
       zones = [with_third(zones[0], a, b, is_x), with_third(zones[1], b, a, is_x)]
       for (low, high) in [bounds(zones[0], is_x), bounds(zones[1], is_x)] {
         always.extend([line(is_x, low), line(is_x, high)])
@@ -313,22 +314,32 @@ fn Task.better_than(self, bound: Rank, max_loops: Int?) -> Partial? {
   }
 }
 
+fn Task.rank(self, connector: Connector) -> Rank {
+  points = connector.points()
+  @rank_of(Partial(points[0]), points[1..]) else panic("a hand-placed line was left out")
+}
+
 // `former` is the pieces that the edit asked for: those that were there, as it moved them.
 pub fn expect_ranked_first(connector: Connector, former: [Piece]) {
-  task = Task(connector, former)
-  points = connector.points()
-  own = task.rank_of(Partial(points[0]), points[1..]) else panic("a hand-placed line was left out")
-  expect own.unusual == 0 or has_room(connector)
+  task = Task(connector, former, is_avoiding_a_loop: false)
+  own = task.rank(connector)
+  expect own.unusual == 0 or avoids_loops(connector)
   if task.better_than(own, none) is none { return }
 
-  // Only a loop is a reason to pass over a better route, and it's only worth a bend with one
-  // hand-placed segment. A drag into line with an end may leave just one, and is then routed again.
-  expect has_room(connector)
-  expect task.better_than(Rank { inside: own.inside, too_near: own.too_near }, none) is none
+  // Only a loop is a reason to pass over a better route, or to use the middle third of the gap.
+  expect avoids_loops(connector)
+  roomy = Task(connector, former, is_avoiding_a_loop: true)
+  eased = roomy.rank(connector)
+  expect roomy.better_than(Rank { inside: eased.inside, too_near: eased.too_near }, none) is none
+
+  // It's only worth a bend with one hand-placed segment. A drag into line with an end may leave
+  // just one, and is then routed again.
   if task.stages.size > 2 {
     if connector.handles().count(handle => handle.is_hand_placed) <= 1 { return }
     expect task.better_than(Rank { lost_bends: own.lost_bends, bends: own.bends }, none) is none
   }
 
-  if own.bends <= 8 { expect task.better_than(own, loop_count(connector)) is none }
+  if own.bends > 8 { return }
+  loops = loop_count(connector)
+  expect roomy.better_than(eased, loops) is none or task.better_than(own, loops) is none
 }
