@@ -1,11 +1,12 @@
 // Compares edited connectors with a slow search that tries every route through a small world.
 
 import elbow { Connector, End, Options, Point, Rect }
-import random
-import ./helpers { at, random_end, slide }
+import random { Rng }
+import ./helpers { at, random_end, random_self_connector, slide }
+import ./ranking { is_ahead, zone_with_share }
 import ./rules {
-  Exit, Piece, bends_between, exits, has_room, is_in_line, line_of, loop_count, piece_between,
-  pieces, runs_through, share_a_point, walked, with_margin,
+  Exit, Piece, avoids_loops, bends_between, exits, is_in_line, line_of, loop_count, piece_between,
+  pieces, runs_through, share_a_point, walked,
 }
 
 const margin = 2
@@ -17,8 +18,9 @@ type Placed { piece: Piece, is_after_placed: Bool }
 type Model { zones: [Rect; 2], goals: List<Exit>, placed: List<Placed>, allows_loops: Bool }
 
 // Whether any route has at most this many bends, keeps its margins, runs along the lines of the
-// connector's hand-placed segments in order, and keeps each bend between two of them.
-fn has_route(connector: Connector, bends: Int, allows_loops: Bool = false) -> Bool {
+// connector's hand-placed segments in order, and keeps each bend between two of them. Close boxes
+// each take one of this many `parts` of their gap.
+fn has_route(connector: Connector, bends: Int, parts: Int, allows_loops: Bool = false) -> Bool {
   all = pieces(connector)
   placed = List
     .filled_by(all.size, i => Placed {
@@ -27,9 +29,13 @@ fn has_route(connector: Connector, bends: Int, allows_loops: Bool = false) -> Bo
     })
     .filter(each => each.piece.is_hand_placed)
   (source, target) = (connector.source(), connector.target())
-  zones = [with_margin(source.box, margin), with_margin(target.box, margin)]
-  model = Model { zones, goals: exits(target), placed, allows_loops }
-  exits(source).any(exit => model.can_finish([], exit, bends))
+  (a, b) = (source.box, target.box)
+  zones = [zone_with_share(a, b, margin, parts), zone_with_share(b, a, margin, parts)]
+  exits(source).any(exit => {
+    goals = exits(target).filter(goal => point_of(goal) != point_of(exit))
+    not goals.is_empty()
+      and Model { zones, goals, placed, allows_loops }.can_finish([], exit, bends)
+  })
 }
 
 fn point_of(exit: Exit) -> Point { at(exit.x, exit.y) }
@@ -61,13 +67,12 @@ fn Model.can_finish(self, done: [Piece], start: Exit, bends: Int) -> Bool {
     if passed == @placed.size and @goals.has(back) { return true }
 
     // A route is only inside a margin on its way straight out of one box, or into the other.
-    if done.is_empty() and length < margin { continue }
-    if @goals.any(goal => walked(goal, 1) == back) { continue }
-    is_leaving = done.is_empty() and length == margin
-    if not is_leaving and @zones.any(zone => runs_through(point_of(before), point_of(here), zone)) {
-      break
-    }
-
+    is_arriving = @goals.any(
+      goal => goal.dx == back.dx and goal.dy == back.dy and is_ahead(goal, point_of(here))
+    )
+    is_near = @zones.map(zone => runs_through(point_of(before), point_of(here), zone))
+    is_let_in = (is_near[0] and done.is_empty()) or (is_near[1] and is_arriving)
+    if is_near.has(true) and not is_let_in { break }
     if max((here.x - world / 2).abs(), (here.y - world / 2).abs()) > world + 4 { break }
     for turn in [1, -1] {
       turned = Exit { ..here, dx: here.dy * turn, dy: here.dx * turn }
@@ -78,10 +83,21 @@ fn Model.can_finish(self, done: [Piece], start: Exit, bends: Int) -> Bool {
   false
 }
 
+const options = Options { margin, snap: 0 }
+
 test "no bend is wasted on a loop, and no loop stays that could go for free" (seed: u64) {
   var rng = random.new(seed)
-  options = Options { margin, snap: 0 }
-  var connector = Connector(random_end(edit rng, world), random_end(edit rng, world), options)
+  connector = Connector(random_end(edit rng, world), random_end(edit rng, world), options)
+  check_edits(edit rng, connector)
+}
+
+test "the same holds on one box" (seed: u64) {
+  var rng = random.new(seed)
+  connector = random_self_connector(edit rng, world / 2, options)
+  check_edits(edit rng, connector)
+}
+
+fn check_edits(edit rng: Rng, take connector: Connector) {
   for _ in 0..3 {
     before = pieces(connector)
     slide(edit connector, rng.below(before.size), rng.below(world + 12) - 4)
@@ -108,11 +124,11 @@ test "no bend is wasted on a loop, and no loop stays that could go for free" (se
 
 fn expect_best(connector: Connector) {
   bends = connector.points().size - 2
-  if not has_room(connector) or bends > 7 { return }
+  if not avoids_loops(connector) or bends > 7 { return }
   is_several = pieces(connector).count(piece => piece.is_hand_placed) > 1
   if bends > 0 {
-    expect not has_route(connector, bends - 1, allows_loops: is_several)
+    expect not has_route(connector, bends - 1, parts: 2, allows_loops: is_several)
   }
 
-  if loop_count(connector) > 0 { expect not has_route(connector, bends) }
+  if loop_count(connector) > 0 { expect not has_route(connector, bends, parts: 3) }
 }

@@ -86,6 +86,17 @@ fn with_third(zone: Rect, box: Rect, other: Rect, is_x: Bool) -> Rect {
   }
 }
 
+// A box and its margin, where close boxes each take a half or a third of the wider of their gaps.
+pub fn zone_with_share(box: Rect, other: Rect, margin: Int, parts: Int) -> Rect {
+  var found = zone(box, other, margin, 1)
+  for is_x in [true, false] {
+    is_close = max(3, gap(box, other, not is_x)) <= gap(box, other, is_x) <= 2 * margin
+    if parts == 3 and is_close { found = with_third(found, box, other, is_x) }
+  }
+
+  found
+}
+
 // Whether this piece makes close boxes share their gap in thirds.
 fn opens_gap(piece: Piece, a: Rect, b: Rect, is_x: Bool, least_gap: Int) -> Bool {
   is_in_gap = [a, b].all(box => bounds(box, not is_x).0 <= piece.at <= bounds(box, not is_x).1)
@@ -278,7 +289,7 @@ fn Task.ways_on(self, route: Partial, way: Exit) -> List<(Partial, Bool)> {
   found
 }
 
-fn is_ahead(way: Exit, point: Point) -> Bool {
+pub fn is_ahead(way: Exit, point: Point) -> Bool {
   (point.x - way.x).sign() == way.dx and (point.y - way.y).sign() == way.dy
 }
 
