@@ -34,8 +34,7 @@ The boxes in these examples are 100 by 100, and are given by their top left corn
 - If an end is buried in the other box, the connector runs inside boxes for as short a distance as it can.
 - If the best route has a loop, it's replaced. With at most one hand-placed segment, avoiding the loop ranks just after keeping the margin. With several, having the fewest loops ranks just after the fewest bends, within the limit that README.md gives.
 - Hand-placed pieces of one line, with only a detour between them, count as one hand-placed segment.
-- To avoid a loop, a segment may run halfway between two others, however close they are, or a margin or two beyond the outermost. That's only done where it saves a loop or a bend.
-- A route that replaces one with a loop may use the middle third of the gap between close boxes, even a gap that two floating ends would otherwise avoid. It keeps its margin elsewhere.
+- To avoid a loop, a segment may run halfway between two others, however close they are, or a margin or two beyond the outermost. It may also run in the middle third of the gap between close boxes, even one that floating ends would avoid. That's only done where it saves a loop or a bend.
 - A saved connector opens with any loop that it had, and keeps it until a drag of a segment, a box or an end reroutes it, or it's reset.
 - Only the connector's own two boxes are avoided.
 - Starting a different kind of drag, or taking another handle, releases the drag in progress.

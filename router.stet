@@ -24,7 +24,7 @@ type Cost {
   // The number of bends between two hand-placed segments that the route leaves out.
   lost_corners: Int = 0,
   bends: Int = 0,
-  // The number of segments on lanes, which may run close to other segments.
+  // The number of segments on lanes or spare lines, which may run close to other segments or a box.
   lanes: Int = 0,
   // How much of the hand-placed segments is cut off. Without this, the shortest route would shrink
   // them to spikes, or slide them along their lines and away from the pointer.
@@ -494,7 +494,10 @@ fn step_to(trail: [Step], heading: Side, point: Point, leg: Leg, terrain: Terrai
     cost.lost_length = plus(cost.lost_length, lost)
   }
 
-  if is_new_segment and leg.lanes.has(line) { cost.lanes = plus(cost.lanes, 1) }
+  if is_new_segment and (leg.lanes.has(line) or terrain.is_spare(line)) {
+    cost.lanes = plus(cost.lanes, 1)
+  }
+
   cost.length = plus(cost.length, span.length())
   if is_new_segment and not leg.lines.has(line) { cost.moved = plus(cost.moved, 1) }
   if not terrain.middles.has(line) { cost.off_center = plus(cost.off_center, span.length()) }

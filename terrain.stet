@@ -23,11 +23,15 @@ fn Obstacle.zone(self, axis: Axis) -> Span {
   if axis == :horizontal { @zone_x } else { @zone_y }
 }
 
+fn Obstacle.has_in_zone(self, line: Line) -> Bool { @zone(line.axis.other()).has_inside(line.at) }
+
 internal type Terrain {
   pub readonly source: End,
   pub readonly target: End,
   pub readonly margin: Margin,
   obstacles: List<Obstacle>,
+  // What they were before they made room to avoid a loop, if they have.
+  former_obstacles: List<Obstacle> = [],
   // The lines that run down the middle of the gap between the boxes.
   pub readonly middles: List<Line>,
   // A route that's clear of the boxes can always be made of these lines, if there is one at all.
@@ -207,7 +211,7 @@ internal fn Terrain.open_gap_for(edit self, pin: Line) {
 internal fn Terrain.with_room_to_untangle(self) -> Terrain {
   claim result.source == @source and result.target == @target
 
-  var roomy = self
+  var roomy = Terrain { ..self, former_obstacles: @obstacles }
   (a, b) = (@source.box, @target.box)
   for axis in Axis.all {
     if middle_third(a, b, axis, @margin) is some(way) { roomy.open_gap(axis, way) }
@@ -221,6 +225,12 @@ internal fn Terrain.with_room_to_untangle(self) -> Terrain {
   }
 
   roomy
+}
+
+// Whether this line is only outside the margins because they've made room to avoid a loop.
+internal fn Terrain.is_spare(self, line: Line) -> Bool {
+  @former_obstacles.any(each => each.has_in_zone(line))
+    and not @obstacles.any(each => each.has_in_zone(line))
 }
 
 // Shrinks each box's margin to leave this much of the gap between them free.
@@ -272,9 +282,7 @@ internal fn Terrain.crowding(self, line: Line, span: Span, heading: Side) -> Int
 fn Obstacle.too_near(self, line: Line, heading: Side) -> Span? {
   across = line.axis.other()
   (box, zone) = (@box.along(line.axis), @zone(line.axis))
-  if @zone(across).has_inside(line.at) and not @ports.any(port => port.line() == line) {
-    return zone
-  }
+  if @has_in_zone(line) and not @ports.any(port => port.line() == line) { return zone }
 
   if not @box.along(across).has(line.at) { return none }
   if box.length() > 1 or @role == :both { return box }

@@ -6,8 +6,10 @@ import ./rules { pieces }
 pub fn box(x: Int, y: Int) -> End { End { box: Rect { x, y, width: 100, height: 100 } } }
 
 // The same, with the end fixed to the middle of a side.
-pub fn fixed(x: Int, y: Int, side: Side) -> End {
-  End { ..box(x, y), attachment: :fixed(side, Share { part: 1, whole: 2 }) }
+pub fn fixed(x: Int, y: Int, side: Side) -> End { fixed_on(box(x, y).box, side) }
+
+pub fn fixed_on(rect: Rect, side: Side) -> End {
+  End { box: rect, attachment: :fixed(side, Share { part: 1, whole: 2 }) }
 }
 
 pub fn at(x: Int, y: Int) -> Point { Point { x, y } }

@@ -1,14 +1,12 @@
-import elbow { Connector, End, Rect, Saved, Share, Side }
+import elbow { Connector, End, Rect, Saved, Side }
 import random
-import ./helpers { drag_target, drawn, hand_placed, placed_lines, redrawn, slide }
+import ./helpers { drag_target, drawn, fixed_on, hand_placed, placed_lines, redrawn, slide }
 import ./rules { expect_sound, loop_count }
 
 // A box that's 120 by 60, with a floating end.
 fn wide(x: Int, y: Int) -> End { End { box: Rect { x, y, width: 120, height: 60 } } }
 
-fn wide_fixed(x: Int, y: Int, side: Side) -> End {
-  End { ..wide(x, y), attachment: :fixed(side, Share { part: 1, whole: 2 }) }
-}
+fn wide_fixed(x: Int, y: Int, side: Side) -> End { fixed_on(wide(x, y).box, side) }
 
 fn top_to_top() -> Connector { Connector(wide_fixed(0, 0, :top), wide_fixed(300, 0, :top)) }
 
@@ -64,9 +62,30 @@ test "with one hand-placed segment, avoiding a loop is worth a bend" {
 
 test "a pull between boxes that are two margins apart ties no pigtail" {
   box = Rect { x: 160, y: 80, width: 120, height: 40 }
-  var connector = Connector(wide(0, 0), End { ..wide_fixed(0, 0, :bottom), box })
+  var connector = Connector(wide(0, 0), fixed_on(box, :bottom))
   slide(edit connector, connector.handles().size - 1, 270)
   expect drawn(connector) == "60,60 60,160 270,160 270,140 220,140 220,120"
+}
+
+test "the middle third of a gap is used to avoid a loop" {
+  source = fixed_on(Rect { x: 260, y: 60, width: 140, height: 160 }, :left)
+  var connector = Connector(source, End { box: Rect { x: 20, y: 140, width: 60, height: 120 } })
+  slide(edit connector, 2, 270)
+  drag_target(edit connector, 180, 200)
+  expect drawn(connector) == "260,140 250,140 250,270 246,270 246,260 240,260"
+}
+
+test "the middle third of a gap isn't used just to be shorter" {
+  source = fixed_on(Rect { x: 40, y: 200, width: 120, height: 100 }, :top)
+  var connector = Connector(source, fixed_on(Rect { x: 80, y: 120, width: 80, height: 40 }, :left))
+  slide(edit connector, 3, 470)
+  expect drawn(connector) == "100,200 100,180 20,180 20,470 0,470 0,140 80,140"
+}
+
+test "boxes that touch keep their loops" {
+  var connector = Connector(wide_fixed(80, 160, :left), wide(140, 220))
+  slide(edit connector, 0, -20)
+  expect drawn(connector) == "80,190 40,190 40,-20 60,-20 60,250 140,250"
 }
 
 test "a loop that was saved stays until the connector is rerouted" {

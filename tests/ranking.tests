@@ -28,6 +28,8 @@ type Stage { placed: Piece?, former: List<Piece> = [], usual: List<Piece> = [] }
 type Task {
   boxes: [Rect; 2],
   zones: [Rect; 2],
+  // The zones before they gave way to avoid a loop.
+  usual_zones: [Rect; 2],
   middles: List<Piece>,
   starts: List<Exit>,
   goals: List<Exit>,
@@ -155,9 +157,11 @@ fn Task.new(connector: Connector, former: [Piece], is_avoiding_a_loop: Bool) -> 
     }
   }
 
+  zones = [narrowed(zones[0], a, former), narrowed(zones[1], b, former)]
   Task {
     boxes: [a, b],
-    zones: [narrowed(zones[0], a, former), narrowed(zones[1], b, former)],
+    zones,
+    usual_zones: zones,
     middles,
     starts: exits(source),
     goals: exits(target),
@@ -175,6 +179,13 @@ fn length_in(piece: Piece, box: Rect) -> Int {
   (near, far) = bounds(box, piece.is_vertical)
   (low, high) = bounds(box, not piece.is_vertical)
   if near < piece.at < far { overlap(piece, low, high) } else { 0 }
+}
+
+// Whether a piece's line goes through any of these zones.
+fn is_within(piece: Piece, zones: [Rect]) -> Bool {
+  zones.any(
+    zone => bounds(zone, piece.is_vertical).0 < piece.at < bounds(zone, piece.is_vertical).1
+  )
 }
 
 // How much of a piece is too near the source's box, or else the target's.
@@ -228,7 +239,11 @@ fn Task.extended(self, route: Partial, to: Point, stage: Size) -> Partial {
 
   rank.bends = route.done.size
   rank.length += piece.high - piece.low
-  if not @stages[stage].usual.any(other => is_in_line(other, piece)) { rank.unusual += 1 }
+  is_squeezed = is_within(piece, @usual_zones) and not is_within(piece, @zones)
+  if is_squeezed or not @stages[stage].usual.any(other => is_in_line(other, piece)) {
+    rank.unusual += 1
+  }
+
   if not @stages[stage].former.any(other => is_in_line(other, piece)) { rank.moved += 1 }
   if not @middles.any(other => is_in_line(other, piece)) {
     rank.off_center += piece.high - piece.low
@@ -339,7 +354,7 @@ pub fn expect_ranked_first(connector: Connector, former: [Piece]) {
 
   // Only a loop is a reason to pass over a better route, or to use the middle third of the gap.
   expect avoids_loops(connector)
-  roomy = Task(connector, former, is_avoiding_a_loop: true)
+  roomy = Task { ..Task(connector, former, is_avoiding_a_loop: true), usual_zones: task.zones }
   eased = roomy.rank(connector)
   expect roomy.better_than(Rank { inside: eased.inside, too_near: eased.too_near }, none) is none
 
