@@ -1,0 +1,41 @@
+// A hand-placed segment stays near the stretch of its line that it covered when the drag began.
+
+import elbow { Connector, End, Rect }
+import ./helpers { drag_target, drawn, fixed, fixed_on, slide }
+import ./rules { expect_sound, length, loop_count, pieces }
+
+test "a held segment doesn't turn up on the far side of its box" {
+  source = fixed_on(Rect { x: 0, y: 0, width: 120, height: 80 }, :top)
+  var connector = Connector(source, fixed_on(Rect { x: 20, y: 140, width: 160, height: 80 }, :top))
+  expect drawn(connector) == "60,0 60,-20 140,-20 140,110 100,110 100,140"
+  slide(edit connector, 0, 110)
+  expect_sound(connector)
+  expect connector.points().size - 2 == 6 and loop_count(connector) == 0
+  expect length(connector) == 340
+  [held] = pieces(connector).filter(piece => piece.is_hand_placed) else panic("not one mark")
+  expect held.is_vertical and (held.at, held.low, held.high) == (110, -40, -20)
+}
+
+test "staying by the pointer may make a connector longer" {
+  var connector = Connector(fixed(0, 0, :right), fixed(300, 100, :top))
+  slide(edit connector, 1, -40)
+  expect drawn(connector) == "100,50 120,50 120,120 -40,120 -40,-20 350,-20 350,100"
+}
+
+test "a box that moves doesn't send a hand-placed segment along its line" {
+  box = Rect { x: 180, y: 380, width: 100, height: 60 }
+  var connector = Connector(End { box }, fixed_on(Rect { ..box, x: 60, y: 40 }, :top))
+  slide(edit connector, 1, -80)
+  expect drawn(connector) == "230,380 230,-80 110,-80 110,40"
+  drag_target(edit connector, 200, 160)
+  expect drawn(connector) == "180,410 160,410 160,-80 250,-80 250,160"
+}
+
+test "staying by its place isn't worth a bend" {
+  source = End { box: Rect { x: 140, y: 40, width: 120, height: 60 } }
+  var connector = Connector(source, fixed_on(Rect { x: 480, y: 40, width: 80, height: 60 }, :top))
+  slide(edit connector, 0, -30)
+  expect drawn(connector) == "140,70 -30,70 -30,20 520,20 520,40"
+  slide(edit connector, 0, 20)
+  expect drawn(connector) == "200,40 200,20 520,20 520,40"
+}
