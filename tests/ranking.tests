@@ -15,6 +15,7 @@ data Rank {
   bends: Int = 0,
   unusual: Int = 0,
   lost_length: Int = 0,
+  from_place: Int = 0,
   length: Int = 0,
   moved: Int = 0,
   off_center: Int = 0,
@@ -37,8 +38,16 @@ type Task {
   stages: List<Stage>,
 }
 
-// A route from the source, at `start`, to `point`.
-data Partial { start: Point, point: Point, done: List<Piece>, stage: Size, rank: Rank }
+// A route from the source, at `start`, to `point`. `held` is its pieces on the stage's hand-placed
+// line, taken as one.
+data Partial {
+  start: Point,
+  point: Point,
+  done: List<Piece>,
+  stage: Size,
+  held: Piece? = none,
+  rank: Rank,
+}
 
 fn Partial.new(start: Point) -> Partial {
   Partial { start, point: start, done: [], stage: 0, rank: Rank {} }
@@ -105,6 +114,12 @@ fn opens_gap(piece: Piece, a: Rect, b: Rect, is_x: Bool, least_gap: Int) -> Bool
   piece.is_hand_placed and piece.is_vertical != is_x and (gap(a, b, is_x) >= least_gap or is_in_gap)
 }
 
+fn joined(first: Piece, later: Piece) -> Piece {
+  Piece { ..first, low: min(first.low, later.low), high: max(first.high, later.high) }
+}
+
+fn distance(a: Piece, b: Piece) -> Int { max(0, max(a.low, b.low) - min(a.high, b.high)) }
+
 fn stages_of(former: [Piece], always: [Piece]) -> List<Stage> {
   var stages: List<Stage> = [Stage { placed: none, usual: always }]
   for piece in former {
@@ -113,12 +128,7 @@ fn stages_of(former: [Piece], always: [Piece]) -> List<Stage> {
     if not piece.is_hand_placed {
       last.former.push(piece)
     } else if edit last.placed is some(placed) and is_in_line(placed, piece) {
-      placed = Piece {
-        ..placed,
-        low: min(placed.low, piece.low),
-        high: max(placed.high, piece.high),
-      }
-
+      placed = joined(placed, piece)
       last.former.push(piece)
     } else {
       stages.push(Stage { placed: piece, former: [piece], usual: copy always + [piece] })
@@ -214,7 +224,7 @@ fn Task.too_near(self, piece: Piece, is_source: Bool) -> Int {
 // Adds a segment to a route. It begins the next stage if `stage` says so.
 fn Task.extended(self, route: Partial, to: Point, stage: Size) -> Partial {
   piece = piece_between(route.point, to, false)
-  var rank = route.rank
+  var rank = route.rank, held = if stage == route.stage { route.held } else { none }
   for i, box in @boxes {
     if i == 1 and box == @boxes[0] { continue }
     rank.inside += length_in(piece, box)
@@ -235,6 +245,9 @@ fn Task.extended(self, route: Partial, to: Point, stage: Size) -> Partial {
     }
 
     rank.lost_length += placed.high - placed.low - kept
+    whole = joined(held else piece, piece)
+    rank.from_place += distance(whole, placed) - (held.map(was => distance(was, placed)) else 0)
+    held = whole
   }
 
   rank.bends = route.done.size
@@ -249,7 +262,7 @@ fn Task.extended(self, route: Partial, to: Point, stage: Size) -> Partial {
     rank.off_center += piece.high - piece.low
   }
 
-  Partial { ..route, point: to, done: route.done + [piece], stage, rank }
+  Partial { ..route, point: to, done: route.done + [piece], stage, held, rank }
 }
 
 // A segment on the next hand-placed line may be that one, or may just be on its way there.
