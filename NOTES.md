@@ -1,8 +1,7 @@
 # Notes
 
 ## Open questions
-The boxes in these examples are 100 by 100, and are given by their top left corners.
-1. Should a hand-placed segment keep its place along its line, even if that costs bends? Today it only keeps the line, so it can shrink to a stub away from the pointer. With the source at 0,0 fixed to the right and the target at 300,100 fixed to the top, drag the segment from 350,50 to 350,100 over to x = -40. It ends up running from y = -20 to -40. Keeping it beside the pointer would mean ranking its length above the fewest bends.
+None.
 
 ## Rules that must always hold
 1. Every segment is exactly horizontal or vertical.
@@ -13,16 +12,18 @@ The boxes in these examples are 100 by 100, and are given by their top left corn
 6. Nothing is lost until I let go: dragging back, or canceling, restores what I had.
 7. The handles and the label are always on the connector.
 8. With at most one hand-placed segment, no reroute leaves a loop, if the boxes are at least 3 apart, or are one box with room for two different ends: no two segments share a point, unless they're neighbors.
-9. Avoiding a loop never takes a segment that I placed off its line, or sends the connector through one of its boxes.
+9. Avoiding a loop, keeping the ends apart or staying near a place never takes a segment that I placed off its line, or sends the connector through one of its boxes.
 10. On a connector from a box to itself, no reroute puts a floating end on the other end's point while there's another, even if that costs bends. Two boxes are one if they have the same position and size.
 
 ## Other rules
 - A connector is tidy during a drag too, so its handles may come and go before the release.
-- Routes are ranked by, in order: staying out of the boxes, keeping the margin, keeping bends between hand-placed segments, fewest bends, keeping the length of hand-placed segments, shortest length, moving the fewest segments, and running down the middle of the gap.
+- Routes are ranked by, in order: staying out of the boxes, keeping the margin, keeping bends between hand-placed segments, fewest bends, keeping the length of hand-placed segments, their least total distance from their places, shortest length, moving the fewest segments, and running down the middle of the gap.
 - A segment that nobody placed runs where one did before, in line with an end, along a margin, down the middle of the gap, or two margins beyond both boxes. The ranking is among those routes. Of a saved stretch of over ten such segments, only the first five and the last five count.
 - So a segment that nobody placed stays put, and a floating end keeps its side, only until another route ranks higher. The middle of a Z isn't centered again when a box moves. Dragging a segment can change a floating end's side too.
 - A hand-placed segment keeps its line, even if that takes extra bends. It grows, shrinks or turns around as its neighbors need.
-- It gives way when a box lies on it, outline included, and the boxes and their margins leave none of it free. If the box is released there, the segment is forgotten.
+- Its place is the stretch of its line that it covered when the drag began, carried sideways if it's the one that's dragged. Its distance from there is the gap along the line, and is 0 if they touch, whichever way it now runs.
+- Staying near a place never costs a bend, a loop or the margin. If the nearest route would keep more loops, because they aren't avoided or the search gives up, the places are left out of the ranking.
+- A hand-placed segment gives way when a box lies on it, outline included, and the boxes and their margins leave none of it free. If the box is released there, the segment is forgotten.
 - A segment that's dragged to where a box would cover it waits a margin away, on the nearer side.
 - A segment may be placed inside the margin, which makes the margin that narrow on that side of the box.
 - A segment that's dragged into line with an end stops being hand-placed. One that a moving box lines up with is still hand-placed.

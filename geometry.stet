@@ -85,6 +85,12 @@ internal fn Span.behind(self, point: Point, heading: Side) -> Int {
   if heading.sign > 0 { at - @low } else { @high - at }
 }
 
+// How far someone at this point who faces this way has gone beyond all of the span.
+internal fn Span.overshoot(self, point: Point, heading: Side) -> Int {
+  at = point.along(heading.axis)
+  max(0, if heading.sign > 0 { at - @high } else { @low - at })
+}
+
 // The shortest span that covers both.
 internal fn Span.joined(self, other: Span) -> Span {
   Span { low: min(@low, other.low), high: max(@high, other.high) }

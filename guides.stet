@@ -3,6 +3,7 @@
 
 import ./geometry { Line, Side, Span }
 import ./path { Segment }
+import ./route { Run }
 
 // The stretch of its line that a segment takes up, and which way it runs from the source.
 internal data Extent { span: Span, heading: Side }
@@ -21,13 +22,23 @@ internal data Guide { line: Line, placed: Extent? = none }
 
 internal fn Guide.is_hand_placed(self) -> Bool { @placed is not none }
 
+internal fn Guide.of(run: Run) -> Guide {
+  Guide { line: run.line(), placed: if run.is_hand_placed { Extent.of(run.segment) } else { none } }
+}
+
 // A hand-placed segment, as the router sees it.
 internal data Pin { line: Line, extent: Extent }
 
 // The part of a route from one hand-placed segment up to the next. The first leg has no pin, and
 // starts at the source. `lines` are its guides, with the pin first. `lanes` are spare lines
-// that it may use to avoid a loop.
-internal data Leg { pin: Pin?, lines: List<Line> = [], lanes: List<Line> = [] }
+// that it may use to avoid a loop. If it `is_tethered`, it pays for the distance from the pin's
+// place.
+internal data Leg {
+  pin: Pin?,
+  lines: List<Line> = [],
+  lanes: List<Line> = [],
+  is_tethered: Bool = false,
+}
 
 // A leg's search costs the square of its number of lines. No good route has this many in one leg.
 const max_lines = 10
@@ -72,6 +83,19 @@ internal fn legs(guides: [Guide]) -> List<Leg> {
   }
 
   found
+}
+
+// Whether a route along these legs has each hand-placed segment touching its place.
+internal fn keeps_places(runs: [Run], wanted: [Leg]) -> Bool {
+  found = legs(runs.map(Guide.of))
+  for i, leg in wanted {
+    pin = leg.pin else continue
+    if not (found.get(i)?.pin is some(now) and now.extent.span.meets(pin.extent.span)) {
+      return false
+    }
+  }
+
+  true
 }
 
 // Whether this leg's pin meets the next one directly, at a bend that was placed by hand.

@@ -4,7 +4,7 @@ part one_box, untangling, proofs/hope, proofs/reach, proofs/tails, proofs/tour, 
 
 import ./ends { End, Port, can_keep_out, share_a_box }
 import ./geometry { Axis, Coordinate, Line, Point, Side, Span }
-import ./guides { Extent, Guide, Leg, are_legs, legs }
+import ./guides { Extent, Guide, Leg, are_legs, keeps_places, legs }
 import ./path { Segment, are_disjoint, keeps_out }
 import ./route {
   Run, can_avoid_loops, has_placed, has_two_ends, is_chain, is_loop_free, joins, loop_count,
@@ -27,8 +27,10 @@ type Cost {
   // The number of segments on lanes or spare lines, which may run close to other segments or a box.
   lanes: Int = 0,
   // How much of the hand-placed segments is cut off. Without this, the shortest route would shrink
-  // them to spikes, or slide them along their lines and away from the pointer.
+  // them to spikes.
   lost_length: Int = 0,
+  // How far along their lines they are from their places, where someone may be holding one.
+  from_place: Int = 0,
   length: Int = 0,
   // The number of segments that aren't where one was before.
   moved: Int = 0,
@@ -49,6 +51,7 @@ fn Cost.exchanged(self, given: Cost, taken: Cost) -> Cost {
     bends: exchanged(@bends, given.bends, taken.bends),
     lanes: exchanged(@lanes, given.lanes, taken.lanes),
     lost_length: exchanged(@lost_length, given.lost_length, taken.lost_length),
+    from_place: exchanged(@from_place, given.from_place, taken.from_place),
     length: exchanged(@length, given.length, taken.length),
     moved: exchanged(@moved, given.moved, taken.moved),
     off_center: exchanged(@off_center, given.off_center, taken.off_center),
@@ -219,13 +222,26 @@ internal fn find(source: End, target: End, guides: [Guide], margin: Margin) -> L
   }
 
   all_legs = legs(guides)
-  runs = best_route(terrain, all_legs).runs
+  runs = near_its_places(best_route(terrain, all_legs), terrain, all_legs).runs
   proof two_pins_make_two_marks(runs, all_legs)
   runs
 }
 
 // A whole route, and what's wrong with it.
 type Found { runs: List<Run>, cost: Cost }
+
+// Returns a route to take instead of one that has strayed from a hand-placed segment's place.
+//
+// The first search doesn't count that distance, since a new cost would reorder routes that tie, and
+// change some that are already in place. It also shows how few loops there can be.
+fn near_its_places(take first: Found, terrain: Terrain, legs: [Leg]) -> Found {
+  proved require are_legs(legs) and is_found(first.runs, terrain, legs)
+  claim is_found(result.runs, terrain, legs)
+
+  if keeps_places(first.runs, legs) { return first }
+  nearer = best_route(terrain, legs.map(leg => Leg { ..leg, is_tethered: true }))
+  if loop_count(nearer.runs) > loop_count(first.runs) { first } else { nearer }
+}
 
 fn best_route(terrain: Terrain, legs: [Leg]) -> Found {
   proved require are_legs(legs)
@@ -328,7 +344,7 @@ fn arrival(step: Step, leg: Leg, pin: Line) -> Step? {
 
   if not step.can_join(pin) { return none }
   var start = Step { ..step, leg: step.leg + 1, is_start: true }
-  start.cost.lost_length = plus(start.cost.lost_length, left_over(step, leg))
+  start.cost.leave_pin(step, leg)
   if leg.has_corner_with(pin) and not step.is_on_pin {
     start.cost.lost_corners = plus(start.cost.lost_corners, 1)
   }
@@ -434,7 +450,7 @@ fn Search.go_to_goal(edit self, trail: [Step], heading: Side) {
   for goal in @goals {
     if heading != goal.side.opposite() or not goal.faces(trail[trail.size - 1].point) { continue }
     var step = step_to(trail, heading, goal.point, @legs[@number], @terrain)
-    step.cost.lost_length = plus(step.cost.lost_length, left_over(step, @legs[@number]))
+    step.cost.leave_pin(step, @legs[@number])
     if not (@best is some(best) and best.cost <= step.cost) { @best = step }
   }
 }
@@ -490,8 +506,7 @@ fn step_to(trail: [Step], heading: Side, point: Point, leg: Leg, terrain: Terrai
   cost.crowding = plus(cost.crowding, terrain.crowding(line, span, heading))
   if heading != last.heading { cost.bends = plus(cost.bends, 1) }
   if is_new_segment {
-    lost = if is_on_pin { skipped(last.point, heading, leg) } else { left_over(last, leg) }
-    cost.lost_length = plus(cost.lost_length, lost)
+    if is_on_pin { cost.join_pin(last.point, heading, leg) } else { cost.leave_pin(last, leg) }
   }
 
   if is_new_segment and (leg.lanes.has(line) or terrain.is_spare(line)) {
@@ -504,19 +519,33 @@ fn step_to(trail: [Step], heading: Side, point: Point, leg: Leg, terrain: Terrai
   Step { point, heading, leg: last.leg, is_on_pin, cost, previous: trail.size - 1 }
 }
 
-// How much of the pin is cut off by joining it here. Running along it backward loses all of it.
-fn skipped(point: Point, heading: Side, leg: Leg) -> Int {
-  Extent { span, heading: former } = leg.pin?.extent else return 0
-  if heading == former { span.behind(point, heading) } else { span.length() }
+// Pays for the part of the pin that's cut off by joining it here, and for joining it beyond its
+// place. Running along it backward loses all of it.
+fn Cost.join_pin(edit self, point: Point, heading: Side, leg: Leg) {
+  claim @crossing == old @crossing
+
+  Extent { span, heading: former } = leg.pin?.extent else return
+  lost = if heading == former { span.behind(point, heading) } else { span.length() }
+  @lost_length = plus(@lost_length, lost)
+  if leg.is_tethered {
+    @from_place = plus(@from_place, span.overshoot(point, heading))
+  }
 }
 
-// How much of the pin is cut off if the route leaves it after this step.
-fn left_over(step: Step, leg: Leg) -> Int {
-  Extent { span, heading } = leg.pin?.extent else return 0
-  if step.is_on_pin and step.heading == heading {
-    span.behind(step.point, heading.opposite())
-  } else {
-    0
+// If this step is on the pin, pays for the part that's cut off by leaving it here, and for stopping
+// short of its place.
+fn Cost.leave_pin(edit self, step: Step, leg: Leg) {
+  claim @crossing == old @crossing
+
+  Extent { span, heading } = leg.pin?.extent else return
+  if not step.is_on_pin { return }
+  back = step.heading.opposite()
+  if step.heading == heading {
+    @lost_length = plus(@lost_length, span.behind(step.point, back))
+  }
+
+  if leg.is_tethered {
+    @from_place = plus(@from_place, span.overshoot(step.point, back))
   }
 }
 

@@ -226,12 +226,7 @@ internal fn Shape.shifted(self, dx: Coordinate, dy: Coordinate) -> Shape? {
   following(runs, source, target)
 }
 
-fn Shape.guides(self) -> List<Guide> {
-  @runs.map(run => Guide {
-    line: run.line(),
-    placed: if run.is_hand_placed { Extent.of(run.segment) } else { none },
-  })
-}
+fn Shape.guides(self) -> List<Guide> { @runs.map(Guide.of) }
 
 fn routed(source: End, target: End, guides: [Guide], margin: Margin) -> Shape {
   claim never panics except [too_large]

@@ -154,8 +154,9 @@ fn Untangling.start_from(edit self, goal: Port) {
   for done, (corner, way) in ways {
     invariant @has_offered(ways[..done], [])
 
-    lost_length = plus(way.cost.lost_length, left_over(way, @legs[last]))
-    @offer(corner, way, none, Cost { ..way.cost, lost_length })
+    var cost = copy way.cost
+    cost.leave_pin(way, @legs[last])
+    @offer(corner, way, none, cost)
   }
 }
 

@@ -1,4 +1,4 @@
-import elbow { Connector, End, Rect, Saved, Side }
+import elbow { Connector, End, Rect, Saved, Share, Side }
 import random
 import ./helpers { drag_target, drawn, fixed_on, hand_placed, placed_lines, redrawn, slide }
 import ./rules { expect_sound, loop_count }
@@ -7,6 +7,11 @@ import ./rules { expect_sound, loop_count }
 fn wide(x: Int, y: Int) -> End { End { box: Rect { x, y, width: 120, height: 60 } } }
 
 fn wide_fixed(x: Int, y: Int, side: Side) -> End { fixed_on(wide(x, y).box, side) }
+
+// An end that's fixed to the far end of a side.
+fn at_corner(box: Rect, side: Side) -> End {
+  End { box, attachment: :fixed(side, Share { part: 1, whole: 1 }) }
+}
 
 fn top_to_top() -> Connector { Connector(wide_fixed(0, 0, :top), wide_fixed(300, 0, :top)) }
 
@@ -68,18 +73,18 @@ test "a pull between boxes that are two margins apart ties no pigtail" {
 }
 
 test "the middle third of a gap is used to avoid a loop" {
-  source = fixed_on(Rect { x: 260, y: 60, width: 140, height: 160 }, :left)
-  var connector = Connector(source, End { box: Rect { x: 20, y: 140, width: 60, height: 120 } })
-  slide(edit connector, 2, 270)
-  drag_target(edit connector, 180, 200)
-  expect drawn(connector) == "260,140 250,140 250,270 246,270 246,260 240,260"
+  source = fixed_on(Rect { x: 260, y: 180, width: 140, height: 120 }, :top)
+  var connector =
+    Connector(source, at_corner(Rect { x: 180, y: 60, width: 140, height: 100 }, :bottom))
+  slide(edit connector, 1, 200)
+  expect drawn(connector) == "330,180 330,170 420,170 420,160 340,160 340,166 320,166 320,160"
 }
 
 test "the middle third of a gap isn't used just to be shorter" {
-  source = fixed_on(Rect { x: 40, y: 200, width: 120, height: 100 }, :top)
-  var connector = Connector(source, fixed_on(Rect { x: 80, y: 120, width: 80, height: 40 }, :left))
-  slide(edit connector, 3, 470)
-  expect drawn(connector) == "100,200 100,180 20,180 20,470 0,470 0,140 80,140"
+  source = fixed_on(Rect { x: 240, y: 100, width: 120, height: 100 }, :top)
+  var connector = Connector(source, at_corner(Rect { x: 160, y: 0, width: 40, height: 80 }, :right))
+  slide(edit connector, 0, 160)
+  expect drawn(connector) == "300,100 300,-40 160,-40 160,-20 220,-20 220,80 200,80"
 }
 
 test "boxes that touch keep their loops" {

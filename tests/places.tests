@@ -39,3 +39,10 @@ test "staying by its place isn't worth a bend" {
   slide(edit connector, 0, 20)
   expect drawn(connector) == "200,40 200,20 520,20 520,40"
 }
+
+test "a held segment stays near its place where the boxes overlap too" {
+  source = End { box: Rect { x: 100, y: 200, width: 160, height: 140 } }
+  var connector = Connector(source, End { box: Rect { x: 120, y: 40, width: 160, height: 170 } })
+  slide(edit connector, 0, 20)
+  expect drawn(connector) == "100,270 80,270 80,20 200,20 200,40"
+}

@@ -35,6 +35,7 @@ type Task {
   starts: List<Exit>,
   goals: List<Exit>,
   needs_two_ends: Bool,
+  counts_places: Bool = true,
   stages: List<Stage>,
 }
 
@@ -246,7 +247,8 @@ fn Task.extended(self, route: Partial, to: Point, stage: Size) -> Partial {
 
     rank.lost_length += placed.high - placed.low - kept
     whole = joined(held else piece, piece)
-    rank.from_place += distance(whole, placed) - (held.map(was => distance(was, placed)) else 0)
+    counted = held.map(was => distance(was, placed)) else 0
+    if @counts_places { rank.from_place += distance(whole, placed) - counted }
     held = whole
   }
 
@@ -366,7 +368,14 @@ pub fn expect_ranked_first(connector: Connector, former: [Piece]) {
   if task.better_than(own, none) is none { return }
 
   // Only a loop is a reason to pass over a better route, or to use the middle third of the gap.
-  expect avoids_loops(connector)
+  if not avoids_loops(connector) {
+    // Where loops stay, the places are left out of the ranking if they would add one.
+    placeless = Task { ..task, counts_places: false }
+    expect placeless.better_than(placeless.rank(connector), none) is none
+    expect task.better_than(Rank { ..own, length: 0 }, none) is not none
+    return
+  }
+
   roomy = Task { ..Task(connector, former, is_avoiding_a_loop: true), usual_zones: task.zones }
   eased = roomy.rank(connector)
   expect roomy.better_than(Rank { inside: eased.inside, too_near: eased.too_near }, none) is none
