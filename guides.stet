@@ -5,15 +5,17 @@ import ./geometry { Line, Side, Span }
 import ./path { Segment }
 import ./route { Run }
 
-// The stretch of its line that a segment takes up, and which way it runs from the source.
-internal data Extent { span: Span, heading: Side }
+// The stretch of its line that a segment takes up, and which way it runs from the source. `place`
+// is the stretch that it took up when the drag began, which only differs if an edit is routed
+// twice.
+internal data Extent { span: Span, heading: Side, place: Span }
 
 internal fn Extent.of(segment: Segment) -> Extent {
-  Extent { span: segment.span(), heading: segment.heading() }
+  Extent { span: segment.span(), heading: segment.heading(), place: segment.span() }
 }
 
 fn Extent.joined(self, later: Extent) -> Extent {
-  Extent { ..self, span: @span.joined(later.span) }
+  Extent { ..self, span: @span.joined(later.span), place: @place.joined(later.place) }
 }
 
 // The router has to run along a line that was placed by hand, and only prefers any other. Only a
@@ -24,6 +26,16 @@ internal fn Guide.is_hand_placed(self) -> Bool { @placed is not none }
 
 internal fn Guide.of(run: Run) -> Guide {
   Guide { line: run.line(), placed: if run.is_hand_placed { Extent.of(run.segment) } else { none } }
+}
+
+// Gives a hand-placed guide the place of the one on its line among these.
+internal fn Guide.with_place_from(self, earlier: [Guide]) -> Guide {
+  claim result.line == @line and result.is_hand_placed() == @is_hand_placed()
+
+  extent = @placed else return self
+  pin = legs(earlier).filter_map(leg => leg.pin).first_where(pin => pin.line == @line)
+    else return self
+  Guide { ..self, placed: Extent { ..extent, place: pin.extent.place } }
 }
 
 // A hand-placed segment, as the router sees it.
@@ -90,7 +102,7 @@ internal fn keeps_places(runs: [Run], wanted: [Leg]) -> Bool {
   found = legs(runs.map(Guide.of))
   for i, leg in wanted {
     pin = leg.pin else continue
-    if not (found.get(i)?.pin is some(now) and now.extent.span.meets(pin.extent.span)) {
+    if not (found.get(i)?.pin is some(now) and now.extent.span.meets(pin.extent.place)) {
       return false
     }
   }

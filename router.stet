@@ -524,11 +524,11 @@ fn step_to(trail: [Step], heading: Side, point: Point, leg: Leg, terrain: Terrai
 fn Cost.join_pin(edit self, point: Point, heading: Side, leg: Leg) {
   claim @crossing == old @crossing
 
-  Extent { span, heading: former } = leg.pin?.extent else return
+  Extent { span, heading: former, place } = leg.pin?.extent else return
   lost = if heading == former { span.behind(point, heading) } else { span.length() }
   @lost_length = plus(@lost_length, lost)
   if leg.is_tethered {
-    @from_place = plus(@from_place, span.overshoot(point, heading))
+    @from_place = plus(@from_place, place.overshoot(point, heading))
   }
 }
 
@@ -537,7 +537,7 @@ fn Cost.join_pin(edit self, point: Point, heading: Side, leg: Leg) {
 fn Cost.leave_pin(edit self, step: Step, leg: Leg) {
   claim @crossing == old @crossing
 
-  Extent { span, heading } = leg.pin?.extent else return
+  Extent { span, heading, place } = leg.pin?.extent else return
   if not step.is_on_pin { return }
   back = step.heading.opposite()
   if step.heading == heading {
@@ -545,7 +545,7 @@ fn Cost.leave_pin(edit self, step: Step, leg: Leg) {
   }
 
   if leg.is_tethered {
-    @from_place = plus(@from_place, span.overshoot(step.point, back))
+    @from_place = plus(@from_place, place.overshoot(step.point, back))
   }
 }
 

@@ -119,9 +119,10 @@ fn Shape.with_segment_on(self, segment: Size, line: Line, margin: Margin) -> Sha
   var guides = @guides()
   guides[segment] = Guide { line, placed: Extent.of(@runs[segment].segment) }
   prove guides.map(guide => guide.line) == @lines().with_item_at(segment, line)
-  shape = routed(@source, @target, dissolved(guides), margin)
+  wanted = dissolved(guides)
+  shape = routed(@source, @target, wanted, margin)
   (before, after) = (dissolved(guides[..segment + 1]), dissolved(guides[segment..]))
-  shape.straightened(line, has_only(before, line), has_only(after, line), margin)
+  shape.straightened(line, has_only(before, line), has_only(after, line), wanted, margin)
 }
 
 // Whether nothing on another line is hand-placed.
@@ -136,6 +137,7 @@ fn Shape.straightened(
   line: Line,
   is_nearest_source: Bool,
   is_nearest_target: Bool,
+  wanted: [Guide],
   margin: Margin,
 ) -> Shape {
   claim never panics except [too_large]
@@ -155,11 +157,21 @@ fn Shape.straightened(
   if is_last and is_nearest_target { shape.runs[last].is_hand_placed = false }
 
   // That may leave too few hand-placed segments to excuse a loop.
-  if shape.has_forbidden_loop() { shape.untangled(is_first, is_last, margin) } else { shape }
+  if shape.has_forbidden_loop() {
+    shape.untangled(is_first, is_last, wanted, margin)
+  } else {
+    shape
+  }
 }
 
 // An end that's held keeps its side, so that its segment stays under the pointer.
-fn Shape.untangled(self, holds_source: Bool, holds_target: Bool, margin: Margin) -> Shape {
+fn Shape.untangled(
+  self,
+  holds_source: Bool,
+  holds_target: Bool,
+  wanted: [Guide],
+  margin: Margin,
+) -> Shape {
   proved require can_avoid_loops(@source, @target)
   claim never panics except [too_large]
   claim result.source == @source and result.target == @target
@@ -176,7 +188,8 @@ fn Shape.untangled(self, holds_source: Bool, holds_target: Bool, margin: Margin)
   source = if holds_source { @source.fixed_to(@source_side) } else { @source }
   target = if holds_target { @target.fixed_to(@target_side) } else { @target }
   proof apart_can_keep_out(source, target)
-  following(router.find(source, target, @guides(), margin), @source, @target)
+  guides = @guides().map(guide => guide.with_place_from(wanted))
+  following(router.find(source, target, guides, margin), @source, @target)
 }
 
 fn Shape.has_forbidden_loop(self) -> Bool {

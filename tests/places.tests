@@ -1,7 +1,7 @@
 // A hand-placed segment stays near the stretch of its line that it covered when the drag began.
 
-import elbow { Connector, End, Rect }
-import ./helpers { drag_target, drawn, fixed, fixed_on, slide }
+import elbow { Connector, End, Options, Rect, Saved }
+import ./helpers { at, drag_target, drawn, fixed, fixed_on, slide }
 import ./rules { expect_sound, length, loop_count, pieces }
 
 test "a held segment doesn't turn up on the far side of its box" {
@@ -45,4 +45,16 @@ test "a held segment stays near its place where the boxes overlap too" {
   var connector = Connector(source, End { box: Rect { x: 120, y: 40, width: 160, height: 170 } })
   slide(edit connector, 0, 20)
   expect drawn(connector) == "100,270 80,270 80,20 200,20 200,40"
+}
+
+test "a drag into line with an end, which is routed twice, keeps the places that it began with" {
+  source = End { box: Rect { x: 13, y: 27, width: 2, height: 3 } }
+  target = End { box: Rect { x: 10, y: 16, width: 0, height: 4 } }
+  points = [at(15, 28), at(20, 28), at(20, 30), at(25, 30), at(25, 18), at(10, 18)]
+  saved = Saved { ..Connector(source, target).save(), source_side: :right, target_side: :right }
+  var connector =
+    Connector.restore(Saved { ..saved, points, hand_placed: [2] }, Options { margin: 5, snap: 0 })
+  slide(edit connector, 3, 10)
+  [placed] = pieces(connector).filter(piece => piece.is_hand_placed) else panic("not one mark")
+  expect loop_count(connector) == 0 and placed.at == 30 and placed.low <= 25 and 20 <= placed.high
 }
