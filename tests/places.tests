@@ -58,3 +58,18 @@ test "a drag into line with an end, which is routed twice, keeps the places that
   [placed] = pieces(connector).filter(piece => piece.is_hand_placed) else panic("not one mark")
   expect loop_count(connector) == 0 and placed.at == 30 and placed.low <= 25 and 20 <= placed.high
 }
+
+test "staying near its place doesn't add a loop, even between boxes that would keep one" {
+  source = End { box: Rect { x: 120, y: 380, width: 40, height: 100 } }
+  var connector = Connector(source, End { box: Rect { x: 140, y: 320, width: 60, height: 80 } })
+  slide(edit connector, 0, 440)
+  expect drawn(connector) == "160,430 180,430 180,440 220,440 220,360 200,360"
+}
+
+// Going around the left is just as good, and is what one search that counted places would find.
+test "the places don't break a tie between routes that both keep them" {
+  box = Rect { x: 0, y: 60, width: 100, height: 120 }
+  var connector = Connector(End { box }, fixed_on(box, :top))
+  slide(edit connector, 2, 250)
+  expect drawn(connector) == "50,180 50,250 120,250 120,40 50,40 50,60"
+}
