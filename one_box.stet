@@ -7,16 +7,20 @@ part of router
 
 // Returns the best route that has two different ends.
 fn best_of_each_side(terrain: Terrain, legs: [Leg]) -> Found {
-  proved require are_legs(legs) and share_a_box(terrain.source, terrain.target)
-  claim is_found(result.runs, terrain, legs) and has_two_ends(result.runs)
-  claim if legs.size <= 2 { is_loop_free(result.runs) }
+  proved require are_legs(legs)
+    and share_a_box(terrain.source, terrain.target)
+    and terrain.has_room()
+  claim is_untangled(result.runs, terrain, legs)
 
   choices = terrain.by_source_side().map(each => (each, cheapest_route(each, legs)))
   var best: Found? = none
-  for (each, cheapest) in choices.sorted_by(((_, found)) => found.cost) {
+  for done, (each, cheapest) in choices.sorted_by(((_, found)) => found.cost) {
+    invariant if best is some(found) { is_untangled(found.runs, terrain, legs) } else { done == 0 }
+
     // Untangling takes time, and doesn't make a route cheaper.
     if best is some(rival) and rival.rank() <= cheapest.rank_with(loops: 0) { break }
     found = untangled(cheapest, each, legs) else cheapest
+    proof one_side_is_enough(found.runs, each, terrain, legs)
     if not (best is some(rival) and rival.rank() <= found.rank()) { best = found }
   }
 

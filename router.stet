@@ -11,8 +11,8 @@ import ./route {
   obeys_loop_rule, stays_out,
 }
 import ./terrain {
-  Margin, Terrain, each_end_has_an_exit, longest_course, low_side, one_pin_has_a_course,
-  rim_has_an_exit, ring_is_free,
+  Margin, Terrain, each_end_has_an_exit, ends_can_keep_out, longest_course, low_side,
+  one_pin_has_a_course, rim_has_an_exit, ring_is_free,
 }
 import ./totals { plus, too_large }
 
@@ -235,8 +235,8 @@ type Found { runs: List<Run>, cost: Cost }
 // The first search doesn't count that distance, since a new cost would reorder routes that tie, and
 // change some that are already in place. It also shows how few loops there can be.
 fn near_its_places(take first: Found, terrain: Terrain, legs: [Leg]) -> Found {
-  proved require are_legs(legs) and is_found(first.runs, terrain, legs)
-  claim is_found(result.runs, terrain, legs)
+  proved require are_legs(legs) and is_untangled(first.runs, terrain, legs)
+  claim is_untangled(result.runs, terrain, legs)
 
   if keeps_places(first.runs, legs) { return first }
   nearer = best_route(terrain, legs.map(leg => Leg { ..leg, is_tethered: true }))
@@ -245,7 +245,7 @@ fn near_its_places(take first: Found, terrain: Terrain, legs: [Leg]) -> Found {
 
 fn best_route(terrain: Terrain, legs: [Leg]) -> Found {
   proved require are_legs(legs)
-  claim is_found(result.runs, terrain, legs)
+  claim is_untangled(result.runs, terrain, legs)
 
   (source, target) = (terrain.source, terrain.target)
   found = cheapest_route(terrain, legs)
@@ -270,10 +270,10 @@ fn cheapest_route(terrain: Terrain, legs: [Leg]) -> Found {
 // With no goals, the trail gets every slot of every leg.
 fn explore_legs(terrain: Terrain, legs: [Leg], goals: [Port], edit trail: List<Step>) -> Step? {
   proved require are_legs(legs) and trail.is_empty()
-  proved require every goal in goals { terrain.target.has_port(goal.point, goal.side) }
+  proved require every goal in goals { terrain.has_goal(goal.point, goal.side) }
   claim is_trail(trail, terrain, legs)
   claim if result is some(last) { is_last(last, trail, terrain, legs) }
-  claim if has_every_port(goals, terrain.target) { result is some(last) and last.is_good(terrain) }
+  claim if has_every_goal(goals, terrain) { result is some(last) and last.is_good(terrain) }
   claim if goals.is_empty() { is_complete(trail, terrain, legs) }
 
   var starts = terrain.source.ports()
@@ -297,7 +297,7 @@ fn explore_legs(terrain: Terrain, legs: [Leg], goals: [Port], edit trail: List<S
   spec former = trail
   var search = Search(terrain, legs, legs.size - 1, goals)
   search.explore(starts, edit trail)
-  proof if has_every_port(goals, terrain.target) and not search.has_good_route() {
+  proof if has_every_goal(goals, terrain) and not search.has_good_route() {
     reaches_the_target(search, trail, starts)
   }
 
@@ -553,6 +553,7 @@ fn Cost.leave_pin(edit self, step: Step, leg: Leg) {
 fn route_to(last: Step, trail: [Step], terrain: Terrain, legs: [Leg]) -> List<Run> {
   proved require is_trail(trail, terrain, legs) and is_last(last, trail, terrain, legs)
   claim joins(result, terrain.source, terrain.target) and has_pins_after(result, legs, 0)
+  claim terrain.is_goal_of(result[result.size - 1].segment)
   claim if last.is_good(terrain) { stays_out(result, terrain.source, terrain.target) }
 
   var step = last, runs = Deque<Run>()

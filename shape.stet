@@ -3,13 +3,15 @@
 part shape_rules
 
 import ./covering { is_covered, lies_on, resting_place }
-import ./ends { End, Port, is_attached, is_buried }
+import ./ends { End, Port, is_attached, is_buried, share_a_box }
 import ./geometry { Coordinate, Length, Line, Side, Span }
 import ./guides { Extent, Guide, dissolved, has_placed_guide, may_dissolve, stretched }
 import ./path { Path, Segment }
-import ./route { Run, can_avoid_loops, has_placed, joins, loop_count, obeys_loop_rule, stays_out }
+import ./route {
+  Run, can_avoid_loops, has_placed, has_two_ends, joins, loop_count, obeys_loop_rule, stays_out,
+}
 import ./router
-import ./terrain { Margin, apart_can_keep_out }
+import ./terrain { Margin, ends_can_keep_out }
 import ./totals { too_large }
 
 internal type Shape {
@@ -140,6 +142,7 @@ fn Shape.straightened(
   wanted: [Guide],
   margin: Margin,
 ) -> Shape {
+  proved require @has_its_two_ends()
   claim never panics except [too_large]
   claim result.source == @source and result.target == @target
   claim result.obeys_loop_rule()
@@ -172,7 +175,7 @@ fn Shape.untangled(
   wanted: [Guide],
   margin: Margin,
 ) -> Shape {
-  proved require can_avoid_loops(@source, @target)
+  proved require can_avoid_loops(@source, @target) and @has_its_two_ends()
   claim never panics except [too_large]
   claim result.source == @source and result.target == @target
   claim result.obeys_loop_rule()
@@ -187,7 +190,7 @@ fn Shape.untangled(
 
   source = if holds_source { @source.fixed_to(@source_side) } else { @source }
   target = if holds_target { @target.fixed_to(@target_side) } else { @target }
-  proof apart_can_keep_out(source, target)
+  proof ends_can_keep_out(source, target)
   guides = @guides().map(guide => guide.with_place_from(wanted))
   following(router.find(source, target, guides, margin), @source, @target)
 }

@@ -96,3 +96,7 @@ spec fn is_shifted(run: Run, from: Run, dx: Int, dy: Int) -> Bool {
 }
 
 internal spec fn Shape.obeys_loop_rule(self) -> Bool { obeys_loop_rule(@runs, @source, @target) }
+
+spec fn Shape.has_its_two_ends(self) -> Bool {
+  not share_a_box(@source, @target) or has_two_ends(@runs)
+}

@@ -1,9 +1,9 @@
 // The space around a connector's two boxes: what a segment runs into there, and which lines are
 // worth running along.
 
-part proofs/courses, proofs/ways_out
+part proofs/arches, proofs/courses, proofs/ways_out
 
-import ./ends { End, Port, can_keep_out, is_buried }
+import ./ends { End, Port, can_keep_out, is_buried, share_a_box }
 import ./geometry { Axis, Length, Line, Point, Rect, Side, Span }
 import ./path { Segment, is_between, keeps_out }
 
@@ -78,16 +78,10 @@ internal fn Terrain.new(source: End, target: End, margin: Margin) -> Terrain {
 internal fn Terrain.goals(self) -> List<Port> {
   claim every goal in result { @has_goal(goal.point, goal.side) }
   claim every side: Side {
-    if @target.allows(side) and @has_goal(@target.port(side).point, side) {
-      result.has(@target.port(side))
-    }
+    if @has_goal_on(side) { result.has(@target.port(side)) }
   }
 
   @target.ports().filter(port => not @is_taken(port.point))
-}
-
-internal spec fn Terrain.has_goal(self, point: Point, side: Side) -> Bool {
-  @target.has_port(point, side) and not @is_taken(point)
 }
 
 // A source that's fixed to the target's box keeps its point to itself, if there's another.
@@ -100,13 +94,23 @@ fn Terrain.is_taken(self, point: Point) -> Bool {
 
 // Returns a copy with the source fixed to each side that leaves the target another point.
 internal fn Terrain.by_source_side(self) -> List<Terrain> {
+  proved require share_a_box(@source, @target) and @has_room()
+  claim result.size > 0 and every each in result { each.is_one_side_of(self) }
+
   @source.ports()
     .filter(port => @target.has_point_besides(port.point))
     .map(port => @with_source_on(port.side))
 }
 
 fn Terrain.with_source_on(self, side: Side) -> Terrain {
-  Terrain { ..self, source: @source.fixed_to(side) }
+  proved require @source.box == @target.box and @has_room()
+  proved require @source.allows(side) and @target.has_point_besides(@source.port(side).point)
+  claim result.is_one_side_of(self)
+
+  one = Terrain { ..self, source: @source.fixed_to(side) }
+  prove one.source.allows(side) and one.source.port(side) == @source.port(side)
+  proof one_side_has_room(self, one)
+  one
 }
 
 // Two floating ends can turn away from a narrow gap, but a fixed one may have to use it.
@@ -210,20 +214,29 @@ internal fn Terrain.open_gap_for(edit self, pin: Line) {
 // end needn't cross the route to the other.
 internal fn Terrain.with_room_to_untangle(self) -> Terrain {
   claim result.source == @source and result.target == @target
+  claim if distance_between(@source.box, @target.box) >= 3 or share_a_box(@source, @target) {
+    result.has_room()
+  }
 
   var roomy = Terrain { ..self, former_obstacles: @obstacles }
   (a, b) = (@source.box, @target.box)
-  for axis in Axis.all {
+  for done, axis in Axis.all {
+    invariant every each in Axis.all[..done] { roomy.has_thirds(each) }
+
     if middle_third(a, b, axis, @margin) is some(way) { roomy.open_gap(axis, way) }
   }
 
   // A box with no thickness touches itself, so its zone may lack a margin on one side.
   if a == b {
-    for side in Side.all {
+    for done, side in Side.all {
+      invariant every each in Side.all[..done] { roomy.has_margin_on(each) }
+
       roomy.lines.push_unique(border(a.along(side.axis).widened(@margin), side))
     }
   }
 
+  proof if distance_between(a, b) >= 3 { gap_makes_room(roomy) }
+  proof if share_a_box(@source, @target) { margins_make_room(roomy) }
   roomy
 }
 
@@ -236,6 +249,8 @@ internal fn Terrain.is_spare(self, line: Line) -> Bool {
 // Shrinks each box's margin to leave this much of the gap between them free.
 fn Terrain.open_gap(edit self, axis: Axis, way: Span) {
   claim @source == old @source and @target == old @target and @margin == old @margin
+  claim every line in old @lines { @lines.has(line) }
+  claim every at in [way.low, way.high] { @lines.has(Line { axis: axis.other(), at }) }
 
   for edit each in @obstacles {
     edit zone = if axis == :horizontal { each.zone_x } else { each.zone_y }

@@ -49,7 +49,7 @@ type Untangling {
 // the best that has none. With several, it has the fewest loops that it can without another bend.
 fn untangled(best: Found, terrain: Terrain, plain_legs: [Leg]) -> Found? {
   proved require are_legs(plain_legs)
-  proved require can_avoid_loops(terrain.source, terrain.target)
+  proved require terrain.has_room()
   claim if result is some(found) { is_found(found.runs, terrain, plain_legs) }
   claim if plain_legs.size <= 2 { is_loop_free((result else best).runs) }
 
@@ -142,7 +142,7 @@ fn Untangling.best_route(edit self) -> Found? {
 
 // Offers each segment that could end at this goal.
 fn Untangling.start_from(edit self, goal: Port) {
-  proved require @is_linked() and @terrain.target.has_port(goal.point, goal.side)
+  proved require @is_linked() and @terrain.has_goal(goal.point, goal.side)
   claim @continues(old self) and @is_linked() and identical(@tried, old @tried)
   claim if (old self).has_hope() { @has_hope() }
   claim if @is_strict() and has_hopeful_way(goal, @legs.size - 1, [], @trail, @terrain, @legs) {

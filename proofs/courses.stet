@@ -1,4 +1,4 @@
-// Why one pin never forces a loop, where the boxes are more than two margins apart.
+// Why one pin never forces a loop, where the boxes are at least 3 apart, or are one box.
 //
 // A course has three parts. From each port, a stub goes around its own box until it can head off in
 // a chosen direction. Between the two stubs is a bridge, which takes in the pin and keeps away from
@@ -15,10 +15,8 @@ internal spec fn Terrain.is_course(self, course: [Segment], pin: Line?) -> Bool 
   0 < course.size <= longest_course
     and is_simple(course)
     and course[0].leaves(@source)
-    and course[course.size - 1].enters(@target)
-    and (every segment in course {
-      @may_use(segment, pin) and keeps_out(segment, @source.box, @target.box)
-    })
+    and @is_goal_of(course[course.size - 1])
+    and @may_use_all(course, pin)
     and takes_in(course, pin)
 }
 
@@ -39,34 +37,139 @@ spec fn Terrain.may_use(self, segment: Segment, pin: Line?) -> Bool {
   @lines.has(segment.line()) or segment.line() == pin
 }
 
+spec fn Terrain.may_use_all(self, segments: [Segment], pin: Line?) -> Bool {
+  every segment in segments {
+    @may_use(segment, pin) and keeps_out(segment, @source.box, @target.box)
+  }
+}
+
 spec fn takes_in(segments: [Segment], pin: Line?) -> Bool {
   pin is none or any segment in segments { segment.line() == pin }
 }
 
-spec fn Terrain.is_roomy(self) -> Bool { distance_between(@source.box, @target.box) > 2 * @margin }
+spec fn never_meet(these: [Segment], those: [Segment]) -> Bool {
+  every a in these {
+    every b in those { not a.meets(b) }
+  }
+}
 
-// The line that's a margin out from one side of a box.
-spec fn beside(box: Rect, side: Side, margin: Margin) -> Line {
-  Line { axis: side.axis.other(), at: box.edge(side).at + side.sign * margin }
+// How far out from one side of a box its own way around runs. That's a margin, or a third of the
+// gap to a box that's close.
+spec fn Terrain.clearance(self, box: Rect, side: Side) -> Margin {
+  opaque
+
+  claim result <= @margin
+
+  other = if box == @source.box { @target.box } else { @source.box }
+  room = (other.edge(side.opposite()).at - box.edge(side).at) * side.sign
+  if 3 <= room <= 2 * @margin and room == distance_between(box, other) { room / 3 } else { @margin }
+}
+
+spec fn Terrain.beside(self, box: Rect, side: Side) -> Line {
+  Line { axis: side.axis.other(), at: box.edge(side).at + side.sign * @clearance(box, side) }
+}
+
+spec fn Terrain.has_ways_around(self) -> Bool {
+  every side: Side {
+    @lines.has(@beside(@source.box, side)) and @lines.has(@beside(@target.box, side))
+  }
+}
+
+// The way around the target is beyond this side of the way around the source.
+spec fn Terrain.is_target_beyond(self, side: Side) -> Bool {
+  (@beside(@target.box, side.opposite()).at - @beside(@source.box, side).at) * side.sign > 0
+}
+
+spec fn Terrain.has_two_yards(self) -> Bool {
+  @has_ways_around() and any side: Side { @is_target_beyond(side) }
+}
+
+// There's a course for any one pin.
+internal spec fn Terrain.has_room(self) -> Bool {
+  opaque
+  @has_two_yards() or (@has_ways_around() and share_a_box(@source, @target))
+}
+
+// It has both borders of the middle third of this gap, if the boxes are close.
+spec fn Terrain.has_thirds(self, axis: Axis) -> Bool {
+  way = middle_third(@source.box, @target.box, axis, @margin) else return true
+  @lines.has(border(way, low_side(axis))) and @lines.has(border(way, low_side(axis).opposite()))
+}
+
+proof fn gap_makes_room(terrain: Terrain) {
+  require distance_between(terrain.source.box, terrain.target.box) >= 3
+  require every axis: Axis { terrain.has_thirds(axis) }
+  claim terrain.has_room()
+
+  prove every side: Side { terrain.lines.has(terrain.beside(terrain.source.box, side)) } by {
+    way_around_is_there(terrain, terrain.source.box, terrain.target.box, side)
+  }
+
+  prove every side: Side { terrain.lines.has(terrain.beside(terrain.target.box, side)) } by {
+    way_around_is_there(terrain, terrain.target.box, terrain.source.box, side)
+  }
+
+  prove Side.all.any(side => terrain.is_target_beyond(side))
+}
+
+// It's the border of the box's zone, or else of the middle third.
+proof fn way_around_is_there(terrain: Terrain, box: Rect, other: Rect, side: Side) {
+  require (box, other) == (terrain.source.box, terrain.target.box)
+    or (other, box) == (terrain.source.box, terrain.target.box)
+  require distance_between(box, other) >= 3 and terrain.has_thirds(side.axis)
+  claim terrain.lines.has(terrain.beside(box, side))
+
+  prove terrain.lines.has(terrain.border(box, other, side))
+}
+
+spec fn Terrain.has_margin_on(self, side: Side) -> Bool {
+  @lines.has(border(@source.box.along(side.axis).widened(@margin), side))
+}
+
+proof fn margins_make_room(terrain: Terrain) {
+  require share_a_box(terrain.source, terrain.target)
+  require every side: Side { terrain.has_margin_on(side) }
+  claim terrain.has_room()
+
+  prove every side: Side {
+    terrain.clearance(terrain.source.box, side) == terrain.margin
+  }
+}
+
+// Fixing the source to a side keeps the room, if the target can still be on another point.
+proof fn one_side_has_room(whole: Terrain, one: Terrain) {
+  require whole.has_room() and whole.source.box == whole.target.box
+  require one.source.box == whole.source.box and one.target == whole.target
+  require one.margin == whole.margin and one.lines == whole.lines
+  require share_a_box(one.source, one.target)
+  claim one.has_room()
+
+  prove every side: Side {
+    one.clearance(one.source.box, side) == whole.clearance(whole.source.box, side)
+  }
 }
 
 spec fn step(from: Point, to: Point) -> Segment { Segment { from, to } }
 
-// A box and its margin, less the outline on one side. It's given as a diagonal.
-spec fn yard(box: Rect, open: Side, margin: Margin) -> Segment {
+// A box and the way around it, less the outline on one side. It's given as a diagonal.
+spec fn Terrain.yard(self, box: Rect, open: Side) -> Segment {
   step(
     Point {
-      x: box.x - margin + (if open == :left { 1 } else { 0 }),
-      y: box.y - margin + (if open == :top { 1 } else { 0 }),
+      x: @beside(box, :left).at + (if open == :left { 1 } else { 0 }),
+      y: @beside(box, :top).at + (if open == :top { 1 } else { 0 }),
     },
     Point {
-      x: box.x + box.width + margin - (if open == :right { 1 } else { 0 }),
-      y: box.y + box.height + margin - (if open == :bottom { 1 } else { 0 }),
+      x: @beside(box, :right).at - (if open == :right { 1 } else { 0 }),
+      y: @beside(box, :bottom).at - (if open == :bottom { 1 } else { 0 }),
     },
   )
 }
 
 spec fn is_in(point: Point, yard: Segment) -> Bool { is_between(point, yard.from, yard.to) }
+
+spec fn are_in(segments: [Segment], yard: Segment) -> Bool {
+  every segment in segments { is_in(segment.from, yard) and is_in(segment.to, yard) }
+}
 
 spec fn Terrain.has_end(self, end: End) -> Bool { end == @source or end == @target }
 
@@ -74,81 +177,67 @@ spec fn first_port(end: End) -> Port {
   end.port(if end.attachment is :fixed(side, _) { side } else { :left })
 }
 
-// The way from an end's port to where it can head off in this direction.
-spec fn stub(end: End, heading: Side, margin: Margin) -> [Segment] {
-  port = first_port(end)
-  out = port.point.onto(beside(end.box, port.side, margin))
+// The way from a port of this box to where it can head off in this direction.
+spec fn Terrain.stub(self, box: Rect, port: Port, heading: Side) -> [Segment] {
+  out = port.point.onto(@beside(box, port.side))
   if port.side == heading { return [] }
   if port.side != heading.opposite() { return [step(port.point, out)] }
-  [
-    step(port.point, out),
-    step(out, out.onto(beside(end.box, low_side(heading.axis.other()), margin))),
-  ]
+  [step(port.point, out), step(out, out.onto(@beside(box, low_side(heading.axis.other()))))]
 }
 
-spec fn foot(end: End, heading: Side, margin: Margin) -> Point {
+spec fn Terrain.foot(self, end: End, heading: Side) -> Point {
   opaque
-  stub(end, heading, margin).last()?.to else first_port(end).point
+  @stub(end.box, first_port(end), heading).last()?.to else first_port(end).point
 }
 
-proof fn margins_are_whole(terrain: Terrain, end: End) {
-  require terrain.is_roomy() and terrain.has_end(end)
-  claim every side: Side { terrain.lines.has(beside(end.box, side, terrain.margin)) }
+proof fn foot_is_in_the_yard(terrain: Terrain, end: End, heading: Side) {
+  claim is_in(terrain.foot(end, heading), terrain.yard(end.box, heading))
 }
 
-proof fn foot_is_in_the_yard(end: End, heading: Side, margin: Margin) {
-  claim is_in(foot(end, heading, margin), yard(end.box, heading, margin))
-}
-
-// The stub and then the ray leave the end soundly, and the stub stays in the yard.
-spec fn Terrain.is_way_off(self, end: End, stub: [Segment], ray: Segment, yard: Segment) -> Bool {
+// The stub and then the ray leave the end soundly.
+spec fn Terrain.is_way_off(self, end: End, stub: [Segment], ray: Segment) -> Bool {
   way = stub + [ray]
-  is_simple(way)
-    and way[0].leaves(end)
-    and (every segment in way {
-      @lines.has(segment.line()) and keeps_out(segment, end.box, end.box)
-    })
-    and every segment in stub { is_in(segment.from, yard) and is_in(segment.to, yard) }
+  stub.size <= 2 and is_simple(way) and way[0].leaves(end) and every segment in way {
+    @lines.has(segment.line()) and keeps_out(segment, end.box, end.box)
+  }
 }
 
 proof fn stub_is_a_way_off(terrain: Terrain, end: End, heading: Side, ray: Segment) {
-  require terrain.is_roomy() and terrain.has_end(end)
-  require ray.is_straight()
-    and ray.from == foot(end, heading, terrain.margin)
-    and ray.heading() == heading
-  claim terrain.is_way_off(
-    end,
-    stub(end, heading, terrain.margin),
-    ray,
-    yard(end.box, heading, terrain.margin),
-  )
+  spec stub = terrain.stub(end.box, first_port(end), heading)
 
-  margins_are_whole(terrain, end)
+  require terrain.has_ways_around() and terrain.has_end(end)
+  require ray.is_straight() and ray.from == terrain.foot(end, heading) and ray.heading() == heading
+
+  claim terrain.is_way_off(end, stub, ray) and are_in(stub, terrain.yard(end.box, heading))
+
   prove terrain.lines.has(first_port(end).line())
-  prove terrain.is_way_off(
-    end,
-    stub(end, heading, terrain.margin),
-    ray,
-    yard(end.box, heading, terrain.margin),
-  ) by {
+  prove every side: Side { terrain.lines.has(terrain.beside(end.box, side)) }
+  prove terrain.is_way_off(end, stub, ray) and are_in(stub, terrain.yard(end.box, heading)) by {
     cases heading
     cases first_port(end).side
   }
 }
 
-// The bridge heads off from the source's foot one way, and comes back to the target's from another.
-spec fn Terrain.is_bridge(self, bridge: [Segment], off: Side, back: Side, pin: Line?) -> Bool {
+// The bridge heads off from one point one way, and comes back to another from another.
+spec fn Terrain.spans(self, bridge: [Segment], from: Port, to: Port, pin: Line?) -> Bool {
   last = bridge.size - 1
-  bridge.size >= 2
+  2 <= bridge.size <= 6
     and is_simple(bridge)
-    and bridge[0].from == foot(@source, off, @margin)
-    and bridge[0].heading() == off
-    and bridge[last].to == foot(@target, back, @margin)
-    and bridge[last].heading() == back.opposite()
-    and (every i in 1..bridge.size { not bridge[i].meets(yard(@source.box, off, @margin)) })
-    and (every i in 0..last { not bridge[i].meets(yard(@target.box, back, @margin)) })
+    and bridge[0].from == from.point
+    and bridge[0].heading() == from.side
+    and bridge[last].to == to.point
+    and bridge[last].heading() == to.side.opposite()
     and (every i in 1..last { @may_use(bridge[i], pin) })
     and takes_in(bridge, pin)
+}
+
+// It goes from the source's foot to the target's, and meets neither yard on the way.
+spec fn Terrain.is_bridge(self, bridge: [Segment], off: Side, back: Side, pin: Line?) -> Bool {
+  from = Port { point: @foot(@source, off), side: off }
+  to = Port { point: @foot(@target, back), side: back }
+  @spans(bridge, from, to, pin)
+    and (every i in 1..bridge.size { not bridge[i].meets(@yard(@source.box, off)) })
+    and every i in 0..bridge.size - 1 { not bridge[i].meets(@yard(@target.box, back)) }
 }
 
 spec fn flipped(segment: Segment) -> Segment { step(segment.to, segment.from) }
@@ -165,6 +254,52 @@ proof fn chains_join(a: [Segment], b: [Segment]) {
   claim is_simple(a + b)
 }
 
+// `last` is the target's stub, which runs from the target.
+spec fn are_parts(first: [Segment], bridge: [Segment], last: [Segment]) -> Bool {
+  bridge.size >= 2
+    and is_simple(first + [bridge[0]])
+    and is_simple(bridge)
+    and is_simple(last + [flipped(bridge[bridge.size - 1])])
+    and never_meet(first, bridge[1..])
+    and never_meet(last, bridge[..bridge.size - 1])
+    and never_meet(first, last)
+}
+
+proof fn parts_join(first: [Segment], bridge: [Segment], last: [Segment]) {
+  require are_parts(first, bridge, last) and last.size <= 2
+  claim is_simple(first + bridge + backward(last))
+
+  rest = backward(last)
+  prove is_simple(first) and is_simple(rest)
+  chains_join(first, bridge)
+  prove never_meet(first, rest)
+  prove never_meet(bridge[..bridge.size - 1], rest)
+  prove every j in 1..rest.size { not bridge[bridge.size - 1].meets(rest[j]) }
+  chains_join(first + bridge, rest)
+}
+
+proof fn parts_make_a_course(
+  terrain: Terrain,
+  first: [Segment],
+  bridge: [Segment],
+  last: [Segment],
+  pin: Line?,
+) {
+  require are_parts(first, bridge, last) and first.size <= 2 and bridge.size <= 6 and last.size <= 2
+  require (first + [bridge[0]])[0].leaves(terrain.source)
+  require terrain.is_goal_of(flipped((last + [flipped(bridge[bridge.size - 1])])[0]))
+  require terrain.may_use_all(first, pin) and terrain.may_use_all(last, pin)
+  require terrain.may_use_all(bridge, pin) and takes_in(bridge, pin)
+  claim terrain.has_course(pin)
+
+  course = first + bridge + backward(last)
+  parts_join(first, bridge, last)
+  prove course[0].leaves(terrain.source)
+  prove terrain.is_goal_of(course[course.size - 1])
+  prove terrain.may_use_all(backward(last), pin)
+  prove terrain.is_course(course, pin)
+}
+
 proof fn bridge_makes_a_course(
   terrain: Terrain,
   bridge: [Segment],
@@ -172,26 +307,26 @@ proof fn bridge_makes_a_course(
   back: Side,
   pin: Line?,
 ) {
-  require terrain.is_roomy() and bridge.size <= 6 and terrain.is_bridge(bridge, off, back, pin)
+  require terrain.has_two_yards() and terrain.is_bridge(bridge, off, back, pin)
   claim terrain.has_course(pin)
 
-  (source, target, margin) = (terrain.source, terrain.target, terrain.margin)
+  (source, target) = (terrain.source, terrain.target)
   stub_is_a_way_off(terrain, source, off, bridge[0])
 
   // Seen from the target, the bridge's last segment is a ray too.
   stub_is_a_way_off(terrain, target, back, flipped(bridge[bridge.size - 1]))
-  parts_make_a_course(
+  yards_keep_parts_apart(
     terrain,
-    stub(source, off, margin),
+    terrain.stub(source.box, first_port(source), off),
     bridge,
-    stub(target, back, margin),
+    terrain.stub(target.box, first_port(target), back),
     off,
     back,
     pin,
   )
 }
 
-proof fn parts_make_a_course(
+proof fn yards_keep_parts_apart(
   terrain: Terrain,
   first: [Segment],
   bridge: [Segment],
@@ -200,120 +335,71 @@ proof fn parts_make_a_course(
   back: Side,
   pin: Line?,
 ) {
-  spec near = yard(terrain.source.box, off, terrain.margin)
-  spec far = yard(terrain.target.box, back, terrain.margin)
+  spec near = terrain.yard(terrain.source.box, off)
+  spec far = terrain.yard(terrain.target.box, back)
 
-  require terrain.is_roomy() and terrain.is_bridge(bridge, off, back, pin)
-  require first.size <= 2 and bridge.size <= 6 and last.size <= 2
-  require terrain.is_way_off(terrain.source, first, bridge[0], near)
-  require terrain.is_way_off(terrain.target, last, flipped(bridge[bridge.size - 1]), far)
+  require terrain.has_two_yards() and terrain.is_bridge(bridge, off, back, pin)
+  require terrain.is_way_off(terrain.source, first, bridge[0]) and are_in(first, near)
+  require terrain.is_way_off(terrain.target, last, flipped(bridge[bridge.size - 1]))
+  require are_in(last, far)
 
   claim terrain.has_course(pin)
 
-  rest = backward(last)
-  course = first + bridge + rest
-  prove not near.meets(far)
-  prove is_simple(first) and is_simple(rest)
-  chains_join(first, bridge)
-  chains_join(first + bridge, rest)
-  prove course[0].leaves(terrain.source)
-  prove course[course.size - 1].enters(terrain.target)
-  prove every segment in first {
-    terrain.may_use(segment, pin) and keeps_out(segment, terrain.source.box, terrain.target.box)
-  }
-
-  prove every segment in bridge {
-    terrain.may_use(segment, pin) and keeps_out(segment, terrain.source.box, terrain.target.box)
-  }
-
-  prove every segment in rest {
-    terrain.may_use(segment, pin) and keeps_out(segment, terrain.source.box, terrain.target.box)
-  }
-
-  prove terrain.is_course(course, pin)
-}
-
-// The target is more than two margins beyond this side of the source.
-spec fn Terrain.is_target_beyond(self, side: Side) -> Bool {
-  (@target.box.edge(side.opposite()).at - @source.box.edge(side).at) * side.sign > 2 * @margin
-}
-
-// The line that's a margin out from whichever box is the farther on this side.
-spec fn Terrain.hull(self, side: Side) -> Line {
-  (a, b) = (beside(@source.box, side, @margin), beside(@target.box, side, @margin))
-  if (a.at - b.at) * side.sign > 0 { a } else { b }
+  prove not near.meets(far) and terrain.source.box != terrain.target.box
+  prove never_meet(first, bridge[1..])
+  prove never_meet(last, bridge[..bridge.size - 1])
+  prove never_meet(first, last)
+  prove terrain.may_use_all(first, pin)
+  prove terrain.may_use_all(bridge, pin)
+  prove terrain.may_use_all(last, pin)
+  parts_make_a_course(terrain, first, bridge, last, pin)
 }
 
 internal proof fn one_pin_has_a_course(terrain: Terrain, pin: Line?) {
-  require distance_between(terrain.source.box, terrain.target.box) > 2 * terrain.margin
+  require terrain.has_room()
   claim terrain.has_course(pin)
 
+  if not terrain.has_two_yards() {
+    one_box_has_a_course(terrain, pin)
+    return
+  }
+
   toward = Side.all.first_where(side => terrain.is_target_beyond(side)) else never
-  over = low_side(toward.axis.other())
-  (from, to) =
-    (foot(terrain.source, over, terrain.margin), foot(terrain.target, over, terrain.margin))
   if pin is some(line) and line.axis == toward.axis {
     bridges_behind(terrain, toward, line)
-  } else if pin is some(line) and line != from.line(over.axis) and line != to.line(over.axis) {
-    bridges_in_two_levels(terrain, toward, line)
   } else {
     bridges_over(terrain, toward, pin)
   }
 }
 
-// With no pin, or one that a stub leads along, the bridge goes straight over both boxes.
+// With no pin, or one that's across the way, the bridge is an arch over both boxes.
 proof fn bridges_over(terrain: Terrain, toward: Side, pin: Line?) {
-  spec over = low_side(toward.axis.other())
-  spec from = foot(terrain.source, over, terrain.margin)
-  spec to = foot(terrain.target, over, terrain.margin)
-
-  require terrain.is_target_beyond(toward)
-  require pin is none or pin == from.line(over.axis) or pin == to.line(over.axis)
-
+  require terrain.has_ways_around() and terrain.is_target_beyond(toward)
+  require pin?.axis != toward.axis
   claim terrain.has_course(pin)
 
-  foot_is_in_the_yard(terrain.source, over, terrain.margin)
-  foot_is_in_the_yard(terrain.target, over, terrain.margin)
-  (a, b) = (from.onto(terrain.ring(over)), to.onto(terrain.ring(over)))
-  bridge = [step(from, a), step(a, b), step(b, to)]
-  bridge_makes_a_course(terrain, bridge, over, over, pin)
-}
-
-// A pin that's across the way takes the bridge from one level to another, above both boxes.
-proof fn bridges_in_two_levels(terrain: Terrain, toward: Side, pin: Line) {
-  spec over = low_side(toward.axis.other())
-  spec from = foot(terrain.source, over, terrain.margin)
-  spec to = foot(terrain.target, over, terrain.margin)
-
-  require terrain.is_target_beyond(toward) and pin.axis == over.axis
-  require pin != from.line(over.axis) and pin != to.line(over.axis)
-
-  claim terrain.has_course(pin)
-
-  foot_is_in_the_yard(terrain.source, over, terrain.margin)
-  foot_is_in_the_yard(terrain.target, over, terrain.margin)
-  is_behind = (pin.at - from.along(toward.axis)) * toward.sign < 0
-  (low, high) = (terrain.hull(over), terrain.ring(over))
-  prove terrain.lines.has(low) and terrain.lines.has(high)
-  (a, d) = if is_behind { (from.onto(low), to.onto(high)) } else { (from.onto(high), to.onto(low)) }
-  (b, c) = (a.onto(pin), d.onto(pin))
-  bridge = [step(from, a), step(a, b), step(b, c), step(c, d), step(d, to)]
-  bridge_makes_a_course(terrain, bridge, over, over, pin)
+  over = low_side(toward.axis.other())
+  (from, to) = (terrain.foot(terrain.source, over), terrain.foot(terrain.target, over))
+  foot_is_in_the_yard(terrain, terrain.source, over)
+  foot_is_in_the_yard(terrain, terrain.target, over)
+  arch_spans(terrain, from, to, over, pin)
+  bridge_makes_a_course(terrain, terrain.arch(from, to, over, pin), over, over, pin)
 }
 
 // A pin that's along the way is taken in behind the source, where no box can be on it.
 proof fn bridges_behind(terrain: Terrain, toward: Side, pin: Line) {
-  require terrain.is_target_beyond(toward) and pin.axis == toward.axis
+  require terrain.has_ways_around() and terrain.is_target_beyond(toward) and pin.axis == toward.axis
   claim terrain.has_course(pin)
 
   away = toward.opposite()
-  from = foot(terrain.source, away, terrain.margin)
+  from = terrain.foot(terrain.source, away)
   low = low_side(toward.axis.other())
   over = if pin.at < from.line(pin.axis).at { low } else { low.opposite() }
-  to = foot(terrain.target, over, terrain.margin)
-  foot_is_in_the_yard(terrain.source, away, terrain.margin)
-  foot_is_in_the_yard(terrain.target, over, terrain.margin)
-  margins_are_whole(terrain, terrain.source)
+  to = terrain.foot(terrain.target, over)
+  foot_is_in_the_yard(terrain, terrain.source, away)
+  foot_is_in_the_yard(terrain, terrain.target, over)
+  prove terrain.lines.has(terrain.beside(terrain.source.box, away))
+  prove terrain.lines.has(terrain.ring(away)) and terrain.lines.has(terrain.ring(over))
   a = from.onto(terrain.ring(away))
   if pin == from.line(pin.axis) or (pin.at - terrain.ring(over).at) * over.sign >= 0 {
     level = if pin == from.line(pin.axis) { terrain.ring(over) } else { pin }
@@ -322,11 +408,12 @@ proof fn bridges_behind(terrain: Terrain, toward: Side, pin: Line) {
     bridge_makes_a_course(terrain, bridge, away, over, pin)
   } else {
     b = a.onto(pin)
-    c = b.onto(beside(terrain.source.box, away, terrain.margin))
+    c = b.onto(terrain.beside(terrain.source.box, away))
     (d, e) = (c.onto(terrain.ring(over)), to.onto(terrain.ring(over)))
     bridge = [step(from, a), step(a, b), step(b, c), step(c, d), step(d, e), step(e, to)]
 
     // It doubles back along the pin, and climbs beside the source to the ring.
+    prove terrain.is_bridge(bridge, away, over, pin) by { cases toward }
     bridge_makes_a_course(terrain, bridge, away, over, pin)
   }
 }

@@ -199,7 +199,7 @@ spec fn has_hopeful_way(
 
 spec fn has_hopeful_goal(trail: [Step], terrain: Terrain, legs: [Leg]) -> Bool {
   any side: Side {
-    terrain.target.allows(side)
+    terrain.has_goal_on(side)
       and has_hopeful_way(terrain.target.port(side), legs.size - 1, [], trail, terrain, legs)
   }
 }
@@ -386,7 +386,7 @@ proof fn plan_gives_hope(
 
 proof fn one_pin_leaves_hope(trail: [Step], terrain: Terrain, legs: [Leg]) {
   require is_trail(trail, terrain, legs) and is_complete(trail, terrain, legs) and legs.size <= 2
-  require can_avoid_loops(terrain.source, terrain.target)
+  require terrain.has_room()
   claim has_hopeful_goal(trail, terrain, legs)
 
   pin = legs.get(1)?.pin?.line

@@ -56,7 +56,7 @@ spec fn is_way(corner: Size, way: Step, entry: Port, leg: Int, trail: [Step], le
 spec fn Untangling.may_offer(self, corner: Size, way: Step, rest: Size?) -> Bool {
   entry = Port { point: way.point, side: way.heading.opposite() }
   match rest {
-    none => @terrain.target.has_port(entry.point, entry.side)
+    none => @terrain.has_goal(entry.point, entry.side)
       and is_way(corner, way, entry, @legs.size - 1, @trail, @legs)
     some(i) => i < @tried.size
       and @tried[i].corner < @trail.size

@@ -165,9 +165,9 @@ spec fn is_gate(step: Step, pin: Line, terrain: Terrain) -> Bool {
     and terrain.has_exit(Port { point: step.point, side: low_side(pin.axis) })
 }
 
-spec fn has_every_port(ports: [Port], end: End) -> Bool {
+spec fn has_every_goal(goals: [Port], terrain: Terrain) -> Bool {
   every side: Side {
-    if end.allows(side) { ports.has(end.port(side)) }
+    if terrain.has_goal_on(side) { goals.has(terrain.target.port(side)) }
   }
 }
 
@@ -175,7 +175,7 @@ proof fn reaches_the_target(search: Search, trail: [Step], starts: [Step]) {
   require search.is_exhausted(trail)
     and has_way_on(starts, search.legs[search.number], search.terrain)
   require every start in starts { start.leg == search.number and trail.has(start) }
-  require has_every_port(search.goals, search.terrain.target)
+  require has_every_goal(search.goals, search.terrain)
   claim search.has_good_route()
 
   terrain = search.terrain
@@ -183,7 +183,7 @@ proof fn reaches_the_target(search: Search, trail: [Step], starts: [Step]) {
   sets_out(search, trail, starts)
   prove every side: Side {
     every line in terrain.lines {
-      if terrain.target.allows(side) and terrain.is_exit(terrain.target.port(side), line) {
+      if terrain.has_goal_on(side) and terrain.is_exit(terrain.target.port(side), line) {
         search.has_good_route()
       }
     }

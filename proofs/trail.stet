@@ -47,7 +47,7 @@ spec fn is_last(step: Step, trail: [Step], terrain: Terrain, legs: [Leg]) -> Boo
   is_linked(step, trail, trail.size, terrain, legs)
     and not step.is_start
     and step.leg == legs.size - 1
-    and terrain.target.has_port(step.point, step.heading.opposite())
+    and terrain.has_goal(step.point, step.heading.opposite())
 }
 
 // Every step that the search is holding was made from the trail.
@@ -56,7 +56,7 @@ spec fn Search.is_linked_to(self, trail: [Step]) -> Bool {
     and is_trail(trail, @terrain, @legs)
     and (every step in trail { step.leg <= @number })
     and (every goal in @goals {
-      @number == @legs.size - 1 and @terrain.target.has_port(goal.point, goal.side)
+      @number == @legs.size - 1 and @terrain.has_goal(goal.point, goal.side)
     })
     and (every step in @queue.items() {
       step.leg == @number
@@ -102,18 +102,37 @@ spec fn is_tail(runs: [Run], step: Step, terrain: Terrain, legs: [Leg]) -> Bool 
   runs.size > 0
     and is_chain(runs)
     and runs[0].segment.from == step.point
-    and runs[runs.size - 1].segment.enters(terrain.target)
+    and terrain.is_goal_of(runs[runs.size - 1].segment)
     and has_pins_after(runs, legs, step.made_in())
 }
 
 // The runs are a whole route, which takes in every pin.
 spec fn is_found(runs: [Run], terrain: Terrain, legs: [Leg]) -> Bool {
   joins(runs, terrain.source, terrain.target)
+    and terrain.is_goal_of(runs[runs.size - 1].segment)
     and stays_out(runs, terrain.source, terrain.target)
     and has_pins_after(runs, legs, 0)
+}
+
+// It also has two ends, and no loop with at most one pin, wherever there's room for that.
+spec fn is_untangled(runs: [Run], terrain: Terrain, legs: [Leg]) -> Bool {
+  (source, target) = (terrain.source, terrain.target)
+  is_found(runs, terrain, legs)
+    and (not share_a_box(source, target) or has_two_ends(runs))
+    and (not can_avoid_loops(source, target) or legs.size > 2 or is_loop_free(runs))
 }
 
 proof fn two_pins_make_two_marks(runs: [Run], legs: [Leg]) {
   require are_legs(legs) and has_pins_after(runs, legs, 0)
   claim if legs.size > 2 { runs.count(run => run.is_hand_placed) > 1 }
+}
+
+// A route from one of the source's sides will do for the whole, and can't end where it began.
+proof fn one_side_is_enough(runs: [Run], one: Terrain, whole: Terrain, legs: [Leg]) {
+  require one.is_one_side_of(whole) and is_found(runs, one, legs)
+  require legs.size > 2 or is_loop_free(runs)
+  claim is_untangled(runs, whole, legs)
+
+  ends_can_keep_out(one.source, one.target)
+  prove has_two_ends(runs)
 }

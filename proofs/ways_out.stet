@@ -38,17 +38,47 @@ internal spec fn Terrain.has_exit(self, port: Port) -> Bool {
   any line in @lines { @is_exit(port, line) }
 }
 
+internal spec fn Terrain.has_goal(self, point: Point, side: Side) -> Bool {
+  @target.has_port(point, side) and not @is_taken(point)
+}
+
+internal spec fn Terrain.has_goal_on(self, side: Side) -> Bool {
+  @target.allows(side) and not @is_taken(@target.port(side).point)
+}
+
+internal spec fn Terrain.is_goal_of(self, last: Segment) -> Bool {
+  @has_goal(last.to, last.heading().opposite())
+}
+
+// The source is fixed to one of the sides that it had, and there's still room to untangle.
+internal spec fn Terrain.is_one_side_of(self, whole: Terrain) -> Bool {
+  opaque
+  @source.attachment is :fixed(side, _)
+    and whole.source.allows(side)
+    and @source == whole.source.fixed_to(side)
+    and @target == whole.target
+    and share_a_box(@source, @target)
+    and @has_room()
+}
+
 internal proof fn each_end_has_an_exit(terrain: Terrain) {
   claim any side: Side {
     terrain.source.allows(side) and terrain.has_exit(terrain.source.port(side))
   }
 
   claim any side: Side {
-    terrain.target.allows(side) and terrain.has_exit(terrain.target.port(side))
+    terrain.has_goal_on(side) and terrain.has_exit(terrain.target.port(side))
   }
 
   has_an_exit(terrain, terrain.source, terrain.target)
   has_an_exit(terrain, terrain.target, terrain.source)
+
+  // On one box, some point isn't taken, and every port leads straight to the ring.
+  prove every side: Side {
+    if terrain.source.box == terrain.target.box and terrain.target.allows(side) {
+      terrain.is_exit(terrain.target.port(side), terrain.ring(side))
+    }
+  }
 }
 
 proof fn has_an_exit(terrain: Terrain, end: End, other: End) {
@@ -122,7 +152,9 @@ internal proof fn ring_is_free(terrain: Terrain) {
   }
 }
 
-// Boxes that don't touch leave each end a way out.
-internal proof fn apart_can_keep_out(source: End, target: End) {
-  claim if distance_between(source.box, target.box) > 0 { can_keep_out(source, target) }
+// Boxes that don't touch leave each end a way out, and so does one box.
+internal proof fn ends_can_keep_out(source: End, target: End) {
+  claim if distance_between(source.box, target.box) > 0 or source.box == target.box {
+    can_keep_out(source, target)
+  }
 }
