@@ -108,7 +108,6 @@ internal fn Shape.with_segment_at(self, segment: Size, at: Coordinate, margin: M
     @with_segment_on(segment, Line { ..wanted, at: rest }, margin)
   }
 
-  prove shape.rests_at(self, segment, at, rest)
   shape
 }
 

@@ -105,11 +105,10 @@ proof fn gap_makes_room(terrain: Terrain) {
     way_around_is_there(terrain, terrain.source.box, terrain.target.box, side)
   }
 
+  // The same goes for the target's box.
   prove every side: Side { terrain.lines.has(terrain.beside(terrain.target.box, side)) } by {
     way_around_is_there(terrain, terrain.target.box, terrain.source.box, side)
   }
-
-  prove Side.all.any(side => terrain.is_target_beyond(side))
 }
 
 // It's the border of the box's zone, or else of the middle third.
@@ -130,10 +129,6 @@ proof fn margins_make_room(terrain: Terrain) {
   require share_a_box(terrain.source, terrain.target)
   require every side: Side { terrain.has_margin_on(side) }
   claim terrain.has_room()
-
-  prove every side: Side {
-    terrain.clearance(terrain.source.box, side) == terrain.margin
-  }
 }
 
 // Fixing the source to a side keeps the room, if the target can still be on another point.
@@ -143,10 +138,6 @@ proof fn one_side_has_room(whole: Terrain, one: Terrain) {
   require one.margin == whole.margin and one.lines == whole.lines
   require share_a_box(one.source, one.target)
   claim one.has_room()
-
-  prove every side: Side {
-    one.clearance(one.source.box, side) == whole.clearance(whole.source.box, side)
-  }
 }
 
 spec fn step(from: Point, to: Point) -> Segment { Segment { from, to } }
@@ -271,10 +262,11 @@ proof fn parts_join(first: [Segment], bridge: [Segment], last: [Segment]) {
 
   rest = backward(last)
   prove is_simple(first) and is_simple(rest)
+
+  // The source's stub joins the bridge, and the two then join the target's.
   chains_join(first, bridge)
   prove never_meet(first, rest)
   prove never_meet(bridge[..bridge.size - 1], rest)
-  prove every j in 1..rest.size { not bridge[bridge.size - 1].meets(rest[j]) }
   chains_join(first + bridge, rest)
 }
 
@@ -414,6 +406,8 @@ proof fn bridges_behind(terrain: Terrain, toward: Side, pin: Line) {
 
     // It doubles back along the pin, and climbs beside the source to the ring.
     prove terrain.is_bridge(bridge, away, over, pin) by { cases toward }
+
+    // That makes a course, like the shorter bridge above.
     bridge_makes_a_course(terrain, bridge, away, over, pin)
   }
 }

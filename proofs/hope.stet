@@ -346,7 +346,6 @@ proof fn corner_is_hopeful(
   step = trail[corner]
   prove course.size <= longest_course
     and keeps_out(course[n], terrain.source.box, terrain.target.box)
-  prove [course[n]] + course[n + 1..] == course[n..]
   if n > 0 {
     trail_has_corner(n - 1, course, pinned, trail, terrain, legs)
     prove course[n - 1].is_straight() and course[n - 1].to == step.point
