@@ -32,4 +32,6 @@ type Rank = ((Int, Int, Int, Int), Size, Cost)
 
 fn Found.rank(self) -> Rank { @rank_with(loop_count(@runs)) }
 
-fn Found.rank_with(self, loops: Size) -> Rank { (@cost.up_to_bends(), loops, @cost) }
+fn Found.rank_with(self, loops: Size) -> Rank {
+  ((@cost.crossing, @cost.crowding, @cost.lost_corners, @cost.bends), loops, @cost)
+}

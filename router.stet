@@ -40,7 +40,14 @@ type Cost {
 
 Cost is Ordered
 
-fn Cost.up_to_bends(self) -> (Int, Int, Int, Int) { (@crossing, @crowding, @lost_corners, @bends) }
+// Whether it's worse in anything up to the bends. Making room to untangle can lower the crowding,
+// and that mustn't pay for a bend.
+fn Cost.exceeds(self, limit: Cost) -> Bool {
+  @crossing > limit.crossing
+    or @crowding > limit.crowding
+    or @lost_corners > limit.lost_corners
+    or @bends > limit.bends
+}
 
 // The cost of a route after one part of it is exchanged for another.
 fn Cost.exchanged(self, given: Cost, taken: Cost) -> Cost {

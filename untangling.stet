@@ -227,7 +227,7 @@ fn Untangling.offer(edit self, corner: Size, way: Step, rest: Size?, cost: Cost)
   claim if (old self).has_hope() { @has_hope() }
   claim @has_offered([(corner, way)], segments_of(@runs_at(rest)))
 
-  if @limit is some(limit) and cost.up_to_bends() > limit.up_to_bends() { return }
+  if @limit is some(limit) and cost.exceeds(limit) { return }
   segment = Segment { from: @trail[corner].point, to: way.point }
   if @terrain.crossing(segment.line(), segment.span()) > 0 { return }
   loops = if rest is some(i) { @loops_with(segment, @tried[i]) } else { 0 }

@@ -47,14 +47,26 @@ pub fn hand_placed(connector: Connector) -> List<Int> {
   connector.handles().filter(handle => handle.is_hand_placed).map(handle => Int(handle.segment))
 }
 
-// Restores a connector with the same ends and sides, and these points, written as `drawn` does.
+// Restores a connector with the same ends and options, and these points, written as `drawn` does.
 pub fn redrawn(connector: Connector, route: Str, placed: [Size]) -> Connector {
   points = route.words().map(word => {
     [x, y] = word.split(',').filter_map(number => number.to_int()) else panic("not a point")
     at(x, y)
   })
 
-  Connector.restore(Saved { ..connector.save(), points, hand_placed: placed })
+  last = points.size - 1
+  (source_side, target_side) =
+    (side_toward(points[0], points[1]), side_toward(points[last], points[last - 1]))
+  saved = Saved { ..connector.save(), source_side, target_side, points, hand_placed: placed }
+  Connector.restore(saved, connector.options)
+}
+
+fn side_toward(from: Point, to: Point) -> Side {
+  if from.x == to.x {
+    return if to.y < from.y { :top } else { :bottom }
+  }
+
+  if to.x < from.x { :left } else { :right }
 }
 
 // Names the line of each hand-placed segment, as in "x=40".

@@ -1,4 +1,4 @@
-import elbow { Connector, End, Rect, Saved, Share, Side }
+import elbow { Connector, End, Options, Rect, Saved, Share, Side }
 import random
 import ./helpers { drag_target, drawn, fixed_on, hand_placed, placed_lines, redrawn, slide }
 import ./rules { expect_sound, loop_count }
@@ -138,6 +138,16 @@ test "with several, a loop stays if avoiding it would cost a bend" {
   slide(edit connector, 2, 260)
   expect drawn(connector) == "220,150 540,150 540,260 460,260 460,120"
   expect hand_placed(connector) == [1, 2]
+}
+
+// Every route crowds these boxes, and opening their gap makes some routes crowd them less.
+test "the middle third of a gap doesn't make a loop worth a bend either" {
+  source = End { box: Rect { x: 3, y: 6, width: 3, height: 2 } }
+  target = End { box: Rect { x: 9, y: 8, width: 4, height: 2 } }
+  plain = Connector(source, target, Options { margin: 9, snap: 0 })
+  var connector = redrawn(plain, "3,7 -6,7 -6,19 0,19 0,15 22,15 22,9 13,9", [2, 3, 4])
+  slide(edit connector, 1, 1)
+  expect connector.points().size - 2 == 6
 }
 
 // Joins two boxes top to top, through a loop that's all hand-placed and then this many steps up.

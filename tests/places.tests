@@ -1,7 +1,7 @@
 // A hand-placed segment stays near the stretch of its line that it covered when the drag began.
 
-import elbow { Connector, End, Options, Rect, Saved }
-import ./helpers { at, drag_target, drawn, fixed, fixed_on, slide }
+import elbow { Connector, End, Options, Rect }
+import ./helpers { drag_target, drawn, fixed, fixed_on, redrawn, slide }
 import ./rules { expect_sound, length, loop_count, pieces }
 
 test "a held segment doesn't turn up on the far side of its box" {
@@ -50,10 +50,8 @@ test "a held segment stays near its place where the boxes overlap too" {
 test "a drag into line with an end, which is routed twice, keeps the places that it began with" {
   source = End { box: Rect { x: 13, y: 27, width: 2, height: 3 } }
   target = End { box: Rect { x: 10, y: 16, width: 0, height: 4 } }
-  points = [at(15, 28), at(20, 28), at(20, 30), at(25, 30), at(25, 18), at(10, 18)]
-  saved = Saved { ..Connector(source, target).save(), source_side: :right, target_side: :right }
-  var connector =
-    Connector.restore(Saved { ..saved, points, hand_placed: [2] }, Options { margin: 5, snap: 0 })
+  plain = Connector(source, target, Options { margin: 5, snap: 0 })
+  var connector = redrawn(plain, "15,28 20,28 20,30 25,30 25,18 10,18", [2])
   slide(edit connector, 3, 10)
   [placed] = pieces(connector).filter(piece => piece.is_hand_placed) else panic("not one mark")
   expect loop_count(connector) == 0 and placed.at == 30 and placed.low <= 25 and 20 <= placed.high
