@@ -22,7 +22,7 @@ None.
 - So a segment that nobody placed stays put, and a floating end keeps its side, only until another route ranks higher. The middle of a Z isn't centered again when a box moves. Dragging a segment can change a floating end's side too.
 - A hand-placed segment keeps its line, even if that takes extra bends. It grows, shrinks or turns around as its neighbors need.
 - Its place is the stretch of its line that it covered when the drag began, carried sideways if it's the one that's dragged. Its distance from there is the gap along the line, and is 0 if they touch, whichever way it now runs.
-- Staying near a place never costs a bend, a loop or the margin. If the nearest route would keep more loops, because they aren't avoided or the search gives up, the places are left out of the ranking.
+- Staying near a place never costs a bend, a loop or the margin. If the nearest route would, as where loops aren't avoided or the search gives up, the places are left out of the ranking.
 - A hand-placed segment gives way when a box lies on it, outline included, and the boxes and their margins leave none of it free. If the box is released there, the segment is forgotten.
 - A segment that's dragged to where a box would cover it waits a margin away, on the nearer side.
 - A segment may be placed inside the margin, which makes the margin that narrow on that side of the box.

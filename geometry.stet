@@ -73,6 +73,11 @@ internal fn Span.has_inside(self, at: Int) -> Bool { @low < at < @high }
 
 internal fn Span.meets(self, other: Span) -> Bool { @low <= other.high and other.low <= @high }
 
+// It's 0 if they meet.
+internal fn Span.distance_to(self, other: Span) -> Int {
+  max(0, max(@low, other.low) - min(@high, other.high))
+}
+
 internal fn Span.widened(self, by: Length) -> Span {
   require @low - by >= -4_000_000_000 and @high + by <= 4_000_000_000
 

@@ -4,6 +4,7 @@
 import ./geometry { Line, Side, Span }
 import ./path { Segment }
 import ./route { Run }
+import ./totals { plus }
 
 // The stretch of its line that a segment takes up, and which way it runs from the source. `place`
 // is the stretch that it took up when the drag began, which only differs if an edit is routed
@@ -97,17 +98,18 @@ internal fn legs(guides: [Guide]) -> List<Leg> {
   found
 }
 
-// Whether a route along these legs has each hand-placed segment touching its place.
-internal fn keeps_places(runs: [Run], wanted: [Leg]) -> Bool {
+// The total distance of a route's hand-placed segments from their places, in the legs that it was
+// found for.
+internal fn distance_from_places(runs: [Run], wanted: [Leg]) -> Int {
   found = legs(runs.map(Guide.of))
+  var total = 0
   for i, leg in wanted {
-    pin = leg.pin else continue
-    if not (found.get(i)?.pin is some(now) and now.extent.span.meets(pin.extent.place)) {
-      return false
+    if leg.pin is some(pin) and found.get(i)?.pin is some(now) {
+      total = plus(total, now.extent.span.distance_to(pin.extent.place))
     }
   }
 
-  true
+  total
 }
 
 // Whether this leg's pin meets the next one directly, at a bend that was placed by hand.

@@ -4,7 +4,7 @@ part one_box, untangling, proofs/hope, proofs/reach, proofs/tails, proofs/tour, 
 
 import ./ends { End, Port, can_keep_out, share_a_box }
 import ./geometry { Axis, Coordinate, Line, Point, Side, Span }
-import ./guides { Extent, Guide, Leg, are_legs, keeps_places, legs }
+import ./guides { Extent, Guide, Leg, are_legs, distance_from_places, legs }
 import ./path { Segment, are_disjoint, keeps_out }
 import ./route {
   Run, can_avoid_loops, has_placed, has_two_ends, is_chain, is_loop_free, joins, loop_count,
@@ -237,17 +237,23 @@ internal fn find(source: End, target: End, guides: [Guide], margin: Margin) -> L
 // A whole route, and what's wrong with it.
 type Found { runs: List<Run>, cost: Cost }
 
-// Returns a route to take instead of one that has strayed from a hand-placed segment's place.
+// Replaces a route that has strayed from its hand-placed segments' places, if a nearer one costs
+// nothing but length.
 //
 // The first search doesn't count that distance, since a new cost would reorder routes that tie, and
-// change some that are already in place. It also shows how few loops there can be.
+// change some that are already in place. It also shows how few bends and loops there can be.
 fn near_its_places(take first: Found, terrain: Terrain, legs: [Leg]) -> Found {
   proved require are_legs(legs) and is_untangled(first.runs, terrain, legs)
   claim is_untangled(result.runs, terrain, legs)
 
-  if keeps_places(first.runs, legs) { return first }
-  nearer = best_route(terrain, legs.map(leg => Leg { ..leg, is_tethered: true }))
-  if loop_count(nearer.runs) > loop_count(first.runs) { first } else { nearer }
+  distance = distance_from_places(first.runs, legs)
+  if distance == 0 { return first }
+  second = best_route(terrain, legs.map(leg => Leg { ..leg, is_tethered: true }))
+  is_better = distance_from_places(second.runs, legs) < distance
+    and second.cost.bends <= first.cost.bends
+    and second.cost.lanes <= first.cost.lanes
+    and loop_count(second.runs) <= loop_count(first.runs)
+  if is_better { second } else { first }
 }
 
 fn best_route(terrain: Terrain, legs: [Leg]) -> Found {
@@ -513,7 +519,7 @@ fn step_to(trail: [Step], heading: Side, point: Point, leg: Leg, terrain: Terrai
   cost.crowding = plus(cost.crowding, terrain.crowding(line, span, heading))
   if heading != last.heading { cost.bends = plus(cost.bends, 1) }
   if is_new_segment {
-    if is_on_pin { cost.join_pin(last.point, heading, leg) } else { cost.leave_pin(last, leg) }
+    if is_on_pin { cost.join_pin(last, heading, leg) } else { cost.leave_pin(last, leg) }
   }
 
   if is_new_segment and (leg.lanes.has(line) or terrain.is_spare(line)) {
@@ -526,16 +532,16 @@ fn step_to(trail: [Step], heading: Side, point: Point, leg: Leg, terrain: Terrai
   Step { point, heading, leg: last.leg, is_on_pin, cost, previous: trail.size - 1 }
 }
 
-// Pays for the part of the pin that's cut off by joining it here, and for joining it beyond its
-// place. Running along it backward loses all of it.
-fn Cost.join_pin(edit self, point: Point, heading: Side, leg: Leg) {
+// Pays for the part of the pin that's cut off by joining it after this step, and for first joining
+// it beyond its place. Running along it backward loses all of it.
+fn Cost.join_pin(edit self, step: Step, heading: Side, leg: Leg) {
   claim @crossing == old @crossing
 
   Extent { span, heading: former, place } = leg.pin?.extent else return
-  lost = if heading == former { span.behind(point, heading) } else { span.length() }
+  lost = if heading == former { span.behind(step.point, heading) } else { span.length() }
   @lost_length = plus(@lost_length, lost)
-  if leg.is_tethered {
-    @from_place = plus(@from_place, place.overshoot(point, heading))
+  if leg.is_tethered and step.is_start {
+    @from_place = plus(@from_place, place.overshoot(step.point, heading))
   }
 }
 

@@ -71,3 +71,15 @@ test "the places don't break a tie between routes that both keep them" {
   slide(edit connector, 2, 250)
   expect drawn(connector) == "50,180 50,250 120,250 120,40 50,40 50,60"
 }
+
+// The nearest route has a loop here, and the one that replaces it is farther than the first.
+test "looking for a nearer route never ends in a farther one" {
+  source = End { box: Rect { x: 60, y: 240, width: 80, height: 140 } }
+  target = End { box: Rect { x: 120, y: 100, width: 140, height: 100 } }
+  plain = Connector(source, target, Options { margin: 200 })
+  route = "100,380 100,780 350,780 350,580 210,580 210,540 420,540 420,150 260,150"
+  var connector = redrawn(plain, route, [2, 4])
+  slide(edit connector, 3, 460)
+  expect drawn(connector)
+    == "100,380 100,780 350,780 350,460 210,460 210,400 420,400 420,150 260,150"
+}
