@@ -90,7 +90,7 @@ spec fn are_clear(runs: [Run], i: Int, j: Int) -> Bool {
     and ((i - j).abs() <= 1 or not runs[i].segment.meets(runs[j].segment))
 }
 
-internal fn has_two_ends(runs: [Run]) -> Bool {
+internal spec fn has_two_ends(runs: [Run]) -> Bool {
   runs.size > 0 and runs[0].segment.from != runs[runs.size - 1].segment.to
 }
 

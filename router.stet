@@ -256,6 +256,7 @@ fn near_its_places(take first: Found, terrain: Terrain, legs: [Leg]) -> Found {
   if is_better { second } else { first }
 }
 
+// Returns the cheapest route, unless it has a loop that there's room to avoid.
 fn best_route(terrain: Terrain, legs: [Leg]) -> Found {
   proved require are_legs(legs)
   claim is_untangled(result.runs, terrain, legs)
@@ -263,7 +264,8 @@ fn best_route(terrain: Terrain, legs: [Leg]) -> Found {
   (source, target) = (terrain.source, terrain.target)
   found = cheapest_route(terrain, legs)
   if not can_avoid_loops(source, target) { return found }
-  if has_two_ends(found.runs) and loops_to_avoid(found.runs, legs) == 0 { return found }
+  is_closed = found.runs[0].segment.from == found.runs[found.runs.size - 1].segment.to
+  if not is_closed and loops_to_avoid(found.runs, legs) == 0 { return found }
   roomy = terrain.with_room_to_untangle()
   if source.box == target.box { return best_of_each_side(roomy, legs) }
   untangled(found, roomy, legs) else found
