@@ -46,10 +46,24 @@ fn time_pulls(moves: Int) {
   Console.print("avoiding a loop: {((Clock.monotonic() - start) / moves).micros()} us a move")
 }
 
+// The same on one box with floating ends, where each of the source's sides has to be searched.
+fn time_self_pulls(moves: Int) {
+  end = End { box: Rect { x: 0, y: 0, width: 100, height: 40 } }
+  var connector = Connector(end, end)
+  handle = connector.handles()[0]
+  start = Clock.monotonic()
+  for i in 0..moves {
+    connector.drag_segment(handle, Point { x: 60 + i % 30, y: 0 })
+  }
+
+  Console.print("on one box: {((Clock.monotonic() - start) / moves).micros()} us a move")
+}
+
 fn main() {
   var plain = staircase(1)
   plain.reset()
   time_moves(plain, 5000)
   for count in [1, 5, 21, 101, 1001, 10_001] { time_moves(staircase(count), 5000 / count + 1) }
   time_pulls(1000)
+  time_self_pulls(1000)
 }

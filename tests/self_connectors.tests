@@ -1,7 +1,7 @@
 // Connectors from a box to itself.
 
 import elbow { Connector, End, Rect, Share }
-import ./helpers { at, drawn, fixed, placed_lines, slide }
+import ./helpers { at, drawn, fixed, placed_lines, redrawn, slide }
 import ./rules { expect_sound, length, loop_count }
 
 fn over_the_corner() -> Connector {
@@ -54,4 +54,22 @@ test "a pull between two fixed ends ties no pigtail" {
   var connector = Connector(fixed(0, 0, :right), fixed(0, 0, :top))
   slide(edit connector, 0, 80)
   expect drawn(connector) == "100,50 120,50 120,80 140,80 140,-20 50,-20 50,0"
+}
+
+// It was saved with both ends on one point, which is still the cheapest way to join its staircase.
+test "a connector that's too long to untangle still keeps its ends apart" {
+  var route = "50,0 50,-100"
+  for i in 1..=1000 {
+    route += " {50 + 10 * i},{-90 - 10 * i} {50 + 10 * i},{-100 - 10 * i}"
+  }
+
+  route += " 50,-10100 50,0"
+  var connector = redrawn(over_the_corner(), route, List.filled_by(2001, i => i + 1))
+  placed = placed_lines(connector)
+  expect drawn(connector) == route
+
+  box = Rect { ..connector.source().box, x: 1 }
+  connector.drag_boxes(box, box)
+  expect_two_ends(connector)
+  expect placed_lines(connector) == placed
 }
