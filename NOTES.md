@@ -34,9 +34,9 @@ None.
 - Where the margins meet, a segment that's in line with one of an end's attachment points may come within the margin of that end's box. A loose end, or a box that's at most 1 thick, has a margin like any other.
 - If an end is buried in the other box, the connector runs inside boxes for as short a distance as it can.
 - If the best route has a loop, it's replaced. With at most one hand-placed segment, avoiding the loop ranks just after keeping the margin. With several, having the fewest loops ranks just after the fewest bends, within the limit that README.md gives.
-- Hand-placed pieces of one line, with only a detour between them, count as one hand-placed segment.
+- Hand-placed pieces of one line, with only a detour between them, count as one hand-placed segment. The search measures each from the place by itself, so it can rarely miss the nearest route with such pieces.
 - To avoid a loop, a segment may run halfway between two others, however close they are, or a margin or two beyond the outermost. It may also run in the middle third of the gap between close boxes, even one that floating ends would avoid. That's only done where it saves a loop or a bend.
-- A saved connector opens with any loop that it had, and keeps it until a drag of a segment, a box or an end reroutes it, or it's reset.
+- A saved connector opens with any loop that it had, even with both ends on one point, and keeps it until a drag of a segment, a box or an end reroutes it, or it's reset.
 - Only the connector's own two boxes are avoided.
 - Starting a different kind of drag, or taking another handle, releases the drag in progress.
 - Options aren't saved with a connector.

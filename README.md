@@ -54,14 +54,18 @@ Don't release between the moves of one drag. Each move starts again from where t
 
 Coordinates are whole numbers, and y grows downward. For finer positions, use a smaller unit and scale the options to match. A box's position and size may be up to a billion, and a pointer's coordinates up to four billion. For a loose end, use a box with no size. [NOTES.md](NOTES.md) has the finer rules.
 
-A move takes about 0.05 ms, plus 0.15 ms for each hand-placed segment (bench/main.stet). One that has a loop to avoid takes up to ten times that, and about 15 ms more if it reaches the limit below.
+A move takes about 0.05 ms, plus 0.15 ms for each hand-placed segment (bench/main.stet). One that has a loop to avoid takes up to ten times that, and about 15 ms more if it reaches the limit below. A connector from a box to itself may search once more for each of the source's sides, and a segment that strays from its place doubles the work.
 
 ## Loops
-A loop is a point that's shared by two segments that aren't neighbors. Where the boxes are more than two margins apart:
+A loop is a point that's shared by two segments that aren't neighbors. Where the boxes are at least 3 apart, and on a connector from a box to itself:
 - With at most one hand-placed segment, no reroute leaves a loop, even if avoiding it costs a bend.
 - With several, the connector has as few loops as it can without another bend, and without losing a hand-placed segment or a bend between two of them.
 
-The second has a limit: **the router gives up after trying 2,000 segments,** and the connector then keeps all of its loops. Two or three hand-placed segments seldom take that many tries. A long connector may, above all if one of its loops can't be avoided, and one with over 2,000 segments always does. The positions that it tries are those of its grid, one in each gap between them and two beyond, so it can also miss a route that needs two segments in one narrow gap.
+The second has a limit: **a search gives up after trying 2,000 segments,** and the connector then keeps all of its loops. Two or three hand-placed segments seldom take that many tries. A long connector may, above all if one of its loops can't be avoided, and one with over 2,000 segments always does. The positions that it tries are those of its grid, one in each gap between them and two beyond, so it can also miss a route that needs two segments in one narrow gap.
+
+To avoid a loop, a connector may use the middle third of the gap between close boxes. **These keep their loops:** different boxes that are less than 3 apart, touch or overlap, and a connector from a box to itself whose ends can only be on one point. A connector that's pulled in a gap of 1 or 2 also takes a detour around a box.
+
+From a box to itself, a floating end never takes the other end's point, unless the box has no size. That has no limit, and is worth any number of bends.
 
 A route with no loop is never changed for this. A saved connector opens as it was saved, loops and all, and keeps that shape until it's rerouted.
 
@@ -71,7 +75,9 @@ These hold during a drag as well as after it, for any boxes, options and saved d
 - Both ends are on the boxes that you last gave, and leave them straight outward. A fixed end is at its own point, rounded down, and a floating one is in the middle of a side.
 - A connector keeps out of both of its boxes, unless an end has no way out, because every point that it may attach at leads straight into the other box. That covers restored connectors too.
 - When a box, an end or a segment is dragged, each line that had a hand-placed segment still has one. The dragged segment gets a line within the snap distance of the pointer, unless a box lies there. The proof doesn't say where on its line a segment is, or tell apart two on one line. It also leaves out a segment that a box lies on, the mark of one that's dragged into line with an end, and, if the edit lines up some segment's neighbors, any that's across and between two that are in line.
-- With boxes more than two margins apart and at most one hand-placed segment, no reroute leaves a loop. Avoiding a loop keeps the two rules above.
+- With at most one hand-placed segment, no reroute leaves a loop, if the boxes are at least 3 apart, or are one box with room for two different ends.
+- On a connector from a box to itself, no reroute puts both ends on one point while the box offers them two, however many segments are hand-placed.
+- Avoiding a loop, keeping the ends apart and staying near a place keep all of the rules above.
 - Dragging the whole moves every segment by the same offset, and keeps what's hand-placed.
 - There's one handle on each segment. The label is on the segment that it names, starts halfway along, and keeps its share of the length, rounded down, until it's dragged.
 - `cancel` restores exactly what was there before the drag, and dragging the ends back to where they began restores the route. A drag that fails changes nothing, and a segment's drag only fails for a stale handle.
@@ -84,7 +90,7 @@ By examples, and by random editing sessions that check the rules after every edi
 - The hand-placed segments that the proof leaves out only go when a box covers them or nothing is left of them. Hand-placed segments keep their order and the bends between them, and no other segment gains or loses its mark.
 - A connector keeps its margin, where the boxes are more than two margins apart.
 - A straight connector that's pulled sideways stays across from the gap between its boxes, if that's at least 3 wide.
-- No route ranks higher, by the whole ranking in NOTES.md, so segments that don't have to move stay put. That's compared with a slow search for new connectors and after each kind of reroute, however close the boxes are. It leaves out edits that cover or dissolve a segment. Where a loop was avoided, it leaves out routes of over eight bends, and a drag into line with an end that leaves one hand-placed segment.
-- No route on any other lines has fewer bends, and no loop stays that could go at no cost. That's compared with a search of every unit step, for boxes more than two margins apart, up to three hand-placed segments and seven bends. For a new connector it compares the length too. Removing some loops while others have to stay only has examples.
+- No route ranks higher, by the whole ranking in NOTES.md, so segments that don't have to move stay put, and hand-placed ones stay near their places along their lines. That's compared with a slow search for new connectors and after each kind of reroute, on one box and however close two are. It leaves out edits that cover or dissolve a segment. Where a loop was avoided, it leaves out routes of over eight bends, and a drag into line with an end that leaves one hand-placed segment. Where loops aren't avoided, it also accepts the route that's best without the places, so there they only have examples.
+- No route on any other lines has fewer bends, and no loop stays that could go at no cost. That's compared with a search of every unit step, wherever loops are avoided, for up to three hand-placed segments and seven bends. For a new connector between boxes more than two margins apart, it compares the length too. Removing some loops while others have to stay only has examples.
 - A segment snaps to the nearest place that lines it up, and a dragged label lands at the nearest point.
 - `reset` forgets what was placed, `restore` accepts what `save` wrote, and `drag_whole` only fails out of range.

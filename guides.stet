@@ -43,7 +43,7 @@ internal fn Guide.with_place_from(self, earlier: [Guide]) -> Guide {
 internal data Pin { line: Line, extent: Extent }
 
 // The part of a route from one hand-placed segment up to the next. The first leg has no pin, and
-// starts at the source. `lines` are its guides, with the pin first. `lanes` are spare lines
+// starts at the source. `lines` are its guides, with the pin first. `lanes` are extra lines
 // that it may use to avoid a loop. If it `is_tethered`, it pays for the distance from the pin's
 // place.
 internal data Leg {
