@@ -1,7 +1,8 @@
 # Notes
 
 ## Open questions
-None.
+- The ticket keeps a segment hand-placed "if it hits an obstacle there, or the next move would undo the drag". I read that "or" as "otherwise". So a segment that's dragged into line with an end, and only comes within an obstacle's margin, loses its mark, and the next reroute moves it. Should it keep the mark too?
+- When an end is buried in the other box, rule 4 lets the connector run through its boxes, so rule 11 could be read as taking a longer way through them to miss an obstacle. I followed the ranking, which puts its own boxes first. Is that right?
 
 ## Rules that must always hold
 1. Every segment is exactly horizontal or vertical.
@@ -14,11 +15,14 @@ None.
 8. With at most one hand-placed segment, no reroute leaves a loop, if the boxes are at least 3 apart, or are one box with room for two different ends: no two segments share a point, unless they're neighbors.
 9. Avoiding a loop, keeping the ends apart or staying near a place never takes a segment that I placed off its line, or sends the connector through one of its boxes.
 10. On a connector from a box to itself, no reroute puts a floating end on the other end's point while there's another, even if that costs bends. Two boxes are one if they have the same position and size.
+11. With nothing hand-placed, no reroute hits an obstacle, other than those left out, if there's a way round that keeps the rules above.
+12. No obstacle takes a segment that I placed off its line, or makes a connector break a rule above.
+13. The list of hits is exact, during a drag as well as after it.
 
 ## Other rules
 - A connector is tidy during a drag too, so its handles may come and go before the release.
-- Routes are ranked by, in order: staying out of the boxes, keeping the margin, keeping bends between hand-placed segments, fewest bends, keeping the length of hand-placed segments, their least total distance from their places, shortest length, moving the fewest segments, and running down the middle of the gap.
-- A segment that nobody placed runs where one did before, in line with an end, along a margin, down the middle of the gap, or two margins beyond both boxes. The ranking is among those routes. Of a saved stretch of over ten such segments, only the first five and the last five count.
+- Routes are ranked by, in order: staying out of the connector's own boxes, the least distance inside obstacles, entering them the fewest times, using the fewest narrow gaps beside them, keeping the margin, keeping bends between hand-placed segments, fewest bends, keeping the length of hand-placed segments, their least total distance from their places, shortest length, moving the fewest segments, and running down the middle of the gap.
+- A segment that nobody placed runs where one did before, in line with an end, along a margin, down the middle of the gap, or two margins beyond both boxes. To get round an obstacle, it may also run along its margin or down the middle of one of its gaps. Where those all hit something, it may run as close to any box as it has to. The ranking is among those routes. Of a saved stretch of over ten such segments, only the first five and the last five count.
 - So a segment that nobody placed stays put, and a floating end keeps its side, only until another route ranks higher. The middle of a Z isn't centered again when a box moves. Dragging a segment can change a floating end's side too.
 - A hand-placed segment keeps its line, even if that takes extra bends. It grows, shrinks or turns around as its neighbors need.
 - Its place is the stretch of its line that it covered when the drag began, carried sideways if it's the one that's dragged. Its distance from there is the gap along the line, and is 0 if they touch, whichever way it now runs.
@@ -26,9 +30,9 @@ None.
 - A hand-placed segment gives way when a box lies on it, outline included, and the boxes and their margins leave none of it free. If the box is released there, the segment is forgotten.
 - A segment that's dragged to where a box would cover it waits a margin away, on the nearer side.
 - A segment may be placed inside the margin, which makes the margin that narrow on that side of the box.
-- A segment that's dragged into line with an end stops being hand-placed. One that a moving box lines up with is still hand-placed.
+- A segment that's dragged into line with an end stops being hand-placed, unless it hits an obstacle there. It also keeps its mark if that's the only one, and the connector hits an obstacle where a new one wouldn't. One that a moving box lines up with is still hand-placed.
 - An end that moves into line dissolves nothing if the joined segment would go through a box, or meet an end from behind. A floating end is judged on the side that it was on.
-- A segment that's dragged back to exactly where it was is left as it was.
+- A segment that's dragged back to exactly where it was is left as it was, unless the obstacles have changed during the drag. It's then hand-placed there.
 - Boxes closer than two margins share the gap between them. Two floating ends avoid a gap of less than one margin, unless they can go straight across or a hand-placed segment is in it.
 - Each takes only a third of that gap if a hand-placed segment runs the way across it, and isn't in line with an end. That leaves one way to the segment and another back, if the gap is at least 3 wide.
 - Where the margins meet, a segment that's in line with one of an end's attachment points may come within the margin of that end's box. A loose end, or a box that's at most 1 thick, has a margin like any other.
@@ -37,6 +41,16 @@ None.
 - Hand-placed pieces of one line, with only a detour between them, count as one hand-placed segment. The search measures each from the place by itself, so it can rarely miss the nearest route with such pieces.
 - To avoid a loop, a segment may run halfway between two others, however close they are, or a margin or two beyond the outermost. It may also run in the middle third of the gap between close boxes, even one that floating ends would avoid. That's only done where it saves a loop or a bend.
 - A saved connector opens with any loop that it had, even with both ends on one point, and keeps it until a drag of a segment, a box or an end reroutes it, or it's reset.
-- Only the connector's own two boxes are avoided.
-- Starting a different kind of drag, or taking another handle, releases the drag in progress.
-- Options aren't saved with a connector.
+- Starting a different kind of drag, or taking another handle, releases the drag in progress. Replacing the obstacles alone joins whatever drag is in progress, and otherwise begins one.
+- Options and obstacles aren't saved with a connector.
+
+### Obstacles
+- A connector hits an obstacle if they share any point, outline included. Distance along an outline counts as inside, and distance inside several at once counts once.
+- An obstacle that contains one of the connector's own boxes, or lies within one, is left out altogether, even if they share an outline.
+- Canceling restores the list, and dragging everything back restores the route. When only obstacles change, the route changes only if another now ranks higher.
+- Dragging the whole and opening a saved connector don't reroute, so they may leave hits until the next reroute.
+- The connector keeps the margin from obstacles. A hand-placed segment whose place is inside that margin makes it that narrow on that side.
+- Where an obstacle is less than two margins from another box, a segment may run down the middle of the wider of their gaps, and on along either box. Any other segment keeps the whole margin from both.
+- A gap of less than one margin is narrow, unless a hand-placed segment's place is in it.
+- An obstacle never makes a hand-placed segment give way, and never holds a dragged one back from the pointer. One that a hand-placed segment's place hits isn't avoided in that reroute, and has no margin.
+- Where there's no way round without a loop that rule 8 forbids, the connector hits an obstacle instead.
