@@ -16,27 +16,27 @@ internal const least_gap = 3
 // Which of the connector's ends are on a box.
 type Role = source | target | both
 
-// A box, and the zone around it that a route should stay out of.
-type Obstacle { box: Rect, role: Role, zone_x: Span, zone_y: Span, ports: List<Port> }
+// One of the connector's boxes, and the zone around it that a route should stay out of.
+type OwnBox { box: Rect, role: Role, zone_x: Span, zone_y: Span, ports: List<Port> }
 
-fn Obstacle.zone(self, axis: Axis) -> Span {
+fn OwnBox.zone(self, axis: Axis) -> Span {
   if axis == :horizontal { @zone_x } else { @zone_y }
 }
 
-fn Obstacle.has_in_zone(self, line: Line) -> Bool { @zone(line.axis.other()).has_inside(line.at) }
+fn OwnBox.has_in_zone(self, line: Line) -> Bool { @zone(line.axis.other()).has_inside(line.at) }
 
 internal type Terrain {
   pub readonly source: End,
   pub readonly target: End,
   pub readonly margin: Margin,
-  obstacles: List<Obstacle>,
+  boxes: List<OwnBox>,
   // What they were before they made room to avoid a loop, if they have.
-  former_obstacles: List<Obstacle> = [],
+  former_boxes: List<OwnBox> = [],
   // The lines that run down the middle of the gap between the boxes.
   pub readonly middles: List<Line>,
   // A route that's clear of the boxes can always be made of these lines, if there is one at all.
   pub readonly lines: List<Line>,
-} where obstacles.size <= 2
+} where boxes.size <= 2
   claim every side: Side {
     @lines.has(@ring(side))
       and @lines.has(@border(@source.box, @target.box, side))
@@ -55,12 +55,12 @@ internal fn Terrain.new(source: End, target: End, margin: Margin) -> Terrain {
   (a, b) = (source.box, target.box)
   ports = source.ports() + target.ports()
   narrowest = narrowest_gap(source, target, margin)
-  obstacles: List<Obstacle> = if a == b {
-    [obstacle(a, :both, b, ports, margin, narrowest)]
+  boxes: List<OwnBox> = if a == b {
+    [own_box(a, :both, b, ports, margin, narrowest)]
   } else {
     [
-      obstacle(a, :source, b, source.ports(), margin, narrowest),
-      obstacle(b, :target, a, target.ports(), margin, narrowest),
+      own_box(a, :source, b, source.ports(), margin, narrowest),
+      own_box(b, :target, a, target.ports(), margin, narrowest),
     ]
   }
 
@@ -71,7 +71,7 @@ internal fn Terrain.new(source: End, target: End, margin: Margin) -> Terrain {
     + Side.all.map(side => border(zone(b, a, side.axis, margin, narrowest), side))
     + Side.all.map(side => ring(a, b, side, margin))
   prove every port in ports { lines.has(port.line()) }
-  Terrain { source, target, margin, obstacles, middles, lines }
+  Terrain { source, target, margin, boxes, middles, lines }
 }
 
 // The target's ports that a route may end at.
@@ -153,17 +153,17 @@ fn middle(a: Rect, b: Rect, axis: Axis) -> Line? {
   Line { axis: axis.other(), at: (try space_between(a, b, axis)).middle() }
 }
 
-fn obstacle(
+fn own_box(
   box: Rect,
   role: Role,
   other: Rect,
   take ports: List<Port>,
   margin: Margin,
   narrowest: Length,
-) -> Obstacle {
+) -> OwnBox {
   zone_x = zone(box, other, :horizontal, margin, narrowest)
   zone_y = zone(box, other, :vertical, margin, narrowest)
-  Obstacle { box, role, zone_x, zone_y, ports }
+  OwnBox { box, role, zone_x, zone_y, ports }
 }
 
 // Boxes that are too close for two margins share the wider of their gaps, to leave a way between,
@@ -185,7 +185,7 @@ fn zone(box: Rect, other: Rect, axis: Axis, margin: Margin, narrowest: Length) -
 internal fn Terrain.make_room_for(edit self, pin: Line) {
   claim @source == old @source and @target == old @target and @margin == old @margin
 
-  for edit each in @obstacles {
+  for edit each in @boxes {
     box = each.box.along(pin.axis.other())
     edit zone = if pin.axis == :vertical { each.zone_x } else { each.zone_y }
     if zone.low < pin.at < min(box.low, zone.high) { zone = Span { ..zone, low: pin.at } }
@@ -218,7 +218,7 @@ internal fn Terrain.with_room_to_untangle(self) -> Terrain {
     result.has_room()
   }
 
-  var roomy = Terrain { ..self, former_obstacles: @obstacles }
+  var roomy = Terrain { ..self, former_boxes: @boxes }
   (a, b) = (@source.box, @target.box)
   for done, axis in Axis.all {
     invariant every each in Axis.all[..done] { roomy.has_thirds(each) }
@@ -242,8 +242,8 @@ internal fn Terrain.with_room_to_untangle(self) -> Terrain {
 
 // Whether this line is only outside the margins because they've made room to avoid a loop.
 internal fn Terrain.is_spare(self, line: Line) -> Bool {
-  @former_obstacles.any(each => each.has_in_zone(line))
-    and not @obstacles.any(each => each.has_in_zone(line))
+  @former_boxes.any(each => each.has_in_zone(line))
+    and not @boxes.any(each => each.has_in_zone(line))
 }
 
 // Shrinks each box's margin to leave this much of the gap between them free.
@@ -252,7 +252,7 @@ fn Terrain.open_gap(edit self, axis: Axis, way: Span) {
   claim every line in old @lines { @lines.has(line) }
   claim every at in [way.low, way.high] { @lines.has(Line { axis: axis.other(), at }) }
 
-  for edit each in @obstacles {
+  for edit each in @boxes {
     edit zone = if axis == :horizontal { each.zone_x } else { each.zone_y }
     is_first = each.box.along(axis).high < way.low
     if is_first and zone.has(way.low) { zone = Span { ..zone, high: way.low } }
@@ -286,7 +286,7 @@ fn length_inside(box: Rect, line: Line, span: Span) -> Length {
 
 // How much of this stretch of a line is too near a box, for a route that's heading this way.
 internal fn Terrain.crowding(self, line: Line, span: Span, heading: Side) -> Int {
-  @obstacles.sum(each => if each.too_near(line, heading) is some(near) {
+  @boxes.sum(each => if each.too_near(line, heading) is some(near) {
     span.overlap(near)
   } else {
     0
@@ -294,7 +294,7 @@ internal fn Terrain.crowding(self, line: Line, span: Span, heading: Side) -> Int
 }
 
 // An end segment has to come near its own box, so on its line only the box itself counts.
-fn Obstacle.too_near(self, line: Line, heading: Side) -> Span? {
+fn OwnBox.too_near(self, line: Line, heading: Side) -> Span? {
   across = line.axis.other()
   (box, zone) = (@box.along(line.axis), @zone(line.axis))
   if @has_in_zone(line) and not @ports.any(port => port.line() == line) { return zone }
