@@ -8,6 +8,7 @@ must terminate
 import ./ends { Port, can_keep_out, is_attached }
 import ./geometry { half }
 import ./labels { distance_to, label_at, length, share_nearest }
+import ./obstacles { hit_by, is_hit }
 import ./path { Segment, is_between, is_outward, is_tidy, keeps_out }
 import ./saving
 import ./shape { Shape }
@@ -62,7 +63,7 @@ OutOfRange is Shown {
 // What's being dragged.
 type Grip = ends | whole | segment(Handle) | label
 
-type State { shape: Shape, label: Share }
+type State { shape: Shape, label: Share, obstacles: List<Rect> }
 
 // A connector between two boxes. Call one of the `drag_` methods each time that the pointer moves,
 // and then `release` or `cancel`. Dragging something else releases what was held.
@@ -79,19 +80,27 @@ pub type Connector {
     @shown.shape.source == @settled.shape.source and @shown.shape.target == @settled.shape.target
   }
 
-pub fn Connector.new(source: End, target: End, options: Options = Options {}) -> Connector {
+// The obstacles are the diagram's other boxes, which the connector goes round.
+pub fn Connector.new(
+  source: End,
+  target: End,
+  options: Options = Options {},
+  obstacles: [Rect] = [],
+) -> Connector {
   claim never panics except [too_large]
-  claim result.source() == source and result.target() == target
+  claim result.source() == source and result.target() == target and result.obstacles() == obstacles
   claim result.has_no_forbidden_loop() and result.shown.label == half
 
-  state = State { shape: Shape(source, target, options.margin), label: half }
+  state = State { shape: Shape(source, target, options.margin), label: half, obstacles }
   Connector { options, settled: state, shown: state }
 }
 
 // Follows boxes that are being moved or resized, or an end that's being attached somewhere else.
-pub fn Connector.drag_ends(edit self, source: End, target: End) {
+// If it isn't given a list of obstacles, the last one stands.
+pub fn Connector.drag_ends(edit self, source: End, target: End, obstacles: [Rect]? = none) {
   claim never panics except [too_large]
   claim @source() == source and @target() == target
+  claim @obstacles() == (obstacles else (old self).obstacles())
   claim @holds(:ends, old self) and @shown.label == old @shown.label
   claim @shown.shape.keeps_placed_of(@settled.shape, @options.margin)
   claim @has_no_forbidden_loop()
@@ -103,28 +112,37 @@ pub fn Connector.drag_ends(edit self, source: End, target: End) {
   }
 
   @hold(:ends)
+  if obstacles is some(list) { @shown.obstacles = list }
   @shown.shape = @settled.shape.with_ends(source, target, @options.margin)
 }
 
 // The same, for when only the boxes change.
-pub fn Connector.drag_boxes(edit self, source: Rect, target: Rect) {
+pub fn Connector.drag_boxes(edit self, source: Rect, target: Rect, obstacles: [Rect]? = none) {
   claim never panics except [too_large]
   claim @source() == End { ..(old self).source(), box: source }
   claim @target() == End { ..(old self).target(), box: target }
+  claim @obstacles() == (obstacles else (old self).obstacles())
   claim @holds(:ends, old self) and @shown.label == old @shown.label
   claim @shown.shape.keeps_placed_of(@settled.shape, @options.margin)
   claim @has_no_forbidden_loop()
     or (@source() == @settled.shape.source and @target() == @settled.shape.target)
 
-  @drag_ends(End { ..@source(), box: source }, End { ..@target(), box: target })
+  @drag_ends(End { ..@source(), box: source }, End { ..@target(), box: target }, obstacles)
+}
+
+// The same, for when only the obstacles change.
+pub fn Connector.drag_obstacles(edit self, obstacles: [Rect]) {
+  @drag_ends(@source(), @target(), obstacles)
 }
 
 // Carries both boxes and all of the connector along, for a selection that's dragged as one. The
-// offset is from where the drag began.
-pub fn Connector.drag_whole(edit self, dx: Coordinate, dy: Coordinate) fails OutOfRange {
+// offset is from where the drag began. It doesn't reroute, even for a new list of obstacles.
+pub fn Connector.drag_whole(edit self, dx: Coordinate, dy: Coordinate, obstacles: [Rect]? = none)
+    fails OutOfRange {
   claim never panics
   claim if fails { identical(self, old self) } else { @holds(:whole, old self) }
   claim @shown.label == old @shown.label
+  claim if succeeds { @obstacles() == (obstacles else (old self).obstacles()) }
   claim if succeeds {
     is_shifted(@source(), @settled.shape.source, dx, dy)
       and is_shifted(@target(), @settled.shape.target, dx, dy)
@@ -135,6 +153,7 @@ pub fn Connector.drag_whole(edit self, dx: Coordinate, dy: Coordinate) fails Out
   shape = start.shifted(dx, dy) else fail OutOfRange {}
   @hold(:whole)
   @shown.shape = shape
+  if obstacles is some(list) { @shown.obstacles = list }
 }
 
 spec fn is_shifted(end: End, from: End, dx: Int, dy: Int) -> Bool {
@@ -149,7 +168,7 @@ spec fn is_shifted(end: End, from: End, dx: Int, dy: Int) -> Bool {
 pub fn Connector.drag_segment(edit self, handle: Handle, pointer: Point) fails StaleHandle {
   claim never panics except [too_large]
   claim if fails { identical(self, old self) } else { @holds(:segment(handle), old self) }
-  claim @shown.label == old @shown.label
+  claim @shown.label == old @shown.label and @obstacles() == (old self).obstacles()
   claim identical(@source(), (old self).source()) and identical(@target(), (old self).target())
   claim if succeeds {
     @has_no_forbidden_loop() or identical(@shown.shape, @settled.shape)
@@ -172,7 +191,7 @@ pub fn Connector.drag_segment(edit self, handle: Handle, pointer: Point) fails S
 // Moves the label to the point of the connector that's nearest to the pointer.
 pub fn Connector.drag_label(edit self, pointer: Point) {
   claim never panics except [too_large]
-  claim identical(@shown.shape, old @shown.shape)
+  claim identical(@shown.shape, old @shown.shape) and @obstacles() == (old self).obstacles()
   claim @holds(:label, old self)
 
   @hold(:label)
@@ -199,6 +218,7 @@ pub fn Connector.reset(edit self) {
   claim never panics except [too_large]
   claim @source() == (old self).source() and @target() == (old self).target()
   claim @has_no_forbidden_loop() and @shown.label == old @shown.label
+  claim @obstacles() == (old self).obstacles()
 
   @shown.shape = Shape(@source(), @target(), @options.margin)
   @release()
@@ -223,6 +243,21 @@ pub fn Connector.cancel(edit self) {
 pub fn Connector.source(self) -> End { @shown.shape.source }
 
 pub fn Connector.target(self) -> End { @shown.shape.target }
+
+pub fn Connector.obstacles(self) -> [Rect] { @shown.obstacles }
+
+// Returns the positions in that list of the obstacles that the connector shares a point with, in
+// rising order. It leaves out any that contains one of the connector's boxes, or lies within one.
+pub fn Connector.hits(self) -> List<Size> {
+  claim never panics
+  claim every i in 1..result.size { result[i - 1] < result[i] }
+  claim every i in result { i < @obstacles().size }
+  claim every i, obstacle in @obstacles() {
+    result.has(i) == is_hit(obstacle, @points(), @source().box, @target().box)
+  }
+
+  hit_by(@shown.shape.path, @shown.obstacles, @source().box, @target().box)
+}
 
 // The sides of their boxes that the ends are on now, which say how to draw an arrowhead.
 pub fn Connector.source_side(self) -> Side { @shown.shape.source_side }
@@ -288,10 +323,16 @@ pub fn Connector.save(self) -> Saved {
   Saved.from_shape(@shown.shape, @shown.label)
 }
 
-pub fn Connector.restore(saved: Saved, options: Options = Options {}) -> Connector fails Damage {
+pub fn Connector.restore(
+  saved: Saved,
+  options: Options = Options {},
+  obstacles: [Rect] = [],
+) -> Connector fails Damage {
   claim never panics except [too_large]
   claim if succeeds {
-    result.points() == saved.points and result.shown.label == saved.label
+    result.points() == saved.points
+      and result.shown.label == saved.label
+      and result.obstacles() == obstacles
   }
 
   claim if succeeds {
@@ -302,6 +343,6 @@ pub fn Connector.restore(saved: Saved, options: Options = Options {}) -> Connect
     result.source() == saved.source and result.target() == saved.target
   }
 
-  state = State { shape: saved.shape(options.margin), label: saved.label }
+  state = State { shape: saved.shape(options.margin), label: saved.label, obstacles }
   Connector { options, settled: state, shown: state }
 }

@@ -121,6 +121,17 @@ internal fn Rect.edge(self, side: Side) -> Line {
   Line { axis: side.axis.other(), at: if side.sign > 0 { span.high } else { span.low } }
 }
 
+// A rectangle that includes its outline. Unlike a Rect, it may reach as far as a connector can.
+internal data Area { x: Span, y: Span }
+
+internal fn Rect.area(self) -> Area { Area { x: @along(:horizontal), y: @along(:vertical) } }
+
+internal fn Area.meets(self, other: Area) -> Bool { @x.meets(other.x) and @y.meets(other.y) }
+
+internal fn Area.contains(self, other: Area) -> Bool {
+  @x.has(other.x.low) and @x.has(other.x.high) and @y.has(other.y.low) and @y.has(other.y.high)
+}
+
 // An exact fraction from 0 to 1.
 pub data Share { part: Int, whole: Int } where 0 <= part <= whole and whole > 0
 

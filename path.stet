@@ -2,7 +2,7 @@
 // whatever the router proposes.
 
 import ./ends { End }
-import ./geometry { Axis, Coordinate, Line, Point, Rect, Side, Span }
+import ./geometry { Area, Axis, Coordinate, Line, Point, Rect, Side, Span }
 import ./totals { too_large }
 
 // One straight piece of a path.
@@ -54,6 +54,10 @@ internal fn Segment.length(self) -> Size {
   claim if @is_straight() { result == (@to.x - @from.x).abs() + (@to.y - @from.y).abs() }
 
   @span().length()
+}
+
+internal fn Segment.area(self) -> Area {
+  Area { x: Span.between(@from.x, @to.x), y: Span.between(@from.y, @to.y) }
 }
 
 internal fn Segment.left(self) -> Coordinate { min(@from.x, @to.x) }

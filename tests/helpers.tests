@@ -12,6 +12,13 @@ pub fn fixed_on(rect: Rect, side: Side) -> End {
   End { box: rect, attachment: :fixed(side, Share { part: 1, whole: 2 }) }
 }
 
+pub fn rect(x: Int, y: Int, width: Int, height: Int) -> Rect { Rect { x, y, width, height } }
+
+// Two boxes in a row, and an obstacle that's between them.
+pub const first = End { box: rect(0, 0, 120, 60) }
+pub const second = End { box: rect(400, 0, 120, 60) }
+pub const block = rect(220, -10, 80, 100)
+
 pub fn at(x: Int, y: Int) -> Point { Point { x, y } }
 
 // Writes the points as SVG does, as in "100,50 300,50".
