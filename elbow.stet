@@ -91,7 +91,7 @@ pub fn Connector.new(
   claim result.source() == source and result.target() == target and result.obstacles() == obstacles
   claim result.has_no_forbidden_loop() and result.shown.label == half
 
-  state = State { shape: Shape(source, target, options.margin), label: half, obstacles }
+  state = State { shape: Shape(source, target, obstacles, options.margin), label: half, obstacles }
   Connector { options, settled: state, shown: state }
 }
 
@@ -103,17 +103,22 @@ pub fn Connector.drag_ends(edit self, source: End, target: End, obstacles: [Rect
   claim @obstacles() == (obstacles else (old self).obstacles())
   claim @holds(:ends, old self) and @shown.label == old @shown.label
   claim @shown.shape.keeps_placed_of(@settled.shape, @options.margin)
-  claim @has_no_forbidden_loop()
-    or (@source() == @settled.shape.source and @target() == @settled.shape.target)
+  claim @has_no_forbidden_loop() or @is_back_at_start()
 
   // Dragging back to the start loses nothing.
-  claim if source == @settled.shape.source and target == @settled.shape.target {
-    identical(@shown.shape, @settled.shape)
-  }
+  claim if @is_back_at_start() { identical(@shown.shape, @settled.shape) }
 
   @hold(:ends)
   if obstacles is some(list) { @shown.obstacles = list }
-  @shown.shape = @settled.shape.with_ends(source, target, @options.margin)
+  @shown.shape = @settled.followed(source, target, @shown.obstacles, @options.margin)
+}
+
+fn State.followed(self, source: End, target: End, obstacles: [Rect], margin: Margin) -> Shape {
+  if source == @shape.source and target == @shape.target and obstacles != @obstacles {
+    @shape.with_obstacles(obstacles, margin)
+  } else {
+    @shape.with_ends(source, target, obstacles, margin)
+  }
 }
 
 // The same, for when only the boxes change.
@@ -124,8 +129,7 @@ pub fn Connector.drag_boxes(edit self, source: Rect, target: Rect, obstacles: [R
   claim @obstacles() == (obstacles else (old self).obstacles())
   claim @holds(:ends, old self) and @shown.label == old @shown.label
   claim @shown.shape.keeps_placed_of(@settled.shape, @options.margin)
-  claim @has_no_forbidden_loop()
-    or (@source() == @settled.shape.source and @target() == @settled.shape.target)
+  claim @has_no_forbidden_loop() or @is_back_at_start()
 
   @drag_ends(End { ..@source(), box: source }, End { ..@target(), box: target }, obstacles)
 }
@@ -185,7 +189,8 @@ pub fn Connector.drag_segment(edit self, handle: Handle, pointer: Point) fails S
   if @grip != :segment(handle) and not @handles().has(handle) { fail StaleHandle {} }
   @hold(:segment(handle))
   at = @settled.shape.snapped(handle.segment, pointer.along(handle.axis.other()), @options.snap)
-  @shown.shape = @settled.shape.with_segment_at(handle.segment, at, @options.margin)
+  @shown.shape =
+    @settled.shape.with_segment_at(handle.segment, at, @shown.obstacles, @options.margin)
 }
 
 // Moves the label to the point of the connector that's nearest to the pointer.
@@ -204,6 +209,12 @@ spec fn Connector.holds(self, grip: Grip, before: Connector) -> Bool {
     and identical(@settled, if before.grip == grip { before.settled } else { before.shown })
 }
 
+spec fn Connector.is_back_at_start(self) -> Bool {
+  @source() == @settled.shape.source
+    and @target() == @settled.shape.target
+    and @obstacles() == @settled.obstacles
+}
+
 spec fn Connector.has_no_forbidden_loop(self) -> Bool { @shown.shape.obeys_loop_rule() }
 
 fn Connector.hold(edit self, grip: Grip) {
@@ -220,7 +231,7 @@ pub fn Connector.reset(edit self) {
   claim @has_no_forbidden_loop() and @shown.label == old @shown.label
   claim @obstacles() == (old self).obstacles()
 
-  @shown.shape = Shape(@source(), @target(), @options.margin)
+  @shown.shape = Shape(@source(), @target(), @shown.obstacles, @options.margin)
   @release()
 }
 

@@ -126,6 +126,28 @@ internal data Area { x: Span, y: Span }
 
 internal fn Rect.area(self) -> Area { Area { x: @along(:horizontal), y: @along(:vertical) } }
 
+internal fn Rect.widened(self, by: Length) -> Area {
+  Area { x: @along(:horizontal).widened(by), y: @along(:vertical).widened(by) }
+}
+
+internal fn Area.along(self, axis: Axis) -> Span {
+  if axis == :horizontal { @x } else { @y }
+}
+
+// The stretch of this line that's in the area.
+internal fn Area.on(self, line: Line) -> Span? {
+  if @along(line.axis.other()).has(line.at) { @along(line.axis) } else { none }
+}
+
+internal fn Area.edges(self) -> List<Line> {
+  [
+    Line { axis: :vertical, at: @x.low },
+    Line { axis: :vertical, at: @x.high },
+    Line { axis: :horizontal, at: @y.low },
+    Line { axis: :horizontal, at: @y.high },
+  ]
+}
+
 internal fn Area.meets(self, other: Area) -> Bool { @x.meets(other.x) and @y.meets(other.y) }
 
 internal fn Area.contains(self, other: Area) -> Bool {

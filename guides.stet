@@ -4,6 +4,7 @@
 import ./geometry { Line, Side, Span }
 import ./path { Segment }
 import ./route { Run }
+import ./surroundings { Surroundings }
 import ./totals { plus }
 
 // The stretch of its line that a segment takes up, and which way it runs from the source. `place`
@@ -45,12 +46,13 @@ internal data Pin { line: Line, extent: Extent }
 // The part of a route from one hand-placed segment up to the next. The first leg has no pin, and
 // starts at the source. `lines` are its guides, with the pin first. `lanes` are extra lines
 // that it may use to avoid a loop. If it `is_tethered`, it pays for the distance from the pin's
-// place.
+// place. Its `surroundings` are the obstacles that it knows of.
 internal data Leg {
   pin: Pin?,
   lines: List<Line> = [],
   lanes: List<Line> = [],
   is_tethered: Bool = false,
+  surroundings: Surroundings? = none,
 }
 
 // A leg's search costs the square of its number of lines. No good route has this many in one leg.

@@ -12,6 +12,11 @@ fn is_left_out(obstacle: Rect, a: Rect, b: Rect) -> Bool {
   [a.area(), b.area()].any(own => own.contains(area) or area.contains(own))
 }
 
+// Returns the obstacles that a reroute goes round.
+internal fn avoided(obstacles: [Rect], a: Rect, b: Rect) -> List<Rect> {
+  obstacles.filter(obstacle => not is_left_out(obstacle, a, b))
+}
+
 // Returns the positions in the list of the obstacles that a path hits.
 internal fn hit_by(path: Path, obstacles: [Rect], a: Rect, b: Rect) -> List<Size> {
   claim every i in 1..result.size { result[i - 1] < result[i] }

@@ -28,10 +28,10 @@ fn best_of_each_side(terrain: Terrain, legs: [Leg]) -> Found {
 }
 
 // The fewest loops rank just after the fewest bends. With one pin, none are left by now.
-type Rank = ((Int, Int, Int, Int), Size, Cost)
+type Rank = ((Int, Toll, Int, Int, Int), Size, Cost)
 
 fn Found.rank(self) -> Rank { @rank_with(loop_count(@runs)) }
 
 fn Found.rank_with(self, loops: Size) -> Rank {
-  ((@cost.crossing, @cost.crowding, @cost.lost_corners, @cost.bends), loops, @cost)
+  ((@cost.crossing, @cost.toll, @cost.crowding, @cost.lost_corners, @cost.bends), loops, @cost)
 }

@@ -1,15 +1,23 @@
 // Finds the best route between two ends, by Dijkstra's search on a small grid of lines.
 
-part one_box, untangling, proofs/hope, proofs/reach, proofs/tails, proofs/tour, proofs/trail
+part detours
+part one_box
+part untangling
+part proofs/hope
+part proofs/reach
+part proofs/tails
+part proofs/tour
+part proofs/trail
 
 import ./ends { End, Port, can_keep_out, share_a_box }
-import ./geometry { Axis, Coordinate, Line, Point, Side, Span }
+import ./geometry { Axis, Coordinate, Line, Point, Rect, Side, Span }
 import ./guides { Extent, Guide, Leg, are_legs, distance_from_places, legs }
 import ./path { Segment, are_disjoint, keeps_out }
 import ./route {
   Run, can_avoid_loops, has_placed, has_two_ends, is_chain, is_loop_free, joins, loop_count,
   obeys_loop_rule, stays_out,
 }
+import ./surroundings { Surroundings, Toll }
 import ./terrain {
   Margin, Terrain, each_end_has_an_exit, ends_can_keep_out, longest_course, low_side,
   one_pin_has_a_course, rim_has_an_exit, ring_is_free,
@@ -20,6 +28,7 @@ import ./totals { plus, too_large }
 // one makes up for an earlier one.
 type Cost {
   crossing: Int = 0,
+  toll: Toll = Toll {},
   crowding: Int = 0,
   // The number of bends between two hand-placed segments that the route leaves out.
   lost_corners: Int = 0,
@@ -44,6 +53,7 @@ Cost is Ordered
 // and that mustn't pay for a bend.
 fn Cost.exceeds(self, limit: Cost) -> Bool {
   @crossing > limit.crossing
+    or @toll > limit.toll
     or @crowding > limit.crowding
     or @lost_corners > limit.lost_corners
     or @bends > limit.bends
@@ -53,6 +63,10 @@ fn Cost.exceeds(self, limit: Cost) -> Bool {
 fn Cost.exchanged(self, given: Cost, taken: Cost) -> Cost {
   Cost {
     crossing: exchanged(@crossing, given.crossing, taken.crossing),
+    toll: Toll {
+      inside: exchanged(@toll.inside, given.toll.inside, taken.toll.inside),
+      entries: exchanged(@toll.entries, given.toll.entries, taken.toll.entries),
+    },
     crowding: exchanged(@crowding, given.crowding, taken.crowding),
     lost_corners: exchanged(@lost_corners, given.lost_corners, taken.lost_corners),
     bends: exchanged(@bends, given.bends, taken.bends),
@@ -195,6 +209,7 @@ fn Search.new(terrain: Terrain, legs: [Leg], number: Size, goals: [Port]) -> Sea
 
   var lines = terrain.lines + legs[number].lines + legs[number].lanes
   if legs.get(number + 1)?.pin is some(next) { lines.push(next.line) }
+  if legs[number].surroundings is some(around) { lines += around.lines }
   grid = Grid(lines)
   Search {
     terrain,
@@ -213,7 +228,13 @@ fn Search.new(terrain: Terrain, legs: [Leg], number: Size, goals: [Port]) -> Sea
 // Each leg has a small grid of its own, and hands on every way of reaching the next pin. So the
 // route is the best as a whole, and the work only grows in step with the number of pins. That
 // search can't see loops, so a route that has one is then untangled.
-internal fn find(source: End, target: End, guides: [Guide], margin: Margin) -> List<Run> {
+internal fn find(
+  source: End,
+  target: End,
+  guides: [Guide],
+  obstacles: [Rect],
+  margin: Margin,
+) -> List<Run> {
   claim never panics except [too_large]
   claim joins(result, source, target) and stays_out(result, source, target)
   claim obeys_loop_rule(result, source, target)
@@ -229,7 +250,7 @@ internal fn find(source: End, target: End, guides: [Guide], margin: Margin) -> L
   }
 
   all_legs = legs(guides)
-  runs = near_its_places(best_route(terrain, all_legs), terrain, all_legs).runs
+  runs = round_obstacles(near_its_places(terrain, all_legs), terrain, all_legs, obstacles).runs
   proof two_pins_make_two_marks(runs, all_legs)
   runs
 }
@@ -237,19 +258,21 @@ internal fn find(source: End, target: End, guides: [Guide], margin: Margin) -> L
 // A whole route, and what's wrong with it.
 type Found { runs: List<Run>, cost: Cost }
 
-// Replaces a route that has strayed from its hand-placed segments' places, if a nearer one costs
-// nothing but length.
+// Returns the best route, unless that has strayed from its hand-placed segments' places, and a
+// nearer one costs nothing but length.
 //
 // The first search doesn't count that distance, since a new cost would reorder routes that tie, and
 // change some that are already in place. It also shows how few bends and loops there can be.
-fn near_its_places(take first: Found, terrain: Terrain, legs: [Leg]) -> Found {
-  proved require are_legs(legs) and is_untangled(first.runs, terrain, legs)
+fn near_its_places(terrain: Terrain, legs: [Leg]) -> Found {
+  proved require are_legs(legs)
   claim is_untangled(result.runs, terrain, legs)
 
+  first = best_route(terrain, legs)
   distance = distance_from_places(first.runs, legs)
   if distance == 0 { return first }
   second = best_route(terrain, legs.map(leg => Leg { ..leg, is_tethered: true }))
   is_better = distance_from_places(second.runs, legs) < distance
+    and second.cost.toll <= first.cost.toll
     and second.cost.bends <= first.cost.bends
     and second.cost.lanes <= first.cost.lanes
     and loop_count(second.runs) <= loop_count(first.runs)
@@ -519,6 +542,16 @@ fn step_to(trail: [Step], heading: Side, point: Point, leg: Leg, terrain: Terrai
   var cost = last.cost
   cost.crossing = plus(cost.crossing, terrain.crossing(line, span))
   cost.crowding = plus(cost.crowding, terrain.crowding(line, span, heading))
+  if leg.surroundings is some(around) {
+    track = around.track(line)
+    cost.toll.add(
+      track,
+      span,
+      if last.previous is none { none } else { last.point.along(line.axis) },
+    )
+    cost.crowding = plus(cost.crowding, track.crowding(span))
+  }
+
   if heading != last.heading { cost.bends = plus(cost.bends, 1) }
   if is_new_segment {
     if is_on_pin { cost.join_pin(last, heading, leg) } else { cost.leave_pin(last, leg) }

@@ -94,7 +94,7 @@ internal fn Saved.shape(self, margin: Margin) -> Shape fails Damage {
   // Where boxes overlap, there may be no other way.
   (a, b) = (@source.box, @target.box)
   if runs_through_a_box(runs, a, b)
-      and not runs_through_a_box(Shape(@source, @target, margin).runs, a, b) {
+      and not runs_through_a_box(Shape(@source, @target, [], margin).runs, a, b) {
     fail :through_a_box
   }
 

@@ -4,8 +4,9 @@ part shape_rules
 
 import ./covering { is_covered, lies_on, resting_place }
 import ./ends { End, Port, is_attached, is_buried, share_a_box }
-import ./geometry { Coordinate, Length, Line, Side, Span }
+import ./geometry { Coordinate, Length, Line, Rect, Side, Span }
 import ./guides { Extent, Guide, dissolved, has_placed_guide, may_dissolve, stretched }
+import ./obstacles { avoided }
 import ./path { Path, Segment }
 import ./route {
   Run, can_avoid_loops, has_placed, has_two_ends, joins, loop_count, obeys_loop_rule, stays_out,
@@ -32,15 +33,21 @@ internal type Shape {
   claim is_attached(@source, Port { point: @path.points[0], side: @source_side })
   claim is_attached(@target, Port { point: @path.last(), side: @target_side })
 
-internal fn Shape.new(source: End, target: End, margin: Margin) -> Shape {
+internal fn Shape.new(source: End, target: End, obstacles: [Rect], margin: Margin) -> Shape {
   claim result.source == source and result.target == target
   claim result.obeys_loop_rule()
 
-  routed(source, target, [], margin)
+  routed(source, target, [], obstacles, margin)
 }
 
 // Reroutes for ends that have moved.
-internal fn Shape.with_ends(self, source: End, target: End, margin: Margin) -> Shape {
+internal fn Shape.with_ends(
+  self,
+  source: End,
+  target: End,
+  obstacles: [Rect],
+  margin: Margin,
+) -> Shape {
   claim result.source == source and result.target == target
   claim if source == @source and target == @target { identical(result, self) }
   claim result.keeps_placed_of(self, margin)
@@ -52,7 +59,21 @@ internal fn Shape.with_ends(self, source: End, target: End, margin: Margin) -> S
 
   joined = dissolved(guides)
   path = Path.through(from.point, joined.map(guide => guide.line), to.point)
-  routed(source, target, if is_blocked(path, source, target) { guides } else { joined }, margin)
+  routed(
+    source,
+    target,
+    if is_blocked(path, source, target) { guides } else { joined },
+    obstacles,
+    margin,
+  )
+}
+
+// Reroutes for obstacles that have changed, while the ends haven't.
+internal fn Shape.with_obstacles(self, obstacles: [Rect], margin: Margin) -> Shape {
+  claim result.source == @source and result.target == @target
+  claim result.keeps_placed_of(self, margin) and result.obeys_loop_rule()
+
+  routed(@source, @target, @guides(), obstacles, margin)
 }
 
 // Segments haven't really lined up if the path that joins them is empty, goes through a box, or
@@ -88,7 +109,13 @@ fn Shape.guides_following(self, source: End, target: End, margin: Margin) -> Lis
 }
 
 // Slides one segment sideways, and makes it hand-placed.
-internal fn Shape.with_segment_at(self, segment: Size, at: Coordinate, margin: Margin) -> Shape {
+internal fn Shape.with_segment_at(
+  self,
+  segment: Size,
+  at: Coordinate,
+  obstacles: [Rect],
+  margin: Margin,
+) -> Shape {
   require segment < @runs.size
   claim result.source == @source and result.target == @target
   claim result.is_slid_from(self, segment, at)
@@ -105,13 +132,19 @@ internal fn Shape.with_segment_at(self, segment: Size, at: Coordinate, margin: M
   shape = if rest == held.line().at {
     self
   } else {
-    @with_segment_on(segment, Line { ..wanted, at: rest }, margin)
+    @with_segment_on(segment, Line { ..wanted, at: rest }, obstacles, margin)
   }
 
   shape
 }
 
-fn Shape.with_segment_on(self, segment: Size, line: Line, margin: Margin) -> Shape {
+fn Shape.with_segment_on(
+  self,
+  segment: Size,
+  line: Line,
+  obstacles: [Rect],
+  margin: Margin,
+) -> Shape {
   require segment < @runs.size
   claim never panics except [too_large]
   claim result.source == @source and result.target == @target
@@ -121,9 +154,9 @@ fn Shape.with_segment_on(self, segment: Size, line: Line, margin: Margin) -> Sha
   guides[segment] = Guide { line, placed: Extent.of(@runs[segment].segment) }
   prove guides.map(guide => guide.line) == @lines().with_item_at(segment, line)
   wanted = dissolved(guides)
-  shape = routed(@source, @target, wanted, margin)
+  shape = routed(@source, @target, wanted, obstacles, margin)
   (before, after) = (dissolved(guides[..segment + 1]), dissolved(guides[segment..]))
-  shape.straightened(line, has_only(before, line), has_only(after, line), wanted, margin)
+  shape.straightened(line, has_only(before, line), has_only(after, line), wanted, obstacles, margin)
 }
 
 // Whether nothing on another line is hand-placed.
@@ -139,6 +172,7 @@ fn Shape.straightened(
   is_nearest_source: Bool,
   is_nearest_target: Bool,
   wanted: [Guide],
+  obstacles: [Rect],
   margin: Margin,
 ) -> Shape {
   proved require @has_its_two_ends()
@@ -160,7 +194,7 @@ fn Shape.straightened(
 
   // That may leave too few hand-placed segments to excuse a loop.
   if shape.has_forbidden_loop() {
-    shape.untangled(is_first, is_last, wanted, margin)
+    shape.untangled(is_first, is_last, wanted, obstacles, margin)
   } else {
     shape
   }
@@ -172,6 +206,7 @@ fn Shape.untangled(
   holds_source: Bool,
   holds_target: Bool,
   wanted: [Guide],
+  obstacles: [Rect],
   margin: Margin,
 ) -> Shape {
   proved require can_avoid_loops(@source, @target) and @has_its_two_ends()
@@ -191,7 +226,11 @@ fn Shape.untangled(
   target = if holds_target { @target.fixed_to(@target_side) } else { @target }
   proof ends_can_keep_out(source, target)
   guides = @guides().map(guide => guide.with_place_from(wanted))
-  following(router.find(source, target, guides, margin), @source, @target)
+  following(
+    router.find(source, target, guides, avoided(obstacles, source.box, target.box), margin),
+    @source,
+    @target,
+  )
 }
 
 fn Shape.has_forbidden_loop(self) -> Bool {
@@ -243,7 +282,7 @@ internal fn Shape.shifted(self, dx: Coordinate, dy: Coordinate) -> Shape? {
 
 fn Shape.guides(self) -> List<Guide> { @runs.map(Guide.of) }
 
-fn routed(source: End, target: End, guides: [Guide], margin: Margin) -> Shape {
+fn routed(source: End, target: End, guides: [Guide], obstacles: [Rect], margin: Margin) -> Shape {
   claim never panics except [too_large]
   claim result.source == source and result.target == target
   claim every guide in guides {
@@ -252,7 +291,11 @@ fn routed(source: End, target: End, guides: [Guide], margin: Margin) -> Shape {
 
   claim result.obeys_loop_rule()
 
-  following(router.find(source, target, guides, margin), source, target)
+  following(
+    router.find(source, target, guides, avoided(obstacles, source.box, target.box), margin),
+    source,
+    target,
+  )
 }
 
 internal fn following(take runs: List<Run>, source: End, target: End) -> Shape {

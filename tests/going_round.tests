@@ -1,0 +1,94 @@
+// Connectors with nothing hand-placed go round the diagram's other boxes.
+
+import elbow { Connector, End, Options, Rect }
+import ./helpers { at, block, drag_target, drawn, first, fixed_on, rect, second }
+import ./rules { expect_sound, length, loop_count }
+
+const straight = "120,30 400,30"
+const over_the_block = "60,0 60,-30 460,-30 460,0"
+
+fn floating(obstacles: [Rect]) -> Connector { Connector(first, second, obstacles: obstacles) }
+
+fn facing(obstacles: [Rect]) -> Connector {
+  Connector(fixed_on(first.box, :right), fixed_on(second.box, :left), obstacles: obstacles)
+}
+
+test "a new connector goes round a block, and ignores its own boxes and their lane" {
+  connector =
+    each(floating([block]), floating([first.box, block, second.box, rect(-40, -10, 600, 100)]))
+  expect drawn(connector) == over_the_block and connector.hits().is_empty()
+}
+
+test "a detour comes and goes with its obstacle" {
+  var connector = floating([Rect { ..block, y: 300 }])
+  expect drawn(connector) == straight
+  connector.drag_obstacles([block])
+  expect drawn(connector) == over_the_block and connector.hits().is_empty()
+  connector.drag_obstacles([Rect { ..block, y: -300 }])
+  expect drawn(connector) == straight
+  connector.drag_obstacles([block])
+  connector.cancel()
+  expect drawn(connector) == straight and connector.hits().is_empty()
+  connector.reset()
+  expect drawn(connector) == straight
+  connector.drag_obstacles([block])
+  connector.release()
+  expect drawn(connector) == over_the_block
+  connector.drag_obstacles([])
+  expect drawn(connector) == straight
+}
+
+test "dragging a box and an obstacle back restores the route" {
+  var connector = floating([block])
+  connector.drag_boxes(first.box, Rect { ..second.box, y: 200 }, [Rect { ..block, y: -60 }])
+  connector.drag_boxes(first.box, second.box)
+  expect drawn(connector) == "60,60 60,80 460,80 460,60"
+  connector.drag_obstacles([block])
+  expect connector.save() == floating([block]).save()
+}
+
+test "with no way round, it runs inside obstacles for as short a distance as it can" {
+  var walls = copy [
+    rect(340, -100, 20, 260),
+    rect(360, -100, 200, 40),
+    rect(360, 120, 200, 40),
+    rect(560, -100, 40, 260),
+  ][..]
+
+  var connector = facing(walls)
+  expect drawn(connector) == straight and connector.hits() == [0]
+  walls.remove(1)
+  connector.drag_obstacles(walls)
+  expect connector.points().size - 2 == 4 and length(connector) == 580
+  expect drawn(connector).ends_with("380,-120 380,30 400,30") and connector.hits().is_empty()
+}
+
+test "an end that's buried in an obstacle leaves it by the nearest edge" {
+  connector = facing([rect(110, 25, 200, 100)])
+  expect drawn(connector).starts_with("120,30 121,30 121,5") and connector.hits() == [0]
+}
+
+test "an obstacle with no thickness is avoided too" {
+  connector = floating([each(rect(260, -50, 0, 200), rect(260, 30, 0, 0), rect(200, 30, 90, 0))])
+  expect connector.points().size - 2 == 2 and connector.hits().is_empty()
+}
+
+test "dragging the whole and opening leave hits until the next reroute" {
+  var connector = floating([block])
+  connector.drag_whole(0, 50)
+  connector.release()
+  expect drawn(connector) == "60,50 60,20 460,20 460,50" and connector.hits() == [0]
+  var opened = Connector.restore(connector.save(), Options {}, [block])
+  expect drawn(opened) == drawn(connector) and opened.hits() == [0]
+  drag_target(edit opened, 420, 50)
+  expect drawn(opened) == "60,110 60,130 480,130 480,110" and opened.hits().is_empty()
+}
+
+test "a connector from a box to itself takes a corner that's free" {
+  end = End { box: rect(0, 0, 100, 40) }
+  connector = Connector(end, end, obstacles: [rect(110, -60, 60, 140)])
+  expect_sound(connector)
+  points = connector.points()
+  expect points.size - 2 == 3 and length(connector) == 150 and loop_count(connector) == 0
+  expect (points.first() == at(0, 20) or points.last() == at(0, 20)) and connector.hits().is_empty()
+}
