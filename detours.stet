@@ -60,6 +60,26 @@ fn surrounded(
 ) -> List<Leg> {
   List.filled_by(legs.size, i => {
     boxes = known[i].filter_map(n => obstacles.get(n))
-    Leg { ..legs[i], surroundings: Surroundings(terrain, boxes, may_hug) }
+    Leg { ..legs[i], surroundings: Surroundings(terrain, boxes, obstacles, may_hug) }
   })
+}
+
+// Pays for what a route runs into or comes near, as it goes on from this step along this span.
+fn Cost.pass(
+  edit self,
+  around: Surroundings,
+  last: Step,
+  heading: Side,
+  span: Span,
+  terrain: Terrain,
+) {
+  claim @crossing == old @crossing
+
+  track = around.track(last.point.line(heading.axis))
+  @toll.add(track, span, if last.previous is none { none } else { last.point.along(heading.axis) })
+  @crowding = plus(@crowding, track.crowding(span, heading, terrain))
+  if heading != last.heading {
+    behind = around.track(last.line()).crowding_from(last.point, last.heading.opposite())
+    @crowding = plus(@crowding, plus(behind, track.crowding_from(last.point, heading)))
+  }
 }

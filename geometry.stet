@@ -84,6 +84,12 @@ internal fn Span.widened(self, by: Length) -> Span {
   Span { low: @low - by, high: @high + by }
 }
 
+// Brings one end in to this place, if it's between that end and the inner span.
+internal fn Span.narrow(edit self, inner: Span, at: Coordinate) {
+  if @low < at < min(inner.low, @high) { self = Span { ..self, low: at } }
+  if max(inner.high, @low) < at < @high { self = Span { ..self, high: at } }
+}
+
 // How much of the span is behind someone at this point who faces this way.
 internal fn Span.behind(self, point: Point, heading: Side) -> Int {
   at = point.along(heading.axis).clamp(@low, @high)
@@ -99,6 +105,11 @@ internal fn Span.overshoot(self, point: Point, heading: Side) -> Int {
 // The shortest span that covers both.
 internal fn Span.joined(self, other: Span) -> Span {
   Span { low: min(@low, other.low), high: max(@high, other.high) }
+}
+
+// The part that both spans cover, or else the gap between them.
+internal fn Span.shared_or_gap(self, other: Span) -> Span {
+  Span.between(max(@low, other.low), min(@high, other.high))
 }
 
 // The length of the part that both spans cover.
@@ -146,6 +157,17 @@ internal fn Area.edges(self) -> List<Line> {
     Line { axis: :horizontal, at: @y.low },
     Line { axis: :horizontal, at: @y.high },
   ]
+}
+
+// The space between two areas that are apart.
+internal fn Area.between(self, other: Area) -> Area {
+  Area { x: @x.shared_or_gap(other.x), y: @y.shared_or_gap(other.y) }
+}
+
+// Brings in the side that this line is on, if it runs between that side and the inner area.
+internal fn Area.narrow(edit self, inner: Area, line: Line) {
+  edit span = if line.axis == :vertical { @x } else { @y }
+  span.narrow(inner.along(line.axis.other()), line.at)
 }
 
 internal fn Area.meets(self, other: Area) -> Bool { @x.meets(other.x) and @y.meets(other.y) }

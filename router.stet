@@ -66,6 +66,7 @@ fn Cost.exchanged(self, given: Cost, taken: Cost) -> Cost {
     toll: Toll {
       inside: exchanged(@toll.inside, given.toll.inside, taken.toll.inside),
       entries: exchanged(@toll.entries, given.toll.entries, taken.toll.entries),
+      squeezes: exchanged(@toll.squeezes, given.toll.squeezes, taken.toll.squeezes),
     },
     crowding: exchanged(@crowding, given.crowding, taken.crowding),
     lost_corners: exchanged(@lost_corners, given.lost_corners, taken.lost_corners),
@@ -541,15 +542,10 @@ fn step_to(trail: [Step], heading: Side, point: Point, leg: Leg, terrain: Terrai
 
   var cost = last.cost
   cost.crossing = plus(cost.crossing, terrain.crossing(line, span))
-  cost.crowding = plus(cost.crowding, terrain.crowding(line, span, heading))
   if leg.surroundings is some(around) {
-    track = around.track(line)
-    cost.toll.add(
-      track,
-      span,
-      if last.previous is none { none } else { last.point.along(line.axis) },
-    )
-    cost.crowding = plus(cost.crowding, track.crowding(span))
+    cost.pass(around, last, heading, span, terrain)
+  } else {
+    cost.crowding = plus(cost.crowding, terrain.crowding(line, span, heading))
   }
 
   if heading != last.heading { cost.bends = plus(cost.bends, 1) }

@@ -1,9 +1,10 @@
 // The obstacles that a search knows of: what it costs to run into them or near them, and which
 // lines lead round them.
 
-import ./geometry { Area, Axis, Coordinate, Line, Rect, Span }
+import ./geometry { Area, Coordinate, Line, Point, Rect, Side, Span }
 import ./terrain { Terrain }
 import ./totals { plus }
+import ./zones { Passage, Zone }
 
 // What a route runs into. The fields are compared in this order, and all before the margin.
 internal data Toll {
@@ -11,48 +12,70 @@ internal data Toll {
   inside: Int = 0,
   // How often it runs into them. That may take no length, as when an obstacle has no thickness.
   entries: Int = 0,
+  // How many gaps of less than one margin it uses.
+  squeezes: Int = 0,
 }
 
 pub Toll is Ordered
 
-// An obstacle, and the area around it that a route should stay out of.
-type Zone { box: Area, margin: Area }
-
-// The stretch of this line that's too near the box.
-fn Zone.too_near(self, line: Line) -> Span? {
-  if @margin.along(line.axis.other()).has_inside(line.at) { @margin.along(line.axis) } else { none }
-}
-
 internal type Surroundings {
   zones: List<Zone>,
+  // The connector's own boxes share their gaps with obstacles too.
+  own: List<(Rect, Zone)>,
+  narrows: Set<Area>,
   // The lines to search, besides the terrain's.
   pub readonly lines: List<Line>,
 }
 
-// If it `may_hug`, a route can run as close to any box as it has to.
-internal fn Surroundings.new(terrain: Terrain, known: [Rect], may_hug: Bool) -> Surroundings {
-  zones = known.map(box => Zone { box: box.area(), margin: box.widened(terrain.margin) })
+// `known` is some of `all` the obstacles. If it `may_hug`, a route can run as close to any box as
+// it has to.
+internal fn Surroundings.new(
+  terrain: Terrain,
+  known: [Rect],
+  all: [Rect],
+  may_hug: Bool,
+) -> Surroundings {
+  (a, b, margin) = (terrain.source.box, terrain.target.box, terrain.margin)
+  own_boxes: List<Rect> = if a == b { [a] } else { [a, b] }
+  neighbors = own_boxes + all
+  zones = known.map(box => Zone(box, neighbors, margin))
+  own = own_boxes.map(box => (box, Zone(box, all, margin)))
   var outlines = zones.map(zone => zone.margin)
   if may_hug {
-    own = [terrain.source.box, terrain.target.box]
-    outlines += own.map(box => box.area()) + (known + own).map(box => box.widened(1))
+    outlines += own_boxes.map(box => box.area()) + (own_boxes + known).map(box => box.widened(1))
   }
 
-  Surroundings { zones, lines: outlines.flat_map(outline => outline.edges()) }
+  Surroundings {
+    zones,
+    own,
+    narrows: Set.of(zones.flat_map(zone => zone.narrows)),
+    lines: outlines.flat_map(outline => outline.edges()) + zones.flat_map(zone => zone.middles()),
+  }
 }
 
 // What lies along one line.
 internal type Track {
+  line: Line,
   // The stretches that are in obstacles. None of them meet.
   blocked: List<Span>,
+  narrows: List<Span>,
   // The stretch that's too near each obstacle.
   crowded: List<Span>,
+  // The most that could be too near each of the connector's own boxes. The terrain has the last
+  // word.
+  near_own: List<(Rect, Span)>,
+  passages: List<Passage>,
 }
 
 internal fn Surroundings.track(self, line: Line) -> Track {
   Track {
+    line,
     blocked: merged(@zones.filter_map(zone => zone.box.on(line))),
+    narrows: @narrows.filter_map(area => area.on(line)),
     crowded: @zones.filter_map(zone => zone.too_near(line)),
+    near_own: @own.filter_map(((box, zone)) => (box, try zone.too_near(line))),
+    passages: @zones.filter_map(zone => zone.passage(line))
+      + @own.filter_map(((_, zone)) => zone.passage(line)),
   }
 }
 
@@ -76,15 +99,31 @@ internal fn Toll.add(edit self, track: Track, span: Span, paid: Coordinate?) {
     @inside = plus(@inside, span.overlap(stretch))
     if enters(span, stretch, paid) { @entries = plus(@entries, 1) }
   }
+
+  @squeezes = plus(@squeezes, track.narrows.count(stretch => enters(span, stretch, paid)))
 }
 
 fn enters(span: Span, stretch: Span, paid: Coordinate?) -> Bool {
   span.meets(stretch) and not (paid is some(at) and stretch.has(at))
 }
 
-// How much of this stretch is too near an obstacle.
-internal fn Track.crowding(self, span: Span) -> Int {
+// How much of this stretch is too near a box, for a route that's heading this way.
+internal fn Track.crowding(self, span: Span, heading: Side, terrain: Terrain) -> Int {
   var total = 0
   for stretch in @crowded { total = plus(total, span.overlap(stretch)) }
+  for (box, near) in @near_own {
+    if span.meets(near) {
+      total = plus(total, terrain.crowding_by(box, @line, span.shared_or_gap(near), heading))
+    }
+  }
+
+  total
+}
+
+// The middle of a gap is only let off for a segment that passes between the two boxes. This is the
+// crowding for one that runs away from them, from a corner in this direction.
+internal fn Track.crowding_from(self, corner: Point, heading: Side) -> Int {
+  var total = 0
+  for passage in @passages { total = plus(total, passage.misuse(corner, heading)) }
   total
 }

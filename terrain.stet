@@ -143,7 +143,7 @@ internal fn distance_between(a: Rect, b: Rect) -> Int {
   max(gap(a, b, :horizontal), gap(a, b, :vertical))
 }
 
-fn space_between(a: Rect, b: Rect, axis: Axis) -> Span? {
+internal fn space_between(a: Rect, b: Rect, axis: Axis) -> Span? {
   if gap(a, b, axis) <= 0 { return none }
   (first, second) = (a.along(axis), b.along(axis))
   Span { low: min(first.high, second.high), high: max(first.low, second.low) }
@@ -186,10 +186,8 @@ internal fn Terrain.make_room_for(edit self, pin: Line) {
   claim @source == old @source and @target == old @target and @margin == old @margin
 
   for edit each in @boxes {
-    box = each.box.along(pin.axis.other())
     edit zone = if pin.axis == :vertical { each.zone_x } else { each.zone_y }
-    if zone.low < pin.at < min(box.low, zone.high) { zone = Span { ..zone, low: pin.at } }
-    if max(box.high, zone.low) < pin.at < zone.high { zone = Span { ..zone, high: pin.at } }
+    zone.narrow(each.box.along(pin.axis.other()), pin.at)
   }
 }
 
@@ -291,6 +289,12 @@ internal fn Terrain.crowding(self, line: Line, span: Span, heading: Side) -> Int
   } else {
     0
   })
+}
+
+// The same, but only counting one of the boxes.
+internal fn Terrain.crowding_by(self, box: Rect, line: Line, span: Span, heading: Side) -> Int {
+  near = @boxes.first_where(each => each.box == box)?.too_near(line, heading) else return 0
+  span.overlap(near)
 }
 
 // An end segment has to come near its own box, so on its line only the box itself counts.

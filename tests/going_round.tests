@@ -1,17 +1,11 @@
 // Connectors with nothing hand-placed go round the diagram's other boxes.
 
 import elbow { Connector, End, Options, Rect }
-import ./helpers { at, block, drag_target, drawn, first, fixed_on, rect, second }
+import ./helpers { at, block, drag_target, drawn, facing, first, floating, rect, second }
 import ./rules { expect_sound, length, loop_count }
 
 const straight = "120,30 400,30"
 const over_the_block = "60,0 60,-30 460,-30 460,0"
-
-fn floating(obstacles: [Rect]) -> Connector { Connector(first, second, obstacles: obstacles) }
-
-fn facing(obstacles: [Rect]) -> Connector {
-  Connector(fixed_on(first.box, :right), fixed_on(second.box, :left), obstacles: obstacles)
-}
 
 test "a new connector goes round a block, and ignores its own boxes and their lane" {
   connector =

@@ -19,6 +19,13 @@ pub const first = End { box: rect(0, 0, 120, 60) }
 pub const second = End { box: rect(400, 0, 120, 60) }
 pub const block = rect(220, -10, 80, 100)
 
+pub fn floating(obstacles: [Rect]) -> Connector { Connector(first, second, obstacles: obstacles) }
+
+// The same, with the ends fixed to the sides that face each other.
+pub fn facing(obstacles: [Rect]) -> Connector {
+  Connector(fixed_on(first.box, :right), fixed_on(second.box, :left), obstacles: obstacles)
+}
+
 pub fn at(x: Int, y: Int) -> Point { Point { x, y } }
 
 // Writes the points as SVG does, as in "100,50 300,50".
