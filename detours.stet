@@ -8,13 +8,18 @@
 part of router
 
 // `plain` is the best route if there were no obstacles.
-fn round_obstacles(take plain: Found, terrain: Terrain, legs: [Leg], obstacles: [Rect]) -> Found {
+fn round_obstacles(
+  take plain: Found,
+  terrain: Terrain,
+  legs: [Leg],
+  obstacles: Obstacles,
+) -> Found {
   proved require are_legs(legs) and is_untangled(plain.runs, terrain, legs)
   claim is_untangled(result.runs, terrain, legs)
 
   var found = plain, known = List.filled(legs.size, Set<Size>()), may_hug = false
   loop {
-    if not notice(edit known, found.runs, legs, obstacles, terrain.margin) {
+    if not notice(edit known, found.runs, legs, obstacles.boxes, terrain.margin) {
       if may_hug or found.cost.toll.entries == 0 { return found }
       may_hug = true
     }
@@ -54,12 +59,13 @@ fn begins_leg(run: Run, legs: [Leg], leg: Int) -> Bool {
 fn surrounded(
   legs: [Leg],
   known: [Set<Size>],
-  obstacles: [Rect],
+  obstacles: Obstacles,
   terrain: Terrain,
   may_hug: Bool,
 ) -> List<Leg> {
   List.filled_by(legs.size, i => {
-    boxes = known[i].filter_map(n => obstacles.get(n))
+    boxes = known[i].filter_map(n => obstacles.boxes.get(n))
+    if boxes.is_empty() { return legs[i] }
     Leg { ..legs[i], surroundings: Surroundings(terrain, boxes, obstacles, may_hug) }
   })
 }

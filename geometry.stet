@@ -137,6 +137,12 @@ internal data Area { x: Span, y: Span }
 
 internal fn Rect.area(self) -> Area { Area { x: @along(:horizontal), y: @along(:vertical) } }
 
+// A stretch of a line.
+internal fn Line.area(self, span: Span) -> Area {
+  across = Span { low: @at, high: @at }
+  if @axis == :horizontal { Area { x: span, y: across } } else { Area { x: across, y: span } }
+}
+
 internal fn Rect.widened(self, by: Length) -> Area {
   Area { x: @along(:horizontal).widened(by), y: @along(:vertical).widened(by) }
 }

@@ -1,6 +1,7 @@
 // The diagram's other boxes: which of them count, and which a connector hits.
 
-import ./geometry { Point, Rect }
+import ./geometry { Area, Line, Point, Rect }
+import ./guides { Guide }
 import ./path { Path, Segment, is_between }
 
 // A lane or a group around one of the connector's boxes isn't in its way, and nor is a box's own
@@ -12,9 +13,24 @@ fn is_left_out(obstacle: Rect, a: Rect, b: Rect) -> Bool {
   [a.area(), b.area()].any(own => own.contains(area) or area.contains(own))
 }
 
-// Returns the obstacles that a reroute goes round.
-internal fn avoided(obstacles: [Rect], a: Rect, b: Rect) -> List<Rect> {
-  obstacles.filter(obstacle => not is_left_out(obstacle, a, b))
+// A hand-placed segment's line, and the stretch of it that it covered when the drag began.
+internal data Place { line: Line, area: Area }
+
+// The obstacles that one reroute goes round, and the places that narrow their margins.
+internal data Obstacles { boxes: List<Rect>, places: List<Place> }
+
+// Whoever placed a segment on an obstacle wants it there.
+internal fn Obstacles.new(all: [Rect], a: Rect, b: Rect, guides: [Guide]) -> Obstacles {
+  places = guides.filter_map(guide => Place {
+    line: guide.line,
+    area: guide.line.area(try guide.placed?.place),
+  })
+
+  boxes = all.filter(box => {
+    not is_left_out(box, a, b) and not places.any(place => place.area.meets(box.area()))
+  })
+
+  Obstacles { boxes, places }
 }
 
 // Returns the positions in the list of the obstacles that a path hits.
@@ -26,15 +42,17 @@ internal fn hit_by(path: Path, obstacles: [Rect], a: Rect, b: Rect) -> List<Size
   segments = path.segments()
   var found = List<Size>()
   for i, obstacle in obstacles {
-    if not is_left_out(obstacle, a, b) and segments.any(segment => hits(segment, obstacle)) {
-      found.push(i)
-    }
+    if segments.any(segment => hits(segment, obstacle, a, b)) { found.push(i) }
   }
 
   found
 }
 
-fn hits(segment: Segment, obstacle: Rect) -> Bool {
+internal fn hits(segment: Segment, obstacle: Rect, a: Rect, b: Rect) -> Bool {
+  touches(segment, obstacle) and not is_left_out(obstacle, a, b)
+}
+
+fn touches(segment: Segment, obstacle: Rect) -> Bool {
   claim result == share_a_point(segment.from, segment.to, obstacle)
 
   // If they share any point, they share this one.

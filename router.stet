@@ -12,6 +12,7 @@ part proofs/trail
 import ./ends { End, Port, can_keep_out, share_a_box }
 import ./geometry { Axis, Coordinate, Line, Point, Rect, Side, Span }
 import ./guides { Extent, Guide, Leg, are_legs, distance_from_places, legs }
+import ./obstacles { Obstacles }
 import ./path { Segment, are_disjoint, keeps_out }
 import ./route {
   Run, can_avoid_loops, has_placed, has_two_ends, is_chain, is_loop_free, joins, loop_count,
@@ -233,7 +234,7 @@ internal fn find(
   source: End,
   target: End,
   guides: [Guide],
-  obstacles: [Rect],
+  obstacles: Obstacles,
   margin: Margin,
 ) -> List<Run> {
   claim never panics except [too_large]

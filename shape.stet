@@ -6,7 +6,7 @@ import ./covering { is_covered, lies_on, resting_place }
 import ./ends { End, Port, is_attached, is_buried, share_a_box }
 import ./geometry { Coordinate, Length, Line, Rect, Side, Span }
 import ./guides { Extent, Guide, dissolved, has_placed_guide, may_dissolve, stretched }
-import ./obstacles { avoided }
+import ./obstacles { Obstacles, hit_by, hits }
 import ./path { Path, Segment }
 import ./route {
   Run, can_avoid_loops, has_placed, has_two_ends, joins, loop_count, obeys_loop_rule, stays_out,
@@ -189,8 +189,13 @@ fn Shape.straightened(
   var shape = self
   last = shape.runs.size - 1
   (is_first, is_last) = (shape.runs[0].line() == line, shape.runs[last].line() == line)
-  if is_first and is_nearest_source { shape.runs[0].is_hand_placed = false }
-  if is_last and is_nearest_target { shape.runs[last].is_hand_placed = false }
+  if is_first and is_nearest_source and shape.may_lose_mark(0, obstacles, margin) {
+    shape.runs[0].is_hand_placed = false
+  }
+
+  if is_last and is_nearest_target and shape.may_lose_mark(last, obstacles, margin) {
+    shape.runs[last].is_hand_placed = false
+  }
 
   // That may leave too few hand-placed segments to excuse a loop.
   if shape.has_forbidden_loop() {
@@ -198,6 +203,18 @@ fn Shape.straightened(
   } else {
     shape
   }
+}
+
+// A segment that hits an obstacle needs its mark, or the next move would undo the drag. So does the
+// last hand-placed one, if it's the reason why another segment hits one.
+fn Shape.may_lose_mark(self, segment: Size, obstacles: [Rect], margin: Margin) -> Bool {
+  require segment < @runs.size
+
+  (a, b) = (@source.box, @target.box)
+  if obstacles.any(obstacle => hits(@runs[segment].segment, obstacle, a, b)) { return false }
+  hit_by(@path, obstacles, a, b).is_empty()
+    or @runs.count(run => run.is_hand_placed) > 1
+    or not hit_by(Shape(@source, @target, obstacles, margin).path, obstacles, a, b).is_empty()
 }
 
 // An end that's held keeps its side, so that its segment stays under the pointer.
@@ -226,11 +243,8 @@ fn Shape.untangled(
   target = if holds_target { @target.fixed_to(@target_side) } else { @target }
   proof ends_can_keep_out(source, target)
   guides = @guides().map(guide => guide.with_place_from(wanted))
-  following(
-    router.find(source, target, guides, avoided(obstacles, source.box, target.box), margin),
-    @source,
-    @target,
-  )
+  avoided = Obstacles(obstacles, source.box, target.box, wanted)
+  following(router.find(source, target, guides, avoided, margin), @source, @target)
 }
 
 fn Shape.has_forbidden_loop(self) -> Bool {
@@ -291,11 +305,8 @@ fn routed(source: End, target: End, guides: [Guide], obstacles: [Rect], margin: 
 
   claim result.obeys_loop_rule()
 
-  following(
-    router.find(source, target, guides, avoided(obstacles, source.box, target.box), margin),
-    source,
-    target,
-  )
+  avoided = Obstacles(obstacles, source.box, target.box, guides)
+  following(router.find(source, target, guides, avoided, margin), source, target)
 }
 
 internal fn following(take runs: List<Run>, source: End, target: End) -> Shape {

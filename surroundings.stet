@@ -2,6 +2,7 @@
 // lines lead round them.
 
 import ./geometry { Area, Coordinate, Line, Point, Rect, Side, Span }
+import ./obstacles { Obstacles }
 import ./terrain { Terrain }
 import ./totals { plus }
 import ./zones { Passage, Zone }
@@ -32,14 +33,30 @@ internal type Surroundings {
 internal fn Surroundings.new(
   terrain: Terrain,
   known: [Rect],
-  all: [Rect],
+  all: Obstacles,
   may_hug: Bool,
 ) -> Surroundings {
   (a, b, margin) = (terrain.source.box, terrain.target.box, terrain.margin)
   own_boxes: List<Rect> = if a == b { [a] } else { [a, b] }
-  neighbors = own_boxes + all
-  zones = known.map(box => Zone(box, neighbors, margin))
-  own = own_boxes.map(box => (box, Zone(box, all, margin)))
+  neighbors = own_boxes + all.boxes
+  zones = known.map(box => {
+    var zone = Zone(box, neighbors, margin)
+    for place in all.places {
+      if place.area.meets(box.widened(margin - 1)) { zone.make_room_for(place.line) }
+    }
+
+    zone
+  })
+
+  // Like the terrain, these make room for a hand-placed line wherever its segment is.
+  own = own_boxes.map(box => {
+    var zone = Zone(box, all.boxes, margin)
+    for place in all.places { zone.make_room_for(place.line) }
+    (box, zone)
+  })
+
+  var narrows = Set.of(zones.flat_map(zone => zone.narrows))
+  narrows.retain(gap => not all.places.any(place => place.area.meets(gap)))
   var outlines = zones.map(zone => zone.margin)
   if may_hug {
     outlines += own_boxes.map(box => box.area()) + (own_boxes + known).map(box => box.widened(1))
@@ -48,7 +65,7 @@ internal fn Surroundings.new(
   Surroundings {
     zones,
     own,
-    narrows: Set.of(zones.flat_map(zone => zone.narrows)),
+    narrows,
     lines: outlines.flat_map(outline => outline.edges()) + zones.flat_map(zone => zone.middles()),
   }
 }

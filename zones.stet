@@ -42,6 +42,12 @@ internal fn Zone.new(box: Rect, others: [Rect], margin: Margin) -> Zone {
   zone
 }
 
+// Someone who places a segment inside the margin has chosen a smaller one for that side of the box.
+internal fn Zone.make_room_for(edit self, pin: Line) {
+  @margin.narrow(@box, pin)
+  @core.narrow(@box, pin)
+}
+
 // The lines down the middles of its gaps.
 internal fn Zone.middles(self) -> List<Line> {
   @gaps.map(gap => Line { axis: gap.axis, at: gap.middle.low })

@@ -1,0 +1,82 @@
+// Hand-placed segments win over obstacles.
+
+import elbow { Connector, Rect }
+import ./helpers {
+  at, block, drag_target, drawn, facing, first, fixed_on, hand_placed, placed_lines, rect, redrawn,
+  second, slide,
+}
+import ./rules { length }
+
+const stepped = "120,30 300,30 300,230 400,230"
+
+fn with_a_step(obstacles: [Rect]) -> Connector {
+  target = fixed_on(Rect { ..second.box, y: 200 }, :left)
+  var connector = Connector(fixed_on(first.box, :right), target)
+  slide(edit connector, 1, 300)
+  connector.drag_obstacles(obstacles)
+  connector.release()
+  connector
+}
+
+test "an obstacle on a hand-placed segment is hit, and one beside it is avoided" {
+  var connector = with_a_step([rect(280, 100, 60, 40)])
+  expect drawn(connector) == stepped and hand_placed(connector) == [1] and connector.hits() == [0]
+  connector.drag_obstacles([rect(180, 10, 40, 40)])
+  expect connector.points().size - 2 == 4 and length(connector) == 560
+  expect hand_placed(connector) == [3] and connector.points()[3..5] == [at(300, -10), at(300, 230)]
+  expect connector.hits().is_empty()
+}
+
+test "the rest are still avoided while one is hit" {
+  connector = with_a_step([rect(180, 10, 40, 40), rect(280, 100, 60, 40)])
+  expect length(connector) == 560 and connector.hits() == [1]
+}
+
+test "an obstacle doesn't hold a dragged segment back" {
+  var connector = with_a_step([rect(180, 100, 60, 40)])
+  handle = connector.handles()[1]
+  for x in [250, 241, 240, 200, 180, 179] {
+    connector.drag_segment(handle, at(x, 0))
+    expect drawn(connector) == "120,30 {x},30 {x},230 400,230"
+    expect connector.hits().size == if 180 <= x <= 240 { 1 } else { 0 }
+  }
+}
+
+test "a hand-placed segment may be in a narrow gap" {
+  expect drawn(with_a_step([rect(200, 100, 97, 40), rect(305, 100, 50, 40)])) == stepped
+}
+
+test "it only narrows the margin of an obstacle that it's placed beside" {
+  var connector = with_a_step([rect(305, 400, 50, 40)])
+  drag_target(edit connector, 400, 600)
+  expect placed_lines(connector) == ["x=300"]
+  expect drawn(connector) == "120,30 300,30 300,330 380,330 380,630 400,630"
+}
+
+test "a segment that's dragged into line with an end stays hand-placed on an obstacle" {
+  var connector = facing([block])
+  expect connector.points().size - 2 == 4 and length(connector) == 400
+  expect connector.points()[2].y == -30 and connector.points()[3].y == -30
+  slide(edit connector, 2, 30)
+  expect drawn(connector) == "120,30 400,30"
+  expect hand_placed(connector) == [0] and connector.hits() == [0]
+  drag_target(edit connector, 410, 0)
+  expect drawn(connector) == "120,30 410,30" and connector.hits() == [0]
+  connector.cancel()
+  connector.reset()
+  expect drawn(connector) == drawn(facing([block])) and connector.hits().is_empty()
+}
+
+test "it loses its mark where it hits nothing" {
+  var connector = facing([Rect { ..block, y: 100 }])
+  slide(edit connector, 0, -50)
+  slide(edit connector, 2, 30)
+  expect drawn(connector) == "120,30 400,30" and hand_placed(connector).is_empty()
+}
+
+test "an obstacle between two hand-placed pieces of one line is still avoided" {
+  route = "120,30 200,30 200,-30 320,-30 320,30 400,30"
+  var connector = redrawn(facing([]), route, [0, 4])
+  connector.drag_obstacles([block])
+  expect drawn(connector) == route and connector.hits().is_empty()
+}
