@@ -1,5 +1,6 @@
 // Finds the best route between two ends, by Dijkstra's search on a small grid of lines.
 
+part comparing
 part detours
 part one_box
 part untangling
@@ -244,6 +245,16 @@ internal fn find(
     if guide.is_hand_placed() { has_placed(result, guide.line) }
   }
 
+  terrain = terrain_for(source, target, guides, margin)
+  all_legs = legs(guides)
+  runs = round_obstacles(near_its_places(terrain, all_legs), terrain, all_legs, obstacles).runs
+  proof two_pins_make_two_marks(runs, all_legs)
+  runs
+}
+
+fn terrain_for(source: End, target: End, guides: [Guide], margin: Margin) -> Terrain {
+  claim result.source == source and result.target == target
+
   var terrain = Terrain(source, target, margin)
   for guide in guides {
     if not guide.is_hand_placed() { continue }
@@ -251,10 +262,7 @@ internal fn find(
     terrain.open_gap_for(guide.line)
   }
 
-  all_legs = legs(guides)
-  runs = round_obstacles(near_its_places(terrain, all_legs), terrain, all_legs, obstacles).runs
-  proof two_pins_make_two_marks(runs, all_legs)
-  runs
+  terrain
 }
 
 // A whole route, and what's wrong with it.

@@ -68,12 +68,21 @@ internal fn Shape.with_ends(
   )
 }
 
-// Reroutes for obstacles that have changed, while the ends haven't.
+// Reroutes for obstacles that have changed, while the ends haven't. The route only changes if
+// another ranks higher, or if it was saved in a shape that no reroute may leave.
 internal fn Shape.with_obstacles(self, obstacles: [Rect], margin: Margin) -> Shape {
   claim result.source == @source and result.target == @target
   claim result.keeps_placed_of(self, margin) and result.obeys_loop_rule()
 
-  routed(@source, @target, @guides(), obstacles, margin)
+  guides = @guides()
+  shape = routed(@source, @target, guides, obstacles, margin)
+  if shape.runs == @runs or @has_forbidden_loop() or @has_ends_on_one_point() { return shape }
+  avoided = Obstacles(obstacles, @source.box, @target.box, guides)
+  if router.ranks_higher(shape.runs, @runs, @source, @target, avoided, margin) {
+    shape
+  } else {
+    self
+  }
 }
 
 // Segments haven't really lined up if the path that joins them is empty, goes through a box, or
@@ -251,6 +260,10 @@ fn Shape.has_forbidden_loop(self) -> Bool {
   can_avoid_loops(@source, @target)
     and @runs.count(run => run.is_hand_placed) <= 1
     and loop_count(@runs) > 0
+}
+
+fn Shape.has_ends_on_one_point(self) -> Bool {
+  share_a_box(@source, @target) and @path.points[0] == @path.last()
 }
 
 // Returns the nearest position within reach that would dissolve some of a segment's bends, or else

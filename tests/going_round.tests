@@ -1,7 +1,7 @@
 // Connectors with nothing hand-placed go round the diagram's other boxes.
 
 import elbow { Connector, End, Options, Rect }
-import ./helpers { at, block, drag_target, drawn, facing, first, floating, rect, second }
+import ./helpers { at, block, drag_target, drawn, facing, first, floating, rect, redrawn, second }
 import ./rules { expect_sound, length, loop_count }
 
 const straight = "120,30 400,30"
@@ -30,6 +30,27 @@ test "a detour comes and goes with its obstacle" {
   expect drawn(connector) == over_the_block
   connector.drag_obstacles([])
   expect drawn(connector) == straight
+}
+
+test "when only obstacles change, a route that ties with the best stays" {
+  end = End { box: rect(0, 0, 100, 100) }
+  route = each(
+    "50,0 50,-20 120,-20 120,50 100,50",
+    "100,50 120,50 120,-20 50,-20 50,0",
+    "0,50 -20,50 -20,120 50,120 50,100",
+    "50,100 50,120 -20,120 -20,50 0,50",
+  )
+
+  var connector = redrawn(Connector(end, end), route, [])
+  connector.drag_obstacles([block])
+  expect drawn(connector) == route
+}
+
+test "a saved loop goes when the obstacles change" {
+  var connector =
+    redrawn(facing([]), "120,30 300,30 300,90 200,90 200,-30 350,-30 350,30 400,30", [2])
+  connector.drag_obstacles([Rect { ..block, y: 500 }])
+  expect loop_count(connector) == 0
 }
 
 test "dragging a box and an obstacle back restores the route" {

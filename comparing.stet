@@ -1,0 +1,64 @@
+// Ranks routes that are already known, by the costs that the search uses.
+
+part of router
+
+// Whether a new route ranks higher than the present one, whose segments were its guides. The search
+// alone can't say, since it may return any of the routes that tie.
+internal fn ranks_higher(
+  new: [Run],
+  present: [Run],
+  source: End,
+  target: End,
+  obstacles: Obstacles,
+  margin: Margin,
+) -> Bool {
+  claim never panics except [too_large]
+
+  guides = present.map(Guide.of)
+  (terrain, plain_legs) = (terrain_for(source, target, guides, margin), legs(guides))
+  var known = List.filled(plain_legs.size, Set<Size>())
+  for runs in [new, present] {
+    _ = notice(edit known, runs, plain_legs, obstacles.boxes, margin)
+  }
+
+  all_legs = surrounded(plain_legs, known, obstacles, terrain, may_hug: false)
+  if rank_of(new, terrain, all_legs) < rank_of(present, terrain, all_legs) { return true }
+
+  // The new route may have been given more room, to avoid a loop.
+  roomy = terrain.with_room_to_untangle()
+  can_avoid_loops(source, target)
+    and rank_of(new, roomy, all_legs) < rank_of(present, roomy, all_legs)
+}
+
+fn rank_of(runs: [Run], terrain: Terrain, legs: [Leg]) -> Rank {
+  found = Found { runs, cost: cost_of(runs, terrain, legs) }
+  if can_avoid_loops(terrain.source, terrain.target) {
+    found.rank()
+  } else {
+    found.rank_with(loops: 0)
+  }
+}
+
+// What a route would have cost the search.
+fn cost_of(runs: [Run], terrain: Terrain, legs: [Leg]) -> Cost {
+  require runs.size > 0 and legs.size > 0
+
+  var step = Step {
+    point: runs[0].segment.from,
+    heading: runs[0].segment.heading(),
+    is_start: true,
+  }
+
+  for run in runs {
+    if begins_leg(run, legs, step.leg + 1)
+        and arrival(step, legs[step.leg], run.line()) is some(start) {
+      step = start
+    }
+
+    step = step_to([step], run.segment.heading(), run.segment.to, legs[step.leg], terrain)
+  }
+
+  var cost = step.cost
+  cost.leave_pin(step, legs[step.leg])
+  cost
+}
