@@ -32,7 +32,7 @@
 - A segment may be placed inside the margin, which makes the margin that narrow on that side of the box.
 - A segment that's dragged into line with an end stops being hand-placed, unless it hits an obstacle there. It also keeps its mark if that's the only one, and the connector hits an obstacle where a new one wouldn't. One that a moving box lines up with is still hand-placed.
 - An end that moves into line dissolves nothing if the joined segment would go through a box, or meet an end from behind. A floating end is judged on the side that it was on.
-- A segment that's dragged back to exactly where it was is left as it was, unless the obstacles have changed during the drag. It's then hand-placed there.
+- A segment that's dragged back to exactly where it was is left as it was. That isn't a reroute, even if the obstacles have changed during the drag.
 - Boxes closer than two margins share the gap between them. Two floating ends avoid a gap of less than one margin, unless they can go straight across or a hand-placed segment is in it.
 - Each takes only a third of that gap if a hand-placed segment runs the way across it, and isn't in line with an end. That leaves one way to the segment and another back, if the gap is at least 3 wide.
 - Where the margins meet, a segment that's in line with one of an end's attachment points may come within the margin of that end's box. A loose end, or a box that's at most 1 thick, has a margin like any other.
@@ -41,7 +41,7 @@
 - Hand-placed pieces of one line, with only a detour between them, count as one hand-placed segment. The search measures each from the place by itself, so it can rarely miss the nearest route with such pieces.
 - To avoid a loop, a segment may run halfway between two others, however close they are, or a margin or two beyond the outermost. It may also run in the middle third of the gap between close boxes, even one that floating ends would avoid. That's only done where it saves a loop or a bend.
 - A saved connector opens with any loop that it had, even with both ends on one point, and keeps it until a drag of a segment, a box or an end reroutes it, or it's reset.
-- Starting a different kind of drag, or taking another handle, releases the drag in progress. Replacing the obstacles alone joins whatever drag is in progress, and otherwise begins one.
+- Starting a different kind of drag, or taking another handle, releases the drag in progress. Replacing the obstacles alone joins whatever drag is in progress, and otherwise begins one. In a drag of a segment or of the whole, it reroutes what the last move showed.
 - Options and obstacles aren't saved with a connector.
 
 ### Obstacles

@@ -74,6 +74,8 @@ pub type Connector {
   settled: State,
   shown: State,
   grip: Grip? = none,
+  // What the last move of a segment or of the whole showed, if the obstacles have changed since.
+  last_move: State? = none,
 }
   claim if @grip is some(:segment(handle)) { handle.is_of(@settled.shape) }
   claim if @grip is some(:segment(_)) {
@@ -134,9 +136,22 @@ pub fn Connector.drag_boxes(edit self, source: Rect, target: Rect, obstacles: [R
   @drag_ends(End { ..@source(), box: source }, End { ..@target(), box: target }, obstacles)
 }
 
-// The same, for when only the obstacles change.
+// Replaces the list of obstacles, and reroutes. It joins the drag that's in progress, whatever that
+// holds, and otherwise begins one.
 pub fn Connector.drag_obstacles(edit self, obstacles: [Rect]) {
-  @drag_ends(@source(), @target(), obstacles)
+  claim never panics except [too_large]
+  claim @obstacles() == obstacles and @shown.label == old @shown.label
+  claim @source() == (old self).source() and @target() == (old self).target()
+  claim @holds(old @grip else :ends, old self)
+  claim @shown.shape.keeps_placed_of((@last_move else @settled).shape, @options.margin)
+  claim @has_no_forbidden_loop() or identical(@shown.shape, (@last_move else @settled).shape)
+  claim if @last_move is none and @is_back_at_start() { identical(@shown.shape, @settled.shape) }
+
+  if @grip is none { @hold(:ends) }
+  if @grip is some(:whole | :segment(_)) and @last_move is none { @last_move = @shown }
+  @shown.shape =
+    (@last_move else @settled).followed(@source(), @target(), obstacles, @options.margin)
+  @shown.obstacles = obstacles
 }
 
 // Carries both boxes and all of the connector along, for a selection that's dragged as one. The
@@ -222,6 +237,7 @@ fn Connector.hold(edit self, grip: Grip) {
 
   if @grip != grip { @release() }
   @grip = grip
+  @last_move = none
 }
 
 // Forgets every hand-placed segment, and routes the connector afresh. It also ends any drag.
@@ -241,6 +257,7 @@ pub fn Connector.release(edit self) {
 
   @settled = @shown
   @grip = none
+  @last_move = none
 }
 
 // Ends the drag, and goes back to how the connector was before it.
@@ -249,6 +266,7 @@ pub fn Connector.cancel(edit self) {
 
   @shown = @settled
   @grip = none
+  @last_move = none
 }
 
 pub fn Connector.source(self) -> End { @shown.shape.source }

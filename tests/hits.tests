@@ -1,7 +1,7 @@
 // The list of obstacles, and which of them a connector hits.
 
 import elbow { Connector, End, Rect }
-import ./helpers { block, drawn, first, rect, second }
+import ./helpers { at, block, drawn, facing, first, rect, second }
 
 // A connector that's opened isn't rerouted, so this is straight whatever is in its way.
 fn straight(obstacles: [Rect]) -> Connector {
@@ -51,6 +51,31 @@ test "the list can follow a drag of the whole" {
   expect connector.hits().is_empty()
   connector.drag_whole(0, 61, [block, Rect { ..block, y: 51 }])
   expect drawn(connector) == "120,91 400,91" and connector.hits() == [1]
+}
+
+test "replacing the list doesn't end a drag of a segment" {
+  var connector = facing([])
+  handle = connector.handles()[0]
+  connector.drag_segment(handle, at(0, 200))
+  pulled = drawn(connector)
+  connector.drag_obstacles([rect(130, 100, 20, 20)])
+  expect drawn(connector) != pulled and connector.hits().is_empty()
+  connector.drag_obstacles([])
+  expect drawn(connector) == pulled
+  connector.drag_obstacles([block])
+  connector.drag_segment(handle, at(0, 80))
+  expect connector.hits() == [0]
+  connector.cancel()
+  expect drawn(connector) == "120,30 400,30" and connector.obstacles().is_empty()
+}
+
+test "nor does it end a drag of the whole" {
+  var connector = straight([])
+  connector.drag_whole(0, 10)
+  connector.drag_obstacles([block])
+  expect connector.hits().is_empty()
+  connector.drag_whole(0, 20)
+  expect drawn(connector) == "120,50 400,50" and connector.hits() == [0]
 }
 
 test "obstacles aren't saved" { expect straight([block]).save() == straight([]).save() }
