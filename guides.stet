@@ -1,6 +1,7 @@
 // A connector seen as the lines that its segments run along. Edits are made to these, and the
 // router then turns them back into a route.
 
+import ./ends { Port }
 import ./geometry { Line, Side, Span }
 import ./path { Segment }
 import ./route { Run }
@@ -53,6 +54,10 @@ internal data Leg {
   lanes: List<Line> = [],
   is_tethered: Bool = false,
   surroundings: Surroundings? = none,
+  // Whether it pays for meeting the route so far.
+  is_wary: Bool = false,
+  // If it has these, it also pays for starting anywhere but the first, and for passing the second.
+  ports: (Port, Port)? = none,
 }
 
 // A leg's search costs the square of its number of lines. No good route has this many in one leg.
@@ -68,6 +73,11 @@ internal spec fn are_legs(legs: [Leg]) -> Bool {
         and legs[i].lines.first() == pin.line
         and legs[i - 1].pin?.line != pin.line
     }
+}
+
+// The legs only differ in what the search may use or has to pay.
+internal spec fn have_same_pins(a: [Leg], b: [Leg]) -> Bool {
+  a.size == b.size and every i in 0..a.size { a[i].pin == b[i].pin and a[i].lines == b[i].lines }
 }
 
 spec fn has_pin(legs: [Leg], line: Line) -> Bool {

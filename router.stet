@@ -4,6 +4,7 @@ part comparing
 part detours
 part one_box
 part untangling
+part wary
 part proofs/hope
 part proofs/reach
 part proofs/tails
@@ -12,7 +13,7 @@ part proofs/trail
 
 import ./ends { End, Port, can_keep_out, share_a_box }
 import ./geometry { Axis, Coordinate, Line, Point, Rect, Side, Span }
-import ./guides { Extent, Guide, Leg, are_legs, distance_from_places, legs }
+import ./guides { Extent, Guide, Leg, are_legs, distance_from_places, have_same_pins, legs }
 import ./obstacles { Obstacles }
 import ./path { Segment, are_disjoint, keeps_out }
 import ./route {
@@ -66,6 +67,7 @@ fn Cost.exchanged(self, given: Cost, taken: Cost) -> Cost {
   Cost {
     crossing: exchanged(@crossing, given.crossing, taken.crossing),
     toll: Toll {
+      loops: exchanged(@toll.loops, given.toll.loops, taken.toll.loops),
       inside: exchanged(@toll.inside, given.toll.inside, taken.toll.inside),
       entries: exchanged(@toll.entries, given.toll.entries, taken.toll.entries),
       squeezes: exchanged(@toll.squeezes, given.toll.squeezes, taken.toll.squeezes),
@@ -557,6 +559,7 @@ fn step_to(trail: [Step], heading: Side, point: Point, leg: Leg, terrain: Terrai
     cost.crowding = plus(cost.crowding, terrain.crowding(line, span, heading))
   }
 
+  if leg.is_wary and is_tangling(trail, point, leg) { cost.toll.loops = plus(cost.toll.loops, 1) }
   if heading != last.heading { cost.bends = plus(cost.bends, 1) }
   if is_new_segment {
     if is_on_pin { cost.join_pin(last, heading, leg) } else { cost.leave_pin(last, leg) }

@@ -7,8 +7,9 @@
 
 part of router
 
-// With several pins, the number of routes to rule out can grow without bound. So the search gives
-// up after trying this many segments, which takes about as long as one frame of a drag.
+// With several pins, or among obstacles, the number of routes to rule out can grow without bound.
+// So the search gives up after trying this many segments, which takes about as long as one frame of
+// a drag.
 const max_tries = 2000
 
 // A leg has lanes around this many pins before its own, and after the next.
@@ -39,7 +40,7 @@ type Untangling {
   trail: [Step],
   max_loops: Int,
   // With several pins, this is the tangled route's cost, whose bends mustn't be exceeded. With one,
-  // there's no limit, on bends or on tries.
+  // there's no limit, on bends or on tries, except that obstacles bring the limit on tries.
   limit: Cost?,
   tried: List<Tail> = [],
   queue: Heap<Tail> = Heap(),
@@ -53,9 +54,16 @@ fn untangled(best: Found, terrain: Terrain, plain_legs: [Leg]) -> Found? {
   claim if result is some(found) { is_found(found.runs, terrain, plain_legs) }
   claim if plain_legs.size <= 2 { is_loop_free((result else best).runs) }
 
-  has_several_pins = plain_legs.size > 2
   loops = loops_to_avoid(best.runs, plain_legs)
   if loops == 0 { return none }
+  all_legs = with_lanes(plain_legs, best, terrain)
+  if all_legs.size > 2 { return rebuilt(terrain, all_legs, loops - 1, best.cost) }
+  if all_legs.all(leg => leg.surroundings is none) { return rebuilt(terrain, all_legs, 0, none) }
+  untangled_among_obstacles(terrain, all_legs)
+}
+
+fn with_lanes(plain_legs: [Leg], best: Found, terrain: Terrain) -> List<Leg> {
+  claim have_same_pins(result, plain_legs)
 
   var all_legs = copy plain_legs
   for i, leg in plain_legs {
@@ -66,13 +74,23 @@ fn untangled(best: Found, terrain: Terrain, plain_legs: [Leg]) -> Found? {
     }
   }
 
+  all_legs
+}
+
+// Returns the best route that has at most this many loops. It can only give up if it has a limit.
+fn rebuilt(terrain: Terrain, legs: [Leg], max_loops: Int, limit: Cost?) -> Found? {
+  proved require are_legs(legs) and terrain.has_room()
+  proved require limit is not none or (max_loops == 0 and legs.size <= 2)
+  claim if result is some(found) { is_found(found.runs, terrain, legs) }
+  claim if result is some(found) and max_loops == 0 { is_loop_free(found.runs) }
+  claim if limit is none { result is not none }
+
   var trail = List<Step>()
-  _ = explore_legs(terrain, all_legs, [], edit trail)
-  (max_loops, limit) = if has_several_pins { (loops - 1, some(best.cost)) } else { (0, none) }
-  var search = Untangling { terrain, legs: all_legs, trail, max_loops, limit }
+  _ = explore_legs(terrain, legs, [], edit trail)
+  var search = Untangling { terrain, legs, trail, max_loops, limit }
 
   // There's room around both boxes, so one pin never forces a loop.
-  proof if not has_several_pins { one_pin_leaves_hope(trail, terrain, all_legs) }
+  proof if limit is none { one_pin_leaves_hope(trail, terrain, legs) }
   search.best_route()
 }
 

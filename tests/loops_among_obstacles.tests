@@ -1,0 +1,48 @@
+// The rules for loops hold among obstacles, and come before going round them.
+
+import elbow { Connector, End, Rect }
+import ./helpers { drawn, fixed, fixed_on, placed_lines, rect, slide }
+import ./rules { expect_sound, loop_count }
+
+// A loose end that leaves to the right, into a dead end whose walls are this far from it.
+fn in_a_dead_end(room: Int) -> Connector {
+  walls = [rect(-50, -room - 10, 110, 10), rect(-50, room, 110, 10), rect(50, -room, 10, 2 * room)]
+  Connector(
+    fixed_on(rect(0, 0, 0, 0), :right),
+    End { box: rect(-300, -30, 120, 60) },
+    obstacles: walls,
+  )
+}
+
+test "a connector turns round in a dead end without passing through its own end" {
+  connector = in_a_dead_end(each(2, 10, 40))
+  expect_sound(connector)
+  expect loop_count(connector) == 0 and connector.hits().is_empty()
+}
+
+test "if the only way round is a loop, it hits an obstacle" {
+  connector = in_a_dead_end(1)
+  expect loop_count(connector) == 0 and connector.hits().size == 1
+}
+
+// Each of the many ways through these is cheaper than the bends that avoid the loop.
+fn slalom() -> List<Rect> {
+  List.filled_by(
+    12,
+    i => rect(
+      300 + 150 * i,
+      if i % 2 == 0 { -3000 - 50 * i } else { -100 - i },
+      50,
+      3100 + 50 * i + i,
+    ),
+  )
+}
+
+test "a pull ties no pigtail, however many ways there are through the diagram" {
+  walls = slalom() + [rect(200, -3800, 2000, 800), rect(200, 2900, 2000, 800)]
+  var connector = Connector(fixed(0, 0, :right), fixed(2100, 0, :left), obstacles: walls)
+  slide(edit connector, 0, each(-70, 80))
+  expect_sound(connector)
+  expect placed_lines(connector).size == 1
+  expect loop_count(connector) == 0 and connector.hits().is_empty()
+}

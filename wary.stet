@@ -1,0 +1,97 @@
+// Avoids loops among obstacles, with at most one pin.
+//
+// There the untangling could take very long, since it tries every cheaper way through the diagram
+// before it adds a bend. A wary search doesn't, as it's the usual one with a toll on meeting the
+// route so far. It only keeps the cheapest way to each slot, so with a pin it can miss a route.
+
+part of router
+
+// This is a limit on tries alone.
+const any_cost = Cost {
+  crossing: Int.max_value(),
+  toll: Toll { loops: Int.max_value() },
+  crowding: Int.max_value(),
+  lost_corners: Int.max_value(),
+  bends: Int.max_value(),
+}
+
+// Returns the best route that it can find with no loop. That rule comes before going round, so the
+// last resort ignores the obstacles.
+fn untangled_among_obstacles(terrain: Terrain, legs: [Leg]) -> Found {
+  proved require are_legs(legs) and legs.size <= 2 and terrain.has_room()
+  claim is_found(result.runs, terrain, legs) and is_loop_free(result.runs)
+
+  found = if legs.size == 1 {
+    best_of_each_pair(terrain, legs)
+  } else {
+    rebuilt(terrain, legs, 0, any_cost) else wary_route(terrain, legs, none)
+  }
+
+  found else {
+    bare = legs.map(leg => Leg { ..leg, surroundings: none })
+    runs = (rebuilt(terrain, bare, 0, none) else never).runs
+    Found { runs, cost: cost_of(runs, terrain, legs) }
+  }
+}
+
+// With no pin, a loop can always be cut out, unless it's on one of the route's own ends. So a wary
+// search that knows both ends misses nothing.
+fn best_of_each_pair(terrain: Terrain, legs: [Leg]) -> Found? {
+  proved require are_legs(legs)
+  claim if result is some(found) {
+    is_found(found.runs, terrain, legs) and is_loop_free(found.runs)
+  }
+
+  var best: Found? = none
+  for start in terrain.source.ports() {
+    for goal in terrain.goals() {
+      found = wary_route(terrain, legs, (start, goal)) else continue
+      if not (best is some(rival) and rival.cost <= found.cost) { best = found }
+    }
+  }
+
+  best
+}
+
+// Returns none unless it finds a route that has no loop, and keeps out of the connector's boxes.
+fn wary_route(terrain: Terrain, legs: [Leg], ports: (Port, Port)?) -> Found? {
+  proved require are_legs(legs)
+  proved require if ports is some((_, goal)) { terrain.has_goal(goal.point, goal.side) }
+  claim if result is some(found) {
+    is_found(found.runs, terrain, legs) and is_loop_free(found.runs)
+  }
+
+  wary = legs.map(leg => Leg { ..leg, is_wary: true, ports })
+  goals: List<Port> = if ports is some((_, goal)) { [goal] } else { terrain.goals() }
+  var trail = List<Step>()
+  last = try explore_legs(terrain, wary, goals, edit trail)
+  runs = route_to(last, trail, terrain, wary)
+  if last.cost.crossing > 0 or last.cost.toll.loops > 0 or loop_count(runs) > 0 { return none }
+  Found { runs, cost: last.cost }
+}
+
+// Whether going straight on to this point from the trail's last step makes a loop, or will.
+fn is_tangling(trail: [Step], point: Point, leg: Leg) -> Bool {
+  require trail.size > 0
+
+  last = trail[trail.size - 1]
+  segment = Segment { from: last.point, to: point }
+  if leg.ports is some((start, goal)) {
+    if last.previous is none and Port { point: last.point, side: last.heading } != start {
+      return true
+    }
+
+    if point != goal.point and segment.meets(Segment { from: goal.point, to: goal.point }) {
+      return true
+    }
+  }
+
+  // The last step ends where the segment begins, so it's the ones before that which count.
+  var at = last.previous else return false
+  while trail.get(at) is some(step) and step.previous is some(before) and before < at {
+    if segment.meets(Segment { from: trail[before].point, to: step.point }) { return true }
+    at = before
+  }
+
+  false
+}
