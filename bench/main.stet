@@ -1,6 +1,8 @@
-// Times one pointer move, on connectors with more and more hand-placed segments.
+// Times one pointer move, on connectors with more and more hand-placed segments, and among
+// obstacles.
 
 import elbow { Connector, End, Point, Rect, Saved, Share }
+import random { Rng }
 
 // A staircase with this many hand-placed segments, which has to be odd.
 fn staircase(count: Int) -> Connector {
@@ -59,6 +61,62 @@ fn time_self_pulls(moves: Int) {
   Console.print("on one box: {((Clock.monotonic() - start) / moves).micros()} us a move")
 }
 
+// 20 columns and 10 rows. In a ragged one, the boxes differ in size and hardly any edges line up.
+fn flowchart(edit rng: Rng, is_ragged: Bool) -> List<Rect> {
+  List.filled_by(200, i => {
+    box = Rect { x: i % 20 * 220, y: i / 20 * 150, width: 120, height: 60 }
+    if not is_ragged { return box }
+    (x, y) = (box.x + rng.below(41) - 20, box.y + rng.below(41) - 20)
+    Rect { x, y, width: 100 + rng.below(41), height: 40 + rng.below(41) }
+  })
+}
+
+type Move = box | obstacle | segment
+
+// Makes one move of up to 100 each way, which often puts a box or a segment on an obstacle.
+fn time_move(edit rng: Rng, take connector: Connector, target: Size, move: Move) -> Duration {
+  (dx, dy) = (rng.below(201) - 100, rng.below(201) - 100)
+  var boxes = copy connector.obstacles()
+  handle = connector.handles()[rng.below(connector.handles().size)]
+  moved = if move == :box { target } else { rng.below(boxes.size) }
+  boxes[moved] = Rect { ..boxes[moved], x: boxes[moved].x + dx, y: boxes[moved].y + dy }
+  start = Clock.monotonic()
+  match move {
+    :box => connector.drag_boxes(connector.source().box, boxes[target], boxes)
+    :obstacle => connector.drag_obstacles(boxes)
+    :segment =>
+      connector.drag_segment(handle, Point { x: handle.point.x + dx, y: handle.point.y + dy })
+  }
+
+  Clock.monotonic() - start
+}
+
+// The connectors join boxes that are at most `reach` rows and columns apart. Half have fixed ends.
+fn time_flowchart(is_ragged: Bool, reach: Int, move: Move) {
+  var rng = random.new(1), times = List<Int>()
+  while times.size < 300 {
+    boxes = flowchart(edit rng, is_ragged)
+    (from, to) = (rng.below(200), rng.below(200))
+    if from == to or max((from % 20 - to % 20).abs(), (from / 20 - to / 20).abs()) > reach {
+      continue
+    }
+
+    var source = End { box: boxes[from] }, target = End { box: boxes[to] }
+    if times.size % 2 == 0 {
+      source.attachment = :fixed(:bottom, Share { part: 1, whole: 2 })
+      target.attachment = :fixed(:top, Share { part: 1, whole: 2 })
+    }
+
+    times.push(time_move(edit rng, Connector(source, target, obstacles: boxes), to, move).micros())
+  }
+
+  times.sort()
+  Console.print(
+    "{if is_ragged { "ragged" } else { "aligned" }} flowchart, up to {reach} apart, moving the {move.name}: "
+      + "median {times[150]} us, 95% within {times[284]} us, worst {times[299]} us"
+  )
+}
+
 fn main() {
   var plain = staircase(1)
   plain.reset()
@@ -66,4 +124,9 @@ fn main() {
   for count in [1, 5, 21, 101, 1001, 10_001] { time_moves(staircase(count), 5000 / count + 1) }
   time_pulls(1000)
   time_self_pulls(1000)
+  for is_ragged in [false, true] {
+    for reach in [3, 20] {
+      for move in Move.all { time_flowchart(is_ragged, reach, move) }
+    }
+  }
 }
