@@ -22,7 +22,7 @@
 ## Other rules
 - A connector is tidy during a drag too, so its handles may come and go before the release.
 - Routes are ranked by, in order: staying out of the connector's own boxes, the least distance inside obstacles, entering them the fewest times, using the fewest narrow gaps beside them, keeping the margin, keeping bends between hand-placed segments, fewest bends, keeping the length of hand-placed segments, their least total distance from their places, shortest length, moving the fewest segments, and running down the middle of the gap.
-- A segment that nobody placed runs where one did before, in line with an end, along a margin, down the middle of the gap, or two margins beyond both boxes. To get round an obstacle, it may also run along its margin or down the middle of one of its gaps. Where those all hit something, it may run as close to any box as it has to. The ranking is among those routes. Of a saved stretch of over ten such segments, only the first five and the last five count.
+- A segment that nobody placed runs where one did before, in line with an end, along a margin, down the middle of the gap, or two margins beyond both boxes. To get round an obstacle, it may also run along its margin or down the middle of one of its gaps. It may run as close to any box as it has to, but only if the route then hits less or uses fewer narrow gaps. The ranking is among those routes. Of a saved stretch of over ten such segments, only the first five and the last five count.
 - So a segment that nobody placed stays put, and a floating end keeps its side, only until another route ranks higher. The middle of a Z isn't centered again when a box moves. Dragging a segment can change a floating end's side too.
 - A hand-placed segment keeps its line, even if that takes extra bends. It grows, shrinks or turns around as its neighbors need.
 - Its place is the stretch of its line that it covered when the drag began, carried sideways if it's the one that's dragged. Its distance from there is the gap along the line, and is 0 if they touch, whichever way it now runs.

@@ -17,14 +17,30 @@ fn round_obstacles(
   proved require are_legs(legs) and is_untangled(plain.runs, terrain, legs)
   claim is_untangled(result.runs, terrain, legs)
 
-  var found = plain, known = List.filled(legs.size, Set<Size>()), may_hug = false
-  loop {
-    if not notice(edit known, found.runs, legs, obstacles.boxes, terrain.margin) {
-      if may_hug or found.cost.toll.entries == 0 { return found }
-      may_hug = true
-    }
+  var known = List.filled(legs.size, Set<Size>())
+  if not notice(edit known, plain.runs, legs, obstacles.boxes, terrain.margin) { return plain }
+  tidy = best_among(edit known, terrain, legs, obstacles, may_hug: false)
+  if tidy.cost.toll == Toll {} { return tidy }
 
+  // Running right beside a box is ugly, so it has to save more than some crowding.
+  hugging = best_among(edit known, terrain, legs, obstacles, may_hug: true)
+  if hugging.cost.toll < tidy.cost.toll { hugging } else { tidy }
+}
+
+// Searches until the route comes near no obstacle that its leg doesn't know of.
+fn best_among(
+  edit known: List<Set<Size>>,
+  terrain: Terrain,
+  legs: [Leg],
+  obstacles: Obstacles,
+  may_hug: Bool,
+) -> Found {
+  proved require are_legs(legs)
+  claim is_untangled(result.runs, terrain, legs)
+
+  loop {
     found = near_its_places(terrain, surrounded(legs, known, obstacles, terrain, may_hug))
+    if not notice(edit known, found.runs, legs, obstacles.boxes, terrain.margin) { return found }
   }
 }
 
@@ -70,22 +86,34 @@ fn surrounded(
   })
 }
 
-// Pays for what a route runs into or comes near, as it goes on from this step along this span.
+// Pays for what a route runs into or comes near, as it goes on from one step to this point.
 fn Cost.pass(
   edit self,
   around: Surroundings,
   last: Step,
   heading: Side,
-  span: Span,
+  to: Point,
   terrain: Terrain,
 ) {
   claim @crossing == old @crossing
 
-  track = around.track(last.point.line(heading.axis))
-  @toll.add(track, span, if last.previous is none { none } else { last.point.along(heading.axis) })
-  @crowding = plus(@crowding, track.crowding(span, heading, terrain))
-  if heading != last.heading {
-    behind = around.track(last.line()).crowding_from(last.point, last.heading.opposite())
-    @crowding = plus(@crowding, plus(behind, track.crowding_from(last.point, heading)))
+  (track, from) = (around.track(to.line(heading.axis)), last.point.along(heading.axis))
+  span = Span.between(from, to.along(heading.axis))
+  @toll.add(track, span, if last.previous is none { none } else { from })
+  @crowd(track.crowding(span, heading, terrain))
+
+  // Each segment also pays at its two ends.
+  if heading != last.heading or last.previous is none {
+    @crowd(track.crowding_from(last.point, heading))
   }
+
+  if heading != last.heading {
+    @crowd(around.track(last.line()).crowding_from(last.point, last.heading.opposite()))
+  }
+
+  back = heading.opposite()
+  at_the_end = track.crowding_from(to, back)
+  if at_the_end > 0 and terrain.target.has_port(to, back) { @crowd(at_the_end) }
 }
+
+fn Cost.crowd(edit self, length: Int) { @crowding = plus(@crowding, length) }

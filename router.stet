@@ -554,9 +554,9 @@ fn step_to(trail: [Step], heading: Side, point: Point, leg: Leg, terrain: Terrai
   var cost = last.cost
   cost.crossing = plus(cost.crossing, terrain.crossing(line, span))
   if leg.surroundings is some(around) {
-    cost.pass(around, last, heading, span, terrain)
+    cost.pass(around, last, heading, point, terrain)
   } else {
-    cost.crowding = plus(cost.crowding, terrain.crowding(line, span, heading))
+    cost.crowd(terrain.crowding(line, span, heading))
   }
 
   if leg.is_wary and is_tangling(trail, point, leg) { cost.toll.loops = plus(cost.toll.loops, 1) }

@@ -61,7 +61,8 @@ internal fn Surroundings.new(
   narrows.retain(gap => not all.places.any(place => place.area.meets(gap)))
   var outlines = zones.map(zone => zone.margin)
   if may_hug {
-    outlines += own_boxes.map(box => box.area()) + (own_boxes + known).map(box => box.widened(1))
+    outlines += (own_boxes + known).flat_map(box => [box.area(), box.widened(1)])
+    outlines += (terrain.source.ports() + terrain.target.ports()).map(port => port.point.widened(1))
   }
 
   Surroundings {

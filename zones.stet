@@ -5,7 +5,7 @@ import ./terrain { Margin, distance_between, space_between }
 
 // A way between a box and a neighbor that's less than two margins from it. A segment along `axis`
 // is in the middle of it if it's at one of the positions in `middle`. `beside` is where it's then
-// next to the neighbor.
+// next to the neighbor. In a narrow gap that's only right between them, where it pays the toll.
 data Gap { axis: Axis, middle: Span, beside: Span }
 
 fn Gap.has(self, line: Line) -> Bool { line.axis == @axis and @middle.has(line.at) }
@@ -27,14 +27,16 @@ internal fn Zone.new(box: Rect, others: [Rect], margin: Margin) -> Zone {
   for other in others {
     room = distance_between(box, other)
     if room <= 0 or room >= 2 * margin { continue }
-    if room < margin { zone.narrows.push(box.area().between(other.area())) }
+    (is_narrow, between) = (room < margin, box.area().between(other.area()))
+    if is_narrow { zone.narrows.push(between) }
     for across in Axis.all {
       // They share the wider of their gaps, if there's a line in it that touches neither.
       space = space_between(box, other, across) else continue
       if space.length() < max(room, 2) { continue }
       middle = Span.between(space.low + room / 2, space.high - room / 2)
       axis = across.other()
-      zone.gaps.push(Gap { axis, middle, beside: other.along(axis).widened(margin) })
+      beside = if is_narrow { between } else { other.widened(margin) }
+      zone.gaps.push(Gap { axis, middle, beside: beside.along(axis) })
       for at in [middle.low, middle.high] { zone.core.narrow(zone.box, Line { axis, at }) }
     }
   }

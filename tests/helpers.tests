@@ -40,6 +40,10 @@ pub fn random_end(edit rng: Rng, world: Int) -> End {
   End { box, attachment: :fixed(Side.all[rng.below(4)], Share { part: rng.below(5), whole: 4 }) }
 }
 
+pub fn random_obstacles(edit rng: Rng, world: Int, most: Int) -> List<Rect> {
+  List.filled_by(rng.below(most + 1), _ => random_end(edit rng, world).box)
+}
+
 // A connector from a box to itself.
 pub fn random_self_connector(edit rng: Rng, world: Int, options: Options) -> Connector {
   source = random_end(edit rng, world)

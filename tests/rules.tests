@@ -277,3 +277,35 @@ pub fn expect_no_new_marks(before: [Piece], after: Connector, dragged: [Piece]) 
     expect placed.any(was => is_in_line(was, piece))
   }
 }
+
+// The outline counts.
+pub fn is_in(point: Point, box: Rect) -> Bool {
+  box.x <= point.x <= box.x + box.width and box.y <= point.y <= box.y + box.height
+}
+
+fn lies_within(inner: Rect, outer: Rect) -> Bool {
+  is_in(Point { x: inner.x, y: inner.y }, outer)
+    and is_in(Point { x: inner.x + inner.width, y: inner.y + inner.height }, outer)
+}
+
+// The obstacles that aren't left out.
+pub fn counted(connector: Connector) -> List<Rect> {
+  own = [connector.source().box, connector.target().box]
+  connector.obstacles()
+    .filter(box => not own.any(end => lies_within(box, end) or lies_within(end, box)))
+}
+
+pub fn is_on(piece: Piece, box: Rect) -> Bool {
+  nearest = if piece.is_vertical {
+    Point { x: piece.at, y: box.y.clamp(piece.low, piece.high) }
+  } else {
+    Point { x: box.x.clamp(piece.low, piece.high), y: piece.at }
+  }
+
+  is_in(nearest, box)
+}
+
+pub fn expect_hits_listed(connector: Connector) {
+  hit = counted(connector).filter(box => pieces(connector).any(piece => is_on(piece, box)))
+  expect connector.hits().map(i => connector.obstacles()[i]) == hit and connector.hits().is_sorted()
+}
