@@ -17,6 +17,8 @@ internal fn ranks_higher(
   guides = present.map(Guide.of)
   (terrain, plain_legs) = (terrain_for(source, target, guides, margin), legs(guides))
   var known = List.filled(plain_legs.size, Set<Size>())
+
+  // The middle of a gap may be a whole margin from the obstacle that it's shared with.
   for runs in [new, present] {
     _ = notice(edit known, runs, plain_legs, obstacles.boxes, margin)
   }

@@ -18,7 +18,7 @@ fn round_obstacles(
   claim is_untangled(result.runs, terrain, legs)
 
   var known = List.filled(legs.size, Set<Size>())
-  if not notice(edit known, plain.runs, legs, obstacles.boxes, terrain.margin) { return plain }
+  if not notice(edit known, plain.runs, legs, obstacles.boxes, terrain.margin - 1) { return plain }
   tidy = best_among(edit known, terrain, legs, obstacles, may_hug: false)
   if tidy.cost.toll == Toll {} { return tidy }
 
@@ -40,25 +40,27 @@ fn best_among(
 
   loop {
     found = near_its_places(terrain, surrounded(legs, known, obstacles, terrain, may_hug))
-    if not notice(edit known, found.runs, legs, obstacles.boxes, terrain.margin) { return found }
+    if not notice(edit known, found.runs, legs, obstacles.boxes, terrain.margin - 1) {
+      return found
+    }
   }
 }
 
-// Adds each obstacle that a leg comes within the margin of to those that it knows, and returns
+// Adds each obstacle that a leg comes within `reach` of to those that it knows, and returns
 // whether any was new.
 fn notice(
   edit known: List<Set<Size>>,
   runs: [Run],
   legs: [Leg],
   obstacles: [Rect],
-  margin: Margin,
+  reach: Length,
 ) -> Bool {
   var leg: Size = 0, is_new = false
   for run in runs {
     if begins_leg(run, legs, leg + 1) { leg += 1 }
     area = run.segment.area()
     for i, obstacle in obstacles {
-      if area.meets(obstacle.widened(margin - 1)) and not known[leg].has(i) {
+      if area.meets(obstacle.widened(reach)) and not known[leg].has(i) {
         known[leg].add(i)
         is_new = true
       }

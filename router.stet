@@ -12,7 +12,7 @@ part proofs/tour
 part proofs/trail
 
 import ./ends { End, Port, can_keep_out, share_a_box }
-import ./geometry { Axis, Coordinate, Line, Point, Rect, Side, Span }
+import ./geometry { Axis, Coordinate, Length, Line, Point, Rect, Side, Span }
 import ./guides { Extent, Guide, Leg, are_legs, distance_from_places, have_same_pins, legs }
 import ./obstacles { Obstacles }
 import ./path { Segment, are_disjoint, keeps_out }

@@ -122,6 +122,7 @@ fn lanes(all_legs: [Leg], leg: Size, terrain: Terrain) -> List<Line> {
     }
   }
 
+  if all_legs[leg].surroundings is some(around) { usual += around.lines }
   found.filter(line => not usual.has(line))
 }
 

@@ -1,6 +1,6 @@
 // The margin around obstacles, and the gaps between boxes that are too close for two margins.
 
-import elbow { Connector, Rect }
+import elbow { Connector, End, Options, Rect, Share }
 import ./helpers { drawn, facing, first, fixed_on, floating, rect }
 
 test "a connector runs down the middle of a gap of less than two margins" {
@@ -40,6 +40,15 @@ test "an end that faces an obstacle turns in the middle of their gap" {
   connector = facing([rect(120 + each(30, 10), -100, 100, 300)])
   expect connector.points()[1].x == (120 + connector.obstacles()[0].x) / 2
   expect connector.hits().is_empty()
+}
+
+test "a route stays in a gap that it shares with an obstacle, when another obstacle comes" {
+  source = End { box: rect(5, 1, 5, 0), attachment: :fixed(:top, Share { part: 0, whole: 1 }) }
+  target = End { box: rect(10, 8, 5, 0), attachment: :fixed(:bottom, Share { part: 1, whole: 1 }) }
+  var connector = Connector(source, target, Options { margin: 2 }, [rect(18, 11, 3, 2)])
+  route = drawn(connector)
+  connector.drag_obstacles([rect(18, 11, 3, 2), rect(100, 100, 5, 5)])
+  expect route == "5,1 5,-1 16,-1 16,9 15,9 15,8" and drawn(connector) == route
 }
 
 // The target is walled in, but for a slit in the roof.

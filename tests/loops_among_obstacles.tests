@@ -1,6 +1,6 @@
 // The rules for loops hold among obstacles, and come before going round them.
 
-import elbow { Connector, End, Rect }
+import elbow { Connector, End, Options, Rect }
 import ./helpers { drawn, fixed, fixed_on, placed_lines, rect, slide }
 import ./rules { expect_sound, loop_count }
 
@@ -23,6 +23,12 @@ test "a connector turns round in a dead end without passing through its own end"
 test "if the only way round is a loop, it hits an obstacle" {
   connector = in_a_dead_end(1)
   expect loop_count(connector) == 0 and connector.hits().size == 1
+}
+
+test "avoiding a loop doesn't keep a route off an obstacle's margin" {
+  (source, target) = (fixed_on(rect(2, 18, 0, 3), :top), fixed_on(rect(5, 18, 6, 0), :left))
+  connector = Connector(source, target, Options { margin: 2 }, [rect(3, 15, 1, 5)])
+  expect drawn(connector) == "2,18 2,16 1,16 1,13 6,13 6,17 4,17 4,18 5,18"
 }
 
 // Each of the many ways through these is cheaper than the bends that avoid the loop.

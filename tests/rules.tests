@@ -201,8 +201,9 @@ pub fn narrowed(zone: Rect, box: Rect, all: [Piece]) -> Rect {
 
 // Where there's room, only the segment that's attached to a box comes within its margin. The
 // `dragged` piece narrows the margin even if it has lost its mark by lining up with an end.
+// Obstacles may leave no room, so obstacle_model.tests checks the margins among them.
 pub fn expect_margin_kept(connector: Connector, dragged: [Piece]) {
-  if not has_room(connector) { return }
+  if not has_room(connector) or not connector.obstacles().is_empty() { return }
   (points, all) = (connector.points(), pieces(connector))
   for (box, attached) in [(connector.source().box, 0), (connector.target().box, all.size - 1)] {
     zone = narrowed(with_margin(box, connector.options.margin), box, all + dragged)

@@ -2,12 +2,12 @@
 
 import elbow { Connector, End, Options, Point, Rect, Saved, Share, Side }
 import random { Rng }
-import ./helpers { at, random_end, random_self_connector, slide }
+import ./helpers { at, random_end, random_obstacles, random_self_connector, slide }
 import ./ranking { expect_ranked_first }
 import ./rules {
   Exit, Piece, distance_to_label, exits, expect_margin_kept, length, line_of, expect_kept,
   expect_no_forbidden_loop, expect_no_new_marks, expect_sound, is_squeezed_out, is_under_a_box,
-  pieces,
+  pieces, expect_hits_listed, is_on,
 }
 
 fn nudged(edit rng: Rng, end: End, world: Int) -> End {
@@ -78,7 +78,9 @@ fn move_ends(edit rng: Rng, edit connector: Connector, world: Int) -> ignorable 
     // A bend between two hand-placed segments stays, if the boxes are well clear of it.
     is_clear =
       [source, target].all(end => distance(corners[i], end.box) > 2 * connector.options.margin)
-    if is_placed and is_clear { expect connector.points().has(corners[i]) }
+    if is_placed and is_clear and connector.obstacles().is_empty() {
+      expect connector.points().has(corners[i])
+    }
   }
 
   expect_no_new_marks(before, connector, [])
@@ -113,7 +115,11 @@ fn snap_places(connector: Connector, held: Int, pointer: Int) -> List<Int> {
 // Drags a piece, checks that it goes as if the pointer were where it should snap, and returns that.
 fn drag_with_snap(edit connector: Connector, held: Int, pointer: Int) -> Int {
   places = snap_places(connector, held, pointer)
-  var exact = Connector.restore(connector.save(), Options { ..connector.options, snap: 0 })
+  var exact = Connector.restore(
+    connector.save(),
+    Options { ..connector.options, snap: 0 },
+    connector.obstacles(),
+  )
   handle = connector.handles()[held]
   connector.drag_segment(handle, at(pointer, pointer))
   if connector.options.snap == 0 { return pointer }
@@ -254,6 +260,86 @@ test "nor does it on one box, or between boxes that are close" (seed: u64) {
   }
 }
 
+fn move_obstacles(edit rng: Rng, edit connector: Connector, world: Int) {
+  before = pieces(connector)
+  connector.drag_obstacles(random_obstacles(edit rng, world, 8))
+  expect_kept(before, connector, _ => false)
+  expect_no_new_marks(before, connector, [])
+}
+
+test "the rules hold through any session among obstacles" (seed: u64) {
+  var rng = random.new(seed)
+  (world, options) = ([8, 16, 30][rng.below(3)], random_options(edit rng))
+  var connector = if rng.below(4) == 0 {
+    random_self_connector(edit rng, world, options)
+  } else {
+    Connector(random_end(edit rng, world), random_end(edit rng, world), options)
+  }
+
+  for done in 0..7 {
+    before = copy connector
+    match if done == 0 { 0 } else { rng.below(4) } {
+      0 => move_obstacles(edit rng, edit connector, world)
+      1 => { move_ends(edit rng, edit connector, world) }
+      else => { slide_segment(edit rng, edit connector, world) }
+    }
+
+    expect_sound(connector)
+    expect_no_forbidden_loop(connector)
+    expect_hits_listed(connector)
+
+    // With nothing hand-placed, it does as well as a new connector, which the slow search checks.
+    if not connector.hits().is_empty()
+        and pieces(connector).all(piece => not piece.is_hand_placed) {
+      expect not Connector(connector.source(), connector.target(), options, connector.obstacles())
+        .hits()
+        .is_empty()
+    }
+
+    if rng.below(8) == 0 {
+      connector.cancel()
+      expect connector.save() == before.save() and connector.obstacles() == before.obstacles()
+    }
+
+    connector.release()
+  }
+}
+
+// Obstacles on a lattice are far enough apart that there's always a way round.
+test "with room, a dragged segment only hits the obstacles that it's put on" (seed: u64) {
+  var rng = random.new(seed)
+  var boxes = List.filled_by(16, i => Rect {
+    x: i % 4 * 20 + rng.below(4),
+    y: i / 4 * 20 + rng.below(4),
+    width: 2 + rng.below(6),
+    height: 2 + rng.below(6),
+  })
+
+  rng.shuffle(edit boxes)
+  (source, target) = (
+    End { ..random_end(edit rng, 1), box: boxes[0] },
+    End { ..random_end(edit rng, 1), box: boxes[1] },
+  )
+  var connector = Connector(source, target, Options { margin: 2, snap: 0 }, boxes)
+  for _ in 0..2 {
+    expect connector.hits().is_empty()
+    wanted = slide_segment(edit rng, edit connector, 70) else return
+    placed = wanted.filter(piece => piece.is_hand_placed)
+    for i in connector.hits() { expect placed.any(piece => is_on(piece, boxes[i])) }
+    if not connector.hits().is_empty() { return }
+    connector.release()
+  }
+}
+
+test "an obstacle that's out of the way changes nothing" (seed: u64) {
+  var rng = random.new(seed)
+  (obstacles, options) = (random_obstacles(edit rng, 20, 6), random_options(edit rng))
+  var connector = Connector(random_end(edit rng, 20), random_end(edit rng, 20), options, obstacles)
+  before = connector.save()
+  connector.drag_obstacles(obstacles + [Rect { x: 100, y: 100, width: 5, height: 5 }])
+  expect connector.save() == before
+}
+
 // Chance seldom puts a far segment on an end's line, or has that end's segment hand-placed.
 test "the rules hold when any segment is dragged into line with an end" (seed: u64) {
   var rng = random.new(seed)
@@ -321,7 +407,15 @@ test "after any edit on one box, no route ranks higher" (seed: u64) {
 }
 
 // Generated values favor the very ends of their ranges.
-type Edit = ends(End, End) | segment(u8, Point) | whole(Point) | label(Point) | reset
+type Edit =
+  | ends(End, End)
+  | segment(u8, Point)
+  | whole(Point)
+  | label(Point)
+  | reset
+  | obstacles(Few)
+
+type Few = List<Rect> where it.size <= 4
 type Edits = List<Edit> where it.size <= 8
 
 test "the rules hold at any size" (source: End, target: End, options: Options, edits: Edits) {
@@ -333,11 +427,13 @@ test "the rules hold at any size" (source: End, target: End, options: Options, e
       :segment(n, pointer) => connector.drag_segment(handles[Int(n) % handles.size], pointer)
       :whole(offset) => connector.drag_whole(offset.x, offset.y) catch _ { continue }
       :label(pointer) => connector.drag_label(pointer)
+      :obstacles(boxes) => connector.drag_obstacles(boxes)
       :reset => connector.reset()
     }
 
     expect_sound(connector)
     expect_no_forbidden_loop(connector)
+    expect_hits_listed(connector)
     expect connector.label().segment < connector.handles().size
   }
 }
