@@ -28,7 +28,7 @@ fn best_of_each_side(terrain: Terrain, legs: [Leg]) -> Found {
 }
 
 // The fewest loops rank just after the fewest bends. With one pin, none are left by now.
-type Rank = ((Int, Toll, Int, Int, Int), Size, Cost)
+type Rank = ((Int, Toll, Int, Count, Count), Size, Cost)
 
 fn Found.rank(self) -> Rank { @rank_with(loop_count(@runs)) }
 

@@ -25,7 +25,7 @@ import ./terrain {
   Margin, Terrain, each_end_has_an_exit, ends_can_keep_out, longest_course, low_side,
   one_pin_has_a_course, rim_has_an_exit, ring_is_free,
 }
-import ./totals { plus, too_large }
+import ./totals { Count, counted, plus, too_large }
 
 // What's wrong with a route. The fields are compared in this order, so that no amount of a later
 // one makes up for an earlier one.
@@ -34,10 +34,10 @@ type Cost {
   toll: Toll = Toll {},
   crowding: Int = 0,
   // The number of bends between two hand-placed segments that the route leaves out.
-  lost_corners: Int = 0,
-  bends: Int = 0,
+  lost_corners: Count = 0,
+  bends: Count = 0,
   // The number of segments on lanes or spare lines, which may run close to other segments or a box.
-  lanes: Int = 0,
+  lanes: Count = 0,
   // How much of the hand-placed segments is cut off. Without this, the shortest route would shrink
   // them to spikes.
   lost_length: Int = 0,
@@ -45,7 +45,7 @@ type Cost {
   from_place: Int = 0,
   length: Int = 0,
   // The number of segments that aren't where one was before.
-  moved: Int = 0,
+  moved: Count = 0,
   // The length that isn't in the middle of the gap between the boxes.
   off_center: Int = 0,
 }
@@ -67,19 +67,19 @@ fn Cost.exchanged(self, given: Cost, taken: Cost) -> Cost {
   Cost {
     crossing: exchanged(@crossing, given.crossing, taken.crossing),
     toll: Toll {
-      loops: exchanged(@toll.loops, given.toll.loops, taken.toll.loops),
+      loops: counted(@toll.loops, Int(taken.toll.loops) - given.toll.loops),
       inside: exchanged(@toll.inside, given.toll.inside, taken.toll.inside),
-      entries: exchanged(@toll.entries, given.toll.entries, taken.toll.entries),
-      squeezes: exchanged(@toll.squeezes, given.toll.squeezes, taken.toll.squeezes),
+      entries: counted(@toll.entries, Int(taken.toll.entries) - given.toll.entries),
+      squeezes: counted(@toll.squeezes, Int(taken.toll.squeezes) - given.toll.squeezes),
     },
     crowding: exchanged(@crowding, given.crowding, taken.crowding),
-    lost_corners: exchanged(@lost_corners, given.lost_corners, taken.lost_corners),
-    bends: exchanged(@bends, given.bends, taken.bends),
-    lanes: exchanged(@lanes, given.lanes, taken.lanes),
+    lost_corners: counted(@lost_corners, Int(taken.lost_corners) - given.lost_corners),
+    bends: counted(@bends, Int(taken.bends) - given.bends),
+    lanes: counted(@lanes, Int(taken.lanes) - given.lanes),
     lost_length: exchanged(@lost_length, given.lost_length, taken.lost_length),
     from_place: exchanged(@from_place, given.from_place, taken.from_place),
     length: exchanged(@length, given.length, taken.length),
-    moved: exchanged(@moved, given.moved, taken.moved),
+    moved: counted(@moved, Int(taken.moved) - given.moved),
     off_center: exchanged(@off_center, given.off_center, taken.off_center),
   }
 }
@@ -396,7 +396,7 @@ fn arrival(step: Step, leg: Leg, pin: Line) -> Step? {
   var start = Step { ..step, leg: step.leg + 1, is_start: true }
   start.cost.leave_pin(step, leg)
   if leg.has_corner_with(pin) and not step.is_on_pin {
-    start.cost.lost_corners = plus(start.cost.lost_corners, 1)
+    start.cost.lost_corners = counted(start.cost.lost_corners)
   }
 
   start
@@ -521,9 +521,12 @@ fn Search.go_on(edit self, trail: [Step], heading: Side) {
   }
 
   next = @grid.next(trail[trail.size - 1].point, heading) else return
-  step = step_to(trail, heading, next, @legs[@number], @terrain)
   prove @grid.has_line(last.point.line(heading.axis))
   slot = @grid.slot(next, heading)
+
+  // A step never lowers the cost, so this saves working it out.
+  if @cheapest[slot] is some(cost) and cost <= trail[trail.size - 1].cost { return }
+  step = step_to(trail, heading, next, @legs[@number], @terrain)
   if @cheapest[slot] is some(cost) and cost <= step.cost { return }
   @cheapest[slot] = step.cost
   @queue.push(step, is_cheaper)
@@ -559,18 +562,18 @@ fn step_to(trail: [Step], heading: Side, point: Point, leg: Leg, terrain: Terrai
     cost.crowd(terrain.crowding(line, span, heading))
   }
 
-  if leg.is_wary and is_tangling(trail, point, leg) { cost.toll.loops = plus(cost.toll.loops, 1) }
-  if heading != last.heading { cost.bends = plus(cost.bends, 1) }
+  if leg.is_wary and is_tangling(trail, point, leg) { cost.toll.loops = counted(cost.toll.loops) }
+  if heading != last.heading { cost.bends = counted(cost.bends) }
   if is_new_segment {
     if is_on_pin { cost.join_pin(last, heading, leg) } else { cost.leave_pin(last, leg) }
   }
 
   if is_new_segment and (leg.lanes.has(line) or terrain.is_spare(line)) {
-    cost.lanes = plus(cost.lanes, 1)
+    cost.lanes = counted(cost.lanes)
   }
 
   cost.length = plus(cost.length, span.length())
-  if is_new_segment and not leg.lines.has(line) { cost.moved = plus(cost.moved, 1) }
+  if is_new_segment and not leg.lines.has(line) { cost.moved = counted(cost.moved) }
   if not terrain.middles.has(line) { cost.off_center = plus(cost.off_center, span.length()) }
   Step { point, heading, leg: last.leg, is_on_pin, cost, previous: trail.size - 1 }
 }

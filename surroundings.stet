@@ -4,19 +4,19 @@
 import ./geometry { Area, Coordinate, Line, Point, Rect, Side, Span }
 import ./obstacles { Obstacles }
 import ./terrain { Terrain }
-import ./totals { plus }
+import ./totals { Count, counted, plus }
 import ./zones { Passage, Zone }
 
 // What a route runs into. The fields are compared in this order, and all before the margin.
 internal data Toll {
   // How often it runs into itself. Only a wary search counts this.
-  loops: Int = 0,
+  loops: Count = 0,
   // The length that's inside obstacles, or on their outlines.
   inside: Int = 0,
   // How often it runs into them. That may take no length, as when an obstacle has no thickness.
-  entries: Int = 0,
+  entries: Count = 0,
   // How many gaps of less than one margin it uses.
-  squeezes: Int = 0,
+  squeezes: Count = 0,
 }
 
 pub Toll is Ordered
@@ -117,10 +117,10 @@ fn merged(spans: [Span]) -> List<Span> {
 internal fn Toll.add(edit self, track: Track, span: Span, paid: Coordinate?) {
   for stretch in track.blocked {
     @inside = plus(@inside, span.overlap(stretch))
-    if enters(span, stretch, paid) { @entries = plus(@entries, 1) }
+    if enters(span, stretch, paid) { @entries = counted(@entries) }
   }
 
-  @squeezes = plus(@squeezes, track.narrows.count(stretch => enters(span, stretch, paid)))
+  @squeezes = counted(@squeezes, track.narrows.count(stretch => enters(span, stretch, paid)))
 }
 
 fn enters(span: Span, stretch: Span, paid: Coordinate?) -> Bool {

@@ -8,3 +8,11 @@ internal fn plus(a: Int, b: Int) -> Int {
 
   a.checked_add(b) else too_large()
 }
+
+// A number of bends or the like. It's narrow so that the search's steps are small enough to copy
+// quickly.
+internal type Count = i32
+
+internal fn counted(count: Count, more: Int = 1) -> Count {
+  Count.of(plus(count, more)) else too_large()
+}

@@ -9,10 +9,10 @@ part of router
 // This is a limit on tries alone.
 const any_cost = Cost {
   crossing: Int.max_value(),
-  toll: Toll { loops: Int.max_value() },
+  toll: Toll { loops: Count.max_value() },
   crowding: Int.max_value(),
-  lost_corners: Int.max_value(),
-  bends: Int.max_value(),
+  lost_corners: Count.max_value(),
+  bends: Count.max_value(),
 }
 
 // Returns the best route that it can find with no loop. That rule comes before going round, so the
