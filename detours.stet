@@ -17,6 +17,7 @@ fn round_obstacles(
   proved require are_legs(legs) and is_untangled(plain.runs, terrain, legs)
   claim is_untangled(result.runs, terrain, legs)
 
+  if obstacles.boxes.is_empty() { return plain }
   var known = List.filled(legs.size, Set<Size>())
   if not notice(edit known, plain.runs, legs, obstacles.boxes, terrain.margin - 1) { return plain }
   tidy = best_among(edit known, terrain, legs, obstacles, may_hug: false)
@@ -84,7 +85,9 @@ fn surrounded(
   List.filled_by(legs.size, i => {
     boxes = known[i].filter_map(n => obstacles.boxes.get(n))
     if boxes.is_empty() { return legs[i] }
-    Leg { ..legs[i], surroundings: Surroundings(terrain, boxes, obstacles, may_hug) }
+    var around = Surroundings(terrain, boxes, obstacles, may_hug)
+    around.survey(usual_lines(legs, i, terrain) + around.lines)
+    Leg { ..legs[i], surroundings: around }
   })
 }
 
@@ -99,23 +102,24 @@ fn Cost.pass(
 ) {
   claim @crossing == old @crossing
 
-  (track, from) = (around.track(to.line(heading.axis)), last.point.along(heading.axis))
+  from = last.point.along(heading.axis)
   span = Span.between(from, to.along(heading.axis))
-  @toll.add(track, span, if last.previous is none { none } else { from })
-  @crowd(track.crowding(span, heading, terrain))
+  (is_first, is_turn, back) = (last.previous is none, heading != last.heading, heading.opposite())
+  around.with_track(to.line(heading.axis), track => {
+    @toll.add(track, span, if is_first { none } else { from })
+    @crowd(track.crowding(span, heading, terrain))
 
-  // Each segment also pays at its two ends.
-  if heading != last.heading or last.previous is none {
-    @crowd(track.crowding_from(last.point, heading))
+    // Each segment also pays at its two ends.
+    if is_first or is_turn { @crowd(track.crowding_from(last.point, heading)) }
+    at_the_end = track.crowding_from(to, back)
+    if at_the_end > 0 and terrain.target.has_port(to, back) { @crowd(at_the_end) }
+  })
+
+  if is_turn {
+    around.with_track(last.line(), track => {
+      @crowd(track.crowding_from(last.point, last.heading.opposite()))
+    })
   }
-
-  if heading != last.heading {
-    @crowd(around.track(last.line()).crowding_from(last.point, last.heading.opposite()))
-  }
-
-  back = heading.opposite()
-  at_the_end = track.crowding_from(to, back)
-  if at_the_end > 0 and terrain.target.has_port(to, back) { @crowd(at_the_end) }
 }
 
 fn Cost.crowd(edit self, length: Int) { @crowding = plus(@crowding, length) }

@@ -212,8 +212,7 @@ fn Search.new(terrain: Terrain, legs: [Leg], number: Size, goals: [Port]) -> Sea
   claim result.cheapest.size == result.grid.xs.size * result.grid.ys.size * 4
   claim every cheapest in result.cheapest { cheapest is none }
 
-  var lines = terrain.lines + legs[number].lines + legs[number].lanes
-  if legs.get(number + 1)?.pin is some(next) { lines.push(next.line) }
+  var lines = usual_lines(legs, number, terrain) + legs[number].lanes
   if legs[number].surroundings is some(around) { lines += around.lines }
   grid = Grid(lines)
   Search {
@@ -225,6 +224,15 @@ fn Search.new(terrain: Terrain, legs: [Leg], number: Size, goals: [Port]) -> Sea
     cheapest: List.filled(grid.slot_count(), none),
     is_settled: List.filled(grid.slot_count(), false),
   }
+}
+
+// The lines of a leg's grid, apart from those for going round obstacles or avoiding loops.
+fn usual_lines(legs: [Leg], number: Size, terrain: Terrain) -> List<Line> {
+  require number < legs.size
+
+  var lines = terrain.lines + legs[number].lines
+  if legs.get(number + 1)?.pin is some(next) { lines.push(next.line) }
+  lines
 }
 
 // Returns the best route that runs along each hand-placed guide in turn. Among routes that are

@@ -28,6 +28,8 @@ internal type Surroundings {
   narrows: Set<Area>,
   // The lines to search, besides the terrain's.
   pub readonly lines: List<Line>,
+  // The tracks that have been worked out ahead, to save time.
+  tracks: Map<Line, Track> = Map(),
 }
 
 // `known` is some of `all` the obstacles. If it `may_hug`, a route can run as close to any box as
@@ -87,7 +89,18 @@ internal type Track {
   passages: List<Passage>,
 }
 
-internal fn Surroundings.track(self, line: Line) -> Track {
+// Works out the tracks of lines that a search is going to use.
+internal fn Surroundings.survey(edit self, lines: [Line]) {
+  for line in lines {
+    if not @tracks.has(line) { @tracks[line] = @track(line) }
+  }
+}
+
+internal fn Surroundings.with_track(self, line: Line, use: fn(Track)) {
+  if @tracks.get(line) is some(track) { use(track) } else { use(@track(line)) }
+}
+
+fn Surroundings.track(self, line: Line) -> Track {
   Track {
     line,
     blocked: merged(@zones.filter_map(zone => zone.box.on(line))),

@@ -70,7 +70,9 @@ fn with_lanes(plain_legs: [Leg], best: Found, terrain: Terrain) -> List<Leg> {
     // Lanes take time, and two pins that still meet have no segment between them to use one.
     is_corner = plain_legs.get(i + 1)?.pin is some(next) and leg.has_corner_with(next.line)
     if not is_corner or best.cost.lost_corners > 0 {
-      all_legs[i].lanes = lanes(all_legs, i, terrain)
+      extra = lanes(all_legs, i, terrain)
+      if edit all_legs[i].surroundings is some(around) { around.survey(extra) }
+      all_legs[i].lanes = extra
     }
   }
 
@@ -105,8 +107,7 @@ fn lanes(all_legs: [Leg], leg: Size, terrain: Terrain) -> List<Line> {
   require leg < all_legs.size
 
   margin = terrain.margin
-  var usual = terrain.lines + all_legs[leg].lines
-  if all_legs.get(leg + 1)?.pin is some(next) { usual.push(next.line) }
+  var usual = usual_lines(all_legs, leg, terrain)
   nearby = all_legs[max(0, leg - pin_reach)..].first_items(2 * pin_reach + 2)
   lines = usual + nearby.filter_map(other => other.pin?.line)
   var found = List<Line>()
