@@ -87,7 +87,8 @@ fn surrounded(
     if boxes.is_empty() { return legs[i] }
     var around = Surroundings(terrain, boxes, obstacles, may_hug)
     around.survey(usual_lines(legs, i, terrain) + around.lines)
-    Leg { ..legs[i], surroundings: around }
+    aims: List<Port> = if i == legs.size - 1 { terrain.target.ports() } else { [] }
+    Leg { ..legs[i], surroundings: around, aims }
   })
 }
 
@@ -120,6 +121,23 @@ fn Cost.pass(
       @crowd(track.crowding_from(last.point, last.heading.opposite()))
     })
   }
+}
+
+// Makes a step's cost include the least that's still to come, in place of what the last step's did.
+// That's nothing at the target, so a whole route costs the same, but is found sooner (A*).
+fn Cost.look_ahead(edit self, aims: [Port], last: Step, heading: Side, to: Point) {
+  claim @crossing == old @crossing
+
+  now = least_to_come(aims, to, heading)
+  before = if last.is_start { (0, 0) } else { least_to_come(aims, last.point, last.heading) }
+  @bends = counted(@bends, now.0 - before.0)
+  @length = plus(@length, now.1 - before.1)
+}
+
+fn least_to_come(aims: [Port], from: Point, heading: Side) -> (Int, Int) {
+  var least = aims.first()?.least_to_come(from, heading) else return (0, 0)
+  for aim in aims[1..] { least = min(least, aim.least_to_come(from, heading)) }
+  least
 }
 
 fn Cost.crowd(edit self, length: Int) { @crowding = plus(@crowding, length) }

@@ -20,6 +20,25 @@ internal fn Port.faces(self, point: Point) -> Bool {
   point.line(axis) == @line() and (point.along(axis) - @point.along(axis)).sign() == @side.sign
 }
 
+// The fewest bends and the least length that could bring a route in to this port, from a point
+// where it's heading this way.
+internal fn Port.least_to_come(self, from: Point, heading: Side) -> (Int, Int) {
+  across = @side.axis.other()
+  outward = (from.along(@side.axis) - @point.along(@side.axis)) * @side.sign
+  sideways = @point.along(across) - from.along(across)
+  bends = if heading == @side {
+    if sideways != 0 { 2 } else { 4 }
+  } else if heading.axis == across {
+    if outward > 0 and sideways * heading.sign >= 0 { 1 } else { 3 }
+  } else if sideways == 0 and outward >= 0 {
+    0
+  } else {
+    if outward > 0 { 2 } else { 4 }
+  }
+
+  (bends, outward.abs() + sideways.abs())
+}
+
 internal fn End.allows(self, side: Side) -> Bool {
   match @attachment {
     :floating => true

@@ -54,6 +54,9 @@ internal data Leg {
   lanes: List<Line> = [],
   is_tethered: Bool = false,
   surroundings: Surroundings? = none,
+  // If it has any of these, its search looks toward them first. That changes which route wins a
+  // tie.
+  aims: List<Port> = [],
   // Whether it pays for meeting the route so far.
   is_wary: Bool = false,
   // If it has these, it also pays for starting anywhere but the first, and for passing the second.

@@ -566,6 +566,7 @@ fn step_to(trail: [Step], heading: Side, point: Point, leg: Leg, terrain: Terrai
   cost.crossing = plus(cost.crossing, terrain.crossing(line, span))
   if leg.surroundings is some(around) {
     cost.pass(around, last, heading, point, terrain)
+    cost.look_ahead(leg.aims, last, heading, point)
   } else {
     cost.crowd(terrain.crowding(line, span, heading))
   }
