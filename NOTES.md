@@ -50,7 +50,7 @@
 - Canceling restores the list, and dragging everything back restores the route. When only obstacles change, the route changes only if another now ranks higher.
 - Dragging the whole and opening a saved connector don't reroute, so they may leave hits until the next reroute.
 - The connector keeps the margin from obstacles. A hand-placed segment whose place is inside that margin makes it that narrow on that side.
-- Where an obstacle is less than two margins from another box, a segment may run down the middle of the wider of their gaps, and on along either box. Any other segment keeps the whole margin from both.
+- Where an obstacle is less than two margins from another box, a segment may run down the middle of the wider of their gaps, and on along either box. The middle is rounded down, but a segment that's in line with something may be on the other side of it. Any other segment keeps the whole margin from both.
 - A gap of less than one margin is narrow, unless a hand-placed segment's place is in it.
 - An obstacle never makes a hand-placed segment give way, and never holds a dragged one back from the pointer. One that a hand-placed segment's place hits isn't avoided in that reroute, and has no margin.
 - Where there's no way round without a loop that rule 8 forbids, the connector hits an obstacle instead.

@@ -16,14 +16,11 @@ internal fn ranks_higher(
 
   guides = present.map(Guide.of)
   (terrain, plain_legs) = (terrain_for(source, target, guides, margin), legs(guides))
-  var known = List.filled(plain_legs.size, Set<Size>())
+  var detour = Detour(terrain, plain_legs, obstacles)
 
   // The middle of a gap may be a whole margin from the obstacle that it's shared with.
-  for runs in [new, present] {
-    _ = notice(edit known, runs, plain_legs, obstacles.boxes, margin)
-  }
-
-  all_legs = surrounded(plain_legs, known, obstacles, terrain, may_hug: false)
+  for runs in [new, present] { _ = detour.notice_within(runs, margin) }
+  all_legs = detour.legs_knowing(detour.known)
   if rank_of(new, terrain, all_legs) < rank_of(present, terrain, all_legs) { return true }
 
   // The new route may have been given more room, to avoid a loop.

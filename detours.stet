@@ -7,6 +7,31 @@
 
 part of router
 
+// For each leg, whether it has noticed each obstacle.
+type Noticed = List<List<Bool>>
+
+spec fn unnoticed(noticed: Noticed) -> Int {
+  noticed.sum(row => row.count(is_known => not is_known))
+}
+
+type Detour {
+  terrain: read Terrain,
+  legs: [Leg],
+  obstacles: read Obstacles,
+  known: Noticed,
+  // The obstacles that a leg may run right beside, if that lowers the toll.
+  hugged: Noticed,
+  // An obstacle's lines end where a route along them would be more crowded than this.
+  allowance: Int = 0,
+  // How far from a route it looks for obstacles, once that has met a new one.
+  sight: Length = 0,
+}
+
+fn Detour.new(terrain: Terrain, legs: [Leg], obstacles: Obstacles) -> Detour {
+  nothing = List.filled(legs.size, List.filled(obstacles.boxes.size, false))
+  Detour { terrain, legs, obstacles, known: nothing, hugged: nothing }
+}
+
 // `plain` is the best route if there were no obstacles.
 fn round_obstacles(
   take plain: Found,
@@ -18,51 +43,81 @@ fn round_obstacles(
   claim is_untangled(result.runs, terrain, legs)
 
   if obstacles.boxes.is_empty() { return plain }
-  var known = List.filled(legs.size, Set<Size>())
-  if not notice(edit known, plain.runs, legs, obstacles.boxes, terrain.margin - 1) { return plain }
-  tidy = best_among(edit known, terrain, legs, obstacles, may_hug: false)
-  if tidy.cost.toll == Toll {} { return tidy }
+  var detour = Detour(terrain, legs, obstacles)
+  if not detour.notice_within(plain.runs, terrain.margin - 1) { return plain }
+  var best = detour.best_route(), ideal = best
 
-  // Running right beside a box is ugly, so it has to save more than some crowding.
-  hugging = best_among(edit known, terrain, legs, obstacles, may_hug: true)
-  if hugging.cost.toll < tidy.cost.toll { hugging } else { tidy }
+  // Running right beside a box takes many more lines, and is ugly. So it's first tried with just
+  // the obstacles that are to blame, and then only used if it saves more than some crowding.
+  while best.cost.toll > Toll {} and detour.blame(ideal.runs) {
+    ideal = best_route(terrain, detour.legs_knowing(detour.hugged))
+    if ideal.cost.toll >= best.cost.toll { break }
+    rival = detour.best_route()
+    if rival.cost.toll < best.cost.toll { best = rival }
+    if best.cost.toll <= ideal.cost.toll { break }
+  }
+
+  best
 }
 
-// Searches until the route comes near no obstacle that its leg doesn't know of.
-fn best_among(
-  edit known: List<Set<Size>>,
-  terrain: Terrain,
-  legs: [Leg],
-  obstacles: Obstacles,
-  may_hug: Bool,
-) -> Found {
-  proved require are_legs(legs)
-  claim is_untangled(result.runs, terrain, legs)
+// Searches until the route comes near no new obstacle, and no longer line could make it better.
+fn Detour.best_route(edit self) -> Found {
+  proved require are_legs(@legs)
+  claim is_untangled(result.runs, @terrain, @legs)
 
   loop {
-    found = near_its_places(terrain, surrounded(legs, known, obstacles, terrain, may_hug))
-    if not notice(edit known, found.runs, legs, obstacles.boxes, terrain.margin - 1) {
-      return found
-    }
+    all_legs = @legs_knowing(@known)
+    cheapest = cheapest_route(@terrain, all_legs)
+    if @learn_from(cheapest) { continue }
+    found = refined(cheapest, @terrain, all_legs)
+    if not @learn_from(found) { return found }
   }
 }
 
-// Adds each obstacle that a leg comes within `reach` of to those that it knows, and returns
-// whether any was new.
+// Returns whether the search that found this route lacked anything.
+fn Detour.learn_from(edit self, found: Found) -> Bool {
+  is_crowded = found.cost.crowding > @allowance
+  @allowance = max(@allowance, found.cost.crowding)
+  if not @notice_within(found.runs, @terrain.margin - 1) { return is_crowded }
+
+  // While it keeps meeting more, it looks farther each time, so that there are few searches.
+  _ = @notice_within(found.runs, @sight)
+  @sight = min(2 * @sight + @terrain.margin, 1_000_000_000)
+  true
+}
+
+// Has each leg learn of the obstacles that are this near its runs. Returns whether any was new.
+fn Detour.notice_within(edit self, runs: [Run], distance: Length) -> Bool {
+  notice(
+    edit @known,
+    runs,
+    @legs,
+    @obstacles.boxes,
+    (area, box) => area.meets(box.widened(distance)),
+  )
+}
+
+// Lets each leg hug the obstacles that its runs pay a toll for. Returns whether any was new.
+fn Detour.blame(edit self, runs: [Run]) -> Bool {
+  notice(edit @hugged, runs, @legs, @obstacles.boxes, (area, box) => {
+    takes_toll(box, area, @terrain, @obstacles)
+  })
+}
+
 fn notice(
-  edit known: List<Set<Size>>,
+  edit noticed: Noticed,
   runs: [Run],
   legs: [Leg],
   obstacles: [Rect],
-  reach: Length,
+  is_met: fn(Area, Rect) -> Bool,
 ) -> Bool {
   var leg: Size = 0, is_new = false
   for run in runs {
     if begins_leg(run, legs, leg + 1) { leg += 1 }
     area = run.segment.area()
     for i, obstacle in obstacles {
-      if area.meets(obstacle.widened(reach)) and not known[leg].has(i) {
-        known[leg].add(i)
+      if not noticed[leg][i] and is_met(area, obstacle) {
+        noticed[leg][i] = true
         is_new = true
       }
     }
@@ -75,20 +130,21 @@ fn begins_leg(run: Run, legs: [Leg], leg: Int) -> Bool {
   run.is_hand_placed and legs.get(leg)?.pin?.line == run.line()
 }
 
-fn surrounded(
-  legs: [Leg],
-  known: [Set<Size>],
-  obstacles: Obstacles,
-  terrain: Terrain,
-  may_hug: Bool,
-) -> List<Leg> {
-  List.filled_by(legs.size, i => {
-    boxes = known[i].filter_map(n => obstacles.boxes.get(n))
-    if boxes.is_empty() { return legs[i] }
-    var around = Surroundings(terrain, boxes, obstacles, may_hug)
-    around.survey(usual_lines(legs, i, terrain) + around.lines)
-    aims: List<Port> = if i == legs.size - 1 { terrain.target.ports() } else { [] }
-    Leg { ..legs[i], surroundings: around, aims }
+// Gives each leg the surroundings of these obstacles, and of those that it may hug.
+fn Detour.legs_knowing(self, known: Noticed) -> List<Leg> {
+  List.filled_by(@legs.size, n => {
+    var spaced = List<Rect>(), hugged = List<Rect>()
+    for i, box in @obstacles.boxes {
+      if @hugged[n][i] { hugged.push(box) } else if known[n][i] { spaced.push(box) }
+    }
+
+    if spaced.is_empty() and hugged.is_empty() { return @legs[n] }
+    var around = Surroundings(@terrain, spaced + hugged, @obstacles)
+    around.survey(usual_lines(@legs, n, @terrain))
+    around.add_ways_round(@allowance)
+    if not hugged.is_empty() { around.add_ways_beside(hugged, @terrain) }
+    aims: List<Port> = if n == @legs.size - 1 { @terrain.target.ports() } else { [] }
+    Leg { ..@legs[n], surroundings: around, aims }
   })
 }
 

@@ -59,6 +59,8 @@ internal fn Point.onto(self, line: Line) -> Point {
 // A range of coordinates that includes both of its ends.
 internal data Span { low: Coordinate, high: Coordinate } where low <= high
 
+internal const everywhere = Span { low: -4_000_000_000, high: 4_000_000_000 }
+
 internal fn Span.between(a: Coordinate, b: Coordinate) -> Span {
   Span { low: min(a, b), high: max(a, b) }
 }
@@ -89,6 +91,8 @@ internal fn Span.narrow(edit self, inner: Span, at: Coordinate) {
   if @low < at < min(inner.low, @high) { self = Span { ..self, low: at } }
   if max(inner.high, @low) < at < @high { self = Span { ..self, high: at } }
 }
+
+internal fn Span.mirrored(self) -> Span { Span { low: -@high, high: -@low } }
 
 // How much of the span is behind someone at this point who faces this way.
 internal fn Span.behind(self, point: Point, heading: Side) -> Int {
@@ -160,12 +164,13 @@ internal fn Area.on(self, line: Line) -> Span? {
   if @along(line.axis.other()).has(line.at) { @along(line.axis) } else { none }
 }
 
-internal fn Area.edges(self) -> List<Line> {
+// Each side's line, and its stretch of that line.
+internal fn Area.edges(self) -> List<(Line, Span)> {
   [
-    Line { axis: :vertical, at: @x.low },
-    Line { axis: :vertical, at: @x.high },
-    Line { axis: :horizontal, at: @y.low },
-    Line { axis: :horizontal, at: @y.high },
+    (Line { axis: :vertical, at: @x.low }, @y),
+    (Line { axis: :vertical, at: @x.high }, @y),
+    (Line { axis: :horizontal, at: @y.low }, @x),
+    (Line { axis: :horizontal, at: @y.high }, @x),
   ]
 }
 

@@ -12,7 +12,7 @@ part proofs/tour
 part proofs/trail
 
 import ./ends { End, Port, can_keep_out, share_a_box }
-import ./geometry { Axis, Coordinate, Length, Line, Point, Rect, Side, Span }
+import ./geometry { Area, Axis, Coordinate, Length, Line, Point, Rect, Side, Span, everywhere }
 import ./guides { Extent, Guide, Leg, are_legs, distance_from_places, have_same_pins, legs }
 import ./obstacles { Obstacles }
 import ./path { Segment, are_disjoint, keeps_out }
@@ -20,7 +20,7 @@ import ./route {
   Run, can_avoid_loops, has_placed, has_two_ends, is_chain, is_loop_free, joins, loop_count,
   obeys_loop_rule, stays_out,
 }
-import ./surroundings { Surroundings, Toll }
+import ./surroundings { Surroundings, Toll, takes_toll }
 import ./terrain {
   Margin, Terrain, each_end_has_an_exit, ends_can_keep_out, longest_course, low_side,
   one_pin_has_a_course, rim_has_an_exit, ring_is_free,
@@ -117,7 +117,10 @@ fn is_cheaper(a: Step, b: Step) -> Bool { a.cost < b.cost }
 // A larger grid's slots couldn't be numbered.
 const max_crossings = 1 << 46
 
-type Grid { xs: List<Coordinate>, ys: List<Coordinate> }
+// Some lines are only there for part of their length. `columns` has that stretch for each of the
+// `xs`, and `rows` for each of the `ys`.
+type Grid { xs: List<Coordinate>, ys: List<Coordinate>, columns: List<Span>, rows: List<Span> }
+  claim @columns.size == @xs.size and @rows.size == @ys.size
   claim is_rising(@xs) and is_rising(@ys) and @xs.size * @ys.size <= max_crossings
 
 spec fn is_rising(stops: [Coordinate]) -> Bool {
@@ -126,12 +129,19 @@ spec fn is_rising(stops: [Coordinate]) -> Bool {
   }
 }
 
-fn Grid.new(lines: [Line]) -> Grid {
+fn Grid.new(lines: [Line], partial: Map<Line, Span>) -> Grid {
   claim every line in lines { result.has_line(line) }
 
-  (xs, ys) = (positions(lines, :vertical), positions(lines, :horizontal))
+  all = lines + partial.keys()
+  (xs, ys) = (positions(all, :vertical), positions(all, :horizontal))
   if i128(xs.size) * i128(ys.size) > max_crossings { too_large() }
-  Grid { xs, ys }
+  columns = xs.map(at => stretch_of(Line { axis: :vertical, at }, lines, partial))
+  rows = ys.map(at => stretch_of(Line { axis: :horizontal, at }, lines, partial))
+  Grid { xs, ys, columns, rows }
+}
+
+fn stretch_of(line: Line, lines: [Line], partial: Map<Line, Span>) -> Span {
+  if partial.get(line) is some(stretch) and not lines.has(line) { stretch } else { everywhere }
 }
 
 fn positions(lines: [Line], axis: Axis) -> List<Coordinate> {
@@ -150,6 +160,11 @@ fn Grid.stops(self, axis: Axis) -> [Coordinate] {
   if axis == :horizontal { @xs } else { @ys }
 }
 
+// How far the line at each of those stops goes.
+fn Grid.stretches(self, axis: Axis) -> [Span] {
+  if axis == :horizontal { @columns } else { @rows }
+}
+
 // Returns the next place ahead where two of the grid's lines cross.
 fn Grid.next(self, point: Point, heading: Side) -> Point? {
   claim if result is some(next) {
@@ -162,15 +177,19 @@ fn Grid.next(self, point: Point, heading: Side) -> Point? {
     }
   }
 
-  stops = @stops(heading.axis)
-  here = point.along(heading.axis)
-  at = if heading.sign > 0 {
-    stops.first_where(at => at > here)
+  (axis, across) = (heading.axis, heading.axis.other())
+  (stops, stretches) = (@stops(axis), @stretches(axis))
+  (here, level) = (point.along(axis), point.along(across))
+  var i = if heading.sign > 0 {
+    stops.partition_point(at => at <= here)
   } else {
-    stops.last_where(at => at < here)
+    stops.partition_point(at => at < here) - 1
   }
 
-  point.onto(Line { axis: heading.axis.other(), at: try at })
+  while not (try stretches.get(i)).has(level) { i += heading.sign }
+  own = try @stretches(across).get(@stops(across).partition_point(at => at < level))
+  if not own.has(stops[i]) { return none }
+  point.onto(Line { axis: across, at: stops[i] })
 }
 
 // Numbers each crossing of the grid, and each way of arriving there, from 0 up to `slot_count`.
@@ -212,9 +231,8 @@ fn Search.new(terrain: Terrain, legs: [Leg], number: Size, goals: [Port]) -> Sea
   claim result.cheapest.size == result.grid.xs.size * result.grid.ys.size * 4
   claim every cheapest in result.cheapest { cheapest is none }
 
-  var lines = usual_lines(legs, number, terrain) + legs[number].lanes
-  if legs[number].surroundings is some(around) { lines += around.lines }
-  grid = Grid(lines)
+  lines = usual_lines(legs, number, terrain) + legs[number].lanes
+  grid = Grid(lines, legs[number].surroundings?.ways else Map())
   Search {
     terrain,
     legs,
@@ -257,7 +275,8 @@ internal fn find(
 
   terrain = terrain_for(source, target, guides, margin)
   all_legs = legs(guides)
-  runs = round_obstacles(near_its_places(terrain, all_legs), terrain, all_legs, obstacles).runs
+  plain = refined(cheapest_route(terrain, all_legs), terrain, all_legs)
+  runs = round_obstacles(plain, terrain, all_legs, obstacles).runs
   proof two_pins_make_two_marks(runs, all_legs)
   runs
 }
@@ -278,16 +297,23 @@ fn terrain_for(source: End, target: End, guides: [Guide], margin: Margin) -> Ter
 // A whole route, and what's wrong with it.
 type Found { runs: List<Run>, cost: Cost }
 
-// Returns the best route, unless that has strayed from its hand-placed segments' places, and a
-// nearer one costs nothing but length.
+// Makes the cheapest route the best one.
+fn refined(take cheapest: Found, terrain: Terrain, legs: [Leg]) -> Found {
+  proved require are_legs(legs) and is_found(cheapest.runs, terrain, legs)
+  claim is_untangled(result.runs, terrain, legs)
+
+  near_its_places(without_loops(cheapest, terrain, legs), terrain, legs)
+}
+
+// Replaces a route that has strayed from its hand-placed segments' places, if a nearer one costs
+// nothing but length.
 //
 // The first search doesn't count that distance, since a new cost would reorder routes that tie, and
 // change some that are already in place. It also shows how few bends and loops there can be.
-fn near_its_places(terrain: Terrain, legs: [Leg]) -> Found {
-  proved require are_legs(legs)
+fn near_its_places(take first: Found, terrain: Terrain, legs: [Leg]) -> Found {
+  proved require are_legs(legs) and is_untangled(first.runs, terrain, legs)
   claim is_untangled(result.runs, terrain, legs)
 
-  first = best_route(terrain, legs)
   distance = distance_from_places(first.runs, legs)
   if distance == 0 { return first }
   second = best_route(terrain, legs.map(leg => Leg { ..leg, is_tethered: true }))
@@ -304,8 +330,14 @@ fn best_route(terrain: Terrain, legs: [Leg]) -> Found {
   proved require are_legs(legs)
   claim is_untangled(result.runs, terrain, legs)
 
+  without_loops(cheapest_route(terrain, legs), terrain, legs)
+}
+
+fn without_loops(take found: Found, terrain: Terrain, legs: [Leg]) -> Found {
+  proved require are_legs(legs) and is_found(found.runs, terrain, legs)
+  claim is_untangled(result.runs, terrain, legs)
+
   (source, target) = (terrain.source, terrain.target)
-  found = cheapest_route(terrain, legs)
   if not can_avoid_loops(source, target) { return found }
   is_closed = found.runs[0].segment.from == found.runs[found.runs.size - 1].segment.to
   if not is_closed and loops_to_avoid(found.runs, legs) == 0 { return found }

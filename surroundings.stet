@@ -1,7 +1,7 @@
 // The obstacles that a search knows of: what it costs to run into them or near them, and which
 // lines lead round them.
 
-import ./geometry { Area, Coordinate, Line, Point, Rect, Side, Span }
+import ./geometry { Area, Coordinate, Line, Point, Rect, Side, Span, everywhere }
 import ./obstacles { Obstacles }
 import ./terrain { Terrain }
 import ./totals { Count, counted, plus }
@@ -26,22 +26,15 @@ internal type Surroundings {
   // The connector's own boxes share their gaps with obstacles too.
   own: List<(Rect, Zone)>,
   narrows: Set<Area>,
-  // The lines to search, besides the terrain's.
-  pub readonly lines: List<Line>,
+  // The lines to search, besides the terrain's, and the stretch of each that's worth searching.
+  pub readonly ways: Map<Line, Span> = Map(),
   // The tracks that have been worked out ahead, to save time.
   tracks: Map<Line, Track> = Map(),
 }
 
-// `known` is some of `all` the obstacles. If it `may_hug`, a route can run as close to any box as
-// it has to.
-internal fn Surroundings.new(
-  terrain: Terrain,
-  known: [Rect],
-  all: Obstacles,
-  may_hug: Bool,
-) -> Surroundings {
-  (a, b, margin) = (terrain.source.box, terrain.target.box, terrain.margin)
-  own_boxes: List<Rect> = if a == b { [a] } else { [a, b] }
+// `known` is some of `all` the obstacles.
+internal fn Surroundings.new(terrain: Terrain, known: [Rect], all: Obstacles) -> Surroundings {
+  (own_boxes, margin) = (terrain.own_boxes(), terrain.margin)
   neighbors = own_boxes + all.boxes
   zones = known.map(box => {
     var zone = Zone(box, neighbors, margin)
@@ -61,18 +54,52 @@ internal fn Surroundings.new(
 
   var narrows = Set.of(zones.flat_map(zone => zone.narrows))
   narrows.retain(gap => not all.places.any(place => place.area.meets(gap)))
-  var outlines = zones.map(zone => zone.margin)
-  if may_hug {
-    outlines += (own_boxes + known).flat_map(box => [box.area(), box.widened(1)])
-    outlines += (terrain.source.ports() + terrain.target.ports()).map(port => port.point.widened(1))
+  Surroundings { zones, own, narrows }
+}
+
+// Whether a segment hits this obstacle, or is in a narrow gap beside it.
+internal fn takes_toll(box: Rect, segment: Area, terrain: Terrain, all: Obstacles) -> Bool {
+  if not segment.meets(box.widened(terrain.margin)) { return false }
+  zone = Zone(box, terrain.own_boxes() + all.boxes, terrain.margin)
+  segment.meets(zone.box) or zone.narrows.any(gap => segment.meets(gap))
+}
+
+// Adds each obstacle's lines, as far as a route could follow them with this much crowding. Most
+// soon run into another obstacle, so a large diagram's grid has few crossings.
+internal fn Surroundings.add_ways_round(edit self, allowance: Int) {
+  for (line, stretch) in @zones.flat_map(zone => zone.ways()) {
+    edit way = @ways.get_or_insert(line, stretch)
+    way = way.joined(stretch)
   }
 
-  Surroundings {
-    zones,
-    own,
-    narrows,
-    lines: outlines.flat_map(outline => outline.edges()) + zones.flat_map(zone => zone.middles()),
+  @survey(@ways.keys())
+  for line, edit way in @ways {
+    crowded = merged(@tracks[line].crowded)
+    high = farthest(way.high, crowded, allowance)
+    low = -farthest(-way.low, crowded.reversed().map(span => span.mirrored()), allowance)
+    way = Span.between(low, high)
   }
+}
+
+// How far up from here a route can go, if it may cover this much of these spans, which are in
+// order.
+fn farthest(from: Coordinate, spans: [Span], allowance: Int) -> Coordinate {
+  var left = allowance
+  for span in spans {
+    ahead = span.overlap(Span { ..everywhere, low: from })
+    if ahead > left { return span.high - ahead + left }
+    left -= ahead
+  }
+
+  everywhere.high
+}
+
+// Adds the lines that let a route run as close as it has to, to these obstacles and its own boxes.
+internal fn Surroundings.add_ways_beside(edit self, boxes: [Rect], terrain: Terrain) {
+  outlines = (terrain.own_boxes() + boxes).flat_map(box => [box.area(), box.widened(1)])
+    + (terrain.source.ports() + terrain.target.ports()).map(port => port.point.widened(1))
+  for (line, _) in outlines.flat_map(outline => outline.edges()) { @ways[line] = everywhere }
+  @survey(@ways.keys())
 }
 
 // What lies along one line.

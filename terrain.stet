@@ -74,6 +74,8 @@ internal fn Terrain.new(source: End, target: End, margin: Margin) -> Terrain {
   Terrain { source, target, margin, boxes, middles, lines }
 }
 
+internal fn Terrain.own_boxes(self) -> List<Rect> { @boxes.map(each => each.box) }
+
 // The target's ports that a route may end at.
 internal fn Terrain.goals(self) -> List<Port> {
   claim every goal in result { @has_goal(goal.point, goal.side) }

@@ -123,7 +123,7 @@ fn lanes(all_legs: [Leg], leg: Size, terrain: Terrain) -> List<Line> {
     }
   }
 
-  if all_legs[leg].surroundings is some(around) { usual += around.lines }
+  if all_legs[leg].surroundings is some(around) { usual += around.ways.keys() }
   found.filter(line => not usual.has(line))
 }
 

@@ -50,9 +50,12 @@ internal fn Zone.make_room_for(edit self, pin: Line) {
   @core.narrow(@box, pin)
 }
 
-// The lines down the middles of its gaps.
-internal fn Zone.middles(self) -> List<Line> {
-  @gaps.map(gap => Line { axis: gap.axis, at: gap.middle.low })
+// The lines along its margin and down the middles of its gaps, each with the stretch that a segment
+// has to meet for there to be any point in using it.
+internal fn Zone.ways(self) -> List<(Line, Span)> {
+  @margin.edges() + @gaps.map(gap => {
+    (Line { axis: gap.axis, at: gap.middle.low }, gap.beside.shared_or_gap(@margin.along(gap.axis)))
+  })
 }
 
 // The stretch of this line that's too near the box.

@@ -61,13 +61,20 @@ fn time_self_pulls(moves: Int) {
   Console.print("on one box: {((Clock.monotonic() - start) / moves).micros()} us a move")
 }
 
-// 20 columns and 10 rows. In a ragged one, the boxes differ in size and hardly any edges line up.
-fn flowchart(edit rng: Rng, is_ragged: Bool) -> List<Rect> {
+// Boxes of about 120 by 60 are this far from one to the next. Each is moved and resized by up to
+// `play`, so that hardly any edges line up. In a packed layout, no gap has room for two margins.
+table Layout | pitch_x: Int | pitch_y: Int | play: Int {
+  aligned    | 220          | 150          | 0
+  ragged     | 220          | 150          | 20
+  packed     | 150          | 90           | 3
+}
+
+// It has 20 columns and 10 rows.
+fn flowchart(edit rng: Rng, layout: Layout) -> List<Rect> {
   List.filled_by(200, i => {
-    box = Rect { x: i % 20 * 220, y: i / 20 * 150, width: 120, height: 60 }
-    if not is_ragged { return box }
-    (x, y) = (box.x + rng.below(41) - 20, box.y + rng.below(41) - 20)
-    Rect { x, y, width: 100 + rng.below(41), height: 40 + rng.below(41) }
+    off = List.filled_by(4, _ => rng.below(2 * layout.play + 1) - layout.play)
+    (x, y) = (i % 20 * layout.pitch_x, i / 20 * layout.pitch_y)
+    Rect { x: x + off[0], y: y + off[1], width: 120 + off[2], height: 60 + off[3] }
   })
 }
 
@@ -92,10 +99,10 @@ fn time_move(edit rng: Rng, take connector: Connector, target: Size, move: Move)
 }
 
 // The connectors join boxes that are at most `reach` rows and columns apart. Half have fixed ends.
-fn time_flowchart(is_ragged: Bool, reach: Int, move: Move) {
+fn time_flowchart(layout: Layout, reach: Int, move: Move) {
   var rng = random.new(1), times = List<Int>()
   while times.size < 300 {
-    boxes = flowchart(edit rng, is_ragged)
+    boxes = flowchart(edit rng, layout)
     (from, to) = (rng.below(200), rng.below(200))
     if from == to or max((from % 20 - to % 20).abs(), (from / 20 - to / 20).abs()) > reach {
       continue
@@ -112,7 +119,7 @@ fn time_flowchart(is_ragged: Bool, reach: Int, move: Move) {
 
   times.sort()
   Console.print(
-    "{if is_ragged { "ragged" } else { "aligned" }} flowchart, up to {reach} apart, moving the {move.name}: "
+    "{layout.name} flowchart, up to {reach} apart, moving the {move.name}: "
       + "median {times[150]} us, 95% within {times[284]} us, worst {times[299]} us"
   )
 }
@@ -124,9 +131,9 @@ fn main() {
   for count in [1, 5, 21, 101, 1001, 10_001] { time_moves(staircase(count), 5000 / count + 1) }
   time_pulls(1000)
   time_self_pulls(1000)
-  for is_ragged in [false, true] {
+  for layout in Layout.all {
     for reach in [3, 20] {
-      for move in Move.all { time_flowchart(is_ragged, reach, move) }
+      for move in Move.all { time_flowchart(layout, reach, move) }
     }
   }
 }

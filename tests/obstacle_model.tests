@@ -129,8 +129,8 @@ test "no route hits less, or does without a narrow gap" (seed: u64) {
   expect_least_harm(connector)
 }
 
-// The margins of a connector's obstacles and own boxes. Its own only share a gap with an obstacle
-// if it's `lenient`, since the connector may use such a gap but needn't.
+// The margins of a connector's obstacles and own boxes. If it `is_lenient`, it also allows what the
+// connector may do but needn't: use a gap beside its own box, and the second middle of an odd gap.
 type Margins {
   obstacles: List<Rect>,
   narrow_gaps: List<Rect>,
@@ -151,13 +151,17 @@ fn middles(a: Rect, b: Rect, margin: Int) -> List<Int> {
 }
 
 // Whether an upright segment, given as a box with no width, keeps its margin from this box.
-fn keeps_margin(segment: Rect, box: Rect, neighbors: [Rect], margin: Int) -> Bool {
+fn Margins.is_kept_upright(self, segment: Rect, box: Rect, neighbors: [Rect]) -> Bool {
+  margin = @margin
   var zone = with_margin(box, margin)
   for other in neighbors {
     is_beside = other.y - margin <= segment.y + segment.height
       and segment.y <= other.y + other.height + margin
     is_wide = distance_between(box, other) >= margin
-    if is_beside and is_wide and middles(box, other, margin).has(segment.x) { return true }
+    ways = middles(box, other, margin)
+    if is_beside and is_wide and ways.first_items(if @is_lenient { 2 } else { 1 }).has(segment.x) {
+      return true
+    }
 
     // It may come as far as the middle of a gap that's above or below the box.
     for y in middles(flipped(box), flipped(other), margin) {
@@ -188,8 +192,8 @@ fn Margins.are_kept(self, from: Point, to: Point, is_first: Bool, is_last: Bool)
 
 fn Margins.is_kept(self, segment: Rect, box: Rect, neighbors: [Rect]) -> Bool {
   if distance_between(segment, box) >= @margin { return true }
-  if segment.width == 0 { return keeps_margin(segment, box, neighbors, @margin) }
-  keeps_margin(flipped(segment), flipped(box), neighbors.map(flipped), @margin)
+  if segment.width == 0 { return @is_kept_upright(segment, box, neighbors) }
+  @is_kept_upright(flipped(segment), flipped(box), neighbors.map(flipped))
 }
 
 // The fewest bends of any route that keeps every margin, and the shortest length with that many.
