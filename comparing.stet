@@ -12,6 +12,7 @@ internal fn ranks_higher(
   obstacles: Obstacles,
   margin: Margin,
 ) -> Bool {
+  require new.size > 0 and present.size > 0
   claim never panics except [too_large]
 
   guides = present.map(Guide.of)
@@ -30,6 +31,8 @@ internal fn ranks_higher(
 }
 
 fn rank_of(runs: [Run], terrain: Terrain, legs: [Leg]) -> Rank {
+  require runs.size > 0 and legs.size > 0
+
   found = Found { runs, cost: cost_of(runs, terrain, legs) }
   if can_avoid_loops(terrain.source, terrain.target) {
     found.rank()

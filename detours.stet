@@ -10,7 +10,13 @@ part of router
 // For each leg, whether it has noticed each obstacle.
 type Noticed = List<List<Bool>>
 
+spec fn is_table(noticed: Noticed, legs: Int, obstacles: Int) -> Bool {
+  noticed.size == legs and every row in noticed { row.size == obstacles }
+}
+
 spec fn unnoticed(noticed: Noticed) -> Int {
+  claim result >= 0
+
   noticed.sum(row => row.count(is_known => not is_known))
 }
 
@@ -22,12 +28,24 @@ type Detour {
   // The obstacles that a leg may run right beside, if that lowers the toll.
   hugged: Noticed,
   // An obstacle's lines end where a route along them would be more crowded than this.
-  allowance: Int = 0,
+  allowance: Allowance = 0,
   // How far from a route it looks for obstacles, once that has met a new one.
   sight: Length = 0,
 }
+  claim are_legs(@legs) and is_table(@known, @legs.size, @obstacles.boxes.size)
+  claim is_table(@hugged, @legs.size, @obstacles.boxes.size)
+
+spec fn Detour.continues(self, before: Detour) -> Bool {
+  identical(@terrain, before.terrain) and identical(@legs, before.legs)
+}
+
+// Each search but the last lowers this.
+spec fn Detour.left_to_learn(self) -> Int { unnoticed(@known) + Int.max_value() - @allowance }
 
 fn Detour.new(terrain: Terrain, legs: [Leg], obstacles: Obstacles) -> Detour {
+  proved require are_legs(legs)
+  claim identical(result.terrain, terrain) and identical(result.legs, legs)
+
   nothing = List.filled(legs.size, List.filled(obstacles.boxes.size, false))
   Detour { terrain, legs, obstacles, known: nothing, hugged: nothing }
 }
@@ -50,6 +68,10 @@ fn round_obstacles(
   // Running right beside a box takes many more lines, and is ugly. So it's first tried with just
   // the obstacles that are to blame, and then only used if it saves more than some crowding.
   while best.cost.toll > Toll {} and detour.blame(ideal.runs) {
+    decreases unnoticed(detour.hugged)
+    invariant identical(detour.terrain, terrain) and identical(detour.legs, legs)
+    invariant is_untangled(best.runs, terrain, legs)
+
     ideal = best_route(terrain, detour.legs_knowing(detour.hugged))
     if ideal.cost.toll >= best.cost.toll { break }
     rival = detour.best_route()
@@ -62,10 +84,13 @@ fn round_obstacles(
 
 // Searches until the route comes near no new obstacle, and no longer line could make it better.
 fn Detour.best_route(edit self) -> Found {
-  proved require are_legs(@legs)
+  claim @continues(old self) and identical(@hugged, old @hugged)
   claim is_untangled(result.runs, @terrain, @legs)
 
   loop {
+    decreases @left_to_learn()
+    invariant @continues(old self) and identical(@hugged, old @hugged)
+
     all_legs = @legs_knowing(@known)
     cheapest = cheapest_route(@terrain, all_legs)
     if @learn_from(cheapest) { continue }
@@ -76,6 +101,9 @@ fn Detour.best_route(edit self) -> Found {
 
 // Returns whether the search that found this route lacked anything.
 fn Detour.learn_from(edit self, found: Found) -> Bool {
+  claim @continues(old self) and identical(@hugged, old @hugged)
+  claim @left_to_learn() <= (old self).left_to_learn() - (if result { 1 } else { 0 })
+
   is_crowded = found.cost.crowding > @allowance
   @allowance = max(@allowance, found.cost.crowding)
   if not @notice_within(found.runs, @terrain.margin - 1) { return is_crowded }
@@ -88,6 +116,9 @@ fn Detour.learn_from(edit self, found: Found) -> Bool {
 
 // Has each leg learn of the obstacles that are this near its runs. Returns whether any was new.
 fn Detour.notice_within(edit self, runs: [Run], distance: Length) -> Bool {
+  claim @continues(old self) and identical(@hugged, old @hugged) and @allowance == old @allowance
+  claim unnoticed(@known) <= unnoticed(old @known) - (if result { 1 } else { 0 })
+
   notice(
     edit @known,
     runs,
@@ -99,6 +130,8 @@ fn Detour.notice_within(edit self, runs: [Run], distance: Length) -> Bool {
 
 // Lets each leg hug the obstacles that its runs pay a toll for. Returns whether any was new.
 fn Detour.blame(edit self, runs: [Run]) -> Bool {
+  claim @continues(old self) and (not result or unnoticed(@hugged) < unnoticed(old @hugged))
+
   notice(edit @hugged, runs, @legs, @obstacles.boxes, (area, box) => {
     takes_toll(box, area, @terrain, @obstacles)
   })
@@ -111,11 +144,21 @@ fn notice(
   obstacles: [Rect],
   is_met: fn(Area, Rect) -> Bool,
 ) -> Bool {
+  proved require legs.size > 0 and is_table(noticed, legs.size, obstacles.size)
+  claim is_table(noticed, legs.size, obstacles.size)
+  claim unnoticed(noticed) <= unnoticed(old noticed) - (if result { 1 } else { 0 })
+
   var leg: Size = 0, is_new = false
   for run in runs {
+    invariant leg < legs.size and is_table(noticed, legs.size, obstacles.size)
+    invariant unnoticed(noticed) <= unnoticed(old noticed) - (if is_new { 1 } else { 0 })
+
     if begins_leg(run, legs, leg + 1) { leg += 1 }
     area = run.segment.area()
     for i, obstacle in obstacles {
+      invariant is_table(noticed, legs.size, obstacles.size)
+      invariant unnoticed(noticed) <= unnoticed(old noticed) - (if is_new { 1 } else { 0 })
+
       if not noticed[leg][i] and is_met(area, obstacle) {
         noticed[leg][i] = true
         is_new = true
@@ -132,20 +175,31 @@ fn begins_leg(run: Run, legs: [Leg], leg: Int) -> Bool {
 
 // Gives each leg the surroundings of these obstacles, and of those that it may hug.
 fn Detour.legs_knowing(self, known: Noticed) -> List<Leg> {
-  List.filled_by(@legs.size, n => {
-    var spaced = List<Rect>(), hugged = List<Rect>()
-    for i, box in @obstacles.boxes {
-      if @hugged[n][i] { hugged.push(box) } else if known[n][i] { spaced.push(box) }
-    }
+  proved require is_table(known, @legs.size, @obstacles.boxes.size)
+  claim have_same_pins(result, @legs) and are_legs(result)
 
-    if spaced.is_empty() and hugged.is_empty() { return @legs[n] }
-    var around = Surroundings(@terrain, spaced + hugged, @obstacles)
-    around.survey(usual_lines(@legs, n, @terrain))
-    around.add_ways_round(@allowance)
-    if not hugged.is_empty() { around.add_ways_beside(hugged, @terrain) }
-    aims: List<Port> = if n == @legs.size - 1 { @terrain.target.ports() } else { [] }
-    Leg { ..@legs[n], surroundings: around, aims }
+  last = @legs.size - 1
+  List.filled_by(@legs.size, n => Leg {
+    ..@legs[n],
+    surroundings: @surroundings_of(n, known[n]),
+    aims: if n == last { @terrain.target.ports() } else { [] },
   })
+}
+
+fn Detour.surroundings_of(self, leg: Size, known: [Bool]) -> Surroundings? {
+  proved require leg < @legs.size and known.size == @obstacles.boxes.size
+
+  var spaced = List<Rect>(), hugged = List<Rect>()
+  for i, box in @obstacles.boxes {
+    if @hugged[leg][i] { hugged.push(box) } else if known[i] { spaced.push(box) }
+  }
+
+  if spaced.is_empty() and hugged.is_empty() { return none }
+  var around = Surroundings(@terrain, spaced + hugged, @obstacles)
+  around.survey(usual_lines(@legs, leg, @terrain))
+  around.add_ways_round(@allowance)
+  if not hugged.is_empty() { around.add_ways_beside(hugged, @terrain) }
+  around
 }
 
 // Pays for what a route runs into or comes near, as it goes on from one step to this point.

@@ -77,6 +77,7 @@ pub type Connector {
   // What the last move of a segment or of the whole showed, if the obstacles have changed since.
   last_move: State? = none,
 }
+  claim @last_move is none or @grip is some(:whole | :segment(_))
   claim if @grip is some(:segment(handle)) { handle.is_of(@settled.shape) }
   claim if @grip is some(:segment(_)) {
     @shown.shape.source == @settled.shape.source and @shown.shape.target == @settled.shape.target
@@ -104,15 +105,24 @@ pub fn Connector.drag_ends(edit self, source: End, target: End, obstacles: [Rect
   claim @source() == source and @target() == target
   claim @obstacles() == (obstacles else (old self).obstacles())
   claim @holds(:ends, old self) and @shown.label == old @shown.label
-  claim @shown.shape.keeps_placed_of(@settled.shape, @options.margin)
-  claim @has_no_forbidden_loop() or @is_back_at_start()
-
-  // Dragging back to the start loses nothing.
-  claim if @is_back_at_start() { identical(@shown.shape, @settled.shape) }
+  claim @settled.is_followed_by(@shown, @options.margin)
 
   @hold(:ends)
   if obstacles is some(list) { @shown.obstacles = list }
   @shown.shape = @settled.followed(source, target, @shown.obstacles, @options.margin)
+}
+
+// What a move of the ends or the obstacles keeps. If only obstacles change, that's every
+// hand-placed segment, and if nothing does, it's the whole shape.
+spec fn State.is_followed_by(self, next: State, margin: Margin) -> Bool {
+  has_same_ends = next.shape.source == @shape.source and next.shape.target == @shape.target
+  next.shape.keeps_placed_of(@shape, margin)
+    and (not has_same_ends or next.shape.keeps_all_placed_of(@shape))
+    and if has_same_ends and next.obstacles == @obstacles {
+      identical(next.shape, @shape)
+    } else {
+      next.shape.obeys_loop_rule()
+    }
 }
 
 fn State.followed(self, source: End, target: End, obstacles: [Rect], margin: Margin) -> Shape {
@@ -130,8 +140,7 @@ pub fn Connector.drag_boxes(edit self, source: Rect, target: Rect, obstacles: [R
   claim @target() == End { ..(old self).target(), box: target }
   claim @obstacles() == (obstacles else (old self).obstacles())
   claim @holds(:ends, old self) and @shown.label == old @shown.label
-  claim @shown.shape.keeps_placed_of(@settled.shape, @options.margin)
-  claim @has_no_forbidden_loop() or @is_back_at_start()
+  claim @settled.is_followed_by(@shown, @options.margin)
 
   @drag_ends(End { ..@source(), box: source }, End { ..@target(), box: target }, obstacles)
 }
@@ -143,9 +152,13 @@ pub fn Connector.drag_obstacles(edit self, obstacles: [Rect]) {
   claim @obstacles() == obstacles and @shown.label == old @shown.label
   claim @source() == (old self).source() and @target() == (old self).target()
   claim @holds(old @grip else :ends, old self)
-  claim @shown.shape.keeps_placed_of((@last_move else @settled).shape, @options.margin)
-  claim @has_no_forbidden_loop() or identical(@shown.shape, (@last_move else @settled).shape)
-  claim if @last_move is none and @is_back_at_start() { identical(@shown.shape, @settled.shape) }
+  claim if old @grip is some(:whole | :segment(_)) {
+    identical(@last_move, some(old @last_move else old @shown))
+  } else {
+    @last_move is none
+  }
+
+  claim (@last_move else @settled).is_followed_by(@shown, @options.margin)
 
   if @grip is none { @hold(:ends) }
   if @grip is some(:whole | :segment(_)) and @last_move is none { @last_move = @shown }
@@ -222,12 +235,6 @@ pub fn Connector.drag_label(edit self, pointer: Point) {
 spec fn Connector.holds(self, grip: Grip, before: Connector) -> Bool {
   @grip == grip
     and identical(@settled, if before.grip == grip { before.settled } else { before.shown })
-}
-
-spec fn Connector.is_back_at_start(self) -> Bool {
-  @source() == @settled.shape.source
-    and @target() == @settled.shape.target
-    and @obstacles() == @settled.obstacles
 }
 
 spec fn Connector.has_no_forbidden_loop(self) -> Bool { @shown.shape.obeys_loop_rule() }

@@ -151,10 +151,6 @@ internal fn Rect.widened(self, by: Length) -> Area {
   Area { x: @along(:horizontal).widened(by), y: @along(:vertical).widened(by) }
 }
 
-internal fn Point.widened(self, by: Length) -> Area {
-  Area { x: Span.between(@x, @x).widened(by), y: Span.between(@y, @y).widened(by) }
-}
-
 internal fn Area.along(self, axis: Axis) -> Span {
   if axis == :horizontal { @x } else { @y }
 }

@@ -20,7 +20,7 @@ import ./route {
   Run, can_avoid_loops, has_placed, has_two_ends, is_chain, is_loop_free, joins, loop_count,
   obeys_loop_rule, stays_out,
 }
-import ./surroundings { Surroundings, Toll, takes_toll }
+import ./surroundings { Allowance, Surroundings, Toll, takes_toll }
 import ./terrain {
   Margin, Terrain, each_end_has_an_exit, ends_can_keep_out, longest_course, low_side,
   one_pin_has_a_course, rim_has_an_exit, ring_is_free,
@@ -172,7 +172,9 @@ fn Grid.next(self, point: Point, heading: Side) -> Point? {
   }
 
   claim every at in @stops(heading.axis) {
-    if (at - point.along(heading.axis)).sign() == heading.sign {
+    if (at - point.along(heading.axis)).sign() == heading.sign
+        and @has_line(point.line(heading.axis))
+        and @has_line(Line { axis: heading.axis.other(), at }) {
       result is some(next) and (at - next.along(heading.axis)).sign() != -heading.sign
     }
   }
@@ -180,13 +182,14 @@ fn Grid.next(self, point: Point, heading: Side) -> Point? {
   (axis, across) = (heading.axis, heading.axis.other())
   (stops, stretches) = (@stops(axis), @stretches(axis))
   (here, level) = (point.along(axis), point.along(across))
-  var i = if heading.sign > 0 {
-    stops.partition_point(at => at <= here)
+  i = if heading.sign > 0 {
+    first = stops.partition_point(at => at <= here)
+    first + (try stretches[first..].find_where(stretch => stretch.has(level)))
   } else {
-    stops.partition_point(at => at < here) - 1
+    behind = stretches[..stops.partition_point(at => at < here)]
+    try behind.find_last_where(stretch => stretch.has(level))
   }
 
-  while not (try stretches.get(i)).has(level) { i += heading.sign }
   own = try @stretches(across).get(@stops(across).partition_point(at => at < level))
   if not own.has(stops[i]) { return none }
   point.onto(Line { axis: across, at: stops[i] })
@@ -561,7 +564,7 @@ fn Search.go_on(edit self, trail: [Step], heading: Side) {
   }
 
   next = @grid.next(trail[trail.size - 1].point, heading) else return
-  prove @grid.has_line(last.point.line(heading.axis))
+  prove @grid.stops(heading.axis.other()).has(last.point.along(heading.axis.other()))
   slot = @grid.slot(next, heading)
 
   // A step never lowers the cost, so this saves working it out.

@@ -63,6 +63,7 @@ spec fn are_between(runs: [Run], points: [Point]) -> Bool {
 
 internal fn Saved.shape(self, margin: Margin) -> Shape fails Damage {
   claim if succeeds { result.path.points == @points }
+  claim if succeeds { result.source == @source and result.target == @target }
   claim if succeeds {
     every i, run in result.runs { run.is_hand_placed == @hand_placed.has(i) }
   }

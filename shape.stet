@@ -72,7 +72,7 @@ internal fn Shape.with_ends(
 // another ranks higher, or if it was saved in a shape that no reroute may leave.
 internal fn Shape.with_obstacles(self, obstacles: [Rect], margin: Margin) -> Shape {
   claim result.source == @source and result.target == @target
-  claim result.keeps_placed_of(self, margin) and result.obeys_loop_rule()
+  claim result.keeps_all_placed_of(self) and result.obeys_loop_rule()
 
   guides = @guides()
   shape = routed(@source, @target, guides, obstacles, margin)
@@ -219,8 +219,8 @@ fn Shape.straightened(
 fn Shape.may_lose_mark(self, segment: Size, obstacles: [Rect], margin: Margin) -> Bool {
   require segment < @runs.size
 
-  (a, b) = (@source.box, @target.box)
-  if obstacles.any(obstacle => hits(@runs[segment].segment, obstacle, a, b)) { return false }
+  (held, a, b) = (@runs[segment].segment, @source.box, @target.box)
+  if obstacles.any(obstacle => hits(held, obstacle, a, b)) { return false }
   hit_by(@path, obstacles, a, b).is_empty()
     or @runs.count(run => run.is_hand_placed) > 1
     or not hit_by(Shape(@source, @target, obstacles, margin).path, obstacles, a, b).is_empty()

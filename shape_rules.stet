@@ -13,6 +13,13 @@ internal spec fn Shape.keeps_placed_of(self, before: Shape, margin: Margin) -> B
   }
 }
 
+// Each hand-placed segment is still on its line and still hand-placed, with no exceptions.
+internal spec fn Shape.keeps_all_placed_of(self, before: Shape) -> Bool {
+  every run in before.runs {
+    if run.is_hand_placed { has_placed(@runs, run.line()) }
+  }
+}
+
 spec fn is_under_a_box(line: Line, span: Span, source: End, target: End) -> Bool {
   lies_on(line, span, source.box) or lies_on(line, span, target.box)
 }

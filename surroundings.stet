@@ -21,6 +21,9 @@ internal data Toll {
 
 pub Toll is Ordered
 
+// How much crowding a route may have.
+internal type Allowance = Int where it >= 0
+
 internal type Surroundings {
   zones: List<Zone>,
   // The connector's own boxes share their gaps with obstacles too.
@@ -66,25 +69,27 @@ internal fn takes_toll(box: Rect, segment: Area, terrain: Terrain, all: Obstacle
 
 // Adds each obstacle's lines, as far as a route could follow them with this much crowding. Most
 // soon run into another obstacle, so a large diagram's grid has few crossings.
-internal fn Surroundings.add_ways_round(edit self, allowance: Int) {
+internal fn Surroundings.add_ways_round(edit self, allowance: Allowance) {
+  var needed = Map<Line, Span>()
   for (line, stretch) in @zones.flat_map(zone => zone.ways()) {
-    edit way = @ways.get_or_insert(line, stretch)
-    way = way.joined(stretch)
+    edit whole = needed.get_or_insert(line, stretch)
+    whole = whole.joined(stretch)
   }
 
-  @survey(@ways.keys())
-  for line, edit way in @ways {
-    crowded = merged(@tracks[line].crowded)
-    high = farthest(way.high, crowded, allowance)
-    low = -farthest(-way.low, crowded.reversed().map(span => span.mirrored()), allowance)
-    way = Span.between(low, high)
+  for line, stretch in needed {
+    track = @track(line)
+    crowded = merged(track.crowded)
+    high = farthest(stretch.high, crowded, allowance)
+    low = -farthest(-stretch.low, crowded.reversed().map(span => span.mirrored()), allowance)
+    @ways[line] = Span.between(low, high)
+    @tracks[line] = track
   }
 }
 
 // How far up from here a route can go, if it may cover this much of these spans, which are in
 // order.
-fn farthest(from: Coordinate, spans: [Span], allowance: Int) -> Coordinate {
-  var left = allowance
+fn farthest(from: Coordinate, spans: [Span], allowance: Allowance) -> Coordinate {
+  var left: Allowance = allowance
   for span in spans {
     ahead = span.overlap(Span { ..everywhere, low: from })
     if ahead > left { return span.high - ahead + left }
@@ -97,8 +102,15 @@ fn farthest(from: Coordinate, spans: [Span], allowance: Int) -> Coordinate {
 // Adds the lines that let a route run as close as it has to, to these obstacles and its own boxes.
 internal fn Surroundings.add_ways_beside(edit self, boxes: [Rect], terrain: Terrain) {
   outlines = (terrain.own_boxes() + boxes).flat_map(box => [box.area(), box.widened(1)])
-    + (terrain.source.ports() + terrain.target.ports()).map(port => port.point.widened(1))
   for (line, _) in outlines.flat_map(outline => outline.edges()) { @ways[line] = everywhere }
+
+  // The soonest that it can turn back is one step to the side of a port.
+  for line in (terrain.source.ports() + terrain.target.ports()).map(port => port.line()) {
+    for at in [line.at - 1, line.at + 1].filter_map(at => Coordinate.of(at)) {
+      @ways[Line { ..line, at }] = everywhere
+    }
+  }
+
   @survey(@ways.keys())
 }
 

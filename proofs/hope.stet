@@ -33,15 +33,20 @@ spec fn has_whole_leg(trail: [Step], leg: Int, terrain: Terrain, legs: [Leg]) ->
 }
 
 spec fn can_reach(step: Step, heading: Side, to: Point, terrain: Terrain, legs: [Leg]) -> Bool {
-  across = to.line(heading.axis.other())
   step.leg < legs.size
     and step.is_good(terrain)
     and step.may_go(heading, legs[step.leg])
     and Port { point: step.point, side: heading }.faces(to)
     and terrain.is_clear(Segment { from: step.point, to })
-    and (terrain.lines.has(across)
-      or legs.get(step.leg + 1)?.pin?.line == across
-      or legs[step.leg].pin?.line == across)
+    and is_whole_line(to.line(heading.axis), step.leg, terrain, legs)
+    and is_whole_line(to.line(heading.axis.other()), step.leg, terrain, legs)
+}
+
+// The leg's grid has all of this line, whatever obstacles there are.
+spec fn is_whole_line(line: Line, leg: Int, terrain: Terrain, legs: [Leg]) -> Bool {
+  terrain.lines.has(line)
+    or legs.get(leg + 1)?.pin?.line == line
+    or legs.get(leg)?.pin?.line == line
 }
 
 spec fn has_step(trail: [Step], leg: Int, point: Point, heading: Side, terrain: Terrain) -> Bool {

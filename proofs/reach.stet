@@ -7,7 +7,11 @@ spec fn Step.is_good(self, terrain: Terrain) -> Bool {
   @cost.crossing <= 0 or not can_keep_out(terrain.source, terrain.target)
 }
 
-spec fn Grid.has_line(self, line: Line) -> Bool { @stops(line.axis.other()).has(line.at) }
+// It has all of the line.
+spec fn Grid.has_line(self, line: Line) -> Bool {
+  (stops, stretches) = (@stops(line.axis.other()), @stretches(line.axis.other()))
+  any i in 0..stops.size { stops[i] == line.at and stretches.get(i) == everywhere }
+}
 
 spec fn Grid.has_point(self, point: Point) -> Bool { @xs.has(point.x) and @ys.has(point.y) }
 

@@ -35,7 +35,8 @@ spec fn Search.has_come(self, trail: [Step], along: Line, to: Line) -> Bool {
 proof fn goes_straight(search: Search, trail: [Step], from: Point, heading: Side, to: Point) {
   require search.is_exhausted(trail) and search.can_go(trail, from, heading)
   require Port { point: from, side: heading }.faces(to)
-  require search.grid.stops(heading.axis).has(to.along(heading.axis))
+  require search.grid.has_line(from.line(heading.axis))
+  require search.grid.has_line(to.line(heading.axis.other()))
   require search.terrain.is_clear(Segment { from, to })
   claim search.has_reached(trail, to, heading)
   decreases (to.along(heading.axis) - from.along(heading.axis)).abs()
@@ -51,7 +52,7 @@ proof fn goes_straight(search: Search, trail: [Step], from: Point, heading: Side
 // Having come to a free line, a route can turn onto it, and go to any other line that crosses it.
 proof fn turns(search: Search, trail: [Step], from: Line, onto: Line, to: Line) {
   require search.is_exhausted(trail) and search.has_come(trail, from, onto)
-  require search.terrain.is_free(onto) and search.grid.has_line(to)
+  require search.terrain.is_free(onto) and search.grid.has_line(onto) and search.grid.has_line(to)
   require to.axis == from.axis and to != from
   claim search.has_come(trail, onto, to)
 
@@ -75,6 +76,7 @@ proof fn goes_around(search: Search, trail: [Step], from: Line, onto: Line) {
   require search.is_exhausted(trail)
     and search.has_come(trail, from, onto)
     and search.terrain.is_free(onto)
+    and search.grid.has_line(onto)
   claim search.has_been_around(trail)
 
   terrain = search.terrain
@@ -119,10 +121,23 @@ proof fn comes_in(search: Search, trail: [Step], along: Line, to: Line) {
   }
 }
 
+// A leg starts out along a port's line or its pin.
+proof fn starts_on_a_line(search: Search, trail: [Step], start: Step, heading: Side) {
+  require search.is_exhausted(trail) and trail.has(start)
+  require start.is_start and search.is_open(start, heading)
+  claim search.grid.has_line(start.point.line(heading.axis))
+
+  prove any i in 0..trail.size { is_linked(start, trail, i, search.terrain, search.legs) }
+  prove if start.previous is none { search.terrain.lines.has(start.line()) }
+}
+
 proof fn sets_out(search: Search, trail: [Step], starts: [Step]) {
   require search.is_exhausted(trail)
     and has_way_on(starts, search.legs[search.number], search.terrain)
-  require every start in starts { start.leg == search.number and trail.has(start) }
+  require every start in starts {
+    start.is_start and start.leg == search.number and trail.has(start)
+  }
+
   claim search.has_been_around(trail)
 
   prove every start in starts {
@@ -135,6 +150,7 @@ proof fn sets_out(search: Search, trail: [Step], starts: [Step]) {
       }
     }
   } by {
+    starts_on_a_line(search, trail, start, heading)
     goes_straight(search, trail, start.point, heading, start.point.onto(line))
     goes_around(search, trail, start.point.line(heading.axis), line)
   }
@@ -143,7 +159,10 @@ proof fn sets_out(search: Search, trail: [Step], starts: [Step]) {
 proof fn reaches_the_pin(search: Search, trail: [Step], starts: [Step], pin: Line) {
   require search.is_exhausted(trail)
     and has_way_on(starts, search.legs[search.number], search.terrain)
-  require every start in starts { start.leg == search.number and trail.has(start) }
+  require every start in starts {
+    start.is_start and start.leg == search.number and trail.has(start)
+  }
+
   require search.grid.has_line(pin)
   claim any step in trail {
     step.leg == search.number and is_gate(step, pin, search.terrain)
@@ -174,7 +193,10 @@ spec fn has_every_goal(goals: [Port], terrain: Terrain) -> Bool {
 proof fn reaches_the_target(search: Search, trail: [Step], starts: [Step]) {
   require search.is_exhausted(trail)
     and has_way_on(starts, search.legs[search.number], search.terrain)
-  require every start in starts { start.leg == search.number and trail.has(start) }
+  require every start in starts {
+    start.is_start and start.leg == search.number and trail.has(start)
+  }
+
   require has_every_goal(search.goals, search.terrain)
   claim search.has_good_route()
 
