@@ -119,7 +119,13 @@ const max_crossings = 1 << 46
 
 // Some lines are only there for part of their length. `columns` has that stretch for each of the
 // `xs`, and `rows` for each of the `ys`.
-type Grid { xs: List<Coordinate>, ys: List<Coordinate>, columns: List<Span>, rows: List<Span> }
+type Grid {
+  xs: List<Coordinate>,
+  ys: List<Coordinate>,
+  columns: List<Span>,
+  rows: List<Span>,
+  has_partial_lines: Bool,
+}
   claim @columns.size == @xs.size and @rows.size == @ys.size
   claim is_rising(@xs) and is_rising(@ys) and @xs.size * @ys.size <= max_crossings
 
@@ -137,7 +143,7 @@ fn Grid.new(lines: [Line], partial: Map<Line, Span>) -> Grid {
   if i128(xs.size) * i128(ys.size) > max_crossings { too_large() }
   columns = xs.map(at => stretch_of(Line { axis: :vertical, at }, lines, partial))
   rows = ys.map(at => stretch_of(Line { axis: :horizontal, at }, lines, partial))
-  Grid { xs, ys, columns, rows }
+  Grid { xs, ys, columns, rows, has_partial_lines: not partial.is_empty() }
 }
 
 fn stretch_of(line: Line, lines: [Line], partial: Map<Line, Span>) -> Span {
@@ -190,8 +196,11 @@ fn Grid.next(self, point: Point, heading: Side) -> Point? {
     try behind.find_last_where(stretch => stretch.has(level))
   }
 
-  own = try @stretches(across).get(@stops(across).partition_point(at => at < level))
-  if not own.has(stops[i]) { return none }
+  if @has_partial_lines {
+    own = try @stretches(across).get(@stops(across).partition_point(at => at < level))
+    if not own.has(stops[i]) { return none }
+  }
+
   point.onto(Line { axis: across, at: stops[i] })
 }
 

@@ -286,17 +286,18 @@ fn length_inside(box: Rect, line: Line, span: Span) -> Length {
 
 // How much of this stretch of a line is too near a box, for a route that's heading this way.
 internal fn Terrain.crowding(self, line: Line, span: Span, heading: Side) -> Int {
-  @boxes.sum(each => if each.too_near(line, heading) is some(near) {
-    span.overlap(near)
-  } else {
-    0
-  })
+  @boxes.sum(each => each.crowding(line, span, heading))
 }
 
 // The same, but only counting one of the boxes.
 internal fn Terrain.crowding_by(self, box: Rect, line: Line, span: Span, heading: Side) -> Int {
-  near = @boxes.first_where(each => each.box == box)?.too_near(line, heading) else return 0
-  span.overlap(near)
+  @boxes.first_where(each => each.box == box)?.crowding(line, span, heading) else 0
+}
+
+fn OwnBox.crowding(self, line: Line, span: Span, heading: Side) -> Int {
+  // Most steps are nowhere near, and this is the quicker test.
+  if span.overlap(@zone(line.axis)) == 0 { return 0 }
+  if @too_near(line, heading) is some(near) { span.overlap(near) } else { 0 }
 }
 
 // An end segment has to come near its own box, so on its line only the box itself counts.
