@@ -52,3 +52,37 @@ test "a pull ties no pigtail, however many ways there are through the diagram" {
   expect placed_lines(connector).size == 1
   expect loop_count(connector) == 0 and connector.hits().is_empty()
 }
+
+// In each of these, the search for the best route with no loop reaches its limit.
+test "past the limit, a quicker search still goes round what it can" {
+  walls = [
+    rect(8, 4, 0, 3),
+    rect(5, 4, 3, 6),
+    rect(1, 4, 2, 2),
+    rect(9, 5, 2, 6),
+    rect(10, 3, 2, 5),
+  ]
+  (source, target) = (fixed_on(rect(5, 2, 6, 1), :bottom), End { box: rect(5, 7, 3, 5) })
+  var connector = Connector(source, target, Options { margin: 1, snap: 2 }, walls)
+  slide(edit connector, 0, 17)
+  expect placed_lines(connector) == ["x=17"] and loop_count(connector) == 0
+
+  // The source's first step is onto both of these.
+  expect connector.hits() == [0, 1]
+}
+
+test "where that fails too, there's still no loop" {
+  walls = [
+    rect(2, 5, 2, 3),
+    rect(8, 1, 5, 6),
+    rect(1, 7, 1, 5),
+    rect(6, 2, 3, 2),
+    rect(3, 5, 3, 6),
+    rect(4, 3, 5, 1),
+  ]
+  (source, target) = (fixed_on(rect(6, 5, 1, 0), :right), fixed_on(rect(5, 9, 5, 1), :top))
+  var connector = Connector(source, target, Options { margin: 2, snap: 2 }, walls)
+  slide(edit connector, 3, -1)
+  expect_sound(connector)
+  expect placed_lines(connector) == ["x=-1"] and loop_count(connector) == 0
+}

@@ -1,6 +1,6 @@
 // Hand-placed segments win over obstacles.
 
-import elbow { Connector, Rect }
+import elbow { Connector, End, Options, Rect }
 import ./helpers {
   at, block, drag_target, drawn, facing, first, fixed_on, hand_placed, placed_lines, rect, redrawn,
   second, slide,
@@ -72,6 +72,16 @@ test "it loses its mark where it hits nothing" {
   slide(edit connector, 0, -50)
   slide(edit connector, 2, 30)
   expect drawn(connector) == "120,30 400,30" and hand_placed(connector).is_empty()
+}
+
+// Its place is on the obstacle, so that isn't avoided, but it then shrinks to the source's stub.
+test "the only hand-placed segment keeps its mark if it's why another hits an obstacle" {
+  (source, target) = (fixed_on(rect(6, 5, 2, 0), :top), End { box: rect(3, 9, 4, 5) })
+  var connector = Connector(source, target, Options { margin: 1, snap: 0 }, [rect(5, 9, 4, 5)])
+  expect drawn(connector) == "7,5 7,4 2,4 2,11 3,11"
+  slide(edit connector, 2, 7)
+  expect drawn(connector) == "7,5 7,4 5,4 5,9"
+  expect hand_placed(connector) == [0] and connector.hits() == [0]
 }
 
 test "an obstacle between two hand-placed pieces of one line is still avoided" {
