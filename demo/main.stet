@@ -53,6 +53,16 @@ fn main() {
   story.push(("The box moves on, and the bends go", connector))
   connector.release()
 
+  // The diagram's other boxes are obstacles. This is one drag too.
+  connector.drag_obstacles([Rect { x: 160, y: 120, width: 50, height: 70 }])
+  story.push(("Another box is in the way", connector))
+  connector.drag_obstacles([Rect { x: 265, y: 105, width: 50, height: 60 }])
+  story.push(("A hand-placed segment stays, and hits it", connector))
+  connector.release()
+
+  connector.reset()
+  story.push(("A reset goes round it", connector))
+
   Console.print(picture(story).text())
 }
 
@@ -73,12 +83,17 @@ fn picture(story: [(Text, Connector)]) -> Html {
 
 fn panel(caption: Str, connector: Connector) -> Html {
   boxes: List<Html> = [connector.source().box, connector.target().box].map(draw_box)
+  obstacles: List<Html> = List.filled_by(connector.obstacles().size, i => {
+    draw_obstacle(connector.obstacles()[i], is_hit: connector.hits().has(i))
+  })
+
   handles: List<Html> = connector.handles().map(draw_handle)
   points = connector.points().map(point => "{point.x},{point.y}").join(" ")
   label = connector.label().point
   """
     <rect width="{panel_width}" height="{panel_height}" fill="white" stroke="lightgray"/>
     <text x="16" y="28" font-size="17">{caption}</text>
+    {obstacles}
     {boxes}
     <polyline points="{points}" fill="none" stroke="black" stroke-width="2"/>
     {handles}
@@ -89,6 +104,13 @@ fn panel(caption: Str, connector: Connector) -> Html {
 fn draw_box(rect: Rect) -> Html {
   """
     <rect x="{rect.x}" y="{rect.y}" width="{rect.width}" height="{rect.height}" fill="aliceblue" stroke="steelblue"/>
+    """
+}
+
+fn draw_obstacle(rect: Rect, is_hit: Bool) -> Html {
+  (fill, stroke) = if is_hit { ("mistyrose", "crimson") } else { ("whitesmoke", "gray") }
+  """
+    <rect x="{rect.x}" y="{rect.y}" width="{rect.width}" height="{rect.height}" fill="{fill}" stroke="{stroke}"/>
     """
 }
 
