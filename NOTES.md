@@ -37,7 +37,7 @@
 - Each takes only a third of that gap if a hand-placed segment runs the way across it, and isn't in line with an end. That leaves one way to the segment and another back, if the gap is at least 3 wide.
 - Where the margins meet, a segment that's in line with one of an end's attachment points may come within the margin of that end's box. A loose end, or a box that's at most 1 thick, has a margin like any other.
 - If an end is buried in the other box, the connector runs inside boxes for as short a distance as it can.
-- If the best route has a loop, it's replaced. With at most one hand-placed segment, avoiding the loop ranks just after keeping the margin. With several, having the fewest loops ranks just after the fewest bends, within the limit that README.md gives.
+- If the best route has a loop, it's replaced. With at most one hand-placed segment, avoiding the loop ranks just after keeping the margin. With several, having the fewest loops ranks just after the fewest bends. README.md gives the limits on those searches.
 - Hand-placed pieces of one line, with only a detour between them, count as one hand-placed segment. The search measures each from the place by itself, so it can rarely miss the nearest route with such pieces.
 - To avoid a loop, a segment may run halfway between two others, however close they are, or a margin or two beyond the outermost. It may also run in the middle third of the gap between close boxes, even one that floating ends would avoid. That's only done where it saves a loop or a bend.
 - A saved connector opens with any loop that it had, even with both ends on one point, and keeps it until a drag of a segment, a box or an end reroutes it, or it's reset.
@@ -47,7 +47,7 @@
 ### Obstacles
 - A connector hits an obstacle if they share any point, outline included. Distance along an outline counts as inside, and distance inside several at once counts once.
 - An obstacle that contains one of the connector's own boxes, or lies within one, is left out altogether, even if they share an outline.
-- Canceling restores the list, and dragging everything back restores the route. When only obstacles change, the route changes only if another now ranks higher.
+- Canceling restores the list, and dragging everything back restores the route. When only obstacles change, the route changes only if another now ranks higher, or if it was saved with a loop that no reroute may leave.
 - Dragging the whole and opening a saved connector don't reroute, so they may leave hits until the next reroute.
 - The connector keeps the margin from obstacles. A hand-placed segment whose place is inside that margin makes it that narrow on that side.
 - Where an obstacle is less than two margins from another box, a segment may run down the middle of the wider of their gaps, and on along either box. The middle is rounded down, but a segment that's in line with something may be on the other side of it. Any other segment keeps the whole margin from both.

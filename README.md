@@ -1,5 +1,5 @@
 # elbow
-A Stet package that keeps right-angled connectors tidy while people drag their segments and the boxes that they join. You supply boxes, attachment points and drags. It returns corners, handles and a label position, and keeps what was placed by hand. It draws nothing, and does no input or output.
+A Stet package that keeps right-angled connectors tidy while people drag their segments and the boxes that they join. You supply boxes, attachment points and drags. It returns corners, handles and a label position, goes round the diagram's other boxes, and keeps what was placed by hand. It draws nothing, and does no input or output.
 
 Add it with `stet add DIR diagram/elbow`, where DIR is this folder.
 
@@ -36,25 +36,55 @@ Keep one `Connector` for each line in your diagram. It's a plain value, so a cop
 
 | Call | What it does |
 |-|-|
-| `Connector(source, target, options)` | Routes a new connector. `Options` has the `margin` to keep from boxes (20), and the `snap` distance for lining segments up (5). |
+| `Connector(source, target, options, obstacles)` | Routes a new connector. The last two are optional. `Options` has the `margin` to keep from boxes (20), and the `snap` distance for lining segments up (5). |
 | `points()` | Both ends and every corner, in order from the source. |
 | `handles()` | A grip in the middle of each segment, which also says if it was placed by hand. |
 | `label()` | Where the label goes. It starts halfway along, and keeps its share of the length. |
 | `source()`, `target()`, `source_side()`, `target_side()` | The ends, and the sides that they're on now. |
+| `obstacles()`, `hits()` | The last list of obstacles, and the positions in it of those that the connector hits, in rising order. |
 | `drag_segment(handle, pointer)` | Slides a segment sideways. Pulling an end segment adds bends, and bends that line up dissolve. Fails with `StaleHandle` if the connector changed before the drag began. |
-| `drag_boxes(source, target)` | Follows boxes that are moved or resized. Call it on each connector of the box. |
-| `drag_ends(source, target)` | The same, and can also fix an end, float it or attach it to another box. |
-| `drag_whole(dx, dy)` | Carries everything along, for when both boxes are dragged together. Fails with `OutOfRange` beyond the limits below. |
+| `drag_boxes(source, target, obstacles)` | Follows boxes that are moved or resized. Call it on each connector of the box. |
+| `drag_ends(source, target, obstacles)` | The same, and can also fix an end, float it or attach it to another box. |
+| `drag_obstacles(obstacles)` | Replaces the list of obstacles, and reroutes. It joins any drag that's in progress, and otherwise begins one. |
+| `drag_whole(dx, dy, obstacles)` | Carries everything along without rerouting, for when both boxes are dragged together. Fails with `OutOfRange` beyond the limits below. |
 | `drag_label(pointer)` | Moves the label along the connector. |
 | `release()`, `cancel()` | End the drag, and keep it or undo it. |
 | `reset()` | Forgets what was placed by hand. |
-| `save()`, `Connector.restore(saved, options)` | Convert to and from plain data, which can be JSON. `restore` fails with a `Damage` if the data isn't a sound connector. |
+| `save()`, `Connector.restore(saved, options, obstacles)` | Convert to and from plain data, which can be JSON. `restore` fails with a `Damage` if the data isn't a sound connector. |
 
-Don't release between the moves of one drag. Each move starts again from where the drag began, so a segment that a box passes over comes back.
+If a drag leaves out `obstacles`, the last list stands. Don't release between the moves of one drag. Each move starts again from where the drag began, so a segment that a box passes over comes back.
 
 Coordinates are whole numbers, and y grows downward. For finer positions, use a smaller unit and scale the options to match. A box's position and size may be up to a billion, and a pointer's coordinates up to four billion. For a loose end, use a box with no size. [NOTES.md](NOTES.md) has the finer rules.
 
-A move takes about 0.05 ms, plus 0.15 ms for each hand-placed segment (bench/main.stet). One that has a loop to avoid takes up to ten times that, and about 15 ms more if it reaches the limit below. A connector from a box to itself may search once more for each of the source's sides, and a segment that strays from its place doubles the work.
+With no obstacles, a move takes about 0.05 ms, plus 0.15 ms for each hand-placed segment (bench/main.stet). One that has a loop to avoid takes up to ten times that, and about 15 ms more if it reaches the limit below. A connector from a box to itself may search once more for each of the source's sides, and a segment that strays from its place doubles the work.
+
+## Obstacles
+Pass the diagram's boxes as `obstacles`, and every reroute goes round them, whatever that costs in bends. You can pass the whole diagram: a box that contains one of the connector's own, or lies within one, is left out. The list isn't saved, so give it to `restore` again.
+
+```stet fragment
+var connector = Connector(source, target, obstacles: boxes)
+
+// Some other box moves.
+connector.drag_obstacles(moved_boxes)
+connector.release()
+
+for i in connector.hits() { mark(moved_boxes[i]) }
+```
+
+A connector hits an obstacle if they share any point. That happens where there's no way round, where someone has put a segment on it, and after `drag_whole` or `restore`, until the next reroute. A gap of less than one margin is a last resort.
+
+These are the times for one move of a box, an obstacle or a segment among 200 boxes of about 120 by 60, with 20 to a row (bench/main.stet). Each is for the slowest of those three kinds of move, and many of the moves land on an obstacle.
+
+| Layout | The connector's boxes | Median | 95% within | Worst of 900 |
+|-|-|-:|-:|-:|
+| Lined up, with gaps of about 100 | up to 3 rows and columns apart | 0.2 ms | 1 ms | 6 ms |
+| | any two | 0.4 ms | 2 ms | 10 ms |
+| The same, but ragged | up to 3 apart | 0.3 ms | 1.4 ms | 9 ms |
+| | any two | 0.5 ms | 4 ms | 21 ms |
+| Ragged and packed, with gaps of about 30 | up to 3 apart | 4 ms | 70 ms | 0.8 s |
+| | any two | 23 ms | 0.3 s | 0.8 s |
+
+So **a move can miss its frame where no gap has room for two margins,** and a smaller `margin` suits such a diagram. The time goes by the obstacles near the route, and has no limit. Among 10,000 ragged boxes, a short connector takes 1 ms, and one from corner to corner takes 8 s and 3.5 GB.
 
 ## Loops
 A loop is a point that's shared by two segments that aren't neighbors. Where the boxes are at least 3 apart, and on a connector from a box to itself:
@@ -63,6 +93,8 @@ A loop is a point that's shared by two segments that aren't neighbors. Where the
 
 The second has a limit: **a search gives up after trying 2,000 segments,** and the connector then keeps all of its loops. Two or three hand-placed segments seldom take that many tries. A long connector may, above all if one of its loops can't be avoided, and one with over 2,000 segments always does. The positions that it tries are those of its grid, one in each gap between them and two beyond, so it can also miss a route that needs two segments in one narrow gap.
 
+Among obstacles, that limit also applies with one hand-placed segment. Past it, the connector takes the best route with no loop that a quicker search finds, which may have more bends or hits than it needs. If that finds none, it ignores the obstacles. With nothing hand-placed, going round has no limit.
+
 To avoid a loop, a connector may use the middle third of the gap between close boxes. **These keep their loops:** different boxes that are less than 3 apart, touch or overlap, and a connector from a box to itself whose ends can only be on one point. A connector that's pulled in a gap of 1 or 2 also takes a detour around a box.
 
 From a box to itself, a floating end never takes the other end's point, unless the box has no size. That has no limit, and is worth any number of bends.
@@ -70,27 +102,33 @@ From a box to itself, a floating end never takes the other end's point, unless t
 A route with no loop is never changed for this. A saved connector opens as it was saved, loops and all, and keeps that shape until it's rerouted.
 
 ## What's proved
-These hold during a drag as well as after it, for any boxes, options and saved data. The claims are in elbow.stet, and the longer arguments are in proofs/.
+These hold during a drag as well as after it, for any boxes, obstacles, options and saved data. The claims are in elbow.stet, and the longer arguments are in proofs/.
 - Every segment is exactly horizontal or vertical, none is empty, and every corner is a right-angled turn.
 - Both ends are on the boxes that you last gave, and leave them straight outward. A fixed end is at its own point, rounded down, and a floating one is in the middle of a side.
 - A connector keeps out of both of its boxes, unless an end has no way out, because every point that it may attach at leads straight into the other box. That covers restored connectors too.
 - When a box, an end or a segment is dragged, each line that had a hand-placed segment still has one. The dragged segment gets a line within the snap distance of the pointer, unless a box lies there. The proof doesn't say where on its line a segment is, or tell apart two on one line. It also leaves out a segment that a box lies on, the mark of one that's dragged into line with an end, and, if the edit lines up some segment's neighbors, any that's across and between two that are in line.
+- When only the obstacles change, each line that had a hand-placed segment still has one, with no exceptions.
+- `hits` lists exactly the obstacles of your last list that share a point with the connector, other than those left out, in rising order.
 - With at most one hand-placed segment, no reroute leaves a loop, if the boxes are at least 3 apart, or are one box with room for two different ends.
 - On a connector from a box to itself, no reroute puts both ends on one point while the box offers them two, however many segments are hand-placed.
-- Avoiding a loop, keeping the ends apart and staying near a place keep all of the rules above.
+- Avoiding a loop, keeping the ends apart, staying near a place and going round obstacles keep all of the rules above. That it does go round them is only tested.
 - Dragging the whole moves every segment by the same offset, and keeps what's hand-placed.
 - There's one handle on each segment. The label is on the segment that it names, starts halfway along, and keeps its share of the length, rounded down, until it's dragged.
-- `cancel` restores exactly what was there before the drag, and dragging the ends back to where they began restores the route. A drag that fails changes nothing, and a segment's drag only fails for a stale handle.
+- `cancel` restores exactly what was there before the drag, with its list of obstacles. Dragging the ends and the obstacles back to where they began restores the route. A drag that fails changes nothing, and a segment's drag only fails for a stale handle.
 - `save`, and a `restore` that succeeds, keep the ends, the points, the label's share and which segments are hand-placed.
 - Every call ends. The proof doesn't say how soon.
 - No call panics, unless memory runs out or a total, such as the connector's length, is too large for its number. That's checked on every call, and takes millions of segments.
 
 ## What's only tested
 By examples, and by random editing sessions that check the rules after every edit, with and without snapping:
-- The hand-placed segments that the proof leaves out only go when a box covers them or nothing is left of them. Hand-placed segments keep their order and the bends between them, and no other segment gains or loses its mark.
-- A connector keeps its margin, where the boxes are more than two margins apart.
+- The hand-placed segments that the proof leaves out only go when a box covers them or nothing is left of them. Hand-placed segments keep their order, and with no obstacles the bends between them, and no other segment gains or loses its mark.
+- With no obstacles, a connector keeps its margin, where the boxes are more than two margins apart.
 - A straight connector that's pulled sideways stays across from the gap between its boxes, if that's at least 3 wide.
-- No route ranks higher, by the whole ranking in NOTES.md, so segments that don't have to move stay put, and hand-placed ones stay near their places along their lines. That's compared with a slow search for new connectors and after each kind of reroute, on one box and however close two are. It leaves out edits that cover or dissolve a segment. Where a loop was avoided, it leaves out routes of over eight bends, and a drag into line with an end that leaves one hand-placed segment. Where loops aren't avoided, it also accepts the route that's best without the places, so there they only have examples.
-- No route on any other lines has fewer bends, and no loop stays that could go at no cost. That's compared with a search of every unit step, wherever loops are avoided, for up to three hand-placed segments and seven bends. For a new connector between boxes more than two margins apart, it compares the length too. Removing some loops while others have to stay only has examples.
+- With no obstacles, no route ranks higher, by the whole ranking in NOTES.md, so segments that don't have to move stay put, and hand-placed ones stay near their places along their lines. That's compared with a slow search for new connectors and after each kind of reroute, on one box and however close two are. It leaves out edits that cover or dissolve a segment. Where a loop was avoided, it leaves out routes of over eight bends, and a drag into line with an end that leaves one hand-placed segment. Where loops aren't avoided, it also accepts the route that's best without the places, so there they only have examples.
+- With no obstacles, no route on any other lines has fewer bends, and no loop stays that could go at no cost. That's compared with a search of every unit step, wherever loops are avoided, for up to three hand-placed segments and seven bends. For a new connector between boxes more than two margins apart, it compares the length too. Removing some loops while others have to stay only has examples.
+- With nothing hand-placed, a connector hits no obstacle if there's a way round, and otherwise runs inside them for the least distance. One that hits nothing only uses a narrow gap if it has to. That's compared with a search of every unit step, for up to 12 obstacles, leaving out routes through the connector's own boxes.
+- A new connector keeps its margin from every box if it can, with the fewest bends and then the shortest length. That's compared with a search of every segment, for up to 5 obstacles, where its own boxes are more than two margins apart.
+- Where the boxes have room between them, a connector with one or two dragged segments only hits the obstacles that they were put on. The rest of the ranking among obstacles only has examples there.
+- An obstacle that's out of the way doesn't change a new connector's route.
 - A segment snaps to the nearest place that lines it up, and a dragged label lands at the nearest point.
 - `reset` forgets what was placed, `restore` accepts what `save` wrote, and `drag_whole` only fails out of range.
