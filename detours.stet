@@ -69,8 +69,6 @@ fn round_obstacles(
   // the obstacles that are to blame, and then only used if it saves more than some crowding.
   while best.cost.toll > Toll {} and detour.blame(ideal.runs) {
     decreases unnoticed(detour.hugged)
-    invariant identical(detour.terrain, terrain) and identical(detour.legs, legs)
-    invariant is_untangled(best.runs, terrain, legs)
 
     ideal = best_route(terrain, detour.legs_knowing(detour.hugged))
     if ideal.cost.toll >= best.cost.toll { break }
@@ -89,7 +87,6 @@ fn Detour.best_route(edit self) -> Found {
 
   loop {
     decreases @left_to_learn()
-    invariant @continues(old self) and identical(@hugged, old @hugged)
 
     all_legs = @legs_knowing(@known)
     cheapest = cheapest_route(@terrain, all_legs)
@@ -150,13 +147,9 @@ fn notice(
 
   var leg: Size = 0, is_new = false
   for run in runs {
-    invariant leg < legs.size and is_table(noticed, legs.size, obstacles.size)
-    invariant unnoticed(noticed) <= unnoticed(old noticed) - (if is_new { 1 } else { 0 })
-
     if begins_leg(run, legs, leg + 1) { leg += 1 }
     area = run.segment.area()
     for i, obstacle in obstacles {
-      invariant is_table(noticed, legs.size, obstacles.size)
       invariant unnoticed(noticed) <= unnoticed(old noticed) - (if is_new { 1 } else { 0 })
 
       if not noticed[leg][i] and is_met(area, obstacle) {

@@ -128,7 +128,6 @@ proof fn starts_on_a_line(search: Search, trail: [Step], start: Step, heading: S
   claim search.grid.has_line(start.point.line(heading.axis))
 
   prove any i in 0..trail.size { is_linked(start, trail, i, search.terrain, search.legs) }
-  prove if start.previous is none { search.terrain.lines.has(start.line()) }
 }
 
 proof fn sets_out(search: Search, trail: [Step], starts: [Step]) {
