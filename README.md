@@ -59,7 +59,7 @@ Coordinates are whole numbers, and y grows downward. For finer positions, use a 
 With no obstacles, a move takes about 0.05 ms, plus 0.15 ms for each hand-placed segment (bench/main.stet). One that has a loop to avoid takes up to ten times that, and about 15 ms more if it reaches the limit below. A connector from a box to itself may search once more for each of the source's sides, and a segment that strays from its place doubles the work.
 
 ## Obstacles
-Pass the diagram's boxes as `obstacles`, and every reroute goes round them, whatever that costs in bends. You can pass the whole diagram: a box that contains one of the connector's own, or lies within one, is left out. The list isn't saved, so give it to `restore` again.
+Pass the diagram's boxes as `obstacles`, and every reroute goes round them, whatever that costs in bends. You can pass the whole diagram: a box that contains one of the connector's own, or lies within one, is left out. If you do, pass the new list in the same move as the connector's own boxes, or their old outlines become obstacles. The list isn't saved, so give it to `restore` again.
 
 ```stet fragment
 var connector = Connector(source, target, obstacles: boxes)

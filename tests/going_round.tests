@@ -1,7 +1,10 @@
 // Connectors with nothing hand-placed go round the diagram's other boxes.
 
 import elbow { Connector, End, Options, Rect }
-import ./helpers { at, block, drag_target, drawn, facing, first, floating, rect, redrawn, second }
+import random
+import ./helpers {
+  at, block, drag_target, drawn, facing, first, fixed_on, floating, rect, redrawn, second,
+}
 import ./rules { expect_sound, length, loop_count }
 
 const straight = "120,30 400,30"
@@ -106,4 +109,15 @@ test "a connector from a box to itself takes a corner that's free" {
   points = connector.points()
   expect points.size - 2 == 3 and length(connector) == 150 and loop_count(connector) == 0
   expect (points.first() == at(0, 20) or points.last() == at(0, 20)) and connector.hits().is_empty()
+}
+
+test "a connector crosses a ragged flowchart of 200 boxes without a hit" {
+  var rng = random.new(each(1, 2, 3))
+  boxes = List.filled_by(200, i => {
+    rect(i % 20 * 200 + rng.below(40), i / 20 * 140 + rng.below(40), 100 + rng.below(40), 60)
+  })
+
+  connector = Connector(fixed_on(boxes[42], :bottom), End { box: boxes[157] }, obstacles: boxes)
+  expect_sound(connector)
+  expect connector.hits().is_empty() and loop_count(connector) == 0
 }
