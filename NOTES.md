@@ -1,8 +1,8 @@
 # Notes
 
 ## Open questions
-- The ticket keeps a segment hand-placed "if it hits an obstacle there, or the next move would undo the drag". I read that "or" as "otherwise". So a segment that's dragged into line with an end, and only comes within an obstacle's margin, loses its mark, and the next reroute moves it. Should it keep the mark too?
-- When an end is buried in the other box, rule 4 lets the connector run through its boxes, so rule 11 could be read as taking a longer way through them to miss an obstacle. I followed the ranking, which puts its own boxes first. Is that right?
+- A dragged segment goes to the nearest grid line, but rule 6 says that dragging back restores what I had. So a segment that's off the grid is left as it was while the pointer is exactly on its old line, and one unit away it goes to the grid. Should the way back be wider, such as the snap distance?
+- A segment that a box would cover on the grid line waits on the side that's nearer that line. With a coarse grid, the other side can be nearer the pointer. Should the pointer choose?
 
 ## Rules that must always hold
 1. Every segment is exactly horizontal or vertical.
@@ -18,6 +18,8 @@
 11. With nothing hand-placed, no reroute hits an obstacle, other than those left out, if there's a way round that keeps the rules above.
 12. No obstacle takes a segment that I placed off its line, or makes a connector break a rule above.
 13. The list of hits is exact, during a drag as well as after it.
+14. A segment that I drag to a new place lands on the nearest grid line, unless it lines up or waits beside a box.
+15. Until I drag a segment, the grid changes no answer.
 
 ## Other rules
 - A connector is tidy during a drag too, so its handles may come and go before the release.
@@ -28,21 +30,26 @@
 - Its place is the stretch of its line that it covered when the drag began, carried sideways if it's the one that's dragged. Its distance from there is the gap along the line, and is 0 if they touch, whichever way it now runs.
 - Staying near a place never costs a bend, a loop or the margin. If the nearest route would, as where loops aren't avoided or the search gives up, the places are left out of the ranking.
 - A hand-placed segment gives way when a box lies on it, outline included, and the boxes and their margins leave none of it free. If the box is released there, the segment is forgotten.
-- A segment that's dragged to where a box would cover it waits a margin away, on the nearer side.
+- A segment that's dragged to where a box would cover it waits a margin away, on the nearer side, even off the grid. That's judged from the grid line or the place that lines it up, and not from the pointer.
 - A segment may be placed inside the margin, which makes the margin that narrow on that side of the box.
-- A segment that's dragged into line with an end stops being hand-placed, unless it hits an obstacle there. It also keeps its mark if that's the only one, and the connector hits an obstacle where a new one wouldn't. One that a moving box lines up with is still hand-placed.
+- A segment that's dragged into line with an end stops being hand-placed, unless it hits an obstacle there or runs inside one's margin. That means less than a whole margin away, even in a narrower gap, and obstacles that are left out don't count. It also keeps its mark if that's the only one, and the connector hits an obstacle where a new one wouldn't. One that a moving box lines up with is still hand-placed.
 - An end that moves into line dissolves nothing if the joined segment would go through a box, or meet an end from behind. A floating end is judged on the side that it was on.
-- A segment that's dragged back to exactly where it was is left as it was. That isn't a reroute, even if the obstacles have changed during the drag.
+- A segment that's dragged back to exactly where it was is left as it was, even off the grid. So is one that the grid or lining up puts there. That isn't a reroute, even if the obstacles have changed during the drag.
 - Boxes closer than two margins share the gap between them. Two floating ends avoid a gap of less than one margin, unless they can go straight across or a hand-placed segment is in it.
 - Each takes only a third of that gap if a hand-placed segment runs the way across it, and isn't in line with an end. That leaves one way to the segment and another back, if the gap is at least 3 wide.
 - Where the margins meet, a segment that's in line with one of an end's attachment points may come within the margin of that end's box. A loose end, or a box that's at most 1 thick, has a margin like any other.
-- If an end is buried in the other box, the connector runs inside boxes for as short a distance as it can.
+- If an end is buried in the other box, the connector runs inside boxes for as short a distance as it can, even if a longer way through them would miss an obstacle.
 - If the best route has a loop, it's replaced. With at most one hand-placed segment, avoiding the loop ranks just after keeping the margin. With several, having the fewest loops ranks just after the fewest bends. README.md gives the limits on those searches.
 - Hand-placed pieces of one line, with only a detour between them, count as one hand-placed segment. The search measures each from the place by itself, so it can rarely miss the nearest route with such pieces.
 - To avoid a loop, a segment may run halfway between two others, however close they are, or a margin or two beyond the outermost. It may also run in the middle third of the gap between close boxes, even one that floating ends would avoid. That's only done where it saves a loop or a bend.
 - A saved connector opens with any loop that it had, even with both ends on one point, and keeps it until a drag of a segment, a box or an end reroutes it, or it's reset.
 - Starting a different kind of drag, or taking another handle, releases the drag in progress. Replacing the obstacles alone joins whatever drag is in progress, and otherwise begins one. In a drag of a segment or of the whole, it reroutes what the last move showed.
 - Options and obstacles aren't saved with a connector.
+
+### The grid
+- Grid lines run both ways at the grid's multiples, counted from 0. Halfway between two, a dragged segment takes the greater coordinate. Lines beyond a pointer's range don't count.
+- Lining up wins. A segment goes to the nearest place that lines it up within the snap distance of the pointer, or failing that, of the chosen grid line.
+- Boxes, ends, the label, dragging the whole and segments that aren't being dragged all ignore the grid.
 
 ### Obstacles
 - A connector hits an obstacle if they share any point, outline included. Distance along an outline counts as inside, and distance inside several at once counts once.
@@ -52,5 +59,5 @@
 - The connector keeps the margin from obstacles. A hand-placed segment whose place is inside that margin makes it that narrow on that side.
 - Where an obstacle is less than two margins from another box, a segment may run down the middle of the wider of their gaps, and on along either box. The middle is rounded down, but a segment that's in line with something may be on the other side of it. Any other segment keeps the whole margin from both.
 - A gap of less than one margin is narrow, unless a hand-placed segment's place is in it.
-- An obstacle never makes a hand-placed segment give way, and never holds a dragged one back from the pointer. One that a hand-placed segment's place hits isn't avoided in that reroute, and has no margin.
+- An obstacle never makes a hand-placed segment give way, and never holds a dragged one back. One that a hand-placed segment's place hits isn't avoided in that reroute, and has no margin.
 - Where there's no way round without a loop that rule 8 forbids, the connector hits an obstacle instead.
