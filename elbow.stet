@@ -7,6 +7,7 @@ must terminate
 
 import ./ends { Port, can_keep_out, is_attached }
 import ./geometry { half }
+import ./grid
 import ./labels { distance_to, label_at, length, share_nearest }
 import ./obstacles { hit_by, is_hit }
 import ./path { Segment, is_between, is_outward, is_tidy, keeps_out }
@@ -29,6 +30,7 @@ pub type Rect = geometry.Rect
 pub type Saved = saving.Saved
 pub type Share = geometry.Share
 pub type Side = geometry.Side
+pub type Spacing = grid.Spacing
 
 // The defaults suit coordinates that are pixels.
 pub data Options {
@@ -36,6 +38,8 @@ pub data Options {
   margin: Margin = 20,
   // A dragged segment that comes this close to lining up with a neighbor snaps onto it.
   snap: Length = 5,
+  // A dragged segment that doesn't line up lands on a multiple of this.
+  grid: Spacing = 1,
 }
 
 // The grip in the middle of a segment. Segment n runs from point n to point n + 1, and `axis` is
@@ -196,7 +200,8 @@ spec fn is_shifted(end: End, from: End, dx: Int, dy: Int) -> Bool {
     and end.attachment == from.attachment
 }
 
-// Slides a segment sideways to the pointer. Pass the same handle for the whole of a drag.
+// Slides a segment sideways to the grid line that's nearest the pointer, or to a place that lines
+// it up. Pass the same handle for the whole of a drag.
 pub fn Connector.drag_segment(edit self, handle: Handle, pointer: Point) fails StaleHandle {
   claim never panics except [too_large]
   claim if fails { identical(self, old self) } else { @holds(:segment(handle), old self) }
@@ -216,7 +221,8 @@ pub fn Connector.drag_segment(edit self, handle: Handle, pointer: Point) fails S
 
   if @grip != :segment(handle) and not @handles().has(handle) { fail StaleHandle {} }
   @hold(:segment(handle))
-  at = @settled.shape.snapped(handle.segment, pointer.along(handle.axis.other()), @options.snap)
+  wanted = pointer.along(handle.axis.other())
+  at = @settled.shape.snapped(handle.segment, wanted, @options.snap, @options.grid)
   @shown.shape =
     @settled.shape.with_segment_at(handle.segment, at, @shown.obstacles, @options.margin)
 }

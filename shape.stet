@@ -5,6 +5,7 @@ part shape_rules
 import ./covering { is_covered, lies_on, resting_place }
 import ./ends { End, Port, is_attached, is_buried, share_a_box }
 import ./geometry { Coordinate, Length, Line, Rect, Side, Span }
+import ./grid { Spacing, nearest_grid_line }
 import ./guides { Extent, Guide, dissolved, has_placed_guide, may_dissolve, stretched }
 import ./obstacles { Obstacles, hit_by, hits }
 import ./path { Path, Segment }
@@ -266,19 +267,32 @@ fn Shape.has_ends_on_one_point(self) -> Bool {
   share_a_box(@source, @target) and @path.points[0] == @path.last()
 }
 
-// Returns the nearest position within reach that would dissolve some of a segment's bends, or else
-// `at` itself.
-internal fn Shape.snapped(self, segment: Size, at: Coordinate, reach: Length) -> Coordinate {
+// Returns where a segment goes for a pointer at `at`. Lining up wins over the grid.
+internal fn Shape.snapped(
+  self,
+  segment: Size,
+  at: Coordinate,
+  reach: Length,
+  grid: Spacing,
+) -> Coordinate {
   require segment < @runs.size
-  claim (result - at).abs() <= reach
+
+  // Dragging back restores a segment, even one that's off the grid.
+  if at == @runs[segment].line().at { return at }
+  on_grid = nearest_grid_line(at, grid)
+  @lined_up(segment, at, reach) else @lined_up(segment, on_grid, reach) else on_grid
+}
+
+// Returns the nearest position within reach that would dissolve some of a segment's bends.
+fn Shape.lined_up(self, segment: Size, at: Coordinate, reach: Length) -> Coordinate? {
+  require segment < @runs.size
 
   own = @runs[segment].line()
-  if at == own.at { return at }
   var lines = [segment - 2, segment + 2].filter_map(i => @runs.get(i)?.line())
   if segment <= 1 { lines.append(@source.ports().map(port => port.line())) }
   if segment >= @runs.size - 2 { lines.append(@target.ports().map(port => port.line())) }
   lines.retain(line => line.axis == own.axis and (line.at - at).abs() <= reach)
-  lines.min_by(line => (line.at - at).abs())?.at else at
+  lines.min_by(line => (line.at - at).abs())?.at
 }
 
 // Returns none if a box or a segment would be out of range.

@@ -1,6 +1,6 @@
 // Edits connectors at random in a small, crowded world, and checks the rules after each edit.
 
-import elbow { Connector, End, Options, Point, Rect, Saved, Share, Side }
+import elbow { Connector, End, Options, Point, Rect, Saved, Share, Side, Spacing }
 import random { Rng }
 import ./helpers { at, random_end, random_obstacles, random_self_connector, slide }
 import ./ranking { expect_ranked_first }
@@ -94,8 +94,19 @@ fn slid(all: [Piece], held: Int, to: Int) -> List<Piece> {
   moved
 }
 
-// The nearest places within the snap distance where a piece would line up with a neighbor or an
-// end.
+// Looks outward from the pointer, on the greater side first.
+fn grid_line_near(pointer: Int, grid: Int) -> Int {
+  for distance in 0..grid {
+    for line in [pointer + distance, pointer - distance] {
+      if line % grid == 0 { return line }
+    }
+  }
+
+  panic("there's no grid line near {pointer}")
+}
+
+// The nearest places where a piece would line up with a neighbor or an end, within the snap
+// distance of the pointer or else of its grid line. If there are none, it's that line.
 fn snap_places(connector: Connector, held: Int, pointer: Int) -> List<Int> {
   all = pieces(connector)
   if pointer == all[held].at { return [pointer] }
@@ -104,12 +115,15 @@ fn snap_places(connector: Connector, held: Int, pointer: Int) -> List<Int> {
   if held >= all.size - 2 { ends += exits(connector.target()) }
   others = [held - 2, held + 2].filter_map(i => all.get(i)) + ends.map(line_of)
   places = others.filter(other => other.is_vertical == all[held].is_vertical).map(other => other.at)
-  for distance in 0..=connector.options.snap {
-    nearest = places.filter(place => (place - pointer).abs() == distance)
-    if not nearest.is_empty() { return nearest }
+  grid_line = grid_line_near(pointer, connector.options.grid)
+  for from in [pointer, grid_line] {
+    for distance in 0..=connector.options.snap {
+      nearest = places.filter(place => (place - from).abs() == distance)
+      if not nearest.is_empty() { return nearest }
+    }
   }
 
-  [pointer]
+  [grid_line]
 }
 
 // Drags a piece, checks that it goes as if the pointer were where it should snap, and returns that.
@@ -117,12 +131,12 @@ fn drag_with_snap(edit connector: Connector, held: Int, pointer: Int) -> Int {
   places = snap_places(connector, held, pointer)
   var exact = Connector.restore(
     connector.save(),
-    Options { ..connector.options, snap: 0 },
+    Options { ..connector.options, snap: 0, grid: 1 },
     connector.obstacles(),
   )
   handle = connector.handles()[held]
   connector.drag_segment(handle, at(pointer, pointer))
-  if connector.options.snap == 0 { return pointer }
+  if connector.options == exact.options { return pointer }
   for place in places {
     exact.drag_segment(handle, at(place, place))
     if exact.save() == connector.save() { return place }
@@ -222,6 +236,14 @@ test "the rules hold through any session on one box" (seed: u64) {
   options = random_options(edit rng)
   connector = random_self_connector(edit rng, 4, options)
   check_rules(edit rng, connector, 4)
+}
+
+test "the rules hold through any session on a grid" (seed: u64) {
+  var rng = random.new(seed)
+  world = [8, 16, 40][rng.below(3)]
+  options = Options { ..random_options(edit rng), grid: 2 + rng.below(8) }
+  connector = Connector(random_end(edit rng, world), random_end(edit rng, world), options)
+  check_rules(edit rng, connector, world)
 }
 
 // A long session soon has many hand-placed segments, so this is short, and keeps to one or two.
@@ -418,22 +440,46 @@ type Edit =
 type Few = List<Rect> where it.size <= 4
 type Edits = List<Edit> where it.size <= 8
 
+fn apply(edit connector: Connector, change: Edit) {
+  handles = connector.handles()
+  match change {
+    :ends(from, to) => connector.drag_ends(from, to)
+    :segment(n, pointer) => connector.drag_segment(handles[Int(n) % handles.size], pointer)
+    :whole(offset) => connector.drag_whole(offset.x, offset.y) catch _ { return }
+    :label(pointer) => connector.drag_label(pointer)
+    :obstacles(boxes) => connector.drag_obstacles(boxes)
+    :reset => connector.reset()
+  }
+}
+
 test "the rules hold at any size" (source: End, target: End, options: Options, edits: Edits) {
   var connector = Connector(source, target, options)
   for each_edit in edits {
-    handles = connector.handles()
-    match each_edit {
-      :ends(from, to) => connector.drag_ends(from, to)
-      :segment(n, pointer) => connector.drag_segment(handles[Int(n) % handles.size], pointer)
-      :whole(offset) => connector.drag_whole(offset.x, offset.y) catch _ { continue }
-      :label(pointer) => connector.drag_label(pointer)
-      :obstacles(boxes) => connector.drag_obstacles(boxes)
-      :reset => connector.reset()
-    }
-
+    apply(edit connector, each_edit)
     expect_sound(connector)
     expect_no_forbidden_loop(connector)
     expect_hits_listed(connector)
     expect connector.label().segment < connector.handles().size
   }
+}
+
+test "the grid only changes a segment's drag" (
+  source: End,
+  target: End,
+  grid: Spacing,
+  edits: Edits,
+) {
+  var plain = Connector(source, target), gridded = Connector(source, target, Options { grid })
+  for each_edit in edits {
+    expect gridded.save() == plain.save()
+    apply(edit plain, each_edit)
+    if each_edit is :segment(_, _) {
+      plain.release()
+      gridded = Connector.restore(plain.save(), gridded.options, plain.obstacles())
+    } else {
+      apply(edit gridded, each_edit)
+    }
+  }
+
+  expect gridded.save() == plain.save()
 }
