@@ -3,6 +3,7 @@
 import ./geometry { Area, Line, Point, Rect }
 import ./guides { Guide }
 import ./path { Path, Segment, is_between }
+import ./terrain { Margin }
 
 // A lane or a group around one of the connector's boxes isn't in its way, and nor is a box's own
 // content, or the box itself.
@@ -48,7 +49,12 @@ internal fn hit_by(path: Path, obstacles: [Rect], a: Rect, b: Rect) -> List<Size
   found
 }
 
-internal fn hits(segment: Segment, obstacle: Rect, a: Rect, b: Rect) -> Bool {
+// Whether a segment hits an obstacle, or is less than a margin away from it.
+internal fn crowds(segment: Segment, obstacle: Rect, a: Rect, b: Rect, margin: Margin) -> Bool {
+  segment.area().meets(obstacle.widened(margin - 1)) and not is_left_out(obstacle, a, b)
+}
+
+fn hits(segment: Segment, obstacle: Rect, a: Rect, b: Rect) -> Bool {
   touches(segment, obstacle) and not is_left_out(obstacle, a, b)
 }
 

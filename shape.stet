@@ -7,7 +7,7 @@ import ./ends { End, Port, is_attached, is_buried, share_a_box }
 import ./geometry { Coordinate, Length, Line, Rect, Side, Span }
 import ./grid { Spacing, nearest_grid_line }
 import ./guides { Extent, Guide, dissolved, has_placed_guide, may_dissolve, stretched }
-import ./obstacles { Obstacles, hit_by, hits }
+import ./obstacles { Obstacles, crowds, hit_by }
 import ./path { Path, Segment }
 import ./route {
   Run, can_avoid_loops, has_placed, has_two_ends, joins, loop_count, obeys_loop_rule, stays_out,
@@ -215,13 +215,13 @@ fn Shape.straightened(
   }
 }
 
-// A segment that hits an obstacle needs its mark, or the next move would undo the drag. So does the
-// last hand-placed one, if it's the reason why another segment hits one.
+// A segment that's on an obstacle or inside its margin needs its mark, or the next move would undo
+// the drag. So does the last hand-placed one, if it's the reason why another segment hits one.
 fn Shape.may_lose_mark(self, segment: Size, obstacles: [Rect], margin: Margin) -> Bool {
   require segment < @runs.size
 
   (held, a, b) = (@runs[segment].segment, @source.box, @target.box)
-  if obstacles.any(obstacle => hits(held, obstacle, a, b)) { return false }
+  if obstacles.any(obstacle => crowds(held, obstacle, a, b, margin)) { return false }
   hit_by(@path, obstacles, a, b).is_empty()
     or @runs.count(run => run.is_hand_placed) > 1
     or not hit_by(Shape(@source, @target, obstacles, margin).path, obstacles, a, b).is_empty()

@@ -74,6 +74,42 @@ test "it loses its mark where it hits nothing" {
   expect drawn(connector) == "120,30 400,30" and hand_placed(connector).is_empty()
 }
 
+test "it stays hand-placed inside an obstacle's margin, so the next move doesn't undo the drag" {
+  (near, far) = (rect(220, 40, 80, 100), rect(900, 900, 120, 60))
+  detour = "120,30 200,30 200,20 320,20 320,30 400,30"
+  var connector = Connector.restore(facing([near]).save(), Options { grid: each(1, 20) }, [near])
+  expect drawn(connector) == detour
+  slide(edit connector, 2, 30)
+  expect drawn(connector) == "120,30 400,30"
+  expect hand_placed(connector) == [0] and connector.hits().is_empty()
+  connector.drag_obstacles([near, far])
+  expect drawn(connector) == "120,30 400,30"
+  expect hand_placed(connector) == [0] and connector.hits().is_empty()
+  connector.reset()
+  expect drawn(connector) == detour
+}
+
+// Pulls a connector up, and then drags that segment into line with both ends.
+fn straightened(obstacle: Rect) -> Connector {
+  var connector = facing([obstacle])
+  slide(edit connector, 0, -40)
+  slide(edit connector, hand_placed(connector)[0], 30)
+  expect drawn(connector) == "120,30 400,30"
+  connector
+}
+
+test "exactly a margin away isn't inside it" {
+  obstacle = rect(220, 50, 80, 100)
+  expect drawn(facing([obstacle])) == "120,30 400,30"
+  expect hand_placed(straightened(obstacle)).is_empty()
+  expect hand_placed(straightened(Rect { ..obstacle, y: 49 })) == [0]
+}
+
+test "nor does an obstacle that's left out keep the mark" {
+  obstacle = each(first.box, rect(405, 20, 20, 20), rect(-40, -100, 170, 200))
+  expect hand_placed(straightened(obstacle)).is_empty()
+}
+
 // Its place is on the obstacle, so that isn't avoided, but it then shrinks to the source's stub.
 test "the only hand-placed segment keeps its mark if it's why another hits an obstacle" {
   (source, target) = (fixed_on(rect(6, 5, 2, 0), :top), End { box: rect(3, 9, 4, 5) })

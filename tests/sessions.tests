@@ -7,7 +7,7 @@ import ./ranking { expect_ranked_first }
 import ./rules {
   Exit, Piece, distance_to_label, exits, expect_margin_kept, length, line_of, expect_kept,
   expect_no_forbidden_loop, expect_no_new_marks, expect_sound, is_squeezed_out, is_under_a_box,
-  pieces, expect_hits_listed, is_on,
+  pieces, expect_hits_listed, is_on, counted, is_in_line, with_margin,
 }
 
 fn nudged(edit rng: Rng, end: End, world: Int) -> End {
@@ -375,6 +375,29 @@ test "the rules hold when any segment is dragged into line with an end" (seed: u
       var connector = Connector.restore(Saved { ..edited.save(), hand_placed }, options)
       slide_to(edit connector, held, end.at)
       expect_sound(connector)
+    }
+  }
+}
+
+test "one that's dragged into line keeps its mark inside an obstacle's margin" (seed: u64) {
+  var rng = random.new(seed)
+  world = [12, 24][rng.below(2)]
+  options = Options { margin: 1 + rng.below(4), snap: 0 }
+  (source, target) = (random_end(edit rng, world), random_end(edit rng, world))
+  var edited = Connector(source, target, options, random_obstacles(edit rng, world, 4))
+  if rng.below(2) == 0 { slide(edit edited, 0, rng.below(world + 20) - 8) }
+  all = pieces(edited)
+  for held, piece in all {
+    for end in (exits(source) + exits(target)).map(line_of) {
+      if end.is_vertical != piece.is_vertical or end.at == piece.at { continue }
+      var connector = copy edited
+      wanted = slide_to(edit connector, held, end.at) else slid(all, held, end.at)
+      if is_under_a_box(wanted[held], connector) or is_squeezed_out(wanted, held) { continue }
+      on_line = pieces(connector).filter(now => is_in_line(now, end))
+      margins = counted(connector).map(box => with_margin(box, options.margin - 1))
+      if on_line is [only] and margins.any(margin => is_on(only, margin)) {
+        expect only.is_hand_placed
+      }
     }
   }
 }
