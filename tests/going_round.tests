@@ -86,6 +86,13 @@ test "an end that's buried in an obstacle leaves it by the nearest edge" {
   expect drawn(connector).starts_with("120,30 121,30 121,5") and connector.hits() == [0]
 }
 
+// Turning up at x = 141 would miss the obstacle, but is a longer way through the target's box.
+test "an end that's buried in the other box takes the shortest way out, even into an obstacle" {
+  (source, target) = (fixed_on(first.box, :right), fixed_on(rect(100, 20, 200, 100), :right))
+  connector = Connector(source, target, obstacles: [rect(110, -10, 30, 35)])
+  expect drawn(connector).starts_with("120,30 121,30 121,20 ") and connector.hits() == [0]
+}
+
 test "an obstacle with no thickness is avoided too" {
   connector = floating([each(rect(260, -50, 0, 200), rect(260, 30, 0, 0), rect(200, 30, 90, 0))])
   expect connector.points().size - 2 == 2 and connector.hits().is_empty()
