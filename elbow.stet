@@ -212,11 +212,17 @@ pub fn Connector.drag_segment(edit self, handle: Handle, pointer: Point) fails S
   }
 
   claim fails == (old @grip != :segment(handle) and not (old self).handles().has(handle))
+  spec aim = pointer.along(handle.axis.other())
   claim if succeeds {
     any at: Coordinate {
-      (at - pointer.along(handle.axis.other())).abs() <= @options.snap
+      @settled.shape.snaps_to(handle.segment, aim, @options.snap, @options.grid, at)
         and @shown.shape.is_slid_from(@settled.shape, handle.segment, at)
     }
+  }
+
+  // Dragging back loses nothing, whatever the grid.
+  claim if succeeds and aim == @settled.shape.runs[handle.segment].line().at {
+    identical(@shown.shape, @settled.shape)
   }
 
   if @grip != :segment(handle) and not @handles().has(handle) { fail StaleHandle {} }

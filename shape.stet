@@ -5,7 +5,7 @@ part shape_rules
 import ./covering { is_covered, lies_on, resting_place }
 import ./ends { End, Port, is_attached, is_buried, share_a_box }
 import ./geometry { Coordinate, Length, Line, Rect, Side, Span }
-import ./grid { Spacing, nearest_grid_line }
+import ./grid { Spacing, is_nearest_grid_line, nearest_grid_line }
 import ./guides { Extent, Guide, dissolved, has_placed_guide, may_dissolve, stretched }
 import ./obstacles { Obstacles, crowds, hit_by }
 import ./path { Path, Segment }
@@ -276,6 +276,7 @@ internal fn Shape.snapped(
   grid: Spacing,
 ) -> Coordinate {
   require segment < @runs.size
+  claim @snaps_to(segment, at, reach, grid, result)
 
   // Dragging back restores a segment, even one that's off the grid.
   if at == @runs[segment].line().at { return at }
@@ -286,13 +287,27 @@ internal fn Shape.snapped(
 // Returns the nearest position within reach that would dissolve some of a segment's bends.
 fn Shape.lined_up(self, segment: Size, at: Coordinate, reach: Length) -> Coordinate? {
   require segment < @runs.size
+  claim match result {
+    some(place) => @lines_up_nearest(segment, at, reach, place)
+    none => not @lines_up_near(segment, at, reach)
+  }
 
   own = @runs[segment].line()
   var lines = [segment - 2, segment + 2].filter_map(i => @runs.get(i)?.line())
-  if segment <= 1 { lines.append(@source.ports().map(port => port.line())) }
-  if segment >= @runs.size - 2 { lines.append(@target.ports().map(port => port.line())) }
+  if segment <= 1 { lines.append(port_lines(@source)) }
+  if segment >= @runs.size - 2 { lines.append(port_lines(@target)) }
+  prove every place: Coordinate {
+    lines.has(Line { ..own, at: place }) == @lines_up(segment, place)
+  }
+
   lines.retain(line => line.axis == own.axis and (line.at - at).abs() <= reach)
   lines.min_by(line => (line.at - at).abs())?.at
+}
+
+fn port_lines(end: End) -> List<Line> {
+  claim every line: Line { result.has(line) == has_port_on(end, line) }
+
+  end.ports().map(port => port.line())
 }
 
 // Returns none if a box or a segment would be out of range.

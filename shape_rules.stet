@@ -46,6 +46,62 @@ spec fn stays(run: Run, source: End, target: End, margin: Margin) -> Bool {
     and not is_covered(run.line(), run.segment.span(), source.box, target.box, margin)
 }
 
+// A pointer sends a segment to `at`. That's the nearest grid line, unless the pointer is back where
+// the segment was, or it or that line is within reach of a place that lines the segment up.
+internal spec fn Shape.snaps_to(
+  self,
+  segment: Int,
+  pointer: Coordinate,
+  reach: Length,
+  grid: Spacing,
+  at: Coordinate,
+) -> Bool {
+  if pointer == @runs.get(segment)?.line().at { return at == pointer }
+  if @lines_up_near(segment, pointer, reach) {
+    return @lines_up_nearest(segment, pointer, reach, at)
+  }
+
+  any line: Coordinate {
+    is_nearest_grid_line(line, pointer, grid)
+      and if @lines_up_near(segment, line, reach) {
+        @lines_up_nearest(segment, line, reach, at)
+      } else {
+        at == line
+      }
+  }
+}
+
+spec fn Shape.lines_up_near(self, segment: Int, from: Coordinate, reach: Length) -> Bool {
+  any place: Coordinate { @lines_up(segment, place) and (place - from).abs() <= reach }
+}
+
+spec fn Shape.lines_up_nearest(
+  self,
+  segment: Int,
+  from: Coordinate,
+  reach: Length,
+  at: Coordinate,
+) -> Bool {
+  @lines_up(segment, at) and (at - from).abs() <= reach and every place: Coordinate {
+    if @lines_up(segment, place) { (at - from).abs() <= (place - from).abs() }
+  }
+}
+
+// There the segment would be in line with the next one but one, or with a port of an end that's at
+// most one bend away.
+spec fn Shape.lines_up(self, segment: Int, at: Coordinate) -> Bool {
+  held = @runs.get(segment) else return false
+  line = Line { ..held.line(), at }
+  @runs.get(segment - 2)?.line() == line
+    or @runs.get(segment + 2)?.line() == line
+    or (segment <= 1 and has_port_on(@source, line))
+    or (segment >= @runs.size - 2 and has_port_on(@target, line))
+}
+
+spec fn has_port_on(end: End, line: Line) -> Bool {
+  any side: Side { end.allows(side) and end.port(side).line() == line }
+}
+
 // A segment has been dragged to `at`, and rests there unless a box lies on that place.
 internal spec fn Shape.is_slid_from(self, before: Shape, segment: Int, at: Coordinate) -> Bool {
   opaque
