@@ -249,6 +249,14 @@ spec fn Connector.holds(self, grip: Grip, before: Connector) -> Bool {
     and identical(@settled, if before.grip == grip { before.settled } else { before.shown })
 }
 
+internal spec fn Connector.is_same_but_for_grid(self, other: Connector) -> Bool {
+  @options == Options { ..other.options, grid: @options.grid }
+    and identical(@settled, other.settled)
+    and identical(@shown, other.shown)
+    and identical(@last_move, other.last_move)
+    and @grip == other.grip
+}
+
 spec fn Connector.has_no_forbidden_loop(self) -> Bool { @shown.shape.obeys_loop_rule() }
 
 fn Connector.hold(edit self, grip: Grip) {
