@@ -36,13 +36,13 @@ Keep one `Connector` for each line in your diagram. It's a plain value, so a cop
 
 | Call | What it does |
 |-|-|
-| `Connector(source, target, options, obstacles)` | Routes a new connector. The last two are optional. `Options` has the `margin` to keep from boxes (20), and the `snap` distance for lining segments up (5). |
+| `Connector(source, target, options, obstacles)` | Routes a new connector. The last two are optional. `Options` has the `margin` to keep from boxes (20), the `snap` distance for lining segments up (5), and the `grid` that dragged segments land on (1). |
 | `points()` | Both ends and every corner, in order from the source. |
 | `handles()` | A grip in the middle of each segment, which also says if it was placed by hand. |
 | `label()` | Where the label goes. It starts halfway along, and keeps its share of the length. |
 | `source()`, `target()`, `source_side()`, `target_side()` | The ends, and the sides that they're on now. |
 | `obstacles()`, `hits()` | The last list of obstacles, and the positions in it of those that the connector hits, in rising order. |
-| `drag_segment(handle, pointer)` | Slides a segment sideways. Pulling an end segment adds bends, and bends that line up dissolve. Fails with `StaleHandle` if the connector changed before the drag began. |
+| `drag_segment(handle, pointer)` | Slides a segment sideways, to the nearest grid line or a place that lines it up. Pulling an end segment adds bends, and bends that line up dissolve. Fails with `StaleHandle` if the connector changed before the drag began. |
 | `drag_boxes(source, target, obstacles)` | Follows boxes that are moved or resized. Call it on each connector of the box. |
 | `drag_ends(source, target, obstacles)` | The same, and can also fix an end, float it or attach it to another box. |
 | `drag_obstacles(obstacles)` | Replaces the list of obstacles, and reroutes. It joins any drag that's in progress, and otherwise begins one. |
@@ -58,6 +58,16 @@ Coordinates are whole numbers, and y grows downward. For finer positions, use a 
 
 With no obstacles, a move takes about 0.05 ms, plus 0.15 ms for each hand-placed segment (bench/main.stet). One that has a loop to avoid takes up to ten times that, and about 15 ms more if it reaches the limit below. A connector from a box to itself may search once more for each of the source's sides, and a segment that strays from its place doubles the work.
 
+## The grid
+If your editor draws a grid, pass its spacing as `Options { grid: 20 }`, and don't round the pointer yourself. It may be from 1 to a billion, and its lines are at its multiples. It isn't saved, so give it to `restore` again.
+
+A dragged segment goes to the grid line nearest the pointer. It only ends up off the grid if:
+- the pointer, or else that line, is within the snap distance of a place that lines the segment up
+- one of its boxes would cover it there, so that it waits a margin away
+- the pointer is back exactly where the segment was, which restores it
+
+Nothing else follows the grid, so round the boxes' positions yourself if you want them on it.
+
 ## Obstacles
 Pass the diagram's boxes as `obstacles`, and every reroute goes round them, whatever that costs in bends. You can pass the whole diagram: a box that contains one of the connector's own, or lies within one, is left out. If you do, pass the new list in the same move as the connector's own boxes, or their old outlines become obstacles. The list isn't saved, so give it to `restore` again.
 
@@ -71,7 +81,7 @@ connector.release()
 for i in connector.hits() { mark(moved_boxes[i]) }
 ```
 
-A connector hits an obstacle if they share any point. That happens where there's no way round, where someone has put a segment on it, and after `drag_whole` or `restore`, until the next reroute. A gap of less than one margin is a last resort.
+A connector hits an obstacle if they share any point. That happens where there's no way round, where someone has put a segment on it, and after `drag_whole` or `restore`, until the next reroute. A gap of less than one margin is a last resort. A segment that's dragged into line with an end stays hand-placed if it's on an obstacle or inside one's margin, so that the next move doesn't undo the drag.
 
 These are the times for one move of a box, an obstacle or a segment among 200 boxes of about 120 by 60, with 20 to a row (bench/main.stet). Each is for the slowest of those three kinds of move, and many of the moves land on an obstacle.
 
@@ -102,11 +112,13 @@ From a box to itself, a floating end never takes the other end's point, unless t
 A route with no loop is never changed for this. A saved connector opens as it was saved, loops and all, and keeps that shape until it's rerouted.
 
 ## What's proved
-These hold during a drag as well as after it, for any boxes, obstacles, options and saved data. The claims are in elbow.stet, and the longer arguments are in proofs/.
+These hold during a drag as well as after it, for any boxes, obstacles, options and saved data. The claims are in elbow.stet and proved.stet, and the longer arguments are in proofs/.
 - Every segment is exactly horizontal or vertical, none is empty, and every corner is a right-angled turn.
 - Both ends are on the boxes that you last gave, and leave them straight outward. A fixed end is at its own point, rounded down, and a floating one is in the middle of a side.
 - A connector keeps out of both of its boxes, unless an end has no way out, because every point that it may attach at leads straight into the other box. That covers restored connectors too.
-- When a box, an end or a segment is dragged, each line that had a hand-placed segment still has one. The dragged segment gets a line within the snap distance of the pointer, unless a box lies there. The proof doesn't say where on its line a segment is, or tell apart two on one line. It also leaves out a segment that a box lies on, the mark of one that's dragged into line with an end, and, if the edit lines up some segment's neighbors, any that's across and between two that are in line.
+- When a box, an end or a segment is dragged, each line that had a hand-placed segment still has one. The dragged segment gets the line that's described next, unless a box lies there. The proof doesn't say where on its line a segment is, or tell apart two on one line. It also leaves out a segment that a box lies on, the mark of one that's dragged into line with an end, and, if the edit lines up some segment's neighbors, any that's across and between two that are in line.
+- A segment is dragged to the nearest place that lines it up within the snap distance of the pointer. Failing that, it goes to the grid line nearest the pointer, or to the nearest such place within the snap distance of that line. Ties between grid lines go to the greater, and those out of range don't count. With the pointer back on the segment's old line, the route is exactly what it was.
+- Until a segment is dragged, the grid changes nothing about the route, the label or what `cancel` restores, and no call fails because of it.
 - When only the obstacles change, each line that had a hand-placed segment still has one, with no exceptions.
 - `hits` lists exactly the obstacles of your last list that share a point with the connector, other than those left out, in rising order.
 - With at most one hand-placed segment, no reroute leaves a loop, if the boxes are at least 3 apart, or are one box with room for two different ends.
@@ -120,7 +132,7 @@ These hold during a drag as well as after it, for any boxes, obstacles, options 
 - No call panics, unless memory runs out or a total, such as the connector's length, is too large for its number. That's checked on every call, and takes millions of segments.
 
 ## What's only tested
-By examples, and by random editing sessions that check the rules after every edit, with and without snapping:
+By examples, and by random editing sessions that check the rules after every edit, with and without snapping and a grid:
 - The hand-placed segments that the proof leaves out only go when a box covers them or nothing is left of them. Hand-placed segments keep their order, and with no obstacles the bends between them, and no other segment gains or loses its mark.
 - With no obstacles, a connector keeps its margin, where the boxes are more than two margins apart.
 - A straight connector that's pulled sideways stays across from the gap between its boxes, if that's at least 3 wide.
@@ -130,5 +142,7 @@ By examples, and by random editing sessions that check the rules after every edi
 - A new connector keeps its margin from every box if it can, with the fewest bends and then the shortest length. That's compared with a search of every segment, for up to 5 obstacles, where its own boxes are more than two margins apart.
 - Where the boxes have room between them, a connector with one or two dragged segments only hits the obstacles that they were put on. The rest of the ranking among obstacles only has examples there.
 - An obstacle that's out of the way doesn't change a new connector's route.
-- A segment snaps to the nearest place that lines it up, and a dragged label lands at the nearest point.
+- A dragged segment that a box would cover waits a margin away. One that's lined up with an end keeps its mark on an obstacle or inside its margin.
+- Boxes, ends, the label and dragging the whole still ignore the grid once segments have been dragged.
+- A dragged label lands at the nearest point.
 - `reset` forgets what was placed, `restore` accepts what `save` wrote, and `drag_whole` only fails out of range.
