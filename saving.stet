@@ -80,7 +80,6 @@ internal fn Saved.shape(self, margin: Margin) -> Shape fails Damage {
 
   for done, n in @hand_placed {
     invariant every i, run in runs { run.is_hand_placed == @hand_placed[..done].has(i) }
-    invariant runs.size == max(0, @points.size - 1) and are_between(runs, @points)
 
     edit run = runs.get(n) else fail :no_such_segment(n)
     run.is_hand_placed = true

@@ -102,11 +102,13 @@ proof fn gap_makes_room(terrain: Terrain) {
   claim terrain.has_room()
 
   prove every side: Side { terrain.lines.has(terrain.beside(terrain.source.box, side)) } by {
+    // Each side of the source's box has a line beside it.
     way_around_is_there(terrain, terrain.source.box, terrain.target.box, side)
   }
 
   // The same goes for the target's box.
   prove every side: Side { terrain.lines.has(terrain.beside(terrain.target.box, side)) } by {
+    // Each side of the target's box has a line beside it.
     way_around_is_there(terrain, terrain.target.box, terrain.source.box, side)
   }
 }
@@ -405,7 +407,7 @@ proof fn bridges_behind(terrain: Terrain, toward: Side, pin: Line) {
     bridge = [step(from, a), step(a, b), step(b, c), step(c, d), step(d, e), step(e, to)]
 
     // It doubles back along the pin, and climbs beside the source to the ring.
-    prove terrain.is_bridge(bridge, away, over, pin) by { cases toward }
+    prove terrain.is_bridge(bridge, away, over, pin)
 
     // That makes a course, like the shorter bridge above.
     bridge_makes_a_course(terrain, bridge, away, over, pin)
