@@ -115,25 +115,36 @@ A route with no loop is never changed for this. A saved connector opens as it wa
 These hold during a drag as well as after it, for any boxes, obstacles, options and saved data. The claims are in elbow.stet and proved.stet, and the longer arguments are in proofs/.
 - Every segment is exactly horizontal or vertical, none is empty, and every corner is a right-angled turn.
 - Both ends are on the boxes that you last gave, and leave them straight outward. A fixed end is at its own point, rounded down, and a floating one is in the middle of a side.
-- A connector keeps out of both of its boxes, unless an end has no way out, because every point that it may attach at leads straight into the other box. That covers restored connectors too.
-- When a box, an end or a segment is dragged, each line that had a hand-placed segment still has one. The dragged segment gets the line that's described next, unless a box lies there. The proof doesn't say where on its line a segment is, or tell apart two on one line. It also leaves out a segment that a box lies on, the mark of one that's dragged into line with an end, and, if the edit lines up some segment's neighbors, any that's across and between two that are in line.
-- A segment is dragged to the nearest place that lines it up within the snap distance of the pointer. Failing that, it goes to the grid line nearest the pointer, or to the nearest such place within the snap distance of that line. Ties between grid lines go to the greater, and those out of range don't count. With the pointer back on the segment's old line, the route is exactly what it was.
+- A connector never goes inside either of its boxes, though it may run along an outline. That covers restored connectors too. The exception is when an end has no way out, because every point that it may attach at leads straight into the other box.
+- When a box, an end or a segment is dragged, each line that had a hand-placed segment still has one, apart from the gaps below. When only the obstacles change, that holds for every such line.
+- A dragged segment is hand-placed on the first of these that applies, apart from the gaps below:
+  1. the nearest place that lines it up, within the snap distance of the pointer
+  2. the nearest such place within the snap distance of the grid line
+  3. the grid line, which is the one in range that's nearest the pointer, or the greater of two
+- With the pointer back on the segment's old line, `drag_segment` gives exactly the old route instead.
 - Until a segment is dragged, the grid changes nothing about the route, the label or what `cancel` restores, and no call fails because of it.
-- When only the obstacles change, each line that had a hand-placed segment still has one, with no exceptions.
 - `hits` lists exactly the obstacles of your last list that share a point with the connector, other than those left out, in rising order.
-- With at most one hand-placed segment, no reroute leaves a loop, if the boxes are at least 3 apart, or are one box with room for two different ends.
+- If at most one handle is hand-placed, no reroute leaves a loop, as long as the boxes are at least 3 apart, or are one box with room for two different ends.
 - On a connector from a box to itself, no reroute puts both ends on one point while the box offers them two, however many segments are hand-placed.
 - Avoiding a loop, keeping the ends apart, staying near a place and going round obstacles keep all of the rules above. That it does go round them is only tested.
 - Dragging the whole moves every segment by the same offset, and keeps what's hand-placed.
 - There's one handle on each segment. The label is on the segment that it names, starts halfway along, and keeps its share of the length, rounded down, until it's dragged.
-- `cancel` restores exactly what was there before the drag, with its list of obstacles. Dragging the ends and the obstacles back to where they began restores the route. A drag that fails changes nothing, and a segment's drag only fails for a stale handle.
+- `cancel` restores exactly what was there before the drag, with its list of obstacles.
+- In a drag of boxes, ends or obstacles, putting them all back restores the route. That isn't so for a `drag_obstacles` that joins a drag of a segment or of the whole (bug 4 in [REVIEWS.md](REVIEWS.md)).
+- A drag that fails changes nothing, and a segment's drag only fails for a stale handle.
 - `save`, and a `restore` that succeeds, keep the ends, the points, the label's share and which segments are hand-placed.
-- Every call ends. The proof doesn't say how soon.
-- No call panics, unless memory runs out or a total, such as the connector's length, is too large for its number. That's checked on every call, and takes millions of segments.
+- Every call ends. The proof doesn't say how soon, and among close obstacles it can take minutes (bug 2 in REVIEWS.md).
+- No call panics, unless memory runs out or a total, such as the connector's length, is too large for its number. The totals are checked on every call, and only millions of segments could make one too large.
+
+The rules about hand-placed and dragged segments have these gaps:
+- They only say that some hand-placed segment is on the line, and not where along it. So **of two segments on one line, one can be lost** (bug 1 in REVIEWS.md).
+- They leave out a segment that one of the connector's boxes lies on, even in part. So where it waits isn't proved, and that can be nearer than a margin (bug 3).
+- When a drag lines up some segment's neighbors, they leave out any segment that comes between two that are in line, and is at right angles to them. That's how bends dissolve.
+- A segment that's dragged into line with an end gets its line, but may stop being hand-placed. The next reroute can then move it.
 
 ## What's only tested
 By examples, and by random editing sessions that check the rules after every edit, with and without snapping and a grid:
-- The hand-placed segments that the proof leaves out only go when a box covers them or nothing is left of them. Hand-placed segments keep their order, and with no obstacles the bends between them, and no other segment gains or loses its mark.
+- The hand-placed segments that the proof leaves out only go when a box covers them or nothing is left of them. These tests don't tell apart two on one line either. Hand-placed segments keep their order, and with no obstacles the bends between them, and no other segment gains or loses its mark.
 - With no obstacles, a connector keeps its margin, where the boxes are more than two margins apart.
 - A straight connector that's pulled sideways stays across from the gap between its boxes, if that's at least 3 wide.
 - With no obstacles, no route ranks higher, by the whole ranking in NOTES.md, so segments that don't have to move stay put, and hand-placed ones stay near their places along their lines. That's compared with a slow search for new connectors and after each kind of reroute, on one box and however close two are. It leaves out edits that cover or dissolve a segment. Where a loop was avoided, it leaves out routes of over eight bends, and a drag into line with an end that leaves one hand-placed segment. Where loops aren't avoided, it also accepts the route that's best without the places, so there they only have examples.
