@@ -121,7 +121,7 @@ These hold during a drag as well as after it, for any boxes, obstacles, options 
   1. the nearest place that lines it up, within the snap distance of the pointer
   2. the nearest such place within the snap distance of the grid line
   3. the grid line, which is the one in range that's nearest the pointer, or the greater of two
-- With the pointer back on the segment's old line, `drag_segment` gives exactly the old route instead.
+- If that's the segment's old line, or the pointer is back on that line, `drag_segment` gives exactly the old route instead.
 - Until a segment is dragged, the grid changes nothing about the route, the label or what `cancel` restores, and no call fails because of it.
 - `hits` lists exactly the obstacles of your last list that share a point with the connector, other than those left out, in rising order.
 - If at most one handle is hand-placed, no reroute leaves a loop, as long as the boxes are at least 3 apart, or are one box with room for two different ends.
