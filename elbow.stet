@@ -162,7 +162,12 @@ pub fn Connector.drag_obstacles(edit self, obstacles: [Rect]) {
     @last_move is none
   }
 
-  claim (@last_move else @settled).is_followed_by(@shown, @options.margin)
+  // Once the pointer and the list are both back, so is the route.
+  claim if (@last_move else @settled).shape == @settled.shape and obstacles == @settled.obstacles {
+    identical(@shown.shape, @settled.shape)
+  } else {
+    (@last_move else @settled).is_followed_by(@shown, @options.margin)
+  }
 
   if @grip is none { @hold(:ends) }
   if @grip is some(:whole | :segment(_)) and @last_move is none { @last_move = @shown }
@@ -238,10 +243,13 @@ pub fn Connector.drag_label(edit self, pointer: Point) {
   claim never panics except [too_large]
   claim identical(@shown.shape, old @shown.shape) and @obstacles() == (old self).obstacles()
   claim @holds(:label, old self)
+  claim if pointer == @settled.label_point() { @shown.label == @settled.label }
 
   @hold(:label)
   @shown.label = share_nearest(@shown.shape.path, pointer)
 }
+
+fn State.label_point(self) -> Point { label_at(@shape.path, @label).point }
 
 // After any move, what `cancel` would restore is what was shown before the drag's first move.
 spec fn Connector.holds(self, grip: Grip, before: Connector) -> Bool {

@@ -1,7 +1,8 @@
 // Putting everything back in one drag restores what was there.
 
-import elbow { Connector, Rect }
-import ./helpers { at, block, drawn, facing, floating, rect }
+import elbow { Connector, Handle, Options, Rect }
+import random
+import ./helpers { at, block, drawn, facing, floating, random_end, random_obstacles, rect, slide }
 
 const far = rect(900, 900, 50, 50)
 const moved = Rect { ..far, x: 910 }
@@ -40,4 +41,44 @@ test "a label that's dragged back has exactly the share that it had" {
   connector.drag_label(start)
   connector.drag_boxes(connector.source().box, rect(420, 0, 120, 60))
   expect connector.label().point == at(270, 30)
+}
+
+type Held = ends | whole | segment | label
+
+// Moves what's held this far from where it was at the start.
+fn move_by(edit connector: Connector, start: Connector, held: Held, handle: Handle, by: Int) {
+  (box, label) = (start.target().box, start.label().point)
+  match held {
+    :ends => connector.drag_boxes(start.source().box, Rect { ..box, x: box.x + by })
+    :whole => connector.drag_whole(by, -by)
+    :segment => connector.drag_segment(handle, at(handle.point.x + by, handle.point.y + by))
+    :label => connector.drag_label(at(label.x + by, label.y + by))
+  }
+}
+
+// It's opened among obstacles that it wasn't routed for, so a reroute would often show.
+test "whatever is held, and whatever happens on the way" (seed: u64) {
+  var rng = random.new(seed)
+  options = Options { margin: 1 + rng.below(3), snap: rng.below(2), grid: 1 + rng.below(3) }
+  var edited = Connector(random_end(edit rng, 20), random_end(edit rng, 20), options)
+  for _ in 0..rng.below(3) { slide(edit edited, 0, rng.below(30) - 5) }
+  start = Connector.restore(edited.save(), options, random_obstacles(edit rng, 20, 4))
+  handle = start.handles()[rng.below(start.handles().size)]
+  for held in Held.all {
+    var connector = copy start
+    move_by(edit connector, start, held, handle, rng.below(9))
+    for _ in 0..3 {
+      if rng.below(2) == 0 {
+        move_by(edit connector, start, held, handle, rng.below(9) - 4)
+      } else {
+        connector.drag_obstacles(random_obstacles(edit rng, 20, 4))
+      }
+    }
+
+    is_list_first = rng.below(2) == 0
+    if is_list_first { connector.drag_obstacles(start.obstacles()) }
+    move_by(edit connector, start, held, handle, 0)
+    if not is_list_first { connector.drag_obstacles(start.obstacles()) }
+    expect connector.save() == start.save()
+  }
 }
