@@ -1,8 +1,7 @@
 # Notes
 
 ## Open questions
-- A dragged segment goes to the nearest grid line, but rule 6 says that dragging back restores what I had. So a segment that's off the grid is left as it was while the pointer is exactly on its old line, and one unit away it goes to the grid. Should the way back be wider, such as the snap distance?
-- A segment that a box would cover on the grid line waits on the side that's nearer that line. With a coarse grid, the other side can be nearer the pointer. Should the pointer choose?
+None.
 
 ## Rules that must always hold
 1. Every segment is exactly horizontal or vertical.
@@ -10,7 +9,7 @@
 3. A segment that I placed stays where I put it, unless one of the connector's boxes lands on it, or its neighbors line up so that nothing is left of it.
 4. A connector never runs through its own boxes, unless they overlap or touch so that an end has no way out.
 5. When I let go, there are no empty segments and no needless corners.
-6. Nothing is lost until I let go: dragging back, or canceling, restores what I had.
+6. Nothing is lost until I let go: canceling, or putting everything back in one drag, restores what I had, whatever kind of drag it is.
 7. The handles and the label are always on the connector.
 8. With at most one hand-placed segment, no reroute leaves a loop, if the boxes are at least 3 apart, or are one box with room for two different ends: no two segments share a point, unless they're neighbors.
 9. Avoiding a loop, keeping the ends apart or staying near a place never takes a segment that I placed off its line, or sends the connector through one of its boxes.
@@ -34,7 +33,8 @@
 - A segment may be placed inside the margin, which makes the margin that narrow on that side of the box.
 - A segment that's dragged into line with an end stops being hand-placed, unless it hits an obstacle there or runs inside one's margin. That means less than a whole margin away, even in a narrower gap, and obstacles that are left out don't count. It also keeps its mark if that's the only one, and the connector hits an obstacle where a new one wouldn't. One that a moving box lines up with is still hand-placed.
 - An end that moves into line dissolves nothing if the joined segment would go through a box, or meet an end from behind. A floating end is judged on the side that it was on.
-- A segment that's dragged back to exactly where it was is left as it was, even off the grid. So is one that the grid or lining up puts there. That isn't a reroute, even if the obstacles have changed during the drag.
+- A segment that's dragged back to exactly where it was is left as it was, even off the grid. So is one that the grid or lining up puts there. That isn't a reroute, so it may hit an obstacle that was added during the drag. The way back is exact: one unit away, it goes to the grid.
+- A label that's dragged back to exactly where it was keeps the share that it had, even if the obstacles have changed during the drag.
 - Boxes closer than two margins share the gap between them. Two floating ends avoid a gap of less than one margin, unless they can go straight across or a hand-placed segment is in it.
 - Each takes only a third of that gap if a hand-placed segment runs the way across it, and isn't in line with an end. That leaves one way to the segment and another back, if the gap is at least 3 wide.
 - Where the margins meet, a segment that's in line with one of an end's attachment points may come within the margin of that end's box. A loose end, or a box that's at most 1 thick, has a margin like any other.
@@ -54,7 +54,8 @@
 ### Obstacles
 - A connector hits an obstacle if they share any point, outline included. Distance along an outline counts as inside, and distance inside several at once counts once.
 - An obstacle that contains one of the connector's own boxes, or lies within one, is left out altogether, even if they share an outline.
-- Canceling restores the list, and dragging everything back restores the route. When only obstacles change, the route changes only if another now ranks higher, or if it was saved with a loop that no reroute may leave.
+- An obstacle that's listed twice may change a cramped route.
+- Canceling restores the list. Once the pointer and the list are both back, in either order, the route is exactly what it was, even if it had a hit. When only obstacles change, the route changes only if another now ranks higher, or if it was saved with a loop that no reroute may leave.
 - Dragging the whole and opening a saved connector don't reroute, so they may leave hits until the next reroute.
 - The connector keeps the margin from obstacles. A hand-placed segment whose place is inside that margin makes it that narrow on that side.
 - Where an obstacle is less than two margins from another box, a segment may run down the middle of the wider of their gaps, and on along either box. The middle is rounded down, but a segment that's in line with something may be on the other side of it. Any other segment keeps the whole margin from both.

@@ -45,7 +45,7 @@ Keep one `Connector` for each line in your diagram. It's a plain value, so a cop
 | `drag_segment(handle, pointer)` | Slides a segment sideways, to the nearest grid line or a place that lines it up. Pulling an end segment adds bends, and bends that line up dissolve. Fails with `StaleHandle` if the connector changed before the drag began. |
 | `drag_boxes(source, target, obstacles)` | Follows boxes that are moved or resized. Call it on each connector of the box. |
 | `drag_ends(source, target, obstacles)` | The same, and can also fix an end, float it or attach it to another box. |
-| `drag_obstacles(obstacles)` | Replaces the list of obstacles, and reroutes. It joins any drag that's in progress, and otherwise begins one. |
+| `drag_obstacles(obstacles)` | Replaces the list of obstacles, and reroutes. Giving the same list again doesn't reroute. It joins any drag that's in progress, and otherwise begins one. |
 | `drag_whole(dx, dy, obstacles)` | Carries everything along without rerouting, for when both boxes are dragged together. Fails with `OutOfRange` beyond the limits below. |
 | `drag_label(pointer)` | Moves the label along the connector. |
 | `release()`, `cancel()` | End the drag, and keep it or undo it. |
@@ -69,7 +69,7 @@ A dragged segment goes to the grid line nearest the pointer. It only ends up off
 Nothing else follows the grid, so round the boxes' positions yourself if you want them on it.
 
 ## Obstacles
-Pass the diagram's boxes as `obstacles`, and every reroute goes round them, whatever that costs in bends. You can pass the whole diagram: a box that contains one of the connector's own, or lies within one, is left out. If you do, pass the new list in the same move as the connector's own boxes, or their old outlines become obstacles. The list isn't saved, so give it to `restore` again.
+Pass the diagram's boxes as `obstacles`, and every reroute goes round them, whatever that costs in bends. You can pass the whole diagram: a box that contains one of the connector's own, or lies within one, is left out. If you do, pass the new list in the same move as the connector's own boxes, or their old outlines become obstacles. A lane that holds neither end is an obstacle like any other, so **leave out lanes that connectors should cross.** The list isn't saved, so give it to `restore` again.
 
 ```stet fragment
 var connector = Connector(source, target, obstacles: boxes)
@@ -130,7 +130,7 @@ These hold during a drag as well as after it, for any boxes, obstacles, options 
 - Dragging the whole moves every segment by the same offset, and keeps what's hand-placed.
 - There's one handle on each segment. The label is on the segment that it names, starts halfway along, and keeps its share of the length, rounded down, until it's dragged.
 - `cancel` restores exactly what was there before the drag, with its list of obstacles.
-- In a drag of boxes, ends or obstacles, putting them all back restores the route. That isn't so for a `drag_obstacles` that joins a drag of a segment or of the whole (bug 4 in [REVIEWS.md](REVIEWS.md)).
+- In any drag, putting back both what's held and the list of obstacles restores the route, in either order. A label that's put back has the share that it had.
 - A drag that fails changes nothing, and a segment's drag only fails for a stale handle.
 - `save`, and a `restore` that succeeds, keep the ends, the points, the label's share and which segments are hand-placed.
 - Every call ends. The proof doesn't say how soon, and among close obstacles it can take minutes (bug 2 in REVIEWS.md).
@@ -155,5 +155,5 @@ By examples, and by random editing sessions that check the rules after every edi
 - An obstacle that's out of the way doesn't change a new connector's route.
 - A dragged segment that a box would cover waits a margin away. One that's lined up with an end keeps its mark on an obstacle or inside its margin.
 - Boxes, ends, the label and dragging the whole still ignore the grid once segments have been dragged.
-- A dragged label lands at the nearest point.
+- A dragged label lands at the nearest point, unless it's put back.
 - `reset` forgets what was placed, `restore` accepts what `save` wrote, and `drag_whole` only fails out of range.

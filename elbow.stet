@@ -82,6 +82,9 @@ pub type Connector {
   last_move: State? = none,
 }
   claim @last_move is none or @grip is some(:whole | :segment(_))
+  claim if @last_move is some(moved) {
+    moved.shape.source == @shown.shape.source and moved.shape.target == @shown.shape.target
+  }
   claim if @grip is some(:segment(handle)) { handle.is_of(@settled.shape) }
   claim if @grip is some(:segment(_)) {
     @shown.shape.source == @settled.shape.source and @shown.shape.target == @settled.shape.target
@@ -163,7 +166,7 @@ pub fn Connector.drag_obstacles(edit self, obstacles: [Rect]) {
   }
 
   // Once the pointer and the list are both back, so is the route.
-  claim if (@last_move else @settled).shape == @settled.shape and obstacles == @settled.obstacles {
+  claim if @last_move?.shape == @settled.shape and obstacles == @settled.obstacles {
     identical(@shown.shape, @settled.shape)
   } else {
     (@last_move else @settled).is_followed_by(@shown, @options.margin)
@@ -171,8 +174,9 @@ pub fn Connector.drag_obstacles(edit self, obstacles: [Rect]) {
 
   if @grip is none { @hold(:ends) }
   if @grip is some(:whole | :segment(_)) and @last_move is none { @last_move = @shown }
-  @shown.shape =
-    (@last_move else @settled).followed(@source(), @target(), obstacles, @options.margin)
+  is_back = @last_move?.shape == @settled.shape and obstacles == @settled.obstacles
+  start = if is_back { @settled } else { @last_move else @settled }
+  @shown.shape = start.followed(@source(), @target(), obstacles, @options.margin)
   @shown.obstacles = obstacles
 }
 
@@ -246,7 +250,10 @@ pub fn Connector.drag_label(edit self, pointer: Point) {
   claim if pointer == @settled.label_point() { @shown.label == @settled.label }
 
   @hold(:label)
-  @shown.label = share_nearest(@shown.shape.path, pointer)
+
+  // A point only gives a share to the nearest unit, so dragging back has to be a case of its own.
+  is_back = pointer == @settled.label_point()
+  @shown.label = if is_back { @settled.label } else { share_nearest(@shown.shape.path, pointer) }
 }
 
 fn State.label_point(self) -> Point { label_at(@shape.path, @label).point }

@@ -187,11 +187,13 @@ fn slide_to(edit connector: Connector, held: Size, pointer: Int) -> ignorable Li
   none
 }
 
-// Drops the label somewhere, and returns how far along it is, and the length of the whole.
-fn move_label(edit rng: Rng, edit connector: Connector, world: Int) -> (Int, Int) {
-  connector.drag_label(at(rng.below(world), rng.below(world)))
+// Drops the label somewhere, and returns how far along it is, and the length of the whole. It's
+// none if that's where the label was, which leaves it the share that it had.
+fn move_label(edit rng: Rng, edit connector: Connector, world: Int) -> (Int, Int)? {
+  (pointer, start) = (at(rng.below(world), rng.below(world)), connector.label().point)
+  connector.drag_label(pointer)
   connector.release()
-  (distance_to_label(connector), length(connector))
+  if pointer == start { none } else { (distance_to_label(connector), length(connector)) }
 }
 
 fn random_options(edit rng: Rng) -> Options {
@@ -201,7 +203,10 @@ fn random_options(edit rng: Rng) -> Options {
 fn check_rules(edit rng: Rng, take connector: Connector, world: Int) {
   var share = (1, 2)
   for _ in 0..16 {
-    if rng.below(6) == 0 { share = move_label(edit rng, edit connector, world) }
+    if rng.below(6) == 0 {
+      share = move_label(edit rng, edit connector, world) else share
+    }
+
     before = pieces(connector)
     if rng.below(3) == 0 {
       move_ends(edit rng, edit connector, world)
