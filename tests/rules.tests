@@ -139,6 +139,11 @@ pub fn share_a_point(a: Piece, b: Piece) -> Bool {
   }
 }
 
+// Whether a piece is on the line of a place, and touches it.
+pub fn touches(piece: Piece, place: Piece) -> Bool {
+  is_in_line(piece, place) and share_a_point(piece, place)
+}
+
 // The number of pairs of pieces that share a point, and aren't neighbors.
 pub fn loop_count(connector: Connector) -> Int { loops_among(pieces(connector)) }
 
@@ -244,8 +249,9 @@ pub fn is_squeezed_out(all: [Piece], i: Int) -> Bool {
 }
 
 // Every hand-placed piece is still on its line, still hand-placed and in the same order, unless
-// it's excused. The `dragged` piece may lose its mark by becoming an end segment, which it can't if
-// another hand-placed piece is between it and that end. `held` is its place in `before`.
+// it's excused. Those that share a line each still touch their own place. The `dragged` piece may
+// lose its mark by becoming an end segment, which it can't if another hand-placed piece is between
+// it and that end. `held` is its place in `before`.
 pub fn expect_kept(
   before: [Piece],
   after: Connector,
@@ -256,7 +262,9 @@ pub fn expect_kept(
   var now = pieces(after), from = 0
   for (end, low, high) in [(0, 0, held), (now.size - 1, held + 1, before.size)] {
     is_cut_off = any i in low..high {
-      before[i].is_hand_placed and not is_excused(i) and not is_in_line(before[i], now[end])
+      before[i].is_hand_placed
+        and not is_excused(i)
+        and not (is_in_line(before[i], now[end]) and share_a_point(before[held], now[end]))
     }
 
     if not is_cut_off and dragged.any(piece => is_in_line(piece, now[end])) {
@@ -268,6 +276,11 @@ pub fn expect_kept(
     if not piece.is_hand_placed or is_excused(i) { continue }
     expect now[from..].any(other => other.is_hand_placed and is_in_line(piece, other))
     while not (now[from].is_hand_placed and is_in_line(piece, now[from])) { from += 1 }
+    shares_its_line = any n in 0..before.size {
+      n != i and before[n].is_hand_placed and not is_excused(n) and is_in_line(before[n], piece)
+    }
+
+    if shares_its_line { expect now.any(other => other.is_hand_placed and touches(other, piece)) }
   }
 }
 

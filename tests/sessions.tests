@@ -367,6 +367,28 @@ test "an obstacle that's out of the way changes nothing" (seed: u64) {
   expect connector.save() == before
 }
 
+// Chance seldom puts two segments on one line.
+test "segments that are dragged onto one line each keep their place" (seed: u64) {
+  var rng = random.new(seed)
+  (world, options) = ([16, 30][rng.below(2)], Options { margin: 1 + rng.below(2), snap: 0 })
+  (source, target) = (random_end(edit rng, world), random_end(edit rng, world))
+  var edited = Connector(source, target, options, random_obstacles(edit rng, world, 3))
+  for _ in 0..=rng.below(2) { slide(edit edited, 0, rng.below(world + 8) - 4) }
+  placed = pieces(edited).first_where(piece => piece.is_hand_placed) else return
+  for held, piece in pieces(edited) {
+    if piece.is_vertical != placed.is_vertical or piece.at == placed.at { continue }
+    var connector = copy edited
+    slide_to(edit connector, held, placed.at)
+    expect_no_forbidden_loop(connector)
+    connector = Connector.restore(connector.save(), options, connector.obstacles())
+    move_ends(edit rng, edit connector, world)
+    connector.release()
+    move_obstacles(edit rng, edit connector, world)
+    expect_sound(connector)
+    expect_no_forbidden_loop(connector)
+  }
+}
+
 // Chance seldom puts a far segment on an end's line, or has that end's segment hand-placed.
 test "the rules hold when any segment is dragged into line with an end" (seed: u64) {
   var rng = random.new(seed)
