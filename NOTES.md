@@ -6,7 +6,7 @@ None.
 ## Rules that must always hold
 1. Every segment is exactly horizontal or vertical.
 2. Both ends stay on their boxes, and an end that I fixed stays where I fixed it.
-3. A segment that I placed stays where I put it, unless one of the connector's boxes lands on it, or its neighbors line up so that nothing is left of it.
+3. A segment that I placed stays where I put it, even if another that I placed is on the same line, unless one of the connector's boxes lands on it, or its neighbors line up so that nothing is left of it.
 4. A connector never runs through its own boxes, unless they overlap or touch so that an end has no way out.
 5. When I let go, there are no empty segments and no needless corners.
 6. Nothing is lost until I let go: canceling, or putting everything back in one drag, restores what I had, whatever kind of drag it is.
@@ -22,12 +22,12 @@ None.
 
 ## Other rules
 - A connector is tidy during a drag too, so its handles may come and go before the release.
-- Routes are ranked by, in order: staying out of the connector's own boxes, the least distance inside obstacles, entering them the fewest times, using the fewest narrow gaps beside them, keeping the margin, keeping bends between hand-placed segments, fewest bends, keeping the length of hand-placed segments, their least total distance from their places, shortest length, moving the fewest segments, and running down the middle of the gap.
+- Routes are ranked by, in order: staying out of the connector's own boxes, keeping hand-placed segments that share a line at their places, the least distance inside obstacles, entering them the fewest times, using the fewest narrow gaps beside them, keeping the margin, keeping bends between hand-placed segments, fewest bends, keeping the length of hand-placed segments, their least total distance from their places, shortest length, moving the fewest segments, and running down the middle of the gap.
 - A segment that nobody placed runs where one did before, in line with an end, along a margin, down the middle of the gap, or two margins beyond both boxes. To get round an obstacle, it may also run along its margin or down the middle of one of its gaps. It may run as close to any box as it has to, but only if the route then hits less or uses fewer narrow gaps. The ranking is among those routes. Of a saved stretch of over ten such segments, only the first five and the last five count.
 - So a segment that nobody placed stays put, and a floating end keeps its side, only until another route ranks higher. The middle of a Z isn't centered again when a box moves. Dragging a segment can change a floating end's side too.
 - A hand-placed segment keeps its line, even if that takes extra bends. It grows, shrinks or turns around as its neighbors need.
 - Its place is the stretch of its line that it covered when the drag began, carried sideways if it's the one that's dragged. Its distance from there is the gap along the line, and is 0 if they touch, whichever way it now runs.
-- Staying near a place never costs a bend, a loop or the margin. If the nearest route would, as where loops aren't avoided or the search gives up, the places are left out of the ranking.
+- For a segment that has its line to itself, staying near its place never costs a bend, a loop or the margin. If the nearest route would, as where loops aren't avoided or the search gives up, the places are left out of the ranking.
 - A hand-placed segment gives way when a box lies on it, outline included, and the boxes and their margins leave none of it free. If the box is released there, the segment is forgotten.
 - A segment that's dragged to where a box would cover it waits a margin away, on the nearer side, even off the grid. That's judged from the grid line or the place that lines it up, and not from the pointer.
 - A segment may be placed inside the margin, which makes the margin that narrow on that side of the box.
@@ -40,7 +40,9 @@ None.
 - Where the margins meet, a segment that's in line with one of an end's attachment points may come within the margin of that end's box. A loose end, or a box that's at most 1 thick, has a margin like any other.
 - If an end is buried in the other box, the connector runs inside boxes for as short a distance as it can, even if a longer way through them would miss an obstacle.
 - If the best route has a loop, it's replaced. With at most one hand-placed segment, avoiding the loop ranks just after keeping the margin. With several, having the fewest loops ranks just after the fewest bends. README.md gives the limits on those searches.
-- Hand-placed pieces of one line, with only a detour between them, count as one hand-placed segment. The search measures each from the place by itself, so it can rarely miss the nearest route with such pieces.
+- Hand-placed segments that share a line each touch their own place, even if that costs bends, a margin or a hit. A segment may run across an end of such a place, to get there.
+- Two of them with no other hand-placed segment between them join into one, unless the stretch between their places has a box on it or enters an obstacle's margin. That one touches both places, and is an ordinary hand-placed segment from then on. Until they join, they count as two in the rules for loops.
+- A segment that only comes back to a hand-placed one's line isn't hand-placed, unless that one met the next at a bend.
 - To avoid a loop, a segment may run halfway between two others, however close they are, or a margin or two beyond the outermost. It may also run in the middle third of the gap between close boxes, even one that floating ends would avoid. That's only done where it saves a loop or a bend.
 - A saved connector opens with any loop that it had, even with both ends on one point, and keeps it until a drag of a segment, a box or an end reroutes it, or it's reset.
 - Starting a different kind of drag, or taking another handle, releases the drag in progress. Replacing the obstacles alone joins whatever drag is in progress, and otherwise begins one. In a drag of a segment or of the whole, it reroutes what the last move showed.

@@ -137,15 +137,15 @@ These hold during a drag as well as after it, for any boxes, obstacles, options 
 - No call panics, unless memory runs out or a total, such as the connector's length, is too large for its number. The totals are checked on every call, and only millions of segments could make one too large.
 
 The rules about hand-placed and dragged segments have these gaps:
-- They only say that some hand-placed segment is on the line, and not where along it. So **of two segments on one line, one can be lost** (bug 1 in REVIEWS.md).
+- They only say that some hand-placed segment is on the line, and not where along it. That two on one line each keep their place is only tested.
 - They leave out a segment that one of the connector's boxes lies on, even in part. So where it waits isn't proved, and that can be nearer than a margin (bug 3).
 - When a drag lines up some segment's neighbors, they leave out any segment that comes between two that are in line, and is at right angles to them. That's how bends dissolve.
 - A segment that's dragged into line with an end gets its line, but may stop being hand-placed. The next reroute can then move it.
 
 ## What's only tested
 By examples, and by random editing sessions that check the rules after every edit, with and without snapping and a grid:
-- The hand-placed segments that the proof leaves out only go when a box covers them or nothing is left of them. These tests don't tell apart two on one line either. Hand-placed segments keep their order, and with no obstacles the bends between them, and no other segment gains or loses its mark.
-- With no obstacles, a connector keeps its margin, where the boxes are more than two margins apart.
+- The hand-placed segments that the proof leaves out only go when a box covers them or nothing is left of them. Those that share a line each touch their own place after every edit. Hand-placed segments keep their order, and with no obstacles the bends between them, and no other segment gains or loses its mark.
+- With no obstacles, a connector keeps its margin, where the boxes are more than two margins apart, unless a segment that shares its line has its place there.
 - A straight connector that's pulled sideways stays across from the gap between its boxes, if that's at least 3 wide.
 - With no obstacles, no route ranks higher, by the whole ranking in NOTES.md, so segments that don't have to move stay put, and hand-placed ones stay near their places along their lines. That's compared with a slow search for new connectors and after each kind of reroute, on one box and however close two are. It leaves out edits that cover or dissolve a segment. Where a loop was avoided, it leaves out routes of over eight bends, and a drag into line with an end that leaves one hand-placed segment. Where loops aren't avoided, it also accepts the route that's best without the places, so there they only have examples.
 - With no obstacles, no route on any other lines has fewer bends, and no loop stays that could go at no cost. That's compared with a search of every unit step, wherever loops are avoided, for up to three hand-placed segments and seven bends. For a new connector between boxes more than two margins apart, it compares the length too. Removing some loops while others have to stay only has examples.

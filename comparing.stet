@@ -16,7 +16,8 @@ internal fn ranks_higher(
   claim never panics except [too_large]
 
   guides = present.map(Guide.of)
-  (terrain, plain_legs) = (terrain_for(source, target, guides, margin), legs(guides))
+  terrain = terrain_for(source, target, guides, margin)
+  plain_legs = legs_for(terrain, guides, obstacles)
   var detour = Detour(terrain, plain_legs, obstacles)
 
   // The middle of a gap may be a whole margin from the obstacle that it's shared with.

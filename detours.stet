@@ -162,10 +162,6 @@ fn notice(
   is_new
 }
 
-fn begins_leg(run: Run, legs: [Leg], leg: Int) -> Bool {
-  run.is_hand_placed and legs.get(leg)?.pin?.line == run.line()
-}
-
 // Gives each leg the surroundings of these obstacles, and of those that it may hug.
 fn Detour.legs_knowing(self, known: Noticed) -> List<Leg> {
   proved require is_table(known, @legs.size, @obstacles.boxes.size)

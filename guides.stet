@@ -10,15 +10,30 @@ import ./totals { plus }
 
 // The stretch of its line that a segment takes up, and which way it runs from the source. `place`
 // is the stretch that it took up when the drag began, which only differs if an edit is routed
-// twice.
-internal data Extent { span: Span, heading: Side, place: Span }
+// twice. If it was joined from several hand-placed segments, `parts` has the place of each.
+internal data Extent { span: Span, heading: Side, place: Span, parts: List<Span> = [] }
 
 internal fn Extent.of(segment: Segment) -> Extent {
   Extent { span: segment.span(), heading: segment.heading(), place: segment.span() }
 }
 
+fn Extent.places(self) -> List<Span> {
+  if @parts.is_empty() { [@place] } else { @parts }
+}
+
 fn Extent.joined(self, later: Extent) -> Extent {
-  Extent { ..self, span: @span.joined(later.span), place: @place.joined(later.place) }
+  Extent {
+    span: @span.joined(later.span),
+    heading: @heading,
+    place: @place.joined(later.place),
+    parts: @places() + later.places(),
+  }
+}
+
+// The least that a segment has to cover to touch all of its places, unless they share a point.
+fn Extent.bridge(self) -> Span? {
+  (low, high) = (try @parts.map(part => part.high).min(), try @parts.map(part => part.low).max())
+  if low < high { Span { low, high } } else { none }
 }
 
 // The router has to run along a line that was placed by hand, and only prefers any other. Only a
@@ -31,14 +46,26 @@ internal fn Guide.of(run: Run) -> Guide {
   Guide { line: run.line(), placed: if run.is_hand_placed { Extent.of(run.segment) } else { none } }
 }
 
-// Gives a hand-placed guide the place of the one on its line among these.
+// Returns a guide for each of the hand-placed segments that this one was joined from.
+fn Guide.parts(self) -> List<Guide> {
+  claim if @is_hand_placed() { has_placed_guide(result, @line) }
+
+  extent = @placed else return [self]
+  if extent.parts.is_empty() { return [self] }
+  extent.parts.map(place => Guide {
+    line: @line,
+    placed: Extent { span: place, heading: extent.heading, place },
+  })
+}
+
+// Gives a hand-placed guide the place of the nearest one on its line among these.
 internal fn Guide.with_place_from(self, earlier: [Guide]) -> Guide {
   claim result.line == @line and result.is_hand_placed() == @is_hand_placed()
 
   extent = @placed else return self
-  pin = legs(earlier).filter_map(leg => leg.pin).first_where(pin => pin.line == @line)
-    else return self
-  Guide { ..self, placed: Extent { ..extent, place: pin.extent.place } }
+  on_line = earlier.filter(guide => guide.line == @line).filter_map(guide => guide.placed)
+  nearest = on_line.min_by(other => other.place.distance_to(extent.span)) else return self
+  Guide { ..self, placed: Extent { ..extent, place: nearest.place, parts: nearest.parts } }
 }
 
 // A hand-placed segment, as the router sees it.
@@ -53,6 +80,8 @@ internal data Leg {
   lines: List<Line> = [],
   lanes: List<Line> = [],
   is_tethered: Bool = false,
+  // The places that its hand-placed segment has to touch, whatever that costs.
+  anchors: List<Span> = [],
   surroundings: Surroundings? = none,
   // If it has any of these, its search looks toward them first. That changes which route wins a
   // tie.
@@ -66,15 +95,13 @@ internal data Leg {
 // A leg's search costs the square of its number of lines. No good route has this many in one leg.
 const max_lines = 10
 
-// Every leg but the first has a pin, which isn't on the same line as the one before it.
+// Every leg but the first has a pin.
 internal spec fn are_legs(legs: [Leg]) -> Bool {
   legs.size >= 1
     and legs[0].pin is none
     and legs.all(leg => leg.lines.size <= max_lines)
     and every i in 1..legs.size {
-      legs[i].pin is some(pin)
-        and legs[i].lines.first() == pin.line
-        and legs[i - 1].pin?.line != pin.line
+      legs[i].pin is some(pin) and legs[i].lines.first() == pin.line
     }
 }
 
@@ -83,7 +110,7 @@ internal spec fn have_same_pins(a: [Leg], b: [Leg]) -> Bool {
   a.size == b.size and every i in 0..a.size { a[i].pin == b[i].pin and a[i].lines == b[i].lines }
 }
 
-spec fn has_pin(legs: [Leg], line: Line) -> Bool {
+internal spec fn has_pin(legs: [Leg], line: Line) -> Bool {
   any leg in legs { leg.pin?.line == line }
 }
 
@@ -93,15 +120,14 @@ internal fn legs(guides: [Guide]) -> List<Leg> {
     if guide.is_hand_placed() { has_pin(result, guide.line) }
   }
 
+  shared = shared_lines(guides)
   var found: List<Leg> = [Leg { pin: none }]
   for guide in guides {
     if guide.placed is some(extent) {
-      // Pieces of one line with only a detour between them count as one pin.
-      if edit found[found.size - 1].pin is some(pin) and pin.line == guide.line {
-        pin.extent = pin.extent.joined(extent)
-      } else {
-        found.push(Leg { pin: Pin { line: guide.line, extent } })
-      }
+      // Only their places tell apart segments on one line, so one that left its own would be lost.
+      is_anchored = shared.has(guide.line) or not extent.parts.is_empty()
+      anchors: List<Span> = if is_anchored { extent.places() } else { [] }
+      found.push(Leg { pin: Pin { line: guide.line, extent }, anchors })
     }
 
     // A saved connector may have any number of guides in a leg. This keeps those at each end.
@@ -113,18 +139,79 @@ internal fn legs(guides: [Guide]) -> List<Leg> {
   found
 }
 
+// The lines that have more than one hand-placed guide.
+fn shared_lines(guides: [Guide]) -> Set<Line> {
+  var seen = Set<Line>(), shared = Set<Line>()
+  for guide in guides {
+    if guide.is_hand_placed() and not seen.add(guide.line) { shared.add(guide.line) }
+  }
+
+  shared
+}
+
+// Joins hand-placed guides on one line, where there's only a detour between them. They stay apart
+// if something is in the way of a segment that would touch all of their places.
+internal fn united(guides: [Guide], is_blocked: fn(Line, Span) -> Bool) -> List<Guide> {
+  claim every guide in guides {
+    if guide.is_hand_placed() { has_placed_guide(result, guide.line) }
+  }
+
+  var kept = List<Guide>(), last_placed: Size = 0
+  for guide in guides.flat_map(each => each.parts()) {
+    if guide.placed is some(extent) {
+      if edit kept.get(last_placed) is some(last)
+          and last.line == guide.line
+          and last.placed?.joined(extent) is some(both)
+          and not (both.bridge() is some(bridge) and is_blocked(guide.line, bridge)) {
+        last.placed = both
+        kept.push(Guide { line: guide.line })
+        continue
+      }
+
+      last_placed = kept.size
+    }
+
+    kept.push(guide)
+  }
+
+  kept
+}
+
+// Whether this leg of a route begins with this run, given that the leg before it has begun.
+internal fn begins_leg(run: Run, legs: [Leg], leg: Int) -> Bool {
+  run.is_hand_placed and legs.get(leg)?.pin?.line == run.line()
+}
+
 // The total distance of a route's hand-placed segments from their places, in the legs that it was
 // found for.
-internal fn distance_from_places(runs: [Run], wanted: [Leg]) -> Int {
-  found = legs(runs.map(Guide.of))
+internal fn distance_from_places(runs: [Run], legs: [Leg]) -> Int {
   var total = 0
-  for i, leg in wanted {
-    if leg.pin is some(pin) and found.get(i)?.pin is some(now) {
-      total = plus(total, now.extent.span.distance_to(pin.extent.place))
-    }
+  for i, span in spans_of_pins(runs, legs) {
+    if legs.get(i + 1)?.pin is some(pin) { total = plus(total, span.distance_to(pin.extent.place)) }
   }
 
   total
+}
+
+// The stretch that a route has of each pin's line, from its first piece to its last.
+fn spans_of_pins(runs: [Run], legs: [Leg]) -> List<Span> {
+  var spans = List<Span>()
+  for run in runs {
+    if begins_leg(run, legs, spans.size + 1) {
+      spans.push(run.segment.span())
+    } else if run.is_hand_placed and edit spans.last() is some(span) {
+      span = span.joined(run.segment.span())
+    }
+  }
+
+  spans
+}
+
+// Whether this leg's pin meets the next one directly.
+internal fn ends_at_a_corner(legs: [Leg], leg: Size) -> Bool {
+  legs.get(leg) is some(own)
+    and legs.get(leg + 1)?.pin is some(next)
+    and own.has_corner_with(next.line)
 }
 
 // Whether this leg's pin meets the next one directly, at a bend that was placed by hand.

@@ -1,6 +1,6 @@
 // The diagram's other boxes: which of them count, and which a connector hits.
 
-import ./geometry { Area, Line, Point, Rect }
+import ./geometry { Area, Line, Point, Rect, Span }
 import ./guides { Guide }
 import ./path { Path, Segment, is_between }
 import ./terrain { Margin }
@@ -32,6 +32,17 @@ internal fn Obstacles.new(all: [Rect], a: Rect, b: Rect, guides: [Guide]) -> Obs
   })
 
   Obstacles { boxes, places }
+}
+
+// Whether an obstacle is on this stretch of a line, or has its margin there. One that's beside a
+// place on the line has had its margin narrowed to it.
+internal fn Obstacles.block(self, line: Line, span: Span, margin: Margin) -> Bool {
+  @boxes.any(box => {
+    zone = box.widened(margin - 1)
+    line.area(span).meets(zone)
+      and (line.area(span).meets(box.area())
+        or not @places.any(place => place.line == line and place.area.meets(zone)))
+  })
 }
 
 // Returns the positions in the list of the obstacles that a path hits.

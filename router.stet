@@ -13,7 +13,10 @@ part proofs/trail
 
 import ./ends { End, Port, can_keep_out, share_a_box }
 import ./geometry { Area, Axis, Coordinate, Length, Line, Point, Rect, Side, Span, everywhere }
-import ./guides { Extent, Guide, Leg, are_legs, distance_from_places, have_same_pins, legs }
+import ./guides {
+  Extent, Guide, Leg, are_legs, begins_leg, distance_from_places, ends_at_a_corner, has_pin,
+  have_same_pins, legs, united,
+}
 import ./obstacles { Obstacles }
 import ./path { Segment, are_disjoint, keeps_out }
 import ./route {
@@ -68,6 +71,7 @@ fn Cost.exchanged(self, given: Cost, taken: Cost) -> Cost {
     crossing: exchanged(@crossing, given.crossing, taken.crossing),
     toll: Toll {
       loops: counted(@toll.loops, Int(taken.toll.loops) - given.toll.loops),
+      strays: counted(@toll.strays, Int(taken.toll.strays) - given.toll.strays),
       inside: exchanged(@toll.inside, given.toll.inside, taken.toll.inside),
       entries: counted(@toll.entries, Int(taken.toll.entries) - given.toll.entries),
       squeezes: counted(@toll.squeezes, Int(taken.toll.squeezes) - given.toll.squeezes),
@@ -160,6 +164,8 @@ fn positions(lines: [Line], axis: Axis) -> List<Coordinate> {
   found.dedup()
   found
 }
+
+fn Grid.has_point(self, point: Point) -> Bool { @xs.has(point.x) and @ys.has(point.y) }
 
 // Where a route along this axis crosses the grid's lines.
 fn Grid.stops(self, axis: Axis) -> [Coordinate] {
@@ -262,6 +268,15 @@ fn usual_lines(legs: [Leg], number: Size, terrain: Terrain) -> List<Line> {
 
   var lines = terrain.lines + legs[number].lines
   if legs.get(number + 1)?.pin is some(next) { lines.push(next.line) }
+
+  // A route may have to join or leave a pin at an end of its anchor.
+  for leg in legs[number..].first_items(2) {
+    pin = leg.pin else continue
+    for at in leg.anchors.flat_map(anchor => [anchor.low, anchor.high]) {
+      lines.push(Line { axis: pin.line.axis.other(), at })
+    }
+  }
+
   lines
 }
 
@@ -286,11 +301,9 @@ internal fn find(
   }
 
   terrain = terrain_for(source, target, guides, margin)
-  all_legs = legs(guides)
+  all_legs = legs_for(terrain, guides, obstacles)
   plain = refined(cheapest_route(terrain, all_legs), terrain, all_legs)
-  runs = round_obstacles(plain, terrain, all_legs, obstacles).runs
-  proof two_pins_make_two_marks(runs, all_legs)
-  runs
+  round_obstacles(plain, terrain, all_legs, obstacles).runs
 }
 
 fn terrain_for(source: End, target: End, guides: [Guide], margin: Margin) -> Terrain {
@@ -304,6 +317,19 @@ fn terrain_for(source: End, target: End, guides: [Guide], margin: Margin) -> Ter
   }
 
   terrain
+}
+
+// Hand-placed segments on one line join into one, unless a box is between them.
+fn legs_for(terrain: Terrain, guides: [Guide], obstacles: Obstacles) -> List<Leg> {
+  claim are_legs(result)
+  claim every guide in guides {
+    if guide.is_hand_placed() { has_pin(result, guide.line) }
+  }
+
+  legs(united(guides, (line, span) => {
+    terrain.own_boxes().any(box => line.area(span).meets(box.area()))
+      or obstacles.block(line, span, terrain.margin)
+  }))
 }
 
 // A whole route, and what's wrong with it.
@@ -533,6 +559,7 @@ fn Search.visit(edit self, trail: [Step]) {
     if step.may_go(heading, @legs[@number]) {
       @go_to_goal(trail, heading)
       @go_on(trail, heading)
+      if step.is_start { @go_to_anchors(trail, heading) }
     }
   }
 }
@@ -561,11 +588,7 @@ fn Search.go_to_goal(edit self, trail: [Step], heading: Side) {
 fn Search.go_on(edit self, trail: [Step], heading: Side) {
   proved require @is_linked_to(trail) and @is_in_order(trail) and @may_go(trail, heading)
   spec last = trail[trail.size - 1]
-  claim @continues(old self) and @is_linked_to(trail) and @is_in_order(trail)
-  claim @is_settled == old @is_settled
-    and @best == old @best
-    and @has_all_of(trail, old self, trail)
-  claim if @has_good_in_queue() { (old self).has_good_in_queue() or last.is_good(@terrain) }
+  claim @has_only_queued(old self, trail)
   claim if last.is_good(@terrain)
       and @grid.next(last.point, heading) is some(next)
       and @terrain.is_clear(Segment { from: last.point, to: next }) {
@@ -574,6 +597,37 @@ fn Search.go_on(edit self, trail: [Step], heading: Side) {
 
   next = @grid.next(trail[trail.size - 1].point, heading) else return
   prove @grid.stops(heading.axis.other()).has(last.point.along(heading.axis.other()))
+  @go_to(trail, heading, next)
+}
+
+// It's a leg's first step that has to touch its anchors, so it may go straight to each that's
+// ahead. That way no later step has to know whether the route has been there.
+fn Search.go_to_anchors(edit self, trail: [Step], heading: Side) {
+  proved require @is_linked_to(trail) and @is_in_order(trail) and @may_go(trail, heading)
+  claim @has_only_queued(old self, trail)
+
+  from = trail[trail.size - 1].point
+  for anchor in copy @legs[@number].anchors {
+    invariant @has_only_queued(old self, trail)
+
+    at = if heading.sign > 0 { anchor.low } else { anchor.high }
+    point = from.onto(Line { axis: heading.axis.other(), at })
+    if Port { point: from, side: heading }.faces(point) and @grid.has_point(point) {
+      @go_to(trail, heading, point)
+    }
+  }
+}
+
+// Queues a step from the trail's last to this crossing, unless there's a way there that's as cheap.
+fn Search.go_to(edit self, trail: [Step], heading: Side, next: Point) {
+  proved require @is_linked_to(trail) and @is_in_order(trail) and @may_go(trail, heading)
+  spec last = trail[trail.size - 1]
+  proved require Port { point: last.point, side: heading }.faces(next) and @grid.has_point(next)
+  claim @has_only_queued(old self, trail)
+  claim if last.is_good(@terrain) and @terrain.is_clear(Segment { from: last.point, to: next }) {
+    @has_found(trail, next, heading)
+  }
+
   slot = @grid.slot(next, heading)
 
   // A step never lowers the cost, so this saves working it out.
@@ -615,6 +669,11 @@ fn step_to(trail: [Step], heading: Side, point: Point, leg: Leg, terrain: Terrai
     cost.crowd(terrain.crowding(line, span, heading))
   }
 
+  if last.is_start {
+    cost.toll.strays =
+      counted(cost.toll.strays, leg.anchors.count(anchor => not anchor.meets(span)))
+  }
+
   if leg.is_wary and is_tangling(trail, point, leg) { cost.toll.loops = counted(cost.toll.loops) }
   if heading != last.heading { cost.bends = counted(cost.bends) }
   if is_new_segment {
@@ -636,7 +695,7 @@ fn step_to(trail: [Step], heading: Side, point: Point, leg: Leg, terrain: Terrai
 fn Cost.join_pin(edit self, step: Step, heading: Side, leg: Leg) {
   claim @crossing == old @crossing
 
-  Extent { span, heading: former, place } = leg.pin?.extent else return
+  Extent { span, heading: former, place, .. } = leg.pin?.extent else return
   lost = if heading == former { span.behind(step.point, heading) } else { span.length() }
   @lost_length = plus(@lost_length, lost)
   if leg.is_tethered and step.is_start {
@@ -649,7 +708,7 @@ fn Cost.join_pin(edit self, step: Step, heading: Side, leg: Leg) {
 fn Cost.leave_pin(edit self, step: Step, leg: Leg) {
   claim @crossing == old @crossing
 
-  Extent { span, heading, place } = leg.pin?.extent else return
+  Extent { span, heading, place, .. } = leg.pin?.extent else return
   if not step.is_on_pin { return }
   back = step.heading.opposite()
   if step.heading == heading {
@@ -661,7 +720,13 @@ fn Cost.leave_pin(edit self, step: Step, leg: Leg) {
   }
 }
 
-// The terrain and the legs are only for the claims.
+// Whether the segment from one step to the next is hand-placed. One that only comes back to the
+// pin's line isn't, unless it does so to keep a hand-placed bend.
+fn is_placed(last: Step, step: Step, legs: [Leg]) -> Bool {
+  step.is_on_pin and (last.is_start or ends_at_a_corner(legs, last.leg))
+}
+
+// The terrain is only for the claims.
 fn route_to(last: Step, trail: [Step], terrain: Terrain, legs: [Leg]) -> List<Run> {
   proved require is_trail(trail, terrain, legs) and is_last(last, trail, terrain, legs)
   claim joins(result, terrain.source, terrain.target) and has_pins_after(result, legs, 0)
@@ -685,7 +750,7 @@ fn route_to(last: Step, trail: [Step], terrain: Terrain, legs: [Leg]) -> List<Ru
 
     var run = Run {
       segment: Segment { from: trail[previous].point, to: step.point },
-      is_hand_placed: step.is_on_pin,
+      is_hand_placed: is_placed(trail[previous], step, legs),
     }
 
     if runs.first() is some(later) and later.segment.heading() == step.heading {

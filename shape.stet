@@ -166,7 +166,19 @@ fn Shape.with_segment_on(
   wanted = dissolved(guides)
   shape = routed(@source, @target, wanted, obstacles, margin)
   (before, after) = (dissolved(guides[..segment + 1]), dissolved(guides[segment..]))
-  shape.straightened(line, has_only(before, line), has_only(after, line), wanted, obstacles, margin)
+  place = @runs[segment].segment.span()
+  is_nearest_source = has_only(before, line) and shape.may_be_from(0, place)
+  is_nearest_target = has_only(after, line) and shape.may_be_from(shape.runs.size - 1, place)
+  shape.straightened(line, is_nearest_source, is_nearest_target, wanted, obstacles, margin)
+}
+
+// Whether this could be the segment that had this place. Any that shares its line touches its own.
+fn Shape.may_be_from(self, segment: Size, place: Span) -> Bool {
+  require segment < @runs.size
+
+  held = @runs[segment].segment
+  held.span().meets(place)
+    or @runs.count(run => run.is_hand_placed and run.line() == held.line()) == 1
 }
 
 // Whether nothing on another line is hand-placed.

@@ -7,10 +7,13 @@ import ./terrain { Terrain }
 import ./totals { Count, counted, plus }
 import ./zones { Passage, Zone }
 
-// What a route runs into. The fields are compared in this order, and all before the margin.
+// What a route runs into or misses. The fields are compared in this order, and all before the
+// margin.
 internal data Toll {
   // How often it runs into itself. Only a wary search counts this.
   loops: Count = 0,
+  // How many of its anchors it doesn't touch.
+  strays: Count = 0,
   // The length that's inside obstacles, or on their outlines.
   inside: Int = 0,
   // How often it runs into them. That may take no length, as when an obstacle has no thickness.

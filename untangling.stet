@@ -66,10 +66,9 @@ fn with_lanes(plain_legs: [Leg], best: Found, terrain: Terrain) -> List<Leg> {
   claim have_same_pins(result, plain_legs)
 
   var all_legs = copy plain_legs
-  for i, leg in plain_legs {
+  for i in 0..plain_legs.size {
     // Lanes take time, and two pins that still meet have no segment between them to use one.
-    is_corner = plain_legs.get(i + 1)?.pin is some(next) and leg.has_corner_with(next.line)
-    if not is_corner or best.cost.lost_corners > 0 {
+    if not ends_at_a_corner(plain_legs, i) or best.cost.lost_corners > 0 {
       extra = lanes(all_legs, i, terrain)
       if edit all_legs[i].surroundings is some(around) { around.survey(extra) }
       all_legs[i].lanes = extra
@@ -252,7 +251,7 @@ fn Untangling.offer(edit self, corner: Size, way: Step, rest: Size?, cost: Cost)
   if @terrain.crossing(segment.line(), segment.span()) > 0 { return }
   loops = if rest is some(i) { @loops_with(segment, @tried[i]) } else { 0 }
   if loops > @max_loops { return }
-  run = Run { segment, is_hand_placed: way.is_on_pin }
+  run = Run { segment, is_hand_placed: is_placed(@trail[corner], way, @legs) }
   spec runs = [run] + @runs_at(rest)
   tail = Tail { run, corner, rest, loops, cost, runs: proof_only(runs) }
 

@@ -13,8 +13,6 @@ spec fn Grid.has_line(self, line: Line) -> Bool {
   any i in 0..stops.size { stops[i] == line.at and stretches.get(i) == everywhere }
 }
 
-spec fn Grid.has_point(self, point: Point) -> Bool { @xs.has(point.x) and @ys.has(point.y) }
-
 // The crossing and the heading that a slot stands for.
 spec fn Grid.point_at(self, slot: Int) -> Point? {
   opaque
@@ -61,6 +59,19 @@ spec fn Search.has_all_of(self, trail: [Step], before: Search, former: [Step]) -
       if before.has_found(former, point, heading) { @has_found(trail, point, heading) }
     }
   }
+}
+
+// The search has only queued ways on from the trail's last step.
+spec fn Search.has_only_queued(self, before: Search, trail: [Step]) -> Bool {
+  @continues(before)
+    and @is_linked_to(trail)
+    and @is_in_order(trail)
+    and @is_settled == before.is_settled
+    and @best == before.best
+    and @has_all_of(trail, before, trail)
+    and (not @has_good_in_queue()
+      or before.has_good_in_queue()
+      or (trail.last() is some(last) and last.is_good(@terrain)))
 }
 
 // Going this way from the point, the search has found the next crossing and any goal, if they're

@@ -85,9 +85,9 @@ spec fn are_starts(starts: [Step], leg: Int, trail: [Step], terrain: Terrain, le
   }
 }
 
-// The runs include a hand-placed one on the pin of each leg after this one.
+// The runs include a hand-placed one of its own on the pin of each leg after this one.
 spec fn has_pins_after(runs: [Run], legs: [Leg], leg: Int) -> Bool {
-  every i in 0..legs.size {
+  runs.count(run => run.is_hand_placed) >= legs.size - 1 - max(leg, 0) and every i in 0..legs.size {
     if i > leg and legs[i].pin is some(pin) { has_placed(runs, pin.line) }
   }
 }
@@ -120,11 +120,6 @@ spec fn is_untangled(runs: [Run], terrain: Terrain, legs: [Leg]) -> Bool {
   is_found(runs, terrain, legs)
     and (not share_a_box(source, target) or has_two_ends(runs))
     and (not can_avoid_loops(source, target) or legs.size > 2 or is_loop_free(runs))
-}
-
-proof fn two_pins_make_two_marks(runs: [Run], legs: [Leg]) {
-  require are_legs(legs) and has_pins_after(runs, legs, 0)
-  claim if legs.size > 2 { runs.count(run => run.is_hand_placed) > 1 }
 }
 
 // A route from one of the source's sides will do for the whole, and can't end where it began.

@@ -1,8 +1,8 @@
 // Hand-placed segments that share a line each stay at their own place.
 
-import elbow { Connector, Options }
-import ./helpers { drag_target, drawn, first, fixed_on, hand_placed, rect, slide }
-import ./rules { loop_count, pieces }
+import elbow { Connector, End, Options }
+import ./helpers { drag_target, drawn, first, fixed_on, hand_placed, rect, redrawn, slide }
+import ./rules { loop_count, pieces, touches }
 
 // The stretch that each hand-placed segment takes up.
 fn stretches(connector: Connector) -> List<(Int, Int)> {
@@ -45,4 +45,22 @@ test "both outlive saving and a move, and join when nothing is between them" {
   connector.drag_obstacles([])
   expect drawn(connector) == "120,30 140,30 140,0 780,0 780,30 820,30"
   expect hand_placed(connector) == [2]
+}
+
+test "a segment that only comes back to the line isn't hand-placed, so it has no place to keep" {
+  (source, target) = (fixed_on(first.box, :right), fixed_on(rect(300, 0, 120, 60), :left))
+  var connector = redrawn(Connector(source, target), "120,30 300,30", [0])
+  connector.drag_boxes(first.box, rect(800, 0, 120, 60), [wall])
+  expect connector.points().size == 6 and hand_placed(connector) == [0]
+}
+
+test "two that a drag lines up through a box stay on each side of it" {
+  end = End { box: rect(-2, 0, 6, 2) }
+  plain = Connector(end, end, Options { margin: 1, snap: 0 })
+  var connector = redrawn(plain, "1,0 1,-2 2,-2 2,-1 5,-1 5,4 2,4 2,5 1,5 1,2", [2, 6, 7])
+  places = [pieces(connector)[2], pieces(connector)[6]]
+  slide(edit connector, 4, 2)
+  expect places.all(
+    place => pieces(connector).any(now => now.is_hand_placed and touches(now, place))
+  )
 }

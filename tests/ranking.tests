@@ -5,11 +5,12 @@ import elbow { Connector, Point, Rect }
 import ./helpers { at }
 import ./rules {
   Exit, Piece, avoids_loops, bends_between, exits, has_two_points, is_in_line, line_of, loop_count,
-  narrowed, piece_between, loops_among, with_margin,
+  narrowed, piece_between, loops_among, with_margin, is_on, touches,
 }
 
 data Rank {
   inside: Int = 0,
+  left_places: Int = 0,
   too_near: Int = 0,
   lost_bends: Int = 0,
   bends: Int = 0,
@@ -24,7 +25,13 @@ data Rank {
 Rank is Ordered
 
 // The former pieces from one hand-placed piece up to the next, and the lines that may replace them.
-type Stage { placed: Piece?, former: List<Piece> = [], usual: List<Piece> = [] }
+// Its first segment has to touch each of the `anchors`.
+type Stage {
+  placed: Piece?,
+  anchors: List<Piece> = [],
+  former: List<Piece> = [],
+  usual: List<Piece> = [],
+}
 
 type Task {
   boxes: [Rect; 2],
@@ -121,19 +128,37 @@ fn joined(first: Piece, later: Piece) -> Piece {
 
 fn distance(a: Piece, b: Piece) -> Int { max(0, max(a.low, b.low) - min(a.high, b.high)) }
 
-fn stages_of(former: [Piece], always: [Piece]) -> List<Stage> {
+// Whether one segment could touch each of these places without meeting a box on the way.
+fn can_join(places: [Piece], boxes: [Rect]) -> Bool {
+  places.all(a => places.all(b => {
+    a.high >= b.low or not boxes.any(box => is_on(Piece { ..a, low: a.high, high: b.low }, box))
+  }))
+}
+
+fn stages_of(former: [Piece], always: [Piece], boxes: [Rect]) -> List<Stage> {
   var stages: List<Stage> = [Stage { placed: none, usual: always }]
   for piece in former {
     edit last = stages[stages.size - 1]
     last.usual.push(piece)
     if not piece.is_hand_placed {
       last.former.push(piece)
-    } else if edit last.placed is some(placed) and is_in_line(placed, piece) {
+      continue
+    }
+
+    shares_its_line = former.count(other => other.is_hand_placed and is_in_line(other, piece)) > 1
+    anchors: List<Piece> = if shares_its_line { [piece] } else { [] }
+    ends = anchors.flat_map(own => [own.low, own.high].map(at => line(not own.is_vertical, at)))
+    if edit last.placed is some(placed)
+        and is_in_line(placed, piece)
+        and can_join(last.anchors + anchors, boxes) {
       placed = joined(placed, piece)
+      last.anchors += anchors
       last.former.push(piece)
     } else {
-      stages.push(Stage { placed: piece, former: [piece], usual: copy always + [piece] })
+      stages.push(Stage { placed: piece, anchors, former: [piece], usual: copy always + [piece] })
     }
+
+    for edit stage in stages[stages.size - 2..] { stage.usual += ends }
   }
 
   stages
@@ -177,7 +202,7 @@ fn Task.new(connector: Connector, former: [Piece], is_avoiding_a_loop: Bool) -> 
     starts: exits(source),
     goals: exits(target),
     needs_two_ends: has_two_points(connector),
-    stages: stages_of(former, always + middles),
+    stages: stages_of(former, always + middles, [a, b]),
   }
 }
 
@@ -230,6 +255,10 @@ fn Task.extended(self, route: Partial, to: Point, stage: Size) -> Partial {
     if i == 1 and box == @boxes[0] { continue }
     rank.inside += length_in(piece, box)
     rank.too_near += @too_near(piece, is_source: i == 0)
+  }
+
+  if stage > route.stage {
+    rank.left_places += @stages[stage].anchors.count(anchor => not touches(piece, anchor))
   }
 
   if stage > route.stage and @stages[route.stage] is Stage { placed: some(placed), former, .. } {
@@ -378,7 +407,10 @@ pub fn expect_ranked_first(connector: Connector, former: [Piece]) {
 
   roomy = Task { ..Task(connector, former, is_avoiding_a_loop: true), usual_zones: task.zones }
   eased = roomy.rank(connector)
-  expect roomy.better_than(Rank { inside: eased.inside, too_near: eased.too_near }, none) is none
+  expect roomy.better_than(
+    Rank { inside: eased.inside, left_places: eased.left_places, too_near: eased.too_near },
+    none,
+  ) is none
 
   // It's only worth a bend with one hand-placed segment. A drag into line with an end may leave
   // just one, and is then routed again.

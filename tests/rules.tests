@@ -204,14 +204,27 @@ pub fn narrowed(zone: Rect, box: Rect, all: [Piece]) -> Rect {
   Rect { x: left, y: top, width: right - left, height: bottom - top }
 }
 
+fn point_on(piece: Piece, along: Int) -> Point {
+  if piece.is_vertical { Point { x: piece.at, y: along } } else { Point { x: along, y: piece.at } }
+}
+
 // Where there's room, only the segment that's attached to a box comes within its margin. The
 // `dragged` piece narrows the margin even if it has lost its mark by lining up with an end.
-// Obstacles may leave no room, so obstacle_model.tests checks the margins among them.
-pub fn expect_margin_kept(connector: Connector, dragged: [Piece]) {
+// Obstacles may leave no room, so obstacle_model.tests checks the margins among them. A piece that
+// shared its line `before` the edit has to stay at its place, even if that's within a margin.
+pub fn expect_margin_kept(connector: Connector, dragged: [Piece], before: [Piece] = []) {
   if not has_room(connector) or not connector.obstacles().is_empty() { return }
   (points, all) = (connector.points(), pieces(connector))
+  placed = before.filter(piece => piece.is_hand_placed) + Set.of(dragged).keys()
+  shared = placed.filter(piece => placed.count(other => is_in_line(other, piece)) > 1)
   for (box, attached) in [(connector.source().box, 0), (connector.target().box, all.size - 1)] {
     zone = narrowed(with_margin(box, connector.options.margin), box, all + dragged)
+    if shared.any(
+      place => runs_through(point_on(place, place.low), point_on(place, place.high), zone)
+    ) {
+      continue
+    }
+
     for i in 0..all.size {
       expect i == attached or not runs_through(points[i], points[i + 1], zone)
     }
@@ -264,7 +277,7 @@ pub fn expect_kept(
     is_cut_off = any i in low..high {
       before[i].is_hand_placed
         and not is_excused(i)
-        and not (is_in_line(before[i], now[end]) and share_a_point(before[held], now[end]))
+        and not (is_in_line(before[i], now[end]) and dragged.any(piece => touches(now[end], piece)))
     }
 
     if not is_cut_off and dragged.any(piece => is_in_line(piece, now[end])) {
@@ -280,7 +293,9 @@ pub fn expect_kept(
       n != i and before[n].is_hand_placed and not is_excused(n) and is_in_line(before[n], piece)
     }
 
-    if shares_its_line { expect now.any(other => other.is_hand_placed and touches(other, piece)) }
+    if shares_its_line {
+      expect now.any(other => other.is_hand_placed and touches(other, piece))
+    }
   }
 }
 

@@ -61,7 +61,7 @@ fn move_ends(edit rng: Rng, edit connector: Connector, world: Int) -> ignorable 
   corners = copy connector.points()
   is_moved = source != connector.source() or target != connector.target()
   connector.drag_ends(source, target)
-  if is_moved { expect_margin_kept(connector, []) }
+  if is_moved { expect_margin_kept(connector, [], before) }
   expect connector.source() == source and connector.target() == target
   expect_kept(
     before,
@@ -163,7 +163,7 @@ fn slide_to(edit connector: Connector, held: Size, pointer: Int) -> ignorable Li
   if not is_under_a_box(wanted[held], connector) {
     expect_kept(wanted, connector, i => is_squeezed_out(wanted, i), held, [wanted[held]])
     expect_no_new_marks(wanted, connector, [])
-    expect_margin_kept(connector, [wanted[held]])
+    expect_margin_kept(connector, [wanted[held]], before)
     return if is_any_squeezed_out(wanted) { none } else { wanted }
   }
 
@@ -176,7 +176,7 @@ fn slide_to(edit connector: Connector, held: Size, pointer: Int) -> ignorable Li
 
   dragged = places.map(place => slid(before, held, place)[held])
   expect_no_new_marks(before, connector, dragged)
-  if pieces(connector) != before { expect_margin_kept(connector, dragged) }
+  if pieces(connector) != before { expect_margin_kept(connector, dragged, before) }
   expect_kept(
     before,
     connector,
@@ -443,9 +443,9 @@ test "a small box keeps its margin when it's dropped on any bend" (seed: u64) {
   for Point { x, y } in edited.points() {
     var connector = copy edited
     connector.drag_boxes(Rect { ..small, x, y }, edited.target().box)
-    if connector.source() != edited.source() { expect_margin_kept(connector, []) }
+    if connector.source() != edited.source() { expect_margin_kept(connector, [], pieces(edited)) }
     connector.drag_boxes(small, Rect { ..small, x, y })
-    if connector.target() != edited.target() { expect_margin_kept(connector, []) }
+    if connector.target() != edited.target() { expect_margin_kept(connector, [], pieces(edited)) }
   }
 }
 
