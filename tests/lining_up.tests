@@ -1,7 +1,12 @@
 // A segment that's dragged into line with an end stays there when a distant box moves.
 
-import elbow { Connector, End, Rect }
-import ./helpers { drawn, facing, first, fixed_on, hand_placed, placed_lines, rect, slide }
+import elbow { Connector, End, Options, Rect }
+import random
+import ./helpers {
+  drawn, facing, first, fixed_on, hand_placed, placed_lines, random_end, random_obstacles, rect,
+  slide,
+}
+import ./rules { Piece, exits, is_in_line, is_squeezed_out, is_under_a_box, line_of, pieces }
 
 const far = rect(900, 900, 50, 50)
 
@@ -32,4 +37,38 @@ test "one that would stay there anyway still loses its mark" {
   slide(edit connector, 0, -40)
   slide(edit connector, hand_placed(connector)[0], 30)
   expect drawn(connector) == "120,30 400,30" and hand_placed(connector).is_empty()
+}
+
+// Whether the connector still runs along this piece. It may have shrunk, but not by a new bend, and
+// not away from the place where it was put.
+fn keeps(connector: Connector, piece: Piece, place: Piece, count: Int) -> Bool {
+  pieces(connector).filter(now => is_in_line(now, piece)).any(now => {
+    (now.low <= piece.low and piece.high <= now.high)
+      or (pieces(connector).size <= count and max(now.low, place.low) < min(now.high, place.high))
+  })
+}
+
+test "whichever segment it is, and whichever end" (seed: u64) {
+  var rng = random.new(seed)
+  (world, options) = ([12, 30][rng.below(2)], Options { margin: 1 + rng.below(3), snap: 0 })
+  (source, target) = (random_end(edit rng, world), random_end(edit rng, world))
+  obstacles = random_obstacles(edit rng, world, 2)
+  var edited = Connector(source, target, options, obstacles)
+  if rng.below(2) == 0 { slide(edit edited, 0, rng.below(world + 8) - 4) }
+  for held, piece in pieces(edited) {
+    for end in (exits(source) + exits(target)).map(line_of) {
+      place = Piece { ..piece, at: end.at }
+      if end.is_vertical != piece.is_vertical or end.at == piece.at { continue }
+      if is_under_a_box(place, edited) { continue }
+      var wanted = pieces(edited)
+      wanted[held] = place
+      if is_squeezed_out(wanted, held) { continue }
+      var connector = copy edited
+      slide(edit connector, held, end.at)
+      now = pieces(connector)
+      [lined_up] = now.filter(other => is_in_line(other, end)) else continue
+      connector.drag_obstacles(obstacles + [far])
+      expect lined_up.is_hand_placed or keeps(connector, lined_up, place, now.size)
+    }
+  }
 }
