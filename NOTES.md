@@ -19,6 +19,7 @@ None.
 13. The list of hits is exact, during a drag as well as after it.
 14. A segment that I drag to a new place lands on the nearest grid line, unless it lines up or waits beside a box.
 15. Until I drag a segment, the grid changes no answer.
+16. A segment that I lined up with an end stays on that line when only a distant box moves.
 
 ## Other rules
 - A connector is tidy during a drag too, so its handles may come and go before the release.
@@ -31,7 +32,7 @@ None.
 - A hand-placed segment gives way when a box lies on it, outline included, and the boxes and their margins leave none of it free. If the box is released there, the segment is forgotten.
 - A segment that's dragged to where a box would cover it waits a margin away, on the nearer side, even off the grid. That's judged from the grid line or the place that lines it up, and not from the pointer.
 - A segment may be placed inside the margin, which makes the margin that narrow on that side of the box.
-- A segment that's dragged into line with an end stops being hand-placed, unless it hits an obstacle there or runs inside one's margin. That means less than a whole margin away, even in a narrower gap, and obstacles that are left out don't count. It also keeps its mark if that's the only one, and the connector hits an obstacle where a new one wouldn't. One that a moving box lines up with is still hand-placed.
+- A segment that's dragged into line with an end stops being hand-placed, unless it hits an obstacle there or runs inside one's margin. That means less than a whole margin away, even in a narrower gap, and obstacles that are left out don't count. It also keeps its mark if that's the only one, and the connector hits an obstacle where a new one wouldn't. And it keeps its mark whenever a reroute with nothing changed would otherwise take it off that line, or take another hand-placed segment on that line from its place. Making it shorter counts as taking it off if that adds bends or leaves nothing of its place. One that a moving box lines up with is still hand-placed.
 - An end that moves into line dissolves nothing if the joined segment would go through a box, or meet an end from behind. A floating end is judged on the side that it was on.
 - A segment that's dragged back to exactly where it was is left as it was, even off the grid. So is one that the grid or lining up puts there. That isn't a reroute, so it may hit an obstacle that was added during the drag. The way back is exact: one unit away, it goes to the grid.
 - A label that's dragged back to exactly where it was keeps the share that it had, even if the obstacles have changed during the drag.

@@ -81,7 +81,7 @@ connector.release()
 for i in connector.hits() { mark(moved_boxes[i]) }
 ```
 
-A connector hits an obstacle if they share any point. That happens where there's no way round, where someone has put a segment on it, and after `drag_whole` or `restore`, until the next reroute. A gap of less than one margin is a last resort. A segment that's dragged into line with an end stays hand-placed if it's on an obstacle or inside one's margin, so that the next move doesn't undo the drag.
+A connector hits an obstacle if they share any point. That happens where there's no way round, where someone has put a segment on it, and after `drag_whole` or `restore`, until the next reroute. A gap of less than one margin is a last resort. A segment that's dragged into line with an end stays hand-placed if it's on an obstacle or inside one's margin, or if the next reroute would otherwise take it off that line.
 
 These are the times for one move of a box, an obstacle or a segment among 200 boxes of about 120 by 60, with 20 to a row (bench/main.stet). Each is for the slowest of those three kinds of move, and many of the moves land on an obstacle.
 
@@ -140,7 +140,7 @@ The rules about hand-placed and dragged segments have these gaps:
 - They only say that some hand-placed segment is on the line, and not where along it. That two on one line each keep their place is only tested.
 - They leave out a segment that one of the connector's boxes lies on, even in part. So where it waits isn't proved, and that can be nearer than a margin (bug 3).
 - When a drag lines up some segment's neighbors, they leave out any segment that comes between two that are in line, and is at right angles to them. That's how bends dissolve.
-- A segment that's dragged into line with an end gets its line, but may stop being hand-placed. The next reroute can then move it.
+- A segment that's dragged into line with an end gets its line, but may stop being hand-placed. That it then stays on that line when a distant box moves is only tested.
 
 ## What's only tested
 By examples, and by random editing sessions that check the rules after every edit, with and without snapping and a grid:
@@ -153,7 +153,7 @@ By examples, and by random editing sessions that check the rules after every edi
 - A new connector keeps its margin from every box if it can, with the fewest bends and then the shortest length. That's compared with a search of every segment, for up to 5 obstacles, where its own boxes are more than two margins apart.
 - Where the boxes have room between them, a connector with one or two dragged segments only hits the obstacles that they were put on. The rest of the ranking among obstacles only has examples there.
 - An obstacle that's out of the way doesn't change a new connector's route.
-- A dragged segment that a box would cover waits a margin away. One that's lined up with an end keeps its mark on an obstacle or inside its margin.
+- A dragged segment that a box would cover waits a margin away. One that's lined up with an end keeps its mark on an obstacle or inside its margin, and wherever moving a distant box would otherwise take it off that line.
 - Boxes, ends, the label and dragging the whole still ignore the grid once segments have been dragged.
 - A dragged label lands at the nearest point, unless it's put back.
 - `reset` forgets what was placed, `restore` accepts what `save` wrote, and `drag_whole` only fails out of range.

@@ -169,7 +169,7 @@ fn Shape.with_segment_on(
   place = @runs[segment].segment.span()
   is_nearest_source = has_only(before, line) and shape.may_be_from(0, place)
   is_nearest_target = has_only(after, line) and shape.may_be_from(shape.runs.size - 1, place)
-  shape.straightened(line, is_nearest_source, is_nearest_target, wanted, obstacles, margin)
+  shape.straightened(line, place, is_nearest_source, is_nearest_target, wanted, obstacles, margin)
 }
 
 // Whether this could be the segment that had this place. Any that shares its line touches its own.
@@ -186,18 +186,20 @@ fn has_only(guides: [Guide], line: Line) -> Bool {
   guides.all(guide => guide.line == line or not guide.is_hand_placed())
 }
 
-// Lining a segment up with an end straightens the connector, so it should follow that end again.
-// It can only have become an end segment if it's the hand-placed one that's nearest to that end.
+// Lining a segment up with an end straightens the connector, so it should follow that end again,
+// unless the next reroute would then undo the drag. It can only have become an end segment if it's
+// the hand-placed one that's nearest to that end.
 fn Shape.straightened(
   take self,
   line: Line,
+  place: Span,
   is_nearest_source: Bool,
   is_nearest_target: Bool,
   wanted: [Guide],
   obstacles: [Rect],
   margin: Margin,
 ) -> Shape {
-  proved require @has_its_two_ends()
+  proved require @obeys_loop_rule()
   claim never panics except [too_large]
   claim result.source == @source and result.target == @target
   claim result.obeys_loop_rule()
@@ -208,7 +210,7 @@ fn Shape.straightened(
     }
   }
 
-  var shape = self
+  var shape = copy self
   last = shape.runs.size - 1
   (is_first, is_last) = (shape.runs[0].line() == line, shape.runs[last].line() == line)
   if is_first and is_nearest_source and shape.may_lose_mark(0, obstacles, margin) {
@@ -219,15 +221,36 @@ fn Shape.straightened(
     shape.runs[last].is_hand_placed = false
   }
 
+  if shape.runs == @runs { return self }
+  is_at_source = shape.runs[0] != @runs[0]
+
   // That may leave too few hand-placed segments to excuse a loop.
   if shape.has_forbidden_loop() {
-    shape.untangled(is_first, is_last, wanted, obstacles, margin)
-  } else {
-    shape
+    shape = shape.untangled(is_first, is_last, wanted, obstacles, margin)
   }
+
+  held = shape.runs[if is_at_source { 0 } else { shape.runs.size - 1 }].segment
+  next = shape.with_obstacles(obstacles, margin)
+  if next.keeps_line_of(shape, held, place) { shape } else { self }
 }
 
-// A segment that's on an obstacle or inside its margin needs its mark, or the next move would undo
+// Whether a reroute has left a segment on its line. It may have shrunk, but not by a new bend, and
+// not away from its place. Any hand-placed one on that line has to be at its own place too.
+fn Shape.keeps_line_of(self, before: Shape, held: Segment, place: Span) -> Bool {
+  on_line = @runs.filter(run => run.line() == held.line())
+  has_new_bends = @runs.size > before.runs.size
+  is_kept = on_line.any(run => {
+    run.segment.area().contains(held.area())
+      or (not has_new_bends and run.segment.span().overlap(place) > 0)
+  })
+
+  is_kept
+    and before.runs.filter(run => run.is_hand_placed and run.line() == held.line()).all(was => {
+      on_line.any(run => run.is_hand_placed and run.segment.meets(was.segment))
+    })
+}
+
+// A segment that's on an obstacle or inside its margin needs its mark, or a later move could undo
 // the drag. So does the last hand-placed one, if it's the reason why another segment hits one.
 fn Shape.may_lose_mark(self, segment: Size, obstacles: [Rect], margin: Margin) -> Bool {
   require segment < @runs.size

@@ -115,7 +115,12 @@ test "a drag into line with an end, which leaves one hand-placed segment, leaves
   target = each(tangled.target(), wide(300, 380))
   var connector = Connector.restore(Saved { ..tangled.save(), target })
   slide(edit connector, 4, 360)
-  expect_untangled(connector, 4, "x=-10")
+  expect_sound(connector)
+  expect loop_count(connector) == 0 and connector.points().size - 2 == 4
+
+  // A reroute would turn a floating end to another side, so there the dragged one keeps its mark.
+  marks: List<Text> = if target.attachment == :floating { ["x=-10", "x=360"] } else { ["x=-10"] }
+  expect placed_lines(connector) == marks
   expect connector.target_side() == :top
 }
 

@@ -49,9 +49,9 @@ test "a held segment stays near its place where the boxes overlap too" {
 
 test "a drag into line with an end, which is routed twice, keeps the places that it began with" {
   source = End { box: Rect { x: 13, y: 27, width: 2, height: 3 } }
-  target = End { box: Rect { x: 10, y: 16, width: 0, height: 4 } }
+  target = fixed_on(Rect { x: 10, y: 16, width: 0, height: 4 }, :bottom)
   plain = Connector(source, target, Options { margin: 5, snap: 0 })
-  var connector = redrawn(plain, "15,28 20,28 20,30 25,30 25,18 10,18", [2])
+  var connector = redrawn(plain, "15,28 20,28 20,30 25,30 25,22 10,22 10,20", [2])
   slide(edit connector, 3, 10)
   [placed] = pieces(connector).filter(piece => piece.is_hand_placed) else panic("not one mark")
   expect loop_count(connector) == 0 and placed.at == 30 and placed.low <= 25 and 20 <= placed.high
