@@ -1,6 +1,8 @@
-// Among 200 boxes, no call takes over two seconds. test/crowds.sh builds and runs this.
+// Among 200 boxes, no call takes over two seconds. test/crowds.sh builds and runs this. Give it a
+// number to run that many sessions for each layout and margin, in place of one.
 
-import elbow { Connector, End, Point, Rect, Saved, Share }
+import elbow { Connector, End, Options, Point, Rect, Saved, Share, Side }
+import random { Rng }
 
 const limit = 2s
 const half = Share { part: 1, whole: 2 }
@@ -58,4 +60,61 @@ fn check_close_boxes() {
   }
 }
 
-fn main() { check_close_boxes() }
+type Layout = close | ragged | touching | piled | specks | bars
+
+fn Layout.box(self, edit rng: Rng, i: Int) -> Rect {
+  (column, row) = (i % 20, i / 20)
+  (x, y, width, height) = match self {
+    :close => return close_box(i)
+    :ragged => (column * 220 + rng.below(40), row * 150 + rng.below(40), 100 + rng.below(40), 60)
+    :touching => (column * 120, row * 60, 120, 60)
+    :piled => (rng.below(1500), rng.below(900), 120, 60)
+    :specks => (rng.below(3000), rng.below(3000), rng.below(20), rng.below(20))
+    :bars if i % 2 == 0 => (rng.below(3000), rng.below(3000), rng.below(600), 3)
+    :bars => (rng.below(3000), rng.below(3000), 3, rng.below(600))
+  }
+
+  Rect { x, y, width, height }
+}
+
+fn random_end(edit rng: Rng, box: Rect) -> End {
+  if rng.below(2) == 0 { return End { box } }
+  End { box, attachment: :fixed(Side.all[rng.below(4)], half) }
+}
+
+fn moved(take connector: Connector, target: Rect, boxes: [Rect]) -> Connector {
+  connector.drag_boxes(connector.source().box, target, boxes)
+  connector.release()
+  connector
+}
+
+// Makes a connector, drags two of its segments, and then moves an obstacle and its target.
+fn check_session(layout: Layout, margin: Int, seed: Int) {
+  name = "in session {seed} among {layout.name} boxes with a margin of {margin},"
+  var rng = random.new(u64(seed * 1000 + margin))
+  var boxes = List.filled_by(200, i => layout.box(edit rng, i))
+  (from, to) = (rng.below(200), rng.below(200))
+  (source, target) = (random_end(edit rng, boxes[from]), random_end(edit rng, boxes[to]))
+  var connector =
+    timed("{name} a new connector", () => Connector(source, target, Options { margin }, boxes))
+  for _ in 0..2 {
+    handle = connector.handles()[rng.below(connector.handles().size)]
+    by = rng.below(101) - 50
+    pointer = Point { x: handle.point.x + by, y: handle.point.y + by }
+    connector = timed("{name} a drag", () => dragged(connector, handle.segment, pointer))
+  }
+
+  for i in [rng.below(200), to] {
+    boxes[i].x += rng.below(101) - 50
+    connector = timed("{name} a move", () => moved(connector, boxes[to], boxes))
+  }
+}
+
+fn main() {
+  check_close_boxes()
+  for seed in 0..(Env.args().first()?.to_int() else 1) {
+    for layout in Layout.all {
+      for margin in [20, 100, 1_000_000] { check_session(layout, margin, seed) }
+    }
+  }
+}
