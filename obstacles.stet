@@ -3,6 +3,7 @@
 import ./geometry { Area, Line, Point, Rect, Span }
 import ./guides { Guide }
 import ./path { Path, Segment, is_between }
+import ./route { Run }
 import ./terrain { Margin }
 
 // A lane or a group around one of the connector's boxes isn't in its way, and nor is a box's own
@@ -58,6 +59,11 @@ internal fn hit_by(path: Path, obstacles: [Rect], a: Rect, b: Rect) -> List<Size
   }
 
   found
+}
+
+// How many of these obstacles a route shares a point with.
+internal fn count_hits(runs: [Run], obstacles: [Rect]) -> Size {
+  obstacles.count(obstacle => runs.any(run => touches(run.segment, obstacle)))
 }
 
 // Whether a segment hits an obstacle, or is less than a margin away from it.

@@ -110,6 +110,18 @@ internal spec fn obeys_loop_rule(runs: [Run], source: End, target: End) -> Bool 
       or is_loop_free(runs))
 }
 
+// The same rule, for a route that wasn't built to obey it.
+internal fn keeps_loop_rule(runs: [Run], source: End, target: End) -> Bool {
+  require runs.size > 0
+  claim if result { obeys_loop_rule(runs, source, target) }
+
+  is_closed = runs[0].segment.from == runs[runs.size - 1].segment.to
+  if is_closed and share_a_box(source, target) { return false }
+  not can_avoid_loops(source, target)
+    or runs.count(run => run.is_hand_placed) > 1
+    or loop_count(runs) == 0
+}
+
 // No run is inside either box, unless an end has no way out.
 internal spec fn stays_out(runs: [Run], source: End, target: End) -> Bool {
   not can_keep_out(source, target)
