@@ -64,4 +64,5 @@ None.
 - Where an obstacle is less than two margins from another box, a segment may run down the middle of the wider of their gaps, and on along either box. The middle is rounded down, but a segment that's in line with something may be on the other side of it. Any other segment keeps the whole margin from both.
 - A gap of less than one margin is narrow, unless a hand-placed segment's place is in it.
 - An obstacle never makes a hand-placed segment give way, and never holds a dragged one back. One that a hand-placed segment's place hits isn't avoided in that reroute, and has no margin.
+- Among 200 boxes, no call takes over two seconds. Where the best route can't be found that soon, a worse one is taken, which keeps the rules that must always hold and is the same on every machine. The other rules about obstacles and margins then give way. README.md gives that limit.
 - Where there's no way round without a loop that rule 8 forbids, the connector hits an obstacle instead.

@@ -94,7 +94,20 @@ These are the times for one move of a box, an obstacle or a segment among 200 bo
 | Ragged and packed, with gaps of about 30 | up to 3 apart | 4 ms | 70 ms | 0.8 s |
 | | any two | 23 ms | 0.3 s | 0.8 s |
 
-So **a move can miss its frame where no gap has room for two margins,** and a smaller `margin` suits such a diagram. The time goes by the obstacles near the route, and has no limit. Among 10,000 ragged boxes, a short connector takes 1 ms, and one from corner to corner takes 8 s and 3.5 GB.
+So **a move can miss its frame where no gap has room for two margins,** and a smaller `margin` suits such a diagram.
+
+### The limit on work
+**Among 200 boxes, no call takes over two seconds,** however they're packed and whatever the margin. Each call has a fixed budget for going round, which is about a second's work. It's counted and not timed, so every machine gives the same route.
+
+The search for the best route may use about two thirds of it. If that isn't enough, the connector takes the first of these that hits nothing, or else the one that hits the fewest obstacles:
+1. the best route that was found so far, which may be the one that ignores the obstacles
+2. the route with the fewest bends down the middles of gaps, however narrow they are, on half of what's left
+3. the same, but as near as 1 from any box, on half of what's left then
+4. with nothing hand-placed, any way round at all, which may hug the boxes and be far longer than it needs
+
+Such a route keeps every rule that's proved below, and hand-placed segments that share a line keep their places. It may ignore margins, and with a hand-placed segment it may hit obstacles that it needn't. The last step needs no budget, and finds a way round whenever there's one with no loop. So it can only miss one between boxes that keep their loops (see below). A segment that's lined up with an end keeps its mark if the budget runs short.
+
+Two costs are outside the budget: the time for each hand-placed segment that's given above, so the two seconds hold for up to 1,000 of them, and the last step, which grows with the square of the number of boxes.
 
 ## Loops
 A loop is a point that's shared by two segments that aren't neighbors. Where the boxes are at least 3 apart, and on a connector from a box to itself:
@@ -103,7 +116,7 @@ A loop is a point that's shared by two segments that aren't neighbors. Where the
 
 The second has a limit: **a search gives up after trying 2,000 segments,** and the connector then keeps all of its loops. Two or three hand-placed segments seldom take that many tries. A long connector may, above all if one of its loops can't be avoided, and one with over 2,000 segments always does. The positions that it tries are those of its grid, one in each gap between them and two beyond, so it can also miss a route that needs two segments in one narrow gap.
 
-Among obstacles, that limit also applies with one hand-placed segment. Past it, the connector takes the best route with no loop that a quicker search finds, which may have more bends or hits than it needs. If that finds none, it ignores the obstacles. With nothing hand-placed, going round has no limit.
+Among obstacles, that limit also applies with one hand-placed segment. Past it, the connector takes the best route with no loop that a quicker search finds, which may have more bends or hits than it needs. If that finds none, it ignores the obstacles. With nothing hand-placed, only the limit on work applies.
 
 To avoid a loop, a connector may use the middle third of the gap between close boxes. **These keep their loops:** different boxes that are less than 3 apart, touch or overlap, and a connector from a box to itself whose ends can only be on one point. A connector that's pulled in a gap of 1 or 2 also takes a detour around a box.
 
@@ -133,7 +146,7 @@ These hold during a drag as well as after it, for any boxes, obstacles, options 
 - In any drag, putting back both what's held and the list of obstacles restores the route, in either order. A label that's put back has the share that it had.
 - A drag that fails changes nothing, and a segment's drag only fails for a stale handle.
 - `save`, and a `restore` that succeeds, keep the ends, the points, the label's share and which segments are hand-placed.
-- Every call ends. The proof doesn't say how soon, and among close obstacles it can take minutes (bug 2 in REVIEWS.md).
+- Every call ends. How soon is only tested.
 - No call panics, unless memory runs out or a total, such as the connector's length, is too large for its number. The totals are checked on every call, and only millions of segments could make one too large.
 
 The rules about hand-placed and dragged segments have these gaps:
@@ -152,6 +165,8 @@ By examples, and by random editing sessions that check the rules after every edi
 - With nothing hand-placed, a connector hits no obstacle if there's a way round, and otherwise runs inside them for the least distance. One that hits nothing only uses a narrow gap if it has to. That's compared with a search of every unit step, for up to 12 obstacles, leaving out routes through the connector's own boxes.
 - A new connector keeps its margin from every box if it can, with the fewest bends and then the shortest length. That's compared with a search of every segment, for up to 5 obstacles, where its own boxes are more than two margins apart.
 - Where the boxes have room between them, a connector with one or two dragged segments only hits the obstacles that they were put on. The rest of the ranking among obstacles only has examples there.
+- On any budget, a new connector still hits nothing if the best route hits nothing and has no loop.
+- No call takes over two seconds in sessions among 200 boxes, in six layouts and with three margins (test/crowds.sh).
 - An obstacle that's out of the way doesn't change a new connector's route.
 - A dragged segment that a box would cover waits a margin away. One that's lined up with an end keeps its mark on an obstacle or inside its margin, and wherever moving a distant box would otherwise take it off that line.
 - Boxes, ends, the label and dragging the whole still ignore the grid once segments have been dragged.

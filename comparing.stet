@@ -11,24 +11,62 @@ internal fn ranks_higher(
   target: End,
   obstacles: Obstacles,
   margin: Margin,
+  edit budget: Budget,
 ) -> Bool {
   require new.size > 0 and present.size > 0
   claim never panics except [too_large]
 
   guides = present.map(Guide.of)
   terrain = terrain_for(source, target, guides, margin)
-  plain_legs = legs_for(terrain, guides, obstacles)
-  var detour = Detour(terrain, plain_legs, obstacles)
+  budget.allow(100)
+  all_legs = legs_along(
+    new,
+    present,
+    terrain,
+    legs_for(terrain, guides, obstacles),
+    obstacles,
+    edit budget,
+  ) catch _ {
+    return count_hits(new, obstacles.boxes) < count_hits(present, obstacles.boxes)
+  }
 
-  // The middle of a gap may be a whole margin from the obstacle that it's shared with.
-  for runs in [new, present] { _ = detour.notice_within(runs, margin) }
-  all_legs = detour.legs_knowing(detour.known)
   if rank_of(new, terrain, all_legs) < rank_of(present, terrain, all_legs) { return true }
 
   // The new route may have been given more room, to avoid a loop.
   roomy = terrain.with_room_to_untangle()
   can_avoid_loops(source, target)
     and rank_of(new, roomy, all_legs) < rank_of(present, roomy, all_legs)
+}
+
+// Gives each leg the surroundings that it needs to measure these two routes.
+fn legs_along(
+  a: [Run],
+  b: [Run],
+  terrain: Terrain,
+  legs: [Leg],
+  obstacles: Obstacles,
+  edit budget: Budget,
+) -> List<Leg> fails Spent {
+  proved require are_legs(legs)
+  claim if succeeds { result.size == legs.size }
+
+  // The middle of a gap may be a whole margin from the obstacle that it's shared with.
+  var detour = Detour(terrain, legs, obstacles)
+  for runs in [a, b] { _ = detour.notice_within(runs, terrain.margin) }
+  var all_legs = copy legs
+  for n, edit leg in all_legs {
+    var known = List<Rect>()
+    for i, box in obstacles.boxes {
+      if detour.known[n][i] { known.push(box) }
+    }
+
+    if known.is_empty() { continue }
+    var around = Surroundings(terrain, known, obstacles, false, edit budget)
+    for runs in [a, b] { around.survey(runs.map(run => run.line()), edit budget) }
+    leg.surroundings = around
+  }
+
+  all_legs
 }
 
 fn rank_of(runs: [Run], terrain: Terrain, legs: [Leg]) -> Rank {

@@ -20,10 +20,20 @@ spec fn unnoticed(noticed: Noticed) -> Int {
   noticed.sum(row => row.count(is_known => not is_known))
 }
 
+// How near to boxes a route may come.
+type Manner =
+  // It keeps its margins and avoids narrow gaps, whatever that costs in bends.
+  | spacious
+  // It takes the fewest bends, down the middle of any gap. That's far less work.
+  | close
+  // The same, but it may also run right beside a box.
+  | tight
+
 type Detour {
   terrain: read Terrain,
   legs: [Leg],
   obstacles: read Obstacles,
+  manner: Manner,
   known: Noticed,
   // The obstacles that a leg may run right beside, if that lowers the toll.
   hugged: Noticed,
@@ -42,12 +52,17 @@ spec fn Detour.continues(self, before: Detour) -> Bool {
 // Each search but the last lowers this.
 spec fn Detour.left_to_learn(self) -> Int { unnoticed(@known) + Int.max_value() - @allowance }
 
-fn Detour.new(terrain: Terrain, legs: [Leg], obstacles: Obstacles) -> Detour {
+fn Detour.new(
+  terrain: Terrain,
+  legs: [Leg],
+  obstacles: Obstacles,
+  manner: Manner = :spacious,
+) -> Detour {
   proved require are_legs(legs)
   claim identical(result.terrain, terrain) and identical(result.legs, legs)
 
   nothing = List.filled(legs.size, List.filled(obstacles.boxes.size, false))
-  Detour { terrain, legs, obstacles, known: nothing, hugged: nothing }
+  Detour { terrain, legs, obstacles, manner, known: nothing, hugged: nothing }
 }
 
 // `plain` is the best route if there were no obstacles.
@@ -56,42 +71,83 @@ fn round_obstacles(
   terrain: Terrain,
   legs: [Leg],
   obstacles: Obstacles,
-) -> Found {
+  edit budget: Budget,
+) -> List<Run> {
   proved require are_legs(legs) and is_untangled(plain.runs, terrain, legs)
-  claim is_untangled(result.runs, terrain, legs)
+  claim is_sound(result, terrain, legs)
 
-  if obstacles.boxes.is_empty() { return plain }
+  if obstacles.boxes.is_empty() { return plain.runs }
   var detour = Detour(terrain, legs, obstacles)
-  if not detour.notice_within(plain.runs, terrain.margin - 1) { return plain }
-  var best = detour.best_route(), ideal = best
+  if not detour.notice_within(plain.runs, terrain.margin - 1) { return plain.runs }
+  var best = plain
+  budget.allow(65)
+  detour.improve(edit best, edit budget) catch _ {
+    return in_a_hurry(best.runs, terrain, legs, obstacles, edit budget)
+  }
+
+  best.runs
+}
+
+// Replaces a route with the best one. If the budget runs out, it's left as the best so far.
+fn Detour.improve(edit self, edit best: Found, edit budget: Budget) fails Spent {
+  proved require is_untangled(best.runs, @terrain, @legs)
+  claim @continues(old self) and is_untangled(best.runs, @terrain, @legs)
+
+  best = @best_route(edit budget)
+  var ideal = best
 
   // Running right beside a box takes many more lines, and is ugly. So it's first tried with just
   // the obstacles that are to blame, and then only used if it saves more than some crowding.
-  while best.cost.toll > Toll {} and detour.blame(ideal.runs) {
-    decreases unnoticed(detour.hugged)
+  while best.cost.toll > Toll {} and @blame(ideal.runs) {
+    decreases unnoticed(@hugged)
 
-    ideal = best_route(terrain, detour.legs_knowing(detour.hugged))
+    ideal = best_route(@terrain, @legs_knowing(@hugged, edit budget), edit budget)
     if ideal.cost.toll >= best.cost.toll { break }
-    rival = detour.best_route()
+    rival = @best_route(edit budget)
     if rival.cost.toll < best.cost.toll { best = rival }
     if best.cost.toll <= ideal.cost.toll { break }
   }
+}
 
-  best
+// When the best route would take too long to find, this only tries to hit fewer obstacles.
+fn in_a_hurry(
+  take so_far: List<Run>,
+  terrain: Terrain,
+  legs: [Leg],
+  obstacles: Obstacles,
+  edit budget: Budget,
+) -> List<Run> {
+  proved require are_legs(legs) and is_sound(so_far, terrain, legs)
+  claim is_sound(result, terrain, legs)
+
+  var best = so_far
+  for manner in [Manner.close, :tight] {
+    hits = count_hits(best, obstacles.boxes)
+    if hits == 0 { return best }
+    budget.allow(50)
+    var detour = Detour(terrain, legs, obstacles, manner)
+    rival = detour.best_route(edit budget) catch _ { continue }
+    if count_hits(rival.runs, obstacles.boxes) < hits { best = rival.runs }
+  }
+
+  if legs.size > 1 or count_hits(best, obstacles.boxes) == 0 { return best }
+  (source, target) = (terrain.source, terrain.target)
+  is_buried = runs_through_a_box(best, source.box, target.box)
+  way_round(source, target, obstacles.boxes, may_cross: is_buried) else best
 }
 
 // Searches until the route comes near no new obstacle, and no longer line could make it better.
-fn Detour.best_route(edit self) -> Found {
-  claim @continues(old self) and identical(@hugged, old @hugged)
-  claim is_untangled(result.runs, @terrain, @legs)
+fn Detour.best_route(edit self, edit budget: Budget) -> Found fails Spent {
+  claim if succeeds { @continues(old self) and identical(@hugged, old @hugged) }
+  claim if succeeds { is_untangled(result.runs, @terrain, @legs) }
 
   loop {
     decreases @left_to_learn()
 
-    all_legs = @legs_knowing(@known)
-    cheapest = cheapest_route(@terrain, all_legs)
+    all_legs = @legs_knowing(@known, edit budget)
+    cheapest = cheapest_route(@terrain, all_legs, edit budget)
     if @learn_from(cheapest) { continue }
-    found = refined(cheapest, @terrain, all_legs)
+    found = refined(cheapest, @terrain, all_legs, edit budget)
     if not @learn_from(found) { return found }
   }
 }
@@ -100,6 +156,13 @@ fn Detour.best_route(edit self) -> Found {
 fn Detour.learn_from(edit self, found: Found) -> Bool {
   claim @continues(old self) and identical(@hugged, old @hugged)
   claim @left_to_learn() <= (old self).left_to_learn() - (if result { 1 } else { 0 })
+
+  // A margin may be far wider than the gaps that such a route takes.
+  if @manner != :spacious {
+    return notice(edit @known, found.runs, @legs, @obstacles.boxes, (area, box) => {
+      area.meets(box.widened(min(@terrain.margin - 1, max(box.width, box.height))))
+    })
+  }
 
   is_crowded = found.cost.crowding > @allowance
   @allowance = max(@allowance, found.cost.crowding)
@@ -163,31 +226,46 @@ fn notice(
 }
 
 // Gives each leg the surroundings of these obstacles, and of those that it may hug.
-fn Detour.legs_knowing(self, known: Noticed) -> List<Leg> {
+fn Detour.legs_knowing(self, known: Noticed, edit budget: Budget) -> List<Leg> fails Spent {
   proved require is_table(known, @legs.size, @obstacles.boxes.size)
-  claim have_same_pins(result, @legs) and are_legs(result)
+  claim if succeeds { have_same_pins(result, @legs) and are_legs(result) }
 
-  last = @legs.size - 1
-  List.filled_by(@legs.size, n => Leg {
-    ..@legs[n],
-    surroundings: @surroundings_of(n, known[n]),
-    aims: if n == last { @terrain.target.ports() } else { [] },
-  })
+  var all_legs = copy @legs
+  for n, edit leg in all_legs {
+    leg.surroundings = @surroundings_of(n, known[n], edit budget)
+    leg.runs_close = @manner != :spacious
+    if n == @legs.size - 1 { leg.aims = @terrain.target.ports() }
+  }
+
+  all_legs
 }
 
-fn Detour.surroundings_of(self, leg: Size, known: [Bool]) -> Surroundings? {
+fn Detour.surroundings_of(self, leg: Size, known: [Bool], edit budget: Budget) -> Surroundings?
+    fails Spent {
   proved require leg < @legs.size and known.size == @obstacles.boxes.size
 
+  budget.spend(known.size, 100)
   var spaced = List<Rect>(), hugged = List<Rect>()
   for i, box in @obstacles.boxes {
-    if @hugged[leg][i] { hugged.push(box) } else if known[i] { spaced.push(box) }
+    if @hugged[leg][i] or (known[i] and @manner == :tight) {
+      hugged.push(box)
+    } else if known[i] {
+      spaced.push(box)
+    }
   }
 
   if spaced.is_empty() and hugged.is_empty() { return none }
-  var around = Surroundings(@terrain, spaced + hugged, @obstacles)
-  around.survey(usual_lines(@legs, leg, @terrain))
-  around.add_ways_round(@allowance)
-  if not hugged.is_empty() { around.add_ways_beside(hugged, @terrain) }
+  var around =
+    Surroundings(@terrain, spaced + hugged, @obstacles, @manner != :spacious, edit budget)
+  around.survey(usual_lines(@legs, leg, @terrain.with_room_to_untangle()), edit budget)
+  if @manner == :spacious {
+    around.add_ways_round(@allowance, edit budget)
+    if not hugged.is_empty() { around.add_ways_beside(hugged, @terrain, edit budget) }
+  } else {
+    around.add_close_ways(hugged, edit budget)
+    if @manner == :tight { around.add_ways_beside([], @terrain, edit budget) }
+  }
+
   around
 }
 

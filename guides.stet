@@ -83,6 +83,8 @@ internal data Leg {
   // The places that its hand-placed segment has to touch, whatever that costs.
   anchors: List<Span> = [],
   surroundings: Surroundings? = none,
+  // Whether the fewest bends rank before the margins.
+  runs_close: Bool = false,
   // If it has any of these, its search looks toward them first. That changes which route wins a
   // tie.
   aims: List<Port> = [],

@@ -6,20 +6,24 @@
 part of router
 
 // Returns the best route that has two different ends.
-fn best_of_each_side(terrain: Terrain, legs: [Leg]) -> Found {
+fn best_of_each_side(terrain: Terrain, legs: [Leg], edit budget: Budget) -> Found fails Spent {
   proved require are_legs(legs)
     and share_a_box(terrain.source, terrain.target)
     and terrain.has_room()
-  claim is_untangled(result.runs, terrain, legs)
+  claim if succeeds { is_untangled(result.runs, terrain, legs) }
 
-  choices = terrain.by_source_side().map(each => (each, cheapest_route(each, legs)))
+  var choices = List<(Terrain, Found)>()
+  for each in terrain.by_source_side() {
+    choices.push((each, cheapest_route(each, legs, edit budget)))
+  }
+
   var best: Found? = none
   for done, (each, cheapest) in choices.sorted_by(((_, found)) => found.cost) {
     invariant if best is some(found) { is_untangled(found.runs, terrain, legs) } else { done == 0 }
 
     // Untangling takes time, and doesn't make a route cheaper.
     if best is some(rival) and rival.rank() <= cheapest.rank_with(loops: 0) { break }
-    found = untangled(cheapest, each, legs) else cheapest
+    found = untangled(cheapest, each, legs, edit budget) else cheapest
     proof one_side_is_enough(found.runs, each, terrain, legs)
     if not (best is some(rival) and rival.rank() <= found.rank()) { best = found }
   }

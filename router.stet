@@ -11,17 +11,19 @@ part proofs/tails
 part proofs/tour
 part proofs/trail
 
+import ./budget { Budget, Spent, Work }
 import ./ends { End, Port, can_keep_out, share_a_box }
 import ./geometry { Area, Axis, Coordinate, Length, Line, Point, Rect, Side, Span, everywhere }
 import ./guides {
   Extent, Guide, Leg, are_legs, begins_leg, distance_from_places, ends_at_a_corner, has_pin,
   have_same_pins, legs, united,
 }
-import ./obstacles { Obstacles }
+import ./last_resort { way_round }
+import ./obstacles { Obstacles, count_hits }
 import ./path { Segment, are_disjoint, keeps_out }
 import ./route {
   Run, can_avoid_loops, has_placed, has_two_ends, is_chain, is_loop_free, joins, loop_count,
-  obeys_loop_rule, stays_out,
+  obeys_loop_rule, runs_through_a_box, stays_out,
 }
 import ./surroundings { Allowance, Surroundings, Toll, takes_toll }
 import ./terrain {
@@ -39,6 +41,8 @@ type Cost {
   // The number of bends between two hand-placed segments that the route leaves out.
   lost_corners: Count = 0,
   bends: Count = 0,
+  // This takes the place of `crowding` in a leg that runs close to boxes.
+  closeness: Int = 0,
   // The number of segments on lanes or spare lines, which may run close to other segments or a box.
   lanes: Count = 0,
   // How much of the hand-placed segments is cut off. Without this, the shortest route would shrink
@@ -79,6 +83,7 @@ fn Cost.exchanged(self, given: Cost, taken: Cost) -> Cost {
     crowding: exchanged(@crowding, given.crowding, taken.crowding),
     lost_corners: counted(@lost_corners, Int(taken.lost_corners) - given.lost_corners),
     bends: counted(@bends, Int(taken.bends) - given.bends),
+    closeness: exchanged(@closeness, given.closeness, taken.closeness),
     lanes: counted(@lanes, Int(taken.lanes) - given.lanes),
     lost_length: exchanged(@lost_length, given.lost_length, taken.lost_length),
     from_place: exchanged(@from_place, given.from_place, taken.from_place),
@@ -240,17 +245,38 @@ type Search {
   best: Step? = none,
 }
 
-fn Search.new(terrain: Terrain, legs: [Leg], number: Size, goals: [Port]) -> Search {
+fn Search.new(
+  terrain: Terrain,
+  legs: [Leg],
+  number: Size,
+  goals: [Port],
+  edit budget: Budget,
+) -> Search fails Spent {
   proved require are_legs(legs) and number < legs.size
-  claim identical(result.terrain, terrain) and identical(result.legs, legs)
-  claim result.number == number and result.goals == goals and result.best is none
-  claim result.queue.is_empty() and not result.is_settled.has(true)
-  claim result.has_its_lines() and result.is_settled.size == result.cheapest.size
-  claim result.cheapest.size == result.grid.xs.size * result.grid.ys.size * 4
-  claim every cheapest in result.cheapest { cheapest is none }
+  claim if succeeds {
+    identical(result.terrain, terrain) and identical(result.legs, legs)
+  }
+
+  claim if succeeds {
+    result.number == number and result.goals == goals and result.best is none
+  }
+
+  claim if succeeds { result.queue.is_empty() and not result.is_settled.has(true) }
+  claim if succeeds {
+    result.has_its_lines() and result.is_settled.size == result.cheapest.size
+  }
+
+  claim if succeeds {
+    result.cheapest.size == result.grid.xs.size * result.grid.ys.size * 4
+  }
+
+  claim if succeeds {
+    every cheapest in result.cheapest { cheapest is none }
+  }
 
   lines = usual_lines(legs, number, terrain) + legs[number].lanes
   grid = Grid(lines, legs[number].surroundings?.ways else Map())
+  budget.spend(grid.slot_count(), 30)
   Search {
     terrain,
     legs,
@@ -260,6 +286,16 @@ fn Search.new(terrain: Terrain, legs: [Leg], number: Size, goals: [Port]) -> Sea
     cheapest: List.filled(grid.slot_count(), none),
     is_settled: List.filled(grid.slot_count(), false),
   }
+}
+
+// The work of going on from one step. A wary search also goes back over the route so far.
+fn Search.step_price(self) -> Work {
+  require @number < @legs.size
+
+  (leg, lines) = (@legs[@number], @grid.xs.size + @grid.ys.size)
+  500
+    + 5 * (leg.surroundings?.most_on_a_track else 0)
+    + (if leg.is_wary { 5 * lines } else { lines / 2 })
 }
 
 // The lines of a leg's grid, apart from those for going round obstacles or avoiding loops.
@@ -292,6 +328,7 @@ internal fn find(
   guides: [Guide],
   obstacles: Obstacles,
   margin: Margin,
+  edit budget: Budget,
 ) -> List<Run> {
   claim never panics except [too_large]
   claim joins(result, source, target) and stays_out(result, source, target)
@@ -302,8 +339,18 @@ internal fn find(
 
   terrain = terrain_for(source, target, guides, margin)
   all_legs = legs_for(terrain, guides, obstacles)
-  plain = refined(cheapest_route(terrain, all_legs), terrain, all_legs)
-  round_obstacles(plain, terrain, all_legs, obstacles).runs
+  round_obstacles(plain_route(terrain, all_legs), terrain, all_legs, obstacles, edit budget)
+}
+
+// Returns the best route if there were no obstacles. That's always needed, so it has no limit.
+fn plain_route(terrain: Terrain, legs: [Leg]) -> Found {
+  proved require are_legs(legs)
+  claim is_untangled(result.runs, terrain, legs)
+
+  var budget = Budget(Int.max_value())
+  refined(cheapest_route(terrain, legs, edit budget), terrain, legs, edit budget) catch _ {
+    too_large()
+  }
 }
 
 fn terrain_for(source: End, target: End, guides: [Guide], margin: Margin) -> Terrain {
@@ -336,11 +383,12 @@ fn legs_for(terrain: Terrain, guides: [Guide], obstacles: Obstacles) -> List<Leg
 type Found { runs: List<Run>, cost: Cost }
 
 // Makes the cheapest route the best one.
-fn refined(take cheapest: Found, terrain: Terrain, legs: [Leg]) -> Found {
+fn refined(take cheapest: Found, terrain: Terrain, legs: [Leg], edit budget: Budget) -> Found
+    fails Spent {
   proved require are_legs(legs) and is_found(cheapest.runs, terrain, legs)
-  claim is_untangled(result.runs, terrain, legs)
+  claim if succeeds { is_untangled(result.runs, terrain, legs) }
 
-  near_its_places(without_loops(cheapest, terrain, legs), terrain, legs)
+  near_its_places(without_loops(cheapest, terrain, legs, edit budget), terrain, legs, edit budget)
 }
 
 // Replaces a route that has strayed from its hand-placed segments' places, if a nearer one costs
@@ -348,13 +396,14 @@ fn refined(take cheapest: Found, terrain: Terrain, legs: [Leg]) -> Found {
 //
 // The first search doesn't count that distance, since a new cost would reorder routes that tie, and
 // change some that are already in place. It also shows how few bends and loops there can be.
-fn near_its_places(take first: Found, terrain: Terrain, legs: [Leg]) -> Found {
+fn near_its_places(take first: Found, terrain: Terrain, legs: [Leg], edit budget: Budget) -> Found
+    fails Spent {
   proved require are_legs(legs) and is_untangled(first.runs, terrain, legs)
-  claim is_untangled(result.runs, terrain, legs)
+  claim if succeeds { is_untangled(result.runs, terrain, legs) }
 
   distance = distance_from_places(first.runs, legs)
   if distance == 0 { return first }
-  second = best_route(terrain, legs.map(leg => Leg { ..leg, is_tethered: true }))
+  second = best_route(terrain, legs.map(leg => Leg { ..leg, is_tethered: true }), edit budget)
   is_better = distance_from_places(second.runs, legs) < distance
     and second.cost.toll <= first.cost.toll
     and second.cost.bends <= first.cost.bends
@@ -364,45 +413,55 @@ fn near_its_places(take first: Found, terrain: Terrain, legs: [Leg]) -> Found {
 }
 
 // Returns the cheapest route, unless it has a loop that there's room to avoid.
-fn best_route(terrain: Terrain, legs: [Leg]) -> Found {
+fn best_route(terrain: Terrain, legs: [Leg], edit budget: Budget) -> Found fails Spent {
   proved require are_legs(legs)
-  claim is_untangled(result.runs, terrain, legs)
+  claim if succeeds { is_untangled(result.runs, terrain, legs) }
 
-  without_loops(cheapest_route(terrain, legs), terrain, legs)
+  without_loops(cheapest_route(terrain, legs, edit budget), terrain, legs, edit budget)
 }
 
-fn without_loops(take found: Found, terrain: Terrain, legs: [Leg]) -> Found {
+fn without_loops(take found: Found, terrain: Terrain, legs: [Leg], edit budget: Budget) -> Found
+    fails Spent {
   proved require are_legs(legs) and is_found(found.runs, terrain, legs)
-  claim is_untangled(result.runs, terrain, legs)
+  claim if succeeds { is_untangled(result.runs, terrain, legs) }
 
   (source, target) = (terrain.source, terrain.target)
   if not can_avoid_loops(source, target) { return found }
   is_closed = found.runs[0].segment.from == found.runs[found.runs.size - 1].segment.to
   if not is_closed and loops_to_avoid(found.runs, legs) == 0 { return found }
   roomy = terrain.with_room_to_untangle()
-  if source.box == target.box { return best_of_each_side(roomy, legs) }
-  untangled(found, roomy, legs) else found
+  if source.box == target.box { return best_of_each_side(roomy, legs, edit budget) }
+  untangled(found, roomy, legs, edit budget) else found
 }
 
 // Returns the best route if loops didn't matter.
-fn cheapest_route(terrain: Terrain, legs: [Leg]) -> Found {
+fn cheapest_route(terrain: Terrain, legs: [Leg], edit budget: Budget) -> Found fails Spent {
   proved require are_legs(legs)
-  claim is_found(result.runs, terrain, legs)
+  claim if succeeds { is_found(result.runs, terrain, legs) }
 
   var trail = List<Step>()
-  last = explore_legs(terrain, legs, terrain.goals(), edit trail) else never
+  last = explore_legs(terrain, legs, terrain.goals(), edit trail, edit budget) else never
   Found { runs: route_to(last, trail, terrain, legs), cost: last.cost }
 }
 
 // Fills the trail, a leg at a time, and returns the last step of the best route to any goal.
 // With no goals, the trail gets every slot of every leg.
-fn explore_legs(terrain: Terrain, legs: [Leg], goals: [Port], edit trail: List<Step>) -> Step? {
+fn explore_legs(
+  terrain: Terrain,
+  legs: [Leg],
+  goals: [Port],
+  edit trail: List<Step>,
+  edit budget: Budget,
+) -> Step? fails Spent {
   proved require are_legs(legs) and trail.is_empty()
   proved require every goal in goals { terrain.has_goal(goal.point, goal.side) }
-  claim is_trail(trail, terrain, legs)
-  claim if result is some(last) { is_last(last, trail, terrain, legs) }
-  claim if has_every_goal(goals, terrain) { result is some(last) and last.is_good(terrain) }
-  claim if goals.is_empty() { is_complete(trail, terrain, legs) }
+  claim if succeeds { is_trail(trail, terrain, legs) }
+  claim if succeeds and result is some(last) { is_last(last, trail, terrain, legs) }
+  claim if succeeds and has_every_goal(goals, terrain) {
+    result is some(last) and last.is_good(terrain)
+  }
+
+  claim if succeeds and goals.is_empty() { is_complete(trail, terrain, legs) }
 
   var starts = terrain.source.ports()
     .map(port => Step { point: port.point, heading: port.side, is_start: true })
@@ -414,8 +473,8 @@ fn explore_legs(terrain: Terrain, legs: [Leg], goals: [Port], edit trail: List<S
 
     first = trail.size
     spec former = trail
-    var search = Search(terrain, legs, i, [])
-    search.explore(starts, edit trail)
+    var search = Search(terrain, legs, i, [], edit budget)
+    search.explore(starts, edit trail, edit budget)
     proof reaches_the_pin(search, trail, starts, legs[i + 1].lines[0])
     next = search.arrivals(trail, first)
     proof completes_a_leg(search, trail, former, starts, next)
@@ -423,8 +482,8 @@ fn explore_legs(terrain: Terrain, legs: [Leg], goals: [Port], edit trail: List<S
   }
 
   spec former = trail
-  var search = Search(terrain, legs, legs.size - 1, goals)
-  search.explore(starts, edit trail)
+  var search = Search(terrain, legs, legs.size - 1, goals, edit budget)
+  search.explore(starts, edit trail, edit budget)
   proof if has_every_goal(goals, terrain) and not search.has_good_route() {
     reaches_the_target(search, trail, starts)
   }
@@ -481,14 +540,23 @@ fn arrival(step: Step, leg: Leg, pin: Line) -> Step? {
 }
 
 // Adds the cheapest way to each slot to the trail, until none could beat the best whole route.
-fn Search.explore(edit self, starts: [Step], edit trail: List<Step>) {
+fn Search.explore(edit self, starts: [Step], edit trail: List<Step>, edit budget: Budget)
+    fails Spent {
   proved require @is_under_way(trail) and not @is_settled.has(true)
   proved require are_starts(starts, @number, trail, @terrain, @legs)
-  claim @continues(old self) and @is_linked_to(trail) and @has_extended(trail, old trail)
-  claim every start in starts { trail.has(start) }
-  claim @has_good_route() or @is_exhausted(trail)
+  claim if succeeds {
+    @continues(old self) and @is_linked_to(trail) and @has_extended(trail, old trail)
+  }
 
+  claim if succeeds {
+    every start in starts { trail.has(start) }
+  }
+
+  claim if succeeds { @has_good_route() or @is_exhausted(trail) }
+
+  price = @step_price()
   for start in starts {
+    budget.spend(1, price)
     proof pushing_keeps_order(self, trail, start)
     trail.push(start)
     @visit(trail)
@@ -502,6 +570,7 @@ fn Search.explore(edit self, starts: [Step], edit trail: List<Step>) {
     invariant @is_under_way(trail) and (not @has_good_in_queue() or @has_settled_only_good(trail))
 
     if @best is some(best) and @queue.peek() is some(next) and best.cost <= next.cost { return }
+    budget.spend(1, price)
     if @settle_next(edit trail) { @visit(trail) }
   }
 }
@@ -667,6 +736,10 @@ fn step_to(trail: [Step], heading: Side, point: Point, leg: Leg, terrain: Terrai
     cost.look_ahead(leg.aims, last, heading, point)
   } else {
     cost.crowd(terrain.crowding(line, span, heading))
+  }
+
+  if leg.runs_close {
+    cost.closeness = plus(cost.closeness, replace(edit cost.crowding, 0))
   }
 
   if last.is_start {

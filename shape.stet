@@ -2,6 +2,7 @@
 
 part shape_rules
 
+import ./budget { Budget }
 import ./covering { is_covered, lies_on, resting_place }
 import ./ends { End, Port, is_attached, is_buried, share_a_box }
 import ./geometry { Coordinate, Length, Line, Rect, Side, Span }
@@ -38,7 +39,8 @@ internal fn Shape.new(source: End, target: End, obstacles: [Rect], margin: Margi
   claim result.source == source and result.target == target
   claim result.obeys_loop_rule()
 
-  routed(source, target, [], obstacles, margin)
+  var budget = Budget()
+  routed(source, target, [], obstacles, margin, edit budget)
 }
 
 // Reroutes for ends that have moved.
@@ -60,13 +62,9 @@ internal fn Shape.with_ends(
 
   joined = dissolved(guides)
   path = Path.through(from.point, joined.map(guide => guide.line), to.point)
-  routed(
-    source,
-    target,
-    if is_blocked(path, source, target) { guides } else { joined },
-    obstacles,
-    margin,
-  )
+  wanted = if is_blocked(path, source, target) { guides } else { joined }
+  var budget = Budget()
+  routed(source, target, wanted, obstacles, margin, edit budget)
 }
 
 // Reroutes for obstacles that have changed, while the ends haven't. The route only changes if
@@ -75,11 +73,19 @@ internal fn Shape.with_obstacles(self, obstacles: [Rect], margin: Margin) -> Sha
   claim result.source == @source and result.target == @target
   claim result.keeps_all_placed_of(self) and result.obeys_loop_rule()
 
+  var budget = Budget()
+  @rerouted(obstacles, margin, edit budget)
+}
+
+fn Shape.rerouted(self, obstacles: [Rect], margin: Margin, edit budget: Budget) -> Shape {
+  claim result.source == @source and result.target == @target
+  claim result.keeps_all_placed_of(self) and result.obeys_loop_rule()
+
   guides = @guides()
-  shape = routed(@source, @target, guides, obstacles, margin)
+  shape = routed(@source, @target, guides, obstacles, margin, edit budget)
   if shape.runs == @runs or @has_forbidden_loop() or @has_ends_on_one_point() { return shape }
   avoided = Obstacles(obstacles, @source.box, @target.box, guides)
-  if router.ranks_higher(shape.runs, @runs, @source, @target, avoided, margin) {
+  if router.ranks_higher(shape.runs, @runs, @source, @target, avoided, margin, edit budget) {
     shape
   } else {
     self
@@ -164,12 +170,22 @@ fn Shape.with_segment_on(
   guides[segment] = Guide { line, placed: Extent.of(@runs[segment].segment) }
   prove guides.map(guide => guide.line) == @lines().with_item_at(segment, line)
   wanted = dissolved(guides)
-  shape = routed(@source, @target, wanted, obstacles, margin)
+  var budget = Budget()
+  shape = routed(@source, @target, wanted, obstacles, margin, edit budget)
   (before, after) = (dissolved(guides[..segment + 1]), dissolved(guides[segment..]))
   place = @runs[segment].segment.span()
   is_nearest_source = has_only(before, line) and shape.may_be_from(0, place)
   is_nearest_target = has_only(after, line) and shape.may_be_from(shape.runs.size - 1, place)
-  shape.straightened(line, place, is_nearest_source, is_nearest_target, wanted, obstacles, margin)
+  shape.straightened(
+    line,
+    place,
+    is_nearest_source,
+    is_nearest_target,
+    wanted,
+    obstacles,
+    margin,
+    edit budget,
+  )
 }
 
 // Whether this could be the segment that had this place. Any that shares its line touches its own.
@@ -198,6 +214,7 @@ fn Shape.straightened(
   wanted: [Guide],
   obstacles: [Rect],
   margin: Margin,
+  edit budget: Budget,
 ) -> Shape {
   proved require @obeys_loop_rule()
   claim never panics except [too_large]
@@ -213,11 +230,11 @@ fn Shape.straightened(
   var shape = copy self
   last = shape.runs.size - 1
   (is_first, is_last) = (shape.runs[0].line() == line, shape.runs[last].line() == line)
-  if is_first and is_nearest_source and shape.may_lose_mark(0, obstacles, margin) {
+  if is_first and is_nearest_source and shape.may_lose_mark(0, obstacles, margin, edit budget) {
     shape.runs[0].is_hand_placed = false
   }
 
-  if is_last and is_nearest_target and shape.may_lose_mark(last, obstacles, margin) {
+  if is_last and is_nearest_target and shape.may_lose_mark(last, obstacles, margin, edit budget) {
     shape.runs[last].is_hand_placed = false
   }
 
@@ -226,12 +243,14 @@ fn Shape.straightened(
 
   // That may leave too few hand-placed segments to excuse a loop.
   if shape.has_forbidden_loop() {
-    shape = shape.untangled(is_first, is_last, wanted, obstacles, margin)
+    shape = shape.untangled(is_first, is_last, wanted, obstacles, margin, edit budget)
   }
 
   held = shape.runs[if is_at_source { 0 } else { shape.runs.size - 1 }].segment
-  next = shape.with_obstacles(obstacles, margin)
-  if next.keeps_line_of(shape, held, place) { shape } else { self }
+  next = shape.rerouted(obstacles, margin, edit budget)
+
+  // A search that was cut short can't say what the next one will do.
+  if next.keeps_line_of(shape, held, place) and not budget.has_run_short { shape } else { self }
 }
 
 // Whether a reroute has left a segment on its line. It may have shrunk, but not by a new bend, and
@@ -252,14 +271,25 @@ fn Shape.keeps_line_of(self, before: Shape, held: Segment, place: Span) -> Bool 
 
 // A segment that's on an obstacle or inside its margin needs its mark, or a later move could undo
 // the drag. So does the last hand-placed one, if it's the reason why another segment hits one.
-fn Shape.may_lose_mark(self, segment: Size, obstacles: [Rect], margin: Margin) -> Bool {
+fn Shape.may_lose_mark(
+  self,
+  segment: Size,
+  obstacles: [Rect],
+  margin: Margin,
+  edit budget: Budget,
+) -> Bool {
   require segment < @runs.size
 
   (held, a, b) = (@runs[segment].segment, @source.box, @target.box)
   if obstacles.any(obstacle => crowds(held, obstacle, a, b, margin)) { return false }
   hit_by(@path, obstacles, a, b).is_empty()
     or @runs.count(run => run.is_hand_placed) > 1
-    or not hit_by(Shape(@source, @target, obstacles, margin).path, obstacles, a, b).is_empty()
+    or not hit_by(
+      routed(@source, @target, [], obstacles, margin, edit budget).path,
+      obstacles,
+      a,
+      b,
+    ).is_empty()
 }
 
 // An end that's held keeps its side, so that its segment stays under the pointer.
@@ -270,6 +300,7 @@ fn Shape.untangled(
   wanted: [Guide],
   obstacles: [Rect],
   margin: Margin,
+  edit budget: Budget,
 ) -> Shape {
   proved require can_avoid_loops(@source, @target) and @has_its_two_ends()
   claim never panics except [too_large]
@@ -289,7 +320,7 @@ fn Shape.untangled(
   proof ends_can_keep_out(source, target)
   guides = @guides().map(guide => guide.with_place_from(wanted))
   avoided = Obstacles(obstacles, source.box, target.box, wanted)
-  following(router.find(source, target, guides, avoided, margin), @source, @target)
+  following(router.find(source, target, guides, avoided, margin, edit budget), @source, @target)
 }
 
 fn Shape.has_forbidden_loop(self) -> Bool {
@@ -373,7 +404,14 @@ internal fn Shape.shifted(self, dx: Coordinate, dy: Coordinate) -> Shape? {
 
 fn Shape.guides(self) -> List<Guide> { @runs.map(Guide.of) }
 
-fn routed(source: End, target: End, guides: [Guide], obstacles: [Rect], margin: Margin) -> Shape {
+fn routed(
+  source: End,
+  target: End,
+  guides: [Guide],
+  obstacles: [Rect],
+  margin: Margin,
+  edit budget: Budget,
+) -> Shape {
   claim never panics except [too_large]
   claim result.source == source and result.target == target
   claim every guide in guides {
@@ -383,7 +421,7 @@ fn routed(source: End, target: End, guides: [Guide], obstacles: [Rect], margin: 
   claim result.obeys_loop_rule()
 
   avoided = Obstacles(obstacles, source.box, target.box, guides)
-  following(router.find(source, target, guides, avoided, margin), source, target)
+  following(router.find(source, target, guides, avoided, margin, edit budget), source, target)
 }
 
 internal fn following(take runs: List<Run>, source: End, target: End) -> Shape {

@@ -1,10 +1,11 @@
 // The obstacles that a search knows of: what it costs to run into them or near them, and which
 // lines lead round them.
 
+import ./budget { Budget, Spent }
 import ./geometry { Area, Coordinate, Line, Point, Rect, Side, Span, everywhere }
 import ./obstacles { Obstacles }
 import ./terrain { Terrain }
-import ./totals { Count, counted, plus }
+import ./totals { Count, counted, plus, too_large }
 import ./zones { Passage, Zone }
 
 // What a route runs into or misses. The fields are compared in this order, and all before the
@@ -36,13 +37,22 @@ internal type Surroundings {
   pub readonly ways: Map<Line, Span> = Map(),
   // The tracks that have been worked out ahead, to save time.
   tracks: Map<Line, Track> = Map(),
+  // The work of a step goes by how much lies along its track.
+  pub readonly most_on_a_track: Size = 0,
 }
 
-// `known` is some of `all` the obstacles.
-internal fn Surroundings.new(terrain: Terrain, known: [Rect], all: Obstacles) -> Surroundings {
+// `known` is some of `all` the obstacles. For a route that `runs_close`, no gap is narrow.
+internal fn Surroundings.new(
+  terrain: Terrain,
+  known: [Rect],
+  all: Obstacles,
+  runs_close: Bool,
+  edit budget: Budget,
+) -> Surroundings fails Spent {
   (own_boxes, margin) = (terrain.own_boxes(), terrain.margin)
   neighbors = own_boxes + all.boxes
-  zones = known.map(box => {
+  budget.spend(known.size + 2, 4 * (neighbors.size + all.places.size))
+  var zones = known.map(box => {
     var zone = Zone(box, neighbors, margin)
     for place in all.places {
       if place.area.meets(box.widened(margin - 1)) { zone.make_room_for(place.line) }
@@ -50,6 +60,11 @@ internal fn Surroundings.new(terrain: Terrain, known: [Rect], all: Obstacles) ->
 
     zone
   })
+
+  for edit zone in zones {
+    budget.spend(zone.gaps.size + zone.narrows.size, 60 + 2 * all.places.size)
+    if runs_close { zone = zone.shrunk() }
+  }
 
   // Like the terrain, these make room for a hand-placed line wherever its segment is.
   own = own_boxes.map(box => {
@@ -72,20 +87,44 @@ internal fn takes_toll(box: Rect, segment: Area, terrain: Terrain, all: Obstacle
 
 // Adds each obstacle's lines, as far as a route could follow them with this much crowding. Most
 // soon run into another obstacle, so a large diagram's grid has few crossings.
-internal fn Surroundings.add_ways_round(edit self, allowance: Allowance) {
+internal fn Surroundings.add_ways_round(edit self, allowance: Allowance, edit budget: Budget)
+    fails Spent {
+  @add_ways(
+    @zones.flat_map(zone => zone.ways()),
+    track => merged(track.crowded),
+    allowance,
+    edit budget,
+  )
+}
+
+// The same, for a route that runs close to boxes, so that only an obstacle itself ends a line. It
+// also adds the lines that are right beside the `hugged` ones.
+internal fn Surroundings.add_close_ways(edit self, hugged: [Rect], edit budget: Budget)
+    fails Spent {
+  ways = @zones.flat_map(zone => zone.ways()) + hugged.flat_map(box => box.widened(1).edges())
+  @add_ways(ways, track => track.blocked, 0, edit budget)
+}
+
+fn Surroundings.add_ways(
+  edit self,
+  ways: [(Line, Span)],
+  in_the_way: fn(Track) -> List<Span>,
+  allowance: Allowance,
+  edit budget: Budget,
+) fails Spent {
   var needed = Map<Line, Span>()
-  for (line, stretch) in @zones.flat_map(zone => zone.ways()) {
+  for (line, stretch) in ways {
     edit whole = needed.get_or_insert(line, stretch)
     whole = whole.joined(stretch)
   }
 
-  for line, stretch in needed {
-    track = @track(line)
-    crowded = merged(track.crowded)
-    high = farthest(stretch.high, crowded, allowance)
-    low = -farthest(-stretch.low, crowded.reversed().map(span => span.mirrored()), allowance)
+  @survey(needed.keys(), edit budget)
+  for line, track in @tracks {
+    stretch = needed.get(line) else continue
+    spans = in_the_way(track)
+    high = farthest(stretch.high, spans, allowance)
+    low = -farthest(-stretch.low, spans.reversed().map(span => span.mirrored()), allowance)
     @ways[line] = Span.between(low, high)
-    @tracks[line] = track
   }
 }
 
@@ -103,7 +142,12 @@ fn farthest(from: Coordinate, spans: [Span], allowance: Allowance) -> Coordinate
 }
 
 // Adds the lines that let a route run as close as it has to, to these obstacles and its own boxes.
-internal fn Surroundings.add_ways_beside(edit self, boxes: [Rect], terrain: Terrain) {
+internal fn Surroundings.add_ways_beside(
+  edit self,
+  boxes: [Rect],
+  terrain: Terrain,
+  edit budget: Budget,
+) fails Spent {
   outlines = (terrain.own_boxes() + boxes).flat_map(box => [box.area(), box.widened(1)])
   for (line, _) in outlines.flat_map(outline => outline.edges()) { @ways[line] = everywhere }
 
@@ -114,7 +158,7 @@ internal fn Surroundings.add_ways_beside(edit self, boxes: [Rect], terrain: Terr
     }
   }
 
-  @survey(@ways.keys())
+  @survey(@ways.keys(), edit budget)
 }
 
 // What lies along one line.
@@ -132,9 +176,15 @@ internal type Track {
 }
 
 // Works out the tracks of lines that a search is going to use.
-internal fn Surroundings.survey(edit self, lines: [Line]) {
+internal fn Surroundings.survey(edit self, lines: [Line], edit budget: Budget) fails Spent {
   for line in lines {
-    if not @tracks.has(line) { @tracks[line] = @track(line) }
+    if @tracks.has(line) { continue }
+    budget.spend(1, 1000 + 20 * (@zones.size + @narrows.size))
+    track = @track(line)
+    size = track.blocked.size + track.narrows.size + track.crowded.size + track.passages.size
+    budget.spend(size, 50)
+    @most_on_a_track = max(@most_on_a_track, Size.of(size) else too_large())
+    @tracks[line] = track
   }
 }
 

@@ -48,29 +48,37 @@ type Untangling {
 
 // Returns a route to take instead of the best one, if that has loops. With at most one pin, it's
 // the best that has none. With several, it has the fewest loops that it can without another bend.
-fn untangled(best: Found, terrain: Terrain, plain_legs: [Leg]) -> Found? {
+fn untangled(best: Found, terrain: Terrain, plain_legs: [Leg], edit budget: Budget) -> Found?
+    fails Spent {
   proved require are_legs(plain_legs)
   proved require terrain.has_room()
-  claim if result is some(found) { is_found(found.runs, terrain, plain_legs) }
-  claim if plain_legs.size <= 2 { is_loop_free((result else best).runs) }
+  claim if succeeds and result is some(found) { is_found(found.runs, terrain, plain_legs) }
+  claim if succeeds and plain_legs.size <= 2 { is_loop_free((result else best).runs) }
 
   loops = loops_to_avoid(best.runs, plain_legs)
   if loops == 0 { return none }
-  all_legs = with_lanes(plain_legs, best, terrain)
-  if all_legs.size > 2 { return rebuilt(terrain, all_legs, loops - 1, best.cost) }
-  if all_legs.all(leg => leg.surroundings is none) { return rebuilt(terrain, all_legs, 0, none) }
-  untangled_among_obstacles(terrain, all_legs)
+  all_legs = with_lanes(plain_legs, best, terrain, edit budget)
+  if all_legs.size > 2 {
+    return rebuilt(terrain, all_legs, loops - 1, best.cost, edit budget)
+  }
+
+  if all_legs.all(leg => leg.surroundings is none) {
+    return rebuilt(terrain, all_legs, 0, none, edit budget)
+  }
+
+  untangled_among_obstacles(terrain, all_legs, edit budget)
 }
 
-fn with_lanes(plain_legs: [Leg], best: Found, terrain: Terrain) -> List<Leg> {
-  claim have_same_pins(result, plain_legs)
+fn with_lanes(plain_legs: [Leg], best: Found, terrain: Terrain, edit budget: Budget) -> List<Leg>
+    fails Spent {
+  claim if succeeds { have_same_pins(result, plain_legs) }
 
   var all_legs = copy plain_legs
   for i in 0..plain_legs.size {
     // Lanes take time, and two pins that still meet have no segment between them to use one.
     if not ends_at_a_corner(plain_legs, i) or best.cost.lost_corners > 0 {
       extra = lanes(all_legs, i, terrain)
-      if edit all_legs[i].surroundings is some(around) { around.survey(extra) }
+      if edit all_legs[i].surroundings is some(around) { around.survey(extra, edit budget) }
       all_legs[i].lanes = extra
     }
   }
@@ -79,20 +87,26 @@ fn with_lanes(plain_legs: [Leg], best: Found, terrain: Terrain) -> List<Leg> {
 }
 
 // Returns the best route that has at most this many loops. It can only give up if it has a limit.
-fn rebuilt(terrain: Terrain, legs: [Leg], max_loops: Int, limit: Cost?) -> Found? {
+fn rebuilt(
+  terrain: Terrain,
+  legs: [Leg],
+  max_loops: Int,
+  limit: Cost?,
+  edit budget: Budget,
+) -> Found? fails Spent {
   proved require are_legs(legs) and terrain.has_room()
   proved require limit is not none or (max_loops == 0 and legs.size <= 2)
-  claim if result is some(found) { is_found(found.runs, terrain, legs) }
-  claim if result is some(found) and max_loops == 0 { is_loop_free(found.runs) }
-  claim if limit is none { result is not none }
+  claim if succeeds and result is some(found) { is_found(found.runs, terrain, legs) }
+  claim if succeeds and result is some(found) and max_loops == 0 { is_loop_free(found.runs) }
+  claim if succeeds and limit is none { result is not none }
 
   var trail = List<Step>()
-  _ = explore_legs(terrain, legs, [], edit trail)
+  _ = explore_legs(terrain, legs, [], edit trail, edit budget)
   var search = Untangling { terrain, legs, trail, max_loops, limit }
 
   // There's room around both boxes, so one pin never forces a loop.
   proof if limit is none { one_pin_leaves_hope(trail, terrain, legs) }
-  search.best_route()
+  search.best_route(edit budget)
 }
 
 // The loops of a route that's too long to search aren't worth counting.
@@ -126,11 +140,16 @@ fn lanes(all_legs: [Leg], leg: Size, terrain: Terrain) -> List<Line> {
   found.filter(line => not usual.has(line))
 }
 
-fn Untangling.best_route(edit self) -> Found? {
+fn Untangling.best_route(edit self, edit budget: Budget) -> Found? fails Spent {
   proved require @is_linked() and @tried.is_empty() and (@limit is not none or @max_loops == 0)
-  claim if result is some(found) { is_found(found.runs, (old self).terrain, (old self).legs) }
-  claim if result is some(found) and old @max_loops == 0 { is_loop_free(found.runs) }
-  claim if (old self).is_strict() and has_hopeful_goal(old @trail, old @terrain, old @legs) {
+  claim if succeeds and result is some(found) {
+    is_found(found.runs, (old self).terrain, (old self).legs)
+  }
+
+  claim if succeeds and result is some(found) and old @max_loops == 0 { is_loop_free(found.runs) }
+  claim if succeeds
+      and (old self).is_strict()
+      and has_hopeful_goal(old @trail, old @terrain, old @legs) {
     result is not none
   }
 
@@ -153,6 +172,7 @@ fn Untangling.best_route(edit self) -> Found? {
     step = @trail[tail.corner]
     if step.previous is none { return Found { runs: @route_from(tail), cost: tail.cost } }
     if @limit is not none and @tried.size == max_tries { break }
+    budget.spend(1, 20_000 + 2 * @trail.size)
     @extend(tail)
   }
 

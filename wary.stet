@@ -17,35 +17,39 @@ const any_cost = Cost {
 
 // Returns the best route that it can find with no loop. That rule comes before going round, so the
 // last resort ignores the obstacles.
-fn untangled_among_obstacles(terrain: Terrain, legs: [Leg]) -> Found {
+fn untangled_among_obstacles(terrain: Terrain, legs: [Leg], edit budget: Budget) -> Found
+    fails Spent {
   proved require are_legs(legs) and legs.size <= 2 and terrain.has_room()
-  claim is_found(result.runs, terrain, legs) and is_loop_free(result.runs)
+  claim if succeeds {
+    is_found(result.runs, terrain, legs) and is_loop_free(result.runs)
+  }
 
   found = if legs.size == 1 {
-    best_of_each_pair(terrain, legs)
+    best_of_each_pair(terrain, legs, edit budget)
   } else {
-    rebuilt(terrain, legs, 0, any_cost) else wary_route(terrain, legs, none)
+    rebuilt(terrain, legs, 0, any_cost, edit budget)
+      else wary_route(terrain, legs, none, edit budget)
   }
 
   found else {
     bare = legs.map(leg => Leg { ..leg, surroundings: none })
-    runs = (rebuilt(terrain, bare, 0, none) else never).runs
+    runs = (rebuilt(terrain, bare, 0, none, edit budget) else never).runs
     Found { runs, cost: cost_of(runs, terrain, legs) }
   }
 }
 
 // With no pin, a loop can always be cut out, unless it's on one of the route's own ends. So a wary
 // search that knows both ends misses nothing.
-fn best_of_each_pair(terrain: Terrain, legs: [Leg]) -> Found? {
+fn best_of_each_pair(terrain: Terrain, legs: [Leg], edit budget: Budget) -> Found? fails Spent {
   proved require are_legs(legs)
-  claim if result is some(found) {
+  claim if succeeds and result is some(found) {
     is_found(found.runs, terrain, legs) and is_loop_free(found.runs)
   }
 
   var best: Found? = none
   for start in terrain.source.ports() {
     for goal in terrain.goals() {
-      found = wary_route(terrain, legs, (start, goal)) else continue
+      found = wary_route(terrain, legs, (start, goal), edit budget) else continue
       if not (best is some(rival) and rival.cost <= found.cost) { best = found }
     }
   }
@@ -54,17 +58,18 @@ fn best_of_each_pair(terrain: Terrain, legs: [Leg]) -> Found? {
 }
 
 // Returns none unless it finds a route that has no loop, and keeps out of the connector's boxes.
-fn wary_route(terrain: Terrain, legs: [Leg], ports: (Port, Port)?) -> Found? {
+fn wary_route(terrain: Terrain, legs: [Leg], ports: (Port, Port)?, edit budget: Budget) -> Found?
+    fails Spent {
   proved require are_legs(legs)
   proved require if ports is some((_, goal)) { terrain.has_goal(goal.point, goal.side) }
-  claim if result is some(found) {
+  claim if succeeds and result is some(found) {
     is_found(found.runs, terrain, legs) and is_loop_free(found.runs)
   }
 
   wary = legs.map(leg => Leg { ..leg, is_wary: true, ports })
   goals: List<Port> = if ports is some((_, goal)) { [goal] } else { terrain.goals() }
   var trail = List<Step>()
-  last = try explore_legs(terrain, wary, goals, edit trail)
+  last = try explore_legs(terrain, wary, goals, edit trail, edit budget)
   runs = route_to(last, trail, terrain, wary)
   if last.cost.crossing > 0 or last.cost.toll.loops > 0 or loop_count(runs) > 0 { return none }
   Found { runs, cost: last.cost }

@@ -6,7 +6,7 @@ import ./terrain { Margin, distance_between, space_between }
 // A way between a box and a neighbor that's less than two margins from it. A segment along `axis`
 // is in the middle of it if it's at one of the positions in `middle`. `beside` is where it's then
 // next to the neighbor. In a narrow gap that's only right between them, where it pays the toll.
-data Gap { axis: Axis, middle: Span, beside: Span }
+internal data Gap { axis: Axis, middle: Span, beside: Span }
 
 fn Gap.has(self, line: Line) -> Bool { line.axis == @axis and @middle.has(line.at) }
 
@@ -17,7 +17,7 @@ internal type Zone {
   // It's only too near within this, which ends where the gaps' middles are, so that a route can get
   // to them.
   core: Area,
-  gaps: List<Gap> = [],
+  pub readonly gaps: List<Gap> = [],
   // The space between the box and each neighbor that's less than one margin from it.
   pub readonly narrows: List<Area> = [],
 }
@@ -43,6 +43,10 @@ internal fn Zone.new(box: Rect, others: [Rect], margin: Margin) -> Zone {
 
   zone
 }
+
+// The zone for a route that runs close to boxes. Its margin ends in the middle of each gap, however
+// narrow that is.
+internal fn Zone.shrunk(self) -> Zone { Zone { box: @box, margin: @core, core: @core } }
 
 // Someone who places a segment inside the margin has chosen a smaller one for that side of the box.
 internal fn Zone.make_room_for(edit self, pin: Line) {

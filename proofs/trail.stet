@@ -122,6 +122,15 @@ spec fn is_untangled(runs: [Run], terrain: Terrain, legs: [Leg]) -> Bool {
     and (not can_avoid_loops(source, target) or legs.size > 2 or is_loop_free(runs))
 }
 
+// The runs keep every rule that must always hold.
+spec fn is_sound(runs: [Run], terrain: Terrain, legs: [Leg]) -> Bool {
+  (source, target) = (terrain.source, terrain.target)
+  joins(runs, source, target)
+    and stays_out(runs, source, target)
+    and obeys_loop_rule(runs, source, target)
+    and has_pins_after(runs, legs, 0)
+}
+
 // A route from one of the source's sides will do for the whole, and can't end where it began.
 proof fn one_side_is_enough(runs: [Run], one: Terrain, whole: Terrain, legs: [Leg]) {
   require one.is_one_side_of(whole) and is_found(runs, one, legs)

@@ -1,5 +1,5 @@
 #!/bin/sh
 # Times need an optimized build, which tests and .stet scripts don't get.
 set -e
-stet build test/crowds/main.stet -o tmp/crowds
+stet build bench/crowds.stet -o tmp/crowds
 tmp/crowds
