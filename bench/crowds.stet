@@ -58,6 +58,11 @@ fn check_close_boxes() {
   if not (placed is [held] and held.axis == :horizontal and held.point.y == 231) {
     fail Broken { rule: "the dragged segment left its line" }
   }
+
+  xs = edited.points()[placed[0].segment..].first_items(2).map(point => point.x)
+  if xs.all(x => x < 1208) or xs.all(x => x > 1210) {
+    fail Broken { rule: "the dragged segment left its place" }
+  }
 }
 
 type Layout = close | ragged | touching | piled | specks | bars
