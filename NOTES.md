@@ -28,7 +28,7 @@ None.
 - So a segment that nobody placed stays put, and a floating end keeps its side, only until another route ranks higher. The middle of a Z isn't centered again when a box moves. Dragging a segment can change a floating end's side too.
 - A hand-placed segment keeps its line, even if that takes extra bends. It grows, shrinks or turns around as its neighbors need.
 - Its place is the stretch of its line that it covered when the drag began, carried sideways if it's the one that's dragged. Its distance from there is the gap along the line, and is 0 if they touch, whichever way it now runs.
-- For a segment that has its line to itself, staying near its place never costs a bend, a loop or the margin. If the nearest route would, as where loops aren't avoided or the search gives up, the places are left out of the ranking.
+- For a segment that has its line to itself, staying near its place never costs a bend or a loop, and with no obstacle near, it never costs the margin. If the nearest route would, as where loops aren't avoided or the search gives up, the places are left out of the ranking.
 - A hand-placed segment gives way when a box lies on it, outline included, and the boxes and their margins leave none of it free. If the box is released there, the segment is forgotten.
 - A segment that's dragged to where a box would cover it waits a margin away, on the nearer side, even off the grid. That's judged from the grid line or the place that lines it up, and not from the pointer.
 - A segment may be placed inside the margin, which makes the margin that narrow on that side of the box.
@@ -62,6 +62,7 @@ None.
 - Dragging the whole and opening a saved connector don't reroute, so they may leave hits until the next reroute.
 - The connector keeps the margin from obstacles. A hand-placed segment whose place is inside that margin makes it that narrow on that side.
 - Where an obstacle is less than two margins from another box, a segment may run down the middle of the wider of their gaps, and on along either box. The middle is rounded down, but a segment that's in line with something may be on the other side of it. Any other segment keeps the whole margin from both.
+- A hand-placed segment doesn't leave its place for the sake of an obstacle's margin or a narrow gap, on a drag or a later move. If a route with no more bends, no more hits and no more loops keeps it touching its place, it stays. The connector keeps its margins if it can then, and otherwise comes as close as it has to, to its own boxes too. README.md gives the limits on that search.
 - A gap of less than one margin is narrow, unless a hand-placed segment's place is in it.
 - An obstacle never makes a hand-placed segment give way, and never holds a dragged one back. One that a hand-placed segment's place hits isn't avoided in that reroute, and has no margin.
 - Among 200 boxes, no call takes over two seconds. Where the best route can't be found that soon, a worse one is taken, which keeps the rules that must always hold and is the same on every machine. The other rules about obstacles and margins then give way. README.md gives that limit.

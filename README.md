@@ -83,6 +83,14 @@ for i in connector.hits() { mark(moved_boxes[i]) }
 
 A connector hits an obstacle if they share any point. That happens where there's no way round, where someone has put a segment on it, and after `drag_whole` or `restore`, until the next reroute. A gap of less than one margin is a last resort. A segment that's dragged into line with an end stays hand-placed if it's on an obstacle or inside one's margin, or if the next reroute would otherwise take it off that line.
 
+### Staying at its place
+A hand-placed segment doesn't leave its place for the sake of an obstacle's margin or a narrow gap. If a route with no more bends, no more hits and no loop keeps it touching the stretch that it had when the drag began, it stays, and the connector comes as close to boxes as it has to. That search has these limits:
+- It tries the usual lines, the middles of gaps, lines that are 1 from a box, and turns at each end of the place or 1 or half a margin from it. So it can miss a route that needs three segments side by side in one gap.
+- It gives up on avoiding a loop after 2,000 tries, as below, and it stops when the call's budget runs out.
+- Where the connector has to hit something, it only tries the routes that run inside obstacles for the least distance.
+- Several segments are brought back one at a time, from the source, and none is given up for a later one.
+
+### Times
 These are the times for one move of a box, an obstacle or a segment among 200 boxes of about 120 by 60, with 20 to a row (bench/main.stet). Each is for the slowest of those three kinds of move, and many of the moves land on an obstacle.
 
 | Layout | The connector's boxes | Median | 95% within | Worst of 900 |
@@ -99,7 +107,7 @@ So **a move can miss its frame where no gap has room for two margins,** and a sm
 ### The limit on work
 **Among 200 boxes, no call takes over two seconds,** however they're packed and whatever the margin. Each call has a fixed budget for going round, which is about a second's work. It's counted and not timed, so every machine gives the same route.
 
-The search for the best route may use about two thirds of it. If that isn't enough, the connector takes the first of these that hits nothing, or else the one that hits the fewest obstacles:
+The search for the best route may use 70% of it. If that isn't enough, the connector takes the first of these that hits nothing, or else the one that hits the fewest obstacles:
 1. the best route that was found so far, which may be the one that ignores the obstacles
 2. the route with the fewest bends down the middles of gaps, however narrow they are, on half of what's left
 3. the same, but as near as 1 from any box, on half of what's left then
@@ -116,7 +124,7 @@ A loop is a point that's shared by two segments that aren't neighbors. Where the
 
 The second has a limit: **a search gives up after trying 2,000 segments,** and the connector then keeps all of its loops. Two or three hand-placed segments seldom take that many tries. A long connector may, above all if one of its loops can't be avoided, and one with over 2,000 segments always does. The positions that it tries are those of its grid, one in each gap between them and two beyond, so it can also miss a route that needs two segments in one narrow gap.
 
-Among obstacles, that limit also applies with one hand-placed segment. Past it, the connector takes the best route with no loop that a quicker search finds, which may have more bends or hits than it needs. If that finds none, it ignores the obstacles. With nothing hand-placed, only the limit on work applies.
+Among obstacles, that limit also applies with one hand-placed segment. Past it, the connector takes the best route with no loop that a quicker search finds, which may have more bends or hits than it needs. If that finds none, it gives up the margins, and failing that it ignores the obstacles. The same goes for two segments on one line that have just joined, which may then leave their places. With nothing hand-placed, only the limit on work applies.
 
 To avoid a loop, a connector may use the middle third of the gap between close boxes. **These keep their loops:** different boxes that are less than 3 apart, touch or overlap, and a connector from a box to itself whose ends can only be on one point. A connector that's pulled in a gap of 1 or 2 also takes a detour around a box.
 
@@ -167,6 +175,7 @@ By examples, and by random editing sessions that check the rules after every edi
 - Where the boxes have room between them, a connector with one or two dragged segments only hits the obstacles that they were put on. The rest of the ranking among obstacles only has examples there.
 - On any budget, a new connector still hits nothing if the best route hits nothing and has no loop.
 - No call takes over two seconds in sessions among 200 boxes, in six layouts and with three margins (test/crowds.sh).
+- Where obstacles change a route, a hand-placed segment only leaves its place if no route with no more bends, no hit and no loop touches it. That's compared with a search of every unit step, for up to 5 obstacles, two hand-placed segments and six bends, where the connector hits nothing.
 - An obstacle that's out of the way doesn't change a new connector's route.
 - A dragged segment that a box would cover waits a margin away. One that's lined up with an end keeps its mark on an obstacle or inside its margin, and wherever moving a distant box would otherwise take it off that line.
 - Boxes, ends, the label and dragging the whole still ignore the grid once segments have been dragged.

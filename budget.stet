@@ -1,5 +1,5 @@
 // How much work one call may do among obstacles. It's counted and not timed, so every machine gives
-// the same route. A unit took about a nanosecond where the prices were measured.
+// the same route. A unit took up to a nanosecond where the prices were measured.
 
 internal type Work = Int where it >= 0
 
@@ -15,8 +15,8 @@ internal type Budget {
   pub readonly has_run_short: Bool = false,
 }
 
-// This is half of README.md's two seconds, to allow for a slower machine.
-internal fn Budget.new(work: Work = 1_400_000_000) -> Budget { Budget { left: work } }
+// This is about half of README.md's two seconds, to allow for a slower machine.
+internal fn Budget.new(work: Work = 1_250_000_000) -> Budget { Budget { left: work } }
 
 // Gives the next search this share of what's left.
 internal fn Budget.allow(edit self, share: Percent) { @reserve = @left / 100 * (100 - share) }

@@ -30,6 +30,15 @@ internal fn ranks_higher(
     return count_hits(new, obstacles.boxes) < count_hits(present, obstacles.boxes)
   }
 
+  // The search for a way to stay has limits, so it may have missed that the present route is one.
+  if all_legs.any(leg => leg.surroundings is not none)
+      and distance_from_places(new, all_legs) > 0
+      and present.size <= new.size
+      and count_hits(present, obstacles.boxes) <= count_hits(new, obstacles.boxes)
+      and loop_count(present) == 0 {
+    return false
+  }
+
   if rank_of(new, terrain, all_legs) < rank_of(present, terrain, all_legs) { return true }
 
   // The new route may have been given more room, to avoid a loop.

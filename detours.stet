@@ -80,12 +80,15 @@ fn round_obstacles(
   var detour = Detour(terrain, legs, obstacles)
   if not detour.notice_within(plain.runs, terrain.margin - 1) { return plain.runs }
   var best = plain
-  budget.allow(65)
-  detour.improve(edit best, edit budget) catch _ {
-    return in_a_hurry(best.runs, terrain, legs, obstacles, edit budget)
+  budget.allow(70)
+  runs = {
+    detour.improve(edit best, edit budget)
+    best.runs
+  } catch _ {
+    in_a_hurry(best.runs, terrain, legs, obstacles, edit budget)
   }
 
-  best.runs
+  at_its_places(runs, terrain, legs, obstacles, edit budget)
 }
 
 // Replaces a route with the best one. If the budget runs out, it's left as the best so far.
@@ -254,10 +257,13 @@ fn Detour.surroundings_of(self, leg: Size, known: [Bool], edit budget: Budget) -
     }
   }
 
-  if spaced.is_empty() and hugged.is_empty() { return none }
+  if spaced.is_empty() and hugged.is_empty() and @manner != :tight { return none }
   var around =
     Surroundings(@terrain, spaced + hugged, @obstacles, @manner != :spacious, edit budget)
-  around.survey(usual_lines(@legs, leg, @terrain.with_room_to_untangle()), edit budget)
+  around.survey(
+    usual_lines(@legs, leg, @terrain.with_room_to_untangle()) + @legs[leg].lanes,
+    edit budget,
+  )
   if @manner == :spacious {
     around.add_ways_round(@allowance, edit budget)
     if not hugged.is_empty() { around.add_ways_beside(hugged, @terrain, edit budget) }

@@ -73,8 +73,8 @@ internal data Pin { line: Line, extent: Extent }
 
 // The part of a route from one hand-placed segment up to the next. The first leg has no pin, and
 // starts at the source. `lines` are its guides, with the pin first. `lanes` are extra lines
-// that it may use to avoid a loop. If it `is_tethered`, it pays for the distance from the pin's
-// place. Its `surroundings` are the obstacles that it knows of.
+// that it may use to avoid a loop or to stay at a place. If it `is_tethered`, it pays for the
+// distance from the pin's place. Its `surroundings` are the obstacles that it knows of.
 internal data Leg {
   pin: Pin?,
   lines: List<Line> = [],
@@ -83,7 +83,7 @@ internal data Leg {
   // The places that its hand-placed segment has to touch, whatever that costs.
   anchors: List<Span> = [],
   surroundings: Surroundings? = none,
-  // Whether the fewest bends rank before the margins.
+  // Whether the fewest bends rank before the margins, and before keeping a hand-placed bend.
   runs_close: Bool = false,
   // If it has any of these, its search looks toward them first. That changes which route wins a
   // tie.
@@ -93,6 +93,8 @@ internal data Leg {
   // If it has these, it also pays for starting anywhere but the first, and for passing the second.
   ports: (Port, Port)? = none,
 }
+
+internal fn Leg.places(self) -> List<Span> { @pin?.extent.places() else [] }
 
 // A leg's search costs the square of its number of lines. No good route has this many in one leg.
 const max_lines = 10
@@ -184,14 +186,21 @@ internal fn begins_leg(run: Run, legs: [Leg], leg: Int) -> Bool {
   run.is_hand_placed and legs.get(leg)?.pin?.line == run.line()
 }
 
-// The total distance of a route's hand-placed segments from their places, in the legs that it was
-// found for.
+// The distance of each leg's hand-placed segment from its place, in the legs that a route was found
+// for.
+internal fn distances_from_places(runs: [Run], legs: [Leg]) -> List<Int> {
+  claim result.size == legs.size
+
+  spans = spans_of_pins(runs, legs)
+  List.filled_by(legs.size, n => {
+    pin = legs[n].pin else return 0
+    spans.get(n - 1)?.distance_to(pin.extent.place) else 0
+  })
+}
+
 internal fn distance_from_places(runs: [Run], legs: [Leg]) -> Int {
   var total = 0
-  for i, span in spans_of_pins(runs, legs) {
-    if legs.get(i + 1)?.pin is some(pin) { total = plus(total, span.distance_to(pin.extent.place)) }
-  }
-
+  for distance in distances_from_places(runs, legs) { total = plus(total, distance) }
   total
 }
 

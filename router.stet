@@ -3,6 +3,7 @@
 part comparing
 part detours
 part one_box
+part staying
 part untangling
 part wary
 part proofs/hope
@@ -15,15 +16,15 @@ import ./budget { Budget, Spent, Work }
 import ./ends { End, Port, can_keep_out, share_a_box }
 import ./geometry { Area, Axis, Coordinate, Length, Line, Point, Rect, Side, Span, everywhere }
 import ./guides {
-  Extent, Guide, Leg, are_legs, begins_leg, distance_from_places, ends_at_a_corner, has_pin,
-  have_same_pins, legs, united,
+  Extent, Guide, Leg, Pin, are_legs, begins_leg, distance_from_places, distances_from_places,
+  ends_at_a_corner, has_pin, have_same_pins, legs, united,
 }
 import ./last_resort { way_round }
 import ./obstacles { Obstacles, count_hits }
 import ./path { Segment, are_disjoint, keeps_out }
 import ./route {
-  Run, can_avoid_loops, has_placed, has_two_ends, is_chain, is_loop_free, joins, loop_count,
-  obeys_loop_rule, runs_through_a_box, stays_out,
+  Run, can_avoid_loops, has_placed, has_two_ends, is_chain, is_loop_free, joins, keeps_loop_rule,
+  loop_count, obeys_loop_rule, runs_through_a_box, stays_out,
 }
 import ./surroundings { Allowance, Surroundings, Toll, takes_toll }
 import ./terrain {
@@ -532,7 +533,7 @@ fn arrival(step: Step, leg: Leg, pin: Line) -> Step? {
   if not step.can_join(pin) { return none }
   var start = Step { ..step, leg: step.leg + 1, is_start: true }
   start.cost.leave_pin(step, leg)
-  if leg.has_corner_with(pin) and not step.is_on_pin {
+  if leg.has_corner_with(pin) and not step.is_on_pin and not leg.runs_close {
     start.cost.lost_corners = counted(start.cost.lost_corners)
   }
 

@@ -7,7 +7,7 @@
 
 part of router
 
-// With several pins, or among obstacles, the number of routes to rule out can grow without bound.
+// With several pins, anchors or obstacles, the number of routes to rule out can grow without bound.
 // So the search gives up after trying this many segments, which takes about as long as one frame of
 // a drag.
 const max_tries = 2000
@@ -40,7 +40,7 @@ type Untangling {
   trail: [Step],
   max_loops: Int,
   // With several pins, this is the tangled route's cost, whose bends mustn't be exceeded. With one,
-  // there's no limit, on bends or on tries, except that obstacles bring the limit on tries.
+  // there's no limit, on bends or on tries, except that anchors and obstacles limit the tries.
   limit: Cost?,
   tried: List<Tail> = [],
   queue: Heap<Tail> = Heap(),
@@ -62,7 +62,7 @@ fn untangled(best: Found, terrain: Terrain, plain_legs: [Leg], edit budget: Budg
     return rebuilt(terrain, all_legs, loops - 1, best.cost, edit budget)
   }
 
-  if all_legs.all(leg => leg.surroundings is none) {
+  if all_legs.all(leg => leg.surroundings is none and leg.anchors.is_empty()) {
     return rebuilt(terrain, all_legs, 0, none, edit budget)
   }
 
@@ -79,7 +79,7 @@ fn with_lanes(plain_legs: [Leg], best: Found, terrain: Terrain, edit budget: Bud
     if not ends_at_a_corner(plain_legs, i) or best.cost.lost_corners > 0 {
       extra = lanes(all_legs, i, terrain)
       if edit all_legs[i].surroundings is some(around) { around.survey(extra, edit budget) }
-      all_legs[i].lanes = extra
+      all_legs[i].lanes += extra
     }
   }
 
@@ -94,8 +94,8 @@ fn rebuilt(
   limit: Cost?,
   edit budget: Budget,
 ) -> Found? fails Spent {
-  proved require are_legs(legs) and terrain.has_room()
-  proved require limit is not none or (max_loops == 0 and legs.size <= 2)
+  proved require are_legs(legs)
+  proved require limit is not none or (max_loops == 0 and legs.size <= 2 and terrain.has_room())
   claim if succeeds and result is some(found) { is_found(found.runs, terrain, legs) }
   claim if succeeds and result is some(found) and max_loops == 0 { is_loop_free(found.runs) }
   claim if succeeds and limit is none { result is not none }

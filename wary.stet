@@ -1,4 +1,4 @@
-// Avoids loops among obstacles, with at most one pin.
+// Avoids loops among obstacles or with anchors, with at most one pin.
 //
 // There the untangling could take very long, since it tries every cheaper way through the diagram
 // before it adds a bend. A wary search doesn't, as it's the usual one with a toll on meeting the
@@ -15,8 +15,8 @@ const any_cost = Cost {
   bends: Count.max_value(),
 }
 
-// Returns the best route that it can find with no loop. That rule comes before going round, so the
-// last resort ignores the obstacles.
+// Returns the best route that it can find with no loop. That rule comes before all else, so failing
+// that it gives up the margins, and then the obstacles and the anchors.
 fn untangled_among_obstacles(terrain: Terrain, legs: [Leg], edit budget: Budget) -> Found
     fails Spent {
   proved require are_legs(legs) and legs.size <= 2 and terrain.has_room()
@@ -32,8 +32,11 @@ fn untangled_among_obstacles(terrain: Terrain, legs: [Leg], edit budget: Budget)
   }
 
   found else {
-    bare = legs.map(leg => Leg { ..leg, surroundings: none })
-    runs = (rebuilt(terrain, bare, 0, none, edit budget) else never).runs
+    close = legs.map(leg => Leg { ..leg, runs_close: true })
+    bare = legs.map(leg => Leg { ..leg, surroundings: none, anchors: [] })
+    runs = (rebuilt(terrain, close, 0, any_cost, edit budget)
+      else rebuilt(terrain, bare, 0, none, edit budget)
+      else never).runs
     Found { runs, cost: cost_of(runs, terrain, legs) }
   }
 }

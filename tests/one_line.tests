@@ -1,6 +1,6 @@
 // Hand-placed segments that share a line each stay at their own place.
 
-import elbow { Connector, End, Options }
+import elbow { Connector, End, Options, Share }
 import ./helpers { drag_target, drawn, first, fixed_on, hand_placed, rect, redrawn, slide }
 import ./rules { loop_count, pieces, touches }
 
@@ -63,4 +63,13 @@ test "two that a drag lines up through a box stay on each side of it" {
   expect places.all(
     place => pieces(connector).any(now => now.is_hand_placed and touches(now, place))
   )
+}
+
+// With no limit on its tries, the search for a route with no loop ran out of memory here.
+test "two that join beside the target are untangled at once" {
+  target = End { box: rect(9, 3, 3, 1), attachment: :fixed(:left, Share { part: 1, whole: 1 }) }
+  plain = Connector(End { box: rect(1, 5, 5, 1) }, target, Options { margin: 3, snap: 0 })
+  var connector = redrawn(plain, "6,5 7,5 7,7 9,7 9,5 8,5 8,4 9,4", [3])
+  slide(edit connector, 5, 9)
+  expect loop_count(connector) == 0 and stretches(connector) is [(low, high)] and low <= 5 <= high
 }

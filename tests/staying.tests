@@ -4,8 +4,9 @@ import elbow { Connector, Options, Rect }
 import random
 import ./helpers { at, drawn, first, fixed_on, random_end, random_obstacles, rect, slide }
 import ./rules {
-  Exit, Piece, bends_between, counted, exits, is_on, is_squeezed_out, is_under_a_box, line_of,
-  loop_count, piece_between, pieces, runs_through, share_a_point, touches, walked,
+  Exit, Piece, bends_between, counted, exits, expect_no_forbidden_loop, expect_sound, is_on,
+  is_squeezed_out, is_under_a_box, line_of, loop_count, piece_between, pieces, runs_through,
+  share_a_point, touches, walked,
 }
 
 test "a segment that's dragged beside a neighbor stays between the two boxes" {
@@ -64,10 +65,12 @@ fn Model.can_finish(self, done: [Piece], start: Exit, passed: Size, bends: Int) 
 
 // `bare` has had the same edit with no obstacles. If it's the same, then they weren't the reason.
 fn expect_stayed(connector: Connector, bare: Connector, wanted: [Piece]) {
+  expect_sound(connector)
+  expect_no_forbidden_loop(connector)
   places = wanted.filter(piece => piece.is_hand_placed)
   (now, bends) = (pieces(connector), connector.points().size - 2)
-  if places.all(place => now.any(piece => touches(piece, place))) or now == pieces(bare) { return }
-  if bends > 6 or not connector.hits().is_empty() { return }
+  if places.all(place => now.any(piece => touches(piece, place))) { return }
+  if connector.points() == bare.points() or bends > 6 or not connector.hits().is_empty() { return }
   if places.any(place => is_under_a_box(place, connector)) { return }
   if List.filled_by(wanted.size, i => is_squeezed_out(wanted, i)).has(true) { return }
   model = Model { connector, walls: counted(connector), places }

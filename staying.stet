@@ -1,0 +1,128 @@
+// Keeps hand-placed segments from leaving their places for the sake of an obstacle's margin.
+//
+// The ranking puts margins before bends, and bends before places, so no one search can say "only if
+// that takes no more bends". This takes the best route's bends as a limit, and searches again with
+// the segment anchored to its place.
+
+part of router
+
+// What a route that keeps a segment at its place mustn't be worse in.
+type Bounds { cost: Cost, hits: Size, loops: Size }
+
+fn Bounds.of(runs: [Run], terrain: Terrain, legs: [Leg], obstacles: Obstacles) -> Bounds {
+  require runs.size > 0 and legs.size > 0
+
+  (own, hits) = (cost_of(runs, terrain, legs), count_hits(runs, obstacles.boxes))
+  toll = if hits == 0 {
+    Toll { squeezes: Count.max_value() }
+  } else {
+    Toll { inside: Int.max_value() }
+  }
+
+  cost = Cost { ..any_cost, crossing: own.crossing, toll, bends: own.bends }
+  Bounds { cost, hits, loops: loop_count(runs) }
+}
+
+// Brings back each hand-placed segment that it can, in order from the source.
+fn at_its_places(
+  take first: List<Run>,
+  terrain: Terrain,
+  legs: [Leg],
+  obstacles: Obstacles,
+  edit budget: Budget,
+) -> List<Run> {
+  proved require are_legs(legs) and is_sound(first, terrain, legs)
+  claim is_sound(result, terrain, legs)
+
+  var best = first, distances = distances_from_places(best, legs)
+  if distances.all(distance => distance == 0) { return best }
+  bounds = Bounds.of(best, terrain, legs, obstacles)
+  budget.allow(90)
+  for stray in 1..legs.size {
+    if distances[stray] == 0 { continue }
+
+    // Those that are at their places stay there.
+    anchored = List.filled_by(legs.size, n => {
+      is_held = n == stray or distances[n] == 0
+      Leg {
+        ..legs[n],
+        anchors: if is_held { legs[n].places() } else { legs[n].anchors },
+        is_tethered: true,
+      }
+    })
+
+    bring_back(edit best, stray, bounds, terrain, anchored, obstacles, edit budget) catch _ {
+      break
+    }
+
+    distances = distances_from_places(best, legs)
+  }
+
+  best
+}
+
+// Replaces a route with one that touches every anchor, and comes no closer to boxes than it has to.
+fn bring_back(
+  edit best: List<Run>,
+  stray: Size,
+  bounds: Bounds,
+  terrain: Terrain,
+  legs: [Leg],
+  obstacles: Obstacles,
+  edit budget: Budget,
+) fails Spent {
+  proved require are_legs(legs) and is_sound(best, terrain, legs)
+  claim is_sound(best, terrain, legs)
+
+  // Keeping the margins takes the most work, so it's only tried once there's some way to stay.
+  half = max(1, terrain.margin / 2)
+  var close = Detour(terrain, with_turns(legs, stray, [half]), obstacles, :close)
+  var tight = Detour(terrain, with_turns(legs, stray, [half, 1]), obstacles, :tight)
+  best =
+    close.route_within(bounds, edit budget) else tight.route_within(bounds, edit budget) else return
+  var spacious = Detour(terrain, legs, obstacles)
+  if spacious.route_within(bounds, edit budget) is some(runs) { best = runs }
+}
+
+// Adds lanes across one leg's pin, at these distances from the ends of its place. In a gap, a route
+// needs one to get to the pin and another to leave it.
+fn with_turns(legs: [Leg], number: Size, distances: [Length]) -> List<Leg> {
+  claim have_same_pins(result, legs)
+
+  var all_legs = copy legs
+  Pin { line, extent } = legs.get(number)?.pin else return all_legs
+  stops = [extent.place.low, extent.place.high].flat_map(end => {
+    distances.flat_map(by => [end - by, end + by]).filter_map(at => Coordinate.of(at))
+  })
+
+  for n in max(0, number - 1)..=number {
+    all_legs[n].lanes = stops.map(at => Line { axis: line.axis.other(), at })
+  }
+
+  all_legs
+}
+
+// Returns the best route that's within these bounds, if the search finds one.
+fn Detour.route_within(edit self, bounds: Bounds, edit budget: Budget) -> List<Run>? fails Spent {
+  claim @continues(old self)
+  claim if succeeds and result is some(runs) { is_sound(runs, @terrain, @legs) }
+
+  loop {
+    decreases @left_to_learn()
+
+    all_legs = @legs_knowing(@known, edit budget)
+    var found = cheapest_route(@terrain, all_legs, edit budget)
+    if found.cost.exceeds(bounds.cost) { return none }
+    if @learn_from(found) { continue }
+    if loop_count(found.runs) > bounds.loops {
+      roomy = @terrain.with_room_to_untangle()
+      laned = with_lanes(all_legs, found, roomy, edit budget)
+      found = try rebuilt(roomy, laned, bounds.loops, bounds.cost, edit budget)
+      if @learn_from(found) { continue }
+    }
+
+    is_fit = count_hits(found.runs, @obstacles.boxes) <= bounds.hits
+      and keeps_loop_rule(found.runs, @terrain.source, @terrain.target)
+    return if is_fit { found.runs } else { none }
+  }
+}
