@@ -96,6 +96,12 @@ internal data Leg {
 
 internal fn Leg.places(self) -> List<Span> { @pin?.extent.places() else [] }
 
+// A route may have to join or leave the pin at an end of an anchor.
+internal fn Leg.lines_across_anchors(self) -> List<Line> {
+  axis = @pin?.line.axis.other() else return []
+  @anchors.flat_map(anchor => [Line { axis, at: anchor.low }, Line { axis, at: anchor.high }])
+}
+
 // A leg's search costs the square of its number of lines. No good route has this many in one leg.
 const max_lines = 10
 

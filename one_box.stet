@@ -13,7 +13,11 @@ fn best_of_each_side(terrain: Terrain, legs: [Leg], edit budget: Budget) -> Foun
   claim if succeeds { is_untangled(result.runs, terrain, legs) }
 
   var choices = List<(Terrain, Found)>()
-  for each in terrain.by_source_side() {
+  for done, each in terrain.by_source_side() {
+    invariant choices.size == done and every (side, found) in choices {
+      side.is_one_side_of(terrain) and is_found(found.runs, side, legs)
+    }
+
     choices.push((each, cheapest_route(each, legs, edit budget)))
   }
 

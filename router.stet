@@ -255,24 +255,20 @@ fn Search.new(
 ) -> Search fails Spent {
   proved require are_legs(legs) and number < legs.size
   claim if succeeds {
-    identical(result.terrain, terrain) and identical(result.legs, legs)
+    identical(result.terrain, terrain)
+      and identical(result.legs, legs)
+      and result.number == number
+      and result.goals == goals
+      and result.best is none
   }
 
   claim if succeeds {
-    result.number == number and result.goals == goals and result.best is none
-  }
-
-  claim if succeeds { result.queue.is_empty() and not result.is_settled.has(true) }
-  claim if succeeds {
-    result.has_its_lines() and result.is_settled.size == result.cheapest.size
-  }
-
-  claim if succeeds {
-    result.cheapest.size == result.grid.xs.size * result.grid.ys.size * 4
-  }
-
-  claim if succeeds {
-    every cheapest in result.cheapest { cheapest is none }
+    result.queue.is_empty()
+      and not result.is_settled.has(true)
+      and result.has_its_lines()
+      and result.is_settled.size == result.cheapest.size
+      and result.cheapest.size == result.grid.xs.size * result.grid.ys.size * 4
+      and every cheapest in result.cheapest { cheapest is none }
   }
 
   lines = usual_lines(legs, number, terrain) + legs[number].lanes
@@ -303,15 +299,10 @@ fn Search.step_price(self) -> Work {
 fn usual_lines(legs: [Leg], number: Size, terrain: Terrain) -> List<Line> {
   require number < legs.size
 
-  var lines = terrain.lines + legs[number].lines
-  if legs.get(number + 1)?.pin is some(next) { lines.push(next.line) }
-
-  // A route may have to join or leave a pin at an end of its anchor.
-  for leg in legs[number..].first_items(2) {
-    pin = leg.pin else continue
-    for at in leg.anchors.flat_map(anchor => [anchor.low, anchor.high]) {
-      lines.push(Line { axis: pin.line.axis.other(), at })
-    }
+  var lines = terrain.lines + legs[number].lines + legs[number].lines_across_anchors()
+  if legs.get(number + 1) is some(next) and next.pin is some(pin) {
+    lines.push(pin.line)
+    lines += next.lines_across_anchors()
   }
 
   lines
@@ -820,6 +811,8 @@ fn route_to(last: Step, trail: [Step], terrain: Terrain, legs: [Leg]) -> List<Ru
     } else {
       is_tail(runs.items(), step, terrain, legs)
         and step.may_go(runs[0].segment.heading(), legs[step.leg])
+        and has_pins_after(runs.items()[1..], legs, step.leg)
+        and (not step.is_start or step.leg == 0 or runs[0].is_hand_placed)
     }
 
     var run = Run {
@@ -833,6 +826,8 @@ fn route_to(last: Step, trail: [Step], terrain: Terrain, legs: [Leg]) -> List<Ru
       runs.pop_front()
     }
 
+    prove has_pins_after(runs.items(), legs, trail[previous].leg)
+    proof gains_a_pin(run, runs.items(), legs, trail[previous])
     runs.push_front(run)
     step = trail[previous]
   }

@@ -39,6 +39,8 @@ fn at_its_places(
   bounds = Bounds.of(best, terrain, legs, obstacles)
   budget.allow(90)
   for stray in 1..legs.size {
+    invariant distances.size == legs.size and is_sound(best, terrain, legs)
+
     if distances[stray] == 0 { continue }
 
     // Those that are at their places stay there.

@@ -97,6 +97,16 @@ spec fn Step.made_in(self) -> Int {
   if @is_start { @leg - 1 } else { @leg }
 }
 
+// A run from the start of a leg adds that leg's pin.
+proof fn gains_a_pin(run: Run, later: [Run], legs: [Leg], from: Step) {
+  require are_legs(legs) and from.leg < legs.size and has_pins_after(later, legs, from.leg)
+  require if from.is_start and legs[from.leg].pin is some(pin) {
+    run.is_hand_placed and run.line() == pin.line
+  }
+
+  claim has_pins_after([run] + later, legs, from.made_in())
+}
+
 // The runs are the end of a route, from where this step leaves off.
 spec fn is_tail(runs: [Run], step: Step, terrain: Terrain, legs: [Leg]) -> Bool {
   runs.size > 0
