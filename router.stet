@@ -42,8 +42,6 @@ type Cost {
   // The number of bends between two hand-placed segments that the route leaves out.
   lost_corners: Count = 0,
   bends: Count = 0,
-  // This takes the place of `crowding` in a leg that runs close to boxes.
-  closeness: Int = 0,
   // The number of segments on lanes or spare lines, which may run close to other segments or a box.
   lanes: Count = 0,
   // How much of the hand-placed segments is cut off. Without this, the shortest route would shrink
@@ -84,7 +82,6 @@ fn Cost.exchanged(self, given: Cost, taken: Cost) -> Cost {
     crowding: exchanged(@crowding, given.crowding, taken.crowding),
     lost_corners: counted(@lost_corners, Int(taken.lost_corners) - given.lost_corners),
     bends: counted(@bends, Int(taken.bends) - given.bends),
-    closeness: exchanged(@closeness, given.closeness, taken.closeness),
     lanes: counted(@lanes, Int(taken.lanes) - given.lanes),
     lost_length: exchanged(@lost_length, given.lost_length, taken.lost_length),
     from_place: exchanged(@from_place, given.from_place, taken.from_place),
@@ -524,7 +521,7 @@ fn arrival(step: Step, leg: Leg, pin: Line) -> Step? {
   if not step.can_join(pin) { return none }
   var start = Step { ..step, leg: step.leg + 1, is_start: true }
   start.cost.leave_pin(step, leg)
-  if leg.has_corner_with(pin) and not step.is_on_pin and not leg.runs_close {
+  if leg.has_corner_with(pin) and not step.is_on_pin {
     start.cost.lost_corners = counted(start.cost.lost_corners)
   }
 
@@ -730,10 +727,6 @@ fn step_to(trail: [Step], heading: Side, point: Point, leg: Leg, terrain: Terrai
     cost.crowd(terrain.crowding(line, span, heading))
   }
 
-  if leg.runs_close {
-    cost.closeness = plus(cost.closeness, replace(edit cost.crowding, 0))
-  }
-
   if last.is_start {
     cost.toll.strays =
       counted(cost.toll.strays, leg.anchors.count(anchor => not anchor.meets(span)))
@@ -741,6 +734,7 @@ fn step_to(trail: [Step], heading: Side, point: Point, leg: Leg, terrain: Terrai
 
   if leg.is_wary and is_tangling(trail, point, leg) { cost.toll.loops = counted(cost.toll.loops) }
   if heading != last.heading { cost.bends = counted(cost.bends) }
+  if leg.runs_close { cost.toll.squeezes = cost.bends }
   if is_new_segment {
     if is_on_pin { cost.join_pin(last, heading, leg) } else { cost.leave_pin(last, leg) }
   }

@@ -19,7 +19,8 @@ internal data Toll {
   inside: Int = 0,
   // How often it runs into them. That may take no length, as when an obstacle has no thickness.
   entries: Count = 0,
-  // How many gaps of less than one margin it uses.
+  // How many gaps of less than one margin it uses. A route that runs close to boxes has its bends
+  // here instead, which ranks them before the margin without making every step larger.
   squeezes: Count = 0,
 }
 
@@ -177,9 +178,11 @@ internal type Track {
 
 // Works out the tracks of lines that a search is going to use.
 internal fn Surroundings.survey(edit self, lines: [Line], edit budget: Budget) fails Spent {
+  var gaps: Size = 0
+  for zone in @zones { gaps = Size.of(gaps + zone.gaps.size) else too_large() }
   for line in lines {
     if @tracks.has(line) { continue }
-    budget.spend(1, 1000 + 20 * (@zones.size + @narrows.size))
+    budget.spend(1, 1000 + 20 * @zones.size + 5 * (gaps + @narrows.size))
     track = @track(line)
     size = track.blocked.size + track.narrows.size + track.crowded.size + track.passages.size
     budget.spend(size, 50)
