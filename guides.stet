@@ -303,7 +303,7 @@ internal fn dissolved(guides: [Guide]) -> List<Guide> {
     kept.truncate(kept.size - 1)
     spec places = places[..kept.size]
     edit joined = kept[kept.size - 1]
-    if guide.placed is some(extent) { joined.placed = (joined.placed else extent).joined(extent) }
+    if guide.placed is some(extent) { joined.placed = joined.placed?.joined(extent) else extent }
   }
 
   kept

@@ -73,3 +73,11 @@ test "two that join beside the target are untangled at once" {
   slide(edit connector, 5, 9)
   expect loop_count(connector) == 0 and stretches(connector) is [(low, high)] and low <= 5 <= high
 }
+
+test "one that only joins a segment that nobody placed may still leave its place to save a bend" {
+  (source, target) = (End { box: rect(0, 2, 3, 5) }, End { box: rect(3, 8, 2, 0) })
+  var connector = Connector(source, target, Options { margin: 1, snap: 0 })
+  connector = redrawn(connector, "3,4 16,4 16,8 5,8", [1])
+  slide(edit connector, 2, 4)
+  expect drawn(connector) == "3,4 4,4 4,8"
+}
