@@ -1,7 +1,8 @@
 # Notes
 
 ## Open questions
-None.
+- Two hand-placed segments on one line each stay at their own place, and I took that to rank before bends, margins and even hits. So a box that moves far away can leave a hook that reaches back to a place. Should one of them give way there, as a segment that has its line to itself does?
+- Past the limit on work, the last resort only looks for a way round that has no loop. Between boxes that are less than 3 apart, or for two ends on one point, the only way round may need one, and then rule 11 and the two seconds clash. I kept the two seconds, since both other searches have to run out first. Is that right?
 
 ## Rules that must always hold
 1. Every segment is exactly horizontal or vertical.
@@ -30,8 +31,8 @@ None.
 - Its place is the stretch of its line that it covered when the drag began, carried sideways if it's the one that's dragged. Its distance from there is the gap along the line, and is 0 if they touch, whichever way it now runs.
 - For a segment that has its line to itself, staying near its place never costs a bend or a loop, and with no obstacle near, it never costs the margin. If the nearest route would, as where loops aren't avoided or the search gives up, the places are left out of the ranking.
 - A hand-placed segment gives way when a box lies on it, outline included, and the boxes and their margins leave none of it free. If the box is released there, the segment is forgotten.
-- A segment that's dragged to where a box would cover it waits a margin away, on the nearer side, even off the grid. That's judged from the grid line or the place that lines it up, and not from the pointer.
-- A segment may be placed inside the margin, which makes the margin that narrow on that side of the box.
+- A segment that's dragged to where a box would cover it waits at the nearest free place that's a margin from either box, even off the grid. That's judged from the grid line or the place that lines it up, and not from the pointer.
+- A segment may be placed inside the margin, which makes the margin that narrow on that side of the box. For the connector's own boxes, it's enough that its line passes through the margin.
 - A segment that's dragged into line with an end stops being hand-placed, unless it hits an obstacle there or runs inside one's margin. That means less than a whole margin away, even in a narrower gap, and obstacles that are left out don't count. It also keeps its mark if that's the only one, and the connector hits an obstacle where a new one wouldn't. And it keeps its mark whenever a reroute with nothing changed would otherwise take it off that line, or take another hand-placed segment on that line from its place. Making it shorter counts as taking it off if that adds bends or leaves nothing of its place. One that a moving box lines up with is still hand-placed.
 - An end that moves into line dissolves nothing if the joined segment would go through a box, or meet an end from behind. A floating end is judged on the side that it was on.
 - A segment that's dragged back to exactly where it was is left as it was, even off the grid. So is one that the grid or lining up puts there. That isn't a reroute, so it may hit an obstacle that was added during the drag. The way back is exact: one unit away, it goes to the grid.
@@ -39,7 +40,7 @@ None.
 - Boxes closer than two margins share the gap between them. Two floating ends avoid a gap of less than one margin, unless they can go straight across or a hand-placed segment is in it.
 - Each takes only a third of that gap if a hand-placed segment runs the way across it, and isn't in line with an end. That leaves one way to the segment and another back, if the gap is at least 3 wide.
 - Where the margins meet, a segment that's in line with one of an end's attachment points may come within the margin of that end's box. A loose end, or a box that's at most 1 thick, has a margin like any other.
-- If an end is buried in the other box, the connector runs inside boxes for as short a distance as it can, even if a longer way through them would miss an obstacle.
+- If an end is buried in the other box, the connector runs inside boxes for as short a distance as it can on the lines above, even if a longer way through them would miss an obstacle.
 - If the best route has a loop, it's replaced. With at most one hand-placed segment, avoiding the loop ranks just after keeping the margin. With several, having the fewest loops ranks just after the fewest bends. README.md gives the limits on those searches.
 - Hand-placed segments that share a line each touch their own place, even if that costs bends, a margin or a hit. A segment may run across an end of such a place, to get there.
 - Two of them with no other hand-placed segment between them join into one, unless the stretch between their places has a box on it or enters an obstacle's margin. That one touches both places, and is an ordinary hand-placed segment from then on. Until they join, they count as two in the rules for loops.
@@ -59,7 +60,7 @@ None.
 - An obstacle that contains one of the connector's own boxes, or lies within one, is left out altogether, even if they share an outline.
 - An obstacle that's listed twice may change a cramped route.
 - Canceling restores the list. Once the pointer and the list are both back, in either order, the route is exactly what it was, even if it had a hit. When only obstacles change, the route changes only if another now ranks higher, or if it was saved with a loop that no reroute may leave.
-- Dragging the whole and opening a saved connector don't reroute, so they may leave hits until the next reroute.
+- Dragging the whole, opening a saved connector and giving the same list again don't reroute, so they may leave hits until the next reroute.
 - The connector keeps the margin from obstacles. A hand-placed segment whose place is inside that margin makes it that narrow on that side.
 - Where an obstacle is less than two margins from another box, a segment may run down the middle of the wider of their gaps, and on along either box. The middle is rounded down, but a segment that's in line with something may be on the other side of it. Any other segment keeps the whole margin from both.
 - A hand-placed segment doesn't leave its place for the sake of an obstacle's margin or a narrow gap, on a drag or a later move. If a route with no more bends, no more hits and no more loops keeps it touching its place, it stays. The connector keeps its margins if it can then, and otherwise comes as close as it has to, to its own boxes too. README.md gives the limits on that search.
