@@ -59,7 +59,7 @@
 - A connector hits an obstacle if they share any point, outline included. Distance along an outline counts as inside, and distance inside several at once counts once.
 - An obstacle that contains one of the connector's own boxes, or lies within one, is left out altogether, even if they share an outline.
 - An obstacle that's listed twice may change a cramped route.
-- Canceling restores the list. Once the pointer and the list are both back, in either order, the route is exactly what it was, even if it had a hit. When only obstacles change, the route changes only if another now ranks higher, or if it was saved with a loop that no reroute may leave.
+- Canceling restores the list. Once the pointer and the list are both back, in either order, the route is exactly what it was, even if it had a hit. When only obstacles change, the route changes only if another now ranks higher, or if it was saved with a loop that no reroute may leave. Beside an obstacle, a route with no loop isn't given up for one with as many bends and hits that leaves a place, or that only moves segments halfway toward others.
 - Dragging the whole, opening a saved connector and giving the same list again don't reroute, so they may leave hits until the next reroute.
 - The connector keeps the margin from obstacles. A hand-placed segment whose place is inside that margin makes it that narrow on that side.
 - Where an obstacle is less than two margins from another box, a segment may run down the middle of the wider of their gaps, and on along either box. The middle is rounded down, but a segment that's in line with something may be on the other side of it. Any other segment keeps the whole margin from both.

@@ -141,7 +141,7 @@ The numbers are those of the bugs in [REVIEWS.md](REVIEWS.md), which has an exam
 - **Beside an obstacle, a connector with several hand-placed segments can keep a loop that could go at no cost** (6).
 - **A hand-placed segment narrows the margin of the connector's own boxes wherever its line passes them,** however far away the segment is. That can leave an end segment as short as 1 (7).
 - **Among obstacles, a connector with a hand-placed segment can have two more bends than it needs.** That was about 1 first drag in 3,000 (8).
-- **A hook inside a margin can get smaller on each reroute,** even for a distant box, until it's 1 wide. Its hand-placed segment stays on its line, and touches its place.
+- **A hook inside a margin can get smaller each time that one of the connector's own boxes is moved,** until it's 1 wide. Its hand-placed segment stays on its line, and touches its place.
 
 ## What's proved
 These hold during a drag as well as after it, for any boxes, obstacles, options and saved data. The claims are in elbow.stet and proved.stet, and the longer arguments are in proofs/.
@@ -186,7 +186,7 @@ By examples, and by random editing sessions that check the rules after every edi
 - Where the boxes have room between them, a connector with one or two dragged segments only hits the obstacles that they were put on. The rest of the ranking among obstacles only has examples there.
 - On any budget, a new connector still hits nothing if the best route hits nothing and has no loop.
 - No call takes over two seconds in sessions among 200 boxes, in six layouts and with three margins (test/crowds.sh).
-- Where obstacles change a route, a hand-placed segment only leaves its place if no route with no more bends, no hit and no loop touches it. That's compared with a search of every unit step, for up to 5 obstacles, two hand-placed segments and six bends, where the connector hits nothing.
+- Where obstacles change a route, a hand-placed segment only leaves its place if no route with no more bends, no hit and no loop touches it. That's compared with a search of every unit step, for up to 5 obstacles, two hand-placed segments and six bends, where the connector hits nothing. About 1 such session in 60,000 reaches the limit on tries, and misses the route.
 - An obstacle that's out of the way doesn't change a new connector's route.
 - A dragged segment that a box would cover waits a margin from one of the two boxes. One that's lined up with an end keeps its mark on an obstacle or inside its margin, and wherever moving a distant box would otherwise take it off that line.
 - Boxes, ends, the label and dragging the whole still ignore the grid once segments have been dragged.

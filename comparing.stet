@@ -30,21 +30,43 @@ internal fn ranks_higher(
     return count_hits(new, obstacles.boxes) < count_hits(present, obstacles.boxes)
   }
 
-  // The search for a way to stay has limits, so it may have missed that the present route is one.
-  if all_legs.any(leg => leg.surroundings is not none)
-      and distance_from_places(new, all_legs) > 0
-      and present.size <= new.size
-      and count_hits(present, obstacles.boxes) <= count_hits(new, obstacles.boxes)
-      and loop_count(present) == 0 {
-    return false
-  }
-
+  if is_no_real_gain(new, present, terrain, all_legs, obstacles) { return false }
   if rank_of(new, terrain, all_legs) < rank_of(present, terrain, all_legs) { return true }
 
   // The new route may have been given more room, to avoid a loop.
   roomy = terrain.with_room_to_untangle()
   can_avoid_loops(source, target)
     and rank_of(new, roomy, all_legs) < rank_of(present, roomy, all_legs)
+}
+
+// Among obstacles, the ranking alone would let a new route spoil one that has no loop, and no more
+// bends or hits.
+fn is_no_real_gain(
+  new: [Run],
+  present: [Run],
+  terrain: Terrain,
+  legs: [Leg],
+  obstacles: Obstacles,
+) -> Bool {
+  require new.size > 0 and present.size > 0 and legs.size > 0
+
+  if legs.all(leg => leg.surroundings is none)
+      or new.size < present.size
+      or count_hits(new, obstacles.boxes) < count_hits(present, obstacles.boxes)
+      or loop_count(present) > 0 {
+    return false
+  }
+
+  // The search for a way to stay has limits, so it may have missed that the present route is one.
+  if distance_from_places(new, legs) > 0 { return true }
+
+  // Lanes run between the present lines, so a hook inside a margin would shrink on every reroute.
+  moved = new.map(run => run.line()).filter(line => not present.any(run => run.line() == line))
+  has_only_new_lanes = not moved.is_empty() and not moved.any(line => {
+    terrain.lines.has(line) or legs.any(leg => leg.surroundings?.has_way(line) else false)
+  })
+
+  has_only_new_lanes and cost_of(new, terrain, legs).toll >= cost_of(present, terrain, legs).toll
 }
 
 // Gives each leg the surroundings that it needs to measure these two routes.

@@ -86,6 +86,11 @@ internal fn takes_toll(box: Rect, segment: Area, terrain: Terrain, all: Obstacle
   segment.meets(zone.box) or zone.narrows.any(gap => segment.meets(gap))
 }
 
+// Whether this line is along an obstacle's margin, or down the middle of one of its gaps.
+internal fn Surroundings.has_way(self, line: Line) -> Bool {
+  @zones.any(zone => zone.ways().any(((way, _)) => way == line))
+}
+
 // Adds each obstacle's lines, as far as a route could follow them with this much crowding. Most
 // soon run into another obstacle, so a large diagram's grid has few crossings.
 internal fn Surroundings.add_ways_round(edit self, allowance: Allowance, edit budget: Budget)

@@ -1,6 +1,6 @@
 // A hand-placed segment doesn't leave its place for the sake of an obstacle's margin.
 
-import elbow { Connector, Options, Rect }
+import elbow { Connector, End, Options, Rect }
 import random
 import ./helpers { at, drawn, first, fixed_on, random_end, random_obstacles, rect, slide }
 import ./rules {
@@ -99,4 +99,14 @@ test "no route with as few bends would have kept it at its place" (seed: u64) {
     expect_stayed(connector, bare, wanted)
     connector.cancel()
   }
+}
+
+// Halfway between the hook and the next segment there's always a line that's less crowded.
+test "a hook that keeps it at its place doesn't shrink when a distant box moves" {
+  boxes = List.filled_by(12, i => rect(i % 4 * 160, i / 4 * 100, 120, 60))
+  var connector = Connector(fixed_on(boxes[10], :top), End { box: boxes[4] }, obstacles: boxes)
+  slide(edit connector, 0, 429)
+  expect drawn(connector) == "380,200 380,190 429,190 429,180 60,180 60,160"
+  connector.drag_obstacles(boxes + [rect(900, 900, 120, 60)])
+  expect drawn(connector) == "380,200 380,190 429,190 429,180 60,180 60,160"
 }
