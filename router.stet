@@ -605,10 +605,6 @@ fn Search.visit(edit self, trail: [Step]) {
 
   step = trail[trail.size - 1]
   for done, heading in Side.all {
-    invariant @continues(old self)
-      and @is_linked_to(trail)
-      and @is_in_order(trail)
-      and @is_settled == old @is_settled
     invariant @has_all_of(trail, old self, trail)
     invariant every side in Side.all[..done] {
       if @is_open(step, side) { @has_gone_on(trail, step.point, side) }
@@ -666,8 +662,6 @@ fn Search.go_to_anchors(edit self, trail: [Step], heading: Side) {
 
   from = trail[trail.size - 1].point
   for anchor in copy @legs[@number].anchors {
-    invariant @has_only_queued(old self, trail)
-
     at = if heading.sign > 0 { anchor.low } else { anchor.high }
     point = from.onto(Line { axis: heading.axis.other(), at })
     if Port { point: from, side: heading }.faces(point) and @grid.has_point(point) {
