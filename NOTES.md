@@ -1,13 +1,9 @@
 # Notes
 
-## Open questions
-- Two hand-placed segments on one line each stay at their own place, and I took that to rank before bends, margins and even hits. So a box that moves far away can leave a hook that reaches back to a place. Should one of them give way there, as a segment that has its line to itself does?
-- Past the limit on work, the last resort only looks for a way round that has no loop. Between boxes that are less than 3 apart, or for two ends on one point, the only way round may need one, and then rule 11 and the two seconds clash. I kept the two seconds, since both other searches have to run out first. Is that right?
-
 ## Rules that must always hold
 1. Every segment is exactly horizontal or vertical.
 2. Both ends stay on their boxes, and an end that I fixed stays where I fixed it.
-3. A segment that I placed stays where I put it, even if another that I placed is on the same line, unless one of the connector's boxes lands on it, or its neighbors line up so that nothing is left of it.
+3. A segment that I placed stays where I put it, even if another that I placed is on the same line, unless one of the connector's boxes lands on it, or its neighbors line up so that nothing is left of it. Segments that share a line keep their places even at the cost of a hit.
 4. A connector never runs through its own boxes, unless they overlap or touch so that an end has no way out.
 5. When I let go, there are no empty segments and no needless corners.
 6. Nothing is lost until I let go: canceling, or putting everything back in one drag, restores what I had, whatever kind of drag it is.
@@ -15,7 +11,7 @@
 8. With at most one hand-placed segment, no reroute leaves a loop, if the boxes are at least 3 apart, or are one box with room for two different ends: no two segments share a point, unless they're neighbors.
 9. Avoiding a loop, keeping the ends apart or staying near a place never takes a segment that I placed off its line, or sends the connector through one of its boxes.
 10. On a connector from a box to itself, no reroute puts a floating end on the other end's point while there's another, even if that costs bends. Two boxes are one if they have the same position and size.
-11. With nothing hand-placed, no reroute hits an obstacle, other than those left out, if there's a way round that keeps the rules above.
+11. With nothing hand-placed, no reroute hits an obstacle, other than those left out, if there's a way round that keeps the rules above. Where the only way round needs a loop, the limit of two seconds wins over this.
 12. No obstacle takes a segment that I placed off its line, or makes a connector break a rule above.
 13. The list of hits is exact, during a drag as well as after it.
 14. A segment that I drag to a new place lands on the nearest grid line, unless it lines up or waits beside a box.
