@@ -1,7 +1,7 @@
 // Among 200 boxes, no call takes over two seconds. test/crowds.sh builds and runs this. Give it a
 // number to run that many sessions for each layout and margin, in place of one.
 
-import elbow { Connector, End, Options, Point, Rect, Saved, Share, Side }
+import elbow { Connector, End, Options, Point, Rect, Share, Side }
 import random { Rng }
 
 const limit = 2s
@@ -34,22 +34,27 @@ fn close_box(i: Int) -> Rect {
   Rect { x: i % 20 * 135 + i * i % 7, y: i / 20 * 75 + i * i % 11 % 7, width: 120, height: 60 }
 }
 
-// The best route from box 118 to box 89, which takes more than the limit to find.
-const long_way = "2551,407 2558,407 2558,380 2564,380 2564,378 2571,378 2571,369 2709,369 2709,-20 "
-  + "1210,-20 1210,71 1209,71 1209,146 1208,146 1208,221 1210,221 1210,331 1219,331"
+fn expect_route(connector: Connector, expected: Str) {
+  route = connector.points().map(point => "{point.x},{point.y}").join(" ")
+  if route != expected {
+    fail Broken { rule: "the route is {route}, and not {expected}" }
+  }
+}
 
+// Both calls run out of budget. That's counted, so their routes are the same on every machine.
 fn check_close_boxes() {
   boxes = List.filled_by(200, close_box)
   source = End { box: boxes[118], attachment: :fixed(:right, half) }
   target = End { box: boxes[89], attachment: :fixed(:left, half) }
   fresh = timed("a new connector", () => Connector(source, target, obstacles: boxes))
-  points = long_way.words().map(word => {
-    [x, y] = word.split(',').filter_map(number => number.to_int()) else panic("not a point")
-    Point { x, y }
-  })
+  expect_route(
+    fresh,
+    "2551,407 2558,407 2558,380 2564,380 2564,378 2571,378 2571,369 2709,369 2709,-20 "
+      + "1210,-20 1210,71 1209,71 1209,146 1208,146 1208,221 1210,221 1210,331 1219,331",
+  )
 
-  opened = Connector.restore(Saved { ..fresh.save(), points }, obstacles: boxes)
-  edited = timed("a drag", () => dragged(opened, 14, Point { x: 1209, y: 231 }))
+  edited = timed("a drag", () => dragged(fresh, 14, Point { x: 1209, y: 231 }))
+  expect_route(edited, "2551,407 2559,407 2559,-20 1208,-20 1208,231 1210,231 1210,331 1219,331")
   if not fresh.hits().is_empty() or not edited.hits().is_empty() {
     fail Broken { rule: "a connector among close boxes hit one" }
   }
@@ -57,11 +62,6 @@ fn check_close_boxes() {
   placed = edited.handles().filter(handle => handle.is_hand_placed)
   if not (placed is [held] and held.axis == :horizontal and held.point.y == 231) {
     fail Broken { rule: "the dragged segment left its line" }
-  }
-
-  xs = edited.points()[placed[0].segment..].first_items(2).map(point => point.x)
-  if xs.all(x => x < 1208) or xs.all(x => x > 1210) {
-    fail Broken { rule: "the dragged segment left its place" }
   }
 }
 

@@ -2,7 +2,10 @@
 
 import elbow { Connector, Handle, Options, Rect }
 import random
-import ./helpers { at, block, drawn, facing, floating, random_end, random_obstacles, rect, slide }
+import ./helpers {
+  at, block, drawn, facing, first, fixed_on, floating, hand_placed, random_end, random_obstacles,
+  rect, slide,
+}
 
 const far = rect(900, 900, 50, 50)
 const moved = Rect { ..far, x: 910 }
@@ -30,6 +33,17 @@ test "so do a segment and the list" {
   connector.drag_segment(handle, handle.point)
   if not is_list_first { connector.drag_obstacles([block, far]) }
   expect drawn(connector) == "120,30 400,30" and connector.hits() == [0]
+}
+
+test "a segment that's dragged back isn't rerouted round an obstacle that came on the way" {
+  var connector = Connector(fixed_on(first.box, :right), fixed_on(rect(400, 200, 120, 60), :left))
+  handle = connector.handles()[1]
+  connector.drag_segment(handle, at(300, 130))
+  connector.drag_obstacles([rect(240, 100, 40, 40)])
+  connector.drag_segment(handle, at(260, 130))
+  connector.release()
+  expect drawn(connector) == "120,30 260,30 260,230 400,230"
+  expect hand_placed(connector).is_empty() and connector.hits() == [0]
 }
 
 test "a label that's dragged back has exactly the share that it had" {

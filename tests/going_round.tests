@@ -109,6 +109,26 @@ test "dragging the whole and opening leave hits until the next reroute" {
   expect drawn(opened) == "60,110 60,130 480,130 480,110" and opened.hits().is_empty()
 }
 
+test "giving the same list again leaves a hit, and any other list reroutes" {
+  var connector = floating([block])
+  connector.drag_whole(0, 50)
+  connector.release()
+  connector.drag_obstacles([block])
+  connector.release()
+  expect drawn(connector) == "60,50 60,20 460,20 460,50" and connector.hits() == [0]
+  connector.drag_obstacles([block, rect(900, 900, 50, 50)])
+  expect drawn(connector) == "60,110 60,130 460,130 460,110" and connector.hits().is_empty()
+}
+
+test "a swimlane that holds neither end is gone round, unless it's left out of the list" {
+  lanes = [0, 200, 400].map(y => rect(0, y, 2000, 200))
+  (source, target) = (End { box: rect(900, 70, 120, 60) }, End { box: rect(900, 470, 120, 60) })
+  var connector = Connector(source, target, obstacles: lanes)
+  expect drawn(connector) == "900,100 -20,100 -20,500 900,500" and connector.hits().is_empty()
+  connector.drag_obstacles([lanes[0], lanes[2]])
+  expect drawn(connector) == "960,130 960,470" and connector.hits().is_empty()
+}
+
 test "a connector from a box to itself takes a corner that's free" {
   end = End { box: rect(0, 0, 100, 40) }
   connector = Connector(end, end, obstacles: [rect(110, -60, 60, 140)])

@@ -1,5 +1,5 @@
 import elbow { Connector, End, Label, Point }
-import ./helpers { at, box, drag_target, slide }
+import ./helpers { at, box, drag_target, drawn, facing, first, fixed_on, hand_placed, rect, slide }
 
 test "a label starts halfway along, and follows a segment that slides" {
   var connector = Connector(box(0, 0), box(300, 40))
@@ -29,6 +29,26 @@ test "cancel puts the label back" {
   connector.drag_label(at(110, 50))
   connector.cancel()
   expect connector.label().point == at(200, 50)
+}
+
+test "canceling a label's drag keeps a segment's drag that was never released" {
+  var connector = Connector(fixed_on(first.box, :right), fixed_on(rect(400, 200, 120, 60), :left))
+  connector.drag_segment(connector.handles()[1], at(300, 130))
+  connector.drag_label(at(200, 0))
+  expect connector.label().point == at(200, 30)
+  connector.cancel()
+  expect drawn(connector) == "120,30 300,30 300,230 400,230" and hand_placed(connector) == [1]
+  expect connector.label().point == at(300, 90)
+}
+
+test "a label keeps its share through a reset" {
+  var connector = facing([])
+  slide(edit connector, 0, -40)
+  connector.drag_label(at(155, -60))
+  connector.release()
+  expect connector.label().point == at(155, -40)
+  connector.reset()
+  expect drawn(connector) == "120,30 400,30" and connector.label().point == at(190, 30)
 }
 
 test "a label lands exactly where it's dropped" (source: End, target: End, far: Point) {

@@ -47,6 +47,14 @@ test "both outlive saving and a move, and join when nothing is between them" {
   expect hand_placed(connector) == [2]
 }
 
+test "two on one line both keep their places, even if the connector has to turn back" {
+  var connector = on_each_side_of_a_wall()
+  drag_target(edit connector, 200, 300)
+  expect drawn(connector)
+    == "120,30 140,30 140,0 400,0 400,-60 520,-60 520,0 780,0 780,180 180,180 180,330 200,330"
+  expect hand_placed(connector) == [2, 6]
+}
+
 test "a segment that only comes back to the line isn't hand-placed, so it has no place to keep" {
   (source, target) = (fixed_on(first.box, :right), fixed_on(rect(300, 0, 120, 60), :left))
   var connector = redrawn(Connector(source, target), "120,30 300,30", [0])
