@@ -1,11 +1,11 @@
 // Finds the best route between two ends, by Dijkstra's search on a small grid of lines.
 
-part comparing
-part detours
-part one_box
-part staying
-part untangling
-part wary
+part router/comparing
+part router/detours
+part router/one_box
+part router/staying
+part router/untangling
+part router/wary
 part proofs/hope
 part proofs/reach
 part proofs/tails
