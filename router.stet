@@ -1,6 +1,7 @@
 // Finds the best route between two ends.
 
 part router/comparing
+part router/costs
 part router/detours
 part router/grid
 part router/one_box
@@ -209,85 +210,4 @@ fn without_loops(take found: Found, terrain: Terrain, legs: [Leg], edit budget: 
   roomy = terrain.with_room_to_untangle()
   if source.box == target.box { return best_of_each_side(roomy, legs, edit budget) }
   untangled(found, roomy, legs, edit budget) else found
-}
-
-fn step_to(trail: [Step], heading: Side, point: Point, leg: Leg, terrain: Terrain) -> Step {
-  require trail.size > 0
-  claim result.point == point and result.heading == heading and result.previous == trail.size - 1
-  claim result.leg == trail[trail.size - 1].leg and not result.is_start
-  claim result.is_on_pin == (leg.pin?.line == result.line())
-  claim result.cost.crossing >= trail[trail.size - 1].cost.crossing
-  claim if Port { point: trail[trail.size - 1].point, side: heading }.faces(point) {
-    (result.cost.crossing == trail[trail.size - 1].cost.crossing) == keeps_out(
-      Segment { from: trail[trail.size - 1].point, to: point },
-      terrain.source.box,
-      terrain.target.box,
-    )
-  }
-
-  last = trail[trail.size - 1]
-  line = point.line(heading.axis)
-  span = Span.between(last.point.along(line.axis), point.along(line.axis))
-  is_on_pin = leg.pin?.line == line
-  is_new_segment = heading != last.heading or last.previous is none
-
-  var cost = last.cost
-  cost.crossing = plus(cost.crossing, terrain.crossing(line, span))
-  if leg.surroundings is some(around) {
-    cost.pass(around, last, heading, point, terrain)
-    cost.look_ahead(leg.aims, last, heading, point)
-  } else {
-    cost.crowd(terrain.crowding(line, span, heading))
-  }
-
-  if last.is_start {
-    cost.toll.strays =
-      counted(cost.toll.strays, leg.anchors.count(anchor => not anchor.meets(span)))
-  }
-
-  if leg.is_wary and is_tangling(trail, point, leg) { cost.toll.loops = counted(cost.toll.loops) }
-  if heading != last.heading { cost.bends = counted(cost.bends) }
-  if leg.runs_close { cost.toll.squeezes = cost.bends }
-  if is_new_segment {
-    if is_on_pin { cost.join_pin(last, heading, leg) } else { cost.leave_pin(last, leg) }
-  }
-
-  if is_new_segment and (leg.lanes.has(line) or terrain.is_spare(line)) {
-    cost.lanes = counted(cost.lanes)
-  }
-
-  cost.length = plus(cost.length, span.length())
-  if is_new_segment and not leg.lines.has(line) { cost.moved = counted(cost.moved) }
-  if not terrain.middles.has(line) { cost.off_center = plus(cost.off_center, span.length()) }
-  Step { point, heading, leg: last.leg, is_on_pin, cost, previous: trail.size - 1 }
-}
-
-// Pays for the part of the pin that's cut off by joining it after this step, and for first joining
-// it beyond its place. Running along it backward loses all of it.
-fn Cost.join_pin(edit self, step: Step, heading: Side, leg: Leg) {
-  claim @crossing == old @crossing
-
-  Extent { span, heading: former, place, .. } = leg.pin?.extent else return
-  lost = if heading == former { span.behind(step.point, heading) } else { span.length() }
-  @lost_length = plus(@lost_length, lost)
-  if leg.is_tethered and step.is_start {
-    @from_place = plus(@from_place, place.overshoot(step.point, heading))
-  }
-}
-
-// If this step is on the pin, pays for the part that's cut off by leaving it here, and for stopping
-// short of its place.
-fn Cost.leave_pin(edit self, step: Step, leg: Leg) {
-  claim @crossing == old @crossing
-
-  Extent { span, heading, place, .. } = leg.pin?.extent else return
-  if not step.is_on_pin { return }
-  back = step.heading.opposite()
-  if step.heading == heading {
-    @lost_length = plus(@lost_length, span.behind(step.point, back))
-  }
-
-  if leg.is_tethered {
-    @from_place = plus(@from_place, place.overshoot(step.point, back))
-  }
 }

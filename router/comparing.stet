@@ -110,27 +110,3 @@ fn rank_of(runs: [Run], terrain: Terrain, legs: [Leg]) -> Rank {
     found.rank_with(loops: 0)
   }
 }
-
-// What a route would have cost the search.
-fn cost_of(runs: [Run], terrain: Terrain, legs: [Leg]) -> Cost {
-  require runs.size > 0 and legs.size > 0
-
-  var step = Step {
-    point: runs[0].segment.from,
-    heading: runs[0].segment.heading(),
-    is_start: true,
-  }
-
-  for run in runs {
-    if begins_leg(run, legs, step.leg + 1)
-        and arrival(step, legs[step.leg], run.line()) is some(start) {
-      step = start
-    }
-
-    step = step_to([step], run.segment.heading(), run.segment.to, legs[step.leg], terrain)
-  }
-
-  var cost = step.cost
-  cost.leave_pin(step, legs[step.leg])
-  cost
-}

@@ -274,53 +274,3 @@ fn Detour.surroundings_of(self, leg: Size, known: [Bool], edit budget: Budget) -
 
   around
 }
-
-// Pays for what a route runs into or comes near, as it goes on from one step to this point.
-fn Cost.pass(
-  edit self,
-  around: Surroundings,
-  last: Step,
-  heading: Side,
-  to: Point,
-  terrain: Terrain,
-) {
-  claim @crossing == old @crossing
-
-  from = last.point.along(heading.axis)
-  span = Span.between(from, to.along(heading.axis))
-  (is_first, is_turn, back) = (last.previous is none, heading != last.heading, heading.opposite())
-  around.with_track(to.line(heading.axis), track => {
-    @toll.add(track, span, if is_first { none } else { from })
-    @crowd(track.crowding(span, heading, terrain))
-
-    // Each segment also pays at its two ends.
-    if is_first or is_turn { @crowd(track.crowding_from(last.point, heading)) }
-    at_the_end = track.crowding_from(to, back)
-    if at_the_end > 0 and terrain.target.has_port(to, back) { @crowd(at_the_end) }
-  })
-
-  if is_turn {
-    around.with_track(last.line(), track => {
-      @crowd(track.crowding_from(last.point, last.heading.opposite()))
-    })
-  }
-}
-
-// Makes a step's cost include the least that's still to come, in place of what the last step's did.
-// That's nothing at the target, so a whole route costs the same, but is found sooner (A*).
-fn Cost.look_ahead(edit self, aims: [Port], last: Step, heading: Side, to: Point) {
-  claim @crossing == old @crossing
-
-  now = least_to_come(aims, to, heading)
-  before = if last.is_start { (0, 0) } else { least_to_come(aims, last.point, last.heading) }
-  @bends = counted(@bends, now.0 - before.0)
-  @length = plus(@length, now.1 - before.1)
-}
-
-fn least_to_come(aims: [Port], from: Point, heading: Side) -> (Int, Int) {
-  var least = aims.first()?.least_to_come(from, heading) else return (0, 0)
-  for aim in aims[1..] { least = min(least, aim.least_to_come(from, heading)) }
-  least
-}
-
-fn Cost.crowd(edit self, length: Int) { @crowding = plus(@crowding, length) }
