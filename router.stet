@@ -5,6 +5,7 @@ part router/costs
 part router/detours
 part router/grid
 part router/one_box
+part router/ranking
 part router/search
 part router/staying
 part router/untangling
@@ -29,74 +30,12 @@ import ./route {
   Run, can_avoid_loops, has_placed, has_two_ends, is_chain, is_loop_free, joins, keeps_loop_rule,
   loop_count, obeys_loop_rule, runs_through_a_box, stays_out,
 }
-import ./surroundings { Allowance, Surroundings, Toll, takes_toll }
+import ./surroundings { Allowance, Surroundings, Track, takes_toll }
 import ./terrain {
   Margin, Terrain, each_end_has_an_exit, ends_can_keep_out, longest_course, low_side,
   one_pin_has_a_course, rim_has_an_exit, ring_is_free,
 }
 import ./totals { Count, counted, plus, too_large }
-
-// What's wrong with a route. The fields are compared in this order, so that no amount of a later
-// one makes up for an earlier one.
-type Cost {
-  crossing: Int = 0,
-  toll: Toll = Toll {},
-  crowding: Int = 0,
-  // The number of bends between two hand-placed segments that the route leaves out.
-  lost_corners: Count = 0,
-  bends: Count = 0,
-  // The number of segments on lanes or spare lines, which may run close to other segments or a box.
-  lanes: Count = 0,
-  // How much of the hand-placed segments is cut off. Without this, the shortest route would shrink
-  // them to spikes.
-  lost_length: Int = 0,
-  // How far along their lines they are from their places, where someone may be holding one.
-  from_place: Int = 0,
-  length: Int = 0,
-  // The number of segments that aren't where one was before.
-  moved: Count = 0,
-  // The length that isn't in the middle of the gap between the boxes.
-  off_center: Int = 0,
-}
-
-Cost is Ordered
-
-// Whether it's worse in anything up to the bends. Making room to untangle can lower the crowding,
-// and that mustn't pay for a bend.
-fn Cost.exceeds(self, limit: Cost) -> Bool {
-  @crossing > limit.crossing
-    or @toll > limit.toll
-    or @crowding > limit.crowding
-    or @lost_corners > limit.lost_corners
-    or @bends > limit.bends
-}
-
-// The cost of a route after one part of it is exchanged for another.
-fn Cost.exchanged(self, given: Cost, taken: Cost) -> Cost {
-  Cost {
-    crossing: exchanged(@crossing, given.crossing, taken.crossing),
-    toll: Toll {
-      loops: counted(@toll.loops, Int(taken.toll.loops) - given.toll.loops),
-      strays: counted(@toll.strays, Int(taken.toll.strays) - given.toll.strays),
-      inside: exchanged(@toll.inside, given.toll.inside, taken.toll.inside),
-      entries: counted(@toll.entries, Int(taken.toll.entries) - given.toll.entries),
-      squeezes: counted(@toll.squeezes, Int(taken.toll.squeezes) - given.toll.squeezes),
-    },
-    crowding: exchanged(@crowding, given.crowding, taken.crowding),
-    lost_corners: counted(@lost_corners, Int(taken.lost_corners) - given.lost_corners),
-    bends: counted(@bends, Int(taken.bends) - given.bends),
-    lanes: counted(@lanes, Int(taken.lanes) - given.lanes),
-    lost_length: exchanged(@lost_length, given.lost_length, taken.lost_length),
-    from_place: exchanged(@from_place, given.from_place, taken.from_place),
-    length: exchanged(@length, given.length, taken.length),
-    moved: counted(@moved, Int(taken.moved) - given.moved),
-    off_center: exchanged(@off_center, given.off_center, taken.off_center),
-  }
-}
-
-fn exchanged(total: Int, given: Int, taken: Int) -> Int {
-  plus(total.checked_sub(given) else too_large(), taken)
-}
 
 // Returns the best route that runs along each hand-placed guide in turn. Among routes that are
 // equally tidy, it prefers the one that keeps most of the other guides.
@@ -157,9 +96,6 @@ fn legs_for(terrain: Terrain, guides: [Guide], obstacles: Obstacles) -> List<Leg
   }))
 }
 
-// A whole route, and what's wrong with it.
-type Found { runs: List<Run>, cost: Cost }
-
 // Makes the cheapest route the best one.
 fn refined(take cheapest: Found, terrain: Terrain, legs: [Leg], edit budget: Budget) -> Found
     fails Spent {
@@ -179,15 +115,9 @@ fn near_its_places(take first: Found, terrain: Terrain, legs: [Leg], edit budget
   proved require are_legs(legs) and is_untangled(first.runs, terrain, legs)
   claim if succeeds { is_untangled(result.runs, terrain, legs) }
 
-  distance = distance_from_places(first.runs, legs)
-  if distance == 0 { return first }
+  if distance_from_places(first.runs, legs) == 0 { return first }
   second = best_route(terrain, legs.map(leg => Leg { ..leg, is_tethered: true }), edit budget)
-  is_better = distance_from_places(second.runs, legs) < distance
-    and second.cost.toll <= first.cost.toll
-    and second.cost.bends <= first.cost.bends
-    and second.cost.lanes <= first.cost.lanes
-    and loop_count(second.runs) <= loop_count(first.runs)
-  if is_better { second } else { first }
+  if second.is_nearer_for_free(first, legs) { second } else { first }
 }
 
 // Returns the cheapest route, unless it has a loop that there's room to avoid.

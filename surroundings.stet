@@ -8,24 +8,6 @@ import ./terrain { Terrain }
 import ./totals { Count, counted, plus, too_large }
 import ./zones { Passage, Zone }
 
-// What a route runs into or misses. The fields are compared in this order, and all before the
-// margin.
-internal data Toll {
-  // How often it runs into itself. Only a wary search counts this.
-  loops: Count = 0,
-  // How many of its anchors it doesn't touch.
-  strays: Count = 0,
-  // The length that's inside obstacles, or on their outlines.
-  inside: Int = 0,
-  // How often it runs into them. That may take no length, as when an obstacle has no thickness.
-  entries: Count = 0,
-  // How many gaps of less than one margin it uses. A route that runs close to boxes has its bends
-  // here instead, which ranks them before the margin without making every step larger.
-  squeezes: Count = 0,
-}
-
-pub Toll is Ordered
-
 // How much crowding a route may have.
 internal type Allowance = Int where it >= 0
 
@@ -225,15 +207,21 @@ fn merged(spans: [Span]) -> List<Span> {
   found
 }
 
-// Adds the toll for a stretch of the track. `paid` is where the route had got to before it, unless
-// the route begins here.
-internal fn Toll.add(edit self, track: Track, span: Span, paid: Coordinate?) {
-  for stretch in track.blocked {
-    @inside = plus(@inside, span.overlap(stretch))
-    if enters(span, stretch, paid) { @entries = counted(@entries) }
+// Returns how much of this stretch is in obstacles, and how many times it enters one. `paid` is
+// where the route had got to before it, unless the route begins here.
+internal fn Track.blockage(self, span: Span, paid: Coordinate?) -> (Int, Count) {
+  var inside = 0, entries: Count = 0
+  for stretch in @blocked {
+    inside = plus(inside, span.overlap(stretch))
+    if enters(span, stretch, paid) { entries = counted(entries) }
   }
 
-  @squeezes = counted(@squeezes, track.narrows.count(stretch => enters(span, stretch, paid)))
+  (inside, entries)
+}
+
+// How many narrow gaps it enters.
+internal fn Track.squeezes(self, span: Span, paid: Coordinate?) -> Size {
+  @narrows.count(stretch => enters(span, stretch, paid))
 }
 
 fn enters(span: Span, stretch: Span, paid: Coordinate?) -> Bool {

@@ -99,14 +99,3 @@ fn legs_along(
 
   all_legs
 }
-
-fn rank_of(runs: [Run], terrain: Terrain, legs: [Leg]) -> Rank {
-  require runs.size > 0 and legs.size > 0
-
-  found = Found { runs, cost: cost_of(runs, terrain, legs) }
-  if can_avoid_loops(terrain.source, terrain.target) {
-    found.rank()
-  } else {
-    found.rank_with(loops: 0)
-  }
-}

@@ -115,6 +115,13 @@ fn Cost.pass(
   }
 }
 
+fn Toll.add(edit self, track: Track, span: Span, paid: Coordinate?) {
+  (inside, entries) = track.blockage(span, paid)
+  @inside = plus(@inside, inside)
+  @entries = counted(@entries, entries)
+  @squeezes = counted(@squeezes, track.squeezes(span, paid))
+}
+
 // Makes a step's cost include the least that's still to come, in place of what the last step's did.
 // That's nothing at the target, so a whole route costs the same, but is found sooner (A*).
 fn Cost.look_ahead(edit self, aims: [Port], last: Step, heading: Side, to: Point) {

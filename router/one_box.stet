@@ -26,20 +26,11 @@ fn best_of_each_side(terrain: Terrain, legs: [Leg], edit budget: Budget) -> Foun
     invariant if best is some(found) { is_untangled(found.runs, terrain, legs) } else { done == 0 }
 
     // Untangling takes time, and doesn't make a route cheaper.
-    if best is some(rival) and rival.rank() <= cheapest.rank_with(loops: 0) { break }
+    if best is some(rival) and rival.rank() <= cheapest.cost.rank(loops: 0) { break }
     found = untangled(cheapest, each, legs, edit budget) else cheapest
     proof one_side_is_enough(found.runs, each, terrain, legs)
     if not (best is some(rival) and rival.rank() <= found.rank()) { best = found }
   }
 
   best else never
-}
-
-// The fewest loops rank just after the fewest bends. With one pin, none are left by now.
-type Rank = ((Int, Toll, Int, Count, Count), Size, Cost)
-
-fn Found.rank(self) -> Rank { @rank_with(loop_count(@runs)) }
-
-fn Found.rank_with(self, loops: Size) -> Rank {
-  ((@cost.crossing, @cost.toll, @cost.crowding, @cost.lost_corners, @cost.bends), loops, @cost)
 }
