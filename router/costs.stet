@@ -39,7 +39,7 @@ fn step_to(trail: [Step], heading: Side, point: Point, leg: Leg, terrain: Terrai
 
   if leg.is_wary and is_tangling(trail, point, leg) { cost.toll.loops = counted(cost.toll.loops) }
   if heading != last.heading { cost.bends = counted(cost.bends) }
-  if leg.runs_close { cost.toll.squeezes = cost.bends }
+  if leg.runs_close { (cost.toll.squeezes, cost.close_bends) = (0, cost.bends) }
   if is_new_segment {
     if is_on_pin { cost.join_pin(last, heading, leg) } else { cost.leave_pin(last, leg) }
   }

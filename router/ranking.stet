@@ -8,6 +8,9 @@ part of router
 type Cost {
   crossing: Int = 0,
   toll: Toll = Toll {},
+  // A route that runs close to boxes counts its bends here too, which ranks them before the margin.
+  // For any other it's 0.
+  close_bends: Count = 0,
   crowding: Int = 0,
   // The number of bends between two hand-placed segments that the route leaves out.
   lost_corners: Count = 0,
@@ -39,8 +42,8 @@ type Toll {
   inside: Int = 0,
   // How often it runs into them. That may take no length, as when an obstacle has no thickness.
   entries: Count = 0,
-  // How many gaps of less than one margin it uses. A route that runs close to boxes has its bends
-  // here instead, which ranks them before the margin without making every step larger.
+  // How many gaps of less than one margin it uses. They're free to a route that runs close to
+  // boxes.
   squeezes: Count = 0,
 }
 
@@ -67,6 +70,7 @@ fn Cost.exchanged(self, given: Cost, taken: Cost) -> Cost {
       entries: counted(@toll.entries, Int(taken.toll.entries) - given.toll.entries),
       squeezes: counted(@toll.squeezes, Int(taken.toll.squeezes) - given.toll.squeezes),
     },
+    close_bends: counted(@close_bends, Int(taken.close_bends) - given.close_bends),
     crowding: exchanged(@crowding, given.crowding, taken.crowding),
     lost_corners: counted(@lost_corners, Int(taken.lost_corners) - given.lost_corners),
     bends: counted(@bends, Int(taken.bends) - given.bends),
@@ -91,6 +95,7 @@ type Found { runs: List<Run>, cost: Cost }
 type Rank {
   crossing: Int,
   toll: Toll,
+  close_bends: Count,
   crowding: Int,
   lost_corners: Count,
   bends: Count,
@@ -104,6 +109,7 @@ fn Cost.rank(self, loops: Size) -> Rank {
   Rank {
     crossing: @crossing,
     toll: @toll,
+    close_bends: @close_bends,
     crowding: @crowding,
     lost_corners: @lost_corners,
     bends: @bends,

@@ -7,10 +7,13 @@ part of router
 
 // The tip of a partial route. `previous` is the place in the trail of the step before it, and is
 // none at the source's port. A step that reaches the next pin is copied, as the next leg's start.
+//
+// A step only just fits in 128 bytes. A larger one is copied in a slower way, which adds about a
+// quarter to every search's instructions, so time bench/main.stet before adding to it or to Cost.
 type Step {
   point: Point,
   heading: Side,
-  leg: Size = 0,
+  leg: u32 = 0,
   is_start: Bool = false,
   is_on_pin: Bool = false,
   cost: Cost = Cost {},
@@ -203,10 +206,8 @@ fn Step.can_join(self, pin: Line) -> Bool {
 
 // Returns a start for the next leg, if a route can go on along its pin after this step.
 fn arrival(step: Step, leg: Leg, pin: Line) -> Step? {
-  require step.leg < 1 << 56
-
   if not step.can_join(pin) { return none }
-  var start = Step { ..step, leg: step.leg + 1, is_start: true }
+  var start = Step { ..step, leg: step.leg.checked_add(1) else too_large(), is_start: true }
   start.cost.leave_pin(step, leg)
   if leg.has_corner_with(pin) and not step.is_on_pin {
     start.cost.lost_corners = counted(start.cost.lost_corners)
