@@ -137,3 +137,21 @@ fn Found.is_nearer_for_free(self, other: Found, legs: [Leg]) -> Bool {
     and @cost.lanes <= other.cost.lanes
     and loop_count(@runs) <= loop_count(other.runs)
 }
+
+// What a route that's brought back to a place mustn't be worse in.
+type Bounds { crossing: Int, bends: Count, hits: Size, loops: Size }
+
+fn Bounds.of(runs: [Run], terrain: Terrain, legs: [Leg], obstacles: Obstacles) -> Bounds {
+  require runs.size > 0 and legs.size > 0
+
+  Cost { crossing, bends, .. } = cost_of(runs, terrain, legs)
+  Bounds { crossing, bends, hits: count_hits(runs, obstacles.boxes), loops: loop_count(runs) }
+}
+
+// Whether a route with this cost misses an anchor, or is sure to be out of bounds. A cost only says
+// whether there's a hit, so their number has to be checked on the whole route, as do the loops.
+fn Bounds.rule_out(self, cost: Cost) -> Bool {
+  Toll { strays, inside, entries, .. } = cost.toll
+  strays_or_hits = if @hits == 0 { (strays, inside, entries) > (0, 0, 0) } else { strays > 0 }
+  cost.crossing > @crossing or strays_or_hits or cost.bends > @bends
+}

@@ -6,23 +6,6 @@
 
 part of router
 
-// What a route that keeps a segment at its place mustn't be worse in.
-type Bounds { cost: Cost, hits: Size, loops: Size }
-
-fn Bounds.of(runs: [Run], terrain: Terrain, legs: [Leg], obstacles: Obstacles) -> Bounds {
-  require runs.size > 0 and legs.size > 0
-
-  (own, hits) = (cost_of(runs, terrain, legs), count_hits(runs, obstacles.boxes))
-  toll = if hits == 0 {
-    Toll { squeezes: Count.max_value() }
-  } else {
-    Toll { inside: Int.max_value() }
-  }
-
-  cost = Cost { ..any_cost, crossing: own.crossing, toll, bends: own.bends }
-  Bounds { cost, hits, loops: loop_count(runs) }
-}
-
 // Brings back each hand-placed segment that it can, in order from the source.
 fn at_its_places(
   take first: List<Run>,
@@ -114,12 +97,12 @@ fn Detour.route_within(edit self, bounds: Bounds, edit budget: Budget) -> List<R
 
     all_legs = @legs_knowing(@known, edit budget)
     var found = cheapest_route(@terrain, all_legs, edit budget)
-    if found.cost.exceeds(bounds.cost) { return none }
+    if bounds.rule_out(found.cost) { return none }
     if @learn_from(found) { continue }
     if loop_count(found.runs) > bounds.loops {
       roomy = @terrain.with_room_to_untangle()
       laned = with_lanes(all_legs, found, roomy, edit budget)
-      found = try rebuilt(roomy, laned, bounds.loops, bounds.cost, edit budget)
+      found = try rebuilt(roomy, laned, bounds.loops, :tries_and_bounds(bounds), edit budget)
       if @learn_from(found) { continue }
     }
 

@@ -12,6 +12,22 @@ part of router
 // a drag.
 const max_tries = 2000
 
+// What a search may leave untried. With any of these, it gives up after `max_tries`.
+type Limit =
+  | tries
+  // It also leaves out the routes that exceed this cost, which is the tangled route's.
+  | tries_and_cost(Cost)
+  // It also leaves out the routes that aren't within these bounds.
+  | tries_and_bounds(Bounds)
+
+fn Limit.rules_out(self, cost: Cost) -> Bool {
+  match self {
+    :tries => false
+    :tries_and_cost(tangled) => cost.exceeds(tangled)
+    :tries_and_bounds(bounds) => bounds.rule_out(cost)
+  }
+}
+
 // A leg has lanes around this many pins before its own, and after the next.
 const pin_reach = 2
 
@@ -39,9 +55,8 @@ type Untangling {
   legs: [Leg],
   trail: [Step],
   max_loops: Int,
-  // With several pins, this is the tangled route's cost, whose bends mustn't be exceeded. With one,
-  // there's no limit, on bends or on tries, except that anchors and obstacles limit the tries.
-  limit: Cost?,
+  // With none, it tries every route.
+  limit: Limit?,
   tried: List<Tail> = [],
   queue: Heap<Tail> = Heap(),
 }
@@ -59,7 +74,7 @@ fn untangled(best: Found, terrain: Terrain, plain_legs: [Leg], edit budget: Budg
   if loops == 0 { return none }
   all_legs = with_lanes(plain_legs, best, terrain, edit budget)
   if all_legs.size > 2 {
-    return rebuilt(terrain, all_legs, loops - 1, best.cost, edit budget)
+    return rebuilt(terrain, all_legs, loops - 1, :tries_and_cost(best.cost), edit budget)
   }
 
   if all_legs.all(leg => leg.surroundings is none and leg.anchors.is_empty()) {
@@ -91,7 +106,7 @@ fn rebuilt(
   terrain: Terrain,
   legs: [Leg],
   max_loops: Int,
-  limit: Cost?,
+  limit: Limit?,
   edit budget: Budget,
 ) -> Found? fails Spent {
   proved require are_legs(legs)
@@ -266,7 +281,7 @@ fn Untangling.offer(edit self, corner: Size, way: Step, rest: Size?, cost: Cost)
   claim if (old self).has_hope() { @has_hope() }
   claim @has_offered([(corner, way)], segments_of(@runs_at(rest)))
 
-  if @limit is some(limit) and cost.exceeds(limit) { return }
+  if @limit is some(limit) and limit.rules_out(cost) { return }
   segment = Segment { from: @trail[corner].point, to: way.point }
   if @terrain.crossing(segment.line(), segment.span()) > 0 { return }
   loops = if rest is some(i) { @loops_with(segment, @tried[i]) } else { 0 }

@@ -6,15 +6,6 @@
 
 part of router
 
-// This is a limit on tries alone.
-const any_cost = Cost {
-  crossing: Int.max_value(),
-  toll: Toll { loops: Count.max_value() },
-  crowding: Int.max_value(),
-  lost_corners: Count.max_value(),
-  bends: Count.max_value(),
-}
-
 // Returns the best route that it can find with no loop. That rule comes before all else, so failing
 // that it gives up the margins, and then the obstacles and the anchors.
 fn untangled_among_obstacles(terrain: Terrain, legs: [Leg], edit budget: Budget) -> Found
@@ -27,14 +18,13 @@ fn untangled_among_obstacles(terrain: Terrain, legs: [Leg], edit budget: Budget)
   found = if legs.size == 1 {
     best_of_each_pair(terrain, legs, edit budget)
   } else {
-    rebuilt(terrain, legs, 0, any_cost, edit budget)
-      else wary_route(terrain, legs, none, edit budget)
+    rebuilt(terrain, legs, 0, :tries, edit budget) else wary_route(terrain, legs, none, edit budget)
   }
 
   found else {
     close = legs.map(leg => Leg { ..leg, runs_close: true })
     bare = legs.map(leg => Leg { ..leg, surroundings: none, anchors: [] })
-    runs = (rebuilt(terrain, close, 0, any_cost, edit budget)
+    runs = (rebuilt(terrain, close, 0, :tries, edit budget)
       else rebuilt(terrain, bare, 0, none, edit budget)
       else never).runs
     Found { runs, cost: cost_of(runs, terrain, legs) }
