@@ -2,37 +2,39 @@
 // router then turns them back into a route.
 
 import ./ends { Port }
-import ./geometry { Line, Side, Span }
+import ./geometry { Area, Line, Side, Span }
 import ./path { Segment }
 import ./route { Run }
 import ./surroundings { Surroundings }
 import ./totals { plus }
 
-// The stretch of its line that a segment takes up, and which way it runs from the source. `place`
-// is the stretch that it took up when the drag began, which only differs if an edit is routed
-// twice. If it was joined from several hand-placed segments, `parts` has the place of each.
-internal data Extent { span: Span, heading: Side, place: Span, parts: List<Span> = [] }
+// The stretch of its line that a hand-placed segment takes up, and which way it runs from the
+// source.
+//
+// A place is the stretch that such a segment took up when the drag began, so one that was joined
+// from several has the place of each. `span` can't stand in for them, since an edit may be routed
+// twice, and the first route moves the segment along its line.
+internal data Extent { span: Span, heading: Side, places: List<Span> } where places.size > 0
 
 internal fn Extent.of(segment: Segment) -> Extent {
-  Extent { span: segment.span(), heading: segment.heading(), place: segment.span() }
+  Extent { span: segment.span(), heading: segment.heading(), places: [segment.span()] }
 }
 
-fn Extent.places(self) -> List<Span> {
-  if @parts.is_empty() { [@place] } else { @parts }
+// Its places taken as one, with whatever lies between them.
+internal fn Extent.place(self) -> Span {
+  var whole = @places[0]
+  for place in @places[1..] { whole = whole.joined(place) }
+  whole
 }
 
 fn Extent.joined(self, later: Extent) -> Extent {
-  Extent {
-    span: @span.joined(later.span),
-    heading: @heading,
-    place: @place.joined(later.place),
-    parts: @places() + later.places(),
-  }
+  Extent { span: @span.joined(later.span), heading: @heading, places: @places + later.places }
 }
 
 // The least that a segment has to cover to touch all of its places, unless they share a point.
 fn Extent.bridge(self) -> Span? {
-  (low, high) = (try @parts.map(part => part.high).min(), try @parts.map(part => part.low).max())
+  (low, high) =
+    (try @places.map(place => place.high).min(), try @places.map(place => place.low).max())
   if low < high { Span { low, high } } else { none }
 }
 
@@ -47,29 +49,34 @@ internal fn Guide.of(run: Run) -> Guide {
 }
 
 // Returns a guide for each of the hand-placed segments that this one was joined from.
-fn Guide.parts(self) -> List<Guide> {
+fn Guide.split(self) -> List<Guide> {
   claim if @is_hand_placed() { has_placed_guide(result, @line) }
 
   extent = @placed else return [self]
-  if extent.parts.is_empty() { return [self] }
-  extent.parts.map(place => Guide {
+  if extent.places.size == 1 { return [self] }
+  extent.places.map(place => Guide {
     line: @line,
-    placed: Extent { span: place, heading: extent.heading, place },
+    placed: Extent { span: place, heading: extent.heading, places: [place] },
   })
 }
 
-// Gives a hand-placed guide the place of the nearest one on its line among these.
-internal fn Guide.with_place_from(self, earlier: [Guide]) -> Guide {
+// Gives a hand-placed guide the places of the nearest one on its line among these.
+internal fn Guide.with_places_from(self, earlier: [Guide]) -> Guide {
   claim result.line == @line and result.is_hand_placed() == @is_hand_placed()
 
   extent = @placed else return self
   on_line = earlier.filter(guide => guide.line == @line).filter_map(guide => guide.placed)
-  nearest = on_line.min_by(other => other.place.distance_to(extent.span)) else return self
-  Guide { ..self, placed: Extent { ..extent, place: nearest.place, parts: nearest.parts } }
+  nearest = on_line.min_by(other => other.place().distance_to(extent.span)) else return self
+  Guide { ..self, placed: Extent { ..extent, places: nearest.places } }
 }
 
 // A hand-placed segment, as the router sees it.
 internal data Pin { line: Line, extent: Extent }
+
+internal fn Guide.pin(self) -> Pin? { Pin { line: @line, extent: try @placed } }
+
+// Where its place is in the diagram.
+internal fn Pin.place_area(self) -> Area { @line.area(@extent.place()) }
 
 // The part of a route from one hand-placed segment up to the next. The first leg has no pin, and
 // starts at the source. `lines` are its guides, with the pin first. `lanes` are extra lines
@@ -80,8 +87,8 @@ internal data Leg {
   lines: List<Line> = [],
   lanes: List<Line> = [],
   is_tethered: Bool = false,
-  // The places that its hand-placed segment has to touch, whatever that costs.
-  anchors: List<Span> = [],
+  // Whether its pin has to touch each of its places, whatever that costs.
+  is_anchored: Bool = false,
   surroundings: Surroundings? = none,
   // Whether the fewest bends rank before the margins, and before keeping a hand-placed bend.
   runs_close: Bool = false,
@@ -94,12 +101,15 @@ internal data Leg {
   ports: (Port, Port)? = none,
 }
 
-internal fn Leg.places(self) -> List<Span> { @pin?.extent.places() else [] }
+internal fn Leg.places_to_touch(self) -> [Span] {
+  if @is_anchored and @pin is some(pin) { pin.extent.places } else { [] }
+}
 
-// A route may have to join or leave the pin at an end of an anchor.
-internal fn Leg.lines_across_anchors(self) -> List<Line> {
+// A route may have to join or leave the pin at an end of one of those.
+internal fn Leg.lines_across_places(self) -> List<Line> {
   axis = @pin?.line.axis.other() else return []
-  @anchors.flat_map(anchor => [Line { axis, at: anchor.low }, Line { axis, at: anchor.high }])
+  @places_to_touch()
+    .flat_map(place => [Line { axis, at: place.low }, Line { axis, at: place.high }])
 }
 
 // A leg's search costs the square of its number of lines. No good route has this many in one leg.
@@ -133,11 +143,10 @@ internal fn legs(guides: [Guide]) -> List<Leg> {
   shared = shared_lines(guides)
   var found: List<Leg> = [Leg { pin: none }]
   for guide in guides {
-    if guide.placed is some(extent) {
+    if guide.pin() is some(pin) {
       // Only their places tell apart segments on one line, so one that left its own would be lost.
-      is_anchored = shared.has(guide.line) or not extent.parts.is_empty()
-      anchors: List<Span> = if is_anchored { extent.places() } else { [] }
-      found.push(Leg { pin: Pin { line: guide.line, extent }, anchors })
+      is_anchored = shared.has(pin.line) or pin.extent.places.size > 1
+      found.push(Leg { pin, is_anchored })
     }
 
     // A saved connector may have any number of guides in a leg. This keeps those at each end.
@@ -167,7 +176,7 @@ internal fn united(guides: [Guide], is_blocked: fn(Line, Span) -> Bool) -> List<
   }
 
   var kept = List<Guide>(), last_placed: Size = 0
-  for guide in guides.flat_map(each => each.parts()) {
+  for guide in guides.flat_map(each => each.split()) {
     if guide.placed is some(extent) {
       if edit kept.get(last_placed) is some(last)
           and last.line == guide.line
@@ -200,7 +209,7 @@ internal fn distances_from_places(runs: [Run], legs: [Leg]) -> List<Int> {
   spans = spans_of_pins(runs, legs)
   List.filled_by(legs.size, n => {
     pin = legs[n].pin else return 0
-    spans.get(n - 1)?.distance_to(pin.extent.place) else 0
+    spans.get(n - 1)?.distance_to(pin.extent.place()) else 0
   })
 }
 

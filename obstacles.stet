@@ -1,7 +1,7 @@
 // The diagram's other boxes: which of them count, and which a connector hits.
 
 import ./geometry { Area, Line, Point, Rect, Span }
-import ./guides { Guide }
+import ./guides { Guide, Pin }
 import ./path { Path, Segment, is_between }
 import ./route { Run }
 import ./terrain { Margin }
@@ -15,34 +15,28 @@ fn is_left_out(obstacle: Rect, a: Rect, b: Rect) -> Bool {
   [a.area(), b.area()].any(own => own.contains(area) or area.contains(own))
 }
 
-// A hand-placed segment's line, and the stretch of it that it covered when the drag began.
-internal data Place { line: Line, area: Area }
-
-// The obstacles that one reroute goes round, and the places that narrow their margins.
-internal data Obstacles { boxes: List<Rect>, places: List<Place> }
+// The obstacles that one reroute goes round, and the pins whose places narrow their margins.
+internal data Obstacles { boxes: List<Rect>, pins: List<Pin> }
 
 // Whoever placed a segment on an obstacle wants it there.
 internal fn Obstacles.new(all: [Rect], a: Rect, b: Rect, guides: [Guide]) -> Obstacles {
-  places = guides.filter_map(guide => Place {
-    line: guide.line,
-    area: guide.line.area(try guide.placed?.place),
-  })
-
+  pins = guides.filter_map(guide => guide.pin())
+  places = pins.map(pin => pin.place_area())
   boxes = all.filter(box => {
-    not is_left_out(box, a, b) and not places.any(place => place.area.meets(box.area()))
+    not is_left_out(box, a, b) and not places.any(place => place.meets(box.area()))
   })
 
-  Obstacles { boxes, places }
+  Obstacles { boxes, pins }
 }
 
 // Whether an obstacle is on this stretch of a line, or has its margin there. One that's beside a
 // place on the line has had its margin narrowed to it.
 internal fn Obstacles.block(self, line: Line, span: Span, margin: Margin) -> Bool {
   @boxes.any(box => {
-    zone = box.widened(margin - 1)
-    line.area(span).meets(zone)
+    near = box.widened(margin - 1)
+    line.area(span).meets(near)
       and (line.area(span).meets(box.area())
-        or not @places.any(place => place.line == line and place.area.meets(zone)))
+        or not @pins.any(pin => pin.line == line and pin.place_area().meets(near)))
   })
 }
 

@@ -320,7 +320,7 @@ fn Shape.untangled(
   proof ends_can_keep_out(source, target)
   prove source.has_port(@runs[0].segment.from, @source_side)
     and target.has_port(@runs[@runs.size - 1].segment.to, @target_side)
-  guides = @guides().map(guide => guide.with_place_from(wanted))
+  guides = @guides().map(guide => guide.with_places_from(wanted))
   avoided = Obstacles(obstacles, source.box, target.box, wanted)
   following(router.find(source, target, guides, avoided, margin, edit budget), @source, @target)
 }

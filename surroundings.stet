@@ -34,30 +34,31 @@ internal fn Surroundings.new(
 ) -> Surroundings fails Spent {
   (own_boxes, margin) = (terrain.own_boxes(), terrain.margin)
   neighbors = own_boxes + all.boxes
-  budget.spend(known.size + 2, 4 * (neighbors.size + all.places.size))
+  budget.spend(known.size + 2, 4 * (neighbors.size + all.pins.size))
+  places = all.pins.map(pin => pin.place_area())
   var zones = known.map(box => {
     var zone = Zone(box, neighbors, margin)
-    for place in all.places {
-      if place.area.meets(box.widened(margin - 1)) { zone.make_room_for(place.line) }
+    for i, pin in all.pins {
+      if places[i].meets(box.widened(margin - 1)) { zone.make_room_for(pin.line) }
     }
 
     zone
   })
 
   for edit zone in zones {
-    budget.spend(zone.gaps.size + zone.narrows.size, 60 + 2 * all.places.size)
+    budget.spend(zone.gaps.size + zone.narrows.size, 60 + 2 * all.pins.size)
     if runs_close { zone = zone.shrunk() }
   }
 
   // Like the terrain, these make room for a hand-placed line wherever its segment is.
   own = own_boxes.map(box => {
     var zone = Zone(box, all.boxes, margin)
-    for place in all.places { zone.make_room_for(place.line) }
+    for pin in all.pins { zone.make_room_for(pin.line) }
     (box, zone)
   })
 
   var narrows = Set.of(zones.flat_map(zone => zone.narrows))
-  narrows.retain(gap => not all.places.any(place => place.area.meets(gap)))
+  narrows.retain(gap => not places.any(place => place.meets(gap)))
   Surroundings { zones, own, narrows }
 }
 

@@ -34,7 +34,7 @@ fn step_to(trail: [Step], heading: Side, point: Point, leg: Leg, terrain: Terrai
 
   if last.is_start {
     cost.toll.strays =
-      counted(cost.toll.strays, leg.anchors.count(anchor => not anchor.meets(span)))
+      counted(cost.toll.strays, leg.places_to_touch().count(place => not place.meets(span)))
   }
 
   if leg.is_wary and is_tangling(trail, point, leg) { cost.toll.loops = counted(cost.toll.loops) }
@@ -59,11 +59,12 @@ fn step_to(trail: [Step], heading: Side, point: Point, leg: Leg, terrain: Terrai
 fn Cost.join_pin(edit self, step: Step, heading: Side, leg: Leg) {
   claim @crossing == old @crossing
 
-  Extent { span, heading: former, place, .. } = leg.pin?.extent else return
-  lost = if heading == former { span.behind(step.point, heading) } else { span.length() }
+  extent = leg.pin?.extent else return
+  span = extent.span
+  lost = if heading == extent.heading { span.behind(step.point, heading) } else { span.length() }
   @lost_length = plus(@lost_length, lost)
   if leg.is_tethered and step.is_start {
-    @from_place = plus(@from_place, place.overshoot(step.point, heading))
+    @from_place = plus(@from_place, extent.place().overshoot(step.point, heading))
   }
 }
 
@@ -72,15 +73,15 @@ fn Cost.join_pin(edit self, step: Step, heading: Side, leg: Leg) {
 fn Cost.leave_pin(edit self, step: Step, leg: Leg) {
   claim @crossing == old @crossing
 
-  Extent { span, heading, place, .. } = leg.pin?.extent else return
+  extent = leg.pin?.extent else return
   if not step.is_on_pin { return }
   back = step.heading.opposite()
-  if step.heading == heading {
-    @lost_length = plus(@lost_length, span.behind(step.point, back))
+  if step.heading == extent.heading {
+    @lost_length = plus(@lost_length, extent.span.behind(step.point, back))
   }
 
   if leg.is_tethered {
-    @from_place = plus(@from_place, place.overshoot(step.point, back))
+    @from_place = plus(@from_place, extent.place().overshoot(step.point, back))
   }
 }
 

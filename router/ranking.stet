@@ -36,7 +36,7 @@ Cost is Ordered
 type Toll {
   // How often it runs into itself. Only a wary search counts this.
   loops: Count = 0,
-  // How many of its anchors it doesn't touch.
+  // How many places of anchored pins it doesn't touch.
   strays: Count = 0,
   // The length that's inside obstacles, or on their outlines.
   inside: Int = 0,
@@ -148,8 +148,9 @@ fn Bounds.of(runs: [Run], terrain: Terrain, legs: [Leg], obstacles: Obstacles) -
   Bounds { crossing, bends, hits: count_hits(runs, obstacles.boxes), loops: loop_count(runs) }
 }
 
-// Whether a route with this cost misses an anchor, or is sure to be out of bounds. A cost only says
-// whether there's a hit, so their number has to be checked on the whole route, as do the loops.
+// Whether a route with this cost leaves an anchored pin's place, or is sure to be out of bounds. A
+// cost only says whether there's a hit, so their number has to be checked on the whole route, as do
+// the loops.
 fn Bounds.rule_out(self, cost: Cost) -> Bool {
   Toll { strays, inside, entries, .. } = cost.toll
   strays_or_hits = if @hits == 0 { (strays, inside, entries) > (0, 0, 0) } else { strays > 0 }

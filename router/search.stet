@@ -104,10 +104,10 @@ fn Search.step_price(self) -> Work {
 fn usual_lines(legs: [Leg], number: Size, terrain: Terrain) -> List<Line> {
   require number < legs.size
 
-  var lines = terrain.lines + legs[number].lines + legs[number].lines_across_anchors()
+  var lines = terrain.lines + legs[number].lines + legs[number].lines_across_places()
   if legs.get(number + 1) is some(next) and next.pin is some(pin) {
     lines.push(pin.line)
-    lines += next.lines_across_anchors()
+    lines += next.lines_across_places()
   }
 
   lines
@@ -301,7 +301,7 @@ fn Search.visit(edit self, trail: [Step]) {
     if step.may_go(heading, @legs[@number]) {
       @go_to_goal(trail, heading)
       @go_on(trail, heading)
-      if step.is_start { @go_to_anchors(trail, heading) }
+      if step.is_start { @go_to_places(trail, heading) }
     }
   }
 }
@@ -342,15 +342,15 @@ fn Search.go_on(edit self, trail: [Step], heading: Side) {
   @go_to(trail, heading, next)
 }
 
-// It's a leg's first step that has to touch its anchors, so it may go straight to each that's
-// ahead. That way no later step has to know whether the route has been there.
-fn Search.go_to_anchors(edit self, trail: [Step], heading: Side) {
+// It's a leg's first step that has to touch an anchored pin's places, so it may go straight to
+// each that's ahead. That way no later step has to know whether the route has been there.
+fn Search.go_to_places(edit self, trail: [Step], heading: Side) {
   proved require @is_linked_to(trail) and @is_in_order(trail) and @may_go(trail, heading)
   claim @has_only_queued(old self, trail)
 
   from = trail[trail.size - 1].point
-  for anchor in copy @legs[@number].anchors {
-    at = if heading.sign > 0 { anchor.low } else { anchor.high }
+  for place in copy @legs[@number].places_to_touch() {
+    at = if heading.sign > 0 { place.low } else { place.high }
     point = from.onto(Line { axis: heading.axis.other(), at })
     if Port { point: from, side: heading }.faces(point) and @grid.has_point(point) {
       @go_to(trail, heading, point)

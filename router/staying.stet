@@ -28,12 +28,8 @@ fn at_its_places(
 
     // Those that are at their places stay there.
     anchored = List.filled_by(legs.size, n => {
-      is_held = n == stray or distances[n] == 0
-      Leg {
-        ..legs[n],
-        anchors: if is_held { legs[n].places() } else { legs[n].anchors },
-        is_tethered: true,
-      }
+      is_anchored = legs[n].is_anchored or n == stray or distances[n] == 0
+      Leg { ..legs[n], is_anchored, is_tethered: true }
     })
 
     bring_back(edit best, stray, bounds, terrain, anchored, obstacles, edit budget) catch _ {
@@ -46,7 +42,8 @@ fn at_its_places(
   best
 }
 
-// Replaces a route with one that touches every anchor, and comes no closer to boxes than it has to.
+// Replaces a route with one that keeps every anchored pin at its place, and comes no closer to
+// boxes than it has to.
 fn bring_back(
   edit best: List<Run>,
   stray: Size,
@@ -76,7 +73,7 @@ fn with_turns(legs: [Leg], number: Size, distances: [Length]) -> List<Leg> {
 
   var all_legs = copy legs
   Pin { line, extent } = legs.get(number)?.pin else return all_legs
-  stops = [extent.place.low, extent.place.high].flat_map(end => {
+  stops = [extent.place().low, extent.place().high].flat_map(end => {
     distances.flat_map(by => [end - by, end + by]).filter_map(at => Coordinate.of(at))
   })
 

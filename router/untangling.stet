@@ -7,9 +7,9 @@
 
 part of router
 
-// With several pins, anchors or obstacles, the number of routes to rule out can grow without bound.
-// So the search gives up after trying this many segments, which takes about as long as one frame of
-// a drag.
+// With several pins, an anchored one or obstacles, the number of routes to rule out can grow
+// without bound. So the search gives up after trying this many segments, which takes about as long
+// as one frame of a drag.
 const max_tries = 2000
 
 // What a search may leave untried. With any of these, it gives up after `max_tries`.
@@ -77,7 +77,7 @@ fn untangled(best: Found, terrain: Terrain, plain_legs: [Leg], edit budget: Budg
     return rebuilt(terrain, all_legs, loops - 1, :tries_and_cost(best.cost), edit budget)
   }
 
-  if all_legs.all(leg => leg.surroundings is none and leg.anchors.is_empty()) {
+  if all_legs.all(leg => leg.surroundings is none and leg.places_to_touch().is_empty()) {
     return rebuilt(terrain, all_legs, 0, none, edit budget)
   }
 

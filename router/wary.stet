@@ -1,4 +1,4 @@
-// Avoids loops among obstacles or with anchors, with at most one pin.
+// Avoids loops with at most one pin, if that's anchored or there are obstacles.
 //
 // There the untangling could take very long, since it tries every cheaper way through the diagram
 // before it adds a bend. A wary search doesn't, as it's the usual one with a toll on meeting the
@@ -7,7 +7,7 @@
 part of router
 
 // Returns the best route that it can find with no loop. That rule comes before all else, so failing
-// that it gives up the margins, and then the obstacles and the anchors.
+// that it gives up the margins, and then the obstacles and the pin's places.
 fn untangled_among_obstacles(terrain: Terrain, legs: [Leg], edit budget: Budget) -> Found
     fails Spent {
   proved require are_legs(legs) and legs.size <= 2 and terrain.has_room()
@@ -23,7 +23,7 @@ fn untangled_among_obstacles(terrain: Terrain, legs: [Leg], edit budget: Budget)
 
   found else {
     close = legs.map(leg => Leg { ..leg, runs_close: true })
-    bare = legs.map(leg => Leg { ..leg, surroundings: none, anchors: [] })
+    bare = legs.map(leg => Leg { ..leg, surroundings: none, is_anchored: false })
     runs = (rebuilt(terrain, close, 0, :tries, edit budget)
       else rebuilt(terrain, bare, 0, none, edit budget)
       else never).runs
