@@ -79,13 +79,13 @@ internal fn Guide.pin(self) -> Pin? { Pin { line: @line, extent: try @placed } }
 internal fn Pin.place_area(self) -> Area { @line.area(@extent.place()) }
 
 // The part of a route from one hand-placed segment up to the next. The first leg has no pin, and
-// starts at the source. `lines` are its guides, with the pin first. `lanes` are extra lines
+// starts at the source. `lines` are its guides, with the pin first. `extra_lines` are others
 // that it may use to avoid a loop or to stay at a place. If it `is_tethered`, it pays for the
 // distance from the pin's place. Its `surroundings` are the obstacles that it knows of.
 internal data Leg {
   pin: Pin?,
   lines: List<Line> = [],
-  lanes: List<Line> = [],
+  extra_lines: List<Line> = [],
   is_tethered: Bool = false,
   // Whether its pin has to touch each of its places, whatever that costs.
   is_anchored: Bool = false,

@@ -6,8 +6,8 @@ import ./path { Path, Segment, is_between }
 import ./route { Run }
 import ./terrain { Margin }
 
-// A lane or a group around one of the connector's boxes isn't in its way, and nor is a box's own
-// content, or the box itself.
+// A swimlane or a group around one of the connector's boxes isn't in its way, and nor is a box's
+// own content, or the box itself.
 fn is_left_out(obstacle: Rect, a: Rect, b: Rect) -> Bool {
   claim result == (are_nested(obstacle, a) or are_nested(obstacle, b))
 

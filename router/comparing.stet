@@ -60,13 +60,14 @@ fn is_no_real_gain(
   // The search for a way to stay has limits, so it may have missed that the present route is one.
   if distance_from_places(new, legs) > 0 { return true }
 
-  // Lanes run between the present lines, so a hook inside a margin would shrink on every reroute.
+  // Extra lines run between the present lines, so a hook inside a margin would shrink on every
+  // reroute.
   moved = new.map(run => run.line()).filter(line => not present.any(run => run.line() == line))
-  has_only_new_lanes = not moved.is_empty() and not moved.any(line => {
+  has_only_extra_lines = not moved.is_empty() and not moved.any(line => {
     terrain.lines.has(line) or legs.any(leg => leg.surroundings?.has_way(line) else false)
   })
 
-  has_only_new_lanes and cost_of(new, terrain, legs).toll >= cost_of(present, terrain, legs).toll
+  has_only_extra_lines and cost_of(new, terrain, legs).toll >= cost_of(present, terrain, legs).toll
 }
 
 // Gives each leg the surroundings that it needs to measure these two routes.

@@ -44,8 +44,8 @@ fn step_to(trail: [Step], heading: Side, point: Point, leg: Leg, terrain: Terrai
     if is_on_pin { cost.join_pin(last, heading, leg) } else { cost.leave_pin(last, leg) }
   }
 
-  if is_new_segment and (leg.lanes.has(line) or terrain.is_spare(line)) {
-    cost.lanes = counted(cost.lanes)
+  if is_new_segment and (leg.extra_lines.has(line) or terrain.is_spare(line)) {
+    cost.unusual = counted(cost.unusual)
   }
 
   cost.length = plus(cost.length, span.length())

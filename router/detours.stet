@@ -261,7 +261,7 @@ fn Detour.surroundings_of(self, leg: Size, known: [Bool], edit budget: Budget) -
   var around =
     Surroundings(@terrain, spaced + hugged, @obstacles, @manner != :spacious, edit budget)
   around.survey(
-    usual_lines(@legs, leg, @terrain.with_room_to_untangle()) + @legs[leg].lanes,
+    usual_lines(@legs, leg, @terrain.with_room_to_untangle()) + @legs[leg].extra_lines,
     edit budget,
   )
   if @manner == :spacious {

@@ -15,8 +15,8 @@ type Cost {
   // The number of bends between two hand-placed segments that the route leaves out.
   lost_corners: Count = 0,
   bends: Count = 0,
-  // The number of segments on lanes or spare lines, which may run close to other segments or a box.
-  lanes: Count = 0,
+  // The number of segments on extra or spare lines, which may run close to other segments or a box.
+  unusual: Count = 0,
   // How much of the hand-placed segments is cut off. Without this, the shortest route would shrink
   // them to spikes.
   lost_length: Int = 0,
@@ -74,7 +74,7 @@ fn Cost.exchanged(self, given: Cost, taken: Cost) -> Cost {
     crowding: exchanged(@crowding, given.crowding, taken.crowding),
     lost_corners: counted(@lost_corners, Int(taken.lost_corners) - given.lost_corners),
     bends: counted(@bends, Int(taken.bends) - given.bends),
-    lanes: counted(@lanes, Int(taken.lanes) - given.lanes),
+    unusual: counted(@unusual, Int(taken.unusual) - given.unusual),
     lost_length: exchanged(@lost_length, given.lost_length, taken.lost_length),
     from_place: exchanged(@from_place, given.from_place, taken.from_place),
     length: exchanged(@length, given.length, taken.length),
@@ -129,12 +129,12 @@ fn rank_of(runs: [Run], terrain: Terrain, legs: [Leg]) -> Rank {
 }
 
 // Whether it's nearer to the hand-placed segments' places than the other route, and pays for that
-// with no toll, bend, unusual line or loop.
+// with no toll, bend, unusual segment or loop.
 fn Found.is_nearer_for_free(self, other: Found, legs: [Leg]) -> Bool {
   distance_from_places(@runs, legs) < distance_from_places(other.runs, legs)
     and @cost.toll <= other.cost.toll
     and @cost.bends <= other.cost.bends
-    and @cost.lanes <= other.cost.lanes
+    and @cost.unusual <= other.cost.unusual
     and loop_count(@runs) <= loop_count(other.runs)
 }
 

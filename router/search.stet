@@ -76,7 +76,7 @@ fn Search.new(
       and every cheapest in result.cheapest { cheapest is none }
   }
 
-  lines = usual_lines(legs, number, terrain) + legs[number].lanes
+  lines = usual_lines(legs, number, terrain) + legs[number].extra_lines
   grid = Grid(lines, legs[number].surroundings?.ways else Map())
   budget.spend(grid.slot_count(), 30)
   Search {

@@ -66,8 +66,8 @@ fn bring_back(
   if spacious.route_within(bounds, edit budget) is some(runs) { best = runs }
 }
 
-// Adds lanes across one leg's pin, at these distances from the ends of its place. In a gap, a route
-// needs one to get to the pin and another to leave it.
+// Adds extra lines across one leg's pin, at these distances from the ends of its place. In a gap, a
+// route needs one to get to the pin and another to leave it.
 fn with_turns(legs: [Leg], number: Size, distances: [Length]) -> List<Leg> {
   claim have_same_pins(result, legs)
 
@@ -78,7 +78,7 @@ fn with_turns(legs: [Leg], number: Size, distances: [Length]) -> List<Leg> {
   })
 
   for n in max(0, number - 1)..=number {
-    all_legs[n].lanes = stops.map(at => Line { axis: line.axis.other(), at })
+    all_legs[n].extra_lines = stops.map(at => Line { axis: line.axis.other(), at })
   }
 
   all_legs
@@ -98,8 +98,8 @@ fn Detour.route_within(edit self, bounds: Bounds, edit budget: Budget) -> List<R
     if @learn_from(found) { continue }
     if loop_count(found.runs) > bounds.loops {
       roomy = @terrain.with_room_to_untangle()
-      laned = with_lanes(all_legs, found, roomy, edit budget)
-      found = try rebuilt(roomy, laned, bounds.loops, :tries_and_bounds(bounds), edit budget)
+      lined = with_lines_round_segments(all_legs, found, roomy, edit budget)
+      found = try rebuilt(roomy, lined, bounds.loops, :tries_and_bounds(bounds), edit budget)
       if @learn_from(found) { continue }
     }
 

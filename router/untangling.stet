@@ -28,7 +28,7 @@ fn Limit.rules_out(self, cost: Cost) -> Bool {
   }
 }
 
-// A leg has lanes around this many pins before its own, and after the next.
+// A leg has extra lines around this many pins before its own, and after the next.
 const pin_reach = 2
 
 // The last few segments of a route.
@@ -72,7 +72,7 @@ fn untangled(best: Found, terrain: Terrain, plain_legs: [Leg], edit budget: Budg
 
   loops = loops_to_avoid(best.runs, plain_legs)
   if loops == 0 { return none }
-  all_legs = with_lanes(plain_legs, best, terrain, edit budget)
+  all_legs = with_lines_round_segments(plain_legs, best, terrain, edit budget)
   if all_legs.size > 2 {
     return rebuilt(terrain, all_legs, loops - 1, :tries_and_cost(best.cost), edit budget)
   }
@@ -84,17 +84,21 @@ fn untangled(best: Found, terrain: Terrain, plain_legs: [Leg], edit budget: Budg
   untangled_among_obstacles(terrain, all_legs, edit budget)
 }
 
-fn with_lanes(plain_legs: [Leg], best: Found, terrain: Terrain, edit budget: Budget) -> List<Leg>
-    fails Spent {
+fn with_lines_round_segments(
+  plain_legs: [Leg],
+  best: Found,
+  terrain: Terrain,
+  edit budget: Budget,
+) -> List<Leg> fails Spent {
   claim if succeeds { have_same_pins(result, plain_legs) }
 
   var all_legs = copy plain_legs
   for i in 0..plain_legs.size {
-    // Lanes take time, and two pins that still meet have no segment between them to use one.
+    // Extra lines take time, and two pins that still meet have no segment between them to use one.
     if not ends_at_a_corner(plain_legs, i) or best.cost.lost_corners > 0 {
-      extra = lanes(all_legs, i, terrain)
+      extra = lines_round_segments(all_legs, i, terrain)
       if edit all_legs[i].surroundings is some(around) { around.survey(extra, edit budget) }
-      all_legs[i].lanes += extra
+      all_legs[i].extra_lines += extra
     }
   }
 
@@ -131,7 +135,7 @@ fn loops_to_avoid(runs: [Run], legs: [Leg]) -> Size {
 
 // A leg's grid has enough lines to get around the boxes, but not around other segments. So this
 // adds one in the middle of each gap between its lines and the nearby pins, and two on each side.
-fn lanes(all_legs: [Leg], leg: Size, terrain: Terrain) -> List<Line> {
+fn lines_round_segments(all_legs: [Leg], leg: Size, terrain: Terrain) -> List<Line> {
   require leg < all_legs.size
 
   margin = terrain.margin
