@@ -1,11 +1,9 @@
 // A connector seen as the lines that its segments run along. Edits are made to these, and the
 // router then turns them back into a route.
 
-import ./ends { Port }
 import ./geometry { Area, Line, Side, Span }
 import ./path { Segment }
 import ./route { Run }
-import ./surroundings { Surroundings }
 import ./totals { plus }
 
 // The stretch of its line that a hand-placed segment takes up, and which way it runs from the
@@ -78,27 +76,14 @@ internal fn Guide.pin(self) -> Pin? { Pin { line: @line, extent: try @placed } }
 // Where its place is in the diagram.
 internal fn Pin.place_area(self) -> Area { @line.area(@extent.place()) }
 
-// The part of a route from one hand-placed segment up to the next. The first leg has no pin, and
-// starts at the source. `lines` are its guides, with the pin first. `extra_lines` are others
-// that it may use to avoid a loop or to stay at a place. If it `is_tethered`, it pays for the
-// distance from the pin's place. Its `surroundings` are the obstacles that it knows of.
+// The part of a route from one hand-placed segment up to the next.
 internal data Leg {
+  // The first leg has none, and starts at the source.
   pin: Pin?,
+  // Its guides' lines, with the pin's first.
   lines: List<Line> = [],
-  extra_lines: List<Line> = [],
-  is_tethered: Bool = false,
   // Whether its pin has to touch each of its places, whatever that costs.
   is_anchored: Bool = false,
-  surroundings: Surroundings? = none,
-  // Whether the fewest bends rank before the margins, and before keeping a hand-placed bend.
-  runs_close: Bool = false,
-  // If it has any of these, its search looks toward them first. That changes which route wins a
-  // tie.
-  aims: List<Port> = [],
-  // Whether it pays for meeting the route so far.
-  is_wary: Bool = false,
-  // If it has these, it also pays for starting anywhere but the first, and for passing the second.
-  ports: (Port, Port)? = none,
 }
 
 internal fn Leg.places_to_touch(self) -> [Span] {
@@ -125,16 +110,11 @@ internal spec fn are_legs(legs: [Leg]) -> Bool {
     }
 }
 
-// The legs only differ in what the search may use or has to pay.
-internal spec fn have_same_pins(a: [Leg], b: [Leg]) -> Bool {
-  a.size == b.size and every i in 0..a.size { a[i].pin == b[i].pin and a[i].lines == b[i].lines }
-}
-
 internal spec fn has_pin(legs: [Leg], line: Line) -> Bool {
   any leg in legs { leg.pin?.line == line }
 }
 
-internal fn legs(guides: [Guide]) -> List<Leg> {
+internal fn legs_of(guides: [Guide]) -> List<Leg> {
   claim are_legs(result)
   claim every guide in guides {
     if guide.is_hand_placed() { has_pin(result, guide.line) }

@@ -7,6 +7,7 @@ part router/grid
 part router/one_box
 part router/ranking
 part router/search
+part router/settings
 part router/staying
 part router/untangling
 part router/wary
@@ -21,7 +22,7 @@ import ./ends { End, Port, can_keep_out, share_a_box }
 import ./geometry { Area, Axis, Coordinate, Length, Line, Point, Rect, Side, Span, everywhere }
 import ./guides {
   Extent, Guide, Leg, Pin, are_legs, begins_leg, distance_from_places, distances_from_places,
-  ends_at_a_corner, has_pin, have_same_pins, legs, united,
+  ends_at_a_corner, has_pin, legs_of, united,
 }
 import ./last_resort { way_round }
 import ./obstacles { Obstacles, count_hits }
@@ -30,7 +31,7 @@ import ./route {
   Run, can_avoid_loops, has_placed, has_two_ends, is_chain, is_loop_free, joins, keeps_loop_rule,
   loop_count, obeys_loop_rule, runs_through_a_box, stays_out,
 }
-import ./surroundings { Allowance, Surroundings, Track, takes_toll }
+import ./surroundings { Allowance, Manner, Surroundings, Track, takes_toll }
 import ./terrain {
   Margin, Terrain, each_end_has_an_exit, ends_can_keep_out, longest_course, low_side,
   one_pin_has_a_course, rim_has_an_exit, ring_is_free,
@@ -55,8 +56,8 @@ internal fn find(
   }
 
   terrain = terrain_for(source, target, guides, margin)
-  all_legs = legs_for(terrain, guides, obstacles)
-  round_obstacles(plain_route(terrain, all_legs), terrain, all_legs, obstacles, edit budget)
+  legs = legs_for(terrain, guides, obstacles)
+  round_obstacles(plain_route(terrain, legs), terrain, legs, obstacles, edit budget)
 }
 
 // Returns the best route if there were no obstacles. That's always needed, so it has no limit.
@@ -65,7 +66,10 @@ fn plain_route(terrain: Terrain, legs: [Leg]) -> Found {
   claim is_untangled(result.runs, terrain, legs)
 
   var budget = Budget(Int.max_value())
-  refined(cheapest_route(terrain, legs, edit budget), terrain, legs, edit budget) catch _ {
+  {
+    cheapest = cheapest_route(terrain, legs, Settings {}, edit budget)
+    refined(cheapest, terrain, legs, Settings {}, edit budget)
+  } catch _ {
     too_large()
   }
 }
@@ -90,19 +94,30 @@ fn legs_for(terrain: Terrain, guides: [Guide], obstacles: Obstacles) -> List<Leg
     if guide.is_hand_placed() { has_pin(result, guide.line) }
   }
 
-  legs(united(guides, (line, span) => {
+  legs_of(united(guides, (line, span) => {
     terrain.own_boxes().any(box => line.area(span).meets(box.area()))
       or obstacles.block(line, span, terrain.margin)
   }))
 }
 
 // Makes the cheapest route the best one.
-fn refined(take cheapest: Found, terrain: Terrain, legs: [Leg], edit budget: Budget) -> Found
-    fails Spent {
+fn refined(
+  take cheapest: Found,
+  terrain: Terrain,
+  legs: [Leg],
+  settings: Settings,
+  edit budget: Budget,
+) -> Found fails Spent {
   proved require are_legs(legs) and is_found(cheapest.runs, terrain, legs)
   claim if succeeds { is_untangled(result.runs, terrain, legs) }
 
-  near_its_places(without_loops(cheapest, terrain, legs, edit budget), terrain, legs, edit budget)
+  near_its_places(
+    without_loops(cheapest, terrain, legs, settings, edit budget),
+    terrain,
+    legs,
+    settings,
+    edit budget,
+  )
 }
 
 // Replaces a route that has strayed from its hand-placed segments' places, if a nearer one costs
@@ -110,26 +125,43 @@ fn refined(take cheapest: Found, terrain: Terrain, legs: [Leg], edit budget: Bud
 //
 // The first search doesn't count that distance, since a new cost would reorder routes that tie, and
 // change some that are already in place. It also shows how few bends and loops there can be.
-fn near_its_places(take first: Found, terrain: Terrain, legs: [Leg], edit budget: Budget) -> Found
-    fails Spent {
+fn near_its_places(
+  take first: Found,
+  terrain: Terrain,
+  legs: [Leg],
+  settings: Settings,
+  edit budget: Budget,
+) -> Found fails Spent {
   proved require are_legs(legs) and is_untangled(first.runs, terrain, legs)
   claim if succeeds { is_untangled(result.runs, terrain, legs) }
 
   if distance_from_places(first.runs, legs) == 0 { return first }
-  second = best_route(terrain, legs.map(leg => Leg { ..leg, is_tethered: true }), edit budget)
+  second = best_route(terrain, legs, Settings { ..settings, is_tethered: true }, edit budget)
   if second.is_nearer_for_free(first, legs) { second } else { first }
 }
 
 // Returns the cheapest route, unless it has a loop that there's room to avoid.
-fn best_route(terrain: Terrain, legs: [Leg], edit budget: Budget) -> Found fails Spent {
+fn best_route(terrain: Terrain, legs: [Leg], settings: Settings, edit budget: Budget) -> Found
+    fails Spent {
   proved require are_legs(legs)
   claim if succeeds { is_untangled(result.runs, terrain, legs) }
 
-  without_loops(cheapest_route(terrain, legs, edit budget), terrain, legs, edit budget)
+  without_loops(
+    cheapest_route(terrain, legs, settings, edit budget),
+    terrain,
+    legs,
+    settings,
+    edit budget,
+  )
 }
 
-fn without_loops(take found: Found, terrain: Terrain, legs: [Leg], edit budget: Budget) -> Found
-    fails Spent {
+fn without_loops(
+  take found: Found,
+  terrain: Terrain,
+  legs: [Leg],
+  settings: Settings,
+  edit budget: Budget,
+) -> Found fails Spent {
   proved require are_legs(legs) and is_found(found.runs, terrain, legs)
   claim if succeeds { is_untangled(result.runs, terrain, legs) }
 
@@ -138,6 +170,6 @@ fn without_loops(take found: Found, terrain: Terrain, legs: [Leg], edit budget: 
   is_closed = found.runs[0].segment.from == found.runs[found.runs.size - 1].segment.to
   if not is_closed and loops_to_avoid(found.runs, legs) == 0 { return found }
   roomy = terrain.with_room_to_untangle()
-  if source.box == target.box { return best_of_each_side(roomy, legs, edit budget) }
-  untangled(found, roomy, legs, edit budget) else found
+  if source.box == target.box { return best_of_each_side(roomy, legs, settings, edit budget) }
+  untangled(found, roomy, legs, settings, edit budget) else found
 }

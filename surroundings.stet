@@ -8,6 +8,18 @@ import ./terrain { Terrain }
 import ./totals { Count, counted, plus, too_large }
 import ./zones { Passage, Zone }
 
+// How near to boxes a route may come.
+internal type Manner =
+  // It keeps its margins and avoids narrow gaps, whatever that costs in bends.
+  | spacious
+  // It takes the fewest bends, down the middle of any gap. That's far less work.
+  | close
+  // The same, but it may also run right beside a box.
+  | tight
+
+// Then no gap is narrow, and the fewest bends rank before the margins.
+internal fn Manner.runs_close(self) -> Bool { self != :spacious }
+
 // How much crowding a route may have.
 internal type Allowance = Int where it >= 0
 
@@ -24,12 +36,12 @@ internal type Surroundings {
   pub readonly most_on_a_track: Size = 0,
 }
 
-// `known` is some of `all` the obstacles. For a route that `runs_close`, no gap is narrow.
+// `known` is some of `all` the obstacles.
 internal fn Surroundings.new(
   terrain: Terrain,
   known: [Rect],
   all: Obstacles,
-  runs_close: Bool,
+  manner: Manner,
   edit budget: Budget,
 ) -> Surroundings fails Spent {
   (own_boxes, margin) = (terrain.own_boxes(), terrain.margin)
@@ -47,7 +59,7 @@ internal fn Surroundings.new(
 
   for edit zone in zones {
     budget.spend(zone.gaps.size + zone.narrows.size, 60 + 2 * all.pins.size)
-    if runs_close { zone = zone.shrunk() }
+    if manner.runs_close() { zone = zone.shrunk() }
   }
 
   // Like the terrain, these make room for a hand-placed line wherever its segment is.

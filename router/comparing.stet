@@ -18,25 +18,21 @@ internal fn ranks_higher(
 
   guides = present.map(Guide.of)
   terrain = terrain_for(source, target, guides, margin)
+  legs = legs_for(terrain, guides, obstacles)
   budget.allow(100)
-  all_legs = legs_along(
-    new,
-    present,
-    terrain,
-    legs_for(terrain, guides, obstacles),
-    obstacles,
-    edit budget,
-  ) catch _ {
+  settings = settings_to_measure(new, present, terrain, legs, obstacles, edit budget) catch _ {
     return count_hits(new, obstacles.boxes) < count_hits(present, obstacles.boxes)
   }
 
-  if is_no_real_gain(new, present, terrain, all_legs, obstacles) { return false }
-  if rank_of(new, terrain, all_legs) < rank_of(present, terrain, all_legs) { return true }
+  if is_no_real_gain(new, present, terrain, legs, settings, obstacles) { return false }
+  if rank_of(new, terrain, legs, settings) < rank_of(present, terrain, legs, settings) {
+    return true
+  }
 
   // The new route may have been given more room, to avoid a loop.
   roomy = terrain.with_room_to_untangle()
   can_avoid_loops(source, target)
-    and rank_of(new, roomy, all_legs) < rank_of(present, roomy, all_legs)
+    and rank_of(new, roomy, legs, settings) < rank_of(present, roomy, legs, settings)
 }
 
 // Among obstacles, the ranking alone would let a new route spoil one that has no loop, and no more
@@ -46,11 +42,12 @@ fn is_no_real_gain(
   present: [Run],
   terrain: Terrain,
   legs: [Leg],
+  settings: Settings,
   obstacles: Obstacles,
 ) -> Bool {
   require new.size > 0 and present.size > 0 and legs.size > 0
 
-  if legs.all(leg => leg.surroundings is none)
+  if not settings.knows_obstacles()
       or new.size < present.size
       or count_hits(new, obstacles.boxes) < count_hits(present, obstacles.boxes)
       or loop_count(present) > 0 {
@@ -64,39 +61,34 @@ fn is_no_real_gain(
   // reroute.
   moved = new.map(run => run.line()).filter(line => not present.any(run => run.line() == line))
   has_only_extra_lines = not moved.is_empty() and not moved.any(line => {
-    terrain.lines.has(line) or legs.any(leg => leg.surroundings?.has_way(line) else false)
+    terrain.lines.has(line) or settings.legs.any(leg => leg.surroundings?.has_way(line) else false)
   })
 
-  has_only_extra_lines and cost_of(new, terrain, legs).toll >= cost_of(present, terrain, legs).toll
+  has_only_extra_lines
+    and cost_of(new, terrain, legs, settings).toll >= cost_of(present, terrain, legs, settings).toll
 }
 
 // Gives each leg the surroundings that it needs to measure these two routes.
-fn legs_along(
+fn settings_to_measure(
   a: [Run],
   b: [Run],
   terrain: Terrain,
   legs: [Leg],
   obstacles: Obstacles,
   edit budget: Budget,
-) -> List<Leg> fails Spent {
+) -> Settings fails Spent {
   proved require are_legs(legs)
-  claim if succeeds { result.size == legs.size }
 
   // The middle of a gap may be a whole margin from the obstacle that it's shared with.
   var detour = Detour(terrain, legs, obstacles)
   for runs in [a, b] { _ = detour.notice_within(runs, terrain.margin) }
-  var all_legs = copy legs
-  for n, edit leg in all_legs {
-    var known = List<Rect>()
-    for i, box in obstacles.boxes {
-      if detour.known[n][i] { known.push(box) }
-    }
-
-    if known.is_empty() { continue }
-    var around = Surroundings(terrain, known, obstacles, false, edit budget)
-    for runs in [a, b] { around.survey(runs.map(run => run.line()), edit budget) }
-    leg.surroundings = around
+  var settings = Settings { legs: List.filled(legs.size, plain_leg) }
+  for n in 0..legs.size {
+    (known, _) = detour.boxes_of(n, detour.known[n])
+    var around = detour.surroundings_of(known, edit budget) else continue
+    around.survey((a + b).map(run => run.line()), edit budget)
+    settings.legs[n].surroundings = around
   }
 
-  all_legs
+  settings
 }

@@ -3,7 +3,14 @@
 part of router
 
 // Extends the trail's last step straight on to this point.
-fn step_to(trail: [Step], heading: Side, point: Point, leg: Leg, terrain: Terrain) -> Step {
+fn step_to(
+  trail: [Step],
+  heading: Side,
+  point: Point,
+  leg: Leg,
+  settings: Settings,
+  terrain: Terrain,
+) -> Step {
   require trail.size > 0
   claim result.point == point and result.heading == heading and result.previous == trail.size - 1
   claim result.leg == trail[trail.size - 1].leg and not result.is_start
@@ -18,6 +25,7 @@ fn step_to(trail: [Step], heading: Side, point: Point, leg: Leg, terrain: Terrai
   }
 
   last = trail[trail.size - 1]
+  own = settings.of_leg(last.leg)
   line = point.line(heading.axis)
   span = Span.between(last.point.along(line.axis), point.along(line.axis))
   is_on_pin = leg.pin?.line == line
@@ -25,9 +33,9 @@ fn step_to(trail: [Step], heading: Side, point: Point, leg: Leg, terrain: Terrai
 
   var cost = last.cost
   cost.crossing = plus(cost.crossing, terrain.crossing(line, span))
-  if leg.surroundings is some(around) {
+  if own.surroundings is some(around) {
     cost.pass(around, last, heading, point, terrain)
-    cost.look_ahead(leg.aims, last, heading, point)
+    cost.look_ahead(own.aims, last, heading, point)
   } else {
     cost.crowd(terrain.crowding(line, span, heading))
   }
@@ -37,14 +45,21 @@ fn step_to(trail: [Step], heading: Side, point: Point, leg: Leg, terrain: Terrai
       counted(cost.toll.strays, leg.places_to_touch().count(place => not place.meets(span)))
   }
 
-  if leg.is_wary and is_tangling(trail, point, leg) { cost.toll.loops = counted(cost.toll.loops) }
-  if heading != last.heading { cost.bends = counted(cost.bends) }
-  if leg.runs_close { (cost.toll.squeezes, cost.close_bends) = (0, cost.bends) }
-  if is_new_segment {
-    if is_on_pin { cost.join_pin(last, heading, leg) } else { cost.leave_pin(last, leg) }
+  if settings.wariness != :blind and is_tangling(trail, point, settings.wariness) {
+    cost.toll.loops = counted(cost.toll.loops)
   }
 
-  if is_new_segment and (leg.extra_lines.has(line) or terrain.is_spare(line)) {
+  if heading != last.heading { cost.bends = counted(cost.bends) }
+  if settings.manner.runs_close() { (cost.toll.squeezes, cost.close_bends) = (0, cost.bends) }
+  if is_new_segment {
+    if is_on_pin {
+      cost.join_pin(last, heading, leg, settings)
+    } else {
+      cost.leave_pin(last, leg, settings)
+    }
+  }
+
+  if is_new_segment and (own.extra_lines.has(line) or terrain.is_spare(line)) {
     cost.unusual = counted(cost.unusual)
   }
 
@@ -56,21 +71,21 @@ fn step_to(trail: [Step], heading: Side, point: Point, leg: Leg, terrain: Terrai
 
 // Pays for the part of the pin that's cut off by joining it after this step, and for first joining
 // it beyond its place. Running along it backward loses all of it.
-fn Cost.join_pin(edit self, step: Step, heading: Side, leg: Leg) {
+fn Cost.join_pin(edit self, step: Step, heading: Side, leg: Leg, settings: Settings) {
   claim @crossing == old @crossing
 
   extent = leg.pin?.extent else return
   span = extent.span
   lost = if heading == extent.heading { span.behind(step.point, heading) } else { span.length() }
   @lost_length = plus(@lost_length, lost)
-  if leg.is_tethered and step.is_start {
+  if settings.is_tethered and step.is_start {
     @from_place = plus(@from_place, extent.place().overshoot(step.point, heading))
   }
 }
 
 // If this step is on the pin, pays for the part that's cut off by leaving it here, and for stopping
 // short of its place.
-fn Cost.leave_pin(edit self, step: Step, leg: Leg) {
+fn Cost.leave_pin(edit self, step: Step, leg: Leg, settings: Settings) {
   claim @crossing == old @crossing
 
   extent = leg.pin?.extent else return
@@ -80,7 +95,7 @@ fn Cost.leave_pin(edit self, step: Step, leg: Leg) {
     @lost_length = plus(@lost_length, extent.span.behind(step.point, back))
   }
 
-  if leg.is_tethered {
+  if settings.is_tethered {
     @from_place = plus(@from_place, extent.place().overshoot(step.point, back))
   }
 }
@@ -143,7 +158,7 @@ fn least_to_come(aims: [Port], from: Point, heading: Side) -> (Int, Int) {
 fn Cost.crowd(edit self, length: Int) { @crowding = plus(@crowding, length) }
 
 // What a route would have cost the search.
-fn cost_of(runs: [Run], terrain: Terrain, legs: [Leg]) -> Cost {
+fn cost_of(runs: [Run], terrain: Terrain, legs: [Leg], settings: Settings) -> Cost {
   require runs.size > 0 and legs.size > 0
 
   var step = Step {
@@ -154,14 +169,14 @@ fn cost_of(runs: [Run], terrain: Terrain, legs: [Leg]) -> Cost {
 
   for run in runs {
     if begins_leg(run, legs, step.leg + 1)
-        and arrival(step, legs[step.leg], run.line()) is some(start) {
+        and arrival(step, legs[step.leg], settings, run.line()) is some(start) {
       step = start
     }
 
-    step = step_to([step], run.segment.heading(), run.segment.to, legs[step.leg], terrain)
+    step = step_to([step], run.segment.heading(), run.segment.to, legs[step.leg], settings, terrain)
   }
 
   var cost = step.cost
-  cost.leave_pin(step, legs[step.leg])
+  cost.leave_pin(step, legs[step.leg], settings)
   cost
 }

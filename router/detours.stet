@@ -20,20 +20,12 @@ spec fn unnoticed(noticed: Noticed) -> Int {
   noticed.sum(row => row.count(is_known => not is_known))
 }
 
-// How near to boxes a route may come.
-type Manner =
-  // It keeps its margins and avoids narrow gaps, whatever that costs in bends.
-  | spacious
-  // It takes the fewest bends, down the middle of any gap. That's far less work.
-  | close
-  // The same, but it may also run right beside a box.
-  | tight
-
 type Detour {
   terrain: read Terrain,
   legs: [Leg],
   obstacles: read Obstacles,
-  manner: Manner,
+  // It adds what it has learned to these, for each search.
+  settings: Settings,
   known: Noticed,
   // The obstacles that a leg may run right beside, if that lowers the toll.
   hugged: Noticed,
@@ -56,13 +48,13 @@ fn Detour.new(
   terrain: Terrain,
   legs: [Leg],
   obstacles: Obstacles,
-  manner: Manner = :spacious,
+  take settings: Settings = Settings {},
 ) -> Detour {
   proved require are_legs(legs)
   claim identical(result.terrain, terrain) and identical(result.legs, legs)
 
   nothing = List.filled(legs.size, List.filled(obstacles.boxes.size, false))
-  Detour { terrain, legs, obstacles, manner, known: nothing, hugged: nothing }
+  Detour { terrain, legs, obstacles, settings, known: nothing, hugged: nothing }
 }
 
 // `plain` is the best route if there were no obstacles.
@@ -104,7 +96,7 @@ fn Detour.improve(edit self, edit best: Found, edit budget: Budget) fails Spent 
   while best.cost.toll > Toll {} and @blame(ideal.runs) {
     decreases unnoticed(@hugged)
 
-    ideal = best_route(@terrain, @legs_knowing(@hugged, edit budget), edit budget)
+    ideal = best_route(@terrain, @legs, @settings_knowing(@hugged, edit budget), edit budget)
     if ideal.cost.toll >= best.cost.toll { break }
     rival = @best_route(edit budget)
     if rival.cost.toll < best.cost.toll { best = rival }
@@ -128,7 +120,7 @@ fn in_a_hurry(
     hits = count_hits(best, obstacles.boxes)
     if hits == 0 { return best }
     budget.allow(50)
-    var detour = Detour(terrain, legs, obstacles, manner)
+    var detour = Detour(terrain, legs, obstacles, Settings { manner })
     rival = detour.best_route(edit budget) catch _ { continue }
     if count_hits(rival.runs, obstacles.boxes) < hits { best = rival.runs }
   }
@@ -147,10 +139,10 @@ fn Detour.best_route(edit self, edit budget: Budget) -> Found fails Spent {
   loop {
     decreases @left_to_learn()
 
-    all_legs = @legs_knowing(@known, edit budget)
-    cheapest = cheapest_route(@terrain, all_legs, edit budget)
+    settings = @settings_knowing(@known, edit budget)
+    cheapest = cheapest_route(@terrain, @legs, settings, edit budget)
     if @learn_from(cheapest) { continue }
-    found = refined(cheapest, @terrain, all_legs, edit budget)
+    found = refined(cheapest, @terrain, @legs, settings, edit budget)
     if not @learn_from(found) { return found }
   }
 }
@@ -161,7 +153,7 @@ fn Detour.learn_from(edit self, found: Found) -> Bool {
   claim @left_to_learn() <= (old self).left_to_learn() - (if result { 1 } else { 0 })
 
   // A margin may be far wider than the gaps that such a route takes.
-  if @manner != :spacious {
+  if @settings.manner.runs_close() {
     return notice(edit @known, found.runs, @legs, @obstacles.boxes, (area, box) => {
       area.meets(box.widened(min(@terrain.margin - 1, max(box.width, box.height))))
     })
@@ -229,48 +221,58 @@ fn notice(
 }
 
 // Gives each leg the surroundings of these obstacles, and of those that it may hug.
-fn Detour.legs_knowing(self, known: Noticed, edit budget: Budget) -> List<Leg> fails Spent {
+fn Detour.settings_knowing(self, known: Noticed, edit budget: Budget) -> Settings fails Spent {
   proved require is_table(known, @legs.size, @obstacles.boxes.size)
-  claim if succeeds { have_same_pins(result, @legs) and are_legs(result) }
 
-  var all_legs = copy @legs
-  for n, edit leg in all_legs {
-    leg.surroundings = @surroundings_of(n, known[n], edit budget)
-    leg.runs_close = @manner != :spacious
-    if n == @legs.size - 1 { leg.aims = @terrain.target.ports() }
+  var settings = copy @settings
+  settings.legs.grow_to(@legs.size, plain_leg)
+  for n in 0..@legs.size {
+    budget.spend(known[n].size, 100)
+    (spaced, hugged) = @boxes_of(n, known[n])
+    var around = @surroundings_of(spaced + hugged, edit budget) else continue
+    lines = usual_lines(@legs, n, @terrain.with_room_to_untangle()) + settings.legs[n].extra_lines
+    around.survey(lines, edit budget)
+    @add_ways(edit around, hugged, edit budget)
+    settings.legs[n].surroundings = around
   }
 
-  all_legs
+  settings.legs[@legs.size - 1].aims = @terrain.target.ports()
+  settings
 }
 
-fn Detour.surroundings_of(self, leg: Size, known: [Bool], edit budget: Budget) -> Surroundings?
-    fails Spent {
+// Returns the obstacles that a leg keeps its margin from, and those that it may hug.
+fn Detour.boxes_of(self, leg: Size, known: [Bool]) -> (List<Rect>, List<Rect>) {
   proved require leg < @legs.size and known.size == @obstacles.boxes.size
 
-  budget.spend(known.size, 100)
   var spaced = List<Rect>(), hugged = List<Rect>()
   for i, box in @obstacles.boxes {
-    if @hugged[leg][i] or (known[i] and @manner == :tight) {
+    if @hugged[leg][i] or (known[i] and @settings.manner == :tight) {
       hugged.push(box)
     } else if known[i] {
       spaced.push(box)
     }
   }
 
-  if spaced.is_empty() and hugged.is_empty() and @manner != :tight { return none }
-  var around =
-    Surroundings(@terrain, spaced + hugged, @obstacles, @manner != :spacious, edit budget)
-  around.survey(
-    usual_lines(@legs, leg, @terrain.with_room_to_untangle()) + @legs[leg].extra_lines,
-    edit budget,
-  )
-  if @manner == :spacious {
-    around.add_ways_round(@allowance, edit budget)
-    if not hugged.is_empty() { around.add_ways_beside(hugged, @terrain, edit budget) }
-  } else {
-    around.add_close_ways(hugged, edit budget)
-    if @manner == :tight { around.add_ways_beside([], @terrain, edit budget) }
-  }
+  (spaced, hugged)
+}
 
-  around
+// A leg that knows of no obstacle has none, unless it needs the lines beside its own boxes.
+fn Detour.surroundings_of(self, boxes: [Rect], edit budget: Budget) -> Surroundings? fails Spent {
+  if boxes.is_empty() and @settings.manner != :tight { return none }
+  Surroundings(@terrain, boxes, @obstacles, @settings.manner, edit budget)
+}
+
+fn Detour.add_ways(self, edit around: Surroundings, hugged: [Rect], edit budget: Budget)
+    fails Spent {
+  match @settings.manner {
+    :spacious => {
+      around.add_ways_round(@allowance, edit budget)
+      if not hugged.is_empty() { around.add_ways_beside(hugged, @terrain, edit budget) }
+    }
+    :close => around.add_close_ways(hugged, edit budget)
+    :tight => {
+      around.add_close_ways(hugged, edit budget)
+      around.add_ways_beside([], @terrain, edit budget)
+    }
+  }
 }

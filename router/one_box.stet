@@ -6,7 +6,12 @@
 part of router
 
 // Returns the best route that has two different ends.
-fn best_of_each_side(terrain: Terrain, legs: [Leg], edit budget: Budget) -> Found fails Spent {
+fn best_of_each_side(
+  terrain: Terrain,
+  legs: [Leg],
+  settings: Settings,
+  edit budget: Budget,
+) -> Found fails Spent {
   proved require are_legs(legs)
     and share_a_box(terrain.source, terrain.target)
     and terrain.has_room()
@@ -18,7 +23,7 @@ fn best_of_each_side(terrain: Terrain, legs: [Leg], edit budget: Budget) -> Foun
       side.is_one_side_of(terrain) and is_found(found.runs, side, legs)
     }
 
-    choices.push((each, cheapest_route(each, legs, edit budget)))
+    choices.push((each, cheapest_route(each, legs, settings, edit budget)))
   }
 
   var best: Found? = none
@@ -27,7 +32,7 @@ fn best_of_each_side(terrain: Terrain, legs: [Leg], edit budget: Budget) -> Foun
 
     // Untangling takes time, and doesn't make a route cheaper.
     if best is some(rival) and rival.rank() <= cheapest.cost.rank(loops: 0) { break }
-    found = untangled(cheapest, each, legs, edit budget) else cheapest
+    found = untangled(cheapest, each, legs, settings, edit budget) else cheapest
     proof one_side_is_enough(found.runs, each, terrain, legs)
     if not (best is some(rival) and rival.rank() <= found.rank()) { best = found }
   }

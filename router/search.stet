@@ -38,6 +38,7 @@ fn is_cheaper(a: Step, b: Step) -> Bool { a.cost < b.cost }
 type Search {
   terrain: read Terrain,
   legs: [Leg],
+  settings: read Settings,
   number: Size,
   // Only the last leg has any.
   goals: [Port],
@@ -54,6 +55,7 @@ type Search {
 fn Search.new(
   terrain: Terrain,
   legs: [Leg],
+  settings: Settings,
   number: Size,
   goals: [Port],
   edit budget: Budget,
@@ -76,12 +78,14 @@ fn Search.new(
       and every cheapest in result.cheapest { cheapest is none }
   }
 
-  lines = usual_lines(legs, number, terrain) + legs[number].extra_lines
-  grid = Grid(lines, legs[number].surroundings?.ways else Map())
+  own = settings.of_leg(number)
+  grid =
+    Grid(usual_lines(legs, number, terrain) + own.extra_lines, own.surroundings?.ways else Map())
   budget.spend(grid.slot_count(), 30)
   Search {
     terrain,
     legs,
+    settings,
     number,
     goals,
     grid,
@@ -92,12 +96,10 @@ fn Search.new(
 
 // The work of going on from one step. A wary search also goes back over the route so far.
 fn Search.step_price(self) -> Work {
-  require @number < @legs.size
-
-  (leg, lines) = (@legs[@number], @grid.xs.size + @grid.ys.size)
+  lines = @grid.xs.size + @grid.ys.size
   500
-    + 5 * (leg.surroundings?.most_on_a_track else 0)
-    + (if leg.is_wary { 5 * lines } else { lines / 2 })
+    + 5 * (@settings.of_leg(@number).surroundings?.most_on_a_track else 0)
+    + (if @settings.wariness != :blind { 5 * lines } else { lines / 2 })
 }
 
 // The lines of a leg's grid, apart from those for going round obstacles or avoiding loops.
@@ -114,12 +116,13 @@ fn usual_lines(legs: [Leg], number: Size, terrain: Terrain) -> List<Line> {
 }
 
 // Returns the best route if loops didn't matter.
-fn cheapest_route(terrain: Terrain, legs: [Leg], edit budget: Budget) -> Found fails Spent {
+fn cheapest_route(terrain: Terrain, legs: [Leg], settings: Settings, edit budget: Budget) -> Found
+    fails Spent {
   proved require are_legs(legs)
   claim if succeeds { is_found(result.runs, terrain, legs) }
 
   var trail = List<Step>()
-  last = explore_legs(terrain, legs, terrain.goals(), edit trail, edit budget) else never
+  last = explore_legs(terrain, legs, settings, terrain.goals(), edit trail, edit budget) else never
   Found { runs: route_to(last, trail, terrain, legs), cost: last.cost }
 }
 
@@ -128,6 +131,7 @@ fn cheapest_route(terrain: Terrain, legs: [Leg], edit budget: Budget) -> Found f
 fn explore_legs(
   terrain: Terrain,
   legs: [Leg],
+  settings: Settings,
   goals: [Port],
   edit trail: List<Step>,
   edit budget: Budget,
@@ -152,7 +156,7 @@ fn explore_legs(
 
     first = trail.size
     spec former = trail
-    var search = Search(terrain, legs, i, [], edit budget)
+    var search = Search(terrain, legs, settings, i, [], edit budget)
     search.explore(starts, edit trail, edit budget)
     proof reaches_the_pin(search, trail, starts, legs[i + 1].lines[0])
     next = search.arrivals(trail, first)
@@ -161,7 +165,7 @@ fn explore_legs(
   }
 
   spec former = trail
-  var search = Search(terrain, legs, legs.size - 1, goals, edit budget)
+  var search = Search(terrain, legs, settings, legs.size - 1, goals, edit budget)
   search.explore(starts, edit trail, edit budget)
   proof if has_every_goal(goals, terrain) and not search.has_good_route() {
     reaches_the_target(search, trail, starts)
@@ -190,7 +194,7 @@ fn Search.arrivals(self, trail: [Step], first: Size) -> List<Step> {
       if trail[done].can_join(pin) { has_start_after(starts, trail[done]) }
     }
 
-    start = arrival(trail[i], @legs[@number], pin) else continue
+    start = arrival(trail[i], @legs[@number], @settings, pin) else continue
     starts.push(start)
   }
 
@@ -205,10 +209,10 @@ fn Step.can_join(self, pin: Line) -> Bool {
 }
 
 // Returns a start for the next leg, if a route can go on along its pin after this step.
-fn arrival(step: Step, leg: Leg, pin: Line) -> Step? {
+fn arrival(step: Step, leg: Leg, settings: Settings, pin: Line) -> Step? {
   if not step.can_join(pin) { return none }
   var start = Step { ..step, leg: step.leg.checked_add(1) else too_large(), is_start: true }
-  start.cost.leave_pin(step, leg)
+  start.cost.leave_pin(step, leg, settings)
   if leg.has_corner_with(pin) and not step.is_on_pin {
     start.cost.lost_corners = counted(start.cost.lost_corners)
   }
@@ -320,8 +324,8 @@ fn Search.go_to_goal(edit self, trail: [Step], heading: Side) {
 
   for goal in @goals {
     if heading != goal.side.opposite() or not goal.faces(trail[trail.size - 1].point) { continue }
-    var step = step_to(trail, heading, goal.point, @legs[@number], @terrain)
-    step.cost.leave_pin(step, @legs[@number])
+    var step = step_to(trail, heading, goal.point, @legs[@number], @settings, @terrain)
+    step.cost.leave_pin(step, @legs[@number], @settings)
     if not (@best is some(best) and best.cost <= step.cost) { @best = step }
   }
 }
@@ -372,7 +376,7 @@ fn Search.go_to(edit self, trail: [Step], heading: Side, next: Point) {
 
   // A step never lowers the cost, so this saves working it out.
   if @cheapest[slot] is some(cost) and cost <= trail[trail.size - 1].cost { return }
-  step = step_to(trail, heading, next, @legs[@number], @terrain)
+  step = step_to(trail, heading, next, @legs[@number], @settings, @terrain)
   if @cheapest[slot] is some(cost) and cost <= step.cost { return }
   @cheapest[slot] = step.cost
   @queue.push(step, is_cheaper)

@@ -27,9 +27,9 @@ fn at_its_places(
     if distances[stray] == 0 { continue }
 
     // Those that are at their places stay there.
-    anchored = List.filled_by(legs.size, n => {
-      is_anchored = legs[n].is_anchored or n == stray or distances[n] == 0
-      Leg { ..legs[n], is_anchored, is_tethered: true }
+    anchored = List.filled_by(legs.size, n => Leg {
+      ..legs[n],
+      is_anchored: legs[n].is_anchored or n == stray or distances[n] == 0,
     })
 
     bring_back(edit best, stray, bounds, terrain, anchored, obstacles, edit budget) catch _ {
@@ -58,30 +58,34 @@ fn bring_back(
 
   // Keeping the margins takes the most work, so it's only tried once there's some way to stay.
   half = max(1, terrain.margin / 2)
-  var close = Detour(terrain, with_turns(legs, stray, [half]), obstacles, :close)
-  var tight = Detour(terrain, with_turns(legs, stray, [half, 1]), obstacles, :tight)
+  var close = Detour(terrain, legs, obstacles, settings_for_staying(:close, legs, stray, [half]))
+  var tight = Detour(terrain, legs, obstacles, settings_for_staying(:tight, legs, stray, [half, 1]))
   best =
     close.route_within(bounds, edit budget) else tight.route_within(bounds, edit budget) else return
-  var spacious = Detour(terrain, legs, obstacles)
+  var spacious = Detour(terrain, legs, obstacles, Settings { is_tethered: true })
   if spacious.route_within(bounds, edit budget) is some(runs) { best = runs }
 }
 
-// Adds extra lines across one leg's pin, at these distances from the ends of its place. In a gap, a
-// route needs one to get to the pin and another to leave it.
-fn with_turns(legs: [Leg], number: Size, distances: [Length]) -> List<Leg> {
-  claim have_same_pins(result, legs)
-
-  var all_legs = copy legs
-  Pin { line, extent } = legs.get(number)?.pin else return all_legs
+// These have extra lines across one leg's pin, at these distances from the ends of its place. In a
+// gap, a route needs one to get to the pin and another to leave it.
+fn settings_for_staying(
+  manner: Manner,
+  legs: [Leg],
+  number: Size,
+  distances: [Length],
+) -> Settings {
+  var settings = Settings { manner, is_tethered: true }
+  Pin { line, extent } = legs.get(number)?.pin else return settings
   stops = [extent.place().low, extent.place().high].flat_map(end => {
     distances.flat_map(by => [end - by, end + by]).filter_map(at => Coordinate.of(at))
   })
 
+  settings.legs.grow_to(legs.size, plain_leg)
   for n in max(0, number - 1)..=number {
-    all_legs[n].extra_lines = stops.map(at => Line { axis: line.axis.other(), at })
+    settings.legs[n].extra_lines = stops.map(at => Line { axis: line.axis.other(), at })
   }
 
-  all_legs
+  settings
 }
 
 // Returns the best route that's within these bounds, if the search finds one.
@@ -92,14 +96,14 @@ fn Detour.route_within(edit self, bounds: Bounds, edit budget: Budget) -> List<R
   loop {
     decreases @left_to_learn()
 
-    all_legs = @legs_knowing(@known, edit budget)
-    var found = cheapest_route(@terrain, all_legs, edit budget)
+    settings = @settings_knowing(@known, edit budget)
+    var found = cheapest_route(@terrain, @legs, settings, edit budget)
     if bounds.rule_out(found.cost) { return none }
     if @learn_from(found) { continue }
     if loop_count(found.runs) > bounds.loops {
       roomy = @terrain.with_room_to_untangle()
-      lined = with_lines_round_segments(all_legs, found, roomy, edit budget)
-      found = try rebuilt(roomy, lined, bounds.loops, :tries_and_bounds(bounds), edit budget)
+      lined = settings.with_lines_round_segments(found, roomy, @legs, edit budget)
+      found = try rebuilt(roomy, @legs, lined, bounds.loops, :tries_and_bounds(bounds), edit budget)
       if @learn_from(found) { continue }
     }
 

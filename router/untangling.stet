@@ -53,6 +53,7 @@ fn is_more_promising(a: Tail, b: Tail) -> Bool {
 type Untangling {
   terrain: read Terrain,
   legs: [Leg],
+  settings: read Settings,
   trail: [Step],
   max_loops: Int,
   // With none, it tries every route.
@@ -63,52 +64,59 @@ type Untangling {
 
 // Returns a route to take instead of the best one, if that has loops. With at most one pin, it's
 // the best that has none. With several, it has the fewest loops that it can without another bend.
-fn untangled(best: Found, terrain: Terrain, plain_legs: [Leg], edit budget: Budget) -> Found?
-    fails Spent {
-  proved require are_legs(plain_legs)
-  proved require terrain.has_room()
-  claim if succeeds and result is some(found) { is_found(found.runs, terrain, plain_legs) }
-  claim if succeeds and plain_legs.size <= 2 { is_loop_free((result else best).runs) }
-
-  loops = loops_to_avoid(best.runs, plain_legs)
-  if loops == 0 { return none }
-  all_legs = with_lines_round_segments(plain_legs, best, terrain, edit budget)
-  if all_legs.size > 2 {
-    return rebuilt(terrain, all_legs, loops - 1, :tries_and_cost(best.cost), edit budget)
-  }
-
-  if all_legs.all(leg => leg.surroundings is none and leg.places_to_touch().is_empty()) {
-    return rebuilt(terrain, all_legs, 0, none, edit budget)
-  }
-
-  untangled_among_obstacles(terrain, all_legs, edit budget)
-}
-
-fn with_lines_round_segments(
-  plain_legs: [Leg],
+fn untangled(
   best: Found,
   terrain: Terrain,
+  legs: [Leg],
+  settings: Settings,
   edit budget: Budget,
-) -> List<Leg> fails Spent {
-  claim if succeeds { have_same_pins(result, plain_legs) }
+) -> Found? fails Spent {
+  proved require are_legs(legs)
+  proved require terrain.has_room()
+  claim if succeeds and result is some(found) { is_found(found.runs, terrain, legs) }
+  claim if succeeds and legs.size <= 2 { is_loop_free((result else best).runs) }
 
-  var all_legs = copy plain_legs
-  for i in 0..plain_legs.size {
+  loops = loops_to_avoid(best.runs, legs)
+  if loops == 0 { return none }
+  lined = settings.with_lines_round_segments(best, terrain, legs, edit budget)
+  if legs.size > 2 {
+    return rebuilt(terrain, legs, lined, loops - 1, :tries_and_cost(best.cost), edit budget)
+  }
+
+  if not settings.knows_obstacles() and legs.all(leg => leg.places_to_touch().is_empty()) {
+    return rebuilt(terrain, legs, lined, 0, none, edit budget)
+  }
+
+  untangled_among_obstacles(terrain, legs, lined, edit budget)
+}
+
+fn Settings.with_lines_round_segments(
+  self,
+  best: Found,
+  terrain: Terrain,
+  legs: [Leg],
+  edit budget: Budget,
+) -> Settings fails Spent {
+  var lined = copy self
+  lined.legs.grow_to(legs.size, plain_leg)
+  for i in 0..legs.size {
     // Extra lines take time, and two pins that still meet have no segment between them to use one.
-    if not ends_at_a_corner(plain_legs, i) or best.cost.lost_corners > 0 {
-      extra = lines_round_segments(all_legs, i, terrain)
-      if edit all_legs[i].surroundings is some(around) { around.survey(extra, edit budget) }
-      all_legs[i].extra_lines += extra
+    if not ends_at_a_corner(legs, i) or best.cost.lost_corners > 0 {
+      edit own = lined.legs[i]
+      extra = lines_round_segments(legs, i, own, terrain)
+      if edit own.surroundings is some(around) { around.survey(extra, edit budget) }
+      own.extra_lines += extra
     }
   }
 
-  all_legs
+  lined
 }
 
 // Returns the best route that has at most this many loops. It can only give up if it has a limit.
 fn rebuilt(
   terrain: Terrain,
   legs: [Leg],
+  settings: Settings,
   max_loops: Int,
   limit: Limit?,
   edit budget: Budget,
@@ -120,8 +128,8 @@ fn rebuilt(
   claim if succeeds and limit is none { result is not none }
 
   var trail = List<Step>()
-  _ = explore_legs(terrain, legs, [], edit trail, edit budget)
-  var search = Untangling { terrain, legs, trail, max_loops, limit }
+  _ = explore_legs(terrain, legs, settings, [], edit trail, edit budget)
+  var search = Untangling { terrain, legs, settings, trail, max_loops, limit }
 
   // There's room around both boxes, so one pin never forces a loop.
   proof if limit is none { one_pin_leaves_hope(trail, terrain, legs) }
@@ -135,12 +143,12 @@ fn loops_to_avoid(runs: [Run], legs: [Leg]) -> Size {
 
 // A leg's grid has enough lines to get around the boxes, but not around other segments. So this
 // adds one in the middle of each gap between its lines and the nearby pins, and two on each side.
-fn lines_round_segments(all_legs: [Leg], leg: Size, terrain: Terrain) -> List<Line> {
-  require leg < all_legs.size
+fn lines_round_segments(legs: [Leg], leg: Size, own: LegSettings, terrain: Terrain) -> List<Line> {
+  require leg < legs.size
 
   margin = terrain.margin
-  var usual = usual_lines(all_legs, leg, terrain)
-  nearby = all_legs[max(0, leg - pin_reach)..].first_items(2 * pin_reach + 2)
+  var usual = usual_lines(legs, leg, terrain)
+  nearby = legs[max(0, leg - pin_reach)..].first_items(2 * pin_reach + 2)
   lines = usual + nearby.filter_map(other => other.pin?.line)
   var found = List<Line>()
   for axis in Axis.all {
@@ -155,7 +163,7 @@ fn lines_round_segments(all_legs: [Leg], leg: Size, terrain: Terrain) -> List<Li
     }
   }
 
-  if all_legs[leg].surroundings is some(around) { usual += around.ways.keys() }
+  if own.surroundings is some(around) { usual += around.ways.keys() }
   found.filter(line => not usual.has(line))
 }
 
@@ -213,7 +221,7 @@ fn Untangling.start_from(edit self, goal: Port) {
     invariant @has_offered(ways[..done], [])
 
     var cost = copy way.cost
-    cost.leave_pin(way, @legs[last])
+    cost.leave_pin(way, @legs[last], @settings)
     @offer(corner, way, none, cost)
   }
 }
@@ -267,7 +275,9 @@ fn Untangling.ways_to(self, entry: Port, leg: Size) -> List<(Size, Step)> {
   for i in first..@trail.partition_point(step => step.leg <= leg) {
     step = @trail[i]
     if entry.faces(step.point) and step.may_turn(heading, @legs[leg]) {
-      ways.push((i, step_to(@trail[..i + 1], heading, entry.point, @legs[leg], @terrain)))
+      ways.push(
+        (i, step_to(@trail[..i + 1], heading, entry.point, @legs[leg], @settings, @terrain))
+      )
     }
   }
 

@@ -8,41 +8,52 @@ part of router
 
 // Returns the best route that it can find with no loop. That rule comes before all else, so failing
 // that it gives up the margins, and then the obstacles and the pin's places.
-fn untangled_among_obstacles(terrain: Terrain, legs: [Leg], edit budget: Budget) -> Found
-    fails Spent {
+fn untangled_among_obstacles(
+  terrain: Terrain,
+  legs: [Leg],
+  settings: Settings,
+  edit budget: Budget,
+) -> Found fails Spent {
   proved require are_legs(legs) and legs.size <= 2 and terrain.has_room()
   claim if succeeds {
     is_found(result.runs, terrain, legs) and is_loop_free(result.runs)
   }
 
   found = if legs.size == 1 {
-    best_of_each_pair(terrain, legs, edit budget)
+    best_of_each_pair(terrain, legs, settings, edit budget)
   } else {
-    rebuilt(terrain, legs, 0, :tries, edit budget) else wary_route(terrain, legs, none, edit budget)
+    rebuilt(terrain, legs, settings, 0, :tries, edit budget)
+      else wary_route(terrain, legs, Settings { ..settings, wariness: :wary }, edit budget)
   }
 
   found else {
-    close = legs.map(leg => Leg { ..leg, runs_close: true })
-    bare = legs.map(leg => Leg { ..leg, surroundings: none, is_anchored: false })
-    runs = (rebuilt(terrain, close, 0, :tries, edit budget)
-      else rebuilt(terrain, bare, 0, none, edit budget)
+    close = Settings { ..settings, manner: :close }
+    loose = legs.map(leg => Leg { ..leg, is_anchored: false })
+    runs = (rebuilt(terrain, legs, close, 0, :tries, edit budget)
+      else rebuilt(terrain, loose, settings.without_obstacles(), 0, none, edit budget)
       else never).runs
-    Found { runs, cost: cost_of(runs, terrain, legs) }
+    Found { runs, cost: cost_of(runs, terrain, legs, settings) }
   }
 }
 
 // With no pin, a loop can always be cut out, unless it's on one of the route's own ends. So a wary
 // search that knows both ends misses nothing.
-fn best_of_each_pair(terrain: Terrain, legs: [Leg], edit budget: Budget) -> Found? fails Spent {
+fn best_of_each_pair(
+  terrain: Terrain,
+  legs: [Leg],
+  settings: Settings,
+  edit budget: Budget,
+) -> Found? fails Spent {
   proved require are_legs(legs)
   claim if succeeds and result is some(found) {
     is_found(found.runs, terrain, legs) and is_loop_free(found.runs)
   }
 
-  var best: Found? = none
+  var best: Found? = none, wary = copy settings
   for start in terrain.source.ports() {
     for goal in terrain.goals() {
-      found = wary_route(terrain, legs, (start, goal), edit budget) else continue
+      wary.wariness = :wary_between(start, goal)
+      found = wary_route(terrain, legs, wary, edit budget) else continue
       if not (best is some(rival) and rival.cost <= found.cost) { best = found }
     }
   }
@@ -51,30 +62,32 @@ fn best_of_each_pair(terrain: Terrain, legs: [Leg], edit budget: Budget) -> Foun
 }
 
 // Returns none unless it finds a route that has no loop, and keeps out of the connector's boxes.
-fn wary_route(terrain: Terrain, legs: [Leg], ports: (Port, Port)?, edit budget: Budget) -> Found?
+fn wary_route(terrain: Terrain, legs: [Leg], wary: Settings, edit budget: Budget) -> Found?
     fails Spent {
   proved require are_legs(legs)
-  proved require if ports is some((_, goal)) { terrain.has_goal(goal.point, goal.side) }
+  proved require if wary.wariness is :wary_between(_, goal) {
+    terrain.has_goal(goal.point, goal.side)
+  }
+
   claim if succeeds and result is some(found) {
     is_found(found.runs, terrain, legs) and is_loop_free(found.runs)
   }
 
-  wary = legs.map(leg => Leg { ..leg, is_wary: true, ports })
-  goals: List<Port> = if ports is some((_, goal)) { [goal] } else { terrain.goals() }
+  goals: List<Port> = if wary.wariness is :wary_between(_, goal) { [goal] } else { terrain.goals() }
   var trail = List<Step>()
-  last = try explore_legs(terrain, wary, goals, edit trail, edit budget)
-  runs = route_to(last, trail, terrain, wary)
+  last = try explore_legs(terrain, legs, wary, goals, edit trail, edit budget)
+  runs = route_to(last, trail, terrain, legs)
   if last.cost.crossing > 0 or last.cost.toll.loops > 0 or loop_count(runs) > 0 { return none }
   Found { runs, cost: last.cost }
 }
 
 // Whether going straight on to this point from the trail's last step makes a loop, or will.
-fn is_tangling(trail: [Step], point: Point, leg: Leg) -> Bool {
+fn is_tangling(trail: [Step], point: Point, wariness: Wariness) -> Bool {
   require trail.size > 0
 
   last = trail[trail.size - 1]
   segment = Segment { from: last.point, to: point }
-  if leg.ports is some((start, goal)) {
+  if wariness is :wary_between(start, goal) {
     if last.previous is none and Port { point: last.point, side: last.heading } != start {
       return true
     }
