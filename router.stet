@@ -66,12 +66,8 @@ fn plain_route(terrain: Terrain, legs: [Leg]) -> Found {
   claim is_untangled(result.runs, terrain, legs)
 
   var budget = Budget(Int.max_value())
-  {
-    cheapest = cheapest_route(terrain, legs, Settings {}, edit budget)
-    refined(cheapest, terrain, legs, Settings {}, edit budget)
-  } catch _ {
-    too_large()
-  }
+  problem = Problem { terrain, legs, settings: Settings {} }
+  problem.refined(problem.cheapest_route(edit budget), edit budget) catch _ { too_large() }
 }
 
 fn terrain_for(source: End, target: End, guides: [Guide], margin: Margin) -> Terrain {
@@ -101,23 +97,25 @@ fn legs_for(terrain: Terrain, guides: [Guide], obstacles: Obstacles) -> List<Leg
 }
 
 // Makes the cheapest route the best one.
-fn refined(
-  take cheapest: Found,
-  terrain: Terrain,
-  legs: [Leg],
-  settings: Settings,
-  edit budget: Budget,
-) -> Found fails Spent {
-  proved require are_legs(legs) and is_found(cheapest.runs, terrain, legs)
-  claim if succeeds { is_untangled(result.runs, terrain, legs) }
+fn Problem.refined(self, take cheapest: Found, edit budget: Budget) -> Found fails Spent {
+  proved require is_found(cheapest.runs, @terrain, @legs)
+  claim if succeeds { is_untangled(result.runs, @terrain, @legs) }
 
-  near_its_places(
-    without_loops(cheapest, terrain, legs, settings, edit budget),
-    terrain,
-    legs,
-    settings,
-    edit budget,
-  )
+  @near_its_places(@without_loops(cheapest, edit budget), edit budget)
+}
+
+fn Problem.without_loops(self, take found: Found, edit budget: Budget) -> Found fails Spent {
+  proved require is_found(found.runs, @terrain, @legs)
+  claim if succeeds { is_untangled(result.runs, @terrain, @legs) }
+
+  (source, target) = (@terrain.source, @terrain.target)
+  if not can_avoid_loops(source, target) { return found }
+  is_closed = found.runs[0].segment.from == found.runs[found.runs.size - 1].segment.to
+  if not is_closed and loops_to_avoid(found.runs, @legs) == 0 { return found }
+  terrain = @terrain.with_room_to_untangle()
+  roomy = Problem { ..self, terrain }
+  if source.box == target.box { return roomy.best_of_each_side(edit budget) }
+  roomy.untangled(found, edit budget) else found
 }
 
 // Replaces a route that has strayed from its hand-placed segments' places, if a nearer one costs
@@ -125,51 +123,19 @@ fn refined(
 //
 // The first search doesn't count that distance, since a new cost would reorder routes that tie, and
 // change some that are already in place. It also shows how few bends and loops there can be.
-fn near_its_places(
-  take first: Found,
-  terrain: Terrain,
-  legs: [Leg],
-  settings: Settings,
-  edit budget: Budget,
-) -> Found fails Spent {
-  proved require are_legs(legs) and is_untangled(first.runs, terrain, legs)
-  claim if succeeds { is_untangled(result.runs, terrain, legs) }
+fn Problem.near_its_places(self, take first: Found, edit budget: Budget) -> Found fails Spent {
+  proved require is_untangled(first.runs, @terrain, @legs)
+  claim if succeeds { is_untangled(result.runs, @terrain, @legs) }
 
-  if distance_from_places(first.runs, legs) == 0 { return first }
-  second = best_route(terrain, legs, Settings { ..settings, is_tethered: true }, edit budget)
-  if second.is_nearer_for_free(first, legs) { second } else { first }
+  if distance_from_places(first.runs, @legs) == 0 { return first }
+  settings = Settings { ..@settings, is_tethered: true }
+  second = Problem { ..self, settings }.best_route(edit budget)
+  if second.is_nearer_for_free(first, @legs) { second } else { first }
 }
 
 // Returns the cheapest route, unless it has a loop that there's room to avoid.
-fn best_route(terrain: Terrain, legs: [Leg], settings: Settings, edit budget: Budget) -> Found
-    fails Spent {
-  proved require are_legs(legs)
-  claim if succeeds { is_untangled(result.runs, terrain, legs) }
+fn Problem.best_route(self, edit budget: Budget) -> Found fails Spent {
+  claim if succeeds { is_untangled(result.runs, @terrain, @legs) }
 
-  without_loops(
-    cheapest_route(terrain, legs, settings, edit budget),
-    terrain,
-    legs,
-    settings,
-    edit budget,
-  )
-}
-
-fn without_loops(
-  take found: Found,
-  terrain: Terrain,
-  legs: [Leg],
-  settings: Settings,
-  edit budget: Budget,
-) -> Found fails Spent {
-  proved require are_legs(legs) and is_found(found.runs, terrain, legs)
-  claim if succeeds { is_untangled(result.runs, terrain, legs) }
-
-  (source, target) = (terrain.source, terrain.target)
-  if not can_avoid_loops(source, target) { return found }
-  is_closed = found.runs[0].segment.from == found.runs[found.runs.size - 1].segment.to
-  if not is_closed and loops_to_avoid(found.runs, legs) == 0 { return found }
-  roomy = terrain.with_room_to_untangle()
-  if source.box == target.box { return best_of_each_side(roomy, legs, settings, edit budget) }
-  untangled(found, roomy, legs, settings, edit budget) else found
+  @without_loops(@cheapest_route(edit budget), edit budget)
 }

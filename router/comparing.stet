@@ -24,29 +24,22 @@ internal fn ranks_higher(
     return count_hits(new, obstacles.boxes) < count_hits(present, obstacles.boxes)
   }
 
-  if is_no_real_gain(new, present, terrain, legs, settings, obstacles) { return false }
-  if rank_of(new, terrain, legs, settings) < rank_of(present, terrain, legs, settings) {
-    return true
-  }
+  problem = Problem { terrain, legs, settings }
+  if is_no_real_gain(new, present, problem, obstacles) { return false }
+  if problem.rank_of(new) < problem.rank_of(present) { return true }
 
   // The new route may have been given more room, to avoid a loop.
-  roomy = terrain.with_room_to_untangle()
-  can_avoid_loops(source, target)
-    and rank_of(new, roomy, legs, settings) < rank_of(present, roomy, legs, settings)
+  more_room = terrain.with_room_to_untangle()
+  roomy = Problem { ..problem, terrain: more_room }
+  can_avoid_loops(source, target) and roomy.rank_of(new) < roomy.rank_of(present)
 }
 
 // Among obstacles, the ranking alone would let a new route spoil one that has no loop, and no more
 // bends or hits.
-fn is_no_real_gain(
-  new: [Run],
-  present: [Run],
-  terrain: Terrain,
-  legs: [Leg],
-  settings: Settings,
-  obstacles: Obstacles,
-) -> Bool {
-  require new.size > 0 and present.size > 0 and legs.size > 0
+fn is_no_real_gain(new: [Run], present: [Run], problem: Problem, obstacles: Obstacles) -> Bool {
+  require new.size > 0 and present.size > 0
 
+  Problem { terrain, legs, settings } = problem
   if not settings.knows_obstacles()
       or new.size < present.size
       or count_hits(new, obstacles.boxes) < count_hits(present, obstacles.boxes)
@@ -64,8 +57,7 @@ fn is_no_real_gain(
     terrain.lines.has(line) or settings.legs.any(leg => leg.surroundings?.has_way(line) else false)
   })
 
-  has_only_extra_lines
-    and cost_of(new, terrain, legs, settings).toll >= cost_of(present, terrain, legs, settings).toll
+  has_only_extra_lines and problem.cost_of(new).toll >= problem.cost_of(present).toll
 }
 
 // Gives each leg the surroundings that it needs to measure these two routes.

@@ -158,8 +158,8 @@ fn least_to_come(aims: [Port], from: Point, heading: Side) -> (Int, Int) {
 fn Cost.crowd(edit self, length: Int) { @crowding = plus(@crowding, length) }
 
 // What a route would have cost the search.
-fn cost_of(runs: [Run], terrain: Terrain, legs: [Leg], settings: Settings) -> Cost {
-  require runs.size > 0 and legs.size > 0
+fn Problem.cost_of(self, runs: [Run]) -> Cost {
+  require runs.size > 0
 
   var step = Step {
     point: runs[0].segment.from,
@@ -168,15 +168,16 @@ fn cost_of(runs: [Run], terrain: Terrain, legs: [Leg], settings: Settings) -> Co
   }
 
   for run in runs {
-    if begins_leg(run, legs, step.leg + 1)
-        and arrival(step, legs[step.leg], settings, run.line()) is some(start) {
+    if begins_leg(run, @legs, step.leg + 1)
+        and arrival(step, @legs[step.leg], @settings, run.line()) is some(start) {
       step = start
     }
 
-    step = step_to([step], run.segment.heading(), run.segment.to, legs[step.leg], settings, terrain)
+    (heading, to) = (run.segment.heading(), run.segment.to)
+    step = step_to([step], heading, to, @legs[step.leg], @settings, @terrain)
   }
 
   var cost = step.cost
-  cost.leave_pin(step, legs[step.leg], settings)
+  cost.leave_pin(step, @legs[step.leg], @settings)
   cost
 }

@@ -96,7 +96,8 @@ fn Detour.improve(edit self, edit best: Found, edit budget: Budget) fails Spent 
   while best.cost.toll > Toll {} and @blame(ideal.runs) {
     decreases unnoticed(@hugged)
 
-    ideal = best_route(@terrain, @legs, @settings_knowing(@hugged, edit budget), edit budget)
+    settings = @settings_knowing(@hugged, edit budget)
+    ideal = Problem { terrain: @terrain, legs: @legs, settings }.best_route(edit budget)
     if ideal.cost.toll >= best.cost.toll { break }
     rival = @best_route(edit budget)
     if rival.cost.toll < best.cost.toll { best = rival }
@@ -140,9 +141,10 @@ fn Detour.best_route(edit self, edit budget: Budget) -> Found fails Spent {
     decreases @left_to_learn()
 
     settings = @settings_knowing(@known, edit budget)
-    cheapest = cheapest_route(@terrain, @legs, settings, edit budget)
+    problem = Problem { terrain: @terrain, legs: @legs, settings }
+    cheapest = problem.cheapest_route(edit budget)
     if @learn_from(cheapest) { continue }
-    found = refined(cheapest, @terrain, @legs, settings, edit budget)
+    found = problem.refined(cheapest, edit budget)
     if not @learn_from(found) { return found }
   }
 }

@@ -121,11 +121,11 @@ fn Cost.rank(self, loops: Size) -> Rank {
 fn Found.rank(self) -> Rank { @cost.rank(loop_count(@runs)) }
 
 // Ranks a route that's already known. Its loops only count where there's room to avoid them.
-fn rank_of(runs: [Run], terrain: Terrain, legs: [Leg], settings: Settings) -> Rank {
-  require runs.size > 0 and legs.size > 0
+fn Problem.rank_of(self, runs: [Run]) -> Rank {
+  require runs.size > 0
 
-  loops = if can_avoid_loops(terrain.source, terrain.target) { loop_count(runs) } else { 0 }
-  cost_of(runs, terrain, legs, settings).rank(loops)
+  loops = if can_avoid_loops(@terrain.source, @terrain.target) { loop_count(runs) } else { 0 }
+  @cost_of(runs).rank(loops)
 }
 
 // Whether it's nearer to the hand-placed segments' places than the other route, and pays for that
@@ -142,9 +142,10 @@ fn Found.is_nearer_for_free(self, other: Found, legs: [Leg]) -> Bool {
 type Bounds { crossing: Int, bends: Count, hits: Size, loops: Size }
 
 fn Bounds.of(runs: [Run], terrain: Terrain, legs: [Leg], obstacles: Obstacles) -> Bounds {
-  require runs.size > 0 and legs.size > 0
+  require runs.size > 0
+  proved require are_legs(legs)
 
-  Cost { crossing, bends, .. } = cost_of(runs, terrain, legs, Settings {})
+  Cost { crossing, bends, .. } = Problem { terrain, legs, settings: Settings {} }.cost_of(runs)
   Bounds { crossing, bends, hits: count_hits(runs, obstacles.boxes), loops: loop_count(runs) }
 }
 

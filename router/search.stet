@@ -116,14 +116,13 @@ fn usual_lines(legs: [Leg], number: Size, terrain: Terrain) -> List<Line> {
 }
 
 // Returns the best route if loops didn't matter.
-fn cheapest_route(terrain: Terrain, legs: [Leg], settings: Settings, edit budget: Budget) -> Found
-    fails Spent {
-  proved require are_legs(legs)
-  claim if succeeds { is_found(result.runs, terrain, legs) }
+fn Problem.cheapest_route(self, edit budget: Budget) -> Found fails Spent {
+  claim if succeeds { is_found(result.runs, @terrain, @legs) }
 
   var trail = List<Step>()
-  last = explore_legs(terrain, legs, settings, terrain.goals(), edit trail, edit budget) else never
-  Found { runs: route_to(last, trail, terrain, legs), cost: last.cost }
+  last =
+    explore_legs(@terrain, @legs, @settings, @terrain.goals(), edit trail, edit budget) else never
+  Found { runs: route_to(last, trail, @terrain, @legs), cost: last.cost }
 }
 
 // Fills the trail, a leg at a time, and returns the last step of the best route to any goal.

@@ -3,6 +3,10 @@
 
 part of router
 
+// What a search is asked to solve.
+type Problem { terrain: read Terrain, legs: [Leg], settings: read Settings }
+  claim are_legs(@legs)
+
 // The defaults are the plain search's, which knows of no obstacles.
 type Settings {
   manner: Manner = :spacious,

@@ -97,13 +97,15 @@ fn Detour.route_within(edit self, bounds: Bounds, edit budget: Budget) -> List<R
     decreases @left_to_learn()
 
     settings = @settings_knowing(@known, edit budget)
-    var found = cheapest_route(@terrain, @legs, settings, edit budget)
+    var found = Problem { terrain: @terrain, legs: @legs, settings }.cheapest_route(edit budget)
     if bounds.rule_out(found.cost) { return none }
     if @learn_from(found) { continue }
     if loop_count(found.runs) > bounds.loops {
-      roomy = @terrain.with_room_to_untangle()
-      lined = settings.with_lines_round_segments(found, roomy, @legs, edit budget)
-      found = try rebuilt(roomy, @legs, lined, bounds.loops, :tries_and_bounds(bounds), edit budget)
+      terrain = @terrain.with_room_to_untangle()
+      roomy = Problem { terrain, legs: @legs, settings }
+      wider = roomy.settings_for_untangling(found, edit budget)
+      limit = Limit.tries_and_bounds(bounds)
+      found = try Problem { ..roomy, settings: wider }.rebuilt(bounds.loops, limit, edit budget)
       if @learn_from(found) { continue }
     }
 

@@ -64,75 +64,63 @@ type Untangling {
 
 // Returns a route to take instead of the best one, if that has loops. With at most one pin, it's
 // the best that has none. With several, it has the fewest loops that it can without another bend.
-fn untangled(
-  best: Found,
-  terrain: Terrain,
-  legs: [Leg],
-  settings: Settings,
-  edit budget: Budget,
-) -> Found? fails Spent {
-  proved require are_legs(legs)
-  proved require terrain.has_room()
-  claim if succeeds and result is some(found) { is_found(found.runs, terrain, legs) }
-  claim if succeeds and legs.size <= 2 { is_loop_free((result else best).runs) }
+fn Problem.untangled(self, best: Found, edit budget: Budget) -> Found? fails Spent {
+  proved require @terrain.has_room()
+  claim if succeeds and result is some(found) { is_found(found.runs, @terrain, @legs) }
+  claim if succeeds and @legs.size <= 2 { is_loop_free((result else best).runs) }
 
-  loops = loops_to_avoid(best.runs, legs)
+  loops = loops_to_avoid(best.runs, @legs)
   if loops == 0 { return none }
-  lined = settings.with_lines_round_segments(best, terrain, legs, edit budget)
-  if legs.size > 2 {
-    return rebuilt(terrain, legs, lined, loops - 1, :tries_and_cost(best.cost), edit budget)
+  settings = @settings_for_untangling(best, edit budget)
+  wider = Problem { ..self, settings }
+  if @legs.size > 2 {
+    return wider.rebuilt(loops - 1, :tries_and_cost(best.cost), edit budget)
   }
 
-  if not settings.knows_obstacles() and legs.all(leg => leg.places_to_touch().is_empty()) {
-    return rebuilt(terrain, legs, lined, 0, none, edit budget)
+  if not settings.knows_obstacles() and @legs.all(leg => leg.places_to_touch().is_empty()) {
+    return wider.rebuilt(0, none, edit budget)
   }
 
-  untangled_among_obstacles(terrain, legs, lined, edit budget)
+  wider.untangled_among_obstacles(edit budget)
 }
 
-fn Settings.with_lines_round_segments(
-  self,
-  best: Found,
-  terrain: Terrain,
-  legs: [Leg],
-  edit budget: Budget,
-) -> Settings fails Spent {
-  var lined = copy self
-  lined.legs.grow_to(legs.size, plain_leg)
-  for i in 0..legs.size {
+// Adds the extra lines that each leg needs to get round the route's own segments.
+fn Problem.settings_for_untangling(self, best: Found, edit budget: Budget) -> Settings fails Spent {
+  var settings = copy @settings
+  settings.legs.grow_to(@legs.size, plain_leg)
+  for i in 0..@legs.size {
     // Extra lines take time, and two pins that still meet have no segment between them to use one.
-    if not ends_at_a_corner(legs, i) or best.cost.lost_corners > 0 {
-      edit own = lined.legs[i]
-      extra = lines_round_segments(legs, i, own, terrain)
+    if not ends_at_a_corner(@legs, i) or best.cost.lost_corners > 0 {
+      edit own = settings.legs[i]
+      extra = @lines_round_segments(i)
       if edit own.surroundings is some(around) { around.survey(extra, edit budget) }
       own.extra_lines += extra
     }
   }
 
-  lined
+  settings
 }
 
 // Returns the best route that has at most this many loops. It can only give up if it has a limit.
-fn rebuilt(
-  terrain: Terrain,
-  legs: [Leg],
-  settings: Settings,
-  max_loops: Int,
-  limit: Limit?,
-  edit budget: Budget,
-) -> Found? fails Spent {
-  proved require are_legs(legs)
-  proved require limit is not none or (max_loops == 0 and legs.size <= 2 and terrain.has_room())
-  claim if succeeds and result is some(found) { is_found(found.runs, terrain, legs) }
+fn Problem.rebuilt(self, max_loops: Int, limit: Limit?, edit budget: Budget) -> Found? fails Spent {
+  proved require limit is not none or (max_loops == 0 and @legs.size <= 2 and @terrain.has_room())
+  claim if succeeds and result is some(found) { is_found(found.runs, @terrain, @legs) }
   claim if succeeds and result is some(found) and max_loops == 0 { is_loop_free(found.runs) }
   claim if succeeds and limit is none { result is not none }
 
   var trail = List<Step>()
-  _ = explore_legs(terrain, legs, settings, [], edit trail, edit budget)
-  var search = Untangling { terrain, legs, settings, trail, max_loops, limit }
+  _ = explore_legs(@terrain, @legs, @settings, [], edit trail, edit budget)
+  var search = Untangling {
+    terrain: @terrain,
+    legs: @legs,
+    settings: @settings,
+    trail,
+    max_loops,
+    limit,
+  }
 
   // There's room around both boxes, so one pin never forces a loop.
-  proof if limit is none { one_pin_leaves_hope(trail, terrain, legs) }
+  proof if limit is none { one_pin_leaves_hope(trail, @terrain, @legs) }
   search.best_route(edit budget)
 }
 
@@ -143,12 +131,12 @@ fn loops_to_avoid(runs: [Run], legs: [Leg]) -> Size {
 
 // A leg's grid has enough lines to get around the boxes, but not around other segments. So this
 // adds one in the middle of each gap between its lines and the nearby pins, and two on each side.
-fn lines_round_segments(legs: [Leg], leg: Size, own: LegSettings, terrain: Terrain) -> List<Line> {
-  require leg < legs.size
+fn Problem.lines_round_segments(self, leg: Size) -> List<Line> {
+  require leg < @legs.size
 
-  margin = terrain.margin
-  var usual = usual_lines(legs, leg, terrain)
-  nearby = legs[max(0, leg - pin_reach)..].first_items(2 * pin_reach + 2)
+  margin = @terrain.margin
+  var usual = usual_lines(@legs, leg, @terrain)
+  nearby = @legs[max(0, leg - pin_reach)..].first_items(2 * pin_reach + 2)
   lines = usual + nearby.filter_map(other => other.pin?.line)
   var found = List<Line>()
   for axis in Axis.all {
@@ -163,7 +151,7 @@ fn lines_round_segments(legs: [Leg], leg: Size, own: LegSettings, terrain: Terra
     }
   }
 
-  if own.surroundings is some(around) { usual += around.ways.keys() }
+  if @settings.of_leg(leg).surroundings is some(around) { usual += around.ways.keys() }
   found.filter(line => not usual.has(line))
 }
 

@@ -8,52 +8,39 @@ part of router
 
 // Returns the best route that it can find with no loop. That rule comes before all else, so failing
 // that it gives up the margins, and then the obstacles and the pin's places.
-fn untangled_among_obstacles(
-  terrain: Terrain,
-  legs: [Leg],
-  settings: Settings,
-  edit budget: Budget,
-) -> Found fails Spent {
-  proved require are_legs(legs) and legs.size <= 2 and terrain.has_room()
+fn Problem.untangled_among_obstacles(self, edit budget: Budget) -> Found fails Spent {
+  proved require @legs.size <= 2 and @terrain.has_room()
   claim if succeeds {
-    is_found(result.runs, terrain, legs) and is_loop_free(result.runs)
+    is_found(result.runs, @terrain, @legs) and is_loop_free(result.runs)
   }
 
-  found = if legs.size == 1 {
-    best_of_each_pair(terrain, legs, settings, edit budget)
+  found = if @legs.size == 1 {
+    @best_of_each_pair(edit budget)
   } else {
-    rebuilt(terrain, legs, settings, 0, :tries, edit budget)
-      else wary_route(terrain, legs, Settings { ..settings, wariness: :wary }, edit budget)
+    @rebuilt(0, :tries, edit budget) else @wary_route(:wary, edit budget)
   }
 
   found else {
-    close = Settings { ..settings, manner: :close }
-    loose = legs.map(leg => Leg { ..leg, is_anchored: false })
-    runs = (rebuilt(terrain, legs, close, 0, :tries, edit budget)
-      else rebuilt(terrain, loose, settings.without_obstacles(), 0, none, edit budget)
+    (close, bare) = (Settings { ..@settings, manner: :close }, @settings.without_obstacles())
+    loose = @legs.map(leg => Leg { ..leg, is_anchored: false })
+    runs = (Problem { ..self, settings: close }.rebuilt(0, :tries, edit budget)
+      else Problem { ..self, legs: loose, settings: bare }.rebuilt(0, none, edit budget)
       else never).runs
-    Found { runs, cost: cost_of(runs, terrain, legs, settings) }
+    Found { runs, cost: @cost_of(runs) }
   }
 }
 
 // With no pin, a loop can always be cut out, unless it's on one of the route's own ends. So a wary
 // search that knows both ends misses nothing.
-fn best_of_each_pair(
-  terrain: Terrain,
-  legs: [Leg],
-  settings: Settings,
-  edit budget: Budget,
-) -> Found? fails Spent {
-  proved require are_legs(legs)
+fn Problem.best_of_each_pair(self, edit budget: Budget) -> Found? fails Spent {
   claim if succeeds and result is some(found) {
-    is_found(found.runs, terrain, legs) and is_loop_free(found.runs)
+    is_found(found.runs, @terrain, @legs) and is_loop_free(found.runs)
   }
 
-  var best: Found? = none, wary = copy settings
-  for start in terrain.source.ports() {
-    for goal in terrain.goals() {
-      wary.wariness = :wary_between(start, goal)
-      found = wary_route(terrain, legs, wary, edit budget) else continue
+  var best: Found? = none
+  for start in @terrain.source.ports() {
+    for goal in @terrain.goals() {
+      found = @wary_route(:wary_between(start, goal), edit budget) else continue
       if not (best is some(rival) and rival.cost <= found.cost) { best = found }
     }
   }
@@ -62,21 +49,17 @@ fn best_of_each_pair(
 }
 
 // Returns none unless it finds a route that has no loop, and keeps out of the connector's boxes.
-fn wary_route(terrain: Terrain, legs: [Leg], wary: Settings, edit budget: Budget) -> Found?
-    fails Spent {
-  proved require are_legs(legs)
-  proved require if wary.wariness is :wary_between(_, goal) {
-    terrain.has_goal(goal.point, goal.side)
-  }
-
+fn Problem.wary_route(self, wariness: Wariness, edit budget: Budget) -> Found? fails Spent {
+  proved require if wariness is :wary_between(_, goal) { @terrain.has_goal(goal.point, goal.side) }
   claim if succeeds and result is some(found) {
-    is_found(found.runs, terrain, legs) and is_loop_free(found.runs)
+    is_found(found.runs, @terrain, @legs) and is_loop_free(found.runs)
   }
 
-  goals: List<Port> = if wary.wariness is :wary_between(_, goal) { [goal] } else { terrain.goals() }
+  wary = Settings { ..@settings, wariness }
+  goals: List<Port> = if wariness is :wary_between(_, goal) { [goal] } else { @terrain.goals() }
   var trail = List<Step>()
-  last = try explore_legs(terrain, legs, wary, goals, edit trail, edit budget)
-  runs = route_to(last, trail, terrain, legs)
+  last = try explore_legs(@terrain, @legs, wary, goals, edit trail, edit budget)
+  runs = route_to(last, trail, @terrain, @legs)
   if last.cost.crossing > 0 or last.cost.toll.loops > 0 or loop_count(runs) > 0 { return none }
   Found { runs, cost: last.cost }
 }
