@@ -67,7 +67,9 @@ fn plain_route(terrain: Terrain, legs: [Leg]) -> Found {
 
   var budget = Budget(Int.max_value())
   problem = Problem { terrain, legs, settings: Settings {} }
-  problem.refined(problem.cheapest_route(edit budget), edit budget) catch _ { too_large() }
+  problem.with_loops_and_places_mended(problem.cheapest_route(edit budget), edit budget) catch _ {
+    too_large()
+  }
 }
 
 fn terrain_for(source: End, target: End, guides: [Guide], margin: Margin) -> Terrain {
@@ -96,15 +98,18 @@ fn legs_for(terrain: Terrain, guides: [Guide], obstacles: Obstacles) -> List<Leg
   }))
 }
 
-// Makes the cheapest route the best one.
-fn Problem.refined(self, take cheapest: Found, edit budget: Budget) -> Found fails Spent {
+// Makes up for the two things that the search for the cheapest route can't see.
+fn Problem.with_loops_and_places_mended(self, take cheapest: Found, edit budget: Budget) -> Found
+    fails Spent {
   proved require is_found(cheapest.runs, @terrain, @legs)
   claim if succeeds { is_untangled(result.runs, @terrain, @legs) }
 
-  @near_its_places(@without_loops(cheapest, edit budget), edit budget)
+  @with_pins_nearer_their_places(@with_loops_avoided(cheapest, edit budget), edit budget)
 }
 
-fn Problem.without_loops(self, take found: Found, edit budget: Budget) -> Found fails Spent {
+// Returns the same route, unless it has a loop or both ends on one point, and there's a way to
+// avoid that.
+fn Problem.with_loops_avoided(self, take found: Found, edit budget: Budget) -> Found fails Spent {
   proved require is_found(found.runs, @terrain, @legs)
   claim if succeeds { is_untangled(result.runs, @terrain, @legs) }
 
@@ -115,7 +120,7 @@ fn Problem.without_loops(self, take found: Found, edit budget: Budget) -> Found 
   terrain = @terrain.with_room_to_untangle()
   roomy = Problem { ..self, terrain }
   if source.box == target.box { return roomy.best_of_each_side(edit budget) }
-  roomy.untangled(found, edit budget) else found
+  roomy.route_with_fewer_loops(found, edit budget) else found
 }
 
 // Replaces a route that has strayed from its hand-placed segments' places, if a nearer one costs
@@ -123,19 +128,20 @@ fn Problem.without_loops(self, take found: Found, edit budget: Budget) -> Found 
 //
 // The first search doesn't count that distance, since a new cost would reorder routes that tie, and
 // change some that are already in place. It also shows how few bends and loops there can be.
-fn Problem.near_its_places(self, take first: Found, edit budget: Budget) -> Found fails Spent {
+fn Problem.with_pins_nearer_their_places(self, take first: Found, edit budget: Budget) -> Found
+    fails Spent {
   proved require is_untangled(first.runs, @terrain, @legs)
   claim if succeeds { is_untangled(result.runs, @terrain, @legs) }
 
   if distance_from_places(first.runs, @legs) == 0 { return first }
   settings = Settings { ..@settings, is_tethered: true }
-  second = Problem { ..self, settings }.best_route(edit budget)
+  second = Problem { ..self, settings }.cheapest_avoiding_loops(edit budget)
   if second.is_nearer_for_free(first, @legs) { second } else { first }
 }
 
 // Returns the cheapest route, unless it has a loop that there's room to avoid.
-fn Problem.best_route(self, edit budget: Budget) -> Found fails Spent {
+fn Problem.cheapest_avoiding_loops(self, edit budget: Budget) -> Found fails Spent {
   claim if succeeds { is_untangled(result.runs, @terrain, @legs) }
 
-  @without_loops(@cheapest_route(edit budget), edit budget)
+  @with_loops_avoided(@cheapest_route(edit budget), edit budget)
 }

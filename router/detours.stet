@@ -80,7 +80,7 @@ fn round_obstacles(
     in_a_hurry(best.runs, terrain, legs, obstacles, edit budget)
   }
 
-  at_its_places(runs, terrain, legs, obstacles, edit budget)
+  with_strays_brought_back(runs, terrain, legs, obstacles, edit budget)
 }
 
 // Replaces a route with the best one. If the budget runs out, it's left as the best so far.
@@ -88,7 +88,7 @@ fn Detour.improve(edit self, edit best: Found, edit budget: Budget) fails Spent 
   proved require is_untangled(best.runs, @terrain, @legs)
   claim @continues(old self) and is_untangled(best.runs, @terrain, @legs)
 
-  best = @best_route(edit budget)
+  best = @search_and_learn(edit budget)
   var ideal = best
 
   // Running right beside a box takes many more lines, and is ugly. So it's first tried with just
@@ -97,9 +97,10 @@ fn Detour.improve(edit self, edit best: Found, edit budget: Budget) fails Spent 
     decreases unnoticed(@hugged)
 
     settings = @settings_knowing(@hugged, edit budget)
-    ideal = Problem { terrain: @terrain, legs: @legs, settings }.best_route(edit budget)
+    ideal =
+      Problem { terrain: @terrain, legs: @legs, settings }.cheapest_avoiding_loops(edit budget)
     if ideal.cost.toll >= best.cost.toll { break }
-    rival = @best_route(edit budget)
+    rival = @search_and_learn(edit budget)
     if rival.cost.toll < best.cost.toll { best = rival }
     if best.cost.toll <= ideal.cost.toll { break }
   }
@@ -122,7 +123,7 @@ fn in_a_hurry(
     if hits == 0 { return best }
     budget.allow(50)
     var detour = Detour(terrain, legs, obstacles, Settings { manner })
-    rival = detour.best_route(edit budget) catch _ { continue }
+    rival = detour.search_and_learn(edit budget) catch _ { continue }
     if count_hits(rival.runs, obstacles.boxes) < hits { best = rival.runs }
   }
 
@@ -133,7 +134,7 @@ fn in_a_hurry(
 }
 
 // Searches until the route comes near no new obstacle, and no longer line could make it better.
-fn Detour.best_route(edit self, edit budget: Budget) -> Found fails Spent {
+fn Detour.search_and_learn(edit self, edit budget: Budget) -> Found fails Spent {
   claim if succeeds { @continues(old self) and identical(@hugged, old @hugged) }
   claim if succeeds { is_untangled(result.runs, @terrain, @legs) }
 
@@ -144,7 +145,7 @@ fn Detour.best_route(edit self, edit budget: Budget) -> Found fails Spent {
     problem = Problem { terrain: @terrain, legs: @legs, settings }
     cheapest = problem.cheapest_route(edit budget)
     if @learn_from(cheapest) { continue }
-    found = problem.refined(cheapest, edit budget)
+    found = problem.with_loops_and_places_mended(cheapest, edit budget)
     if not @learn_from(found) { return found }
   }
 }

@@ -29,7 +29,8 @@ fn Problem.best_of_each_side(self, edit budget: Budget) -> Found fails Spent {
 
     // Untangling takes time, and doesn't make a route cheaper.
     if best is some(rival) and rival.rank() <= cheapest.cost.rank(loops: 0) { break }
-    found = Problem { ..self, terrain: each }.untangled(cheapest, edit budget) else cheapest
+    found =
+      Problem { ..self, terrain: each }.route_with_fewer_loops(cheapest, edit budget) else cheapest
     proof one_side_is_enough(found.runs, each, @terrain, @legs)
     if not (best is some(rival) and rival.rank() <= found.rank()) { best = found }
   }

@@ -7,7 +7,7 @@
 part of router
 
 // Brings back each hand-placed segment that it can, in order from the source.
-fn at_its_places(
+fn with_strays_brought_back(
   take first: List<Run>,
   terrain: Terrain,
   legs: [Leg],
@@ -105,7 +105,11 @@ fn Detour.route_within(edit self, bounds: Bounds, edit budget: Budget) -> List<R
       roomy = Problem { terrain, legs: @legs, settings }
       wider = roomy.settings_for_untangling(found, edit budget)
       limit = Limit.tries_and_bounds(bounds)
-      found = try Problem { ..roomy, settings: wider }.rebuilt(bounds.loops, limit, edit budget)
+      found = try Problem { ..roomy, settings: wider }.search_whole_routes(
+        bounds.loops,
+        limit,
+        edit budget,
+      )
       if @learn_from(found) { continue }
     }
 

@@ -1,4 +1,4 @@
-// Finds another route when the best one has a loop.
+// Finds another route when the cheapest one has a loop.
 //
 // Whether a step makes a loop depends on the whole route so far, so it isn't enough to keep the
 // cheapest way to each slot. This search builds whole routes instead, a segment at a time, backward
@@ -62,35 +62,37 @@ type Untangling {
   queue: Heap<Tail> = Heap(),
 }
 
-// Returns a route to take instead of the best one, if that has loops. With at most one pin, it's
-// the best that has none. With several, it has the fewest loops that it can without another bend.
-fn Problem.untangled(self, best: Found, edit budget: Budget) -> Found? fails Spent {
+// Chooses and runs the search for a route to take instead of the cheapest, if that has loops. With
+// at most one pin, it's the best that has none. With several, it has the fewest loops that it can
+// without another bend.
+fn Problem.route_with_fewer_loops(self, tangled: Found, edit budget: Budget) -> Found? fails Spent {
   proved require @terrain.has_room()
   claim if succeeds and result is some(found) { is_found(found.runs, @terrain, @legs) }
-  claim if succeeds and @legs.size <= 2 { is_loop_free((result else best).runs) }
+  claim if succeeds and @legs.size <= 2 { is_loop_free((result else tangled).runs) }
 
-  loops = loops_to_avoid(best.runs, @legs)
+  loops = loops_to_avoid(tangled.runs, @legs)
   if loops == 0 { return none }
-  settings = @settings_for_untangling(best, edit budget)
+  settings = @settings_for_untangling(tangled, edit budget)
   wider = Problem { ..self, settings }
   if @legs.size > 2 {
-    return wider.rebuilt(loops - 1, :tries_and_cost(best.cost), edit budget)
+    return wider.search_whole_routes(loops - 1, :tries_and_cost(tangled.cost), edit budget)
   }
 
   if not settings.knows_obstacles() and @legs.all(leg => leg.places_to_touch().is_empty()) {
-    return wider.rebuilt(0, none, edit budget)
+    return wider.search_whole_routes(0, none, edit budget)
   }
 
-  wider.untangled_among_obstacles(edit budget)
+  wider.loop_free_in_limited_tries(edit budget)
 }
 
 // Adds the extra lines that each leg needs to get round the route's own segments.
-fn Problem.settings_for_untangling(self, best: Found, edit budget: Budget) -> Settings fails Spent {
+fn Problem.settings_for_untangling(self, tangled: Found, edit budget: Budget) -> Settings
+    fails Spent {
   var settings = copy @settings
   settings.legs.grow_to(@legs.size, plain_leg)
   for i in 0..@legs.size {
     // Extra lines take time, and two pins that still meet have no segment between them to use one.
-    if not ends_at_a_corner(@legs, i) or best.cost.lost_corners > 0 {
+    if not ends_at_a_corner(@legs, i) or tangled.cost.lost_corners > 0 {
       edit own = settings.legs[i]
       extra = @lines_round_segments(i)
       if edit own.surroundings is some(around) { around.survey(extra, edit budget) }
@@ -101,8 +103,10 @@ fn Problem.settings_for_untangling(self, best: Found, edit budget: Budget) -> Se
   settings
 }
 
-// Returns the best route that has at most this many loops. It can only give up if it has a limit.
-fn Problem.rebuilt(self, max_loops: Int, limit: Limit?, edit budget: Budget) -> Found? fails Spent {
+// Runs this file's search, for the best route that has at most this many loops. It can only give up
+// if it has a limit.
+fn Problem.search_whole_routes(self, max_loops: Int, limit: Limit?, edit budget: Budget) -> Found?
+    fails Spent {
   proved require limit is not none or (max_loops == 0 and @legs.size <= 2 and @terrain.has_room())
   claim if succeeds and result is some(found) { is_found(found.runs, @terrain, @legs) }
   claim if succeeds and result is some(found) and max_loops == 0 { is_loop_free(found.runs) }
@@ -121,7 +125,7 @@ fn Problem.rebuilt(self, max_loops: Int, limit: Limit?, edit budget: Budget) -> 
 
   // There's room around both boxes, so one pin never forces a loop.
   proof if limit is none { one_pin_leaves_hope(trail, @terrain, @legs) }
-  search.best_route(edit budget)
+  search.first_whole_route(edit budget)
 }
 
 // The loops of a route that's too long to search aren't worth counting.
@@ -155,7 +159,7 @@ fn Problem.lines_round_segments(self, leg: Size) -> List<Line> {
   found.filter(line => not usual.has(line))
 }
 
-fn Untangling.best_route(edit self, edit budget: Budget) -> Found? fails Spent {
+fn Untangling.first_whole_route(edit self, edit budget: Budget) -> Found? fails Spent {
   proved require @is_linked() and @tried.is_empty() and (@limit is not none or @max_loops == 0)
   claim if succeeds and result is some(found) {
     is_found(found.runs, (old self).terrain, (old self).legs)

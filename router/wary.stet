@@ -8,7 +8,7 @@ part of router
 
 // Returns the best route that it can find with no loop. That rule comes before all else, so failing
 // that it gives up the margins, and then the obstacles and the pin's places.
-fn Problem.untangled_among_obstacles(self, edit budget: Budget) -> Found fails Spent {
+fn Problem.loop_free_in_limited_tries(self, edit budget: Budget) -> Found fails Spent {
   proved require @legs.size <= 2 and @terrain.has_room()
   claim if succeeds {
     is_found(result.runs, @terrain, @legs) and is_loop_free(result.runs)
@@ -17,14 +17,14 @@ fn Problem.untangled_among_obstacles(self, edit budget: Budget) -> Found fails S
   found = if @legs.size == 1 {
     @best_of_each_pair(edit budget)
   } else {
-    @rebuilt(0, :tries, edit budget) else @wary_route(:wary, edit budget)
+    @search_whole_routes(0, :tries, edit budget) else @wary_route(:wary, edit budget)
   }
 
   found else {
     (close, bare) = (Settings { ..@settings, manner: :close }, @settings.without_obstacles())
     loose = @legs.map(leg => Leg { ..leg, is_anchored: false })
-    runs = (Problem { ..self, settings: close }.rebuilt(0, :tries, edit budget)
-      else Problem { ..self, legs: loose, settings: bare }.rebuilt(0, none, edit budget)
+    runs = (Problem { ..self, settings: close }.search_whole_routes(0, :tries, edit budget)
+      else Problem { ..self, legs: loose, settings: bare }.search_whole_routes(0, none, edit budget)
       else never).runs
     Found { runs, cost: @cost_of(runs) }
   }
