@@ -1,4 +1,23 @@
-// Finds the best route between two ends.
+// Finds the best route between two ends. This file has the order of the passes, and each search has
+// a file in router/. So do what they share: the ranking, a step's costs, the settings and the grid.
+//
+// `find` splits the guides into legs, one for each hand-placed segment, or pin. It first makes the
+// plain route, which ignores the obstacles and has no budget:
+// 1. It finds the cheapest route, whatever loops that has (search.stet).
+// 2. If there's a loop, it searches whole routes for a better one (untangling.stet). A connector
+//    from a box to itself does that from each side (one_box.stet). With one pin at most, where that
+//    search could take too long, a wary one stands in for it (wary.stet).
+// 3. If a pin has left its place, it repeats 1 and 2 with a charge for that.
+//
+// That's the answer unless it comes near an obstacle. Otherwise it goes on:
+// 4. It repeats 1 to 3, with more of the obstacles each time, until it meets no new one
+//    (detours.stet).
+// 5. If the budget runs out first, and the route so far has hits, it repeats 4 with quicker
+//    searches that run close to boxes.
+// 6. If there are still hits then, and no pins, it takes any way round (last_resort.stet).
+// 7. If a pin has left its place, it searches again with that one anchored (staying.stet).
+//
+// When only the obstacles have changed, comparing.stet then says whether to take the new route.
 
 part router/comparing
 part router/costs
@@ -60,7 +79,8 @@ internal fn find(
   round_obstacles(plain_route(terrain, legs), terrain, legs, obstacles, edit budget)
 }
 
-// Returns the best route if there were no obstacles. That's always needed, so it has no limit.
+// Runs passes 1 to 3, for the best route if there were no obstacles. That's always needed, so it
+// has no limit.
 fn plain_route(terrain: Terrain, legs: [Leg]) -> Found {
   proved require are_legs(legs)
   claim is_untangled(result.runs, terrain, legs)
@@ -72,33 +92,7 @@ fn plain_route(terrain: Terrain, legs: [Leg]) -> Found {
   }
 }
 
-fn terrain_for(source: End, target: End, guides: [Guide], margin: Margin) -> Terrain {
-  claim result.source == source and result.target == target
-
-  var terrain = Terrain(source, target, margin)
-  for guide in guides {
-    if not guide.is_hand_placed() { continue }
-    terrain.make_room_for(guide.line)
-    terrain.open_gap_for(guide.line)
-  }
-
-  terrain
-}
-
-// Hand-placed segments on one line join into one, unless a box is between them.
-fn legs_for(terrain: Terrain, guides: [Guide], obstacles: Obstacles) -> List<Leg> {
-  claim are_legs(result)
-  claim every guide in guides {
-    if guide.is_hand_placed() { has_pin(result, guide.line) }
-  }
-
-  legs_of(united(guides, (line, span) => {
-    terrain.own_boxes().any(box => line.area(span).meets(box.area()))
-      or obstacles.block(line, span, terrain.margin)
-  }))
-}
-
-// Makes up for the two things that the search for the cheapest route can't see.
+// Passes 2 and 3 make up for the two things that the search for the cheapest route can't see.
 fn Problem.with_loops_and_places_mended(self, take cheapest: Found, edit budget: Budget) -> Found
     fails Spent {
   proved require is_found(cheapest.runs, @terrain, @legs)
@@ -144,4 +138,83 @@ fn Problem.cheapest_avoiding_loops(self, edit budget: Budget) -> Found fails Spe
   claim if succeeds { is_untangled(result.runs, @terrain, @legs) }
 
   @with_loops_avoided(@cheapest_route(edit budget), edit budget)
+}
+
+// Runs passes 4 to 7 on the plain route, if it comes near any obstacle.
+fn round_obstacles(
+  take plain: Found,
+  terrain: Terrain,
+  legs: [Leg],
+  obstacles: Obstacles,
+  edit budget: Budget,
+) -> List<Run> {
+  proved require are_legs(legs) and is_untangled(plain.runs, terrain, legs)
+  claim is_sound(result, terrain, legs)
+
+  if obstacles.boxes.is_empty() { return plain.runs }
+  var detour = Detour(terrain, legs, obstacles)
+  if not detour.notice_within(plain.runs, terrain.margin - 1) { return plain.runs }
+  var best = plain
+  budget.allow(70)
+  runs = {
+    detour.improve(edit best, edit budget)
+    best.runs
+  } catch _ {
+    in_a_hurry(best.runs, terrain, legs, obstacles, edit budget)
+  }
+
+  with_strays_brought_back(runs, terrain, legs, obstacles, edit budget)
+}
+
+// When the best route would take too long to find, passes 5 and 6 only try to hit fewer obstacles.
+fn in_a_hurry(
+  take so_far: List<Run>,
+  terrain: Terrain,
+  legs: [Leg],
+  obstacles: Obstacles,
+  edit budget: Budget,
+) -> List<Run> {
+  proved require are_legs(legs) and is_sound(so_far, terrain, legs)
+  claim is_sound(result, terrain, legs)
+
+  var best = so_far
+  for manner in [Manner.close, :tight] {
+    hits = count_hits(best, obstacles.boxes)
+    if hits == 0 { return best }
+    budget.allow(50)
+    var detour = Detour(terrain, legs, obstacles, Settings { manner })
+    rival = detour.search_and_learn(edit budget) catch _ { continue }
+    if count_hits(rival.runs, obstacles.boxes) < hits { best = rival.runs }
+  }
+
+  if legs.size > 1 or count_hits(best, obstacles.boxes) == 0 { return best }
+  (source, target) = (terrain.source, terrain.target)
+  is_buried = runs_through_a_box(best, source.box, target.box)
+  way_round(source, target, obstacles.boxes, may_cross: is_buried) else best
+}
+
+fn terrain_for(source: End, target: End, guides: [Guide], margin: Margin) -> Terrain {
+  claim result.source == source and result.target == target
+
+  var terrain = Terrain(source, target, margin)
+  for guide in guides {
+    if not guide.is_hand_placed() { continue }
+    terrain.make_room_for(guide.line)
+    terrain.open_gap_for(guide.line)
+  }
+
+  terrain
+}
+
+// Hand-placed segments on one line join into one, unless a box is between them.
+fn legs_for(terrain: Terrain, guides: [Guide], obstacles: Obstacles) -> List<Leg> {
+  claim are_legs(result)
+  claim every guide in guides {
+    if guide.is_hand_placed() { has_pin(result, guide.line) }
+  }
+
+  legs_of(united(guides, (line, span) => {
+    terrain.own_boxes().any(box => line.area(span).meets(box.area()))
+      or obstacles.block(line, span, terrain.margin)
+  }))
 }

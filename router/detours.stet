@@ -57,32 +57,6 @@ fn Detour.new(
   Detour { terrain, legs, obstacles, settings, known: nothing, hugged: nothing }
 }
 
-// `plain` is the best route if there were no obstacles.
-fn round_obstacles(
-  take plain: Found,
-  terrain: Terrain,
-  legs: [Leg],
-  obstacles: Obstacles,
-  edit budget: Budget,
-) -> List<Run> {
-  proved require are_legs(legs) and is_untangled(plain.runs, terrain, legs)
-  claim is_sound(result, terrain, legs)
-
-  if obstacles.boxes.is_empty() { return plain.runs }
-  var detour = Detour(terrain, legs, obstacles)
-  if not detour.notice_within(plain.runs, terrain.margin - 1) { return plain.runs }
-  var best = plain
-  budget.allow(70)
-  runs = {
-    detour.improve(edit best, edit budget)
-    best.runs
-  } catch _ {
-    in_a_hurry(best.runs, terrain, legs, obstacles, edit budget)
-  }
-
-  with_strays_brought_back(runs, terrain, legs, obstacles, edit budget)
-}
-
 // Replaces a route with the best one. If the budget runs out, it's left as the best so far.
 fn Detour.improve(edit self, edit best: Found, edit budget: Budget) fails Spent {
   proved require is_untangled(best.runs, @terrain, @legs)
@@ -104,33 +78,6 @@ fn Detour.improve(edit self, edit best: Found, edit budget: Budget) fails Spent 
     if rival.cost.toll < best.cost.toll { best = rival }
     if best.cost.toll <= ideal.cost.toll { break }
   }
-}
-
-// When the best route would take too long to find, this only tries to hit fewer obstacles.
-fn in_a_hurry(
-  take so_far: List<Run>,
-  terrain: Terrain,
-  legs: [Leg],
-  obstacles: Obstacles,
-  edit budget: Budget,
-) -> List<Run> {
-  proved require are_legs(legs) and is_sound(so_far, terrain, legs)
-  claim is_sound(result, terrain, legs)
-
-  var best = so_far
-  for manner in [Manner.close, :tight] {
-    hits = count_hits(best, obstacles.boxes)
-    if hits == 0 { return best }
-    budget.allow(50)
-    var detour = Detour(terrain, legs, obstacles, Settings { manner })
-    rival = detour.search_and_learn(edit budget) catch _ { continue }
-    if count_hits(rival.runs, obstacles.boxes) < hits { best = rival.runs }
-  }
-
-  if legs.size > 1 or count_hits(best, obstacles.boxes) == 0 { return best }
-  (source, target) = (terrain.source, terrain.target)
-  is_buried = runs_through_a_box(best, source.box, target.box)
-  way_round(source, target, obstacles.boxes, may_cross: is_buried) else best
 }
 
 // Searches until the route comes near no new obstacle, and no longer line could make it better.
