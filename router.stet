@@ -46,6 +46,7 @@ import ./guides {
 import ./last_resort { way_round }
 import ./obstacles { Obstacles, count_hits }
 import ./path { Segment, are_disjoint, keeps_out }
+import ./prices
 import ./route {
   Run, can_avoid_loops, has_placed, has_two_ends, is_chain, is_loop_free, joins, keeps_loop_rule,
   loop_count, obeys_loop_rule, runs_through_a_box, stays_out,
@@ -85,8 +86,11 @@ fn plain_route(terrain: Terrain, legs: [Leg]) -> Found {
   proved require are_legs(legs)
   claim is_untangled(result.runs, terrain, legs)
 
-  var budget = Budget(Int.max_value())
+  var budget = Budget.unlimited()
   problem = Problem { terrain, legs, settings: Settings {} }
+
+  // This budget can only run out if the work overflows an Int, like any other total that's too
+  // large.
   problem.with_loops_and_places_mended(problem.cheapest_route(edit budget), edit budget) catch _ {
     too_large()
   }
@@ -155,7 +159,7 @@ fn round_obstacles(
   var detour = Detour(terrain, legs, obstacles)
   if not detour.notice_within(plain.runs, terrain.margin - 1) { return plain.runs }
   var best = plain
-  budget.allow(70)
+  budget.allow(:best_route)
   runs = {
     detour.improve(edit best, edit budget)
     best.runs
@@ -181,7 +185,7 @@ fn in_a_hurry(
   for manner in [Manner.close, :tight] {
     hits = count_hits(best, obstacles.boxes)
     if hits == 0 { return best }
-    budget.allow(50)
+    budget.allow(:quicker_route)
     var detour = Detour(terrain, legs, obstacles, Settings { manner })
     rival = detour.search_and_learn(edit budget) catch _ { continue }
     if count_hits(rival.runs, obstacles.boxes) < hits { best = rival.runs }

@@ -4,6 +4,7 @@
 import ./budget { Budget, Spent }
 import ./geometry { Area, Coordinate, Line, Point, Rect, Side, Span, everywhere }
 import ./obstacles { Obstacles }
+import ./prices
 import ./terrain { Terrain }
 import ./totals { Count, counted, plus, too_large }
 import ./zones { Passage, Zone }
@@ -46,7 +47,7 @@ internal fn Surroundings.new(
 ) -> Surroundings fails Spent {
   (own_boxes, margin) = (terrain.own_boxes(), terrain.margin)
   neighbors = own_boxes + all.boxes
-  budget.spend(known.size + 2, 4 * (neighbors.size + all.pins.size))
+  budget.spend(known.size + 2, prices.zone(neighbors.size, all.pins.size))
   places = all.pins.map(pin => pin.place_area())
   var zones = known.map(box => {
     var zone = Zone(box, neighbors, margin)
@@ -58,7 +59,7 @@ internal fn Surroundings.new(
   })
 
   for edit zone in zones {
-    budget.spend(zone.gaps.size + zone.narrows.size, 60 + 2 * all.pins.size)
+    budget.spend(zone.gaps.size + zone.narrows.size, prices.gap(all.pins.size))
     if manner.runs_close() { zone = zone.shrunk() }
   }
 
@@ -182,10 +183,10 @@ internal fn Surroundings.survey(edit self, lines: [Line], edit budget: Budget) f
   for zone in @zones { gaps = Size.of(gaps + zone.gaps.size) else too_large() }
   for line in lines {
     if @tracks.has(line) { continue }
-    budget.spend(1, 1000 + 20 * @zones.size + 5 * (gaps + @narrows.size))
+    budget.spend(1, prices.track(@zones.size, gaps, @narrows.size))
     track = @track(line)
     size = track.blocked.size + track.narrows.size + track.crowded.size + track.passages.size
-    budget.spend(size, 50)
+    budget.spend(size, prices.track_item)
     @most_on_a_track = max(@most_on_a_track, Size.of(size) else too_large())
     @tracks[line] = track
   }

@@ -19,7 +19,7 @@ internal fn ranks_higher(
   guides = present.map(Guide.of)
   terrain = terrain_for(source, target, guides, margin)
   legs = legs_for(terrain, guides, obstacles)
-  budget.allow(100)
+  budget.allow(:comparing)
   settings = settings_to_measure(new, present, terrain, legs, obstacles, edit budget) catch _ {
     return count_hits(new, obstacles.boxes) < count_hits(present, obstacles.boxes)
   }

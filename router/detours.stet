@@ -177,7 +177,7 @@ fn Detour.settings_knowing(self, known: Noticed, edit budget: Budget) -> Setting
   var settings = copy @settings
   settings.legs.grow_to(@legs.size, plain_leg)
   for n in 0..@legs.size {
-    budget.spend(known[n].size, 100)
+    budget.spend(known[n].size, prices.obstacle)
     (spaced, hugged) = @boxes_of(n, known[n])
     var around = @surroundings_of(spaced + hugged, edit budget) else continue
     lines = usual_lines(@legs, n, @terrain.with_room_to_untangle()) + settings.legs[n].extra_lines

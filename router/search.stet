@@ -81,7 +81,7 @@ fn Search.new(
   own = settings.of_leg(number)
   grid =
     Grid(usual_lines(legs, number, terrain) + own.extra_lines, own.surroundings?.ways else Map())
-  budget.spend(grid.slot_count(), 30)
+  budget.spend(grid.slot_count(), prices.slot)
   Search {
     terrain,
     legs,
@@ -94,12 +94,9 @@ fn Search.new(
   }
 }
 
-// The work of going on from one step. A wary search also goes back over the route so far.
 fn Search.step_price(self) -> Work {
-  lines = @grid.xs.size + @grid.ys.size
-  500
-    + 5 * (@settings.of_leg(@number).surroundings?.most_on_a_track else 0)
-    + (if @settings.wariness != :blind { 5 * lines } else { lines / 2 })
+  most_on_a_track = @settings.of_leg(@number).surroundings?.most_on_a_track else 0
+  prices.step(@grid.xs.size, @grid.ys.size, most_on_a_track, is_wary: @settings.wariness != :blind)
 }
 
 // The lines of a leg's grid, apart from those for going round obstacles or avoiding loops.

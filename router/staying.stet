@@ -20,7 +20,7 @@ fn with_strays_brought_back(
   var best = first, distances = distances_from_places(best, legs)
   if distances.all(distance => distance == 0) { return best }
   bounds = Bounds.of(best, terrain, legs, obstacles)
-  budget.allow(90)
+  budget.allow(:staying)
   for stray in 1..legs.size {
     invariant distances.size == legs.size and is_sound(best, terrain, legs)
 

@@ -191,7 +191,7 @@ fn Untangling.first_whole_route(edit self, edit budget: Budget) -> Found? fails 
     step = @trail[tail.corner]
     if step.previous is none { return Found { runs: @route_from(tail), cost: tail.cost } }
     if @limit is not none and @tried.size == max_tries { break }
-    budget.spend(1, 20_000 + 2 * @trail.size)
+    budget.spend(1, prices.whole_route_try(@trail.size))
     @extend(tail)
   }
 
