@@ -85,7 +85,7 @@ fn Shape.rerouted(self, obstacles: [Rect], margin: Margin, edit budget: Budget) 
   shape = routed(@source, @target, guides, obstacles, margin, edit budget)
   if shape.runs == @runs or @has_forbidden_loop() or @has_ends_on_one_point() { return shape }
   avoided = Obstacles(obstacles, @source.box, @target.box, guides)
-  if router.ranks_higher(shape.runs, @runs, @source, @target, avoided, margin, edit budget) {
+  if router.should_replace(shape.runs, @runs, @source, @target, avoided, margin, edit budget) {
     shape
   } else {
     self

@@ -1,10 +1,10 @@
-// Ranks routes that are already known, by the costs that the search uses.
+// Whether a reroute for new obstacles should replace the present route.
 
 part of router
 
-// Whether a new route ranks higher than the present one, whose segments were its guides. The search
-// alone can't say, since it may return any of the routes that tie.
-internal fn ranks_higher(
+// It should if it ranks higher, unless one of two vetoes applies. The search alone can't say, since
+// it may return any of the routes that tie. The present route's segments were the new one's guides.
+internal fn should_replace(
   new: [Run],
   present: [Run],
   source: End,
@@ -25,7 +25,10 @@ internal fn ranks_higher(
   }
 
   problem = Problem { terrain, legs, settings }
-  if is_no_real_gain(new, present, problem, obstacles) { return false }
+  if settings.knows_obstacles() and not has_plain_gain(new, present, obstacles) {
+    if leaves_a_place(new, legs) or problem.only_creeps(new, present) { return false }
+  }
+
   if problem.rank_of(new) < problem.rank_of(present) { return true }
 
   // The new route may have been given more room, to avoid a loop.
@@ -34,30 +37,31 @@ internal fn ranks_higher(
   can_avoid_loops(source, target) and roomy.rank_of(new) < roomy.rank_of(present)
 }
 
-// Among obstacles, the ranking alone would let a new route spoil one that has no loop, and no more
-// bends or hits.
-fn is_no_real_gain(new: [Run], present: [Run], problem: Problem, obstacles: Obstacles) -> Bool {
+// Neither veto applies to a route that has fewer bends or hits, or replaces one with a loop.
+fn has_plain_gain(new: [Run], present: [Run], obstacles: Obstacles) -> Bool {
+  new.size < present.size
+    or count_hits(new, obstacles.boxes) < count_hits(present, obstacles.boxes)
+    or loop_count(present) > 0
+}
+
+// The search for a way to stay has limits, so it may have missed that the present route is one.
+fn leaves_a_place(new: [Run], legs: [Leg]) -> Bool { distance_from_places(new, legs) > 0 }
+
+// Whether a route only moves segments onto extra lines, and saves no toll by that. Those lines run
+// between the present ones, so a hook inside a margin would shrink on every reroute.
+fn Problem.only_creeps(self, new: [Run], present: [Run]) -> Bool {
   require new.size > 0 and present.size > 0
 
-  Problem { terrain, legs, settings } = problem
-  if not settings.knows_obstacles()
-      or new.size < present.size
-      or count_hits(new, obstacles.boxes) < count_hits(present, obstacles.boxes)
-      or loop_count(present) > 0 {
-    return false
-  }
-
-  // The search for a way to stay has limits, so it may have missed that the present route is one.
-  if distance_from_places(new, legs) > 0 { return true }
-
-  // Extra lines run between the present lines, so a hook inside a margin would shrink on every
-  // reroute.
   moved = new.map(run => run.line()).filter(line => not present.any(run => run.line() == line))
-  has_only_extra_lines = not moved.is_empty() and not moved.any(line => {
-    terrain.lines.has(line) or settings.legs.any(leg => leg.surroundings?.has_way(line) else false)
-  })
+  not moved.is_empty()
+    and moved.all(line => @is_extra(line))
+    and @cost_of(new).toll >= @cost_of(present).toll
+}
 
-  has_only_extra_lines and problem.cost_of(new).toll >= problem.cost_of(present).toll
+// Whether neither the connector's own boxes nor any obstacle gives this line.
+fn Problem.is_extra(self, line: Line) -> Bool {
+  not @terrain.lines.has(line)
+    and not @settings.legs.any(leg => leg.surroundings?.has_way(line) else false)
 }
 
 // Gives each leg the surroundings that it needs to measure these two routes.
