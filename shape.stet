@@ -2,18 +2,17 @@
 
 part shape_rules
 
-import ./budget { Budget }
 import ./covering { is_covered, lies_on, resting_place }
 import ./ends { End, Port, is_attached, is_buried, share_a_box }
 import ./geometry { Coordinate, Length, Line, Rect, Side, Span }
 import ./grid { Spacing, is_nearest_grid_line, nearest_grid_line }
 import ./guides { Extent, Guide, dissolved, has_placed_guide, may_dissolve, stretched }
-import ./obstacles { Obstacles, crowds, hit_by }
+import ./obstacles { crowds, hit_by }
 import ./path { Path, Segment }
+import ./rerouter { Rerouter }
 import ./route {
   Run, can_avoid_loops, has_placed, has_two_ends, joins, loop_count, obeys_loop_rule, stays_out,
 }
-import ./router
 import ./terrain { Margin, ends_can_keep_out }
 import ./totals { too_large }
 
@@ -39,8 +38,8 @@ internal fn Shape.new(source: End, target: End, obstacles: [Rect], margin: Margi
   claim result.source == source and result.target == target
   claim result.obeys_loop_rule()
 
-  var budget = Budget()
-  routed(source, target, [], obstacles, margin, edit budget)
+  var rerouter = Rerouter(obstacles, margin)
+  routed(source, target, [], edit rerouter)
 }
 
 // Reroutes for ends that have moved.
@@ -63,8 +62,8 @@ internal fn Shape.with_ends(
   joined = dissolved(guides)
   path = Path.through(from.point, joined.map(guide => guide.line), to.point)
   wanted = if is_blocked(path, source, target) { guides } else { joined }
-  var budget = Budget()
-  routed(source, target, wanted, obstacles, margin, edit budget)
+  var rerouter = Rerouter(obstacles, margin)
+  routed(source, target, wanted, edit rerouter)
 }
 
 // Reroutes for obstacles that have changed, while the ends haven't. The route only changes if
@@ -73,23 +72,17 @@ internal fn Shape.with_obstacles(self, obstacles: [Rect], margin: Margin) -> Sha
   claim result.source == @source and result.target == @target
   claim result.keeps_all_placed_of(self) and result.obeys_loop_rule()
 
-  var budget = Budget()
-  @rerouted(obstacles, margin, edit budget)
+  var rerouter = Rerouter(obstacles, margin)
+  @rerouted(edit rerouter)
 }
 
-fn Shape.rerouted(self, obstacles: [Rect], margin: Margin, edit budget: Budget) -> Shape {
+fn Shape.rerouted(self, edit rerouter: Rerouter) -> Shape {
   claim result.source == @source and result.target == @target
   claim result.keeps_all_placed_of(self) and result.obeys_loop_rule()
 
-  guides = @guides()
-  shape = routed(@source, @target, guides, obstacles, margin, edit budget)
+  shape = routed(@source, @target, @guides(), edit rerouter)
   if shape.runs == @runs or @has_forbidden_loop() or @has_ends_on_one_point() { return shape }
-  avoided = Obstacles(obstacles, @source.box, @target.box, guides)
-  if router.should_replace(shape.runs, @runs, @source, @target, avoided, margin, edit budget) {
-    shape
-  } else {
-    self
-  }
+  if rerouter.should_replace(shape.runs, @runs, @source, @target) { shape } else { self }
 }
 
 // Segments haven't really lined up if the path that joins them is empty, goes through a box, or
@@ -170,22 +163,13 @@ fn Shape.with_segment_on(
   guides[segment] = Guide { line, placed: Extent.of(@runs[segment].segment) }
   prove guides.map(guide => guide.line) == @lines().with_item_at(segment, line)
   wanted = dissolved(guides)
-  var budget = Budget()
-  shape = routed(@source, @target, wanted, obstacles, margin, edit budget)
+  var rerouter = Rerouter(obstacles, margin)
+  shape = routed(@source, @target, wanted, edit rerouter)
   (before, after) = (dissolved(guides[..segment + 1]), dissolved(guides[segment..]))
   place = @runs[segment].segment.span()
   is_nearest_source = has_only(before, line) and shape.may_be_from(0, place)
   is_nearest_target = has_only(after, line) and shape.may_be_from(shape.runs.size - 1, place)
-  shape.straightened(
-    line,
-    place,
-    is_nearest_source,
-    is_nearest_target,
-    wanted,
-    obstacles,
-    margin,
-    edit budget,
-  )
+  shape.straightened(line, place, is_nearest_source, is_nearest_target, wanted, edit rerouter)
 }
 
 // Whether this could be the segment that had this place. Any that shares its line touches its own.
@@ -212,9 +196,7 @@ fn Shape.straightened(
   is_nearest_source: Bool,
   is_nearest_target: Bool,
   wanted: [Guide],
-  obstacles: [Rect],
-  margin: Margin,
-  edit budget: Budget,
+  edit rerouter: Rerouter,
 ) -> Shape {
   proved require @obeys_loop_rule()
   claim never panics except [too_large]
@@ -230,11 +212,11 @@ fn Shape.straightened(
   var shape = copy self
   last = shape.runs.size - 1
   (is_first, is_last) = (shape.runs[0].line() == line, shape.runs[last].line() == line)
-  if is_first and is_nearest_source and shape.may_lose_mark(0, obstacles, margin, edit budget) {
+  if is_first and is_nearest_source and shape.may_lose_mark(0, edit rerouter) {
     shape.runs[0].is_hand_placed = false
   }
 
-  if is_last and is_nearest_target and shape.may_lose_mark(last, obstacles, margin, edit budget) {
+  if is_last and is_nearest_target and shape.may_lose_mark(last, edit rerouter) {
     shape.runs[last].is_hand_placed = false
   }
 
@@ -243,14 +225,14 @@ fn Shape.straightened(
 
   // That may leave too few hand-placed segments to excuse a loop.
   if shape.has_forbidden_loop() {
-    shape = shape.untangled(is_first, is_last, wanted, obstacles, margin, edit budget)
+    shape = shape.untangled(is_first, is_last, wanted, edit rerouter)
   }
 
   held = shape.runs[if is_at_source { 0 } else { shape.runs.size - 1 }].segment
-  next = shape.rerouted(obstacles, margin, edit budget)
+  next = shape.rerouted(edit rerouter)
 
   // A search that was cut short can't say what the next one will do.
-  if next.keeps_line_of(shape, held, place) and not budget.has_run_short { shape } else { self }
+  if next.keeps_line_of(shape, held, place) and not rerouter.has_run_short() { shape } else { self }
 }
 
 // Whether a reroute has left a segment on its line. It may have shrunk, but not by a new bend, and
@@ -271,25 +253,21 @@ fn Shape.keeps_line_of(self, before: Shape, held: Segment, place: Span) -> Bool 
 
 // A segment that's on an obstacle or inside its margin needs its mark, or a later move could undo
 // the drag. So does the last hand-placed one, if it's the reason why another segment hits one.
-fn Shape.may_lose_mark(
-  self,
-  segment: Size,
-  obstacles: [Rect],
-  margin: Margin,
-  edit budget: Budget,
-) -> Bool {
+fn Shape.may_lose_mark(self, segment: Size, edit rerouter: Rerouter) -> Bool {
   require segment < @runs.size
 
   (held, a, b) = (@runs[segment].segment, @source.box, @target.box)
-  if obstacles.any(obstacle => crowds(held, obstacle, a, b, margin)) { return false }
-  hit_by(@path, obstacles, a, b).is_empty()
+  if rerouter.obstacles.any(obstacle => crowds(held, obstacle, a, b, rerouter.margin)) {
+    return false
+  }
+
+  not @has_hits(rerouter.obstacles)
     or @runs.count(run => run.is_hand_placed) > 1
-    or not hit_by(
-      routed(@source, @target, [], obstacles, margin, edit budget).path,
-      obstacles,
-      a,
-      b,
-    ).is_empty()
+    or routed(@source, @target, [], edit rerouter).has_hits(rerouter.obstacles)
+}
+
+fn Shape.has_hits(self, obstacles: [Rect]) -> Bool {
+  not hit_by(@path, obstacles, @source.box, @target.box).is_empty()
 }
 
 // An end that's held keeps its side, so that its segment stays under the pointer.
@@ -298,9 +276,7 @@ fn Shape.untangled(
   holds_source: Bool,
   holds_target: Bool,
   wanted: [Guide],
-  obstacles: [Rect],
-  margin: Margin,
-  edit budget: Budget,
+  edit rerouter: Rerouter,
 ) -> Shape {
   proved require can_avoid_loops(@source, @target) and @has_its_two_ends()
   claim never panics except [too_large]
@@ -321,8 +297,7 @@ fn Shape.untangled(
   prove source.has_port(@runs[0].segment.from, @source_side)
     and target.has_port(@runs[@runs.size - 1].segment.to, @target_side)
   guides = @guides().map(guide => guide.with_places_from(wanted))
-  avoided = Obstacles(obstacles, source.box, target.box, wanted)
-  following(router.find(source, target, guides, avoided, margin, edit budget), @source, @target)
+  following(rerouter.route(source, target, guides, asked: wanted), @source, @target)
 }
 
 fn Shape.has_forbidden_loop(self) -> Bool {
@@ -406,14 +381,7 @@ internal fn Shape.shifted(self, dx: Coordinate, dy: Coordinate) -> Shape? {
 
 fn Shape.guides(self) -> List<Guide> { @runs.map(Guide.of) }
 
-fn routed(
-  source: End,
-  target: End,
-  guides: [Guide],
-  obstacles: [Rect],
-  margin: Margin,
-  edit budget: Budget,
-) -> Shape {
+fn routed(source: End, target: End, guides: [Guide], edit rerouter: Rerouter) -> Shape {
   claim never panics except [too_large]
   claim result.source == source and result.target == target
   claim every guide in guides {
@@ -422,8 +390,7 @@ fn routed(
 
   claim result.obeys_loop_rule()
 
-  avoided = Obstacles(obstacles, source.box, target.box, guides)
-  following(router.find(source, target, guides, avoided, margin, edit budget), source, target)
+  following(rerouter.route(source, target, guides, asked: guides), source, target)
 }
 
 internal fn following(take runs: List<Run>, source: End, target: End) -> Shape {
