@@ -1,5 +1,6 @@
 // A connector at one moment: its ends and its path. Each edit makes a new shape from an old one.
 
+part lining_up
 part shape_rules
 
 import ./covering { is_covered, lies_on, resting_place }
@@ -138,13 +139,8 @@ internal fn Shape.with_segment_at(
     resting_place(wanted, held.span(), @source.box, @target.box, margin)
   }
 
-  shape = if rest == held.line().at {
-    self
-  } else {
-    @with_segment_on(segment, Line { ..wanted, at: rest }, obstacles, margin)
-  }
-
-  shape
+  if rest == held.line().at { return self }
+  @with_segment_on(segment, Line { ..wanted, at: rest }, obstacles, margin)
 }
 
 fn Shape.with_segment_on(
@@ -162,142 +158,9 @@ fn Shape.with_segment_on(
   var guides = @guides()
   guides[segment] = Guide { line, placed: Extent.of(@runs[segment].segment) }
   prove guides.map(guide => guide.line) == @lines().with_item_at(segment, line)
-  wanted = dissolved(guides)
   var rerouter = Rerouter(obstacles, margin)
-  shape = routed(@source, @target, wanted, edit rerouter)
-  (before, after) = (dissolved(guides[..segment + 1]), dissolved(guides[segment..]))
-  place = @runs[segment].segment.span()
-  is_nearest_source = has_only(before, line) and shape.may_be_from(0, place)
-  is_nearest_target = has_only(after, line) and shape.may_be_from(shape.runs.size - 1, place)
-  shape.straightened(line, place, is_nearest_source, is_nearest_target, wanted, edit rerouter)
-}
-
-// Whether this could be the segment that had this place. Any that shares its line touches its own.
-fn Shape.may_be_from(self, segment: Size, place: Span) -> Bool {
-  require segment < @runs.size
-
-  held = @runs[segment].segment
-  held.span().meets(place)
-    or @runs.count(run => run.is_hand_placed and run.line() == held.line()) == 1
-}
-
-// Whether nothing on another line is hand-placed.
-fn has_only(guides: [Guide], line: Line) -> Bool {
-  guides.all(guide => guide.line == line or not guide.is_hand_placed())
-}
-
-// Lining a segment up with an end straightens the connector, so it should follow that end again,
-// unless the next reroute would then undo the drag. It can only have become an end segment if it's
-// the hand-placed one that's nearest to that end.
-fn Shape.straightened(
-  take self,
-  line: Line,
-  place: Span,
-  is_nearest_source: Bool,
-  is_nearest_target: Bool,
-  wanted: [Guide],
-  edit rerouter: Rerouter,
-) -> Shape {
-  proved require @obeys_loop_rule()
-  claim never panics except [too_large]
-  claim result.source == @source and result.target == @target
-  claim result.obeys_loop_rule()
-  claim if @ends_on(line) { result.ends_on(line) }
-  claim every run in @runs {
-    if run.is_hand_placed {
-      has_placed(result.runs, run.line()) or (run.line() == line and @ends_on(line))
-    }
-  }
-
-  var shape = copy self
-  last = shape.runs.size - 1
-  (is_first, is_last) = (shape.runs[0].line() == line, shape.runs[last].line() == line)
-  if is_first and is_nearest_source and shape.may_lose_mark(0, edit rerouter) {
-    shape.runs[0].is_hand_placed = false
-  }
-
-  if is_last and is_nearest_target and shape.may_lose_mark(last, edit rerouter) {
-    shape.runs[last].is_hand_placed = false
-  }
-
-  if shape.runs == @runs { return self }
-  is_at_source = shape.runs[0] != @runs[0]
-
-  // That may leave too few hand-placed segments to excuse a loop.
-  if shape.has_forbidden_loop() {
-    shape = shape.untangled(is_first, is_last, wanted, edit rerouter)
-  }
-
-  held = shape.runs[if is_at_source { 0 } else { shape.runs.size - 1 }].segment
-  next = shape.rerouted(edit rerouter)
-
-  // A search that was cut short can't say what the next one will do.
-  if next.keeps_line_of(shape, held, place) and not rerouter.has_run_short() { shape } else { self }
-}
-
-// Whether a reroute has left a segment on its line. It may have shrunk, but not by a new bend, and
-// not away from its place. Any hand-placed one on that line has to be at its own place too.
-fn Shape.keeps_line_of(self, before: Shape, held: Segment, place: Span) -> Bool {
-  on_line = @runs.filter(run => run.line() == held.line())
-  has_new_bends = @runs.size > before.runs.size
-  is_kept = on_line.any(run => {
-    run.segment.area().contains(held.area())
-      or (not has_new_bends and run.segment.span().overlap(place) > 0)
-  })
-
-  is_kept
-    and before.runs.filter(run => run.is_hand_placed and run.line() == held.line()).all(was => {
-      on_line.any(run => run.is_hand_placed and run.segment.meets(was.segment))
-    })
-}
-
-// A segment that's on an obstacle or inside its margin needs its mark, or a later move could undo
-// the drag. So does the last hand-placed one, if it's the reason why another segment hits one.
-fn Shape.may_lose_mark(self, segment: Size, edit rerouter: Rerouter) -> Bool {
-  require segment < @runs.size
-
-  (held, a, b) = (@runs[segment].segment, @source.box, @target.box)
-  if rerouter.obstacles.any(obstacle => crowds(held, obstacle, a, b, rerouter.margin)) {
-    return false
-  }
-
-  not @has_hits(rerouter.obstacles)
-    or @runs.count(run => run.is_hand_placed) > 1
-    or routed(@source, @target, [], edit rerouter).has_hits(rerouter.obstacles)
-}
-
-fn Shape.has_hits(self, obstacles: [Rect]) -> Bool {
-  not hit_by(@path, obstacles, @source.box, @target.box).is_empty()
-}
-
-// An end that's held keeps its side, so that its segment stays under the pointer.
-fn Shape.untangled(
-  self,
-  holds_source: Bool,
-  holds_target: Bool,
-  wanted: [Guide],
-  edit rerouter: Rerouter,
-) -> Shape {
-  proved require can_avoid_loops(@source, @target) and @has_its_two_ends()
-  claim never panics except [too_large]
-  claim result.source == @source and result.target == @target
-  claim result.obeys_loop_rule()
-  claim if holds_source { result.runs[0].line() == @runs[0].line() }
-  claim if holds_target {
-    result.runs[result.runs.size - 1].line() == @runs[@runs.size - 1].line()
-  }
-
-  claim every run in @runs {
-    if run.is_hand_placed { has_placed(result.runs, run.line()) }
-  }
-
-  source = if holds_source { @source.fixed_to(@source_side) } else { @source }
-  target = if holds_target { @target.fixed_to(@target_side) } else { @target }
-  proof ends_can_keep_out(source, target)
-  prove source.has_port(@runs[0].segment.from, @source_side)
-    and target.has_port(@runs[@runs.size - 1].segment.to, @target_side)
-  guides = @guides().map(guide => guide.with_places_from(wanted))
-  following(rerouter.route(source, target, guides, asked: wanted), @source, @target)
+  slide = Slide(guides, segment, line, place: @runs[segment].segment.span())
+  routed(@source, @target, slide.wanted, edit rerouter).without_needless_mark(slide, edit rerouter)
 }
 
 fn Shape.has_forbidden_loop(self) -> Bool {
