@@ -160,6 +160,11 @@ internal fn Area.on(self, line: Line) -> Span? {
   if @along(line.axis.other()).has(line.at) { @along(line.axis) } else { none }
 }
 
+// Whether this line goes through the area, and not just along its outline.
+internal fn Area.is_crossed_by(self, line: Line) -> Bool {
+  @along(line.axis.other()).has_inside(line.at)
+}
+
 // Each side's line, and its stretch of that line.
 internal fn Area.edges(self) -> List<(Line, Span)> {
   [

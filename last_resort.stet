@@ -111,7 +111,7 @@ fn way_out(port: Port, walls: [Area]) -> Stretch? {
 
 // The stretches of a line that meet this part of it.
 fn stretches_of(line: Line, part: Span, walls: [Area]) -> List<Stretch> {
-  crossed = walls.filter(wall => wall.along(line.axis.other()).has_inside(line.at))
+  crossed = walls.filter(wall => wall.is_crossed_by(line))
   var free = List<Span>(), from = everywhere.low
   for wall in crossed.map(wall => wall.along(line.axis)).sorted_by(span => span.low) {
     if wall.length() == 0 { continue }

@@ -4,7 +4,7 @@
 part proofs/arches, proofs/courses, proofs/ways_out
 
 import ./ends { End, Port, can_keep_out, is_buried, share_a_box }
-import ./geometry { Axis, Length, Line, Point, Rect, Side, Span }
+import ./geometry { Area, Axis, Length, Line, Point, Rect, Side, Span }
 import ./path { Segment, is_between, keeps_out }
 
 // How far a connector keeps from its boxes.
@@ -16,14 +16,12 @@ internal const least_gap = 3
 // Which of the connector's ends are on a box.
 type Role = source | target | both
 
-// One of the connector's boxes, and the zone around it that a route should stay out of.
-type OwnBox { box: Rect, role: Role, zone_x: Span, zone_y: Span, ports: List<Port> }
-
-fn OwnBox.zone(self, axis: Axis) -> Span {
-  if axis == :horizontal { @zone_x } else { @zone_y }
-}
-
-fn OwnBox.has_in_zone(self, line: Line) -> Bool { @zone(line.axis.other()).has_inside(line.at) }
+// One of the connector's boxes, and the margin around it that a route should stay out of.
+//
+// An obstacle's margin is an Area too, but in a Zone, which has a gap for each of its neighbors.
+// This can't be one, since its rules differ. It lets in the end segments, its one gap depends on
+// whether the ends float, and that gap may be shared in thirds.
+type OwnBox { box: Rect, role: Role, margin: Area, ports: List<Port> }
 
 internal type Terrain {
   pub readonly source: End,
@@ -67,8 +65,8 @@ internal fn Terrain.new(source: End, target: End, margin: Margin) -> Terrain {
   middles = Axis.all.filter_map(axis => middle(a, b, axis))
   lines = middles
     + ports.map(port => port.line())
-    + Side.all.map(side => border(zone(a, b, side.axis, margin, narrowest), side))
-    + Side.all.map(side => border(zone(b, a, side.axis, margin, narrowest), side))
+    + Side.all.map(side => border(margin_along(a, b, side.axis, margin, narrowest), side))
+    + Side.all.map(side => border(margin_along(b, a, side.axis, margin, narrowest), side))
     + Side.all.map(side => ring(a, b, side, margin))
   prove every port in ports { lines.has(port.line()) }
   Terrain { source, target, margin, boxes, middles, lines }
@@ -163,14 +161,14 @@ fn own_box(
   margin: Margin,
   narrowest: Length,
 ) -> OwnBox {
-  zone_x = zone(box, other, :horizontal, margin, narrowest)
-  zone_y = zone(box, other, :vertical, margin, narrowest)
-  OwnBox { box, role, zone_x, zone_y, ports }
+  x = margin_along(box, other, :horizontal, margin, narrowest)
+  y = margin_along(box, other, :vertical, margin, narrowest)
+  OwnBox { box, role, margin: Area { x, y }, ports }
 }
 
 // Boxes that are too close for two margins share the wider of their gaps, to leave a way between,
 // unless that gap is less than `narrowest`.
-fn zone(box: Rect, other: Rect, axis: Axis, margin: Margin, narrowest: Length) -> Span {
+fn margin_along(box: Rect, other: Rect, axis: Axis, margin: Margin, narrowest: Length) -> Span {
   room = gap(box, other, axis)
   is_shared = room >= narrowest and room >= gap(box, other, axis.other())
   facing = if is_shared { min(margin, room / 2) } else { margin }
@@ -183,14 +181,11 @@ fn zone(box: Rect, other: Rect, axis: Axis, margin: Margin, narrowest: Length) -
 }
 
 // Someone who places a segment inside the margin has chosen a smaller one for that side of the box.
-// Otherwise its neighbors would make detours to get out of the zone sooner.
+// Otherwise its neighbors would make detours to get out of the margin sooner.
 internal fn Terrain.make_room_for(edit self, pin: Line) {
   claim @source == old @source and @target == old @target and @margin == old @margin
 
-  for edit each in @boxes {
-    edit zone = if pin.axis == :vertical { each.zone_x } else { each.zone_y }
-    zone.narrow(each.box.along(pin.axis.other()), pin.at)
-  }
+  for edit each in @boxes { each.margin.narrow(each.box.area(), pin) }
 }
 
 // A segment that's placed at right angles to the gap between close boxes may need one way through
@@ -226,7 +221,7 @@ internal fn Terrain.with_room_to_untangle(self) -> Terrain {
     if middle_third(a, b, axis, @margin) is some(way) { roomy.open_gap(axis, way) }
   }
 
-  // A box with no thickness touches itself, so its zone may lack a margin on one side.
+  // A box with no thickness touches itself, so it may lack its margin on one side.
   if a == b {
     for done, side in Side.all {
       invariant every each in Side.all[..done] { roomy.has_margin_on(each) }
@@ -242,8 +237,8 @@ internal fn Terrain.with_room_to_untangle(self) -> Terrain {
 
 // Whether this line is only outside the margins because they've made room to avoid a loop.
 internal fn Terrain.is_spare(self, line: Line) -> Bool {
-  @former_boxes.any(each => each.has_in_zone(line))
-    and not @boxes.any(each => each.has_in_zone(line))
+  @former_boxes.any(each => each.margin.is_crossed_by(line))
+    and not @boxes.any(each => each.margin.is_crossed_by(line))
 }
 
 // Shrinks each box's margin to leave this much of the gap between them free.
@@ -253,10 +248,10 @@ fn Terrain.open_gap(edit self, axis: Axis, way: Span) {
   claim every at in [way.low, way.high] { @lines.has(Line { axis: axis.other(), at }) }
 
   for edit each in @boxes {
-    edit zone = if axis == :horizontal { each.zone_x } else { each.zone_y }
+    edit span = if axis == :horizontal { each.margin.x } else { each.margin.y }
     is_first = each.box.along(axis).high < way.low
-    if is_first and zone.has(way.low) { zone = Span { ..zone, high: way.low } }
-    if not is_first and zone.has(way.high) { zone = Span { ..zone, low: way.high } }
+    if is_first and span.has(way.low) { span = Span { ..span, high: way.low } }
+    if not is_first and span.has(way.high) { span = Span { ..span, low: way.high } }
   }
 
   for at in [way.low, way.high] { @lines.push_unique(Line { axis: axis.other(), at }) }
@@ -296,15 +291,15 @@ internal fn Terrain.crowding_by(self, box: Rect, line: Line, span: Span, heading
 
 fn OwnBox.crowding(self, line: Line, span: Span, heading: Side) -> Int {
   // Most steps are nowhere near, and this is the quicker test.
-  if span.overlap(@zone(line.axis)) == 0 { return 0 }
+  if span.overlap(@margin.along(line.axis)) == 0 { return 0 }
   if @too_near(line, heading) is some(near) { span.overlap(near) } else { 0 }
 }
 
 // An end segment has to come near its own box, so on its line only the box itself counts.
 fn OwnBox.too_near(self, line: Line, heading: Side) -> Span? {
   across = line.axis.other()
-  (box, zone) = (@box.along(line.axis), @zone(line.axis))
-  if @has_in_zone(line) and not @ports.any(port => port.line() == line) { return zone }
+  (box, near) = (@box.along(line.axis), @margin.along(line.axis))
+  if @margin.is_crossed_by(line) and not @ports.any(port => port.line() == line) { return near }
 
   if not @box.along(across).has(line.at) { return none }
   if box.length() > 1 or @role == :both { return box }
@@ -312,8 +307,8 @@ fn OwnBox.too_near(self, line: Line, heading: Side) -> Span? {
   // That would let any segment pass by a box that's so thin that its ports are at its corners, such
   // as a loose end. So it counts to come toward the source's, or to go away from the target's.
   if (heading.sign > 0) == (@role == :source) {
-    Span.between(zone.low, box.high)
+    Span.between(near.low, box.high)
   } else {
-    Span.between(box.low, zone.high)
+    Span.between(box.low, near.high)
   }
 }

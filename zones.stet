@@ -1,4 +1,5 @@
-// The margin around one box, among the diagram's others.
+// The margin around one box, among the diagram's others. The connector's own boxes get a Zone too,
+// but only for the gaps that they share with obstacles. terrain.stet has the rest of their margins.
 
 import ./geometry { Area, Axis, Line, Point, Rect, Side, Span }
 import ./terrain { Margin, distance_between, space_between }
@@ -64,22 +65,18 @@ internal fn Zone.ways(self) -> List<(Line, Span)> {
 
 // The stretch of this line that's too near the box.
 internal fn Zone.too_near(self, line: Line) -> Span? {
-  if @has_in_margin(line) and not @gaps.any(gap => gap.has(line)) {
+  if @margin.is_crossed_by(line) and not @gaps.any(gap => gap.has(line)) {
     @core.along(line.axis)
   } else {
     none
   }
 }
 
-fn Zone.has_in_margin(self, line: Line) -> Bool {
-  @margin.along(line.axis.other()).has_inside(line.at)
-}
-
 // A stretch of a line that a segment may only use if it comes `beside` a neighbor of the box.
 internal data Passage { stretch: Span, beside: Span }
 
 internal fn Zone.passage(self, line: Line) -> Passage? {
-  if not @has_in_margin(line) { return none }
+  if not @margin.is_crossed_by(line) { return none }
   var beside: Span? = none
   for gap in @gaps {
     if gap.has(line) { beside = (beside else gap.beside).joined(gap.beside) }

@@ -113,7 +113,7 @@ proof fn gap_makes_room(terrain: Terrain) {
   }
 }
 
-// It's the border of the box's zone, or else of the middle third.
+// It's the border of the box's margin, or else of the middle third.
 proof fn way_around_is_there(terrain: Terrain, box: Rect, other: Rect, side: Side) {
   require (box, other) == (terrain.source.box, terrain.target.box)
     or (other, box) == (terrain.source.box, terrain.target.box)

@@ -21,7 +21,10 @@ internal spec fn Terrain.ring(self, side: Side) -> Line {
 }
 
 spec fn Terrain.border(self, box: Rect, other: Rect, side: Side) -> Line {
-  border(zone(box, other, side.axis, @margin, narrowest_gap(@source, @target, @margin)), side)
+  border(
+    margin_along(box, other, side.axis, @margin, narrowest_gap(@source, @target, @margin)),
+    side,
+  )
 }
 
 // Going straight out from this port leads clear to a free line.
