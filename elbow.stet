@@ -116,7 +116,7 @@ pub fn Connector.drag_ends(edit self, source: End, target: End, obstacles: [Rect
 
   @hold(:ends)
   if obstacles is some(list) { @shown.obstacles = list }
-  @shown.shape = @settled.followed(source, target, @shown.obstacles, @options.margin)
+  @shown.shape = @settled.shape_for(source, target, @shown.obstacles, @options.margin)
 }
 
 // What a move of the ends or the obstacles keeps. If only obstacles change, that's every
@@ -132,7 +132,8 @@ spec fn State.is_followed_by(self, next: State, margin: Margin) -> Bool {
     }
 }
 
-fn State.followed(self, source: End, target: End, obstacles: [Rect], margin: Margin) -> Shape {
+// Reroutes for these ends and obstacles, unless they're the ones that it has.
+fn State.shape_for(self, source: End, target: End, obstacles: [Rect], margin: Margin) -> Shape {
   if source == @shape.source and target == @shape.target and obstacles != @obstacles {
     @shape.with_obstacles(obstacles, margin)
   } else {
@@ -176,7 +177,7 @@ pub fn Connector.drag_obstacles(edit self, obstacles: [Rect]) {
   if @grip is some(:whole | :segment(_)) and @last_move is none { @last_move = @shown }
   is_back = @last_move?.shape == @settled.shape and obstacles == @settled.obstacles
   start = if is_back { @settled } else { @last_move else @settled }
-  @shown.shape = start.followed(@source(), @target(), obstacles, @options.margin)
+  @shown.shape = start.shape_for(@source(), @target(), obstacles, @options.margin)
   @shown.obstacles = obstacles
 }
 

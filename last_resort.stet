@@ -8,7 +8,7 @@ import ./ends { End, Port }
 import ./geometry { Area, Coordinate, Line, Point, Rect, Span, everywhere }
 import ./obstacles { count_hits }
 import ./path { Path, Segment }
-import ./route { Run, is_route, joins, keeps_loop_rule, obeys_loop_rule, runs_through_a_box }
+import ./route { Run, is_route, joins, passes_loop_check, obeys_loop_rule, runs_through_a_box }
 
 // As much of a line as goes through no wall. A route may run along a wall's outline.
 data Stretch { line: Line, span: Span }
@@ -53,7 +53,7 @@ internal fn way_round(source: End, target: End, obstacles: [Rect], may_cross: Bo
 
 fn is_fit(runs: [Run], source: End, target: End, obstacles: [Rect], may_cross: Bool) -> Bool {
   is_route(runs, source, target)
-    and keeps_loop_rule(runs, source, target)
+    and passes_loop_check(runs, source, target)
     and (may_cross or not runs_through_a_box(runs, source.box, target.box))
     and count_hits(runs, obstacles) == 0
 }

@@ -145,5 +145,5 @@ fn Shape.rerouted_holding_ends(self, slide: Slide, edit rerouter: Rerouter) -> S
   proof ends_can_keep_out(source, target)
   prove source.has_port(first.from, @source_side) and target.has_port(last.to, @target_side)
   guides = @guides().map(guide => guide.with_places_from(slide.wanted))
-  following(rerouter.route(source, target, guides, asked: slide.wanted), @source, @target)
+  Shape.from_runs(rerouter.route(source, target, guides, asked: slide.wanted), @source, @target)
 }

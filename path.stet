@@ -187,8 +187,6 @@ internal fn Path.segments(self) -> List<Segment> {
   List.filled_by(@points.size - 1, i => Segment { from: @points[i], to: @points[i + 1] })
 }
 
-internal fn Path.lines(self) -> List<Line> { @segments().map(segment => segment.line()) }
-
 internal fn Path.length(self) -> Size { length_of(@segments()) }
 
 internal fn length_of(segments: [Segment]) -> Size {

@@ -21,6 +21,6 @@ test "a spike that doubles back on itself goes" {
 
 test "a path's own lines give the same path again" (start: Point, lines: List<Line>, end: Point) {
   path = Path.through(start, lines, end)
-  again = Path.through(start, path.lines(), end)
+  again = Path.through(start, path.segments().map(segment => segment.line()), end)
   expect again.points == path.points
 }

@@ -110,8 +110,9 @@ internal spec fn obeys_loop_rule(runs: [Run], source: End, target: End) -> Bool 
       or is_loop_free(runs))
 }
 
-// The same rule, for a route that wasn't built to obey it.
-internal fn keeps_loop_rule(runs: [Run], source: End, target: End) -> Bool {
+// Tests a route that wasn't built to obey that rule. The rule is what the claims mean, and never
+// runs, so it stays apart from the code that it judges.
+internal fn passes_loop_check(runs: [Run], source: End, target: End) -> Bool {
   require runs.size > 0
   claim if result { obeys_loop_rule(runs, source, target) }
 

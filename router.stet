@@ -48,7 +48,7 @@ import ./obstacles { Obstacles, count_hits }
 import ./path { Segment, are_disjoint, keeps_out }
 import ./prices
 import ./route {
-  Run, can_avoid_loops, has_placed, has_two_ends, is_chain, is_loop_free, joins, keeps_loop_rule,
+  Run, can_avoid_loops, has_placed, has_two_ends, is_chain, is_loop_free, joins, passes_loop_check,
   loop_count, obeys_loop_rule, runs_through_a_box, stays_out,
 }
 import ./surroundings { Allowance, Manner, Surroundings, Track, takes_toll }

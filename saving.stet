@@ -5,7 +5,7 @@ import ./ends { End }
 import ./geometry { Point, Share, Side }
 import ./path { Segment }
 import ./route { Run, is_route, runs_through_a_box }
-import ./shape { Shape, following }
+import ./shape { Shape }
 import ./terrain { Margin }
 
 pub data Saved {
@@ -98,5 +98,5 @@ internal fn Saved.shape(self, margin: Margin) -> Shape fails Damage {
     fail :through_a_box
   }
 
-  following(runs, @source, @target)
+  Shape.from_runs(runs, @source, @target)
 }

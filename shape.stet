@@ -58,7 +58,7 @@ internal fn Shape.with_ends(
 
   if source == @source and target == @target { return self }
   (from, to) = (source.port_preferring(@source_side), target.port_preferring(@target_side))
-  guides = @guides_following(source, target, margin)
+  guides = @guides_for_ends(source, target, margin)
 
   joined = dissolved(guides)
   path = Path.through(from.point, joined.map(guide => guide.line), to.point)
@@ -99,8 +99,8 @@ fn is_blocked(path: Path, source: End, target: End) -> Bool {
 }
 
 // The guides, once the end segments have followed their ends and those under a box have given way.
-fn Shape.guides_following(self, source: End, target: End, margin: Margin) -> List<Guide> {
-  claim result.map(guide => guide.line) == @lines_following(source, target, margin)
+fn Shape.guides_for_ends(self, source: End, target: End, margin: Margin) -> List<Guide> {
+  claim result.map(guide => guide.line) == @lines_for_ends(source, target, margin)
   claim every run in @runs {
     if run.is_hand_placed and not is_under_a_box(run.line(), run.segment.span(), source, target) {
       has_placed_guide(result, run.line())
@@ -239,7 +239,7 @@ internal fn Shape.shifted(self, dx: Coordinate, dy: Coordinate) -> Shape? {
         or is_buried(target.port(side), source.box) == is_buried(@target.port(side), @source.box))
   }
 
-  following(runs, source, target)
+  Shape.from_runs(runs, source, target)
 }
 
 fn Shape.guides(self) -> List<Guide> { @runs.map(Guide.of) }
@@ -253,10 +253,10 @@ fn routed(source: End, target: End, guides: [Guide], edit rerouter: Rerouter) ->
 
   claim result.obeys_loop_rule()
 
-  following(rerouter.route(source, target, guides, asked: guides), source, target)
+  Shape.from_runs(rerouter.route(source, target, guides, asked: guides), source, target)
 }
 
-internal fn following(take runs: List<Run>, source: End, target: End) -> Shape {
+internal fn Shape.from_runs(take runs: List<Run>, source: End, target: End) -> Shape {
   proved require joins(runs, source, target) and stays_out(runs, source, target)
   claim result.source == source and result.target == target and result.runs == runs
 

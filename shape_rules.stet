@@ -5,7 +5,7 @@ part of shape
 // After the ends have moved, each hand-placed segment is still on its line and still hand-placed,
 // unless a box lies on it or it dissolves.
 internal spec fn Shape.keeps_placed_of(self, before: Shape, margin: Margin) -> Bool {
-  lines = before.lines_following(@source, @target, margin)
+  lines = before.lines_for_ends(@source, @target, margin)
   every run in before.runs {
     if run.is_hand_placed and not is_under_a_box(run.line(), run.segment.span(), @source, @target) {
       has_placed(@runs, run.line()) or may_dissolve(lines, run.line())
@@ -28,7 +28,7 @@ spec fn Shape.lines(self) -> [Line] { @runs.map(run => run.line()) }
 
 // The segments' lines, if each floating end kept its side, and each end took its segment along or
 // else got a new one.
-spec fn Shape.lines_following(self, source: End, target: End, margin: Margin) -> [Line] {
+spec fn Shape.lines_for_ends(self, source: End, target: End, margin: Margin) -> [Line] {
   from = if stays(@runs[0], source, target, margin) { 0 } else { 1 }
   to = if stays(@runs[@runs.size - 1], source, target, margin) {
     @runs.size

@@ -114,7 +114,7 @@ fn Detour.route_within(edit self, bounds: Bounds, edit budget: Budget) -> List<R
     }
 
     is_fit = count_hits(found.runs, @obstacles.boxes) <= bounds.hits
-      and keeps_loop_rule(found.runs, @terrain.source, @terrain.target)
+      and passes_loop_check(found.runs, @terrain.source, @terrain.target)
     return if is_fit { found.runs } else { none }
   }
 }
