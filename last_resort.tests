@@ -1,28 +1,17 @@
 import random
 import ./budget { Budget }
 import ./ends { Attachment }
-import ./geometry { Share, Side }
 import ./obstacles { Obstacles }
 import ./route { loop_count }
 import ./router
 import ./shape { Shape }
-
-fn random_box(edit rng: random.Rng, world: Int) -> Rect {
-  Rect { x: rng.below(world), y: rng.below(world), width: rng.below(7), height: rng.below(7) }
-}
-
-fn random_attachment(edit rng: random.Rng) -> Attachment {
-  if rng.below(2) == 0 { return :floating }
-  :fixed(Side.all[rng.below(4)], Share { part: rng.below(5), whole: 4 })
-}
+import ./tests/helpers { random_end, random_obstacles }
 
 fn random_diagram(edit rng: random.Rng) -> (End, End, Obstacles) {
   world = [12, 20][rng.below(2)]
-  source = End { box: random_box(edit rng, world), attachment: random_attachment(edit rng) }
-  box = if rng.below(4) == 0 { source.box } else { random_box(edit rng, world) }
-  target = End { box, attachment: random_attachment(edit rng) }
-  all = List.filled_by(rng.below(16), _ => random_box(edit rng, world))
-  (source, target, Obstacles(all, source.box, target.box, []))
+  var source = random_end(edit rng, world), target = random_end(edit rng, world)
+  if rng.below(4) == 0 { target.box = source.box }
+  (source, target, Obstacles(random_obstacles(edit rng, world, 15), source.box, target.box, []))
 }
 
 // tests/obstacle_model.tests compares the full search with one that tries every unit step. With no

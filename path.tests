@@ -1,6 +1,4 @@
-fn across(y: Int) -> Line { Line { axis: :horizontal, at: y } }
-
-fn down(x: Int) -> Line { Line { axis: :vertical, at: x } }
+import ./lines { across, down }
 
 fn corners(lines: [Line], x: Int, y: Int) -> List<(Int, Int)> {
   Path.through(Point { x: 0, y: 0 }, lines, Point { x, y }).points.map(point => (point.x, point.y))

@@ -1,9 +1,6 @@
 import ./geometry { Point }
+import ./lines { across, down }
 import ./path { Path }
-
-fn across(y: Int) -> Line { Line { axis: :horizontal, at: y } }
-
-fn down(x: Int) -> Line { Line { axis: :vertical, at: x } }
 
 fn loops_of(path: Path) -> Int {
   loop_count(path.segments().map(segment => Run { segment, is_hand_placed: false }))

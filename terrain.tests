@@ -1,11 +1,10 @@
 import ./geometry { half }
+import ./lines { down }
 
 const left = End { box: Rect { x: 0, y: 0, width: 100, height: 100 } }
 const all = Span { low: -1000, high: 1000 }
 
 fn beside(x: Int) -> Terrain { Terrain(left, End { box: Rect { ..left.box, x } }, 20) }
-
-fn down(x: Int) -> Line { Line { axis: :vertical, at: x } }
 
 test "a line crosses a box only between its edges" {
   expect [0, 1, 99, 100].map(x => beside(300).crossing(down(x), all)) == [0, 100, 100, 0]

@@ -2,7 +2,7 @@
 
 import elbow { Connector, End, Options, Rect, Share, Side }
 import random { Rng }
-import ./helpers { slide }
+import ./helpers { only_placed, slide }
 import ./rules { Piece, expect_sound, loop_count, pieces }
 
 // A box that's `along` in the direction that this side faces, and lies from 0 to 20 across it.
@@ -23,7 +23,7 @@ fn end_on(edit rng: Rng, box: Rect, side: Side) -> End {
 fn expect_simple(connector: Connector, gap: Piece) {
   expect_sound(connector)
   expect connector.points().size - 2 <= 4 and loop_count(connector) == 0
-  [placed] = pieces(connector).filter(piece => piece.is_hand_placed) else panic("not one mark")
+  placed = only_placed(connector)
   expect placed.low < gap.high and gap.low < placed.high
 }
 

@@ -3,11 +3,10 @@
 import elbow { Connector, Handle, Options, Rect }
 import random
 import ./helpers {
-  at, block, drawn, facing, first, fixed_on, floating, hand_placed, random_end, random_obstacles,
-  rect, slide,
+  at, block, drawn, facing, far, first, fixed_on, floating, hand_placed, random_end,
+  random_obstacles, rect, slide,
 }
 
-const far = rect(900, 900, 50, 50)
 const moved = Rect { ..far, x: 910 }
 
 test "the whole and the list go back in either order, even to a hit" {

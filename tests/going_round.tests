@@ -3,7 +3,7 @@
 import elbow { Connector, End, Options, Rect }
 import random
 import ./helpers {
-  at, block, drag_target, drawn, facing, first, fixed_on, floating, rect, redrawn, second,
+  at, block, drag_target, drawn, facing, far, first, fixed_on, floating, rect, redrawn, second,
 }
 import ./rules { expect_sound, length, loop_count }
 
@@ -116,7 +116,7 @@ test "giving the same list again leaves a hit, and any other list reroutes" {
   connector.drag_obstacles([block])
   connector.release()
   expect drawn(connector) == "60,50 60,20 460,20 460,50" and connector.hits() == [0]
-  connector.drag_obstacles([block, rect(900, 900, 50, 50)])
+  connector.drag_obstacles([block, far])
   expect drawn(connector) == "60,110 60,130 460,130 460,110" and connector.hits().is_empty()
 }
 

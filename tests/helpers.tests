@@ -1,6 +1,6 @@
 import elbow { Connector, End, Options, Point, Rect, Saved, Share, Side }
 import random { Rng }
-import ./rules { pieces }
+import ./rules { Piece, pieces }
 
 // A box that's 100 by 100, with a floating end.
 pub fn box(x: Int, y: Int) -> End { End { box: Rect { x, y, width: 100, height: 100 } } }
@@ -18,6 +18,9 @@ pub fn rect(x: Int, y: Int, width: Int, height: Int) -> Rect { Rect { x, y, widt
 pub const first = End { box: rect(0, 0, 120, 60) }
 pub const second = End { box: rect(400, 0, 120, 60) }
 pub const block = rect(220, -10, 80, 100)
+
+// An obstacle that's nowhere near them.
+pub const far = rect(900, 900, 50, 50)
 
 pub fn floating(obstacles: [Rect]) -> Connector { Connector(first, second, obstacles: obstacles) }
 
@@ -63,6 +66,11 @@ pub fn slide(edit connector: Connector, segment: Int, to: Int) {
 
 pub fn hand_placed(connector: Connector) -> List<Int> {
   connector.handles().filter(handle => handle.is_hand_placed).map(handle => Int(handle.segment))
+}
+
+pub fn only_placed(connector: Connector) -> Piece {
+  [placed] = pieces(connector).filter(piece => piece.is_hand_placed) else panic("not one mark")
+  placed
 }
 
 // Restores a connector with the same ends and options, and these points, written as `drawn` does.

@@ -3,12 +3,10 @@
 import elbow { Connector, End, Options, Rect }
 import random
 import ./helpers {
-  drawn, facing, first, fixed_on, hand_placed, placed_lines, random_end, random_obstacles, rect,
-  slide,
+  drawn, facing, far, first, fixed_on, hand_placed, placed_lines, random_end, random_obstacles,
+  rect, slide,
 }
 import ./rules { Piece, exits, is_in_line, is_squeezed_out, is_under_a_box, line_of, pieces }
-
-const far = rect(900, 900, 50, 50)
 
 test "with a floating end" {
   var connector =

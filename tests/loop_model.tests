@@ -6,7 +6,7 @@ import ./helpers { at, random_end, random_self_connector, slide }
 import ./ranking { is_ahead, zone_with_share }
 import ./rules {
   Exit, Piece, avoids_loops, bends_between, exits, is_in_line, line_of, loop_count, piece_between,
-  pieces, runs_through, share_a_point, walked,
+  pieces, point_of, reversed, runs_through, share_a_point, turns, walked,
 }
 
 const margin = 2
@@ -38,8 +38,6 @@ fn has_route(connector: Connector, bends: Int, parts: Int, allows_loops: Bool = 
   })
 }
 
-fn point_of(exit: Exit) -> Point { at(exit.x, exit.y) }
-
 // This only saves time.
 fn Model.least_bends(self, from: Piece, passed: Size) -> Int {
   if @placed.get(passed) is some(next) {
@@ -63,7 +61,7 @@ fn Model.can_finish(self, done: [Piece], start: Exit, bends: Int) -> Bool {
     piece = piece_between(point_of(start), point_of(here), is_hand_placed)
     not_neighbors = done[..max(0, done.size - 1)]
     if not @allows_loops and not_neighbors.any(other => share_a_point(other, piece)) { break }
-    back = Exit { ..here, dx: -here.dx, dy: -here.dy }
+    back = reversed(here)
     if passed == @placed.size and @goals.has(back) { return true }
 
     // A route is only inside a margin on its way straight out of one box, or into the other.
@@ -74,8 +72,7 @@ fn Model.can_finish(self, done: [Piece], start: Exit, bends: Int) -> Bool {
     is_let_in = (is_near[0] and done.is_empty()) or (is_near[1] and is_arriving)
     if is_near.has(true) and not is_let_in { break }
     if max((here.x - world / 2).abs(), (here.y - world / 2).abs()) > world + 4 { break }
-    for turn in [1, -1] {
-      turned = Exit { ..here, dx: here.dy * turn, dy: here.dx * turn }
+    for turned in turns(here) {
       if bends > 0 and @can_finish(copy done + [piece], turned, bends - 1) { return true }
     }
   }

@@ -3,13 +3,12 @@
 import elbow { Connector, End, Options, Point, Rect }
 import random
 import ./helpers { random_end }
-import ./rules { Exit, exits, expect_sound, runs_through, walked, with_margin }
+import ./rules {
+  Exit, exits, expect_sound, gap_between, length, point_of, reversed, runs_through, turns, walked,
+  with_margin,
+}
 
 const margin = 2
-
-fn are_apart(a: Rect, b: Rect) -> Bool {
-  a.x + a.width < b.x or b.x + b.width < a.x or a.y + a.height < b.y or b.y + b.height < a.y
-}
 
 // The fewest bends of any route that keeps its margin, and the shortest length with that many.
 fn best_possible(source: End, target: End) -> (Int, Int) {
@@ -20,22 +19,21 @@ fn best_possible(source: End, target: End) -> (Int, Int) {
     queue.push(((0, margin), walked(exit, margin)), (a, b) => a.0 < b.0)
   }
 
-  while queue.pop((a, b) => a.0 < b.0) is some(((bends, length), here)) {
+  while queue.pop((a, b) => a.0 < b.0) is some(((bends, so_far), here)) {
     if seen.has(here) { continue }
     seen.add(here)
-    if goals.has(Exit { ..here, dx: -here.dx, dy: -here.dy }) { return (bends, length + margin) }
+    if goals.has(reversed(here)) { return (bends, so_far + margin) }
 
-    for turn in [1, -1] {
-      turned = Exit { ..here, dx: here.dy * turn, dy: here.dx * turn }
-      queue.push(((bends + 1, length), turned), (a, b) => a.0 < b.0)
+    for turned in turns(here) {
+      queue.push(((bends + 1, so_far), turned), (a, b) => a.0 < b.0)
     }
 
     next = walked(here, 1)
-    (from, to) = (Point { x: here.x, y: here.y }, Point { x: next.x, y: next.y })
+    (from, to) = (point_of(here), point_of(next))
     if -6 < next.x < 28
         and -6 < next.y < 28
         and not zones.any(zone => runs_through(from, to, zone)) {
-      queue.push(((bends, length + 1), next), (a, b) => a.0 < b.0)
+      queue.push(((bends, so_far + 1), next), (a, b) => a.0 < b.0)
     }
   }
 
@@ -46,15 +44,9 @@ test "a new connector has the fewest bends, and then the shortest length" (seed:
   var rng = random.new(seed)
   for _ in 0..4 {
     (source, target) = (random_end(edit rng, 16), random_end(edit rng, 16))
-    if not are_apart(with_margin(source.box, margin), with_margin(target.box, margin)) { continue }
+    if gap_between(source.box, target.box) <= 2 * margin { continue }
     connector = Connector(source, target, Options { margin })
-    points = connector.points()
-    var length = 0
-    for i in 1..points.size {
-      length += (points[i].x - points[i - 1].x).abs() + (points[i].y - points[i - 1].y).abs()
-    }
-
-    expect (points.size - 2, length) == best_possible(source, target)
+    expect (connector.points().size - 2, length(connector)) == best_possible(source, target)
   }
 }
 

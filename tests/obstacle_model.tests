@@ -1,36 +1,25 @@
 // Compares connectors among obstacles with slow searches that try every unit step of a small world.
-// They follow the ticket's words, and share no code with the router.
+// They follow the rules in NOTES.md, and share no code with the router.
 
 import elbow { Connector, End, Options, Point, Rect }
 import random { Rng }
 import ./helpers { at, random_end, random_obstacles, random_self_connector, rect }
 import ./rules {
   Exit, avoids_loops, counted, exits, expect_hits_listed, expect_no_forbidden_loop, expect_sound,
-  is_in, length, runs_through, walked, with_margin,
+  gap_between, is_in, length, point_of, reversed, runs_through, turns, walked, with_margin,
 }
 
 const world = 12
 
-fn point_of(exit: Exit) -> Point { at(exit.x, exit.y) }
-
-fn turned(exit: Exit, turn: Int) -> Exit { Exit { ..exit, dx: exit.dy * turn, dy: exit.dx * turn } }
-
 // Nothing is beyond this, not even a margin.
 fn is_in_reach(exit: Exit) -> Bool { -7 <= exit.x <= world + 13 and -7 <= exit.y <= world + 13 }
-
-fn distance_between(a: Rect, b: Rect) -> Int {
-  max(
-    max(b.x - a.x - a.width, a.x - b.x - b.width),
-    max(b.y - a.y - a.height, a.y - b.y - b.height),
-  )
-}
 
 // The space between each obstacle and any box that's less than one margin from it.
 fn narrow_gaps(connector: Connector) -> List<Rect> {
   boxes = counted(connector) + [connector.source().box, connector.target().box]
   var gaps = List<Rect>()
   for a in counted(connector) {
-    for b in boxes.filter(b => 0 < distance_between(a, b) < connector.options.margin) {
+    for b in boxes.filter(b => 0 < gap_between(a, b) < connector.options.margin) {
       (left, right) = (max(a.x, b.x), min(a.x + a.width, b.x + b.width))
       (top, bottom) = (max(a.y, b.y), min(a.y + a.height, b.y + b.height))
       gaps.push(
@@ -85,9 +74,9 @@ fn Field.can_beat(self, bound: Harm, connector: Connector, start: Exit, goal: Ex
       continue
     }
 
-    if next == Exit { ..goal, dx: -goal.dx, dy: -goal.dy } { return true }
+    if next == reversed(goal) { return true }
     if ends.has(point_of(next)) or not is_in_reach(next) { continue }
-    for way in [next, turned(next, 1), turned(next, -1)] {
+    for way in [next] + turns(next) {
       if seen.add((way, harm)) { todo.push((way, harm)) }
     }
   }
@@ -146,7 +135,7 @@ fn flipped(box: Rect) -> Rect { rect(box.y, box.x, box.height, box.width) }
 fn middles(a: Rect, b: Rect, margin: Int) -> List<Int> {
   (left, right) = (min(a.x + a.width, b.x + b.width), max(a.x, b.x))
   room = right - left
-  if room != distance_between(a, b) or room < 2 or room >= 2 * margin { return [] }
+  if room != gap_between(a, b) or room < 2 or room >= 2 * margin { return [] }
   [left + room / 2, right - room / 2]
 }
 
@@ -157,7 +146,7 @@ fn Margins.is_kept_upright(self, segment: Rect, box: Rect, neighbors: [Rect]) ->
   for other in neighbors {
     is_beside = other.y - margin <= segment.y + segment.height
       and segment.y <= other.y + other.height + margin
-    is_wide = distance_between(box, other) >= margin
+    is_wide = gap_between(box, other) >= margin
     ways = middles(box, other, margin)
     if is_beside and is_wide and ways.first_items(if @is_lenient { 2 } else { 1 }).has(segment.x) {
       return true
@@ -182,7 +171,7 @@ fn Margins.is_kept_upright(self, segment: Rect, box: Rect, neighbors: [Rect]) ->
 fn Margins.are_kept(self, from: Point, to: Point, is_first: Bool, is_last: Bool) -> Bool {
   segment = rect(min(from.x, to.x), min(from.y, to.y), (from.x - to.x).abs(), (from.y - to.y).abs())
   shared: List<Rect> = if @is_lenient { @obstacles } else { [] }
-  @narrow_gaps.all(gap => distance_between(segment, gap) > 0)
+  @narrow_gaps.all(gap => gap_between(segment, gap) > 0)
     and @obstacles.all(
       box => @is_kept(segment, box, if @is_lenient { @obstacles + @own } else { @obstacles })
     )
@@ -191,7 +180,7 @@ fn Margins.are_kept(self, from: Point, to: Point, is_first: Bool, is_last: Bool)
 }
 
 fn Margins.is_kept(self, segment: Rect, box: Rect, neighbors: [Rect]) -> Bool {
-  if distance_between(segment, box) >= @margin { return true }
+  if gap_between(segment, box) >= @margin { return true }
   if segment.width == 0 { return @is_kept_upright(segment, box, neighbors) }
   @is_kept_upright(flipped(segment), flipped(box), neighbors.map(flipped))
 }
@@ -207,14 +196,14 @@ fn Margins.best_possible(self, source: End, target: End) -> (Int, Int)? {
     for steps in 1..world + 21 {
       end = walked(here, steps)
       if not is_in_reach(end) { break }
-      is_last = exits(target).has(Exit { ..end, dx: -end.dx, dy: -end.dy })
+      is_last = exits(target).has(reversed(end))
       if not @are_kept(point_of(here), point_of(end), bends == 0, is_last) { continue }
       if is_last {
         queue.push(((bends, so_far + steps), none), (a, b) => a.0 < b.0)
         break
       }
 
-      for next in [turned(end, 1), turned(end, -1)].filter(next => not seen.has(next)) {
+      for next in turns(end).filter(next => not seen.has(next)) {
         queue.push(((bends + 1, so_far + steps), next), (a, b) => a.0 < b.0)
       }
     }
@@ -227,7 +216,7 @@ test "it keeps every margin if it can, with the fewest bends and then the shorte
   var rng = random.new(seed)
   margin = 1 + rng.below(3)
   var source = random_end(edit rng, world), target = random_end(edit rng, world)
-  while distance_between(source.box, target.box) <= 2 * margin {
+  while gap_between(source.box, target.box) <= 2 * margin {
     (source, target) = (random_end(edit rng, world + 5), random_end(edit rng, world + 5))
   }
 

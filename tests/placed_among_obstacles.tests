@@ -75,14 +75,14 @@ test "it loses its mark where it hits nothing" {
 }
 
 test "it stays hand-placed inside an obstacle's margin, so the next move doesn't undo the drag" {
-  (near, far) = (rect(220, 40, 80, 100), rect(900, 900, 120, 60))
+  (near, distant) = (rect(220, 40, 80, 100), rect(900, 900, 120, 60))
   detour = "120,30 200,30 200,20 320,20 320,30 400,30"
   var connector = Connector.restore(facing([near]).save(), Options { grid: each(1, 20) }, [near])
   expect drawn(connector) == detour
   slide(edit connector, 2, 30)
   expect drawn(connector) == "120,30 400,30"
   expect hand_placed(connector) == [0] and connector.hits().is_empty()
-  connector.drag_obstacles([near, far])
+  connector.drag_obstacles([near, distant])
   expect drawn(connector) == "120,30 400,30"
   expect hand_placed(connector) == [0] and connector.hits().is_empty()
   connector.reset()

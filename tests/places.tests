@@ -1,7 +1,7 @@
 // A hand-placed segment stays near the stretch of its line that it covered when the drag began.
 
 import elbow { Connector, End, Options, Rect }
-import ./helpers { drag_target, drawn, fixed, fixed_on, redrawn, slide }
+import ./helpers { drag_target, drawn, fixed, fixed_on, only_placed, redrawn, slide }
 import ./rules { expect_sound, length, loop_count, pieces }
 
 test "a held segment doesn't turn up on the far side of its box" {
@@ -12,7 +12,7 @@ test "a held segment doesn't turn up on the far side of its box" {
   expect_sound(connector)
   expect connector.points().size - 2 == 6 and loop_count(connector) == 0
   expect length(connector) == 340
-  [held] = pieces(connector).filter(piece => piece.is_hand_placed) else panic("not one mark")
+  held = only_placed(connector)
   expect held.is_vertical and (held.at, held.low, held.high) == (110, -40, -20)
 }
 
@@ -53,7 +53,7 @@ test "a drag into line with an end, which is routed twice, keeps the places that
   plain = Connector(source, target, Options { margin: 5, snap: 0 })
   var connector = redrawn(plain, "15,28 20,28 20,30 25,30 25,22 10,22 10,20", [2])
   slide(edit connector, 3, 10)
-  [placed] = pieces(connector).filter(piece => piece.is_hand_placed) else panic("not one mark")
+  placed = only_placed(connector)
   expect loop_count(connector) == 0 and placed.at == 30 and placed.low <= 25 and 20 <= placed.high
 }
 

@@ -4,8 +4,8 @@
 import elbow { Connector, Point, Rect }
 import ./helpers { at }
 import ./rules {
-  Exit, Piece, avoids_loops, bends_between, exits, has_two_points, is_in_line, line_of, loop_count,
-  narrowed, piece_between, loops_among, with_margin, is_on, touches,
+  Exit, Piece, avoids_loops, bends_between, exits, has_two_points, is_in_line, is_on, line_of,
+  loop_count, loops_among, narrowed, piece_between, point_of, touches, with_margin,
 }
 
 data Rank {
@@ -335,7 +335,7 @@ fn Task.ways_on(self, route: Partial, way: Exit) -> List<(Partial, Bool)> {
     }
 
     for goal in @goals {
-      to = at(goal.x, goal.y)
+      to = point_of(goal)
       if stage == @stages.size - 1
           and (goal.dx, goal.dy) == (-way.dx, -way.dy)
           and is_ahead(way, to)
@@ -357,7 +357,7 @@ pub fn is_ahead(way: Exit, point: Point) -> Bool {
 // more.
 fn Task.better_than(self, bound: Rank, max_loops: Int?) -> Partial? {
   var queue = Heap<Partial>(), seen = Set<(Point?, Point, Bool, Size)>()
-  var ways = @starts.flat_map(exit => @ways_on(Partial(at(exit.x, exit.y)), exit))
+  var ways = @starts.flat_map(exit => @ways_on(Partial(point_of(exit)), exit))
   loop {
     for (route, is_whole) in ways {
       rank = if is_whole { route.rank } else { @at_best(route) }

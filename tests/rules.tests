@@ -27,6 +27,15 @@ pub fn walked(exit: Exit, distance: Int) -> Exit {
   Exit { ..exit, x: exit.x + exit.dx * distance, y: exit.y + exit.dy * distance }
 }
 
+pub fn point_of(exit: Exit) -> Point { Point { x: exit.x, y: exit.y } }
+
+// The two ways to turn at a right angle.
+pub fn turns(exit: Exit) -> List<Exit> {
+  [1, -1].map(sign => Exit { ..exit, dx: exit.dy * sign, dy: exit.dx * sign })
+}
+
+pub fn reversed(exit: Exit) -> Exit { Exit { ..exit, dx: -exit.dx, dy: -exit.dy } }
+
 pub fn with_margin(box: Rect, margin: Int) -> Rect {
   Rect {
     x: box.x - margin,
@@ -50,10 +59,7 @@ pub fn runs_through(a: Point, b: Point, box: Rect) -> Bool {
 }
 
 fn has_way_out(end: End, other: Rect) -> Bool {
-  exits(end).any(exit => {
-    outside = Point { x: exit.x + exit.dx, y: exit.y + exit.dy }
-    not runs_through(Point { x: exit.x, y: exit.y }, outside, other)
-  })
+  exits(end).any(exit => not runs_through(point_of(exit), point_of(walked(exit, 1)), other))
 }
 
 pub fn expect_sound(connector: Connector) {
@@ -105,11 +111,7 @@ pub fn pieces(connector: Connector) -> List<Piece> {
 
 // The first step of a connector that leaves by this exit.
 pub fn line_of(exit: Exit) -> Piece {
-  piece_between(
-    Point { x: exit.x, y: exit.y },
-    Point { x: exit.x + exit.dx, y: exit.y + exit.dy },
-    false,
-  )
+  piece_between(point_of(exit), point_of(walked(exit, 1)), false)
 }
 
 pub fn length(connector: Connector) -> Int {
@@ -156,9 +158,8 @@ pub fn loops_among(all: [Piece]) -> Int {
   count
 }
 
-// The wider of the gaps between the boxes, across or down.
-fn widest_gap(connector: Connector) -> Int {
-  (a, b) = (connector.source().box, connector.target().box)
+// The wider of the gaps between two boxes, across or down. It's 0 if they touch.
+pub fn gap_between(a: Rect, b: Rect) -> Int {
   across = max(b.x - a.x - a.width, a.x - b.x - b.width)
   down = max(b.y - a.y - a.height, a.y - b.y - b.height)
   max(across, down)
@@ -166,18 +167,18 @@ fn widest_gap(connector: Connector) -> Int {
 
 // Whether the boxes are more than two margins apart.
 pub fn has_room(connector: Connector) -> Bool {
-  widest_gap(connector) > 2 * connector.options.margin
+  gap_between(connector.source().box, connector.target().box) > 2 * connector.options.margin
 }
 
 // Whether both ends are on one box, which offers them two different points.
 pub fn has_two_points(connector: Connector) -> Bool {
   (source, target) = (connector.source(), connector.target())
   source.box == target.box
-    and exits(source).any(from => exits(target).any(to => (from.x, from.y) != (to.x, to.y)))
+    and exits(source).any(from => exits(target).any(to => point_of(from) != point_of(to)))
 }
 
 pub fn avoids_loops(connector: Connector) -> Bool {
-  widest_gap(connector) >= 3 or has_two_points(connector)
+  gap_between(connector.source().box, connector.target().box) >= 3 or has_two_points(connector)
 }
 
 // This holds of any connector that the package routed, but needn't of one that was restored.
@@ -259,6 +260,10 @@ pub fn is_squeezed_out(all: [Piece], i: Int) -> Bool {
   }
 
   false
+}
+
+pub fn is_any_squeezed_out(all: [Piece]) -> Bool {
+  List.filled_by(all.size, i => is_squeezed_out(all, i)).has(true)
 }
 
 // Every hand-placed piece is still on its line, still hand-placed and in the same order, unless

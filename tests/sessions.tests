@@ -2,12 +2,13 @@
 
 import elbow { Connector, End, Options, Point, Rect, Saved, Share, Side, Spacing }
 import random { Rng }
-import ./helpers { at, random_end, random_obstacles, random_self_connector, slide }
+import ./helpers { at, random_end, random_obstacles, random_self_connector, rect, slide }
 import ./ranking { expect_ranked_first }
 import ./rules {
-  Exit, Piece, distance_to_label, exits, expect_margin_kept, length, line_of, expect_kept,
-  expect_no_forbidden_loop, expect_no_new_marks, expect_sound, is_squeezed_out, is_under_a_box,
-  pieces, expect_hits_listed, is_on, counted, is_in_line, with_margin,
+  Exit, Piece, counted, distance_to_label, exits, expect_hits_listed, expect_kept,
+  expect_margin_kept, expect_no_forbidden_loop, expect_no_new_marks, expect_sound, gap_between,
+  is_any_squeezed_out, is_in_line, is_on, is_squeezed_out, is_under_a_box, length, line_of, pieces,
+  with_margin,
 }
 
 fn nudged(edit rng: Rng, end: End, world: Int) -> End {
@@ -23,16 +24,6 @@ fn nudged(edit rng: Rng, end: End, world: Int) -> End {
 fn followed(end: End, side: Side) -> Piece {
   half_way = End { ..end, attachment: :fixed(side, Share { part: 1, whole: 2 }) }
   line_of(exits(if end.attachment == :floating { half_way } else { end })[0])
-}
-
-fn distance(point: Point, box: Rect) -> Int {
-  across = max(box.x - point.x, point.x - box.x - box.width)
-  down = max(box.y - point.y, point.y - box.y - box.height)
-  max(across, down)
-}
-
-fn is_any_squeezed_out(all: [Piece]) -> Bool {
-  List.filled_by(all.size, i => is_squeezed_out(all, i)).has(true)
 }
 
 // Returns the pieces that the new route should follow, or none if some may have gone.
@@ -76,8 +67,9 @@ fn move_ends(edit rng: Rng, edit connector: Connector, world: Int) -> ignorable 
     })
 
     // A bend between two hand-placed segments stays, if the boxes are well clear of it.
+    bend = rect(corners[i].x, corners[i].y, 0, 0)
     is_clear =
-      [source, target].all(end => distance(corners[i], end.box) > 2 * connector.options.margin)
+      [source, target].all(end => gap_between(bend, end.box) > 2 * connector.options.margin)
     if is_placed and is_clear and connector.obstacles().is_empty() {
       expect connector.points().has(corners[i])
     }

@@ -2,11 +2,13 @@
 
 import elbow { Connector, End, Options, Rect }
 import random
-import ./helpers { at, drawn, first, fixed_on, random_end, random_obstacles, rect, slide }
+import ./helpers {
+  at, drawn, first, fixed_on, only_placed, random_end, random_obstacles, rect, slide,
+}
 import ./rules {
-  Exit, Piece, bends_between, counted, exits, expect_no_forbidden_loop, expect_sound, is_on,
-  is_squeezed_out, is_under_a_box, line_of, loop_count, piece_between, pieces, runs_through,
-  share_a_point, touches, walked,
+  Exit, Piece, bends_between, counted, exits, expect_no_forbidden_loop, expect_sound,
+  is_any_squeezed_out, is_on, is_squeezed_out, is_under_a_box, line_of, loop_count, piece_between,
+  pieces, point_of, reversed, runs_through, share_a_point, touches, turns, walked,
 }
 
 test "a segment that's dragged beside a neighbor stays between the two boxes" {
@@ -15,7 +17,7 @@ test "a segment that's dragged beside a neighbor stays between the two boxes" {
   var connector = Connector(source, target, obstacles: [neighbor])
   expect drawn(connector) == "160,230 140,230 140,30 120,30"
   slide(edit connector, 0, 255)
-  [held] = pieces(connector).filter(piece => piece.is_hand_placed) else panic("not one mark")
+  held = only_placed(connector)
   expect not held.is_vertical and held.at == 255
   expect 120 < held.low <= 160 and 140 <= held.high <= 160
   expect connector.hits().is_empty() and loop_count(connector) == 0
@@ -40,7 +42,7 @@ fn Model.can_finish(self, done: [Piece], start: Exit, passed: Size, bends: Int) 
   if exits(target).all(goal => least + bends_between(line, line_of(goal)) > bends) { return false }
   for length in 1..3 * world {
     here = walked(start, length)
-    (from, to) = (at(start.x, start.y), at(here.x, here.y))
+    (from, to) = (point_of(start), point_of(here))
     piece = piece_between(from, to, false)
     if max((here.x - 8).abs(), (here.y - 8).abs()) > world + 2
         or [source.box, target.box].any(box => runs_through(from, to, box))
@@ -50,12 +52,9 @@ fn Model.can_finish(self, done: [Piece], start: Exit, passed: Size, bends: Int) 
     }
 
     now = passed + Int(@places.get(passed) is some(place) and touches(piece, place))
-    if now == @places.size and exits(target).has(Exit { ..here, dx: -here.dx, dy: -here.dy }) {
-      return true
-    }
+    if now == @places.size and exits(target).has(reversed(here)) { return true }
 
-    for turn in [1, -1] {
-      turned = Exit { ..here, dx: here.dy * turn, dy: here.dx * turn }
+    for turned in turns(here) {
       if bends > 0 and @can_finish(copy done + [piece], turned, now, bends - 1) { return true }
     }
   }
@@ -72,7 +71,7 @@ fn expect_stayed(connector: Connector, bare: Connector, wanted: [Piece]) {
   if places.all(place => now.any(piece => touches(piece, place))) { return }
   if connector.points() == bare.points() or bends > 6 or not connector.hits().is_empty() { return }
   if places.any(place => is_under_a_box(place, connector)) { return }
-  if List.filled_by(wanted.size, i => is_squeezed_out(wanted, i)).has(true) { return }
+  if is_any_squeezed_out(wanted) { return }
   model = Model { connector, walls: counted(connector), places }
   expect not exits(connector.source()).any(exit => model.can_finish([], exit, 0, bends))
 }
