@@ -3,7 +3,8 @@
 import elbow { Connector, End, Options, Rect }
 import random
 import ./helpers {
-  at, block, drag_target, drawn, facing, far, first, fixed_on, floating, rect, redrawn, second,
+  at, block, drag_target, drawn, facing, far, first, fixed_on, floating, random_end,
+  random_obstacles, random_options, rect, redrawn, second,
 }
 import ./rules { expect_sound, length, loop_count }
 
@@ -147,4 +148,13 @@ test "a connector crosses a ragged flowchart of 200 boxes without a hit" {
   connector = Connector(fixed_on(boxes[42], :bottom), End { box: boxes[157] }, obstacles: boxes)
   expect_sound(connector)
   expect connector.hits().is_empty() and loop_count(connector) == 0
+}
+
+test "an obstacle that's out of the way changes nothing" (seed: u64) {
+  var rng = random.new(seed)
+  (obstacles, options) = (random_obstacles(edit rng, 20, 6), random_options(edit rng))
+  var connector = Connector(random_end(edit rng, 20), random_end(edit rng, 20), options, obstacles)
+  before = connector.save()
+  connector.drag_obstacles(obstacles + [Rect { x: 100, y: 100, width: 5, height: 5 }])
+  expect connector.save() == before
 }

@@ -47,6 +47,10 @@ pub fn random_obstacles(edit rng: Rng, world: Int, most: Int) -> List<Rect> {
   List.filled_by(rng.below(most + 1), _ => random_end(edit rng, world).box)
 }
 
+pub fn random_options(edit rng: Rng) -> Options {
+  Options { margin: 1 + rng.below(3), snap: [0, 0, 1, 3][rng.below(4)] }
+}
+
 // A connector from a box to itself.
 pub fn random_self_connector(edit rng: Rng, world: Int, options: Options) -> Connector {
   source = random_end(edit rng, world)

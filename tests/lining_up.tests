@@ -1,12 +1,18 @@
-// A segment that's dragged into line with an end stays there when a distant box moves.
+// A segment that's dragged into line with an end: when it keeps its mark, and that it stays there
+// when a distant box moves.
 
-import elbow { Connector, End, Options, Rect }
+import elbow { Connector, End, Options, Rect, Saved }
 import random
+import ./edit_model { slid }
+import ./edits { slide_to }
 import ./helpers {
   drawn, facing, far, first, fixed_on, hand_placed, placed_lines, random_end, random_obstacles,
   rect, slide,
 }
-import ./rules { Piece, exits, is_in_line, is_squeezed_out, is_under_a_box, line_of, pieces }
+import ./rules {
+  Piece, counted, exits, expect_sound, is_in_line, is_on, is_squeezed_out, is_under_a_box, line_of,
+  pieces, with_margin,
+}
 
 test "with a floating end" {
   var connector =
@@ -67,6 +73,46 @@ test "whichever segment it is, and whichever end" (seed: u64) {
       [lined_up] = now.filter(other => is_in_line(other, end)) else continue
       connector.drag_obstacles(obstacles + [far])
       expect lined_up.is_hand_placed or keeps(connector, lined_up, place, now.size)
+    }
+  }
+}
+
+// Chance seldom puts a far segment on an end's line, or has that end's segment hand-placed.
+test "the rules hold when any segment is dragged into line with an end" (seed: u64) {
+  var rng = random.new(seed)
+  options = Options { margin: 1, snap: 0 }
+  var edited = Connector(random_end(edit rng, 40), random_end(edit rng, 40), options)
+  for _ in 0..2 { slide(edit edited, 0, rng.below(60) - 8) }
+  all = pieces(edited)
+  hand_placed = edited.handles().map(handle => handle.segment).filter(_ => rng.below(2) == 0)
+  for held, piece in all {
+    for end in [all[0], all[all.size - 1]].filter(end => end.is_vertical == piece.is_vertical) {
+      var connector = Connector.restore(Saved { ..edited.save(), hand_placed }, options)
+      slide_to(edit connector, held, end.at)
+      expect_sound(connector)
+    }
+  }
+}
+
+test "one that's dragged into line keeps its mark inside an obstacle's margin" (seed: u64) {
+  var rng = random.new(seed)
+  world = [12, 24][rng.below(2)]
+  options = Options { margin: 1 + rng.below(4), snap: 0 }
+  (source, target) = (random_end(edit rng, world), random_end(edit rng, world))
+  var edited = Connector(source, target, options, random_obstacles(edit rng, world, 4))
+  if rng.below(2) == 0 { slide(edit edited, 0, rng.below(world + 20) - 8) }
+  all = pieces(edited)
+  for held, piece in all {
+    for end in (exits(source) + exits(target)).map(line_of) {
+      if end.is_vertical != piece.is_vertical or end.at == piece.at { continue }
+      var connector = copy edited
+      wanted = slide_to(edit connector, held, end.at) else slid(all, held, end.at)
+      if is_under_a_box(wanted[held], connector) or is_squeezed_out(wanted, held) { continue }
+      on_line = pieces(connector).filter(now => is_in_line(now, end))
+      margins = counted(connector).map(box => with_margin(box, options.margin - 1))
+      if on_line is [only] and margins.any(margin => is_on(only, margin)) {
+        expect only.is_hand_placed
+      }
     }
   }
 }

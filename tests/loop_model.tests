@@ -1,8 +1,8 @@
 // Compares edited connectors with a slow search that tries every route through a small world.
 
-import elbow { Connector, End, Options, Point, Rect }
+import elbow { Connector, End, Options, Rect }
 import random { Rng }
-import ./helpers { at, random_end, random_self_connector, slide }
+import ./helpers { random_end, random_self_connector, slide }
 import ./ranking { is_ahead, zone_with_share }
 import ./rules {
   Exit, Piece, avoids_loops, bends_between, exits, is_in_line, line_of, loop_count, piece_between,

@@ -1,6 +1,6 @@
 // Compares the router with a slow search that tries every unit step of a small world.
 
-import elbow { Connector, End, Options, Point, Rect }
+import elbow { Connector, End, Options }
 import random
 import ./helpers { random_end }
 import ./rules {

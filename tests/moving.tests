@@ -1,6 +1,7 @@
-import elbow { Connector, End, OutOfRange, Rect, Saved }
+import elbow { Connector, End, Options, OutOfRange, Point, Rect, Saved }
+import random
 import ./helpers { at, box, drag_target, drawn, fixed, hand_placed, slide }
-import ./rules { expect_margin_kept }
+import ./rules { expect_margin_kept, pieces }
 
 test "a segment that doesn't have to move stays where it is" {
   var connector = Connector(box(0, 0), box(300, 40))
@@ -102,4 +103,24 @@ test "it doesn't touch a box that's one unit wide either, on its way past" {
     Connector.restore(Saved { ..plain, points, target_side: :bottom, hand_placed: [1, 2] })
   drag_target(edit connector, 200, 150)
   expect_margin_kept(connector, [])
+}
+
+// A hand-placed bend is the strongest reason to come near a box, and a small box the easiest to
+// pass.
+test "a small box keeps its margin when it's dropped on any bend" (seed: u64) {
+  var rng = random.new(seed)
+  options = Options { margin: 2, snap: 0 }
+  small = Rect { x: 20, y: 20, width: rng.below(4), height: rng.below(4) }
+  var edited = Connector(End { box: small }, End { box: Rect { ..small, x: 40, y: 30 } }, options)
+  for _ in 0..3 {
+    slide(edit edited, rng.below(edited.handles().size), rng.below(60))
+  }
+
+  for Point { x, y } in edited.points() {
+    var connector = copy edited
+    connector.drag_boxes(Rect { ..small, x, y }, edited.target().box)
+    if connector.source() != edited.source() { expect_margin_kept(connector, [], pieces(edited)) }
+    connector.drag_boxes(small, Rect { ..small, x, y })
+    if connector.target() != edited.target() { expect_margin_kept(connector, [], pieces(edited)) }
+  }
 }

@@ -2,7 +2,7 @@
 // They follow the rules in NOTES.md, and share no code with the router.
 
 import elbow { Connector, End, Options, Point, Rect }
-import random { Rng }
+import random
 import ./helpers { at, random_end, random_obstacles, random_self_connector, rect }
 import ./rules {
   Exit, avoids_loops, counted, exits, expect_hits_listed, expect_no_forbidden_loop, expect_sound,

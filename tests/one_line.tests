@@ -1,8 +1,13 @@
 // Hand-placed segments that share a line each stay at their own place.
 
 import elbow { Connector, End, Options, Share }
-import ./helpers { drag_target, drawn, first, fixed_on, hand_placed, rect, redrawn, slide }
-import ./rules { loop_count, pieces, touches }
+import random
+import ./edits { move_ends, move_obstacles, slide_to }
+import ./helpers {
+  drag_target, drawn, first, fixed, fixed_on, hand_placed, random_end, random_obstacles, rect,
+  redrawn, slide,
+}
+import ./rules { expect_no_forbidden_loop, expect_sound, loop_count, pieces, touches }
 
 // The stretch that each hand-placed segment takes up.
 fn stretches(connector: Connector) -> List<(Int, Int)> {
@@ -88,4 +93,26 @@ test "one that only joins a segment that nobody placed may still leave its place
   connector = redrawn(connector, "3,4 16,4 16,8 5,8", [1])
   slide(edit connector, 2, 4)
   expect drawn(connector) == "3,4 4,4 4,8"
+}
+
+// Chance seldom puts two segments on one line.
+test "segments that are dragged onto one line each keep their place" (seed: u64) {
+  var rng = random.new(seed)
+  (world, options) = ([16, 30][rng.below(2)], Options { margin: 1 + rng.below(2), snap: 0 })
+  (source, target) = (random_end(edit rng, world), random_end(edit rng, world))
+  var edited = Connector(source, target, options, random_obstacles(edit rng, world, 3))
+  for _ in 0..=rng.below(2) { slide(edit edited, 0, rng.below(world + 8) - 4) }
+  placed = pieces(edited).first_where(piece => piece.is_hand_placed) else return
+  for held, piece in pieces(edited) {
+    if piece.is_vertical != placed.is_vertical or piece.at == placed.at { continue }
+    var connector = copy edited
+    slide_to(edit connector, held, placed.at)
+    expect_no_forbidden_loop(connector)
+    connector = Connector.restore(connector.save(), options, connector.obstacles())
+    move_ends(edit rng, edit connector, world)
+    connector.release()
+    move_obstacles(edit rng, edit connector, world)
+    expect_sound(connector)
+    expect_no_forbidden_loop(connector)
+  }
 }

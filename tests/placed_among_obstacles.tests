@@ -1,11 +1,13 @@
 // Hand-placed segments win over obstacles.
 
 import elbow { Connector, End, Options, Rect }
+import random
+import ./edits { slide_segment }
 import ./helpers {
-  at, block, drag_target, drawn, facing, first, fixed_on, hand_placed, placed_lines, rect, redrawn,
-  second, slide,
+  at, block, drag_target, drawn, facing, first, fixed_on, hand_placed, placed_lines, random_end,
+  rect, redrawn, second, slide,
 }
-import ./rules { length }
+import ./rules { is_on, length }
 
 const stepped = "120,30 300,30 300,230 400,230"
 
@@ -125,4 +127,30 @@ test "an obstacle between two hand-placed pieces of one line is still avoided" {
   var connector = redrawn(facing([]), route, [0, 4])
   connector.drag_obstacles([block])
   expect drawn(connector) == route and connector.hits().is_empty()
+}
+
+// Obstacles on a lattice are far enough apart that there's always a way round.
+test "with room, a dragged segment only hits the obstacles that it's put on" (seed: u64) {
+  var rng = random.new(seed)
+  var boxes = List.filled_by(16, i => Rect {
+    x: i % 4 * 20 + rng.below(4),
+    y: i / 4 * 20 + rng.below(4),
+    width: 2 + rng.below(6),
+    height: 2 + rng.below(6),
+  })
+
+  rng.shuffle(edit boxes)
+  (source, target) = (
+    End { ..random_end(edit rng, 1), box: boxes[0] },
+    End { ..random_end(edit rng, 1), box: boxes[1] },
+  )
+  var connector = Connector(source, target, Options { margin: 2, snap: 0 }, boxes)
+  for _ in 0..2 {
+    expect connector.hits().is_empty()
+    wanted = slide_segment(edit rng, edit connector, 70) else return
+    placed = wanted.filter(piece => piece.is_hand_placed)
+    for i in connector.hits() { expect placed.any(piece => is_on(piece, boxes[i])) }
+    if not connector.hits().is_empty() { return }
+    connector.release()
+  }
 }

@@ -2,7 +2,7 @@
 
 import elbow { Connector, End, Options, Rect }
 import ./helpers { drag_target, drawn, fixed, fixed_on, only_placed, redrawn, slide }
-import ./rules { expect_sound, length, loop_count, pieces }
+import ./rules { expect_sound, length, loop_count }
 
 test "a held segment doesn't turn up on the far side of its box" {
   source = fixed_on(Rect { x: 0, y: 0, width: 120, height: 80 }, :top)

@@ -2,7 +2,9 @@
 // It scores whole segments, and shares no code with the router.
 
 import elbow { Connector, Point, Rect }
-import ./helpers { at }
+import random { Rng }
+import ./edits { move_ends, slide_segment }
+import ./helpers { at, random_end, random_options, random_self_connector }
 import ./rules {
   Exit, Piece, avoids_loops, bends_between, exits, has_two_points, is_in_line, is_on, line_of,
   loop_count, loops_among, narrowed, piece_between, point_of, touches, with_margin,
@@ -422,4 +424,33 @@ pub fn expect_ranked_first(connector: Connector, former: [Piece]) {
   if own.bends > 8 { return }
   loops = loop_count(connector)
   expect roomy.better_than(eased, loops) is none or task.better_than(own, loops) is none
+}
+
+fn check_ranking(edit rng: Rng, take connector: Connector, world: Int) {
+  expect_ranked_first(connector, [])
+  for _ in 0..6 {
+    wanted = if rng.below(2) == 0 {
+      move_ends(edit rng, edit connector, world)
+    } else {
+      slide_segment(edit rng, edit connector, world)
+    }
+
+    if wanted is some(former) { expect_ranked_first(connector, former) }
+    connector.release()
+  }
+}
+
+test "after any edit, no route ranks higher" (seed: u64) {
+  var rng = random.new(seed)
+  world = [8, 16, 40][rng.below(3)]
+  options = random_options(edit rng)
+  connector = Connector(random_end(edit rng, world), random_end(edit rng, world), options)
+  check_ranking(edit rng, connector, world)
+}
+
+test "after any edit on one box, no route ranks higher" (seed: u64) {
+  var rng = random.new(seed)
+  options = random_options(edit rng)
+  connector = random_self_connector(edit rng, 4, options)
+  check_ranking(edit rng, connector, 4)
 }

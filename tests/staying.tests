@@ -7,8 +7,8 @@ import ./helpers {
 }
 import ./rules {
   Exit, Piece, bends_between, counted, exits, expect_no_forbidden_loop, expect_sound,
-  is_any_squeezed_out, is_on, is_squeezed_out, is_under_a_box, line_of, loop_count, piece_between,
-  pieces, point_of, reversed, runs_through, share_a_point, touches, turns, walked,
+  is_any_squeezed_out, is_on, is_under_a_box, line_of, loop_count, piece_between, pieces, point_of,
+  reversed, runs_through, share_a_point, touches, turns, walked,
 }
 
 test "a segment that's dragged beside a neighbor stays between the two boxes" {
