@@ -9,7 +9,7 @@ import ./helpers {
 
 const moved = Rect { ..far, x: 910 }
 
-test "the whole and the list go back in either order, even to a hit" {
+test "putting back the whole and the obstacles in either order restores the route, even with a hit" {
   var connector = floating([block, far])
   connector.drag_whole(0, 50)
   connector.release()
@@ -22,7 +22,7 @@ test "the whole and the list go back in either order, even to a hit" {
   expect drawn(connector) == "60,50 60,20 460,20 460,50" and connector.hits() == [0]
 }
 
-test "so do a segment and the list" {
+test "putting back a segment and the obstacles in either order restores the route" {
   var connector = Connector.restore(facing([]).save(), obstacles: [block, far])
   handle = connector.handles()[0]
   connector.drag_segment(handle, at(0, 200))
@@ -70,7 +70,9 @@ fn move_by(edit connector: Connector, start: Connector, held: Held, handle: Hand
 }
 
 // It's opened among obstacles that it wasn't routed for, so a reroute would often show.
-test "whatever is held, and whatever happens on the way" (seed: u64) {
+test "putting everything back restores the connector, whatever was held or done on the way" (
+  seed: u64,
+) {
   var rng = random.new(seed)
   options = Options { margin: 1 + rng.below(3), snap: rng.below(2), grid: 1 + rng.below(3) }
   var edited = Connector(random_end(edit rng, 20), random_end(edit rng, 20), options)

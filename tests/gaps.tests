@@ -8,7 +8,7 @@ test "a connector runs down the middle of a gap of less than two margins" {
   expect drawn(connector) == "120,30 400,30" and connector.hits().is_empty()
 }
 
-test "it goes round a gap of less than one margin" {
+test "a connector goes round a gap of less than one margin" {
   connector = floating([rect(220, -175, 80, 200), rect(220, 35, 80, 220)])
   expect drawn(connector) == "60,0 60,-195 460,-195 460,0" and connector.hits().is_empty()
 }
@@ -18,12 +18,12 @@ test "a gap of exactly one margin isn't narrow" {
   expect floating([rect(220, -180, 80, 200), rect(220, 39, 80, 200)]).points().size == 4
 }
 
-test "only the middle of a gap will do" {
+test "a connector bends to get to the middle of a gap" {
   connector = facing([rect(220, -480, 80, 500), rect(220, 50, 80, 500)])
   expect connector.points().size == 6 and connector.points()[2].y == 35
 }
 
-test "it carries on down the middle past the longer box" {
+test "a connector carries on down the middle of a gap past the longer box" {
   expect drawn(floating([rect(250, -185, 20, 200), rect(170, 45, 180, 200)])) == "120,30 400,30"
 }
 
@@ -62,7 +62,7 @@ fn with_slit(width: Int) -> List<Rect> {
   ]
 }
 
-test "it uses a narrow gap if there's no other way round" {
+test "a connector uses a narrow gap if there's no other way round" {
   width = each(2, 10)
   connector = floating(with_slit(width))
   expect connector.hits().is_empty() and connector.points().any(point => point.x == 450 + width / 2)

@@ -15,26 +15,26 @@ test "a hand-placed segment gives way to a box that covers it" {
   expect connector.points()[1].x == (100 + connector.target().box.x) / 2
 }
 
-test "it doesn't give way to a box that only comes close" {
+test "a hand-placed segment doesn't give way to a box that only comes close" {
   var connector = placed()
   drag_target(edit connector, 261, 40)
   expect drawn(connector) == "100,50 260,50 260,90 261,90"
 }
 
-test "it comes back if the box moves on before it's released" {
+test "a segment that gave way comes back if the box moves on before it's released" {
   var connector = placed()
   drag_target(edit connector, 200, 40)
   drag_target(edit connector, 400, 40)
   expect drawn(connector) == "100,50 260,50 260,90 400,90" and hand_placed(connector) == [1]
 }
 
-test "it stays when a box is on its line but not on it" {
+test "a hand-placed segment stays when a box is on its line but not on it" {
   var connector = placed()
   drag_target(edit connector, 200, 300)
   expect drawn(connector) == "100,50 260,50 260,200 180,200 180,350 200,350"
 }
 
-test "it stays when a box covers only part of it" {
+test "a hand-placed segment stays when a box covers only part of it" {
   var connector = Connector(box(0, 0), fixed(300, 0, :bottom))
   slide(edit connector, 1, 200)
   drag_target(edit connector, 300, 150)

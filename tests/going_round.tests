@@ -66,7 +66,7 @@ test "dragging a box and an obstacle back restores the route" {
   expect connector.save() == floating([block]).save()
 }
 
-test "with no way round, it runs inside obstacles for as short a distance as it can" {
+test "with no way round, a connector runs inside obstacles for as short a distance as it can" {
   var walls = copy [
     rect(340, -100, 20, 260),
     rect(360, -100, 200, 40),

@@ -30,13 +30,13 @@ test "a segment goes to the nearest grid line, during the drag and after it" {
   expect drawn(connector) == stepped_at(300) and hand_placed(connector) == [1]
 }
 
-test "halfway between two lines, it takes the greater coordinate below 0 too" {
+test "halfway between two grid lines, a segment takes the greater coordinate below 0 too" {
   connector = connector_to(407, 200)
   expect drawn(dragged(connector, -30)) == "120,30 140,30 140,-20 -20,-20 -20,230 407,230"
   expect drawn(dragged(connector, -31)) == "120,30 140,30 140,-20 -40,-20 -40,230 407,230"
 }
 
-test "lines beyond a pointer's range don't count, and one at its very end does" {
+test "grid lines beyond a pointer's range don't count, and one at its very end does" {
   (sign, (grid, x)) =
     (each(1, -1), each((700_000_000, 3_500_000_000), (1_000_000_000, 4_000_000_000)))
   connector = dragged(connector_to(407, 200, grid), sign * each(4_000_000_000, 3_999_999_999))
@@ -52,7 +52,7 @@ fn sagging(grid: Int) -> Connector {
   connector
 }
 
-test "lining up wins when the pointer is within the snap distance" {
+test "lining up wins over the grid when the pointer is within the snap distance" {
   var connector = sagging(20)
   handle = connector.handles()[2]
   for (pointer, y) in [(39, 40), (27, 20)] {
@@ -64,7 +64,7 @@ test "lining up wins when the pointer is within the snap distance" {
   expect drawn(connector) == "120,33 400,33" and hand_placed(connector).is_empty()
 }
 
-test "and when the grid line is, so the grid makes no tiny jog" {
+test "lining up wins when the grid line is within the snap distance, so there's no tiny jog" {
   var connector = sagging(10)
   handle = connector.handles()[2]
   connector.drag_segment(handle, at(0, 26))
@@ -73,7 +73,7 @@ test "and when the grid line is, so the grid makes no tiny jog" {
   expect placed_lines(connector) == ["y=20"]
 }
 
-test "even if that's the grid line that the segment was on" {
+test "lining up wins even over the grid line that the segment was on" {
   var connector = connector_to(400, 0)
   slide(edit connector, 0, 40)
   connector.drag_boxes(Rect { ..first.box, y: 7 }, rect(400, 7, 120, 60))
@@ -88,7 +88,7 @@ test "a segment that a box would cover on the grid line waits a margin away" {
   expect drawn(dragged(connector, 360)) == "120,30 350,30 350,50 400,50"
 }
 
-test "it's the grid line that decides whether it waits, and on which side" {
+test "the grid line decides whether a segment waits beside a box, and on which side" {
   expect placed_lines(dragged(connector_to(400, 20, 25), 390)) == ["x=380"]
   expect placed_lines(dragged(connector_to(400, 20, 130), 410)) == ["x=390"]
   expect placed_lines(dragged(connector_to(400, 20, 100), 455)) == ["x=540"]

@@ -33,7 +33,7 @@ test "an obstacle around one of the connector's boxes, or within one, is left ou
   expect straight([rect(1, 0, 300, 60), rect(399, 20, 10, 20)]).hits() == [0, 1]
 }
 
-test "the last list stands, until a cancel restores the one before the drag" {
+test "the last list of obstacles stands, until a cancel restores the one before the drag" {
   var connector = straight([block])
   connector.drag_obstacles([])
   connector.drag_boxes(first.box, Rect { ..second.box, y: 1 })
@@ -45,7 +45,7 @@ test "the last list stands, until a cancel restores the one before the drag" {
   expect connector.obstacles() == [block] and connector.hits() == [0]
 }
 
-test "the list can follow a drag of the whole" {
+test "the list of obstacles can follow a drag of the whole" {
   var connector = straight([block])
   connector.drag_whole(0, 61)
   expect connector.hits().is_empty()
@@ -53,7 +53,7 @@ test "the list can follow a drag of the whole" {
   expect drawn(connector) == "120,91 400,91" and connector.hits() == [1]
 }
 
-test "replacing the list doesn't end a drag of a segment" {
+test "replacing the obstacles doesn't end a drag of a segment" {
   var connector = facing([])
   handle = connector.handles()[0]
   connector.drag_segment(handle, at(0, 200))
@@ -69,7 +69,7 @@ test "replacing the list doesn't end a drag of a segment" {
   expect drawn(connector) == "120,30 400,30" and connector.obstacles().is_empty()
 }
 
-test "nor does it end a drag of the whole" {
+test "replacing the obstacles doesn't end a drag of the whole" {
   var connector = straight([])
   connector.drag_whole(0, 10)
   connector.drag_obstacles([block])

@@ -14,7 +14,7 @@ import ./rules {
   pieces, with_margin,
 }
 
-test "with a floating end" {
+test "a segment that's lined up with a floating end stays there when a distant box moves" {
   var connector =
     Connector(fixed_on(first.box, :bottom), End { box: rect(180, 300, 120, 60) }, obstacles: [far])
   expect drawn(connector) == "60,60 60,330 180,330"
@@ -26,7 +26,7 @@ test "with a floating end" {
   expect drawn(connector) == "60,60 60,330 180,330"
 }
 
-test "with a fixed end, where a reroute would only leave a stub on the line" {
+test "a segment that's lined up with a fixed end keeps its mark if a reroute would leave a stub" {
   var connector =
     Connector(fixed_on(rect(70, 0, 120, 60), :bottom), fixed_on(rect(0, 130, 120, 60), :right))
   expect drawn(connector) == "130,60 130,95 140,95 140,160 120,160"
@@ -36,7 +36,7 @@ test "with a fixed end, where a reroute would only leave a stub on the line" {
   expect drawn(connector) == "130,60 130,160 120,160" and hand_placed(connector) == [0]
 }
 
-test "one that would stay there anyway still loses its mark" {
+test "a lined-up segment that would stay there anyway loses its mark" {
   var connector = facing([])
   slide(edit connector, 0, -40)
   slide(edit connector, hand_placed(connector)[0], 30)
@@ -52,7 +52,9 @@ fn keeps(connector: Connector, piece: Piece, place: Piece, count: Int) -> Bool {
   })
 }
 
-test "whichever segment it is, and whichever end" (seed: u64) {
+test "any segment that's lined up with either end stays there when a distant box moves" (
+  seed: u64,
+) {
   var rng = random.new(seed)
   (world, options) = ([12, 30][rng.below(2)], Options { margin: 1 + rng.below(3), snap: 0 })
   (source, target) = (random_end(edit rng, world), random_end(edit rng, world))
@@ -94,7 +96,7 @@ test "the rules hold when any segment is dragged into line with an end" (seed: u
   }
 }
 
-test "one that's dragged into line keeps its mark inside an obstacle's margin" (seed: u64) {
+test "any segment that's dragged into line keeps its mark inside an obstacle's margin" (seed: u64) {
   var rng = random.new(seed)
   world = [12, 24][rng.below(2)]
   options = Options { margin: 1 + rng.below(4), snap: 0 }

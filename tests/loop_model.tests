@@ -88,7 +88,9 @@ test "no bend is wasted on a loop, and no loop stays that could go for free" (se
   check_edits(edit rng, connector)
 }
 
-test "the same holds on one box" (seed: u64) {
+test "on one box, no bend is wasted on a loop, and no loop stays that could go for free" (
+  seed: u64,
+) {
   var rng = random.new(seed)
   connector = random_self_connector(edit rng, world / 2, options)
   check_edits(edit rng, connector)

@@ -137,7 +137,7 @@ test "with several hand-placed segments, a loop is avoided if that takes no more
   expect hand_placed(connector) == [2, 3]
 }
 
-test "with several, a loop stays if avoiding it would cost a bend" {
+test "with several hand-placed segments, a loop stays if avoiding it would cost a bend" {
   var connector = Connector(wide_fixed(100, 120, :right), wide_fixed(400, 60, :bottom))
   connector = redrawn(connector, "220,150 540,150 540,200 460,200 460,120", [1])
   slide(edit connector, 2, 260)
@@ -146,7 +146,7 @@ test "with several, a loop stays if avoiding it would cost a bend" {
 }
 
 // Every route crowds these boxes, and opening their gap makes some routes crowd them less.
-test "the middle third of a gap doesn't make a loop worth a bend either" {
+test "with several hand-placed segments, a gap's middle third doesn't make a loop worth a bend" {
   source = End { box: Rect { x: 3, y: 6, width: 3, height: 2 } }
   target = End { box: Rect { x: 9, y: 8, width: 4, height: 2 } }
   plain = Connector(source, target, Options { margin: 9, snap: 0 })

@@ -20,7 +20,7 @@ test "a connector turns round in a dead end without passing through its own end"
   expect loop_count(connector) == 0 and connector.hits().is_empty()
 }
 
-test "if the only way round is a loop, it hits an obstacle" {
+test "if the only way round is a loop, a connector hits an obstacle" {
   connector = in_a_dead_end(1)
   expect loop_count(connector) == 0 and connector.hits().size == 1
 }
@@ -54,7 +54,7 @@ test "a pull ties no pigtail, however many ways there are through the diagram" {
 }
 
 // In each of these, the search for the best route with no loop reaches its limit.
-test "past the limit, a quicker search still goes round what it can" {
+test "past the limit on tries, a quicker search still goes round what it can" {
   walls = [
     rect(8, 4, 0, 3),
     rect(5, 4, 3, 6),
@@ -71,7 +71,7 @@ test "past the limit, a quicker search still goes round what it can" {
   expect connector.hits() == [0, 1]
 }
 
-test "where that fails too, there's still no loop" {
+test "there's no loop even where the quicker search fails too" {
   walls = [
     rect(2, 5, 2, 3),
     rect(8, 1, 5, 6),

@@ -95,7 +95,7 @@ test "a connector keeps its margin from its own loose end, and doesn't pass thro
   expect drawn(connector) == "100,50 250,50 250,320 400,320 400,500 600,500 600,300 400,300"
 }
 
-test "it doesn't touch a box that's one unit wide either, on its way past" {
+test "a connector keeps its margin on its way past its own box that's one unit wide" {
   dot = End { box: Rect { x: 300, y: 50, width: 1, height: 1 } }
   points = [at(100, 50), at(200, 50), at(200, 150), at(300, 150), at(300, 51)]
   plain = Connector(fixed(0, 0, :right), dot).save()

@@ -210,7 +210,7 @@ fn Margins.best_possible(self, source: End, target: End) -> (Int, Int)? {
   }
 }
 
-test "it keeps every margin if it can, with the fewest bends and then the shortest length" (
+test "a connector keeps every margin if it can, with the fewest bends and then least length" (
   seed: u64,
 ) {
   var rng = random.new(seed)

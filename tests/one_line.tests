@@ -14,7 +14,7 @@ fn stretches(connector: Connector) -> List<(Int, Int)> {
   pieces(connector).filter(piece => piece.is_hand_placed).map(piece => (piece.low, piece.high))
 }
 
-test "a drag onto the line of another doesn't undo that one" {
+test "a drag onto the line of another hand-placed segment doesn't undo that one" {
   (source, target) =
     (fixed_on(rect(0, 100, 120, 60), :left), fixed_on(rect(440, 0, 120, 60), :bottom))
   var connector = Connector(source, target, Options { grid: 20 })
@@ -37,12 +37,12 @@ fn on_each_side_of_a_wall() -> Connector {
   connector
 }
 
-test "nor is it ignored" {
+test "a drag onto the line of another hand-placed segment isn't ignored" {
   connector = on_each_side_of_a_wall()
   expect drawn(connector) == "{matched} 800,30" and hand_placed(connector) == [2, 6]
 }
 
-test "both outlive saving and a move, and join when nothing is between them" {
+test "two segments on one line outlive saving and a move, and join when nothing is between them" {
   var connector = Connector.restore(on_each_side_of_a_wall().save(), Options { grid: 10 }, [wall])
   drag_target(edit connector, 820, 0)
   connector.release()
@@ -52,7 +52,7 @@ test "both outlive saving and a move, and join when nothing is between them" {
   expect hand_placed(connector) == [2]
 }
 
-test "two on one line both keep their places, even if the connector has to turn back" {
+test "two segments on one line keep their places, even if the connector has to turn back" {
   var connector = on_each_side_of_a_wall()
   drag_target(edit connector, 200, 300)
   expect drawn(connector)
@@ -67,7 +67,7 @@ test "a segment that only comes back to the line isn't hand-placed, so it has no
   expect connector.points().size == 6 and hand_placed(connector) == [0]
 }
 
-test "two that a drag lines up through a box stay on each side of it" {
+test "two segments that a drag lines up through a box stay on each side of it" {
   end = End { box: rect(-2, 0, 6, 2) }
   plain = Connector(end, end, Options { margin: 1, snap: 0 })
   var connector = redrawn(plain, "1,0 1,-2 2,-2 2,-1 5,-1 5,4 2,4 2,5 1,5 1,2", [2, 6, 7])
@@ -79,7 +79,7 @@ test "two that a drag lines up through a box stay on each side of it" {
 }
 
 // With no limit on its tries, the search for a route with no loop ran out of memory here.
-test "two that join beside the target are untangled at once" {
+test "two segments that join beside the target are untangled at once" {
   target = End { box: rect(9, 3, 3, 1), attachment: :fixed(:left, Share { part: 1, whole: 1 }) }
   plain = Connector(End { box: rect(1, 5, 5, 1) }, target, Options { margin: 3, snap: 0 })
   var connector = redrawn(plain, "6,5 7,5 7,7 9,7 9,5 8,5 8,4 9,4", [3])
@@ -87,7 +87,7 @@ test "two that join beside the target are untangled at once" {
   expect loop_count(connector) == 0 and stretches(connector) is [(low, high)] and low <= 5 <= high
 }
 
-test "one that only joins a segment that nobody placed may still leave its place to save a bend" {
+test "a segment that only joins one that nobody placed may still leave its place to save a bend" {
   (source, target) = (End { box: rect(0, 2, 3, 5) }, End { box: rect(3, 8, 2, 0) })
   var connector = Connector(source, target, Options { margin: 1, snap: 0 })
   connector = redrawn(connector, "3,4 16,4 16,8 5,8", [1])

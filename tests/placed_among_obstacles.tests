@@ -29,7 +29,7 @@ test "an obstacle on a hand-placed segment is hit, and one beside it is avoided"
   expect connector.hits().is_empty()
 }
 
-test "the rest are still avoided while one is hit" {
+test "other obstacles are still avoided while a hand-placed segment hits one" {
   connector = with_a_step([rect(180, 10, 40, 40), rect(280, 100, 60, 40)])
   expect length(connector) == 560 and connector.hits() == [1]
 }
@@ -48,7 +48,7 @@ test "a hand-placed segment may be in a narrow gap" {
   expect drawn(with_a_step([rect(200, 100, 97, 40), rect(305, 100, 50, 40)])) == stepped
 }
 
-test "it only narrows the margin of an obstacle that it's placed beside" {
+test "a hand-placed segment only narrows the margin of an obstacle that it's placed beside" {
   var connector = with_a_step([rect(305, 400, 50, 40)])
   drag_target(edit connector, 400, 600)
   expect placed_lines(connector) == ["x=300"]
@@ -69,14 +69,14 @@ test "a segment that's dragged into line with an end stays hand-placed on an obs
   expect drawn(connector) == drawn(facing([block])) and connector.hits().is_empty()
 }
 
-test "it loses its mark where it hits nothing" {
+test "a lined-up segment loses its mark where it hits nothing" {
   var connector = facing([Rect { ..block, y: 100 }])
   slide(edit connector, 0, -50)
   slide(edit connector, 2, 30)
   expect drawn(connector) == "120,30 400,30" and hand_placed(connector).is_empty()
 }
 
-test "it stays hand-placed inside an obstacle's margin, so the next move doesn't undo the drag" {
+test "a lined-up segment keeps its mark inside an obstacle's margin, and outlasts the next move" {
   (near, distant) = (rect(220, 40, 80, 100), rect(900, 900, 120, 60))
   detour = "120,30 200,30 200,20 320,20 320,30 400,30"
   var connector = Connector.restore(facing([near]).save(), Options { grid: each(1, 20) }, [near])
@@ -100,14 +100,14 @@ fn straightened(obstacle: Rect) -> Connector {
   connector
 }
 
-test "exactly a margin away isn't inside it" {
+test "a lined-up segment loses its mark exactly a margin from an obstacle, but no nearer" {
   obstacle = rect(220, 50, 80, 100)
   expect drawn(facing([obstacle])) == "120,30 400,30"
   expect hand_placed(straightened(obstacle)).is_empty()
   expect hand_placed(straightened(Rect { ..obstacle, y: 49 })) == [0]
 }
 
-test "nor does an obstacle that's left out keep the mark" {
+test "an obstacle that's left out doesn't make a lined-up segment keep its mark" {
   obstacle = each(first.box, rect(405, 20, 20, 20), rect(-40, -100, 170, 200))
   expect hand_placed(straightened(obstacle)).is_empty()
 }

@@ -31,7 +31,7 @@ test "a box that moves doesn't send a hand-placed segment along its line" {
   expect drawn(connector) == "180,410 160,410 160,-80 250,-80 250,160"
 }
 
-test "staying by its place isn't worth a bend" {
+test "keeping a segment by its place isn't worth a bend" {
   source = End { box: Rect { x: 140, y: 40, width: 120, height: 60 } }
   var connector = Connector(source, fixed_on(Rect { x: 480, y: 40, width: 80, height: 60 }, :top))
   slide(edit connector, 0, -30)
@@ -57,7 +57,7 @@ test "a drag into line with an end, which is routed twice, keeps the places that
   expect loop_count(connector) == 0 and placed.at == 30 and placed.low <= 25 and 20 <= placed.high
 }
 
-test "staying near its place doesn't add a loop, even between boxes that would keep one" {
+test "keeping a segment near its place adds no loop, even between boxes that would keep one" {
   source = End { box: Rect { x: 120, y: 380, width: 40, height: 100 } }
   var connector = Connector(source, End { box: Rect { x: 140, y: 320, width: 60, height: 80 } })
   slide(edit connector, 0, 440)

@@ -14,7 +14,7 @@ fn expect_two_ends(connector: Connector) {
   expect connector.points().first() != connector.points().last()
 }
 
-test "one pull doesn't put both ends on the same point" {
+test "one pull doesn't put both ends of a self-connector on the same point" {
   var connector = over_the_corner()
   expect drawn(connector) == "50,0 50,-20 120,-20 120,20 100,20"
   slide(edit connector, 0, 70)
@@ -25,7 +25,7 @@ test "one pull doesn't put both ends on the same point" {
   expect [at(50, 0), at(100, 20)].all(end => points.first() == end or points.last() == end)
 }
 
-test "nor do two" {
+test "two pulls don't put both ends of a self-connector on the same point" {
   var connector = over_the_corner()
   slide(edit connector, 1, -50)
   slide(edit connector, 3, -30)

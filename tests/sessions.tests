@@ -84,7 +84,9 @@ test "one hand-placed segment never leads to a loop" (seed: u64) {
   }
 }
 
-test "nor does it on one box, or between boxes that are close" (seed: u64) {
+test "one hand-placed segment never leads to a loop on one box, or between close boxes" (
+  seed: u64,
+) {
   var rng = random.new(seed)
   options = Options { margin: 2 + rng.below(8), snap: rng.below(2) }
   on_one_box = random_self_connector(edit rng, 4, options)

@@ -76,7 +76,9 @@ fn expect_stayed(connector: Connector, bare: Connector, wanted: [Piece]) {
   expect not exits(connector.source()).any(exit => model.can_finish([], exit, 0, bends))
 }
 
-test "no route with as few bends would have kept it at its place" (seed: u64) {
+test "a segment only leaves its place if no route with as few bends would have kept it there" (
+  seed: u64,
+) {
   var rng = random.new(seed)
   options = Options { margin: 1 + rng.below(4), snap: 0 }
   (source, target) = (random_end(edit rng, world), random_end(edit rng, world))
@@ -101,7 +103,7 @@ test "no route with as few bends would have kept it at its place" (seed: u64) {
 }
 
 // Halfway between the hook and the next segment there's always a line that's less crowded.
-test "a hook that keeps it at its place doesn't shrink when a distant box moves" {
+test "a hook that keeps a segment at its place doesn't shrink when a distant box moves" {
   boxes = List.filled_by(12, i => rect(i % 4 * 160, i / 4 * 100, 120, 60))
   var connector = Connector(fixed_on(boxes[10], :top), End { box: boxes[4] }, obstacles: boxes)
   slide(edit connector, 0, 429)
