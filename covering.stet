@@ -26,9 +26,15 @@ internal spec fn lies_on(line: Line, span: Span, box: Rect) -> Bool {
   }
 }
 
-// Returns where a dragged segment comes to rest. If a box would cover it, that's the nearest place
-// that's a margin away from a box and isn't covered.
-internal fn resting_place(line: Line, span: Span, a: Rect, b: Rect, margin: Margin) -> Coordinate {
+// Returns where a dragged segment comes to rest. If a box would cover it, that's the nearest
+// position that's a margin away from a box and isn't covered.
+internal fn resting_position(
+  line: Line,
+  span: Span,
+  a: Rect,
+  b: Rect,
+  margin: Margin,
+) -> Coordinate {
   claim if not lies_on(line, span, a) and not lies_on(line, span, b) { result == line.at }
 
   if not is_covered(line, span, a, b, margin) { return line.at }

@@ -210,8 +210,8 @@ spec fn is_shifted(end: End, from: End, dx: Int, dy: Int) -> Bool {
     and end.attachment == from.attachment
 }
 
-// Slides a segment sideways to the grid line that's nearest the pointer, or to a place that lines
-// it up. Pass the same handle for the whole of a drag.
+// Slides a segment sideways to the grid line that's nearest the pointer, or to a position that
+// lines it up. Pass the same handle for the whole of a drag.
 pub fn Connector.drag_segment(edit self, handle: Handle, pointer: Point) fails StaleHandle {
   claim never panics except [too_large]
   claim if fails { identical(self, old self) } else { @holds(:segment(handle), old self) }

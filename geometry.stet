@@ -86,7 +86,7 @@ internal fn Span.widened(self, by: Length) -> Span {
   Span { low: @low - by, high: @high + by }
 }
 
-// Brings one end in to this place, if it's between that end and the inner span.
+// Brings one end in to this position, if it's between that end and the inner span.
 internal fn Span.narrow(edit self, inner: Span, at: Coordinate) {
   if @low < at < min(inner.low, @high) { self = Span { ..self, low: at } }
   if max(inner.high, @low) < at < @high { self = Span { ..self, high: at } }

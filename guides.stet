@@ -268,11 +268,14 @@ internal fn dissolved(guides: [Guide]) -> List<Guide> {
   var kept = List<Guide>()
 
   // Where each of those was among the guides.
-  spec var places: [Int] = []
+  spec var indexes: [Int] = []
   for done, guide in guides {
-    invariant places.size == kept.size
-    invariant every i in 0..kept.size { 0 <= places[i] < done and lines[places[i]] == kept[i].line }
-    invariant every i in 1..kept.size { places[i - 1] < places[i] }
+    invariant indexes.size == kept.size
+    invariant every i in 0..kept.size {
+      0 <= indexes[i] < done and lines[indexes[i]] == kept[i].line
+    }
+
+    invariant every i in 1..kept.size { indexes[i - 1] < indexes[i] }
     invariant kept == guides[..done] or any i in 2..lines.size { lines[i - 2] == lines[i] }
     invariant every each in guides[..done] {
       if each.is_hand_placed() {
@@ -284,13 +287,14 @@ internal fn dissolved(guides: [Guide]) -> List<Guide> {
         or kept[kept.size - 2].line != guide.line
         or kept[kept.size - 1].line.axis == guide.line.axis {
       kept.push(guide)
-      spec places = places + [done]
+      spec indexes = indexes + [done]
       continue
     }
 
-    prove lines[places[kept.size - 2]] == lines[done] and is_enclosed(lines, places[kept.size - 1])
+    prove lines[indexes[kept.size - 2]] == lines[done]
+      and is_enclosed(lines, indexes[kept.size - 1])
     kept.truncate(kept.size - 1)
-    spec places = places[..kept.size]
+    spec indexes = indexes[..kept.size]
     edit joined = kept[kept.size - 1]
     if guide.placed is some(extent) { joined.placed = joined.placed?.joined(extent) else extent }
   }

@@ -3,7 +3,7 @@
 part lining_up
 part shape_rules
 
-import ./covering { is_covered, lies_on, resting_place }
+import ./covering { is_covered, lies_on, resting_position }
 import ./ends { End, Port, is_attached, is_buried, share_a_box }
 import ./geometry { Coordinate, Length, Line, Rect, Side, Span }
 import ./grid { Spacing, is_nearest_grid_line, nearest_grid_line }
@@ -136,7 +136,7 @@ internal fn Shape.with_segment_at(
   rest = if wanted == held.line() {
     at
   } else {
-    resting_place(wanted, held.span(), @source.box, @target.box, margin)
+    resting_position(wanted, held.span(), @source.box, @target.box, margin)
   }
 
   if rest == held.line().at { return self }
@@ -194,7 +194,7 @@ internal fn Shape.snapped(
 fn Shape.lined_up(self, segment: Size, at: Coordinate, reach: Length) -> Coordinate? {
   require segment < @runs.size
   claim match result {
-    some(place) => @lines_up_nearest(segment, at, reach, place)
+    some(position) => @lines_up_nearest(segment, at, reach, position)
     none => not @lines_up_near(segment, at, reach)
   }
 
@@ -202,8 +202,8 @@ fn Shape.lined_up(self, segment: Size, at: Coordinate, reach: Length) -> Coordin
   var lines = [segment - 2, segment + 2].filter_map(i => @runs.get(i)?.line())
   if segment <= 1 { lines.append(port_lines(@source)) }
   if segment >= @runs.size - 2 { lines.append(port_lines(@target)) }
-  prove every place: Coordinate {
-    lines.has(Line { ..own, at: place }) == @lines_up(segment, place)
+  prove every position: Coordinate {
+    lines.has(Line { ..own, at: position }) == @lines_up(segment, position)
   }
 
   lines.retain(line => line.axis == own.axis and (line.at - at).abs() <= reach)

@@ -47,7 +47,7 @@ spec fn stays(run: Run, source: End, target: End, margin: Margin) -> Bool {
 }
 
 // A pointer sends a segment to `at`. That's the nearest grid line, unless the pointer is back where
-// the segment was, or it or that line is within reach of a place that lines the segment up.
+// the segment was, or it or that line is within reach of a position that lines the segment up.
 internal spec fn Shape.snaps_to(
   self,
   segment: Int,
@@ -72,7 +72,9 @@ internal spec fn Shape.snaps_to(
 }
 
 spec fn Shape.lines_up_near(self, segment: Int, from: Coordinate, reach: Length) -> Bool {
-  any place: Coordinate { @lines_up(segment, place) and (place - from).abs() <= reach }
+  any position: Coordinate {
+    @lines_up(segment, position) and (position - from).abs() <= reach
+  }
 }
 
 spec fn Shape.lines_up_nearest(
@@ -82,8 +84,8 @@ spec fn Shape.lines_up_nearest(
   reach: Length,
   at: Coordinate,
 ) -> Bool {
-  @lines_up(segment, at) and (at - from).abs() <= reach and every place: Coordinate {
-    if @lines_up(segment, place) { (at - from).abs() <= (place - from).abs() }
+  @lines_up(segment, at) and (at - from).abs() <= reach and every position: Coordinate {
+    if @lines_up(segment, position) { (at - from).abs() <= (position - from).abs() }
   }
 }
 
@@ -102,7 +104,7 @@ spec fn has_port_on(end: End, line: Line) -> Bool {
   any side: Side { end.allows(side) and end.port(side).line() == line }
 }
 
-// A segment has been dragged to `at`, and rests there unless a box lies on that place.
+// A segment has been dragged to `at`, and rests there unless a box lies on it there.
 internal spec fn Shape.is_slid_from(self, before: Shape, segment: Int, at: Coordinate) -> Bool {
   opaque
   any rest: Coordinate { @rests_at(before, segment, at, rest) }

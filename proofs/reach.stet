@@ -1,4 +1,4 @@
-// Why a leg's search finds every place that a clear route could get to.
+// Why a leg's search finds every point that a clear route could get to.
 
 part of router
 

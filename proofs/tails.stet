@@ -17,8 +17,8 @@ spec fn Untangling.is_linked(self) -> Bool {
     and every tail in @queue.items() { @has_tail(tail, @tried.size) }
 }
 
-spec fn Untangling.runs_at(self, place: Size?) -> [Run] {
-  if place is some(i) and i < @tried.size { @tried[i].runs } else { [] }
+spec fn Untangling.runs_at(self, index: Size?) -> [Run] {
+  if index is some(i) and i < @tried.size { @tried[i].runs } else { [] }
 }
 
 // The tail is the end of a route, and the rest of it is among the first `count` that were tried.

@@ -173,7 +173,7 @@ proof fn reaches_the_pin(search: Search, trail: [Step], starts: [Step], pin: Lin
   comes_in(search, trail, rim, pin)
 }
 
-// The step has come to the pin, at a place where that leads clear to the ring.
+// The step has come to the pin, at a point where that leads clear to the ring.
 spec fn is_gate(step: Step, pin: Line, terrain: Terrain) -> Bool {
   not step.is_start
     and step.previous is not none

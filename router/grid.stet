@@ -62,7 +62,7 @@ fn Grid.stretches(self, axis: Axis) -> [Span] {
   if axis == :horizontal { @columns } else { @rows }
 }
 
-// Returns the next place ahead where two of the grid's lines cross.
+// Returns the next point ahead where two of the grid's lines cross.
 fn Grid.next(self, point: Point, heading: Side) -> Point? {
   claim if result is some(next) {
     Port { point, side: heading }.faces(next) and @stops(heading.axis).has(next.along(heading.axis))

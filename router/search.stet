@@ -5,7 +5,7 @@
 
 part of router
 
-// The tip of a partial route. `previous` is the place in the trail of the step before it, and is
+// The tip of a partial route. `previous` is the index in the trail of the step before it, and is
 // none at the source's port. A step that reaches the next pin is copied, as the next leg's start.
 //
 // A step only just fits in 128 bytes. A larger one is copied in a slower way, which adds about a
@@ -395,7 +395,7 @@ fn route_to(last: Step, trail: [Step], terrain: Terrain, legs: [Leg]) -> List<Ru
 
   var step = last, runs = Deque<Run>()
   while step.previous is some(previous) {
-    decreases if step.previous is some(place) { place + 1 } else { 0 }
+    decreases if step.previous is some(index) { index + 1 } else { 0 }
     invariant is_linked(step, trail, trail.size, terrain, legs)
     invariant if last.is_good(terrain) {
       step.is_good(terrain) and every run in runs.items() { terrain.is_clear(run.segment) }

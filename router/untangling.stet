@@ -36,7 +36,7 @@ type Tail {
   // Its first segment, which begins at the trail's step number `corner`.
   run: Run,
   corner: Size,
-  // The place in `tried` of the rest of it.
+  // The index in `tried` of the rest of it.
   rest: Size?,
   loops: Size,
   // The cost of the whole route, if it comes to that corner by the cheapest way.
@@ -250,7 +250,7 @@ fn Untangling.extend(edit self, tail: Tail) {
   }
 }
 
-// Returns each of a leg's steps that could turn and go straight in to `entry`: its place in the
+// Returns each of a leg's steps that could turn and go straight in to `entry`: its index in the
 // trail, and the step that would do so.
 fn Untangling.ways_to(self, entry: Port, leg: Size) -> List<(Size, Step)> {
   proved require is_trail(@trail, @terrain, @legs) and leg < @legs.size
@@ -314,7 +314,7 @@ fn Untangling.loops_with(self, segment: Segment, tail: Tail) -> Size {
   var loops = tail.loops, later = tail.rest
   spec var passed = 1
   while later is some(i) {
-    decreases if later is some(place) { place + 1 } else { 0 }
+    decreases if later is some(index) { index + 1 } else { 0 }
     invariant 1 <= passed <= tail.runs.size and tail.runs[passed..] == @runs_at(later)
     invariant if loops == 0 {
       every k in 1..passed { are_disjoint(segment, tail.runs[k].segment) }
@@ -334,7 +334,7 @@ fn Untangling.route_from(self, whole: Tail) -> List<Run> {
 
   var runs: List<Run> = [whole.run], later = whole.rest
   while later is some(i) {
-    decreases if later is some(place) { place + 1 } else { 0 }
+    decreases if later is some(index) { index + 1 } else { 0 }
     invariant runs + @runs_at(later) == whole.runs
 
     runs.push(@tried[i].run)

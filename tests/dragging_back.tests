@@ -9,7 +9,7 @@ import ./helpers {
 
 const moved = Rect { ..far, x: 910 }
 
-test "putting back the whole and the obstacles in either order restores the route, even with a hit" {
+test "putting back the whole and the obstacles in either order restores even a route with a hit" {
   var connector = floating([block, far])
   connector.drag_whole(0, 50)
   connector.release()

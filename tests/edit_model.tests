@@ -44,20 +44,21 @@ fn grid_line_near(pointer: Int, grid: Int) -> Int {
   panic("there's no grid line near {pointer}")
 }
 
-// The nearest places where a piece would line up with a neighbor or an end, within the snap
+// The nearest positions where a piece would line up with a neighbor or an end, within the snap
 // distance of the pointer or else of its grid line. If there are none, it's that line.
-pub fn snap_places(connector: Connector, held: Int, pointer: Int) -> List<Int> {
+pub fn snap_positions(connector: Connector, held: Int, pointer: Int) -> List<Int> {
   all = pieces(connector)
   if pointer == all[held].at { return [pointer] }
   var ends = List<Exit>()
   if held <= 1 { ends += exits(connector.source()) }
   if held >= all.size - 2 { ends += exits(connector.target()) }
   others = [held - 2, held + 2].filter_map(i => all.get(i)) + ends.map(line_of)
-  places = others.filter(other => other.is_vertical == all[held].is_vertical).map(other => other.at)
+  positions =
+    others.filter(other => other.is_vertical == all[held].is_vertical).map(other => other.at)
   grid_line = grid_line_near(pointer, connector.options.grid)
   for from in [pointer, grid_line] {
     for distance in 0..=connector.options.snap {
-      nearest = places.filter(place => (place - from).abs() == distance)
+      nearest = positions.filter(position => (position - from).abs() == distance)
       if not nearest.is_empty() { return nearest }
     }
   }

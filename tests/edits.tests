@@ -2,7 +2,7 @@
 
 import elbow { Connector, End, Options, Rect }
 import random { Rng }
-import ./edit_model { end_line, reattached, slid, snap_places, stretched }
+import ./edit_model { end_line, reattached, slid, snap_positions, stretched }
 import ./helpers { at, random_end, random_obstacles, rect }
 import ./rules {
   Piece, distance_to_label, expect_kept, expect_margin_kept, expect_no_new_marks, gap_between,
@@ -65,7 +65,7 @@ pub fn move_ends(edit rng: Rng, edit connector: Connector, world: Int) -> ignora
 
 // Drags a piece, checks that it goes as if the pointer were where it should snap, and returns that.
 fn drag_with_snap(edit connector: Connector, held: Int, pointer: Int) -> Int {
-  places = snap_places(connector, held, pointer)
+  positions = snap_positions(connector, held, pointer)
   var exact = Connector.restore(
     connector.save(),
     Options { ..connector.options, snap: 0, grid: 1 },
@@ -74,12 +74,12 @@ fn drag_with_snap(edit connector: Connector, held: Int, pointer: Int) -> Int {
   handle = connector.handles()[held]
   connector.drag_segment(handle, at(pointer, pointer))
   if connector.options == exact.options { return pointer }
-  for place in places {
-    exact.drag_segment(handle, at(place, place))
-    if exact.save() == connector.save() { return place }
+  for position in positions {
+    exact.drag_segment(handle, at(position, position))
+    if exact.save() == connector.save() { return position }
   }
 
-  panic("the segment didn't snap to any of {places}")
+  panic("the segment didn't snap to any of {positions}")
 }
 
 // Returns the same as move_ends.
@@ -110,18 +110,18 @@ pub fn slide_to(edit connector: Connector, held: Size, pointer: Int) -> ignorabl
 
   // It may have come to rest beside a box, and lined up with something there.
   margin = connector.options.margin
-  places = [connector.source().box, connector.target().box].flat_map(box => {
+  positions = [connector.source().box, connector.target().box].flat_map(box => {
     (low, size) = if before[held].is_vertical { (box.x, box.width) } else { (box.y, box.height) }
     [to, low - margin, low + size + margin]
   })
 
-  dragged = places.map(place => slid(before, held, place)[held])
+  dragged = positions.map(position => slid(before, held, position)[held])
   expect_no_new_marks(before, connector, dragged)
   if pieces(connector) != before { expect_margin_kept(connector, dragged, before) }
   expect_kept(
     before,
     connector,
-    i => i == held or places.any(place => is_squeezed_out(slid(before, held, place), i)),
+    i => i == held or positions.any(position => is_squeezed_out(slid(before, held, position), i)),
     held,
     dragged,
   )

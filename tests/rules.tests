@@ -269,7 +269,7 @@ pub fn is_any_squeezed_out(all: [Piece]) -> Bool {
 // Every hand-placed piece is still on its line, still hand-placed and in the same order, unless
 // it's excused. Those that share a line each still touch their own place. The `dragged` piece may
 // lose its mark by becoming an end segment, which it can't if another hand-placed piece is between
-// it and that end. `held` is its place in `before`.
+// it and that end. `held` is its index in `before`.
 pub fn expect_kept(
   before: [Piece],
   after: Connector,
