@@ -1,4 +1,8 @@
 // Compares edited connectors with a slow search that tries every route through a small world.
+//
+// It has no obstacles, and only covers boxes that have room to avoid loops, with up to three
+// hand-placed segments and seven bends. A long run finds the spare bend that README.md lists, on a
+// connector from a box with no height to itself.
 
 import elbow { Connector, End, Options, Rect }
 import random { Rng }

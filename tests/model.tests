@@ -1,4 +1,5 @@
-// Compares the router with a slow search that tries every unit step of a small world.
+// Compares the router with a slow search that tries every unit step of a small world. That only
+// covers new connectors, between boxes that are more than two margins apart.
 
 import elbow { Connector, End, Options }
 import random

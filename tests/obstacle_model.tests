@@ -1,5 +1,9 @@
 // Compares connectors among obstacles with slow searches that try every unit step of a small world.
 // They follow the rules in NOTES.md, and share no code with the router.
+//
+// Nothing is hand-placed. The search for less harm has up to 12 obstacles, leaves out routes
+// through the connector's own boxes, and only judges narrow gaps where nothing is hit. The search
+// for margins has up to 5, and the connector's own boxes are more than two margins apart.
 
 import elbow { Connector, End, Options, Point, Rect }
 import random

@@ -1,5 +1,10 @@
 // The ranking of NOTES.md, and a slow search for a route that ranks higher than a connector's own.
 // It scores whole segments, and shares no code with the router.
+//
+// It has no obstacles, and leaves out edits that cover or dissolve a segment. Where a loop was
+// avoided, it leaves out routes of over eight bends, and a drag into line with an end that leaves
+// one hand-placed segment. Where loops aren't avoided, it also accepts the route that's best
+// without the places.
 
 import elbow { Connector, Point, Rect }
 import random { Rng }

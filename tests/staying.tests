@@ -1,4 +1,7 @@
 // A hand-placed segment doesn't leave its place for the sake of an obstacle's margin.
+//
+// The slow search has up to 5 obstacles, two hand-placed segments and six bends, and only covers
+// connectors that hit nothing. About 1 session in 60,000 fails it, at the router's limit on tries.
 
 import elbow { Connector, End, Options, Rect }
 import random
