@@ -1,5 +1,6 @@
 // Finds the best route between two ends. This file has the order of the passes, and each search has
-// a file in router/. So do what they share: the ranking, a step's costs, the settings and the grid.
+// a file in router/. The searches share ranking.stet, costs.stet, settings.stet and grid.stet
+// there.
 //
 // `find` splits the guides into legs, one for each hand-placed segment, or pin. It first makes the
 // plain route, which ignores the obstacles and has no budget:

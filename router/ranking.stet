@@ -6,11 +6,13 @@ part of router
 // What's wrong with a route. The fields are compared in this order, so that no amount of a later
 // one makes up for an earlier one.
 type Cost {
+  // The length that's inside the connector's own boxes.
   crossing: Int = 0,
   toll: Toll = Toll {},
   // A route that runs close to boxes counts its bends here too, which ranks them before the margin.
   // For any other it's 0.
   close_bends: Count = 0,
+  // The length that's inside margins.
   crowding: Int = 0,
   // The number of bends between two hand-placed segments that the route leaves out.
   lost_corners: Count = 0,
@@ -90,8 +92,7 @@ fn exchanged(total: Int, given: Int, taken: Int) -> Int {
 // A whole route, and what's wrong with it.
 type Found { runs: List<Run>, cost: Cost }
 
-// A search can't count loops as it goes, so they aren't in a Cost. Between whole routes, the fewest
-// loops rank just after the fewest bends.
+// How whole routes compare. It's their cost, but with the fewest loops just after the fewest bends.
 type Rank {
   crossing: Int,
   toll: Toll,
