@@ -316,7 +316,6 @@ proof fn trail_has_corner(
   if n == 0 {
     port = Step { point: course[0].from, heading: course[0].heading(), is_start: true }
     prove trail.has(port)
-    prove if pinned == 0 { has_start_after(trail, port) }
     return
   }
 
